@@ -1,0 +1,16 @@
+// Short ways for tests to write dates, serials and lots.
+import time
+import ./production { Lot }
+import ./serial { Serial, SerialRange }
+
+// Day 0 is 2020-01-01.
+pub fn day(number: Int) -> time.Date {
+  start = time.Date.of(2020, 1, 1) else panic("that's a date")
+  start.plus_days(number) else panic("a test stays within the calendar")
+}
+
+pub fn machine(number: Int) -> Serial { Serial { prefix: "DW", number } }
+
+pub fn lot(batch: Str, built: Int, first: Int, last: Int) -> Lot {
+  Lot { batch, built: day(built), serials: SerialRange { prefix: "DW", first, last, digits: 4 } }
+}
