@@ -1,6 +1,7 @@
-// Short ways for tests to write dates, serials and lots.
+// Short ways for tests to write dates, serials, lots, sales and visits.
 import time
 import ./production { Lot }
+import ./records { Sale, Visit }
 import ./serial { Serial, SerialRange }
 
 // Day 0 is 2020-01-01.
@@ -13,4 +14,10 @@ pub fn machine(number: Int) -> Serial { Serial { prefix: "DW", number } }
 
 pub fn lot(batch: Str, built: Int, first: Int, last: Int) -> Lot {
   Lot { batch, built: day(built), serials: SerialRange { prefix: "DW", first, last, digits: 4 } }
+}
+
+pub fn sale(number: Int, sold: Int) -> Sale { Sale { serial: machine(number), sold: day(sold) } }
+
+pub fn visit(number: Int, part: Str, failed: Int) -> Visit {
+  Visit { serial: machine(number), part, failed: day(failed) }
 }
