@@ -1,0 +1,75 @@
+// The cases that engineers have been told about. There's at most one for each part of each batch.
+import time
+import ./study { Finding, Subject }
+import ./verdict { Expected }
+
+// Claims are numbered as they come in, so those from `claims_known` on are additional.
+pub data Dismissal { on: time.Date, reason: Text, claims_known: Size }
+
+// The figures in the last report that named a case.
+pub data Reported { on: time.Date, failures: Int, expected: Expected }
+
+pub data Case { opened: time.Date, reported: Reported, dismissal: Dismissal? = none }
+
+pub type Change = opened | reopened(Dismissal) | worsened(Reported)
+pub data Notice { subject: Subject, change: Change }
+
+pub type Casebook { pub readonly cases: Map<Subject, Case> = Map() }
+
+pub type Refusal = no_such_case | already_dismissed
+
+pub fn Casebook.new() -> Casebook { Casebook {} }
+
+fn has_additional_claim(finding: Finding, dismissal: Dismissal) -> Bool {
+  finding.failures.any(failure => failure.claim_number >= dismissal.claims_known)
+}
+
+// Every batch gains failures as it ages. It's only worse if it has gained a whole one more than the
+// earlier batches would have.
+fn is_worse(finding: Finding, reported: Reported) -> Bool {
+  more_failures = finding.evidence.failures - reported.failures
+  more_expected = finding.evidence.expected - reported.expected
+  more_failures > 0 and (more_failures - 1) * 100 >= more_expected.units
+}
+
+fn change_for(known: Case?, finding: Finding) -> Change? {
+  if finding.verdict is not :excess { return none }
+  case = known else return :opened
+  if case.dismissal is some(dismissal) {
+    return if has_additional_claim(finding, dismissal) { :reopened(dismissal) } else { none }
+  }
+
+  if is_worse(finding, case.reported) { :worsened(case.reported) } else { none }
+}
+
+// Opens and updates cases, and returns what the engineers have to be told.
+pub fn Casebook.review(
+  edit self,
+  findings: Map<Subject, Finding>,
+  as_of: time.Date,
+) -> List<Notice> {
+  var notices = List<Notice>()
+  for subject, finding in findings {
+    change = change_for(@cases.get(subject), finding) else continue
+    opened = @cases.get(subject)?.opened else as_of
+    reported = Reported {
+      on: as_of,
+      failures: finding.evidence.failures,
+      expected: finding.evidence.expected,
+    }
+
+    @cases[subject] = Case { opened, reported }
+    notices.push(Notice { subject, change })
+  }
+
+  notices
+}
+
+pub fn Casebook.dismiss(edit self, subject: Subject, dismissal: Dismissal) {
+  claim if succeeds { @cases.get(subject)?.dismissal == dismissal }
+  claim if fails { identical(self, old self) }
+
+  edit case = @cases.get(subject) else fail Refusal.no_such_case
+  if case.dismissal is not none { fail Refusal.already_dismissed }
+  case.dismissal = dismissal
+}
