@@ -1,4 +1,5 @@
 // The cases that engineers have been told about. There's at most one for each part of each batch.
+import bytes { Bytes }
 import time
 import ./study { Finding, Subject }
 import ./verdict { Expected }
@@ -15,6 +16,8 @@ pub type Change = opened | reopened(Dismissal) | worsened(Reported)
 pub data Notice { subject: Subject, change: Change }
 
 pub type Casebook { pub readonly cases: Map<Subject, Case> = Map() }
+
+pub Casebook is Bytes
 
 pub type Refusal = no_such_case | already_dismissed
 

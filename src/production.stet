@@ -1,4 +1,5 @@
 // What the factory built: the serial ranges of each batch.
+import bytes { Bytes }
 import time
 import ./serial { Serial, SerialRange }
 
@@ -10,6 +11,8 @@ pub data Batch { name: Text, built: time.Date, ranges: List<SerialRange> }
 
 // The lots are in order of serial number, and no two overlap.
 pub type Production { pub readonly lots: List<Lot> = [] }
+
+pub Production is Bytes
 
 pub data Overlap { first: Lot, second: Lot }
 

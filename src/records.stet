@@ -1,4 +1,5 @@
 // Every sales registration and repair claim that has come in, whether or not it can be linked yet.
+import bytes { Bytes }
 import time
 import ./serial { Serial }
 
@@ -16,6 +17,8 @@ pub type Records {
   pub readonly claims: Map<Visit, Receipt> = Map(),
 }
   claim every _, receipt in @claims { receipt.number < @claims.size }
+
+pub Records is Bytes
 
 pub fn Records.new() -> Records { Records {} }
 

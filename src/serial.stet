@@ -1,4 +1,5 @@
 // Serial numbers, such as DW-004217, and ranges of them.
+import bytes { Bytes }
 
 // This many digits always fit in an Int. Any that come before them are part of the prefix.
 const counted_digits = 18
@@ -8,12 +9,16 @@ pub type Number = Int where 0 <= it <= 999_999_999_999_999_999
 // Leading zeros are left out of a serial's identity, because spreadsheets drop them.
 pub data Serial { prefix: Text, number: Number }
 
+pub Serial is Bytes
+
 pub Serial is Shown {
   fn text(self) -> Text { "{@prefix}{@number}" }
 }
 
 // `digits` is how wide the factory writes these numbers.
 pub data SerialRange { prefix: Text, first: Number, last: Number, digits: Size } where first <= last
+
+pub SerialRange is Bytes
 
 pub SerialRange is Shown {
   fn text(self) -> Text { "{@label(@first)} to {@label(@last)}" }

@@ -1,0 +1,102 @@
+// All that's kept from one run to the next, and the changes that can be made to it.
+import bytes { Bytes }
+import time
+import ./cases { Casebook, Dismissal, Notice }
+import ./fleet
+import ./intake { Claim }
+import ./policy { Policy }
+import ./production { Lot, Production }
+import ./records { Records, Sale }
+import ./study { Finding, Study, Subject }
+
+// `as_of` is the date of the last run. No sale or claim is dated after it.
+pub type Ledger {
+  pub policy: Policy,
+  pub readonly as_of: time.Date?,
+  pub readonly production: Production,
+  pub readonly records: Records,
+  pub readonly casebook: Casebook,
+}
+
+pub Ledger is Bytes { is_saved = true }
+
+// What one run takes in.
+pub data Delivery { lots: List<Lot> = [], sales: List<Sale> = [], claims: List<Claim> = [] }
+
+// What was news in a delivery. `repeated` counts the sales and claims that weren't.
+pub data Tally { batches: Int, corrected: List<Text>, sales: Int, claims: Int, repeated: Int }
+
+pub data Outcome {
+  tally: Tally,
+  study: Study,
+  findings: Map<Subject, Finding>,
+  notices: List<Notice>,
+}
+
+pub data NoRunYet {}
+
+pub NoRunYet is Shown {
+  fn text(self) -> Text { "nothing has been run with this data folder yet" }
+}
+
+pub data BeforeLastRun { last_run: time.Date }
+
+pub BeforeLastRun is Shown {
+  fn text(self) -> Text { "a run can't be dated before the last one, {@last_run}" }
+}
+
+pub fn Ledger.new() -> Ledger {
+  Ledger {
+    policy: Policy {},
+    as_of: none,
+    production: Production.new(),
+    records: Records.new(),
+    casebook: Casebook.new(),
+  }
+}
+
+fn Ledger.take_in(edit self, delivery: Delivery) -> Tally {
+  known = Map.of(@production.batches(), batch => (batch.name, batch))
+  @production.update(delivery.lots)
+  batches = @production.batches()
+  corrected = batches.filter(batch => known.get(batch.name) is some(was) and was != batch)
+
+  var sales = 0, claims = 0
+  for sale in delivery.sales { sales += Int(@records.add_sale(sale)) }
+  for each in delivery.claims { claims += Int(@records.add_claim(each.visit, each.received)) }
+
+  Tally {
+    batches: batches.size - known.size,
+    corrected: corrected.map(batch => batch.name),
+    sales,
+    claims,
+    repeated: delivery.sales.size + delivery.claims.size - sales - claims,
+  }
+}
+
+// Nothing in the delivery may be dated after `as_of`, apart from a batch that's still to be built.
+pub fn Ledger.run(edit self, delivery: Delivery, as_of: time.Date) -> Outcome {
+  if @as_of is some(last_run) and as_of < last_run { fail BeforeLastRun { last_run } }
+  tally = @take_in(delivery)
+  @as_of = as_of
+  current = @study_on(as_of)
+  findings = current.findings()
+  notices = @casebook.review(findings, as_of)
+  Outcome { tally, study: current, findings, notices }
+}
+
+fn Ledger.study_on(self, as_of: time.Date) -> Study {
+  Study.new(fleet.link(@production, @records), as_of, @policy)
+}
+
+// How things stood on the day of the last run.
+pub fn Ledger.study(self) -> Study { @study_on(@as_of else fail NoRunYet {}) }
+
+pub fn Ledger.dismiss(edit self, subject: Subject, reason: Str, today: time.Date) {
+  claim if succeeds {
+    @casebook.cases.get(subject)?.dismissal?.claims_known == @records.claims.size
+  }
+
+  if @as_of is none { fail NoRunYet {} }
+  @casebook.dismiss(subject, Dismissal { on: today, reason, claims_known: @records.claims.size })
+}

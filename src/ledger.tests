@@ -1,0 +1,76 @@
+import ./cases { Change }
+import ./samples { day, lot, sale, visit }
+
+const pump = Subject { batch: "B", part: "pump" }
+
+fn pump_claim(machine: Int, failed: Int) -> Claim {
+  Claim { visit: visit(machine, "pump", failed), received: day(failed) }
+}
+
+// B's pumps 5000 to 5004 have failed, and so has 5200, whose sale isn't registered.
+fn bad_batch() -> Delivery {
+  Delivery {
+    lots: [lot("A", 0, 0, 4999), lot("B", 100, 5000, 5999)],
+    sales: List.filled_by(5200, machine => sale(machine, if machine < 5000 { 0 } else { 100 })),
+    claims: [5000, 5001, 5002, 5003, 5004, 5200].map(machine => pump_claim(machine, 110)),
+  }
+}
+
+fn Ledger.changes(edit self, delivery: Delivery, on: Int) -> List<Change> {
+  @run(delivery, day(on)).notices.map(notice => notice.change)
+}
+
+fn with_dismissed_case() -> Ledger {
+  var ledger = Ledger.new()
+  expect ledger.changes(bad_batch(), 120) == [:opened]
+  ledger.dismiss(pump, "hard water", day(121))
+  ledger
+}
+
+test "sending the same files again changes nothing" {
+  var ledger = with_dismissed_case()
+  before = copy ledger
+  outcome = ledger.run(bad_batch(), day(120))
+  expect outcome.tally == Tally { batches: 0, corrected: [], sales: 0, claims: 0, repeated: 5206 }
+  expect ledger == before
+}
+
+test "nothing but an additional claim for the part reopens a dismissed case" {
+  var ledger = with_dismissed_case()
+  ledger.policy.odds = 2
+  news = Delivery {
+    lots: [lot("B", 99, 5000, 5500)],
+    sales: [sale(5200, 100)],
+    claims: [
+      pump_claim(5000, 125),
+      pump_claim(5001, 105),
+      pump_claim(7, 125),
+      Claim { visit: visit(5050, "door", 125), received: day(125) },
+    ],
+  }
+
+  outcome = ledger.run(news, day(130))
+  expect outcome.tally.corrected == ["B"]
+  expect outcome.findings[pump].verdict is :excess and outcome.findings[pump].evidence.failures == 6
+  expect outcome.notices == []
+
+  // This one is additional, though its dates are from before the dismissal.
+  expect ledger.changes(Delivery { claims: [pump_claim(5005, 101)] }, 130) is [:reopened(_)]
+}
+
+test "a batch's case opens on the run that brings it to the minimum sample" {
+  var ledger = Ledger.new(), first = bad_batch()
+  first.sales.truncate(5199)
+  expect ledger.changes(first, 120) == []
+  expect ledger.changes(Delivery { sales: [sale(5199, 100)] }, 127) == [:opened]
+}
+
+test "time can't go back" {
+  var ledger = with_dismissed_case()
+  expect ledger.run(Delivery {}, day(119)) fails BeforeLastRun { last_run: day(120) }
+}
+
+test "a ledger reads back as it was saved" {
+  ledger = with_dismissed_case()
+  expect bytes.try_decode<Ledger>(bytes.encode(ledger)) == ledger
+}
