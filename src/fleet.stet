@@ -40,6 +40,10 @@ pub fn Failure.age(self) -> Int { time.days_between(@sold, @failed) }
 
 pub fn History.machines_sold(self) -> Int { @sales.values().sum() }
 
+pub fn Fleet.history(self, batch: Str) -> read History? {
+  @histories.first_where(history => history.batch.name == batch)
+}
+
 fn sale_obstacle(production: Production, sale: Sale) -> Obstacle? {
   lot = production.lot_of(sale.serial) else return :no_batch
   if sale.sold < lot.built { :sold_before_built } else { none }

@@ -1,0 +1,71 @@
+import ./intake { Claim }
+import ./ledger { Delivery, Ledger }
+import ./samples { day, lot, sale, visit }
+
+fn claims_for(machines: [Int], part: Str, failed: Int) -> List<Claim> {
+  machines.map(machine => Claim { visit: visit(machine, part, failed), received: day(failed) })
+}
+
+fn Ledger.report(edit self, delivery: Delivery, on: Int) -> Text {
+  outcome = @run(delivery, day(on))
+  of_run(outcome, @casebook)
+}
+
+test "a report has each kind of notice, worst first, with its serial ranges" {
+  var book = Ledger.new()
+  first = Delivery {
+    lots: [
+      lot("A", 0, 0, 1999),
+      lot("B", 9, 2000, 2199),
+      lot("B", 9, 3000, 3099),
+      lot("C", 9, 4000, 4099),
+    ],
+    sales: List.filled_by(2200, machine => sale(machine, 9)),
+    claims: claims_for([2010, 2011, 2012, 2013], "pump", 20)
+      + claims_for([2001, 2002, 2003], "door", 20),
+  }
+
+  expect book.report(first, 38).contains("Cases: 2 new, 0 reopened, 0 worsening, 2 open in all\n")
+  book.dismiss(Subject { batch: "B", part: "door" }, "dropped pallet", day(39))
+
+  second = Delivery {
+    lots: [lot("C", 9, 4000, 4199)],
+    sales: [sale(3007, 9), sale(0, 9), sale(9999, 9)],
+    claims: claims_for([2014, 3007], "pump", 40)
+      + claims_for([2004], "door", 40)
+      + claims_for([5, 2100, 2101, 2102, 2103, 2104], "heater", 40),
+  }
+
+  expect book.report(second, 68) == """
+    Warranty early warning, as of 2020-03-09
+    Cases: 1 new, 1 reopened, 1 worsening, 3 open in all
+
+    WORSENING: batch B, pump
+      On 2020-02-08 it had 4, against 0.00 predicted
+      6 first failures in 201 machines sold, where earlier batches predict 0.00
+      Luck alone gives that many less than once in a million times
+      Serials DW2000 to DW2199: 5 failed, from DW2010 to DW2014
+      Serials DW3000 to DW3099: 1 failed, DW3007
+
+    NEW: batch B, heater
+      5 first failures in 201 machines sold, where earlier batches predict 0.10
+      Luck alone gives that many about once in 28,402 times
+      Serials DW2000 to DW2199: 5 failed, from DW2100 to DW2104
+      Serials DW3000 to DW3099: none failed
+
+    REOPENED: batch B, door
+      Dismissed on 2020-02-09: dropped pallet
+      4 first failures in 201 machines sold, where earlier batches predict 0.00
+      Luck alone gives that many about once in 14,575 times
+      Serials DW2000 to DW2199: 4 failed, from DW2001 to DW2004
+      Serials DW3000 to DW3099: none failed
+
+    Taken in: 0 batches, 2 sales and 9 claims (1 already known)
+    Build date or serial ranges replaced: C
+    In service: 2,201 machines, for 4,402 months in all
+    Claims: half arrive within 0 days, and 90% within 0
+    No verdict: 1 batch with fewer than 200 sold
+    Unlinked, and not counted: 1 sale and 0 claims
+
+    """
+}
