@@ -19,7 +19,14 @@ pub type Casebook { pub readonly cases: Map<Subject, Case> = Map() }
 
 pub Casebook is Bytes
 
-pub type Refusal = no_such_case | already_dismissed
+pub table Refusal   | message: Str {
+  no_such_case      | "there's no case for that batch and part"
+  already_dismissed | "that case has already been dismissed"
+}
+
+pub Refusal is Shown {
+  fn text(self) -> Text { @message }
+}
 
 pub fn Casebook.new() -> Casebook { Casebook {} }
 

@@ -16,12 +16,15 @@ data BadRow { problem: Text }
 // Parts match whatever their case, since many repair shops type them.
 pub fn part_name(typed: Str) -> Text { unicode.name_key(typed) }
 
+// Whether the text can go in a report without breaking its line, or acting on a terminal.
+pub fn is_printable(text: Str) -> Bool {
+  not text.chars.any(char => char.is_unsafe_to_print() or char is '\n' | '\r' | '\t')
+}
+
 fn cell(row: csv.Reader, column: Str) -> Text {
   text = unicode.trim(row.get(column) else panic("the columns have been checked"))
   if text.is_empty() { fail BadRow { problem: "{column} is empty" } }
-  if text.chars.any(char => char.is_unsafe_to_print() or char is '\n' | '\r' | '\t') {
-    fail BadRow { problem: "{column} has a control character" }
-  }
+  if not is_printable(text) { fail BadRow { problem: "{column} has a control character" } }
 
   text
 }

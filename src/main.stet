@@ -8,6 +8,8 @@ import ./intake { BadFile }
 import ./ledger { Delivery, Ledger }
 import ./report
 import ./storage
+import ./study { Subject }
+import ./views
 
 // Warns when young machines fail more often than earlier batches did at the same age.
 data Options {
@@ -17,6 +19,8 @@ data Options {
 
 type Command =
   | run(Run)  // take in new files, and report new and worsening cases
+  | cases(Cases)  // list the open cases
+  | dismiss(batch: Text, part: Text, Dismiss)  // set a case aside until more claims come in
 
 data Run {
   batches: List<cli.File>,  // CSV with batch, built, first_serial and last_serial
@@ -26,8 +30,20 @@ data Run {
   dry_run: Bool,            // print the report, but save nothing
 }
 
+data Cases {
+  all: Bool,  // list the dismissed ones too
+}
+
+data Dismiss {
+  reason: Reason,  // why, for whoever sees the case next
+}
+
+type Reason = Text where not it.is_blank() and intake.is_printable(it), "must be one line of text"
+
 Options is cli.Cli { data as "--data DIR", command as "COMMAND" }
 Run is cli.Cli { as_of as "--as-of DATE" }
+Cases is cli.Cli
+Dismiss is cli.Cli
 
 // A command that can't be carried out as it was given.
 data Refused { reasons: List<Text> }
@@ -74,10 +90,21 @@ fn run_and_report(edit book: Ledger, delivery: Delivery, as_of: time.Date) -> Te
   report.of_run(outcome, book.casebook)
 }
 
+fn dismiss(folder: Path, subject: Subject, reason: Reason) {
+  date = today()
+  storage.change(folder, (edit book) => {
+    book.dismiss(subject, reason, date)
+    "Dismissing batch {subject.batch}, {subject.part}\n"
+  })
+}
+
 fn carry_out(options: Options) {
   folder: Path = options.data?.path() else "warranty-data"
   match options.command {
     :run(run_options) => run(folder, run_options)
+    :cases(wanted) => io.write_stdout(views.case_list(storage.load(folder), wanted.all))
+    :dismiss(batch, part, why) =>
+      dismiss(folder, Subject { batch, part: intake.part_name(part) }, why.reason)
   }
 }
 

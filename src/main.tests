@@ -76,6 +76,46 @@ test "a case is announced once, and again when it worsens" with scenarios {
   })
 }
 
+test "a dismissed case is off the list until an additional claim reopens it" with scenarios {
+  with_tool(() => {
+    expect run_command("cases") == refusal("nothing has been run with this data folder yet")
+    _ = output(first_run)
+    expect output("cases") == """
+      Batch W09, pump
+        Open since 2020-04-07, and last reported on 2020-04-07
+        Now: failing more often
+        5 first failures in 200 machines sold, where earlier batches predict 0.10
+        Luck alone gives that many about once in 29,590 times
+        Serials DW3000 to DW3299: 5 failed, from DW3010 to DW3050
+
+      """
+    expect run_command("dismiss W01 pump --reason x")
+      == refusal("there's no case for that batch and part")
+    expect run_command("dismiss W09 pump --reason ' '").exit_code == 2
+    expect output("dismiss W09 Pump --reason 'one shop'") == "Dismissing batch W09, pump\n"
+    expect run_command("dismiss W09 pump --reason x")
+      == refusal("that case has already been dismissed")
+
+    expect output(first_run).contains("Cases: 0 new, 0 reopened, 0 worsening, 0 open in all")
+    expect output("cases") == "No open cases\n"
+    expect output("cases --all").contains(": one shop\n")
+    expect output(second_run).contains("REOPENED: batch W09, pump")
+    expect output("cases").contains("Open since 2020-04-07, and last reported on 2020-04-14")
+  })
+}
+
+test "a case is still listed after a correction takes away its sample or its failures"
+    with scenarios {
+  with_tool(() => {
+    _ = output(first_run)
+    for (last, now) in [(3099, "no verdict: too few sold"), (3005, "no young failures")] {
+      write_file("fix", "batch,built,first_serial,last_serial\nW09,2020-03-02,DW3000,DW{last}\n")
+      _ = output("run --batches fix --as-of 2020-04-07")
+      expect output("cases").ends_with("  Now: {now}\n")
+    }
+  })
+}
+
 test "a dry run, or a run in another folder, leaves the case to be announced" with scenarios {
   with_tool(() => {
     expect output("{first_run} {each("--dry-run", "--data other")}").contains("NEW: batch W09")
@@ -129,14 +169,15 @@ test "a case whose report was lost is announced by the next run" with scenarios 
 test "whatever fails, a run is saved whole or not at all" with scenarios {
   with_tool(() => {
     _ = output(first_run)
-    check_all_or_nothing(second_run, reads: ["{second_run} --dry-run"])
+    check_all_or_nothing(second_run, reads: ["cases --all", "{second_run} --dry-run"])
   })
 }
 
 table Concurrent | arguments: Str {
   claims         | "run --claims more --as-of 2020-04-14"
   later          | "run --as-of 2020-04-21"
-  read           | "run --as-of 2020-04-21 --dry-run"
+  dismiss        | "dismiss W09 pump --reason x"
+  read           | "cases"
 }
 
 test "two commands at once act as if one ran after the other" with scenarios {
