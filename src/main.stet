@@ -21,6 +21,9 @@ type Command =
   | run(Run)  // take in new files, and report new and worsening cases
   | cases(Cases)  // list the open cases
   | dismiss(batch: Text, part: Text, Dismiss)  // set a case aside until more claims come in
+  | show(batch: Text, part: Text)  // compare one part with earlier batches, month by month
+  | batches  // list each batch's months of service and verdict
+  | unlinked  // list the sales and claims that aren't counted
 
 data Run {
   batches: List<cli.File>,  // CSV with batch, built, first_serial and last_serial
@@ -90,6 +93,8 @@ fn run_and_report(edit book: Ledger, delivery: Delivery, as_of: time.Date) -> Te
   report.of_run(outcome, book.casebook)
 }
 
+fn subject_of(batch: Str, part: Str) -> Subject { Subject { batch, part: intake.part_name(part) } }
+
 fn dismiss(folder: Path, subject: Subject, reason: Reason) {
   date = today()
   storage.change(folder, (edit book) => {
@@ -103,8 +108,11 @@ fn carry_out(options: Options) {
   match options.command {
     :run(run_options) => run(folder, run_options)
     :cases(wanted) => io.write_stdout(views.case_list(storage.load(folder), wanted.all))
-    :dismiss(batch, part, why) =>
-      dismiss(folder, Subject { batch, part: intake.part_name(part) }, why.reason)
+    :dismiss(batch, part, why) => dismiss(folder, subject_of(batch, part), why.reason)
+    :show(batch, part) =>
+      io.write_stdout(views.detail(storage.load(folder), subject_of(batch, part)))
+    :batches => io.write_stdout(views.batch_list(storage.load(folder)))
+    :unlinked => io.write_stdout(views.unlinked_list(storage.load(folder)))
   }
 }
 

@@ -116,6 +116,57 @@ test "a case is still listed after a correction takes away its sample or its fai
   })
 }
 
+test "show gives the months and the machines behind a verdict" with scenarios {
+  with_tool(() => {
+    _ = output(first_run)
+    _ = output(second_run)
+    expect output("show W09 PUMP").ends_with("""
+      month  machines  failures  predicted  earlier machines  earlier failures
+          1       200         5       0.10             2,000                 1
+          2       200         1       0.00             2,000                 0
+
+      serial  sold        first failed  age in days
+      DW3010  2020-03-09  2020-03-15              6
+      DW3011  2020-03-09  2020-03-15              6
+      DW3012  2020-03-09  2020-03-15              6
+      DW3013  2020-03-09  2020-03-15              6
+      DW3050  2020-03-09  2020-03-15              6
+      DW3060  2020-03-09  2020-04-10             32
+
+      """)
+    expect output("show W10 pump") == "Batch W10, pump\n  Now: no verdict: too few sold\n"
+    expect run_command("show W99 pump") == refusal("there's no batch with that name")
+    expect run_command("show W09 pmup") == refusal("no claim has named that part")
+  })
+}
+
+test "batches gives each one's service and verdict" with scenarios {
+  with_tool(() => {
+    _ = output(first_run)
+    expect output("batches") == """
+      batch  built        sold  months in service  failures  verdict
+      W01    2020-01-06  2,000              6,000         1  no verdict: too few earlier machines
+      W09    2020-03-02    200                200         5  failing more often: pump
+      W10    2020-03-09      0                  0         0  no verdict: too few sold
+
+      """
+  })
+}
+
+test "a claim is unlinked until its machine's sale is registered" with scenarios {
+  with_tool(() => {
+    _ = output(first_run)
+    expect output("unlinked") == """
+      serial  record          date        why it isn't counted
+      DW3400  claim for pump  2020-03-15  no sale is registered
+
+      """
+    write_file("late", "serial,sold\nDW3400,2020-03-10\n")
+    _ = output("run --sales late --as-of 2020-04-14")
+    expect output("unlinked") == "Every sale and claim is linked\n"
+  })
+}
+
 test "a dry run, or a run in another folder, leaves the case to be announced" with scenarios {
   with_tool(() => {
     expect output("{first_run} {each("--dry-run", "--data other")}").contains("NEW: batch W09")

@@ -52,6 +52,11 @@ pub fn Production.lot_of(self, serial: Serial) -> read Lot? {
   if after > 0 and @lots[after - 1].serials.has(serial) { @lots[after - 1] } else { none }
 }
 
+// Writes a serial with its leading zeros, if it's in a lot that says how many it has.
+pub fn Production.label(self, serial: Serial) -> Text {
+  if @lot_of(serial) is some(lot) { lot.serials.label(serial.number) } else { "{serial}" }
+}
+
 // Returns the batches, oldest first.
 pub fn Production.batches(self) -> List<Batch> {
   var by_name = Map<Text, Batch>()

@@ -1,9 +1,23 @@
 // What the commands that only look at the ledger print.
+import unicode
 import ./cases { Case }
-import ./fleet { History }
+import ./cohort
+import ./fleet { Failure, History }
 import ./ledger { Ledger }
+import ./policy { Policy }
+import ./production { Production }
 import ./report
-import ./study { Finding }
+import ./study { Comparison, Finding, Subject }
+import ./verdict { AgePair, Verdict }
+
+pub table Unknown | message: Str {
+  batch           | "there's no batch with that name"
+  part            | "no claim has named that part"
+}
+
+pub Unknown is Shown {
+  fn text(self) -> Text { @message }
+}
 
 fn status(case: Case) -> Text {
   if case.dismissal is some(dismissal) {
@@ -46,4 +60,107 @@ pub fn case_list(book: Ledger, with_dismissed: Bool) -> Text {
   }
 
   entries.join("\n")
+}
+
+// An engineer can check a verdict by this. It covers only the ages that were compared.
+fn month_table(ages: [AgePair], policy: Policy) -> Text {
+  var rows: List<List<Text>> = [
+    ["month", "machines", "failures", "predicted", "earlier machines", "earlier failures"],
+  ]
+  for at, days in ages.chunks(cohort.days_per_month).list() {
+    compared = days.filter(age => age.is_comparable(policy))
+    first = compared.first() else continue
+    evidence = verdict.weigh(compared, policy)
+    rows.push([
+      "{at + 1}",
+      first.own.machines.with_commas(),
+      evidence.failures.with_commas(),
+      "{evidence.expected}",
+      first.earlier.machines.with_commas(),
+      compared.sum(age => age.earlier.failures).with_commas(),
+    ])
+  }
+
+  unicode.format_table(rows, List.filled(6, unicode.Align.right))
+}
+
+fn failure_table(production: Production, failures: [Failure]) -> Text {
+  var rows: List<List<Text>> = [["serial", "sold", "first failed", "age in days"]]
+  for failure in failures.sorted_by(failure => (failure.serial.prefix[..], failure.serial.number)) {
+    rows.push([
+      production.label(failure.serial),
+      "{failure.sold}",
+      "{failure.failed}",
+      "{failure.age()}",
+    ])
+  }
+
+  unicode.format_table(rows, [:left, :left, :left, :right])
+}
+
+// Shows how one part has fared in one batch, whether or not it has a case.
+pub fn detail(book: Ledger, subject: Subject) -> Text {
+  current = book.study()
+  if current.fleet.history(subject.batch) is none { fail Unknown.batch }
+
+  // A mistyped part would otherwise be called normal.
+  if not book.records.claims.any((visit, _) => visit.part == subject.part) { fail Unknown.part }
+
+  var text = "Batch {subject.batch}, {subject.part}\n"
+  if book.casebook.cases.get(subject) is some(case) { text.add("  {status(case)}\n") }
+  current.each_comparison(comparison => {
+    if comparison.history.batch.name != subject.batch { return }
+    finding = comparison.finding(subject.part, book.policy)
+    text.add(finding_lines(comparison.history, finding))
+    if finding.verdict is :too_few_machines | :no_baseline { return }
+    text.add("\n{month_table(comparison.ages(subject.part), book.policy)}")
+    if not finding.failures.is_empty() {
+      text.add("\n{failure_table(book.production, finding.failures)}")
+    }
+  })
+
+  text
+}
+
+fn batch_verdict(comparison: Comparison, policy: Policy) -> Text {
+  reason = verdict.withheld(comparison.own.machines(), comparison.earlier.machines(), policy)
+  if reason is some(withheld) { return withheld.label }
+  parts = comparison.own.failed_parts()
+    .filter(part => comparison.finding(part, policy).verdict is :excess)
+  if parts.is_empty() { Verdict.normal.label } else { "{Verdict.excess.label}: {parts.join(", ")}" }
+}
+
+pub fn batch_list(book: Ledger) -> Text {
+  current = book.study()
+  var rows: List<List<Text>> = [
+    ["batch", "built", "sold", "months in service", "failures", "verdict"],
+  ]
+  current.each_comparison(comparison => {
+    history = comparison.history
+    rows.push([
+      history.batch.name,
+      "{history.batch.built}",
+      history.machines_sold().with_commas(),
+      cohort.months_in_service(history, current.as_of).with_commas(),
+      history.failures.size.with_commas(),
+      batch_verdict(comparison, book.policy),
+    ])
+  })
+
+  unicode.format_table(rows, [:left, :left, :right, :right, :right])
+}
+
+pub fn unlinked_list(book: Ledger) -> Text {
+  linked = book.study().fleet
+  var rows: List<List<Text>> = [["serial", "record", "date", "why it isn't counted"]]
+  for (sale, obstacle) in linked.unlinked_sales {
+    rows.push([book.production.label(sale.serial), "sale", "{sale.sold}", obstacle.message])
+  }
+
+  for (visit, obstacle) in linked.unlinked_claims {
+    record = "claim for {visit.part}"
+    rows.push([book.production.label(visit.serial), record, "{visit.failed}", obstacle.message])
+  }
+
+  if rows.size == 1 { "Every sale and claim is linked\n" } else { unicode.format_table(rows, []) }
 }
