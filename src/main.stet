@@ -6,6 +6,7 @@ import time
 import zone
 import ./intake { BadFile }
 import ./ledger { Delivery, Ledger }
+import ./policy { Minimum, Months, Policy, Ratio }
 import ./report
 import ./storage
 import ./study { Subject }
@@ -24,6 +25,7 @@ type Command =
   | show(batch: Text, part: Text)  // compare one part with earlier batches, month by month
   | batches  // list each batch's months of service and verdict
   | unlinked  // list the sales and claims that aren't counted
+  | settings(Settings)  // print the settings, or change them for later runs
 
 data Run {
   batches: List<cli.File>,  // CSV with batch, built, first_serial and last_serial
@@ -41,12 +43,21 @@ data Dismiss {
   reason: Reason,  // why, for whoever sees the case next
 }
 
+data Settings {
+  young_months: Months? = none,   // compare failures up to this age
+  min_machines: Minimum? = none,  // give no verdict on fewer machines sold than this
+  min_failures: Minimum? = none,  // raise no case on fewer first failures than this
+  min_ratio: Ratio? = none,       // a case needs this many times the predicted failures
+  odds: Minimum? = none,          // luck must explain a case at most once in this many times
+}
+
 type Reason = Text where not it.is_blank() and intake.is_printable(it), "must be one line of text"
 
 Options is cli.Cli { data as "--data DIR", command as "COMMAND" }
 Run is cli.Cli { as_of as "--as-of DATE" }
 Cases is cli.Cli
 Dismiss is cli.Cli
+Settings is cli.Cli
 
 // A command that can't be carried out as it was given.
 data Refused { reasons: List<Text> }
@@ -103,6 +114,24 @@ fn dismiss(folder: Path, subject: Subject, reason: Reason) {
   })
 }
 
+fn change_settings(folder: Path, wanted: Settings) {
+  if wanted == Settings {} {
+    return io.write_stdout(views.settings(storage.load(folder).policy))
+  }
+
+  storage.change(folder, (edit book) => {
+    book.policy = Policy {
+      young_months: wanted.young_months else book.policy.young_months,
+      min_machines: wanted.min_machines else book.policy.min_machines,
+      min_failures: wanted.min_failures else book.policy.min_failures,
+      min_ratio: wanted.min_ratio else book.policy.min_ratio,
+      odds: wanted.odds else book.policy.odds,
+    }
+
+    views.settings(book.policy)
+  })
+}
+
 fn carry_out(options: Options) {
   folder: Path = options.data?.path() else "warranty-data"
   match options.command {
@@ -113,6 +142,7 @@ fn carry_out(options: Options) {
       io.write_stdout(views.detail(storage.load(folder), subject_of(batch, part)))
     :batches => io.write_stdout(views.batch_list(storage.load(folder)))
     :unlinked => io.write_stdout(views.unlinked_list(storage.load(folder)))
+    :settings(wanted) => change_settings(folder, wanted)
   }
 }
 

@@ -167,6 +167,28 @@ test "a claim is unlinked until its machine's sale is registered" with scenarios
   })
 }
 
+test "settings last, and decide the next run's verdicts" with scenarios {
+  with_tool(() => {
+    _ = output("settings --min-machines 201 --young-months 6 --odds 500")
+    _ = output("settings --min-ratio 2.25 --min-failures 4")
+    expect output("settings") == """
+      --young-months  6
+      --min-machines  201
+      --min-failures  4
+      --min-ratio     2.25
+      --odds          500
+
+      """
+    expect output(first_run).contains("Cases: 0 new")
+    _ = output("settings --min-machines 200")
+    expect output(first_run).contains("NEW: batch W09, pump")
+
+    for wrong in ["--min-machines 0", "--min-ratio 1", "--young-months 0", "--odds 0"] {
+      expect run_command("settings {wrong}").exit_code == 2
+    }
+  })
+}
+
 test "a dry run, or a run in another folder, leaves the case to be announced" with scenarios {
   with_tool(() => {
     expect output("{first_run} {each("--dry-run", "--data other")}").contains("NEW: batch W09")
@@ -225,6 +247,7 @@ test "whatever fails, a run is saved whole or not at all" with scenarios {
 }
 
 table Concurrent | arguments: Str {
+  settings       | "settings --min-failures 7"
   claims         | "run --claims more --as-of 2020-04-14"
   later          | "run --as-of 2020-04-21"
   dismiss        | "dismiss W09 pump --reason x"

@@ -164,3 +164,14 @@ pub fn unlinked_list(book: Ledger) -> Text {
 
   if rows.size == 1 { "Every sale and claim is linked\n" } else { unicode.format_table(rows, []) }
 }
+
+pub fn settings(policy: Policy) -> Text {
+  rows: List<List<Text>> = [
+    ["--young-months", "{policy.young_months}"],
+    ["--min-machines", "{policy.min_machines}"],
+    ["--min-failures", "{policy.min_failures}"],
+    ["--min-ratio", "{policy.min_ratio}"],
+    ["--odds", "{policy.odds}"],
+  ]
+  unicode.format_table(rows, [])
+}
