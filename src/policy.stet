@@ -9,5 +9,8 @@ pub data Policy {
   min_machines: Minimum = 200,
   min_failures: Minimum = 3,
   min_ratio: Ratio = 1.5,
-  odds: Minimum = 1000,  // Luck has to explain the failures at most once in this many times.
+
+  // Luck has to explain the failures at most once in this many times. It's high because every part
+  // of every batch gets another chance of a false alarm each week.
+  odds: Minimum = 10_000,
 }

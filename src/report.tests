@@ -13,6 +13,7 @@ fn Ledger.report(edit self, delivery: Delivery, on: Int) -> Text {
 
 test "a report has each kind of notice, worst first, with its serial ranges" {
   var book = Ledger.new()
+  book.policy.odds = 1000
   first = Delivery {
     lots: [
       lot("A", 0, 0, 1999),

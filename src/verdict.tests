@@ -35,8 +35,8 @@ test "below the minimum sample there's no verdict, however bad it looks" {
 }
 
 test "an excess has to be many enough, large enough and unlikely enough" {
-  expect judge(200, 200, evidence(3, 2, 0.001), Policy {}) == :excess
+  expect judge(200, 200, evidence(3, 2, 0.0001), Policy {}) == :excess
   expect judge(200, 200, evidence(2, 0, 0.0), Policy {}) == :normal
   expect judge(200, 200, evidence(3, 2.01, 0.0), Policy {}) == :normal
-  expect judge(200, 200, evidence(3, 0, 0.0011), Policy {}) == :normal
+  expect judge(200, 200, evidence(3, 0, 0.00011), Policy {}) == :normal
 }
