@@ -1,0 +1,101 @@
+#!/usr/bin/env python3
+"""Feeds the built program a made-up maker's files, in which one batch has a bad pump.
+
+It has to find that batch while it's young, and raise few other cases. A second, much larger fleet
+tries it at real size.
+"""
+import collections
+import datetime
+import os
+import random
+import re
+import subprocess
+import time
+
+START = datetime.date(2020, 1, 6)
+HEADERS = {
+    "batches": "batch,built,first_serial,last_serial",
+    "sales": "serial,sold",
+    "claims": "serial,part,failed,received",
+}
+# Each part's chance of ever failing, and its mean age in days if it does.
+PARTS = {"pump": (0.02, 300), "heater": (0.03, 500), "inlet hose": (0.01, 2)}
+PARTS.update({f"part {number}": (0.003, 250) for number in range(20)})
+
+
+def date(day):
+    return (START + datetime.timedelta(day)).isoformat()
+
+
+def make_fleet(weeks, size, bad_week):
+    """Returns each file's rows, with the day on which the maker learns of each."""
+    rng = random.Random(1)
+    rows = collections.defaultdict(list)
+    for week in range(weeks):
+        built, first = week * 7, week * size
+        lot = f"W{week},{date(built)},DW{first:08},DW{first + size - 1:08}"
+        rows["batches"].append((built, lot))
+        sold = {}
+        for number in range(first, first + size):
+            if rng.random() < 0.9:
+                day = sold[f"DW{number:08}"] = built + 7 + int(rng.expovariate(1 / 40))
+                rows["sales"].append((day, f"DW{number:08},{date(day)}"))
+        for part, (chance, mean_age) in PARTS.items():
+            if (week, part) == (bad_week, "pump"):
+                chance *= 5
+            for serial in [serial for serial in sold if rng.random() < chance]:
+                failed = sold[serial] + int(rng.expovariate(1 / mean_age))
+                for visit in [failed, failed + 9][: rng.choice([1, 1, 2])]:
+                    received = visit + int(rng.expovariate(1 / 21))
+                    rows["claims"].append((received, f"{serial},{part},{date(visit)},{date(received)}"))
+    return rows
+
+
+def run(folder, rows, after, until):
+    command = [os.environ["PROGRAM"], "--data", folder, "run", "--as-of", date(until)]
+    for name, header in HEADERS.items():
+        with open(f"{name}.csv", "w") as file:
+            print(header, *(row for day, row in rows[name] if after < day <= until), sep="\n", file=file)
+        command += [f"--{name}", f"{name}.csv"]
+    began = time.monotonic()
+    report = subprocess.run(command, check=True, stdout=subprocess.PIPE, text=True).stdout
+    return report, time.monotonic() - began
+
+
+def batches(folder):
+    return subprocess.check_output([os.environ["PROGRAM"], "--data", folder, "batches"])
+
+
+def week_by_week():
+    rows = make_fleet(weeks=60, size=2000, bad_week=30)
+    opened, worsened = {}, set()
+    for week in range(70):
+        report, _ = run("weekly", rows, week * 7 - 7, week * 7)
+        for case in re.findall(r"^NEW: batch (.*)$", report, re.M):
+            assert case not in opened, f"{case} was opened twice"
+            opened[case] = week
+        worsened.update(re.findall(r"^WORSENING: batch (.*)$", report, re.M))
+    print("opened in week:", opened)
+    assert opened["W30, pump"] <= 30 + 17, "the bad batch wasn't found in four months"
+    assert "W30, pump" in worsened
+
+    # There are 60 batches of 23 parts, each judged many times at odds of 1 in 10,000.
+    assert len(opened) - 1 <= 2, "too many false alarms"
+
+    # The true median delay is 14 days.
+    assert 12 <= int(re.search(r"half arrive within (\d+) days", report)[1]) <= 16
+
+    run("at-once", rows, -1, 69 * 7)
+    assert batches("at-once") == batches("weekly"), "it matters how the files were split"
+
+
+def at_real_size():
+    rows = make_fleet(weeks=260, size=8000, bad_week=240)
+    report, first_seconds = run("large", rows, -1, 259 * 7)
+    assert "NEW: batch W240, pump" in report
+    report, weekly_seconds = run("large", rows, 259 * 7, 260 * 7)
+    print(report, f"five years took {first_seconds:.1f} s, and a week {weekly_seconds:.1f} s")
+
+
+week_by_week()
+at_real_size()
