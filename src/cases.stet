@@ -58,6 +58,26 @@ pub fn Casebook.review(
   findings: Map<Subject, Finding>,
   as_of: time.Date,
 ) -> List<Notice> {
+  // A dismissed case stays as it is, unless its finding counts a claim that came in later.
+  claim every subject, was in old @cases {
+    if was.dismissal is some(dismissal) and @cases.get(subject) != was {
+      findings.get(subject) is some(finding)
+        and any failure in finding.failures { failure.claim_number >= dismissal.claims_known }
+    }
+  }
+
+  // Only an excess opens or changes a case, and the engineers hear of it.
+  claim every subject: Subject {
+    if @cases.get(subject) != (old @cases).get(subject) {
+      findings.get(subject)?.verdict == :excess and result.any(notice => notice.subject == subject)
+    }
+  }
+
+  // Every excess has a case.
+  claim every subject, finding in findings {
+    if finding.verdict is :excess { @cases.has(subject) }
+  }
+
   var notices = List<Notice>()
   for subject, finding in findings {
     change = change_for(@cases.get(subject), finding) else continue

@@ -82,6 +82,25 @@ fn with_visit(known: Failure, visit: Visit, receipt: Receipt) -> Failure {
 }
 
 fn first_failures(sale_dates: SaleDates, claims: Map<Visit, Receipt>) -> Map<MachinePart, Failure> {
+  // Each failure is filed under its own machine and part, so there's at most one for each. It
+  // happened in service, on the day of a visit.
+  claim every key, failure in result {
+    key.serial == failure.serial
+      and key.part == failure.part
+      and sale_dates.get(key.serial) == failure.sold
+      and failure.sold <= failure.failed
+      and claims.has(Visit { serial: key.serial, part: key.part, failed: failure.failed })
+  }
+
+  // No visit in service is missed, and none makes its failure look later or newer than it is.
+  claim every visit, receipt in claims {
+    if sale_dates.get(visit.serial) is some(sold) and sold <= visit.failed {
+      result.get(MachinePart { serial: visit.serial, part: visit.part }) is some(failure)
+        and failure.failed <= visit.failed
+        and failure.claim_number <= receipt.number
+    }
+  }
+
   var failures = Map<MachinePart, Failure>()
   for visit, receipt in claims {
     sold = sale_dates.get(visit.serial) else continue

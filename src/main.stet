@@ -12,6 +12,9 @@ import ./storage
 import ./study { Subject }
 import ./views
 
+// Every write goes through the one function that prints first.
+claim never uses files except [files.read, storage.change]
+
 // Warns when young machines fail more often than earlier batches did at the same age.
 data Options {
   data: cli.File?,  // the folder that keeps the ledger (default: warranty-data)
