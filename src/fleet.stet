@@ -40,6 +40,12 @@ pub fn Failure.age(self) -> Int { time.days_between(@sold, @failed) }
 
 pub fn History.machines_sold(self) -> Int { @sales.values().sum() }
 
+fn History.count_sale(edit self, sold: time.Date) {
+  claim @sales.values().sum() == (old @sales).values().sum() + 1
+
+  @sales.get_or_insert(sold, 0) += 1
+}
+
 pub fn Fleet.history(self, batch: Str) -> read History? {
   @histories.first_where(history => history.batch.name == batch)
 }
@@ -101,6 +107,10 @@ fn first_failures(sale_dates: SaleDates, claims: Map<Visit, Receipt>) -> Map<Mac
     }
   }
 
+  claim every _, failure in result {
+    any _, receipt in claims { receipt.number == failure.claim_number }
+  }
+
   var failures = Map<MachinePart, Failure>()
   for visit, receipt in claims {
     sold = sale_dates.get(visit.serial) else continue
@@ -128,14 +138,41 @@ fn batch_of(production: Production, serial: Serial) -> Str {
   lot.batch
 }
 
+spec fn numbered_below(failures: [Failure], count: Int) -> Bool {
+  every failure in failures { failure.claim_number < count }
+}
+
+spec fn machines_in(histories: [History]) -> Int {
+  histories.sum(history => history.sales.values().sum())
+}
+
 pub fn link(production: Production, records: Records) -> Fleet {
+  claim every history in result.histories { numbered_below(history.failures, records.claims.size) }
+
+  // Only machines with a registered sale are counted.
+  claim machines_in(result.histories) == first_sales(production, records.sales).size
+
   var histories = Map.of(production.batches(), batch => (batch.name, History { batch }))
   sale_dates = first_sales(production, records.sales)
+  prove every _, history in histories { history.sales.is_empty() }
+  prove every history in histories.values() { history.sales.values().sum() == 0 }
+  prove machines_in(histories.values()) == 0
+  spec var counted = 0
   for serial, sold in sale_dates {
-    histories[batch_of(production, serial)].sales.increment(sold)
+    invariant machines_in(histories.values()) == counted
+      and counted == sale_dates.size - _rest.size()
+    invariant every _, history in histories { history.failures.is_empty() }
+
+    histories[batch_of(production, serial)].count_sale(sold)
+    spec counted += 1
   }
 
   for _, failure in first_failures(sale_dates, records.claims) {
+    invariant machines_in(histories.values()) == sale_dates.size
+    invariant every _, history in histories {
+      numbered_below(history.failures, records.claims.size)
+    }
+
     histories[batch_of(production, failure.serial)].failures.push(failure)
   }
 

@@ -76,6 +76,11 @@ fn Ledger.take_in(edit self, delivery: Delivery) -> Tally {
 
 // Nothing in the delivery may be dated after `as_of`, apart from a batch that's still to be built.
 pub fn Ledger.run(edit self, delivery: Delivery, as_of: time.Date) -> Outcome {
+  // Until the ledger gains a claim, a dismissed case stays dismissed, whatever else has changed.
+  claim every subject, was in old @casebook.cases {
+    if was.dismissal?.claims_known == @records.claims.size { @casebook.cases.get(subject) == was }
+  }
+
   if @as_of is some(last_run) and as_of < last_run { fail BeforeLastRun { last_run } }
   tally = @take_in(delivery)
   @as_of = as_of
