@@ -9,6 +9,8 @@
   fault that goes unmended for many batches slowly becomes the norm for later ones.
 - **Is a repeat visit an "additional claim"?** Not here. It isn't a new failure, so it doesn't
   reopen a dismissed case.
+- **Should a wrong sale or claim be correctable?** The spec only accumulates them, so none can be
+  withdrawn. Nor can a batch be renamed or removed, though its dates and ranges can be replaced.
 
 ## Rules that must always hold
 1. A machine that hasn't been sold adds no time in service.
@@ -18,3 +20,27 @@
 4. A batch below the minimum sample gets no verdict, and so raises no case.
 5. A case that I dismissed stays dismissed until an additional claim comes in.
 6. A run is saved whole or not at all, and never before its report has been written.
+
+## Other rules
+- A serial is ASCII and ends in a digit. Its case and that number's leading zeros don't matter.
+- A part's name matches whatever its case. A batch's name has to match exactly.
+- A batch may have several rows, and its build date is their earliest. A run that names a batch again
+  replaces all of its rows, and says so if they changed. No two ranges may overlap.
+- Batches built on the same day aren't compared with each other.
+- One bad row refuses the whole run, and all of that file's bad rows are listed. A sale or a claim
+  dated after the run is bad, and so is a claim received before its failure.
+- A run can't be dated before the last one, or after today in the machine's time zone.
+- Service starts on a machine's earliest sale that isn't before its range was built. That day and
+  the run's both count.
+- A sale or a claim that can't be linked is kept, and counts once it can be.
+- A repair before the sale isn't a failure in service, and doesn't hide a later one.
+- A claim is the same claim if its serial, part and day of failure are. Its earliest `received` holds.
+- An age is compared only if the minimum sample of earlier machines has reached it.
+- However slow claims are, a day of service counts for at least a tenth of a day.
+- A case is worsening if it's still failing more often, has more failures than when it was last
+  reported, and is at least one whole failure further above the prediction.
+- A case stays open until it's dismissed, even if its batch comes to look normal.
+- A dismissed case reopens if it's still failing more often, and counts a machine whose first claim
+  for that part was taken in after the dismissal. A claim that was waiting to be linked isn't enough.
+- If a command is stopped between printing and saving, the next run repeats its notices.
+- New settings show at once in `cases`, `show` and `batches`, but only a run opens a case.
