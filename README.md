@@ -68,7 +68,7 @@ parts and a batch a week had about one false case a year.
 - A batch whose count of machines sold is below the minimum gets no verdict. Only the verdict
   "failing more often" opens a case, and that needs more failures than were predicted.
 - No run reopens a dismissed case until a claim has been added since, and a claim that's sent again
-  isn't added. That it has to be a new failure of that part in that batch is partly only tested.
+  isn't added. That claims for other parts and batches don't reopen it is only tested.
 - The ledger is never saved before the command's output has been written.
 
 The rest is tested: reading the files, matching ages and earlier batches (against a plain model),
