@@ -1,10 +1,7 @@
+import ./model { Made, Repair, Sold, World }
 import ./production { Lot, Production }
 import ./records { Records }
 import ./samples { day, lot, sale, visit }
-
-// Days are numbers here, as in `samples.day`.
-data Sold { machine: Int, day: Int }
-data Repair { machine: Int, part: Text, failed: Int, received: Int }
 
 fn study_of(lots: [Lot], sales: [Sold], repairs: [Repair], as_of: Int, policy: Policy) -> Study {
   var production = Production.new(), records = Records.new()
@@ -55,56 +52,49 @@ test "as many claims so soon is an excess, if most claims are slow" {
   expect (found.verdict, found.evidence.expected) == (:excess, 9.75)
 }
 
+test "a batch that fails twice as often looks it, though many of its claims are on their way" {
+  days_in_service = each(20, 30, 45, 60)
+  var in_a = List<(Int, Int)>(), in_b = List<(Int, Int)>()
+  for age in 0..60 {
+    for delay in [0, 10, 20] {
+      in_a.push((age, delay))
+      if age + delay < days_in_service { in_b.extend([(age, delay), (age, delay)]) }
+    }
+  }
+
+  evidence = second_batch(401 - days_in_service, in_a, in_b).evidence
+  ratio = F64(evidence.failures) * 100.0 / F64(evidence.expected.units)
+
+  // It's a little over 2, since the pumps that have failed leave fewer that can.
+  expect 2.0 <= ratio <= 2.2
+}
+
 // A small world for the model. Its 12 machines are in batches of 3, and the middle two batches
 // were built on the same day.
 const today = 45
 const built = [0, 4, 4, 8]
 type Machine = Int where 0 <= it <= 12  // The last is in no batch.
 type Day = Int where 0 <= it <= today
+type Few = Int where 1 <= it <= 4  // A world this small needs low thresholds to have an excess.
 type Part = pump | door
 
-data World { sales: List<Sold>, repairs: List<Repair> }
-
-fn World.start(self, machine: Int) -> Int? {
-  earliest = try built.get(machine / 3)
-  @sales
-    .filter(sold => sold.machine == machine and sold.day >= earliest)
-    .map(sold => sold.day)
-    .min()
-}
-
-fn World.failure_age(self, machine: Int, part: Str) -> Int? {
-  start = try @start(machine)
-  @repairs
-    .filter(repair => repair.machine == machine and repair.part == part and repair.failed >= start)
-    .map(repair => repair.failed - start)
-    .min()
-}
-
-// Returns the machines, exposure and failures at one age, going machine by machine.
-fn World.at_age(self, machines: [Int], part: Str, age: Int, late: Delays) -> (Int, Int, Int) {
-  var reached = 0, exposure = 0, failures = 0
-  for machine in machines {
-    start = @start(machine) else continue
-    if start + age > today { continue }
-    reached += 1
-    failed = @failure_age(machine, part)
-    if failed == age { failures += 1 }
-    if failed is some(when) and when < age { continue }
-    exposure += late.share(today - start - age)
-  }
-
-  (reached, exposure, failures)
-}
-
-// The shares of late claims come from the code, and have their own tests.
 test "findings match a model that follows each machine day by day" (
   sale_days: [Day; 13],
   unsold: List<Machine>,
   resales: List<(Machine, Day)>,
   claims: List<(Machine, Part, Day, Day)>,
+  min_failures: Few,
+  odds: Few,
 ) {
-  var world = World { sales: [], repairs: [] }
+  made = List.filled_by(4, at => Made {
+    batch: "{at}",
+    built: built[at],
+    first: at * 3,
+    last: at * 3 + 2,
+  })
+
+  policy = Policy { young_months: 1, min_machines: 2, min_failures, odds }
+  var world = World { lots: made, today, policy }
   for machine, sold in sale_days {
     if not unsold.first_items(3).has(machine) { world.sales.push(Sold { machine, day: sold }) }
   }
@@ -114,35 +104,14 @@ test "findings match a model that follows each machine day by day" (
     world.repairs.push(Repair { machine, part: part.name, failed: min(a, b), received: max(a, b) })
   }
 
-  lots = List.filled_by(4, at => lot("{at}", built[at], at * 3, at * 3 + 2))
-  policy = Policy { young_months: 1, min_machines: 2 }
-  study = study_of(lots, world.sales, world.repairs, today, policy)
-  findings = study.findings()
-  machines = List.filled_by(12, machine => machine)
-  for batch in 0..4 {
-    own = machines.filter(machine => machine / 3 == batch)
-    earlier = machines.filter(machine => built[machine / 3] < built[batch])
+  lots = made.map(each => lot(each.batch, each.built, each.first, each.last))
+  findings = study_of(lots, world.sales, world.repairs, today, policy).findings()
+  for each in made {
     for part in ["pump", "door"] {
-      found = findings.get(Subject { batch: "{batch}", part })
-      expect (found is not none)
-        == own.any(machine => world.failure_age(machine, part) is some(age) and age < 30)
-      finding = found else continue
-
-      var failures = 0, expected = 0.0
-      for age in 0..30 {
-        (_, exposure, failed) = world.at_age(own, part, age, study.delays)
-        (reached, old_exposure, old_failed) = world.at_age(earlier, part, age, study.delays)
-        if reached < 2 or old_exposure == 0 { continue }
-        failures += failed
-        expected += F64(old_failed) / F64(old_exposure) * F64(exposure)
-      }
-
-      expect finding.evidence.failures == failures and finding.failures.size == failures
-      expect (F64(finding.evidence.expected.units) - expected * 100.0).abs() < 0.501
-      is_small = own.count(machine => world.start(machine) is not none) < 2
-      has_past = earlier.count(machine => world.start(machine) is not none) >= 2
-      expect (finding.verdict is :too_few_machines) == is_small
-      expect (finding.verdict is :no_baseline) == (not is_small and not has_past)
+      found = findings.get(Subject { batch: each.batch, part })
+      figures = world.figures(each.batch, part)
+      expect (found is none) == (figures is none)
+      if (found, figures) is (some(finding), some(wanted)) { wanted.expect_same(finding, policy) }
     }
   }
 }

@@ -1,0 +1,148 @@
+// A slow, plain model of the rules, which follows each machine day by day. It works from the rows
+// as they were sent, and calls none of the code that it checks. Days are numbers, as in
+// `samples.day`.
+import ./policy { Policy }
+import ./study { Finding }
+import ./verdict { Verdict }
+
+pub data Made { batch: Text, built: Int, first: Int, last: Int }
+pub data Sold { machine: Int, day: Int }
+pub data Repair { machine: Int, part: Text, failed: Int, received: Int }
+
+pub data World {
+  lots: List<Made>,
+  sales: List<Sold> = [],
+  repairs: List<Repair> = [],
+  today: Int,
+  policy: Policy,
+}
+
+// A sold machine, with the age at which one of its parts first failed.
+data Life { machine: Int, start: Int, failure_age: Int? }
+
+// `failed` has the machines whose failures were compared.
+pub data Figures { sold: Int, earlier_sold: Int, failed: List<Int>, expected: F64, chance: F64 }
+
+fn World.start(self, machine: Int) -> Int? {
+  lot = try @lots.first_where(each => each.first <= machine <= each.last)
+  @sales
+    .filter(sold => sold.machine == machine and sold.day >= lot.built)
+    .map(sold => sold.day)
+    .min()
+}
+
+fn World.visits_in_service(self, machine: Int, part: Str) -> List<Repair> {
+  start = @start(machine) else return []
+  @repairs.filter(each => each.machine == machine and each.part == part and each.failed >= start)
+}
+
+fn World.lives(self, lots: [Made], part: Str) -> List<Life> {
+  var lives = List<Life>()
+  for lot in lots {
+    for machine in lot.first..=lot.last {
+      start = @start(machine) else continue
+      failure_age = @visits_in_service(machine, part).map(each => each.failed - start).min()
+      lives.push(Life { machine, start, failure_age })
+    }
+  }
+
+  lives
+}
+
+// For each number of days, the millionths of claims that arrive that soon.
+fn World.shares(self) -> List<Int> {
+  // Each failure is the days that it took to be heard of, and the days since it happened.
+  var failures = List<(Int, Int)>()
+  for (machine, part) in Set.of(@repairs.map(each => (each.machine, each.part))) {
+    visits = @visits_in_service(machine, part)
+    failed = visits.map(each => each.failed).min() else continue
+    heard = visits.map(each => each.received).min() else continue
+    failures.push((heard - failed, @today - failed))
+  }
+
+  var shares = List.filled(@today + 1, 1_000_000)
+  for days in reverse 1..=@today {
+    // These are the failures that would be known by now, had they taken any time up to `days`.
+    fair = failures.filter(((delay, since)) => delay <= days <= since)
+    quicker = fair.count(((delay, _)) => delay < days)
+    shares[days - 1] = max(shares[days] * (quicker + 1) / (fair.size + 1), 100_000)
+  }
+
+  shares
+}
+
+// Returns how many machines have reached an age, their exposure on that day, and those that failed.
+fn World.at_age(self, lives: [Life], age: Int, shares: [Int]) -> (Int, Int, List<Int>) {
+  reached = lives.filter(life => life.start + age <= @today)
+  working = reached.filter(life => (life.failure_age else age) >= age)
+  exposure = working.sum(life => shares[@today - life.start - age])
+  (
+    reached.size,
+    exposure,
+    working.filter(life => life.failure_age == age).map(life => life.machine),
+  )
+}
+
+// The chance of at least so many hits, worked out a try at a time.
+fn chance_of(hits: Int, tries: Int, p: F64) -> F64 {
+  var at_least = List.filled_by(hits + 1, count => if count == 0 { 1.0 } else { 0.0 })
+  for _ in 0..tries {
+    for count in reverse 1..=hits {
+      at_least[count] = p * at_least[count - 1] + (1.0 - p) * at_least[count]
+    }
+  }
+
+  at_least[hits]
+}
+
+fn World.built(self, batch: Str) -> Int {
+  @lots.filter(lot => lot.batch == batch).map(lot => lot.built).min() else panic("no such batch")
+}
+
+// Returns none unless the part has failed young in this batch.
+pub fn World.figures(self, batch: Str, part: Str) -> Figures? {
+  young_days = @policy.young_months * 30
+  own = @lives(@lots.filter(lot => lot.batch == batch), part)
+  earlier = @lives(@lots.filter(lot => @built(lot.batch) < @built(batch)), part)
+  if not own.any(life => life.failure_age is some(age) and age < young_days) { return none }
+
+  shares = @shares()
+  var failed = List<Int>(), expected = 0.0, tries = 0, fair_share = 0.0
+  for age in 0..young_days {
+    (_, exposure, ours) = @at_age(own, age, shares)
+    (reached, old_exposure, theirs) = @at_age(earlier, age, shares)
+    if reached < @policy.min_machines or old_exposure == 0 or exposure == 0 { continue }
+    failed.extend(ours)
+    expected += F64(theirs.size) / F64(old_exposure) * F64(exposure)
+    tries += ours.size + theirs.size
+    fair_share += F64(ours.size + theirs.size) / F64(exposure + old_exposure) * F64(exposure)
+  }
+
+  chance = chance_of(failed.size, tries, fair_share / F64(tries))
+  Figures { sold: own.size, earlier_sold: earlier.size, failed, expected, chance }
+}
+
+// The model's floats may round another way at a threshold. So the finding's prediction and chance
+// are checked against the model's first, and then decide the verdict that it must have.
+pub fn Figures.expect_same(self, finding: Finding, policy: Policy) {
+  evidence = finding.evidence
+  expect finding.failures.map(failure => Int(failure.serial.number)).sorted() == @failed.sorted()
+  expect evidence.failures == @failed.size
+  expect (F64(evidence.expected.units) - @expected * 100.0).abs() < 0.501
+  expect (evidence.chance / @chance - 1.0).abs() < 1e-9
+
+  is_many = @failed.size >= policy.min_failures
+  is_large = @failed.size * 100 * 100 >= evidence.expected.units * policy.min_ratio.units
+  is_unlikely = evidence.chance * F64(policy.odds) <= 1.0
+  wanted: Verdict = if @sold < policy.min_machines {
+    :too_few_machines
+  } else if @earlier_sold < policy.min_machines {
+    :no_baseline
+  } else if is_many and is_large and is_unlikely {
+    :excess
+  } else {
+    :normal
+  }
+
+  expect finding.verdict == wanted
+}
