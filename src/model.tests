@@ -31,7 +31,7 @@ fn World.start(self, machine: Int) -> Int? {
     .min()
 }
 
-fn World.visits_in_service(self, machine: Int, part: Str) -> List<Repair> {
+pub fn World.visits_in_service(self, machine: Int, part: Str) -> List<Repair> {
   start = @start(machine) else return []
   @repairs.filter(each => each.machine == machine and each.part == part and each.failed >= start)
 }

@@ -1,0 +1,146 @@
+// Runs a ledger week after week beside the model, with dismissals, corrections and new settings.
+import bytes
+import random
+import ./cases { Change }
+import ./intake { Claim }
+import ./ledger { Delivery, Ledger }
+import ./model { Made, Repair, Sold, World }
+import ./policy { Policy }
+import ./samples { day, lot, sale, visit }
+import ./study { Subject }
+
+const batches = 4
+const lot_size = 3
+const parts: List<Text> = ["pump", "door"]
+
+type News = opened | reopened | worsened
+
+// `rows_known` is how many rows of claims had been sent when the case was dismissed.
+data ModelCase { failures: Int, hundredths: Int, rows_known: Int? = none }
+
+fn news_of(change: Change) -> News {
+  match change {
+    :opened => :opened
+    :reopened(_) => :reopened
+    :worsened(_) => :worsened
+  }
+}
+
+// A batch has two lots, which lie apart. A correction may leave a lot's last machine out.
+fn draw_lots(edit rng: random.Rng, batch: Int) -> List<Made> {
+  List.filled_by(2, half => {
+    first = (half * batches + batch) * lot_size
+    last = first + lot_size - 1 - Int(rng.below(5) == 0)
+    Made { batch: "{batch}", built: batch + rng.below(3), first, last }
+  })
+}
+
+fn draw_policy(edit rng: random.Rng) -> Policy {
+  Policy {
+    young_months: 1 + rng.below(2),
+    min_machines: 1 + rng.below(5),
+    min_failures: 1 + rng.below(2),
+    min_ratio: if rng.below(2) == 0 { 1.01 } else { 2 },
+    odds: 1 + rng.below(3),
+  }
+}
+
+// Makes up a week's files, and gives them to the model too. With so few machines, many rows are
+// resales, repeat visits, repairs before the sale, or claims that can't be linked yet.
+fn deliver(edit world: World, edit rng: random.Rng) -> Delivery {
+  var delivery = Delivery {}
+  for batch in 0..batches {
+    if world.lots.any(each => each.batch == "{batch}") and rng.below(8) > 0 { continue }
+    made = draw_lots(edit rng, batch)
+    world.lots = world.lots.filter(each => each.batch != "{batch}") + made
+    delivery.lots.extend(made.map(each => lot(each.batch, each.built, each.first, each.last)))
+  }
+
+  for _ in 0..8 {
+    sold = Sold { machine: rng.below(batches * 2 * lot_size), day: rng.below(8) }
+    world.sales.push(sold)
+    delivery.sales.push(sale(sold.machine, sold.day))
+  }
+
+  for _ in 0..rng.below(12) {
+    machine = rng.below(batches * 2 * lot_size)
+    part = parts[rng.below(2)]
+    failed = rng.below(world.today + 1)
+    received = failed + rng.below(world.today - failed + 1)
+    world.repairs.push(Repair { machine, part, failed, received })
+    delivery.claims.push(Claim { visit: visit(machine, part, failed), received: day(received) })
+  }
+
+  delivery
+}
+
+// What engineers have to hear of a part that's failing more often. `failed` has its machines.
+fn news_for(world: World, part: Str, failed: [Int], hundredths: Int, known: ModelCase?) -> News? {
+  case = known else return :opened
+  if case.rows_known is some(rows) {
+    before = World { ..world, repairs: world.repairs[..rows] }
+    is_news = failed.any(machine => before.visits_in_service(machine, part).is_empty())
+    return if is_news { :reopened } else { none }
+  }
+
+  is_further = failed.size * 100 - hundredths >= case.failures * 100 - case.hundredths + 100
+  if failed.size > case.failures and is_further { :worsened } else { none }
+}
+
+// Returns all the news that there was.
+fn follow_weeks(seed: u64) -> List<News> {
+  var rng = random.new(seed), book = Ledger.new(), heard = List<News>()
+  var world = World { lots: [], today: 0, policy: draw_policy(edit rng) }
+  var model_cases = Map<Subject, ModelCase>()
+  for _ in 0..10 {
+    world.today += 7
+    if rng.below(4) == 0 { world.policy = draw_policy(edit rng) }
+    book.policy = world.policy
+    outcome = book.run(deliver(edit world, edit rng), day(world.today))
+
+    for batch in 0..batches {
+      for part in parts {
+        subject = Subject { batch: "{batch}", part }
+        var wanted = List<News>()
+        if world.figures(subject.batch, part) is some(figures) {
+          finding = outcome.findings[subject]
+          figures.expect_same(finding, world.policy)
+          hundredths = finding.evidence.expected.units
+          news = news_for(world, part, figures.failed, hundredths, model_cases.get(subject))
+          if finding.verdict is :excess and news is some(kind) {
+            wanted.push(kind)
+            model_cases[subject] = ModelCase { failures: figures.failed.size, hundredths }
+          }
+        } else {
+          expect not outcome.findings.has(subject)
+        }
+
+        notices = outcome.notices.filter(notice => notice.subject == subject)
+        expect notices.map(notice => news_of(notice.change)) == wanted
+        heard.extend(wanted)
+      }
+    }
+
+    expect book.casebook.cases.size == model_cases.size
+    for subject in model_cases.keys() {
+      edit case = model_cases[subject]
+      expect (book.casebook.cases[subject].dismissal is none) == (case.rows_known is none)
+      if case.rows_known is none and rng.below(3) == 0 {
+        book.dismiss(subject, "a reason", day(world.today))
+        case.rows_known = world.repairs.size
+      }
+    }
+
+    book = bytes.try_decode<Ledger>(bytes.encode(book)) else panic("a saved ledger reads back")
+  }
+
+  heard
+}
+
+test "each week's findings and notices match the model's" (seed: u64) { _ = follow_weeks(seed) }
+
+test "these weeks are busy enough to open, worsen and reopen cases" {
+  var heard = List<News>()
+  for seed in 0..40 { heard.extend(follow_weeks(u64(seed))) }
+  for kind in News.all { expect heard.count(each => each == kind) >= 10 }
+}
