@@ -44,3 +44,19 @@ test "lots are refused just when two share a serial, and then every serial is fo
       == lots.first_where(each => each.serials.has(machine(number)))?.batch
   }
 }
+
+test "saved lots that overlap or are out of order aren't read" {
+  first = lot("A", 0, 10, 19)
+  expect bytes.try_decode<Production>(bytes.encode(Unchecked {
+    lots: [first, lot("B", 0, 20, 29)],
+  })) is not none
+
+  expect bytes.try_decode<Production>(bytes.encode(Unchecked {
+    lots: [first, lot("B", 0, each(0, 19), 29)],
+  })) is none
+}
+
+// This is saved just as a Production is, but may hold anything.
+data Unchecked { lots: List<Lot> }
+
+Unchecked is Bytes
