@@ -1,6 +1,7 @@
 // Links sales and claims by serial number, to find what each batch has been through.
 import time
-import ./production { Batch, Production }
+import ./facts
+import ./production { Batch, Lot, Production }
 import ./records { Receipt, Records, Sale, Visit }
 import ./serial { Serial }
 
@@ -14,8 +15,14 @@ pub data Failure {
   claim_number: Size,
 }
 
-// `sales` says how many of the batch's machines were sold on each day.
-pub data History { batch: Batch, sales: Map<time.Date, Int> = Map(), failures: List<Failure> = [] }
+// `sales` says how many of the batch's machines were sold on each day, and `machines` which they
+// are.
+pub data History {
+  batch: Batch,
+  sales: Map<time.Date, Int> = Map(),
+  machines: ProofOnly<List<Sale>> = proof_only([]),
+  failures: List<Failure> = [],
+}
 
 // Why a sale or a claim doesn't count. It's kept, and counts once it can be linked.
 pub table Obstacle   | message: Str {
@@ -35,15 +42,29 @@ pub data Fleet {
 type SaleDates = Map<Serial, time.Date>
 data MachinePart { serial: Serial, part: Text }
 
+spec fn key_of(failure: Failure) -> MachinePart {
+  MachinePart { serial: failure.serial, part: failure.part }
+}
+
 // The failure's age, in days since the sale.
 pub fn Failure.age(self) -> Int { time.days_between(@sold, @failed) }
 
 pub fn History.machines_sold(self) -> Int { @sales.values().sum() }
 
-fn History.count_sale(edit self, sold: time.Date) {
+spec fn History.is_tallied(self) -> Bool {
+  opaque
+  facts.is_tally(@sales, @machines) and @machines.all_distinct(machine => machine.serial)
+}
+
+fn History.count_sale(edit self, serial: Serial, sold: time.Date) {
   claim @sales.values().sum() == (old @sales).values().sum() + 1
+  claim @machines == old @machines + [Sale { serial, sold }]
+  claim if (old self).is_tallied() and (old @machines).all(machine => machine.serial != serial) {
+    @is_tallied()
+  }
 
   @sales.get_or_insert(sold, 0) += 1
+  @machines = proof_only(@machines + [Sale { serial, sold }])
 }
 
 pub fn Fleet.history(self, batch: Str) -> read History? {
@@ -51,6 +72,8 @@ pub fn Fleet.history(self, batch: Str) -> read History? {
 }
 
 fn sale_obstacle(production: Production, sale: Sale) -> Obstacle? {
+  claim (result is none) == facts.is_possible(production.lots, sale)
+
   lot = production.lot_of(sale.serial) else return :no_batch
   if sale.sold < lot.built { :sold_before_built } else { none }
 }
@@ -66,9 +89,22 @@ fn claim_obstacle(production: Production, sale_dates: SaleDates, visit: Visit) -
 // A machine's service starts at its earliest sale, so a second owner doesn't make it young again.
 fn first_sales(production: Production, sales: Set<Sale>) -> SaleDates {
   claim every serial, sold in result { sales.has(Sale { serial, sold }) }
+  claim every sale: Sale {
+    (result.get(sale.serial) == sale.sold) == facts.starts_service(production.lots, sales, sale)
+  }
 
   var dates = SaleDates()
   for sale in sales {
+    invariant every serial, sold in dates {
+      sales.has(Sale { serial, sold }) and facts.is_possible(production.lots, Sale { serial, sold })
+    }
+
+    invariant every done in sales {
+      if not _rest.has(done) and facts.is_possible(production.lots, done) {
+        dates.get(done.serial) is some(first) and first <= done.sold
+      }
+    }
+
     if sale_obstacle(production, sale) is not none { continue }
     if dates.get(sale.serial) is some(known) and known <= sale.sold { continue }
     dates[sale.serial] = sale.sold
@@ -103,13 +139,24 @@ fn first_failures(sale_dates: SaleDates, claims: Map<Visit, Receipt>) -> Map<Mac
     if sale_dates.get(visit.serial) is some(sold) and sold <= visit.failed {
       result.get(MachinePart { serial: visit.serial, part: visit.part }) is some(failure)
         and failure.failed <= visit.failed
+        and failure.received <= receipt.received
         and failure.claim_number <= receipt.number
     }
   }
 
   claim every _, failure in result {
-    any _, receipt in claims { receipt.number == failure.claim_number }
+    any visit, receipt in claims {
+      facts.is_visit_for(failure, visit) and receipt.number == failure.claim_number
+    }
   }
+
+  claim every _, failure in result {
+    any visit, receipt in claims {
+      facts.is_visit_for(failure, visit) and receipt.received == failure.received
+    }
+  }
+
+  claim every _, failure in result { facts.sums_up_visits(failure, claims) }
 
   var failures = Map<MachinePart, Failure>()
   for visit, receipt in claims {
@@ -134,6 +181,10 @@ fn first_failures(sale_dates: SaleDates, claims: Map<Visit, Receipt>) -> Map<Mac
 }
 
 fn batch_of(production: Production, serial: Serial) -> Str {
+  claim every batch: Text {
+    (batch == result) == facts.is_in_batch(production.lots, batch, serial)
+  }
+
   lot = production.lot_of(serial) else panic("only a machine in a batch has a sale date")
   lot.batch
 }
@@ -146,14 +197,28 @@ spec fn machines_in(histories: [History]) -> Int {
   histories.sum(history => history.sales.values().sum())
 }
 
-pub fn link(production: Production, records: Records) -> Fleet {
-  claim every history in result.histories { numbered_below(history.failures, records.claims.size) }
+// Returns each batch's history under its name, with its sales but no failures yet.
+fn sales_by_batch(
+  production: Production,
+  batches: [Batch],
+  sale_dates: SaleDates,
+) -> Map<Text, History> {
+  proved require batches.all_distinct(batch => batch.name)
+  claim result.values().map(history => history.batch) == batches
+  claim machines_in(result.values()) == sale_dates.size
+  claim every name, history in result {
+    history.batch.name == name and history.failures.is_empty() and history.is_tallied()
+  }
 
-  // Only machines with a registered sale are counted.
-  claim machines_in(result.histories) == first_sales(production, records.sales).size
+  claim every name, history in result {
+    every sale: Sale {
+      history.machines.has(sale)
+        == (sale_dates.get(sale.serial) == sale.sold
+          and facts.is_in_batch(production.lots, name, sale.serial))
+    }
+  }
 
-  var histories = Map.of(production.batches(), batch => (batch.name, History { batch }))
-  sale_dates = first_sales(production, records.sales)
+  var histories = Map.of(batches, batch => (batch.name, History { batch }))
   prove every _, history in histories { history.sales.is_empty() }
   prove every history in histories.values() { history.sales.values().sum() == 0 }
   prove machines_in(histories.values()) == 0
@@ -161,19 +226,97 @@ pub fn link(production: Production, records: Records) -> Fleet {
   for serial, sold in sale_dates {
     invariant machines_in(histories.values()) == counted
       and counted == sale_dates.size - _rest.size()
-    invariant every _, history in histories { history.failures.is_empty() }
+    invariant histories.values().map(history => history.batch) == batches
+    invariant every name, history in histories {
+      history.batch.name == name and history.failures.is_empty() and history.is_tallied()
+    }
 
-    histories[batch_of(production, serial)].count_sale(sold)
+    invariant every name, history in histories {
+      every sale: Sale {
+        history.machines.has(sale)
+          == (sale_dates.get(sale.serial) == sale.sold
+            and not _rest.has(sale.serial)
+            and facts.is_in_batch(production.lots, name, sale.serial))
+      }
+    }
+
+    histories[batch_of(production, serial)].count_sale(serial, sold)
     spec counted += 1
   }
 
-  for _, failure in first_failures(sale_dates, records.claims) {
-    invariant machines_in(histories.values()) == sale_dates.size
-    invariant every _, history in histories {
-      numbered_below(history.failures, records.claims.size)
+  histories
+}
+
+// Gives each failure to the history of its machine's batch.
+fn add_failures(
+  edit histories: Map<Text, History>,
+  production: Production,
+  failures: Map<MachinePart, Failure>,
+) {
+  proved require every _, history in histories { history.failures.is_empty() }
+  proved require every key, failure in failures { key == key_of(failure) }
+  claim histories.size == old histories.size
+  claim machines_in(histories.values()) == machines_in((old histories).values())
+  claim every at, entry in histories.entry_list() {
+    was = (old histories).entry_list()[at]
+    entry.key == was.key
+      and identical(entry.value, History { ..was.value, failures: entry.value.failures })
+  }
+
+  claim every name, history in histories {
+    history.failures == failures.values()
+      .filter(failure => facts.is_in_batch(production.lots, name, failure.serial))
+  }
+
+  spec all = failures.values()
+  spec var done = 0
+  for _, failure in failures {
+    invariant done == failures.size - _rest.size()
+    invariant histories.size == old histories.size
+    invariant machines_in(histories.values()) == machines_in((old histories).values())
+    invariant every at, entry in histories.entry_list() {
+      was = (old histories).entry_list()[at]
+      entry.key == was.key
+        and identical(entry.value, History { ..was.value, failures: entry.value.failures })
     }
 
+    invariant every name, history in histories {
+      history.failures
+        == all[..done].filter(each => facts.is_in_batch(production.lots, name, each.serial))
+    }
+
+    prove failure == all[done]
     histories[batch_of(production, failure.serial)].failures.push(failure)
+    spec done += 1
+  }
+}
+
+pub fn link(production: Production, records: Records) -> Fleet {
+  claim every history in result.histories { numbered_below(history.failures, records.claims.size) }
+
+  // Only machines with a registered sale are counted.
+  claim machines_in(result.histories) == first_sales(production, records.sales).size
+
+  // Each sold machine and each first failure is counted once, in its own batch.
+  claim facts.are_histories(result.histories, production.lots, records)
+
+  sale_dates = first_sales(production, records.sales)
+  batches = production.batches()
+  var histories = sales_by_batch(production, batches, sale_dates)
+  prove every _, history in histories {
+    facts.has_sold_machines(history, production.lots, records.sales)
+  }
+
+  failures = first_failures(sale_dates, records.claims)
+  add_failures(edit histories, production, failures)
+  prove histories.values().map(history => history.batch) == batches
+  prove every name, history in histories { history.batch.name == name }
+  prove every _, history in histories {
+    facts.has_sold_machines(history, production.lots, records.sales)
+  }
+
+  prove every _, history in histories { facts.has_first_failures(history, records.claims) } by {
+    files_failures(history, production.lots, records, sale_dates, failures)
   }
 
   Fleet {
@@ -182,5 +325,40 @@ pub fn link(production: Production, records: Records) -> Fleet {
     unlinked_claims: records.claims.filter_map((visit, _) => {
       (visit, try claim_obstacle(production, sale_dates, visit))
     }),
+  }
+}
+
+proof fn files_failures(
+  history: History,
+  lots: [Lot],
+  records: Records,
+  sale_dates: SaleDates,
+  failures: Map<MachinePart, Failure>,
+) {
+  require every sale: Sale {
+    history.machines.has(sale)
+      == (sale_dates.get(sale.serial) == sale.sold
+        and facts.is_in_batch(lots, history.batch.name, sale.serial))
+  }
+
+  require every key, failure in failures {
+    key == key_of(failure)
+      and sale_dates.get(key.serial) == failure.sold
+      and facts.sums_up_visits(failure, records.claims)
+  }
+
+  require every visit, _ in records.claims {
+    if sale_dates.get(visit.serial) is some(sold) and sold <= visit.failed {
+      failures.has(MachinePart { serial: visit.serial, part: visit.part })
+    }
+  }
+
+  require history.failures == failures.values()
+    .filter(failure => facts.is_in_batch(lots, history.batch.name, failure.serial))
+  claim facts.has_first_failures(history, records.claims)
+
+  prove failures.values().all_distinct(failure => (failure.serial, failure.part))
+  prove every _, failure in failures {
+    if facts.is_in_batch(lots, history.batch.name, failure.serial) { history.failures.has(failure) }
   }
 }

@@ -1,0 +1,105 @@
+// What a batch's history has to be, in terms of the rows that were sent in. These are only for
+// claims, and call none of the code that does the linking.
+import time
+import ./fleet { Failure, History }
+import ./production { Lot }
+import ./records { Receipt, Records, Sale, Visit }
+import ./serial { Serial }
+
+pub spec fn is_in_batch(lots: [Lot], batch: Str, serial: Serial) -> Bool {
+  any lot in lots { lot.batch == batch and lot.serials.has(serial) }
+}
+
+// The machine was built, and not after this sale.
+pub spec fn is_possible(lots: [Lot], sale: Sale) -> Bool {
+  any lot in lots { lot.serials.has(sale.serial) and lot.built <= sale.sold }
+}
+
+// This is the earliest possible sale that's registered for its machine.
+pub spec fn starts_service(lots: [Lot], sales: Set<Sale>, sale: Sale) -> Bool {
+  sales.has(sale) and is_possible(lots, sale) and every other in sales {
+    if other.serial == sale.serial and is_possible(lots, other) { sale.sold <= other.sold }
+  }
+}
+
+// `counts` says how many of the machines were sold on each day.
+pub spec fn is_tally(counts: Map<time.Date, Int>, machines: [Sale]) -> Bool {
+  every day: time.Date {
+    (counts.get(day) else 0) == machines.count(each => each.sold == day)
+  }
+}
+
+// The history has each sold machine of its batch once, and no other.
+pub spec fn has_sold_machines(history: History, lots: [Lot], sales: Set<Sale>) -> Bool {
+  is_tally(history.sales, history.machines)
+    and history.machines.all_distinct(machine => machine.serial)
+    and every sale: Sale {
+      history.machines.has(sale)
+        == (starts_service(lots, sales, sale)
+          and is_in_batch(lots, history.batch.name, sale.serial))
+    }
+}
+
+// The visit was for the same part of the same machine, since its sale.
+pub spec fn is_visit_for(failure: Failure, visit: Visit) -> Bool {
+  visit.serial == failure.serial and visit.part == failure.part and failure.sold <= visit.failed
+}
+
+// The failure has the earliest day, the earliest receipt and the lowest number among its visits.
+pub spec fn sums_up_visits(failure: Failure, claims: Map<Visit, Receipt>) -> Bool {
+  (every visit, receipt in claims {
+    if is_visit_for(failure, visit) {
+      failure.failed <= visit.failed
+        and failure.received <= receipt.received
+        and failure.claim_number <= receipt.number
+    }
+  })
+    and (any visit, _ in claims {
+      is_visit_for(failure, visit) and visit.failed == failure.failed
+    })
+    and (any visit, receipt in claims {
+      is_visit_for(failure, visit) and receipt.received == failure.received
+    })
+    and (any visit, receipt in claims {
+      is_visit_for(failure, visit) and receipt.number == failure.claim_number
+    })
+}
+
+// The history has one failure for each part of its machines that was repaired in service, and no
+// other.
+pub spec fn has_first_failures(history: History, claims: Map<Visit, Receipt>) -> Bool {
+  history.failures.all_distinct(failure => (failure.serial, failure.part))
+    and (every failure in history.failures {
+      history.machines.has(Sale { serial: failure.serial, sold: failure.sold })
+        and sums_up_visits(failure, claims)
+    })
+    and every machine in history.machines {
+      every visit, _ in claims {
+        if visit.serial == machine.serial and machine.sold <= visit.failed {
+          any failure in history.failures {
+            failure.serial == visit.serial and failure.part == visit.part
+          }
+        }
+      }
+    }
+}
+
+// There's one history for each batch, oldest first.
+pub spec fn are_histories(histories: [History], lots: [Lot], records: Records) -> Bool {
+  (every history in histories {
+    production.is_made_of(history.batch, lots)
+      and has_sold_machines(history, lots, records.sales)
+      and has_first_failures(history, records.claims)
+  })
+    and (every lot in lots {
+      any history in histories { history.batch.name == lot.batch }
+    })
+    and histories.all_distinct(history => history.batch.name)
+    and is_oldest_first(histories)
+}
+
+pub spec fn is_oldest_first(histories: [History]) -> Bool {
+  every j in 0..histories.size {
+    every i in 0..j { histories[i].batch.built <= histories[j].batch.built }
+  }
+}
