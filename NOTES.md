@@ -41,6 +41,7 @@
   reported, and is at least one whole failure further above the prediction.
 - A case stays open until it's dismissed, even if its batch comes to look normal.
 - A dismissed case reopens if it's still failing more often, and counts a machine whose first claim
-  for that part was taken in after the dismissal. A claim that was waiting to be linked isn't enough.
+  for a failure of that part in service was taken in after the dismissal. A claim that was waiting to
+  be linked isn't enough.
 - If a command is stopped between printing and saving, the next run repeats its notices.
 - New settings show at once in `cases`, `show` and `batches`, but only a run opens a case.

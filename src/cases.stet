@@ -98,6 +98,11 @@ pub fn Casebook.review(
 pub fn Casebook.dismiss(edit self, subject: Subject, dismissal: Dismissal) {
   claim if succeeds { @cases.get(subject)?.dismissal == dismissal }
   claim if fails { identical(self, old self) }
+  claim every other: Subject {
+    other == subject or @cases.get(other) == (old @cases).get(other)
+  }
+
+  claim succeeds == ((old @cases).get(subject) is some(was) and was.dismissal is none)
 
   edit case = @cases.get(subject) else fail Refusal.no_such_case
   if case.dismissal is not none { fail Refusal.already_dismissed }

@@ -5,6 +5,7 @@ import ./fleet { Failure, History }
 import ./production { Lot }
 import ./records { Receipt, Records, Sale, Visit }
 import ./serial { Serial }
+import ./study { Subject }
 
 pub spec fn is_in_batch(lots: [Lot], batch: Str, serial: Serial) -> Bool {
   any lot in lots { lot.batch == batch and lot.serials.has(serial) }
@@ -102,4 +103,44 @@ pub spec fn is_oldest_first(histories: [History]) -> Bool {
   every j in 0..histories.size {
     every i in 0..j { histories[i].batch.built <= histories[j].batch.built }
   }
+}
+
+// The visit was to repair this part of the machine, since its sale.
+pub spec fn is_repair_of(machine: Sale, part: Str, visit: Visit) -> Bool {
+  visit.serial == machine.serial and visit.part == part and machine.sold <= visit.failed
+}
+
+// This part has failed in a sold machine of this batch, and none of the first `known` claims was
+// for that. So neither a repeat visit nor a claim that was waiting to be linked is enough.
+pub spec fn has_new_failure(lots: [Lot], records: Records, subject: Subject, known: Int) -> Bool {
+  any machine in records.sales {
+    starts_service(lots, records.sales, machine)
+      and is_in_batch(lots, subject.batch, machine.serial)
+      and (any visit, _ in records.claims { is_repair_of(machine, subject.part, visit) })
+      and every visit, receipt in records.claims {
+        if is_repair_of(machine, subject.part, visit) { receipt.number >= known }
+      }
+  }
+}
+
+pub proof fn failure_is_new(
+  history: History,
+  failure: Failure,
+  lots: [Lot],
+  records: Records,
+  subject: Subject,
+) {
+  require has_sold_machines(history, lots, records.sales),
+    has_first_failures(history, records.claims)
+  require history.failures.has(failure),
+    subject.batch == history.batch.name,
+    subject.part == failure.part
+  claim every known: Size {
+    if known <= failure.claim_number { has_new_failure(lots, records, subject, known) }
+  }
+
+  machine = Sale { serial: failure.serial, sold: failure.sold }
+  prove history.machines.has(machine)
+  prove records.sales.has(machine)
+  prove any visit, _ in records.claims { is_repair_of(machine, subject.part, visit) }
 }

@@ -2,6 +2,7 @@
 import bytes { Bytes }
 import time
 import ./cases { Casebook, Dismissal, Notice }
+import ./facts
 import ./fleet
 import ./intake { Claim }
 import ./policy { Policy }
@@ -17,6 +18,21 @@ pub type Ledger {
   pub readonly records: Records,
   pub readonly casebook: Casebook,
 }
+  // A claim is never lost or numbered again, so one that was known can't come to look additional.
+  claim every method {
+    every visit, receipt in old @records.claims {
+      @records.claims.get(visit)?.number == receipt.number
+    }
+  }
+  // A dismissed case stays as it is, until a later claim tells of a new failure of its own part in
+  // its own batch.
+  claim every method {
+    every subject, was in old @casebook.cases {
+      if was.dismissal is some(dismissal) and @casebook.cases.get(subject) != was {
+        facts.has_new_failure(@production.lots, @records, subject, dismissal.claims_known)
+      }
+    }
+  }
 
 pub Ledger is Bytes { is_saved = true }
 
@@ -86,11 +102,32 @@ pub fn Ledger.run(edit self, delivery: Delivery, as_of: time.Date) -> Outcome {
   @as_of = as_of
   current = @study_on(as_of)
   findings = current.findings()
+  prove every subject, finding in findings {
+    every failure in finding.failures {
+      every known: Size {
+        if known <= failure.claim_number {
+          facts.has_new_failure(@production.lots, @records, subject, known)
+        }
+      }
+    }
+  } by {
+    if current.fleet.histories.first_where(
+      history => history.batch.name == subject.batch and history.failures.has(failure)
+    ) is some(history) {
+      facts.failure_is_new(history, failure, @production.lots, @records, subject)
+    }
+  }
+
   notices = @casebook.review(findings, as_of)
   Outcome { tally, study: current, findings, notices }
 }
 
 fn Ledger.study_on(self, as_of: time.Date) -> Study {
+  claim facts.are_histories(result.fleet.histories, @production.lots, @records)
+  claim every history in result.fleet.histories {
+    every failure in history.failures { failure.claim_number < @records.claims.size }
+  }
+
   Study.new(fleet.link(@production, @records), as_of, @policy)
 }
 

@@ -46,7 +46,7 @@ pub fn Comparison.ages(self, part: Str) -> List<AgePair> {
 }
 
 pub fn Comparison.finding(self, part: Str, policy: Policy) -> Finding {
-  claim every failure in result.failures { @history.failures.has(failure) }
+  claim every failure in result.failures { @history.failures.has(failure) and failure.part == part }
   claim if @own.machines() < policy.min_machines { result.verdict is :too_few_machines }
 
   ages = @ages(part)
@@ -62,9 +62,11 @@ pub fn Comparison.finding(self, part: Str, policy: Policy) -> Finding {
 
 // Has a finding for each part that has failed young in each batch, with the oldest batch first.
 pub fn Study.findings(self) -> Map<Subject, Finding> {
-  claim every _, finding in result {
+  claim every subject, finding in result {
     every failure in finding.failures {
-      any history in @fleet.histories { history.failures.has(failure) }
+      failure.part == subject.part and any history in @fleet.histories {
+        history.batch.name == subject.batch and history.failures.has(failure)
+      }
     }
   }
 
