@@ -1,8 +1,12 @@
 // What a group of machines went through on each day of its age. Ages are matched by the day, since
 // failures bunch just after installation, and a week-old batch would lose to any month's average.
+part proofs/cohort
+
 import time
 import ./delays { Delays }
-import ./fleet { History }
+import ./facts { age_of, days_since_age }
+import ./fleet { Failure, History }
+import ./records { Sale }
 
 pub const days_per_month = 30
 
@@ -15,10 +19,50 @@ data Losses { failures: Int = 0, lost: Int = 0 }
 
 // Each list has an item for every day of age. `intact` is for a part that has never failed.
 pub type Cohort { intact: List<Experience>, parts: Map<Text, List<Losses>> = Map() }
+  claim every _, losses in @parts { losses.size == @intact.size }
+  claim every day in @intact { day.failures == 0 }
+
+pub spec fn Cohort.days(self) -> Int { @intact.size }
+
+spec fn losses_in(parts: Map<Text, List<Losses>>, part: Str, age: Int) -> Losses {
+  if parts.get(part) is some(losses) and 0 <= age < losses.size { losses[age] } else { Losses {} }
+}
+
+pub spec fn Cohort.machines_at(self, age: Int) -> Int {
+  if 0 <= age < @intact.size { @intact[age].machines } else { 0 }
+}
+
+pub spec fn Cohort.failures_at(self, part: Str, age: Int) -> Int {
+  losses_in(@parts, part, age).failures
+}
+
+pub spec fn Cohort.exposure_at(self, part: Str, age: Int) -> Int {
+  if 0 <= age < @intact.size {
+    @intact[age].exposure - losses_in(@parts, part, age).lost
+  } else {
+    0
+  }
+}
+
+// At each age, the cohort has just what these batches' machines went through at that age.
+pub spec fn Cohort.adds_up(self, histories: [History], late: Delays, as_of: time.Date) -> Bool {
+  opaque
+  (every age in 0..@days() {
+    @machines_at(age) == histories.sum(history => facts.machines_at(history, age, as_of))
+  })
+    and every part: Text {
+      every age in 0..@days() {
+        @failures_at(part, age) == histories.sum(history => facts.failures_at(history, part, age))
+          and @exposure_at(part, age)
+            == histories.sum(history => facts.exposure_at(history, part, age, as_of, late))
+      }
+    }
+}
 
 // Both the day of the sale and `as_of` count, since a machine can fail on either.
 fn days_in_service(sold: time.Date, as_of: time.Date) -> Size {
   claim (result == 0) == (time.days_between(sold, as_of) < 0)
+  claim result == max(time.days_between(sold, as_of) + 1, 0)
 
   max(time.days_between(sold, as_of) + 1, 0)
 }
@@ -26,34 +70,144 @@ fn days_in_service(sold: time.Date, as_of: time.Date) -> Size {
 // The whole months of service that a batch has seen, at any age.
 pub fn months_in_service(history: History, as_of: time.Date) -> Int {
   claim if history.sales.is_empty() { result == 0 }
+  claim if facts.is_consistent(history) {
+    result
+      == history.machines.sum(machine => max(time.days_between(machine.sold, as_of) + 1, 0)) / 30
+  }
+
+  prove if facts.is_consistent(history) {
+    history.sales.entry_list()
+        .sum(entry => entry.value * max(time.days_between(entry.key, as_of) + 1, 0))
+      == history.machines.sum(machine => max(time.days_between(machine.sold, as_of) + 1, 0))
+  } by {
+    sum_of_tally(
+      history.sales,
+      history.machines,
+      sold => max(time.days_between(sold, as_of) + 1, 0),
+    )
+  }
 
   history.sales.map((sold, machines) => machines * days_in_service(sold, as_of)).sum()
     / days_per_month
 }
 
 pub fn Cohort.empty(young_days: Size) -> Cohort {
+  claim result.days() == young_days
+  claim every late: Delays {
+    every as_of: time.Date { result.adds_up([], late, as_of) }
+  }
+
   Cohort { intact: List.filled(young_days, Experience {}) }
 }
 
-pub fn Cohort.of(history: History, delays: Delays, as_of: time.Date, young_days: Size) -> Cohort {
-  var cohort = Cohort.empty(young_days)
-  for sold, machines in history.sales {
+fn intact_days(
+  sales: Map<time.Date, Int>,
+  delays: Delays,
+  as_of: time.Date,
+  young_days: Size,
+) -> List<Experience> {
+  claim result.size == young_days
+  claim every age, day in result { is_service_of(day, sales.entry_list(), age, delays, as_of) }
+
+  var intact = List.filled(young_days, Experience {})
+  spec entries = sales.entry_list()
+  spec var done = 0
+  for sold, machines in sales {
+    invariant done == sales.size - _rest.size() and intact.size == young_days
+    invariant every age, day in intact { is_service_of(day, entries[..done], age, delays, as_of) }
+
     days = days_in_service(sold, as_of)
+    spec before = intact
     for age in 0..min(days, young_days) {
-      cohort.intact[age].machines += machines
-      cohort.intact[age].exposure += machines * delays.share(days - 1 - age)
+      invariant intact.size == young_days
+      invariant every at, day in intact {
+        day.failures == 0
+          and day.machines == before[at].machines + (if at < age { machines } else { 0 })
+          and day.exposure
+            == before[at].exposure
+              + (if at < age {
+                machines * delays.weight(days_since_age(sold, at, as_of))
+              } else {
+                0
+              })
+      }
+
+      intact[age].machines += machines
+      intact[age].exposure += machines * delays.share(days - 1 - age)
+    }
+
+    prove entries[done].key == sold and entries[done].value == machines
+    spec done += 1
+  }
+
+  intact
+}
+
+fn losses_by_part(
+  failures: [Failure],
+  delays: Delays,
+  as_of: time.Date,
+  young_days: Size,
+) -> Map<Text, List<Losses>> {
+  claim every _, losses in result { losses.size == young_days }
+  claim every part: Text {
+    result.has(part)
+      == failures.any(failure => failure.part == part and age_of(failure) < young_days)
+  }
+
+  claim every part: Text {
+    every age in 0..young_days {
+      are_losses_of(losses_in(result, part, age), failures, part, age, delays, as_of)
     }
   }
 
-  for failure in history.failures {
-    if failure.age() >= young_days { continue }
-    edit losses =
-      cohort.parts.get_or_insert_by(failure.part, () => List.filled(young_days, Losses {}))
-    losses[failure.age()].failures += 1
-    days = days_in_service(failure.sold, as_of)
-    for age in failure.age() + 1..min(days, young_days) {
-      losses[age].lost += delays.share(days - 1 - age)
+  var parts = Map<Text, List<Losses>>()
+  for done, failure in failures {
+    invariant every _, losses in parts { losses.size == young_days }
+    invariant every part: Text {
+      parts.has(part)
+        == failures[..done].any(each => each.part == part and age_of(each) < young_days)
     }
+
+    invariant every part: Text {
+      every age in 0..young_days {
+        are_losses_of(losses_in(parts, part, age), failures[..done], part, age, delays, as_of)
+      }
+    }
+
+    if failure.age() >= young_days { continue }
+    edit losses = parts.get_or_insert_by(failure.part, () => List.filled(young_days, Losses {}))
+    add_failure(edit losses, failure, delays, as_of)
+  }
+
+  parts
+}
+
+fn add_failure(edit losses: List<Losses>, failure: Failure, delays: Delays, as_of: time.Date) {
+  claim losses.size == old losses.size
+  claim every age, day in losses {
+    day.failures == (old losses)[age].failures + Int(age == age_of(failure))
+      and day.lost == (old losses)[age].lost + lost_by(failure, age, delays, as_of)
+  }
+
+  losses[failure.age()].failures += 1
+  days = days_in_service(failure.sold, as_of)
+  for age in failure.age() + 1..min(days, losses.size) {
+    losses[age].lost += delays.share(days - 1 - age)
+  }
+}
+
+pub fn Cohort.of(history: History, delays: Delays, as_of: time.Date, young_days: Size) -> Cohort {
+  claim result.days() == young_days
+  claim if facts.is_consistent(history) { result.adds_up([history], delays, as_of) }
+
+  cohort = Cohort {
+    intact: intact_days(history.sales, delays, as_of, young_days),
+    parts: losses_by_part(history.failures, delays, as_of, young_days),
+  }
+
+  prove if facts.is_consistent(history) { cohort.adds_up([history], delays, as_of) } by {
+    goes_by_machine(cohort, history, delays, as_of)
   }
 
   cohort
@@ -84,6 +238,13 @@ pub fn Cohort.failed_parts(self) -> List<Text> { @parts.keys().sorted() }
 
 // Returns an item for each day of age.
 pub fn Cohort.experience(self, part: Str) -> List<Experience> {
+  claim result.size == @days()
+  claim every age, day in result {
+    day.machines == @machines_at(age)
+      and day.exposure == @exposure_at(part, age)
+      and day.failures == @failures_at(part, age)
+  }
+
   losses = @parts.get(part) else return @intact
   List.filled_by(@intact.size, age => Experience {
     machines: @intact[age].machines,

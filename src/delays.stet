@@ -47,8 +47,16 @@ pub fn estimate(failures: [Failure], as_of: time.Date) -> Delays {
   Delays { shares: arrival_shares(failures, as_of) }
 }
 
+// What a day of service counts for, if it was this long ago. One that's still to come counts for
+// nothing.
+pub spec fn Delays.weight(self, days_ago: Int) -> Int {
+  if days_ago < 0 { 0 } else if days_ago < @shares.size { @shares[days_ago] } else { whole }
+}
+
 // The share of the claims that are in by now, for failures on this day.
 pub fn Delays.share(self, days_ago: Size) -> Share {
+  claim result == @weight(days_ago)
+
   if days_ago < @shares.size { @shares[days_ago] } else { whole }
 }
 

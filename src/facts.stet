@@ -1,6 +1,7 @@
 // What a batch's history has to be, in terms of the rows that were sent in. These are only for
 // claims, and call none of the code that does the linking.
 import time
+import ./delays { Delays }
 import ./fleet { Failure, History }
 import ./production { Lot }
 import ./records { Receipt, Records, Sale, Visit }
@@ -143,4 +144,56 @@ pub proof fn failure_is_new(
   prove history.machines.has(machine)
   prove records.sales.has(machine)
   prove any visit, _ in records.claims { is_repair_of(machine, subject.part, visit) }
+}
+
+// All that adding up a history relies on.
+pub spec fn is_consistent(history: History) -> Bool {
+  is_tally(history.sales, history.machines)
+    and history.machines.all_distinct(machine => machine.serial)
+    and history.failures.all_distinct(failure => (failure.serial, failure.part))
+    and every failure in history.failures {
+      history.machines.has(Sale { serial: failure.serial, sold: failure.sold })
+        and age_of(failure) >= 0
+    }
+}
+
+pub spec fn age_of(failure: Failure) -> Int { time.days_between(failure.sold, failure.failed) }
+
+// How long ago a machine was this many days old. It's negative if that day is still to come.
+pub spec fn days_since_age(sold: time.Date, age: Int, as_of: time.Date) -> Int {
+  time.days_between(sold, as_of) - age
+}
+
+// The sold machines that have reached this age.
+pub spec fn machines_at(history: History, age: Int, as_of: time.Date) -> Int {
+  history.machines.count(machine => days_since_age(machine.sold, age, as_of) >= 0)
+}
+
+// The machines whose part first failed at this age.
+pub spec fn failures_at(history: History, part: Str, age: Int) -> Int {
+  history.failures.count(failure => failure.part == part and age_of(failure) == age)
+}
+
+pub spec fn has_failed_before(failures: [Failure], serial: Serial, part: Str, age: Int) -> Bool {
+  any failure in failures {
+    failure.serial == serial and failure.part == part and age_of(failure) < age
+  }
+}
+
+// Each sold machine whose part still worked at this age adds that one day, less the share of the
+// day's claims that are still on their way.
+pub spec fn exposure_at(
+  history: History,
+  part: Str,
+  age: Int,
+  as_of: time.Date,
+  late: Delays,
+) -> Int {
+  history.machines.sum(machine => {
+    if has_failed_before(history.failures, machine.serial, part, age) {
+      0
+    } else {
+      late.weight(days_since_age(machine.sold, age, as_of))
+    }
+  })
 }
