@@ -59,6 +59,19 @@ pub spec fn Cohort.adds_up(self, histories: [History], late: Delays, as_of: time
     }
 }
 
+pub spec fn Cohort.is_sum_of(self, a: Cohort, b: Cohort) -> Bool {
+  opaque
+  @days() == a.days()
+    and @days() == b.days()
+    and (every age in 0..@days() { @machines_at(age) == a.machines_at(age) + b.machines_at(age) })
+    and every part: Text {
+      every age in 0..@days() {
+        @failures_at(part, age) == a.failures_at(part, age) + b.failures_at(part, age)
+          and @exposure_at(part, age) == a.exposure_at(part, age) + b.exposure_at(part, age)
+      }
+    }
+}
+
 // Both the day of the sale and `as_of` count, since a machine can fail on either.
 fn days_in_service(sold: time.Date, as_of: time.Date) -> Size {
   claim (result == 0) == (time.days_between(sold, as_of) < 0)
@@ -215,23 +228,59 @@ pub fn Cohort.of(history: History, delays: Delays, as_of: time.Date, young_days:
 
 pub fn Cohort.add(edit self, other: Cohort) {
   require other.intact.size == @intact.size
+  claim @is_sum_of(old self, other) and @days() == old @days()
 
+  spec before = @intact
   for age, day in other.intact {
+    invariant @intact.size == before.size
+    invariant every at, sum in @intact {
+      sum.failures == 0
+        and sum.machines
+          == before[at].machines + (if at < age { other.intact[at].machines } else { 0 })
+        and sum.exposure
+          == before[at].exposure + (if at < age { other.intact[at].exposure } else { 0 })
+    }
+
     @intact[age].machines += day.machines
     @intact[age].exposure += day.exposure
   }
 
   for part, theirs in other.parts {
-    edit ours = @parts.get_or_insert_by(part, () => List.filled(theirs.size, Losses {}))
-    for age, day in theirs {
-      ours[age].failures += day.failures
-      ours[age].lost += day.lost
+    invariant every _, losses in @parts { losses.size == @intact.size }
+    invariant every name: Text {
+      every age in 0..@intact.size {
+        was = losses_in(old @parts, name, age)
+        added = if _rest.has(name) { Losses {} } else { losses_in(other.parts, name, age) }
+        losses_in(@parts, name, age).failures == was.failures + added.failures
+          and losses_in(@parts, name, age).lost == was.lost + added.lost
+      }
     }
+
+    edit ours = @parts.get_or_insert_by(part, () => List.filled(theirs.size, Losses {}))
+    add_losses(edit ours, theirs)
+  }
+}
+
+fn add_losses(edit ours: List<Losses>, theirs: [Losses]) {
+  proved require ours.size == theirs.size
+  claim ours.size == theirs.size
+  claim every age, day in ours {
+    day.failures == (old ours)[age].failures + theirs[age].failures
+      and day.lost == (old ours)[age].lost + theirs[age].lost
+  }
+
+  for age, day in theirs {
+    ours[age].failures += day.failures
+    ours[age].lost += day.lost
   }
 }
 
 // The number of machines that have been sold.
-pub fn Cohort.machines(self) -> Int { @intact.first()?.machines else 0 }
+pub fn Cohort.machines(self) -> Int {
+  claim result == @machines_at(0)
+
+  @intact.first()?.machines else 0
+}
 
 // The parts that have failed while young, in alphabetical order.
 pub fn Cohort.failed_parts(self) -> List<Text> { @parts.keys().sorted() }

@@ -32,12 +32,14 @@ pub table Obstacle   | message: Str {
   failed_before_sale | "failed before it was sold"
 }
 
-// The histories are in order of build date.
-pub data Fleet {
-  histories: List<History>,
-  unlinked_sales: List<(Sale, Obstacle)>,
-  unlinked_claims: List<(Visit, Obstacle)>,
+pub type Fleet {
+  pub readonly histories: List<History>,
+  pub readonly unlinked_sales: List<(Sale, Obstacle)>,
+  pub readonly unlinked_claims: List<(Visit, Obstacle)>,
 }
+  claim facts.is_oldest_first(@histories)
+  claim @histories.all_distinct(history => history.batch.name)
+  claim every history in @histories { facts.is_consistent(history) }
 
 type SaleDates = Map<Serial, time.Date>
 data MachinePart { serial: Serial, part: Text }

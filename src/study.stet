@@ -1,7 +1,8 @@
 // Compares every batch with those that were built before it.
 import time
-import ./cohort { Cohort }
+import ./cohort { Cohort, Experience }
 import ./delays { Delays }
+import ./facts
 import ./fleet { Failure, Fleet, History }
 import ./policy { Policy }
 import ./verdict { AgePair, Evidence, Verdict }
@@ -13,7 +14,15 @@ pub data Subject { batch: Text, part: Text }
 pub data Finding { verdict: Verdict, evidence: Evidence, failures: List<Failure> }
 
 // A batch, beside all the batches that were built on an earlier day.
-pub data Comparison { history: read History, own: read Cohort, earlier: read Cohort }
+pub type Comparison {
+  study: ProofOnly<Study>,
+  pub readonly history: read History,
+  pub readonly own: read Cohort,
+  pub readonly earlier: read Cohort,
+}
+  claim @own.days() == @study.young_days() and @earlier.days() == @study.young_days()
+  claim @own.adds_up([@history], @study.delays, @study.as_of)
+  claim @earlier.adds_up(@study.built_before(@history), @study.delays, @study.as_of)
 
 pub data Study { fleet: Fleet, delays: Delays, as_of: time.Date, policy: Policy }
 
@@ -22,24 +31,104 @@ pub fn Study.new(take linked: Fleet, as_of: time.Date, policy: Policy) -> Study 
   Study { delays: delays.estimate(failures, as_of), fleet: linked, as_of, policy }
 }
 
+pub spec fn Study.young_days(self) -> Int { @policy.young_months * 30 }
+
+pub spec fn Study.built_before(self, history: History) -> [History] {
+  @fleet.histories.filter(other => other.batch.built < history.batch.built)
+}
+
+// This is what these batches' machines and one of their parts went through on this day of age.
+pub spec fn Study.is_experience(
+  self,
+  day: Experience,
+  histories: [History],
+  part: Str,
+  age: Int,
+) -> Bool {
+  day.machines == histories.sum(history => facts.machines_at(history, age, @as_of))
+    and day.failures == histories.sum(history => facts.failures_at(history, part, age))
+    and day.exposure
+      == histories.sum(history => facts.exposure_at(history, part, age, @as_of, @delays))
+}
+
+// Each day of the batch's youth is set beside the same day of age in the batches built before it.
+pub spec fn Study.are_equal_ages(self, ages: [AgePair], history: History, part: Str) -> Bool {
+  ages.size == @young_days() and every age, pair in ages {
+    @is_experience(pair.own, [history], part, age)
+      and @is_experience(pair.earlier, @built_before(history), part, age)
+  }
+}
+
 // Goes from the oldest batch to the newest.
 pub fn Study.each_comparison(self, handle: fn(Comparison)) {
   young_days = @policy.young_months * cohort.days_per_month
-  var earlier = Cohort.empty(young_days)
-  for same_day in @fleet.histories.chunks_by(history => history.batch.built) {
-    var newest = Cohort.empty(young_days)
-    for history in same_day {
-      own = Cohort.of(history, @delays, @as_of, young_days)
-      handle(Comparison { history, own, earlier })
-      newest.add(own)
+  histories = @fleet.histories
+
+  // Batches join `earlier` only once all that were built on their day have been compared.
+  var earlier = Cohort.empty(young_days), newest = Cohort.empty(young_days)
+  spec var first_of_day = 0
+  for at, history in histories {
+    invariant 0 <= first_of_day <= at and (first_of_day < at or at == 0)
+    invariant every i in 0..at {
+      (i < first_of_day) == (histories[i].batch.built < histories[at - 1].batch.built)
     }
 
-    earlier.add(newest)
+    invariant earlier.days() == young_days and newest.days() == young_days
+    invariant earlier.adds_up(histories[..first_of_day], @delays, @as_of)
+    invariant newest.adds_up(histories[first_of_day..at], @delays, @as_of)
+
+    if at > 0 and histories[at - 1].batch.built < history.batch.built {
+      spec before = earlier
+      earlier.add(newest)
+      proof cohort.sums_add_up(
+        earlier,
+        before,
+        newest,
+        histories[..first_of_day],
+        histories[first_of_day..at],
+        @delays,
+        @as_of,
+      )
+      prove identical(histories[..first_of_day] + histories[first_of_day..at], histories[..at])
+      newest = Cohort.empty(young_days)
+      spec first_of_day = at
+    }
+
+    prove identical(@built_before(history), histories[..first_of_day]) by {
+      filter_takes_start(histories, first_of_day, other => other.batch.built < history.batch.built)
+    }
+
+    own = Cohort.of(history, @delays, @as_of, young_days)
+    handle(Comparison { study: proof_only(self), history, own, earlier })
+    spec before = newest
+    newest.add(own)
+    proof cohort.sums_add_up(
+      newest,
+      before,
+      own,
+      histories[first_of_day..at],
+      [history],
+      @delays,
+      @as_of,
+    )
+    prove identical(histories[first_of_day..at] + [history], histories[first_of_day..at + 1])
   }
+}
+
+proof fn filter_takes_start(histories: [History], count: Int, keep: fn(History) -> Bool) {
+  require 0 <= count <= histories.size,
+    every at, history in histories { keep(history) == (at < count) }
+  claim identical(histories.filter(keep), histories[..count])
+
+  filter_join(histories[..count], histories[count..], keep)
+  filter_all(histories[..count], keep)
+  filter_none(histories[count..], keep)
 }
 
 // Returns an item for each day of age.
 pub fn Comparison.ages(self, part: Str) -> List<AgePair> {
+  claim @study.are_equal_ages(result, @history, part)
+
   own = @own.experience(part)
   earlier = @earlier.experience(part)
   List.filled_by(own.size, age => AgePair { own: own[age], earlier: earlier[age] })

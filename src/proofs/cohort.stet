@@ -161,3 +161,16 @@ proof fn goes_by_machine(cohort: Cohort, history: History, late: Delays, as_of: 
     losses_come_off(history.machines, history.failures, part, age, late, as_of)
   }
 }
+
+pub proof fn sums_add_up(
+  sum: Cohort,
+  a: Cohort,
+  b: Cohort,
+  in_a: [History],
+  in_b: [History],
+  late: Delays,
+  as_of: time.Date,
+) {
+  require sum.is_sum_of(a, b), a.adds_up(in_a, late, as_of), b.adds_up(in_b, late, as_of)
+  claim sum.adds_up(in_a + in_b, late, as_of)
+}
