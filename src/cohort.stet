@@ -213,6 +213,9 @@ fn add_failure(edit losses: List<Losses>, failure: Failure, delays: Delays, as_o
 pub fn Cohort.of(history: History, delays: Delays, as_of: time.Date, young_days: Size) -> Cohort {
   claim result.days() == young_days
   claim if facts.is_consistent(history) { result.adds_up([history], delays, as_of) }
+  claim every part: Text {
+    result.has_failed(part) == facts.has_failed_young(history, part, young_days)
+  }
 
   cohort = Cohort {
     intact: intact_days(history.sales, delays, as_of, young_days),
@@ -283,7 +286,13 @@ pub fn Cohort.machines(self) -> Int {
 }
 
 // The parts that have failed while young, in alphabetical order.
-pub fn Cohort.failed_parts(self) -> List<Text> { @parts.keys().sorted() }
+pub fn Cohort.failed_parts(self) -> List<Text> {
+  claim every part: Text { result.has(part) == @has_failed(part) }
+
+  @parts.keys().sorted()
+}
+
+pub spec fn Cohort.has_failed(self, part: Str) -> Bool { @parts.has(part) }
 
 // Returns an item for each day of age.
 pub fn Cohort.experience(self, part: Str) -> List<Experience> {

@@ -197,3 +197,7 @@ pub spec fn exposure_at(
     }
   })
 }
+
+pub spec fn has_failed_young(history: History, part: Str, young_days: Int) -> Bool {
+  history.failures.any(failure => failure.part == part and age_of(failure) < young_days)
+}

@@ -10,8 +10,13 @@ import ./verdict { AgePair, Evidence, Verdict }
 // What a case is about.
 pub data Subject { batch: Text, part: Text }
 
-// `failures` are those that the evidence counts.
-pub data Finding { verdict: Verdict, evidence: Evidence, failures: List<Failure> }
+// `failures` are those that the evidence counts, and `ages` are what was weighed.
+pub data Finding {
+  verdict: Verdict,
+  evidence: Evidence,
+  failures: List<Failure>,
+  ages: ProofOnly<List<AgePair>> = proof_only([]),
+}
 
 // A batch, beside all the batches that were built on an earlier day.
 pub type Comparison {
@@ -22,6 +27,9 @@ pub type Comparison {
 }
   claim @own.days() == @study.young_days() and @earlier.days() == @study.young_days()
   claim @own.adds_up([@history], @study.delays, @study.as_of)
+  claim every part: Text {
+    @own.has_failed(part) == facts.has_failed_young(@history, part, @study.young_days())
+  }
   claim @earlier.adds_up(@study.built_before(@history), @study.delays, @study.as_of)
 
 pub data Study { fleet: Fleet, delays: Delays, as_of: time.Date, policy: Policy }
@@ -57,6 +65,24 @@ pub spec fn Study.are_equal_ages(self, ages: [AgePair], history: History, part: 
     @is_experience(pair.own, [history], part, age)
       and @is_experience(pair.earlier, @built_before(history), part, age)
   }
+}
+
+// The finding comes from comparing this part of this batch with the earlier ones, and nothing else.
+pub spec fn Study.is_finding_for(self, finding: Finding, history: History, part: Str) -> Bool {
+  opaque
+  sold = facts.machines_at(history, 0, @as_of)
+  sold_earlier = @built_before(history).sum(other => facts.machines_at(other, 0, @as_of))
+  @are_equal_ages(finding.ages, history, part)
+    and identical(finding.evidence, verdict.weigh(finding.ages, @policy))
+    and finding.verdict == verdict.verdict_on(sold, sold_earlier, finding.evidence, @policy)
+    and finding.failures
+      == history.failures.filter(failure => is_counted(failure, part, finding.ages, @policy))
+}
+
+spec fn is_counted(failure: Failure, part: Str, ages: [AgePair], policy: Policy) -> Bool {
+  failure.part == part
+    and ages.get(facts.age_of(failure)) is some(age)
+    and verdict.is_compared(age, policy)
 }
 
 // Goes from the oldest batch to the newest.
@@ -137,6 +163,7 @@ pub fn Comparison.ages(self, part: Str) -> List<AgePair> {
 pub fn Comparison.finding(self, part: Str, policy: Policy) -> Finding {
   claim every failure in result.failures { @history.failures.has(failure) and failure.part == part }
   claim if @own.machines() < policy.min_machines { result.verdict is :too_few_machines }
+  claim if policy == @study.policy { @study.is_finding_for(result, @history, part) }
 
   ages = @ages(part)
   evidence = verdict.weigh(ages, policy)
@@ -146,6 +173,7 @@ pub fn Comparison.finding(self, part: Str, policy: Policy) -> Finding {
     failures: @history.failures.filter(failure => {
       failure.part == part and ages.get(failure.age()) is some(age) and age.is_comparable(policy)
     }),
+    ages: proof_only(ages),
   }
 }
 
@@ -155,6 +183,20 @@ pub fn Study.findings(self) -> Map<Subject, Finding> {
     every failure in finding.failures {
       failure.part == subject.part and any history in @fleet.histories {
         history.batch.name == subject.batch and history.failures.has(failure)
+      }
+    }
+  }
+
+  claim every subject, finding in result {
+    any history in @fleet.histories {
+      history.batch.name == subject.batch and @is_finding_for(finding, history, subject.part)
+    }
+  }
+
+  claim every history in @fleet.histories {
+    every part: Text {
+      if facts.has_failed_young(history, part, @young_days()) {
+        result.has(Subject { batch: history.batch.name, part })
       }
     }
   }

@@ -20,8 +20,26 @@ pub table Verdict  | label: Str {
   excess           | "failing more often"
 }
 
+// An age is compared once the batch, and the minimum sample of earlier machines, have reached it.
+pub spec fn is_compared(age: AgePair, policy: Policy) -> Bool {
+  age.own.exposure > 0 and age.earlier.exposure > 0 and age.earlier.machines >= policy.min_machines
+}
+
 pub fn AgePair.is_comparable(self, policy: Policy) -> Bool {
+  claim result == is_compared(self, policy)
+
   @own.exposure > 0 and @earlier.exposure > 0 and @earlier.machines >= policy.min_machines
+}
+
+// Each compared age adds the earlier batches' rate at that age, times the batch's own exposure.
+spec fn prediction(ages: [AgePair], policy: Policy) -> F64 {
+  // Failures that earlier machines only had at other ages excuse nothing.
+  claim if ages.all(age => age.own.exposure == 0 or age.earlier.failures == 0) { result == 0.0 }
+
+  last = ages.last() else return 0.0
+  younger = prediction(ages[..ages.size - 1], policy)
+  if not is_compared(last, policy) { return younger }
+  younger + F64(last.earlier.failures) * F64(last.own.exposure) / F64(last.earlier.exposure)
 }
 
 // If the batch is like the earlier ones, then each failure at an age falls to it in proportion to
@@ -29,8 +47,15 @@ pub fn AgePair.is_comparable(self, policy: Policy) -> Bool {
 // are 0. Using the average proportion for all ages can only overstate a small chance (Hoeffding,
 // 1956).
 pub fn weigh(ages: [AgePair], policy: Policy) -> Evidence {
+  claim result.days_compared == ages.count(age => is_compared(age, policy))
+  claim result.failures
+    == ages.sum(age => if is_compared(age, policy) { age.own.failures } else { 0 })
+  claim Expected.from_float(prediction(ages, policy), :half_up) == result.expected
+
   var days_compared = 0, failures = 0, all_failures = 0, expected = 0.0, fair_share = 0.0
-  for age in ages {
+  for at, age in ages {
+    invariant identical(expected, prediction(ages[..at], policy))
+
     if not age.is_comparable(policy) { continue }
     own = F64(age.own.exposure)
     earlier = F64(age.earlier.exposure)
@@ -60,7 +85,26 @@ pub fn withheld(machines: Int, earlier_machines: Int, policy: Policy) -> Verdict
   if earlier_machines < policy.min_machines { :no_baseline } else { none }
 }
 
+// The failures are many enough, far enough above the prediction, and unlikely enough.
+pub spec fn is_alarming(evidence: Evidence, policy: Policy) -> Bool {
+  evidence.failures >= policy.min_failures
+    and evidence.failures * 100 * 100 >= evidence.expected.units * policy.min_ratio.units
+    and evidence.chance * F64(policy.odds) <= 1.0
+}
+
+pub spec fn verdict_on(
+  machines: Int,
+  earlier_machines: Int,
+  evidence: Evidence,
+  policy: Policy,
+) -> Verdict {
+  if machines < policy.min_machines { return :too_few_machines }
+  if earlier_machines < policy.min_machines { return :no_baseline }
+  if is_alarming(evidence, policy) { :excess } else { :normal }
+}
+
 pub fn judge(machines: Int, earlier_machines: Int, evidence: Evidence, policy: Policy) -> Verdict {
+  claim result == verdict_on(machines, earlier_machines, evidence, policy)
   claim (result is :too_few_machines) == (machines < policy.min_machines)
   claim (result is :normal | :excess)
     == (machines >= policy.min_machines and earlier_machines >= policy.min_machines)
