@@ -201,3 +201,21 @@ pub spec fn exposure_at(
 pub spec fn has_failed_young(history: History, part: Str, young_days: Int) -> Bool {
   history.failures.any(failure => failure.part == part and age_of(failure) < young_days)
 }
+
+// The number of a batch's machines that have a registered sale.
+pub spec fn machines_sold(lots: [Lot], sales: Set<Sale>, batch: Str) -> Int {
+  sales.keys()
+    .count(sale => starts_service(lots, sales, sale) and is_in_batch(lots, batch, sale.serial))
+}
+
+pub proof fn counts_sold_machines(history: History, lots: [Lot], sales: Set<Sale>) {
+  require has_sold_machines(history, lots, sales)
+  claim history.machines.size == machines_sold(lots, sales, history.batch.name)
+
+  sold = sales.keys().filter(
+    sale => starts_service(lots, sales, sale) and is_in_batch(lots, history.batch.name, sale.serial)
+  )
+  prove every sale: Sale { sold.has(sale) == history.machines.has(sale) }
+  pigeonhole(sold, sale => sale, history.machines)
+  pigeonhole(history.machines, sale => sale, sold)
+}

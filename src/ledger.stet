@@ -90,11 +90,42 @@ fn Ledger.take_in(edit self, delivery: Delivery) -> Tally {
   }
 }
 
+spec fn Ledger.is_below_minimum(self, batch: Str) -> Bool {
+  facts.machines_sold(@production.lots, @records.sales, batch) < @policy.min_machines
+}
+
+spec fn Ledger.is_studied_by(self, current: Study, as_of: time.Date) -> Bool {
+  facts.are_histories(current.fleet.histories, @production.lots, @records)
+    and current.as_of == as_of
+    and current.policy == @policy
+}
+
 // Nothing in the delivery may be dated after `as_of`, apart from a batch that's still to be built.
 pub fn Ledger.run(edit self, delivery: Delivery, as_of: time.Date) -> Outcome {
   // Until the ledger gains a claim, a dismissed case stays dismissed, whatever else has changed.
   claim every subject, was in old @casebook.cases {
     if was.dismissal?.claims_known == @records.claims.size { @casebook.cases.get(subject) == was }
+  }
+
+  // A batch with fewer registered sales than the minimum gets no verdict, and no case of its opens
+  // or changes.
+  claim every subject: Subject {
+    if @is_below_minimum(subject.batch) {
+      @casebook.cases.get(subject) == (old @casebook.cases).get(subject)
+        and (fails
+          or (result.findings.get(subject)?.verdict else :too_few_machines) is :too_few_machines)
+    }
+  }
+
+  // The findings are about this ledger as it now is, and every excess has a case.
+  claim if succeeds {
+    @is_studied_by(result.study, as_of) and result.study.are_findings(result.findings)
+  }
+
+  claim if succeeds {
+    every subject, finding in result.findings {
+      if finding.verdict is :excess { @casebook.cases.has(subject) }
+    }
   }
 
   if @as_of is some(last_run) and as_of < last_run { fail BeforeLastRun { last_run } }
@@ -118,12 +149,19 @@ pub fn Ledger.run(edit self, delivery: Delivery, as_of: time.Date) -> Outcome {
     }
   }
 
+  prove every history in current.fleet.histories {
+    history.machines.size
+      == facts.machines_sold(@production.lots, @records.sales, history.batch.name)
+  } by {
+    facts.counts_sold_machines(history, @production.lots, @records.sales)
+  }
+
   notices = @casebook.review(findings, as_of)
   Outcome { tally, study: current, findings, notices }
 }
 
 fn Ledger.study_on(self, as_of: time.Date) -> Study {
-  claim facts.are_histories(result.fleet.histories, @production.lots, @records)
+  claim @is_studied_by(result, as_of)
   claim every history in result.fleet.histories {
     every failure in history.failures { failure.claim_number < @records.claims.size }
   }
@@ -132,7 +170,11 @@ fn Ledger.study_on(self, as_of: time.Date) -> Study {
 }
 
 // How things stood on the day of the last run.
-pub fn Ledger.study(self) -> Study { @study_on(@as_of else fail NoRunYet {}) }
+pub fn Ledger.study(self) -> Study {
+  claim if @as_of is some(last_run) { succeeds and @is_studied_by(result, last_run) }
+
+  @study_on(@as_of else fail NoRunYet {})
+}
 
 pub fn Ledger.dismiss(edit self, subject: Subject, reason: Str, today: time.Date) {
   claim if succeeds {

@@ -30,6 +30,7 @@ pub type Comparison {
   claim every part: Text {
     @own.has_failed(part) == facts.has_failed_young(@history, part, @study.young_days())
   }
+  claim @own.machines_at(0) <= @history.machines.size
   claim @earlier.adds_up(@study.built_before(@history), @study.delays, @study.as_of)
 
 pub data Study { fleet: Fleet, delays: Delays, as_of: time.Date, policy: Policy }
@@ -70,6 +71,15 @@ pub spec fn Study.are_equal_ages(self, ages: [AgePair], history: History, part: 
 // The finding comes from comparing this part of this batch with the earlier ones, and nothing else.
 pub spec fn Study.is_finding_for(self, finding: Finding, history: History, part: Str) -> Bool {
   opaque
+
+  claim if result {
+    every failure in finding.failures { history.failures.has(failure) and failure.part == part }
+  }
+
+  claim if result and history.machines.size < @policy.min_machines {
+    finding.verdict is :too_few_machines
+  }
+
   sold = facts.machines_at(history, 0, @as_of)
   sold_earlier = @built_before(history).sum(other => facts.machines_at(other, 0, @as_of))
   @are_equal_ages(finding.ages, history, part)
@@ -77,6 +87,26 @@ pub spec fn Study.is_finding_for(self, finding: Finding, history: History, part:
     and finding.verdict == verdict.verdict_on(sold, sold_earlier, finding.evidence, @policy)
     and finding.failures
       == history.failures.filter(failure => is_counted(failure, part, finding.ages, @policy))
+}
+
+pub spec fn Study.is_right(self, subject: Subject, finding: Finding) -> Bool {
+  any history in @fleet.histories {
+    history.batch.name == subject.batch and @is_finding_for(finding, history, subject.part)
+  }
+}
+
+pub spec fn Study.covers(self, findings: Map<Subject, Finding>, history: History) -> Bool {
+  every part: Text {
+    if facts.has_failed_young(history, part, @young_days()) {
+      findings.has(Subject { batch: history.batch.name, part })
+    }
+  }
+}
+
+// Every finding is right, and every part that has failed young in a batch has one.
+pub spec fn Study.are_findings(self, findings: Map<Subject, Finding>) -> Bool {
+  (every subject, finding in findings { @is_right(subject, finding) })
+    and every history in @fleet.histories { @covers(findings, history) }
 }
 
 spec fn is_counted(failure: Failure, part: Str, ages: [AgePair], policy: Policy) -> Bool {
@@ -104,17 +134,7 @@ pub fn Study.each_comparison(self, handle: fn(Comparison)) {
     invariant newest.adds_up(histories[first_of_day..at], @delays, @as_of)
 
     if at > 0 and histories[at - 1].batch.built < history.batch.built {
-      spec before = earlier
       earlier.add(newest)
-      proof cohort.sums_add_up(
-        earlier,
-        before,
-        newest,
-        histories[..first_of_day],
-        histories[first_of_day..at],
-        @delays,
-        @as_of,
-      )
       prove identical(histories[..first_of_day] + histories[first_of_day..at], histories[..at])
       newest = Cohort.empty(young_days)
       spec first_of_day = at
@@ -126,17 +146,7 @@ pub fn Study.each_comparison(self, handle: fn(Comparison)) {
 
     own = Cohort.of(history, @delays, @as_of, young_days)
     handle(Comparison { study: proof_only(self), history, own, earlier })
-    spec before = newest
     newest.add(own)
-    proof cohort.sums_add_up(
-      newest,
-      before,
-      own,
-      histories[first_of_day..at],
-      [history],
-      @delays,
-      @as_of,
-    )
     prove identical(histories[first_of_day..at] + [history], histories[first_of_day..at + 1])
   }
 }
@@ -163,6 +173,7 @@ pub fn Comparison.ages(self, part: Str) -> List<AgePair> {
 pub fn Comparison.finding(self, part: Str, policy: Policy) -> Finding {
   claim every failure in result.failures { @history.failures.has(failure) and failure.part == part }
   claim if @own.machines() < policy.min_machines { result.verdict is :too_few_machines }
+  claim if @history.machines.size < policy.min_machines { result.verdict is :too_few_machines }
   claim if policy == @study.policy { @study.is_finding_for(result, @history, part) }
 
   ages = @ages(part)
@@ -177,6 +188,21 @@ pub fn Comparison.finding(self, part: Str, policy: Policy) -> Finding {
   }
 }
 
+fn Comparison.add_findings(self, edit findings: Map<Subject, Finding>, policy: Policy) {
+  claim every subject, _ in old findings { findings.has(subject) }
+  claim @study.covers(findings, @history)
+  claim every subject, finding in findings {
+    policy != @study.policy
+      or identical((old findings).get(subject), finding)
+      or (subject.batch == @history.batch.name
+        and @study.is_finding_for(finding, @history, subject.part))
+  }
+
+  for part in @own.failed_parts() {
+    findings[Subject { batch: @history.batch.name, part }] = @finding(part, policy)
+  }
+}
+
 // Has a finding for each part that has failed young in each batch, with the oldest batch first.
 pub fn Study.findings(self) -> Map<Subject, Finding> {
   claim every subject, finding in result {
@@ -187,26 +213,23 @@ pub fn Study.findings(self) -> Map<Subject, Finding> {
     }
   }
 
+  claim @are_findings(result)
   claim every subject, finding in result {
-    any history in @fleet.histories {
-      history.batch.name == subject.batch and @is_finding_for(finding, history, subject.part)
-    }
-  }
-
-  claim every history in @fleet.histories {
-    every part: Text {
-      if facts.has_failed_young(history, part, @young_days()) {
-        result.has(Subject { batch: history.batch.name, part })
-      }
+    finding.verdict is :too_few_machines or any history in @fleet.histories {
+      history.batch.name == subject.batch and history.machines.size >= @policy.min_machines
     }
   }
 
   var findings = Map<Subject, Finding>()
+  spec var done = 0
   @each_comparison(comparison => {
-    for part in comparison.own.failed_parts() {
-      subject = Subject { batch: comparison.history.batch.name, part }
-      findings[subject] = comparison.finding(part, @policy)
-    }
+    invariant 0 <= done <= @fleet.histories.size
+    invariant every subject, finding in findings { @is_right(subject, finding) }
+    invariant every history in @fleet.histories[..done] { @covers(findings, history) }
+
+    prove identical(comparison.history, @fleet.histories[done])
+    comparison.add_findings(edit findings, @policy)
+    spec done += 1
   })
 
   findings

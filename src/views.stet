@@ -123,6 +123,10 @@ pub fn detail(book: Ledger, subject: Subject) -> Text {
 }
 
 fn batch_verdict(comparison: Comparison, policy: Policy) -> Text {
+  claim if comparison.history.machines.size < policy.min_machines {
+    result == Verdict.too_few_machines.label
+  }
+
   reason = verdict.withheld(comparison.own.machines(), comparison.earlier.machines(), policy)
   if reason is some(withheld) { return withheld.label }
   parts = comparison.own.failed_parts()

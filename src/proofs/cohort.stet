@@ -162,7 +162,7 @@ proof fn goes_by_machine(cohort: Cohort, history: History, late: Delays, as_of: 
   }
 }
 
-pub proof fn sums_add_up(
+proof fn sums_add_up(
   sum: Cohort,
   a: Cohort,
   b: Cohort,
@@ -172,5 +172,7 @@ pub proof fn sums_add_up(
   as_of: time.Date,
 ) {
   require sum.is_sum_of(a, b), a.adds_up(in_a, late, as_of), b.adds_up(in_b, late, as_of)
+
+  about sum.is_sum_of(a, b), a.adds_up(in_a, late, as_of), b.adds_up(in_b, late, as_of)
   claim sum.adds_up(in_a + in_b, late, as_of)
 }
