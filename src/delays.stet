@@ -17,21 +17,72 @@ pub type Delays { shares: List<Share> }
 
 fn delay_of(failure: Failure) -> Int { time.days_between(failure.failed, failure.received) }
 
+spec fn took(failure: Failure) -> Int { time.days_between(failure.failed, failure.received) }
+
+spec fn days_since(failure: Failure, as_of: time.Date) -> Int {
+  time.days_between(failure.failed, as_of)
+}
+
+// The share that arrives in less than `days`, given the share that arrives within them. It goes by
+// the failures that are at least that old, and were heard of within that time.
+spec fn share_before(share: Int, days: Int, failures: [Failure], as_of: time.Date) -> Int {
+  witnesses = failures.count(failure => took(failure) <= days <= days_since(failure, as_of))
+  slowest = failures.count(failure => took(failure) == days)
+  max(share * (witnesses + 1 - slowest) / (witnesses + 1), least_share)
+}
+
+pub spec fn Delays.is_estimate_from(self, failures: [Failure], as_of: time.Date) -> Bool {
+  opaque
+  (every failure in failures {
+    0 <= took(failure) < @shares.size and took(failure) <= days_since(failure, as_of)
+  })
+    and (@shares.last() else whole) == whole
+    and every days in 1..@shares.size {
+      @shares[days - 1] == share_before(@shares[days], days, failures, as_of)
+    }
+}
+
 // Recent failures are known only if their claims were quick, so a plain average would be too
 // hopeful. This is the Kaplan-Meier estimate in reverse time, in which a failure only bears on the
 // delays that it has had time to show.
 fn arrival_shares(failures: [Failure], as_of: time.Date) -> List<Share> {
+  proved require every failure in failures { 0 <= took(failure) <= days_since(failure, as_of) }
+  claim every failure in failures { took(failure) < result.size }
+  claim (result.last() else whole) == whole
+  claim every days in 1..result.size {
+    result[days - 1] == share_before(result[days], days, failures, as_of)
+  }
+
   longest = failures.map(delay_of).max() else return []
   var with_delay = List.filled(longest + 1, 0), with_time_for = List.filled(longest + 1, 0)
-  for failure in failures {
+  for done, failure in failures {
+    invariant with_delay.size == longest + 1 and with_time_for.size == longest + 1
+    invariant every days, count in with_delay {
+      count == failures[..done].count(each => took(each) == days)
+    }
+
+    invariant every days, count in with_time_for {
+      count == failures[..done].count(each => min(days_since(each, as_of), longest) == days)
+    }
+
     with_delay[delay_of(failure)] += 1
     with_time_for[min(time.days_between(failure.failed, as_of), longest)] += 1
   }
 
   var shares = List<Share>(), share: Share = whole, witnesses = 0
-  for delay in reverse 0..=longest {
+  for delay in reverse 0..longest + 1 {
+    invariant shares.size == longest + 1 - delay
+    invariant witnesses
+      == failures.count(each => took(each) < delay <= min(days_since(each, as_of), longest))
+    invariant (shares.first() else share) == whole
+    invariant if shares.last() is some(last) { share == share_before(last, delay, failures, as_of) }
+    invariant every at in 1..shares.size {
+      shares[at] == share_before(shares[at - 1], longest + 1 - at, failures, as_of)
+    }
+
     shares.push(share)
     witnesses += with_time_for[delay]
+    prove witnesses == failures.count(each => took(each) <= delay <= days_since(each, as_of))
 
     // One imaginary prompt claim keeps a lone slow one from speaking for all.
     quicker = witnesses + 1 - with_delay[delay]
@@ -42,8 +93,12 @@ fn arrival_shares(failures: [Failure], as_of: time.Date) -> List<Share> {
   shares.reversed()
 }
 
-// No failure may have been received before it happened, or after `as_of`.
 pub fn estimate(failures: [Failure], as_of: time.Date) -> Delays {
+  require failures.all(
+    failure => 0 <= delay_of(failure) <= time.days_between(failure.failed, as_of)
+  )
+  claim result.is_estimate_from(failures, as_of)
+
   Delays { shares: arrival_shares(failures, as_of) }
 }
 
@@ -64,4 +119,24 @@ pub fn Delays.share(self, days_ago: Size) -> Share {
 // claims to go by.
 pub fn Delays.days_until(self, percent: Int) -> Int? {
   @shares.find_where(share => share * 100 >= percent * whole)
+}
+
+// If any claim has taken longer than so many days, then a day that recent doesn't count in full.
+// Nor does a day ever count for more than an earlier one.
+pub proof fn allows_for_slow_claims(
+  late: Delays,
+  failures: [Failure],
+  as_of: time.Date,
+  days_ago: Size,
+) {
+  require late.is_estimate_from(failures, as_of)
+  decreases late.shares.size - days_ago
+  claim late.weight(days_ago) <= late.weight(days_ago + 1) <= whole
+  claim (late.weight(days_ago) < whole) == failures.any(failure => took(failure) > days_ago)
+
+  if days_ago + 1 < late.shares.size {
+    allows_for_slow_claims(late, failures, as_of, days_ago + 1)
+    prove failures.count(failure => took(failure) == days_ago + 1)
+      <= failures.count(failure => took(failure) <= days_ago + 1 <= days_since(failure, as_of))
+  }
 }

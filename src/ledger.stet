@@ -98,6 +98,7 @@ spec fn Ledger.is_studied_by(self, current: Study, as_of: time.Date) -> Bool {
   facts.are_histories(current.fleet.histories, @production.lots, @records)
     and current.as_of == as_of
     and current.policy == @policy
+    and current.allows_for_delays()
 }
 
 // Nothing in the delivery may be dated after `as_of`, apart from a batch that's still to be built.

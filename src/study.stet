@@ -36,8 +36,15 @@ pub type Comparison {
 pub data Study { fleet: Fleet, delays: Delays, as_of: time.Date, policy: Policy }
 
 pub fn Study.new(take linked: Fleet, as_of: time.Date, policy: Policy) -> Study {
+  claim result.allows_for_delays()
+
   failures = linked.histories.flat_map(history => history.failures)
   Study { delays: delays.estimate(failures, as_of), fleet: linked, as_of, policy }
+}
+
+// The delays are learned from every first failure, in any batch.
+pub spec fn Study.allows_for_delays(self) -> Bool {
+  @delays.is_estimate_from(@fleet.histories.flat_map(history => history.failures), @as_of)
 }
 
 pub spec fn Study.young_days(self) -> Int { @policy.young_months * 30 }
