@@ -43,6 +43,8 @@ fn is_worse(finding: Finding, reported: Reported) -> Bool {
 }
 
 fn change_for(known: Case?, finding: Finding) -> Change? {
+  claim every change: Change { (result == change) == is_due(change, known, finding) }
+
   if finding.verdict is not :excess { return none }
   case = known else return :opened
   if case.dismissal is some(dismissal) {
@@ -50,6 +52,33 @@ fn change_for(known: Case?, finding: Finding) -> Change? {
   }
 
   if is_worse(finding, case.reported) { :worsened(case.reported) } else { none }
+}
+
+// How far the failures are above the prediction, in hundredths.
+spec fn surplus(failures: Int, expected: Expected) -> Int { failures * 100 - expected.units }
+
+// This is the news that the engineers are owed about a finding, if its case stood like this.
+spec fn is_due(change: Change, known: Case?, finding: Finding) -> Bool {
+  now = finding.evidence
+  finding.verdict is :excess and match change {
+    :opened => known is none
+    :reopened(dismissal) => known?.dismissal == dismissal
+      and any failure in finding.failures { failure.claim_number >= dismissal.claims_known }
+    :worsened(was) => known is some(case)
+      and case.dismissal is none
+      and case.reported == was
+      and now.failures > was.failures
+      and surplus(now.failures, now.expected) >= surplus(was.failures, was.expected) + 100
+  }
+}
+
+// The notices are all that's due and nothing else, with at most one for each case.
+pub spec fn Casebook.is_owed(self, notices: [Notice], findings: Map<Subject, Finding>) -> Bool {
+  notices.all_distinct(notice => notice.subject) and every notice: Notice {
+    notices.has(notice)
+      == (findings.get(notice.subject) is some(finding)
+        and is_due(notice.change, @cases.get(notice.subject), finding))
+  }
 }
 
 // Opens and updates cases, and returns what the engineers have to be told.
@@ -78,8 +107,38 @@ pub fn Casebook.review(
     if finding.verdict is :excess { @cases.has(subject) }
   }
 
+  claim (old self).is_owed(result, findings)
+
+  // A case that's reported is open, and has the figures that the next worsening is measured from.
+  claim every notice in result {
+    findings.get(notice.subject) is some(finding)
+      and @cases.get(notice.subject) == Case {
+        opened: (old @cases).get(notice.subject)?.opened else as_of,
+        reported: Reported {
+          on: as_of,
+          failures: finding.evidence.failures,
+          expected: finding.evidence.expected,
+        },
+      }
+  }
+
+  // Nobody is told the same news twice.
+  claim @is_owed([], findings)
+
   var notices = List<Notice>()
   for subject, finding in findings {
+    invariant notices.all_distinct(notice => notice.subject)
+    invariant every each, _ in findings {
+      if _rest.has(each) { @cases.get(each) == (old @cases).get(each) }
+    }
+
+    invariant every notice: Notice {
+      notices.has(notice)
+        == (findings.get(notice.subject) is some(found)
+          and not _rest.has(notice.subject)
+          and is_due(notice.change, (old @cases).get(notice.subject), found))
+    }
+
     change = change_for(@cases.get(subject), finding) else continue
     opened = @cases.get(subject)?.opened else as_of
     reported = Reported {

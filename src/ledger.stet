@@ -129,6 +129,9 @@ pub fn Ledger.run(edit self, delivery: Delivery, as_of: time.Date) -> Outcome {
     }
   }
 
+  // Engineers hear of each case that's new, reopened or worsening, and of no other.
+  claim if succeeds { (old @casebook).is_owed(result.notices, result.findings) }
+
   if @as_of is some(last_run) and as_of < last_run { fail BeforeLastRun { last_run } }
   tally = @take_in(delivery)
   @as_of = as_of
