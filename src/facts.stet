@@ -219,3 +219,10 @@ pub proof fn counts_sold_machines(history: History, lots: [Lot], sales: Set<Sale
   pigeonhole(sold, sale => sale, history.machines)
   pigeonhole(history.machines, sale => sale, sold)
 }
+
+pub spec fn ranges_hold_failures(history: History) -> Bool {
+  opaque
+  every failure in history.failures {
+    history.batch.ranges.count(range => range.has(failure.serial)) == 1
+  }
+}

@@ -40,6 +40,8 @@ pub type Fleet {
   claim facts.is_oldest_first(@histories)
   claim @histories.all_distinct(history => history.batch.name)
   claim every history in @histories { facts.is_consistent(history) }
+  // Each failure is in just one of its batch's serial ranges, so a report leaves none out.
+  claim every history in @histories { facts.ranges_hold_failures(history) }
 
 type SaleDates = Map<Serial, time.Date>
 data MachinePart { serial: Serial, part: Text }
@@ -321,6 +323,10 @@ pub fn link(production: Production, records: Records) -> Fleet {
     files_failures(history, production.lots, records, sale_dates, failures)
   }
 
+  prove every _, history in histories { facts.ranges_hold_failures(history) } by {
+    failures_are_in_ranges(history, production, records)
+  }
+
   Fleet {
     histories: histories.values(),
     unlinked_sales: records.sales.filter_map(sale => (sale, try sale_obstacle(production, sale))),
@@ -362,5 +368,18 @@ proof fn files_failures(
   prove failures.values().all_distinct(failure => (failure.serial, failure.part))
   prove every _, failure in failures {
     if facts.is_in_batch(lots, history.batch.name, failure.serial) { history.failures.has(failure) }
+  }
+}
+
+proof fn failures_are_in_ranges(history: History, built: Production, records: Records) {
+  require production.is_made_of(history.batch, built.lots)
+  require facts.has_sold_machines(history, built.lots, records.sales)
+  require facts.has_first_failures(history, records.claims)
+  claim facts.ranges_hold_failures(history)
+
+  prove every failure in history.failures {
+    history.batch.ranges.count(range => range.has(failure.serial)) == 1
+  } by {
+    production.is_in_one_range(built, history.batch, failure.serial)
   }
 }

@@ -118,3 +118,20 @@ pub fn Production.batches(self) -> List<Batch> {
 
   by_name.values().sorted_by(batch => (batch.built, batch.name[..]))
 }
+
+pub proof fn is_in_one_range(production: Production, batch: Batch, serial: Serial) {
+  require is_made_of(batch, production.lots)
+  require any lot in production.lots { lot.batch == batch.name and lot.serials.has(serial) }
+  claim batch.ranges.count(range => range.has(serial)) == 1
+
+  lots = production.lots
+  all_in_order(lots)
+  if lots.find_where(lot => lot.batch == batch.name and lot.serials.has(serial)) is some(at) {
+    count_differs_at(
+      lots,
+      at,
+      lot => lot.batch == batch.name and lot.serials.has(serial),
+      _ => false,
+    )
+  }
+}

@@ -1,9 +1,9 @@
 // What the engineers read after each run.
-import ./cases { Casebook, Change }
+import ./cases { Casebook, Change, Notice }
 import ./cohort
 import ./fleet { Failure, History }
 import ./ledger { Outcome, Tally }
-import ./serial { SerialRange }
+import ./serial { Number, SerialRange }
 import ./study { Finding, Study, Subject }
 
 fn chance_text(chance: F64) -> Text {
@@ -12,29 +12,61 @@ fn chance_text(chance: F64) -> Text {
   if odds < 2 { "most of the time" } else { "about once in {odds.with_commas()} times" }
 }
 
-// Every machine in the range is at risk, but the failures' span may point to one shift or delivery.
-fn range_line(range: SerialRange, failures: [Failure]) -> Text {
-  numbers =
-    failures.filter(failure => range.has(failure.serial)).map(failure => failure.serial.number)
-  (some(low), some(high)) =
-    (numbers.min(), numbers.max()) else return "Serials {range}: none failed"
-  span = if low == high {
-    range.label(low)
-  } else {
-    "from {range.label(low)} to {range.label(high)}"
+// The failures in one serial range, with their lowest and highest numbers.
+data Span { count: Size, low: Number, high: Number }
+
+spec fn is_inside(failure: Failure, range: SerialRange) -> Bool {
+  failure.serial.prefix == range.prefix and range.first <= failure.serial.number <= range.last
+}
+
+fn span_of(range: SerialRange, failures: [Failure]) -> Span? {
+  claim (result?.count else 0) == failures.count(failure => is_inside(failure, range))
+  claim if result is some(span) {
+    (every failure in failures {
+      if is_inside(failure, range) { span.low <= failure.serial.number <= span.high }
+    })
+      and (any failure in failures {
+        is_inside(failure, range) and failure.serial.number == span.low
+      })
+      and (any failure in failures {
+        is_inside(failure, range) and failure.serial.number == span.high
+      })
   }
 
-  "Serials {range}: {numbers.size.with_commas()} failed, {span}"
+  numbers =
+    failures.filter(failure => range.has(failure.serial)).map(failure => failure.serial.number)
+  Span { count: numbers.size, low: try numbers.min(), high: try numbers.max() }
+}
+
+// Every machine in the range is at risk, but the failures' span may point to one shift or delivery.
+fn range_line(range: SerialRange, failures: [Failure]) -> Text {
+  claim result.starts_with("  Serials {range}: ")
+  claim if span_of(range, failures) is some(span) {
+    result.contains(": {span.count.with_commas()} failed, ")
+      and result.contains(range.label(span.low))
+      and result.contains(range.label(span.high))
+  }
+
+  span = span_of(range, failures) else return "  Serials {range}: none failed\n"
+  serials = if span.low == span.high {
+    range.label(span.low)
+  } else {
+    "from {range.label(span.low)} to {range.label(span.high)}"
+  }
+
+  "  Serials {range}: {span.count.with_commas()} failed, {serials}\n"
 }
 
 // The figures and the serial ranges, as indented lines.
 pub fn evidence_lines(history: History, finding: Finding) -> Text {
+  claim every range in history.batch.ranges { result.contains(range_line(range, finding.failures)) }
+
   evidence = finding.evidence
   failures = evidence.failures.with_noun("first failure", "first failures")
   machines = history.machines_sold().with_noun("machine", "machines")
   var text = "  {failures} in {machines} sold, where earlier batches predict {evidence.expected}\n"
   text.add("  Luck alone gives that many {chance_text(evidence.chance)}\n")
-  for range in history.batch.ranges { text.add("  {range_line(range, finding.failures)}\n") }
+  for range in history.batch.ranges { text.add(range_line(range, finding.failures)) }
   text
 }
 
@@ -89,8 +121,23 @@ fn fleet_lines(current: Study) -> Text {
   text
 }
 
+fn notice_lines(outcome: Outcome, notice: Notice) -> Text {
+  // A notice has its own finding, and its own batch's ranges.
+  claim outcome.findings.get(notice.subject) is some(finding)
+    and any history in outcome.study.fleet.histories {
+      history.batch.name == notice.subject.batch
+        and result.contains(evidence_lines(history, finding))
+    }
+
+  history = outcome.study.fleet.history(notice.subject.batch) else panic("a finding has a batch")
+  evidence = evidence_lines(history, outcome.findings[notice.subject])
+  "{notice_heading(notice.subject, notice.change)}{evidence}\n"
+}
+
 // The cases with the most failures beyond those predicted come first.
 pub fn of_run(outcome: Outcome, casebook: Casebook) -> Text {
+  claim every notice in outcome.notices { result.contains(notice_lines(outcome, notice)) }
+
   notices = outcome.notices.sorted_by(notice => {
     evidence = outcome.findings[notice.subject].evidence
     evidence.expected.units - evidence.failures * 100
@@ -103,10 +150,10 @@ pub fn of_run(outcome: Outcome, casebook: Casebook) -> Text {
 
   var text = "Warranty early warning, as of {outcome.study.as_of}\n"
   text.add("Cases: {opened} new, {reopened} reopened, {worsened} worsening, {open} open in all\n\n")
-  for notice in notices {
-    history = outcome.study.fleet.history(notice.subject.batch) else panic("a finding has a batch")
-    text.add(notice_heading(notice.subject, notice.change))
-    text.add("{evidence_lines(history, outcome.findings[notice.subject])}\n")
+  for done, notice in notices {
+    invariant every each in notices[..done] { text.contains(notice_lines(outcome, each)) }
+
+    text.add(notice_lines(outcome, notice))
   }
 
   text + tally_lines(outcome.tally) + fleet_lines(outcome.study)

@@ -92,6 +92,7 @@ pub spec fn Study.is_finding_for(self, finding: Finding, history: History, part:
   @are_equal_ages(finding.ages, history, part)
     and identical(finding.evidence, verdict.weigh(finding.ages, @policy))
     and finding.verdict == verdict.verdict_on(sold, sold_earlier, finding.evidence, @policy)
+    and finding.failures.size == finding.evidence.failures
     and finding.failures
       == history.failures.filter(failure => is_counted(failure, part, finding.ages, @policy))
 }
@@ -168,6 +169,16 @@ proof fn filter_takes_start(histories: [History], count: Int, keep: fn(History) 
   filter_none(histories[count..], keep)
 }
 
+proof fn counts_each_age(history: History, part: Str, ages: [AgePair], policy: Policy) {
+  require every age, pair in ages { pair.own.failures == facts.failures_at(history, part, age) }
+  claim history.failures.count(failure => is_counted(failure, part, ages, policy))
+    == ages.sum(age => if verdict.is_compared(age, policy) { age.own.failures } else { 0 })
+
+  if ages.size > 0 {
+    counts_each_age(history, part, ages[..ages.size - 1], policy)
+  }
+}
+
 // Returns an item for each day of age.
 pub fn Comparison.ages(self, part: Str) -> List<AgePair> {
   claim @study.are_equal_ages(result, @history, part)
@@ -185,6 +196,7 @@ pub fn Comparison.finding(self, part: Str, policy: Policy) -> Finding {
 
   ages = @ages(part)
   evidence = verdict.weigh(ages, policy)
+  proof counts_each_age(@history, part, ages, policy)
   Finding {
     verdict: verdict.judge(@own.machines(), @earlier.machines(), evidence, policy),
     evidence,
