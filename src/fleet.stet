@@ -1,5 +1,6 @@
 // Links sales and claims by serial number, to find what each batch has been through.
 import time
+import ./cohort
 import ./facts
 import ./production { Batch, Lot, Production }
 import ./records { Receipt, Records, Sale, Visit }
@@ -53,7 +54,13 @@ spec fn key_of(failure: Failure) -> MachinePart {
 // The failure's age, in days since the sale.
 pub fn Failure.age(self) -> Int { time.days_between(@sold, @failed) }
 
-pub fn History.machines_sold(self) -> Int { @sales.values().sum() }
+pub fn History.machines_sold(self) -> Int {
+  claim if facts.is_tally(@sales, @machines) { result == @machines.size } by {
+    cohort.sum_of_tally(@sales, @machines, _ => 1)
+  }
+
+  @sales.values().sum()
+}
 
 spec fn History.is_tallied(self) -> Bool {
   opaque

@@ -7,7 +7,7 @@ import ./fleet
 import ./intake { Claim }
 import ./policy { Policy }
 import ./production { Lot, Production }
-import ./records { Records, Sale }
+import ./records { Records, Sale, Visit }
 import ./study { Finding, Study, Subject }
 
 // `as_of` is the date of the last run. No sale or claim is dated after it.
@@ -71,15 +71,39 @@ pub fn Ledger.new() -> Ledger {
   }
 }
 
+// The records have the rows that they had and those that were delivered, and no others.
+spec fn has_taken_in(after: Records, before: Records, sales: [Sale], claims: [Claim]) -> Bool {
+  (every sale: Sale {
+    after.sales.has(sale) == (before.sales.has(sale) or sales.has(sale))
+  })
+    and every visit: Visit {
+      after.claims.has(visit)
+        == (before.claims.has(visit) or claims.any(each => each.visit == visit))
+    }
+}
+
 fn Ledger.take_in(edit self, delivery: Delivery) -> Tally {
+  claim if succeeds {
+    has_taken_in(@records, old @records, delivery.sales, delivery.claims)
+  }
+
   known = Map.of(@production.batches(), batch => (batch.name, batch))
   @production.update(delivery.lots)
   batches = @production.batches()
   corrected = batches.filter(batch => known.get(batch.name) is some(was) and was != batch)
 
   var sales = 0, claims = 0
-  for sale in delivery.sales { sales += Int(@records.add_sale(sale)) }
-  for each in delivery.claims { claims += Int(@records.add_claim(each.visit, each.received)) }
+  for done, sale in delivery.sales {
+    invariant has_taken_in(@records, old @records, delivery.sales[..done], [])
+
+    sales += Int(@records.add_sale(sale))
+  }
+
+  for done, each in delivery.claims {
+    invariant has_taken_in(@records, old @records, delivery.sales, delivery.claims[..done])
+
+    claims += Int(@records.add_claim(each.visit, each.received))
+  }
 
   Tally {
     batches: batches.size - known.size,
@@ -103,6 +127,10 @@ spec fn Ledger.is_studied_by(self, current: Study, as_of: time.Date) -> Bool {
 
 // Nothing in the delivery may be dated after `as_of`, apart from a batch that's still to be built.
 pub fn Ledger.run(edit self, delivery: Delivery, as_of: time.Date) -> Outcome {
+  claim if succeeds {
+    has_taken_in(@records, old @records, delivery.sales, delivery.claims)
+  }
+
   // Until the ledger gains a claim, a dismissed case stays dismissed, whatever else has changed.
   claim every subject, was in old @casebook.cases {
     if was.dismissal?.claims_known == @records.claims.size { @casebook.cases.get(subject) == was }

@@ -26,6 +26,9 @@ pub fn Records.new() -> Records { Records {} }
 pub fn Records.add_sale(edit self, sale: Sale) -> ignorable Bool {
   claim @sales.has(sale) and result == not (old @sales).has(sale)
   claim if not result { identical(self, old self) }
+  claim every other: Sale {
+    other == sale or @sales.has(other) == (old @sales).has(other)
+  }
 
   @sales.add(sale)
 }
@@ -33,8 +36,18 @@ pub fn Records.add_sale(edit self, sale: Sale) -> ignorable Bool {
 // Returns false if the claim was already known. It then keeps its number and its earlier date.
 pub fn Records.add_claim(edit self, visit: Visit, received: time.Date) -> ignorable Bool {
   claim @claims.has(visit) and result == not (old @claims).has(visit)
+  claim every other: Visit {
+    other == visit or @claims.get(other) == (old @claims).get(other)
+  }
+
   claim @claims.size == old @claims.size + Int(result)
   claim every known, receipt in old @claims { @claims.get(known)?.number == receipt.number }
+  claim @claims.get(visit)?.received
+    == if (old @claims).get(visit) is some(was) and was.received < received {
+      was.received
+    } else {
+      received
+    }
 
   if edit @claims.get(visit) is some(receipt) {
     if received < receipt.received { receipt.received = received }

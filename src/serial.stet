@@ -55,6 +55,10 @@ pub fn parse_range(first_text: Str, last_text: Str) -> SerialRange? {
 }
 
 pub fn SerialRange.has(self, serial: Serial) -> Bool {
+  // Other claims use this function, so it says for itself that both ends count.
+  claim result
+    == (serial.prefix == @prefix and not (serial.number < @first or serial.number > @last))
+
   serial.prefix == @prefix and @first <= serial.number <= @last
 }
 

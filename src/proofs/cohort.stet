@@ -66,7 +66,7 @@ proof fn sum_of_days(days: [MapEntry<time.Date, Int>], machines: [Sale], f: fn(t
   }
 }
 
-proof fn sum_of_tally(counts: Map<time.Date, Int>, machines: [Sale], f: fn(time.Date) -> Int) {
+pub proof fn sum_of_tally(counts: Map<time.Date, Int>, machines: [Sale], f: fn(time.Date) -> Int) {
   require facts.is_tally(counts, machines)
   claim counts.entry_list().sum(day => day.value * f(day.key)) == machines.sum(each => f(each.sold))
 
