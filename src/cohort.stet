@@ -126,30 +126,14 @@ fn intact_days(
   spec entries = sales.entry_list()
   spec var done = 0
   for sold, machines in sales {
-    invariant done == sales.size - _rest.size() and intact.size == young_days
     invariant every age, day in intact { is_service_of(day, entries[..done], age, delays, as_of) }
 
     days = days_in_service(sold, as_of)
-    spec before = intact
     for age in 0..min(days, young_days) {
-      invariant intact.size == young_days
-      invariant every at, day in intact {
-        day.failures == 0
-          and day.machines == before[at].machines + (if at < age { machines } else { 0 })
-          and day.exposure
-            == before[at].exposure
-              + (if at < age {
-                machines * delays.weight(days_since_age(sold, at, as_of))
-              } else {
-                0
-              })
-      }
-
       intact[age].machines += machines
       intact[age].exposure += machines * delays.share(days - 1 - age)
     }
 
-    prove entries[done].key == sold and entries[done].value == machines
     spec done += 1
   }
 

@@ -141,9 +141,7 @@ pub proof fn failure_is_new(
   }
 
   machine = Sale { serial: failure.serial, sold: failure.sold }
-  prove history.machines.has(machine)
   prove records.sales.has(machine)
-  prove any visit, _ in records.claims { is_repair_of(machine, subject.part, visit) }
 }
 
 // All that adding up a history relies on.

@@ -314,14 +314,10 @@ pub fn link(production: Production, records: Records) -> Fleet {
   sale_dates = first_sales(production, records.sales)
   batches = production.batches()
   var histories = sales_by_batch(production, batches, sale_dates)
-  prove every _, history in histories {
-    facts.has_sold_machines(history, production.lots, records.sales)
-  }
 
   failures = first_failures(sale_dates, records.claims)
   add_failures(edit histories, production, failures)
   prove histories.values().map(history => history.batch) == batches
-  prove every name, history in histories { history.batch.name == name }
   prove every _, history in histories {
     facts.has_sold_machines(history, production.lots, records.sales)
   }

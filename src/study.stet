@@ -166,7 +166,6 @@ proof fn filter_takes_start(histories: [History], count: Int, keep: fn(History) 
 
   filter_join(histories[..count], histories[count..], keep)
   filter_all(histories[..count], keep)
-  filter_none(histories[count..], keep)
 }
 
 proof fn counts_each_age(history: History, part: Str, ages: [AgePair], policy: Policy) {

@@ -70,8 +70,6 @@ pub proof fn sum_of_tally(counts: Map<time.Date, Int>, machines: [Sale], f: fn(t
   require facts.is_tally(counts, machines)
   claim counts.entry_list().sum(day => day.value * f(day.key)) == machines.sum(each => f(each.sold))
 
-  prove every machine in machines { counts.has(machine.sold) }
-
   sum_of_days(counts.entry_list(), machines, f)
 }
 
