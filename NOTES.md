@@ -7,6 +7,10 @@
   are settings.
 - **Should a bad batch count among the "earlier batches"?** It does, as the spec's words say. So a
   fault that goes unmended for many batches slowly becomes the norm for later ones.
+- **How far should the allowance for late claims go?** A day counts for at least a tenth, so that one
+  prompt claim can't look like an epidemic. That bends rule 3 if almost no claim is prompt. When all
+  take 30 days, a batch that's 35 days old and twice as bad looks 1.25 times as bad, and the gap
+  closes as it ages. Nor is anything allowed for delays longer than any seen so far.
 - **Is a repeat visit an "additional claim"?** Not here. It isn't a new failure, so it doesn't
   reopen a dismissed case.
 - **Should a wrong sale or claim be correctable?** The spec only accumulates them, so none can be
@@ -22,7 +26,8 @@
 6. A run is saved whole or not at all, and never before its report has been written.
 
 ## Other rules
-- A serial is ASCII and ends in a digit. Its case and that number's leading zeros don't matter.
+- A serial is ASCII and ends in a digit. Its case doesn't matter, and nor do leading zeros in its
+  number, which is at most its last 18 digits.
 - A part's name matches whatever its case. A batch's name has to match exactly.
 - A batch may have several rows, and its build date is their earliest. A run that names a batch again
   replaces all of its rows, and says so if they changed. No two ranges may overlap.

@@ -69,6 +69,17 @@ test "a batch that fails twice as often looks it, though many of its claims are 
   expect 2.0 <= ratio <= 2.2
 }
 
+// This is where the allowance stops. NOTES.md has it as an open question.
+test "if no claim comes within 30 days, those days still count for a tenth each" {
+  in_a = List.filled_by(60, age => (age, 30))
+  in_b = List.filled_by(10, at => (at / 2, 30))
+
+  // B's claims are in for its first 5 days of 35, in which A had 5 failures. The other 30 days
+  // add a tenth of one each, and a little more since A had fewer pumps left by then.
+  evidence = second_batch(366, in_a, in_b).evidence
+  expect (evidence.failures, evidence.expected) == (10, 8.02)
+}
+
 // A small world for the model. Its 12 machines are in batches of 3, and the middle two batches
 // were built on the same day.
 const today = 45
