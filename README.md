@@ -61,17 +61,41 @@ The odds are for one part of one batch in one run. With the defaults, a simulate
 parts and a batch a week had about one false case a year.
 
 ## What's proved
-- Only machines with a registered sale are counted, and a batch with none has no months of service.
-  Adding up the days of the others is only tested.
-- A machine's visits for one part become exactly one failure, dated by the first since its sale.
-  Counting those for each batch and age is only tested.
-- A batch whose count of machines sold is below the minimum gets no verdict. Only the verdict
-  "failing more often" opens a case, and that needs more failures than were predicted.
-- No run reopens a dismissed case until a claim has been added since, and a claim that's sent again
-  isn't added. That claims for other parts and batches don't reopen it is only tested.
-- The ledger is never saved before the command's output has been written.
+These hold for any rows, once they've been read from the files, and for any command that finishes.
+src/facts.stet has the terms that the claims use.
 
-The rest is tested: reading the files, matching ages and earlier batches (against a plain model),
-the estimate of late claims, the odds, worsening, the reports, two commands at once, and kills, power
-cuts and disk faults during a run. A run on 1.8 million machines takes under 2 seconds, and about
-half a gigabyte of memory.
+- **Service.** A run keeps the sales and claims that it's given, and adds no others. Each machine
+  with a registered sale is counted once, in its own batch, from its earliest sale that isn't before
+  it was built. A batch's months of service, and its days at each age, come from those machines alone.
+- **Failures.** A machine's visits for one part since its sale are exactly one failure, dated by the
+  first. It's counted at that age only, and the part adds no service after it.
+- **Comparing.** Each day of age is set beside the same day of age in all the batches built on an
+  earlier day, and in no others. The prediction applies their rate at each compared age to the
+  batch's own service, and the verdict follows from the table above. Every part that has failed young
+  is judged. The figure for luck is only tested, and so is how little the prediction is rounded.
+- **Late claims.** Each day of service is weighted by the estimated share of its claims that are in.
+  A day counts in full just when no failure has taken longer to be heard of than the time since, and
+  never for more than an earlier day. That the estimate is close to the true delays is only tested,
+  and NOTES.md says where it falls short.
+- **The minimum sample.** A run gives no verdict on a batch with fewer machines sold than the minimum,
+  and opens, reopens or worsens no case for it.
+- **Dismissals.** A dismissed case stays as it is until a machine of that batch has a failure of that
+  part whose claims were all taken in after the dismissal. So other parts, other batches, repeat
+  visits and claims that are sent again can't reopen it.
+- **Notices.** A run gives a notice just for each case that's new, reopened or worsening by the rules
+  in NOTES.md, and the same findings wouldn't give it again. Only "failing more often" gives one, and
+  that needs more failures than were predicted.
+- **Serial ranges.** The report has every notice, with a line for each range of its batch. Each
+  counted failure is in exactly one of them, and a line has the count of its failures and the lowest
+  and highest serial. How a serial is spelled, and the rest of the wording, are only tested.
+- **Saving.** The ledger is never saved before the command's output has been written.
+
+Two things are checked as it runs: that a saved ledger's ranges don't overlap, and that no counted
+failure was heard of before it happened or after the run.
+
+The rest is only tested: reading the files (including which spellings are the same serial or part),
+the command line, what the other commands print, two commands at once, and that a run is saved whole
+or not at all despite kills, power cuts and disk faults. A plain model, which shares no logic with the
+program, checks every figure of a finding, its verdict and its notices over weeks of runs, dismissals
+and corrections. A run on 1.8 million machines takes under 2 seconds, and about half a gigabyte of
+memory.

@@ -1,5 +1,5 @@
-// What a batch's history has to be, in terms of the rows that were sent in. These are only for
-// claims, and call none of the code that does the linking.
+// What a batch has been through, in terms of the rows that were sent in. These are only for claims,
+// and call none of the code that links those rows or adds them up.
 import time
 import ./delays { Delays }
 import ./fleet { Failure, History }
