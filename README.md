@@ -72,7 +72,7 @@ src/facts.stet has the terms that the claims use.
 - **Comparing.** Each day of age is set beside the same day of age in all the batches built on an
   earlier day, and in no others. The prediction applies their rate at each compared age to the
   batch's own service, and the verdict follows from the table above. Every part that has failed young
-  is judged. The figure for luck is only tested, and so is how little the prediction is rounded.
+  is judged. The figure for luck is only tested.
 - **Late claims.** Each day of service is weighted by the estimated share of its claims that are in.
   A day counts in full just when no failure has taken longer to be heard of than the time since, and
   never for more than an earlier day. That the estimate is close to the true delays is only tested,
@@ -94,8 +94,9 @@ Two things are checked as it runs: that a saved ledger's ranges don't overlap, a
 failure was heard of before it happened or after the run.
 
 The rest is only tested: reading the files (including which spellings are the same serial or part),
-the command line, what the other commands print, two commands at once, and that a run is saved whole
-or not at all despite kills, power cuts and disk faults. A plain model, which shares no logic with the
-program, checks every figure of a finding, its verdict and its notices over weeks of runs, dismissals
+that a run stores their batches and `received` dates, the command line, that `run` prints its report,
+what the other commands print, two commands at once, and that a run is saved whole or not at all
+despite kills, power cuts and disk faults. A plain model, which shares no logic with the program,
+checks each finding's failures, prediction, odds, verdict and notices over weeks of runs, dismissals
 and corrections. A run on 1.8 million machines takes under 2 seconds, and about half a gigabyte of
 memory.
