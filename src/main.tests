@@ -140,6 +140,36 @@ test "show gives the months and the machines behind a verdict" with scenarios {
   })
 }
 
+test "a failure is shown even at an age that too few earlier machines have reached" with scenarios {
+  with_tool(() => {
+    // Only W01's first 100 were sold before W09's, so no age past 6 days can be compared.
+    var sales = "serial,sold\n"
+    for number in 1000..3300 {
+      sold = if number < 1100 { "01-09" } else if number < 3000 { "04-01" } else { "03-09" }
+      sales.add("DW{number},2020-{sold}\n")
+    }
+
+    write_file("sales", sales)
+    write_file("claims", "serial,part,failed,received\nDW3060,pump,2020-04-01,2020-04-01\n")
+    _ = output(first_run)
+    expect output("show W09 pump") == """
+      Batch W09, pump
+        Now: normal
+        0 first failures in 300 machines sold, where earlier batches predict 0.00
+        Luck alone gives that many most of the time
+        1 more failed at an age that isn't compared
+        Serials DW3000 to DW3299: 1 failed, DW3060
+
+      month  machines  failures  predicted  earlier machines  earlier failures
+          1       300         0       0.00             2,000                 0
+
+      serial  sold        first failed  age in days
+      DW3060  2020-03-09  2020-04-01             23  not compared
+
+      """
+  })
+}
+
 test "batches gives each one's service and verdict" with scenarios {
   with_tool(() => {
     _ = output(first_run)
