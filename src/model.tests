@@ -36,6 +36,16 @@ pub fn World.visits_in_service(self, machine: Int, part: Str) -> List<Repair> {
   @repairs.filter(each => each.machine == machine and each.part == part and each.failed >= start)
 }
 
+// The machines of a lot whose part has failed, at any age.
+pub fn World.failed_machines(self, lot: Made, part: Str) -> List<Int> {
+  var failed = List<Int>()
+  for machine in lot.first..=lot.last {
+    if not @visits_in_service(machine, part).is_empty() { failed.push(machine) }
+  }
+
+  failed
+}
+
 fn World.lives(self, lots: [Made], part: Str) -> List<Life> {
   var lives = List<Life>()
   for lot in lots {

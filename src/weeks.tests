@@ -6,8 +6,10 @@ import ./intake { Claim }
 import ./ledger { Delivery, Ledger }
 import ./model { Made, Repair, Sold, World }
 import ./policy { Policy }
+import ./report
 import ./samples { day, lot, sale, visit }
 import ./study { Subject }
+import ./views
 
 const batches = 4
 const lot_size = 3
@@ -87,6 +89,26 @@ fn news_for(world: World, part: Str, failed: [Int], hundredths: Int, known: Mode
   if failed.size > case.failures and is_further { :worsened } else { none }
 }
 
+// Wherever a batch's serial ranges are printed, each has all of its machines whose part has failed.
+fn expect_every_failure(world: World, subject: Subject, printed: Str) {
+  for made in world.lots.filter(each => each.batch == subject.batch) {
+    failed = world.failed_machines(made, subject.part)
+    figure = if failed.is_empty() { "none" } else { "{failed.size}" }
+    expect printed.contains(
+      "DW{made.first.zero_pad(4)} to DW{made.last.zero_pad(4)}: {figure} failed"
+    )
+  }
+}
+
+fn expect_whole_detail(world: World, subject: Subject, detail: Str) {
+  expect_every_failure(world, subject, detail)
+  failed = world.lots
+    .filter(made => made.batch == subject.batch)
+    .flat_map(made => world.failed_machines(made, subject.part))
+  listed = detail.lines().filter(line => line.starts_with("DW")).map(line => line[2..6].to_int())
+  expect listed == failed.sorted().map(machine => some(machine))
+}
+
 // Returns all the news that there was.
 fn follow_weeks(seed: u64) -> List<News> {
   var rng = random.new(seed), book = Ledger.new(), heard = List<News>()
@@ -97,6 +119,7 @@ fn follow_weeks(seed: u64) -> List<News> {
     if rng.below(4) == 0 { world.policy = draw_policy(edit rng) }
     book.policy = world.policy
     outcome = book.run(deliver(edit world, edit rng), day(world.today))
+    printed = report.of_run(outcome, book.casebook) + "\n" + views.case_list(book, true)
 
     for batch in 0..batches {
       for part in parts {
@@ -105,6 +128,15 @@ fn follow_weeks(seed: u64) -> List<News> {
         if world.figures(subject.batch, part) is some(figures) {
           finding = outcome.findings[subject]
           figures.expect_same(finding, world.policy)
+          if finding.verdict is :normal | :excess {
+            expect_whole_detail(world, subject, views.detail(book, subject))
+            for paragraph in printed.split_text("\n\n") {
+              if paragraph.lower_ascii().contains("batch {batch}, {part}\n") {
+                expect_every_failure(world, subject, paragraph)
+              }
+            }
+          }
+
           hundredths = finding.evidence.expected.units
           news = news_for(world, part, figures.failed, hundredths, model_cases.get(subject))
           if finding.verdict is :excess and news is some(kind) {
