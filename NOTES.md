@@ -40,7 +40,8 @@
 - A sale or a claim that can't be linked is kept, and counts once it can be.
 - A repair before the sale isn't a failure in service, and doesn't hide a later one.
 - A claim is the same claim if its serial, part and day of failure are. Its earliest `received` holds.
-- An age is compared only if the minimum sample of earlier machines has reached it.
+- An age is compared only if the minimum sample of earlier machines has reached it. Failures at other
+  ages play no part in a verdict, but the serial ranges and `show` have them all.
 - However slow claims are, a day of service counts for at least a tenth of a day.
 - A case is worsening if it's still failing more often, has more failures than when it was last
   reported, and is at least one whole failure further above the prediction.

@@ -86,8 +86,9 @@ src/facts.stet has the terms that the claims use.
   in NOTES.md, and the same findings wouldn't give it again. Only "failing more often" gives one, and
   that needs more failures than were predicted.
 - **Serial ranges.** The report has every notice, with a line for each range of its batch. Each
-  counted failure is in exactly one of them, and a line has the count of its failures and the lowest
-  and highest serial. How a serial is spelled, and the rest of the wording, are only tested.
+  linked failure of the part, at any age, is in exactly one of them, and a line has the count of its
+  failures and the lowest and highest serial. How a serial is spelled, and the rest of the wording,
+  are only tested.
 - **Saving.** The ledger is never saved before the command's output has been written.
 
 Two things are checked as it runs: that a saved ledger's ranges don't overlap, and that no counted

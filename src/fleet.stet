@@ -62,6 +62,11 @@ pub fn History.machines_sold(self) -> Int {
   @sales.values().sum()
 }
 
+// One part's first failures, at any age.
+pub fn History.failures_of(self, part: Str) -> List<Failure> {
+  @failures.filter(failure => failure.part == part)
+}
+
 spec fn History.is_tallied(self) -> Bool {
   opaque
   facts.is_tally(@sales, @machines) and @machines.all_distinct(machine => machine.serial)

@@ -57,16 +57,27 @@ fn range_line(range: SerialRange, failures: [Failure]) -> Text {
   "  Serials {range}: {span.count.with_commas()} failed, {serials}\n"
 }
 
-// The figures and the serial ranges, as indented lines.
-pub fn evidence_lines(history: History, finding: Finding) -> Text {
-  claim every range in history.batch.ranges { result.contains(range_line(range, finding.failures)) }
+// The figures and the serial ranges, as indented lines. The ranges have the failures at every age,
+// compared or not, since one that looks clean may be left out of a recall.
+pub fn evidence_lines(history: History, part: Str, finding: Finding) -> Text {
+  claim every range in history.batch.ranges {
+    result.contains(range_line(range, history.failures.filter(failure => failure.part == part)))
+  }
 
   evidence = finding.evidence
   failures = evidence.failures.with_noun("first failure", "first failures")
   machines = history.machines_sold().with_noun("machine", "machines")
   var text = "  {failures} in {machines} sold, where earlier batches predict {evidence.expected}\n"
   text.add("  Luck alone gives that many {chance_text(evidence.chance)}\n")
-  for range in history.batch.ranges { text.add(range_line(range, finding.failures)) }
+
+  all_failures = history.failures_of(part)
+  uncompared = all_failures.size - evidence.failures
+  if uncompared > 0 {
+    ages = if uncompared == 1 { "an age that isn't" } else { "ages that aren't" }
+    text.add("  {uncompared.with_commas()} more failed at {ages} compared\n")
+  }
+
+  for range in history.batch.ranges { text.add(range_line(range, all_failures)) }
   text
 }
 
@@ -126,11 +137,11 @@ fn notice_lines(outcome: Outcome, notice: Notice) -> Text {
   claim outcome.findings.get(notice.subject) is some(finding)
     and any history in outcome.study.fleet.histories {
       history.batch.name == notice.subject.batch
-        and result.contains(evidence_lines(history, finding))
+        and result.contains(evidence_lines(history, notice.subject.part, finding))
     }
 
   history = outcome.study.fleet.history(notice.subject.batch) else panic("a finding has a batch")
-  evidence = evidence_lines(history, outcome.findings[notice.subject])
+  evidence = evidence_lines(history, notice.subject.part, outcome.findings[notice.subject])
   "{notice_heading(notice.subject, notice.change)}{evidence}\n"
 }
 

@@ -28,11 +28,11 @@ fn status(case: Case) -> Text {
 }
 
 // A batch with no verdict gets no figures either, since they would be read as one.
-fn finding_lines(history: History, finding: Finding) -> Text {
+fn finding_lines(history: History, part: Str, finding: Finding) -> Text {
   heading = "  Now: {finding.verdict.label}\n"
   match finding.verdict {
     :too_few_machines | :no_baseline => heading
-    :normal | :excess => heading + report.evidence_lines(history, finding)
+    :normal | :excess => heading + report.evidence_lines(history, part, finding)
   }
 }
 
@@ -47,7 +47,7 @@ pub fn case_list(book: Ledger, with_dismissed: Bool) -> Text {
 
     // A corrected serial range or a new setting can leave a case with no failures.
     details = if findings.get(subject) is some(finding) {
-      finding_lines(history, finding)
+      finding_lines(history, subject.part, finding)
     } else {
       "  Now: no young failures\n"
     }
@@ -84,15 +84,18 @@ fn month_table(ages: [AgePair], policy: Policy) -> Text {
   unicode.format_table(rows, List.filled(6, unicode.Align.right))
 }
 
-fn failure_table(production: Production, failures: [Failure]) -> Text {
+fn failure_table(production: Production, failures: [Failure], finding: Finding) -> Text {
+  compared = Set.of(finding.failures.map(failure => failure.serial))
   var rows: List<List<Text>> = [["serial", "sold", "first failed", "age in days"]]
   for failure in failures.sorted_by(failure => (failure.serial.prefix[..], failure.serial.number)) {
-    rows.push([
+    var row: List<Text> = [
       production.label(failure.serial),
       "{failure.sold}",
       "{failure.failed}",
       "{failure.age()}",
-    ])
+    ]
+    if not compared.has(failure.serial) { row.push("not compared") }
+    rows.push(row)
   }
 
   unicode.format_table(rows, [:left, :left, :left, :right])
@@ -111,11 +114,12 @@ pub fn detail(book: Ledger, subject: Subject) -> Text {
   current.each_comparison(comparison => {
     if comparison.history.batch.name != subject.batch { return }
     finding = comparison.finding(subject.part, book.policy)
-    text.add(finding_lines(comparison.history, finding))
+    text.add(finding_lines(comparison.history, subject.part, finding))
     if finding.verdict is :too_few_machines | :no_baseline { return }
     text.add("\n{month_table(comparison.ages(subject.part), book.policy)}")
-    if not finding.failures.is_empty() {
-      text.add("\n{failure_table(book.production, finding.failures)}")
+    failures = comparison.history.failures_of(subject.part)
+    if not failures.is_empty() {
+      text.add("\n{failure_table(book.production, failures, finding)}")
     }
   })
 
