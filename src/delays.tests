@@ -31,6 +31,12 @@ test "a rush of recent prompt claims doesn't make claims look quicker" {
   expect estimate(slow + rush, day(99)).shares[0] == 500_000
 }
 
+test "one very late claim for the oldest failure doesn't make all claims look slow" {
+  usual = List.filled_by(1000, at => failure(1 + at % 300, at % 20))
+  delays = estimate(usual + [failure(0, 360)], day(360))
+  expect (delays.days_until(50), delays.days_until(90)) == (10, 18)
+}
+
 test "the true delays are found, though many slow claims haven't arrived" {
   var arrived = List<Failure>()
   for failed in 0..=60 {

@@ -69,6 +69,32 @@ test "a batch that fails twice as often looks it, though many of its claims are 
   expect 2.0 <= ratio <= 2.2
 }
 
+test "a few very late claims for the oldest machines don't hide a new bad batch" {
+  sales =
+    List.filled_by(20_000, machine => Sold { machine, day: if machine < 10_000 { 0 } else { 371 } })
+
+  // Each day, 8 of A's pumps fail and 16 of B's. Their claims take from 0 to 35 days.
+  var repairs = List<Repair>()
+  for (first, sold, each_day) in [(0, 0, 8), (10_000, 371, 16)] {
+    for at in 0..each_day * 300 {
+      failed = sold + 1 + at / each_day
+      received = failed + at % 8 * 5
+      if received <= 400 {
+        repairs.push(Repair { machine: first + at, part: "pump", failed, received })
+      }
+    }
+  }
+
+  // A shop has only now claimed for the doors that it mended on the first day.
+  for machine in 0..each(0, 10) {
+    repairs.push(Repair { machine, part: "door", failed: 0, received: 400 })
+  }
+
+  lots = [lot("A", 0, 0, 9999), lot("B", 1, 10_000, 19_999)]
+  findings = study_of(lots, sales, repairs, 400, Policy {}).findings()
+  expect findings[Subject { batch: "B", part: "pump" }].verdict == :excess
+}
+
 // This is where the allowance stops. NOTES.md has it as an open question.
 test "if no claim comes within 30 days, those days still count for a tenth each" {
   in_a = List.filled_by(60, age => (age, 30))
