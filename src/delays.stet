@@ -140,3 +140,24 @@ pub proof fn allows_for_slow_claims(
       <= failures.count(failure => took(failure) <= days_ago + 1 <= days_since(failure, as_of))
   }
 }
+
+// A few slow claims can't make all claims look slow. If one in a thousand has taken longer than so
+// many days, then a day that long ago still counts for 98%.
+pub proof fn slow_claims_have_limited_say(
+  late: Delays,
+  failures: [Failure],
+  as_of: time.Date,
+  days_ago: Size,
+) {
+  require late.is_estimate_from(failures, as_of), failures.size > 0
+  decreases late.shares.size - days_ago
+  claim whole - late.weight(days_ago)
+    <= failures.count(failure => took(failure) > days_ago) * (20 * whole).ceil_div(failures.size)
+
+  if days_ago + 1 < late.shares.size {
+    slow_claims_have_limited_say(late, failures, as_of, days_ago + 1)
+    prove failures.count(failure => took(failure) > days_ago)
+      == failures.count(failure => took(failure) > days_ago + 1)
+        + failures.count(failure => took(failure) == days_ago + 1)
+  }
+}
