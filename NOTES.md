@@ -43,6 +43,8 @@
 - An age is compared only if the minimum sample of earlier machines has reached it. Failures at other
   ages play no part in a verdict, but the serial ranges and `show` have them all.
 - However slow claims are, a day of service counts for at least a tenth of a day.
+- In estimating delays, one slow claim stands for at most 20, even if few other failures are old
+  enough to have shown such a delay.
 - A case is worsening if it's still failing more often, has more failures than when it was last
   reported, and is at least one whole failure further above the prediction.
 - A case stays open until it's dismissed, even if its batch comes to look normal.

@@ -75,8 +75,9 @@ src/facts.stet has the terms that the claims use.
   is judged. The figure for luck is only tested.
 - **Late claims.** Each day of service is weighted by the estimated share of its claims that are in.
   A day counts in full just when no failure has taken longer to be heard of than the time since, and
-  never for more than an earlier day. That the estimate is close to the true delays is only tested,
-  and NOTES.md says where it falls short.
+  never for more than an earlier day. A few slow claims can't make all claims look slow: one in a
+  thousand takes about 2% off a day at most. That the estimate is close to the true delays is only
+  tested, and NOTES.md says where it falls short.
 - **The minimum sample.** A run gives no verdict on a batch with fewer machines sold than the minimum,
   and opens, reopens or worsens no case for it.
 - **Dismissals.** A dismissed case stays as it is until a machine of that batch has a failure of that

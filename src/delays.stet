@@ -10,6 +10,10 @@ pub const whole = 1_000_000
 // an epidemic.
 const least_share = 100_000
 
+// Only the oldest failures have had time to show the longest delays, so one late claim for those
+// could speak for half of all claims. It speaks for at most this many.
+const most_spoken_for = 20
+
 pub type Share = Int where least_share <= it <= whole
 
 // `shares[n]` is the share of claims that arrive within n days. Past its end, they all have.
@@ -28,7 +32,8 @@ spec fn days_since(failure: Failure, as_of: time.Date) -> Int {
 spec fn share_before(share: Int, days: Int, failures: [Failure], as_of: time.Date) -> Int {
   witnesses = failures.count(failure => took(failure) <= days <= days_since(failure, as_of))
   slowest = failures.count(failure => took(failure) == days)
-  max(share * (witnesses + 1 - slowest) / (witnesses + 1), least_share)
+  lowest = share - slowest * (most_spoken_for * whole).ceil_div(max(failures.size, 1))
+  max(share * (witnesses + 1 - slowest) / (witnesses + 1), max(lowest, least_share))
 }
 
 pub spec fn Delays.is_estimate_from(self, failures: [Failure], as_of: time.Date) -> Bool {
@@ -69,6 +74,7 @@ fn arrival_shares(failures: [Failure], as_of: time.Date) -> List<Share> {
     with_time_for[min(time.days_between(failure.failed, as_of), longest)] += 1
   }
 
+  most_for_one = (most_spoken_for * whole).ceil_div(failures.size)
   var shares = List<Share>(), share: Share = whole, witnesses = 0
   for delay in reverse 0..longest + 1 {
     invariant shares.size == longest + 1 - delay
@@ -84,9 +90,10 @@ fn arrival_shares(failures: [Failure], as_of: time.Date) -> List<Share> {
     witnesses += with_time_for[delay]
     prove witnesses == failures.count(each => took(each) <= delay <= days_since(each, as_of))
 
-    // One imaginary prompt claim keeps a lone slow one from speaking for all.
+    // One imaginary prompt claim keeps the share above 0 when every witness was this slow.
     quicker = witnesses + 1 - with_delay[delay]
-    share = max(share * quicker / (witnesses + 1), least_share)
+    lowest = share - with_delay[delay] * most_for_one
+    share = max(share * quicker / (witnesses + 1), max(lowest, least_share))
     witnesses -= with_delay[delay]
   }
 

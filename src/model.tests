@@ -75,7 +75,11 @@ fn World.shares(self) -> List<Int> {
     // These are the failures that would be known by now, had they taken any time up to `days`.
     fair = failures.filter(((delay, since)) => delay <= days <= since)
     quicker = fair.count(((delay, _)) => delay < days)
-    shares[days - 1] = max(shares[days] * (quicker + 1) / (fair.size + 1), 100_000)
+    estimate = shares[days] * (quicker + 1) / (fair.size + 1)
+
+    // No claim counts as more than 20 of all that there are.
+    most_lost = (fair.size - quicker) * Int(20_000_000).ceil_div(max(failures.size, 1))
+    shares[days - 1] = max(estimate, max(shares[days] - most_lost, 100_000))
   }
 
   shares
