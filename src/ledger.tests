@@ -65,6 +65,15 @@ test "a batch's case opens on the run that brings it to the minimum sample" {
   expect ledger.changes(Delivery { sales: [sale(5199, 100)] }, 127) == [:opened]
 }
 
+test "a new date for a batch's later lot is reported as a correction" {
+  var ledger = Ledger.new()
+  first = lot("A", 0, 0, 9)
+  _ = ledger.run(Delivery { lots: [first, lot("A", 5, 10, 19)], sales: [sale(10, 20)] }, day(30))
+  outcome = ledger.run(Delivery { lots: [first, lot("A", 50, 10, 19)] }, day(30))
+  expect outcome.study.fleet.histories[0].machines_sold() == 0
+  expect outcome.tally.corrected == ["A"]
+}
+
 test "time can't go back" {
   var ledger = with_dismissed_case()
   expect ledger.run(Delivery {}, day(119)) fails BeforeLastRun { last_run: day(120) }
