@@ -82,9 +82,21 @@ spec fn has_taken_in(after: Records, before: Records, sales: [Sale], claims: [Cl
     }
 }
 
+// The batch was known, and has gained or lost a row.
+spec fn is_corrected(batch: Str, after: [Lot], before: [Lot]) -> Bool {
+  (any lot in before { lot.batch == batch })
+    and any lot: Lot { lot.batch == batch and after.has(lot) != before.has(lot) }
+}
+
 fn Ledger.take_in(edit self, delivery: Delivery) -> Tally {
   claim if succeeds {
     has_taken_in(@records, old @records, delivery.sales, delivery.claims)
+  }
+
+  claim if succeeds {
+    every batch: Text {
+      result.corrected.has(batch) == is_corrected(batch, @production.lots, old @production.lots)
+    }
   }
 
   known = Map.of(@production.batches(), batch => (batch.name, batch))
