@@ -88,6 +88,26 @@ spec fn is_corrected(batch: Str, after: [Lot], before: [Lot]) -> Bool {
     and any lot: Lot { lot.batch == batch and after.has(lot) != before.has(lot) }
 }
 
+fn corrected_batches(after: [Lot], before: [Lot]) -> List<Text> {
+  claim every batch: Text { result.has(batch) == is_corrected(batch, after, before) }
+
+  known = Set.of(before.map(lot => lot.batch))
+  lots_before = Set.of(before)
+  lots_after = Set.of(after)
+  lost = before.filter(lot => not lots_after.has(lot))
+  gained = after.filter(lot => known.has(lot.batch) and not lots_before.has(lot))
+  changed = lost + gained
+  prove every lot: Lot {
+    changed.has(lot) == (known.has(lot.batch) and after.has(lot) != before.has(lot))
+  }
+
+  names = Set.of(changed.map(lot => lot.batch))
+  prove every batch: Text { known.has(batch) == before.any(lot => lot.batch == batch) }
+  prove every batch: Text { names.has(batch) == changed.any(lot => lot.batch == batch) }
+  prove every batch: Text { names.has(batch) == is_corrected(batch, after, before) }
+  names.keys().sorted()
+}
+
 fn Ledger.take_in(edit self, delivery: Delivery) -> Tally {
   claim if succeeds {
     has_taken_in(@records, old @records, delivery.sales, delivery.claims)
@@ -99,10 +119,8 @@ fn Ledger.take_in(edit self, delivery: Delivery) -> Tally {
     }
   }
 
-  known = Map.of(@production.batches(), batch => (batch.name, batch))
+  before = @production
   @production.update(delivery.lots)
-  batches = @production.batches()
-  corrected = batches.filter(batch => known.get(batch.name) is some(was) and was != batch)
 
   var sales = 0, claims = 0
   for done, sale in delivery.sales {
@@ -118,8 +136,8 @@ fn Ledger.take_in(edit self, delivery: Delivery) -> Tally {
   }
 
   Tally {
-    batches: batches.size - known.size,
-    corrected: corrected.map(batch => batch.name),
+    batches: @production.batches().size - before.batches().size,
+    corrected: corrected_batches(@production.lots, before.lots),
     sales,
     claims,
     repeated: delivery.sales.size + delivery.claims.size - sales - claims,

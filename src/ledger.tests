@@ -74,6 +74,13 @@ test "a new date for a batch's later lot is reported as a correction" {
   expect outcome.tally.corrected == ["A"]
 }
 
+test "a batch isn't corrected by the same rows in another order" {
+  var ledger = Ledger.new(), lots: List<Lot> = [lot("A", 0, 0, 9), lot("A", 5, 10, 19)]
+  _ = ledger.run(Delivery { lots }, day(30))
+  tally = ledger.run(Delivery { lots: lots.reversed() + [lot("B", 9, 20, 29)] }, day(30)).tally
+  expect tally.batches == 1 and tally.corrected == []
+}
+
 test "time can't go back" {
   var ledger = with_dismissed_case()
   expect ledger.run(Delivery {}, day(119)) fails BeforeLastRun { last_run: day(120) }
