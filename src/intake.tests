@@ -41,6 +41,18 @@ test "every bad row is reported" {
   }
 }
 
+test "a broken row doesn't hide the bad rows after it" {
+  text = "serial,sold\nDW1\nDW2,soon\nDW3,24\" wide\nDW,2020-01-01\n"
+  expect sales(text, day(9)) fails BadFile {
+    problems: [
+      "line 2: a row has a different number of cells than the header",
+      "line 3: sold must be a date, such as 2026-03-01",
+      "line 4: {csv.ErrorKind.bare_quote.message()}",
+      "line 5: serial must be ASCII and end in a digit",
+    ],
+  }
+}
+
 test "a sale in the future, a backward range and a broken row are refused" {
   expect sales("serial,sold\nDW1,9999-12-31\n", day(9)) fails BadFile { .. }
   expect lots("batch,built,first_serial,last_serial\nW1,2020-01-02,DW9,DW1\n") fails BadFile { .. }
