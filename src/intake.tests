@@ -53,6 +53,37 @@ test "a broken row doesn't hide the bad rows after it" {
   }
 }
 
+table SampleRow  | text: Str                     | sales: Int | is_bad: Bool {
+  plain          | "DW1,2020-01-02,"             | 1          | false
+  quoted         | "\"DW1\",2020-01-02,\"a, b\"" | 1          | false
+  two_lines      | "DW1,2020-01-02,\"a\nb\""     | 1          | false
+  empty          | ""                            | 0          | false
+  commas         | ",,"                          | 0          | false
+  bad_date       | "DW1,soon,"                   | 0          | true
+  short          | "DW1,2020-01-02"              | 0          | true
+  long           | "DW1,2020-01-02,a,b"          | 0          | true
+  stray_quote    | "DW1,2020-01-02,24\" wide"    | 0          | true
+  unclosed_quote | "DW1,2020-01-02,\"a"          | 0          | true
+  stray_cr       | "DW1,2020-01-02,a\rb"         | 0          | true
+}
+
+test "just the bad rows are listed, whatever is wrong with each" (kinds: List<SampleRow>) {
+  ending = each("\n", "\r\n")
+  var text = "serial,sold,note{ending}", bad_lines = List<Text>()
+  for kind in kinds {
+    if kind.is_bad { bad_lines.push("line {text.count("\n") + 1}") }
+    text.add("{kind.text}{ending}")
+  }
+
+  read = sales(text, day(9)) catch bad {
+    expect bad.problems.size == bad_lines.size
+    for at, problem in bad.problems { expect problem.contains(bad_lines[at]) }
+    return
+  }
+
+  expect bad_lines == [] and read.size == kinds.sum(kind => kind.sales)
+}
+
 test "a sale in the future, a backward range and a broken row are refused" {
   expect sales("serial,sold\nDW1,9999-12-31\n", day(9)) fails BadFile { .. }
   expect lots("batch,built,first_serial,last_serial\nW1,2020-01-02,DW9,DW1\n") fails BadFile { .. }
