@@ -13,6 +13,11 @@ pub data BadFile { problems: List<Text> }
 
 data BadRow { problem: Text }
 
+type Parsed = cells([Text]) | broken(csv.ErrorKind)
+
+// A row has a cell for each of the header's names.
+data Row { names: [Text], cells: [Text] }
+
 // Parts match whatever their case, since many repair shops type them.
 pub fn part_name(typed: Str) -> Text { unicode.name_key(typed) }
 
@@ -21,25 +26,26 @@ pub fn is_printable(text: Str) -> Bool {
   not text.chars.any(char => char.is_unsafe_to_print() or char is '\n' | '\r' | '\t')
 }
 
-fn cell(row: csv.Reader, column: Str) -> Text {
-  text = unicode.trim(row.get(column) else panic("the columns have been checked"))
+fn cell(row: Row, column: Str) -> Text {
+  at = row.names.find_where(name => name == column) else panic("the columns have been checked")
+  text = unicode.trim(row.cells[at])
   if text.is_empty() { fail BadRow { problem: "{column} is empty" } }
   if not is_printable(text) { fail BadRow { problem: "{column} has a control character" } }
 
   text
 }
 
-fn serial_cell(row: csv.Reader, column: Str) -> Serial {
+fn serial_cell(row: Row, column: Str) -> Serial {
   serial.parse(cell(row, column))
     else fail BadRow { problem: "{column} must be ASCII and end in a digit" }
 }
 
-fn date_cell(row: csv.Reader, column: Str) -> time.Date {
+fn date_cell(row: Row, column: Str) -> time.Date {
   time.Date.read(cell(row, column))
     else fail BadRow { problem: "{column} must be a date, such as 2026-03-01" }
 }
 
-fn past_date_cell(row: csv.Reader, column: Str, as_of: time.Date) -> time.Date {
+fn past_date_cell(row: Row, column: Str, as_of: time.Date) -> time.Date {
   claim if succeeds { result <= as_of }
 
   date = date_cell(row, column)
@@ -50,27 +56,74 @@ fn past_date_cell(row: csv.Reader, column: Str, as_of: time.Date) -> time.Date {
   date
 }
 
-fn rows<T: Owned>(text: Str, columns: [Str], convert: fn(csv.Reader) -> T fails BadRow) -> List<T> {
-  var items = List<T>(), problems = List<Text>()
-  {
-    var row = csv.named_reader(text, ',')
-    row.rename_columns(name => name.trim().lower_ascii())
-    for column in columns {
-      if not row.names.any(name => name == column) {
-        problems.push("there's no column called {column}")
-      }
+// Passes on each row with its line number. Unlike a csv.Reader, it goes on past a broken row.
+fn each_row<E>(text: Str, handle: fn(Int, Parsed) fails E) {
+  var reader = csv.line_reader(','), next_line = 0
+  reader.reread_after_error = true
+  reader.max_row_bytes = text.size + 1
+  lines = text.lines()
+  loop {
+    step = if reader.reread_next() is some(reread) {
+      reread
+    } else if lines.get(next_line) is some(line) {
+      next_line += 1
+      reader.add_line(line)
+    } else if reader.is_mid_row() {
+      reader.end()
+    } else {
+      return
     }
 
-    if not problems.is_empty() { fail BadFile { problems } }
-    while row.next() {
-      // Spreadsheets leave rows of bare commas.
-      if row.row.all(each => each.is_blank()) { continue }
-      items.push(convert(row)) catch e { problems.push("line {row.line}: {e.problem}") }
+    match step {
+      :row => handle(reader.line, :cells(reader.row))
+      :invalid(kind) => handle(reader.line, :broken(kind))
+      :need_input => {}
     }
-  } catch csv.ParseError(e) {
-    problems.push("{e}")
+  }
+}
+
+// Returns the names of a file's columns, if it has those that are needed.
+fn header(parsed: Parsed, line: Int, columns: [Str]) -> List<Text> {
+  names = match parsed {
+    :cells(cells) => cells.map(name => name.trim().lower_ascii())
+    :broken(kind) => fail BadFile { problems: ["line {line}: {kind.message()}"] }
   }
 
+  named = names.filter(name => not name.is_empty())
+  if Set.of(named).size < named.size {
+    fail BadFile { problems: ["line {line}: {csv.ErrorKind.duplicate_column.message()}"] }
+  }
+
+  missing = columns.filter(column => not names.any(name => name == column))
+  if not missing.is_empty() {
+    fail BadFile { problems: missing.map(column => "there's no column called {column}") }
+  }
+
+  names
+}
+
+fn row_of(parsed: Parsed, names: [Text]) -> Row {
+  match parsed {
+    :cells(cells) if cells.size == names.size => Row { names, cells }
+    :cells(_) => fail BadRow { problem: "{csv.ErrorKind.wrong_cell_count.message()}" }
+    :broken(kind) => fail BadRow { problem: "{kind.message()}" }
+  }
+}
+
+fn rows<T: Owned>(text: Str, columns: [Str], convert: fn(Row) -> T fails BadRow) -> List<T> {
+  var items = List<T>(), problems = List<Text>(), names = List<Text>()
+  each_row(text, (line, parsed) => {
+    if names.is_empty() {
+      names = header(parsed, line, columns)
+      return
+    }
+
+    // Spreadsheets leave rows of bare commas.
+    if parsed is :cells(cells) and cells.all(each => each.is_blank()) { return }
+    items.push(convert(row_of(parsed, names))) catch e { problems.push("line {line}: {e.problem}") }
+  })
+
+  if names.is_empty() { problems.push("the file is empty") }
   if not problems.is_empty() { fail BadFile { problems } }
   items
 }
