@@ -9,6 +9,10 @@ test "columns are found by name, and cells are tidied" {
     == [Claim { visit: visit(7, "drain pump", 2), received: day(2) }]
 }
 
+test "two columns that are ignored may have the same name" {
+  expect sales("Name,serial,Name,sold\nAnn,DW7,Acme,2020-01-10\n", day(9)) == [sale(7, 9)]
+}
+
 test "a quiet week is a header with no rows, but the header is needed" {
   expect sales("serial,sold\n", day(0)) == []
   expect sales(each("serial,date\n", "serial"), day(0)) fails BadFile {
