@@ -13,6 +13,30 @@ test "two columns that are ignored may have the same name" {
   expect sales("Name,serial,Name,sold\nAnn,DW7,Acme,2020-01-10\n", day(9)) == [sale(7, 9)]
 }
 
+table SampleColumn | heading: Str | value: Str {
+  serial           | "Serial"     | "DW7"
+  sold             | " sold"      | "2020-01-10"
+  name             | "name"       | "DW8"
+  loud_name        | "NAME"       | "2020-01-01"
+  unnamed          | ""           | "x"
+}
+
+test "a header is accepted just when it has each needed column once" (
+  extra: List<SampleColumn>,
+  at: u8,
+) {
+  var columns = copy extra
+  columns.insert(Int(at) % (columns.size + 1), :serial)
+  columns.push_unique(:sold)
+  text =
+    "{columns.map(each => each.heading).join(",")}\n{columns.map(each => each.value).join(",")}"
+  if columns.count(each => each is :serial | :sold) == 2 {
+    expect sales(text, day(9)) == [sale(7, 9)]
+  } else {
+    expect sales(text, day(9)) fails BadFile { .. }
+  }
+}
+
 test "a quiet week is a header with no rows, but the header is needed" {
   expect sales("serial,sold\n", day(0)) == []
   expect sales(each("serial,date\n", "serial"), day(0)) fails BadFile {
