@@ -82,23 +82,21 @@ fn each_row<E>(text: Str, handle: fn(Int, Parsed) fails E) {
   }
 }
 
-// Returns the names of a file's columns, if it has those that are needed.
+// Returns the names of a file's columns, if it has each one that's needed just once.
 fn header(parsed: Parsed, line: Int, columns: [Str]) -> List<Text> {
   names = match parsed {
     :cells(cells) => cells.map(name => name.trim().lower_ascii())
     :broken(kind) => fail BadFile { problems: ["line {line}: {kind.message()}"] }
   }
 
-  named = names.filter(name => not name.is_empty())
-  if Set.of(named).size < named.size {
-    fail BadFile { problems: ["line {line}: {csv.ErrorKind.duplicate_column.message()}"] }
+  var problems = List<Text>()
+  for column in columns {
+    count = names.count(name => name == column)
+    if count == 0 { problems.push("there's no column called {column}") }
+    if count > 1 { problems.push("more than one column is called {column}") }
   }
 
-  missing = columns.filter(column => not names.any(name => name == column))
-  if not missing.is_empty() {
-    fail BadFile { problems: missing.map(column => "there's no column called {column}") }
-  }
-
+  if not problems.is_empty() { fail BadFile { problems } }
   names
 }
 
