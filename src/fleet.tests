@@ -62,3 +62,8 @@ test "what can't be linked is set aside, and hides nothing that can" {
   expect fleet.histories[0].machines_sold() == 1
   expect fleet.histories[0].failures.map(failure => failure.age()) == [5]
 }
+
+test "a claim whose machine was sold before it was built isn't said to have no sale" {
+  fleet = fleet_of([sale(1, 9)], [(visit(1, "pump", 30), 30)])
+  expect fleet.unlinked_claims == [(visit(1, "pump", 30), :sold_before_built)]
+}
