@@ -2,7 +2,7 @@
 // and call none of the code that links those rows or adds them up.
 import time
 import ./delays { Delays }
-import ./fleet { Failure, History }
+import ./fleet { Failure, History, Obstacle }
 import ./production { Lot }
 import ./records { Receipt, Records, Sale, Visit }
 import ./serial { Serial }
@@ -21,6 +21,21 @@ pub spec fn is_possible(lots: [Lot], sale: Sale) -> Bool {
 pub spec fn starts_service(lots: [Lot], sales: Set<Sale>, sale: Sale) -> Bool {
   sales.has(sale) and is_possible(lots, sale) and every other in sales {
     if other.serial == sale.serial and is_possible(lots, other) { sale.sold <= other.sold }
+  }
+}
+
+// The obstacle is true of this visit's machine.
+pub spec fn is_reason(obstacle: Obstacle, visit: Visit, lots: [Lot], sales: Set<Sale>) -> Bool {
+  match obstacle {
+    :no_batch => every lot in lots { not lot.serials.has(visit.serial) }
+    :not_sold => every sale in sales { sale.serial != visit.serial }
+    :sold_before_built => any sale in sales {
+      sale.serial == visit.serial
+        and any lot in lots { lot.serials.has(sale.serial) and sale.sold < lot.built }
+    }
+    :failed_before_sale => any sale in sales {
+      sale.serial == visit.serial and starts_service(lots, sales, sale) and visit.failed < sale.sold
+    }
   }
 }
 

@@ -316,6 +316,11 @@ pub fn link(production: Production, records: Records) -> Fleet {
   // Each sold machine and each first failure is counted once, in its own batch.
   claim facts.are_histories(result.histories, production.lots, records)
 
+  // The reason that's given for leaving a claim out is true.
+  claim every entry in result.unlinked_claims {
+    facts.is_reason(entry.1, entry.0, production.lots, records.sales)
+  }
+
   sale_dates = first_sales(production, records.sales)
   batches = production.batches()
   var histories = sales_by_batch(production, batches, sale_dates)
