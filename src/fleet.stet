@@ -94,17 +94,73 @@ fn sale_obstacle(production: Production, sale: Sale) -> Obstacle? {
   if sale.sold < lot.built { :sold_before_built } else { none }
 }
 
-fn claim_obstacle(production: Production, sale_dates: SaleDates, visit: Visit) -> Obstacle? {
+fn claim_obstacle(
+  production: Production,
+  sale_dates: SaleDates,
+  set_aside: Set<Serial>,
+  visit: Visit,
+) -> Obstacle? {
   sold = sale_dates.get(visit.serial) else {
-    return if production.lot_of(visit.serial) is none { :no_batch } else { :not_sold }
+    if production.lot_of(visit.serial) is none { return :no_batch }
+    return if set_aside.has(visit.serial) { :sold_before_built } else { :not_sold }
   }
 
   if visit.failed < sold { :failed_before_sale } else { none }
 }
 
+fn unlinked_claims(
+  production: Production,
+  records: Records,
+  sale_dates: SaleDates,
+) -> List<(Visit, Obstacle)> {
+  proved require every serial, sold in sale_dates {
+    facts.starts_service(production.lots, records.sales, Sale { serial, sold })
+  }
+
+  proved require every sale in records.sales {
+    if facts.is_possible(production.lots, sale) { sale_dates.has(sale.serial) }
+  }
+
+  claim every entry in result {
+    facts.is_reason(entry.1, entry.0, production.lots, records.sales)
+  }
+
+  // These machines have a sale, but none that counts.
+  var set_aside = Set<Serial>()
+  for sale in records.sales {
+    invariant every serial in set_aside {
+      any each in records.sales { each.serial == serial }
+    }
+
+    invariant every done in records.sales {
+      _rest.has(done) or sale_dates.has(done.serial) or set_aside.has(done.serial)
+    }
+
+    if not sale_dates.has(sale.serial) { set_aside.add(sale.serial) }
+  }
+
+  prove every visit: Visit {
+    if claim_obstacle(production, sale_dates, set_aside, visit) is some(obstacle) {
+      facts.is_reason(obstacle, visit, production.lots, records.sales)
+    }
+  } by {
+    if sale_dates.get(visit.serial) is some(sold) {
+      prove records.sales.has(Sale { serial: visit.serial, sold })
+    }
+  }
+
+  records.claims.filter_map((visit, _) => {
+    (visit, try claim_obstacle(production, sale_dates, set_aside, visit))
+  })
+}
+
 // A machine's service starts at its earliest sale, so a second owner doesn't make it young again.
 fn first_sales(production: Production, sales: Set<Sale>) -> SaleDates {
   claim every serial, sold in result { sales.has(Sale { serial, sold }) }
+  claim every sale in sales {
+    if facts.is_possible(production.lots, sale) { result.has(sale.serial) }
+  }
+
   claim every sale: Sale {
     (result.get(sale.serial) == sale.sold) == facts.starts_service(production.lots, sales, sale)
   }
@@ -343,9 +399,7 @@ pub fn link(production: Production, records: Records) -> Fleet {
   Fleet {
     histories: histories.values(),
     unlinked_sales: records.sales.filter_map(sale => (sale, try sale_obstacle(production, sale))),
-    unlinked_claims: records.claims.filter_map((visit, _) => {
-      (visit, try claim_obstacle(production, sale_dates, visit))
-    }),
+    unlinked_claims: unlinked_claims(production, records, sale_dates),
   }
 }
 
