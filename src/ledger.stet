@@ -24,6 +24,12 @@ pub type Ledger {
       @records.claims.get(visit)?.number == receipt.number
     }
   }
+  // A claim that's new is numbered after all that were known, so it does look additional.
+  claim every method {
+    old @records.claims.size <= @records.claims.size and every visit, receipt in @records.claims {
+      (old @records.claims).has(visit) or receipt.number >= old @records.claims.size
+    }
+  }
   // A dismissed case stays as it is, until a later claim tells of a new failure of its own part in
   // its own batch.
   claim every method {
@@ -189,6 +195,9 @@ pub fn Ledger.run(edit self, delivery: Delivery, as_of: time.Date) -> Outcome {
 
   // Engineers hear of each case that's new, reopened or worsening, and of no other.
   claim if succeeds { (old @casebook).is_owed(result.notices, result.findings) }
+
+  // The ledger keeps what they've heard, so the same findings aren't news again.
+  claim if succeeds { @casebook.is_owed([], result.findings) }
 
   if @as_of is some(last_run) and as_of < last_run { fail BeforeLastRun { last_run } }
   tally = @take_in(delivery)

@@ -41,6 +41,7 @@ pub fn Records.add_claim(edit self, visit: Visit, received: time.Date) -> ignora
   }
 
   claim @claims.size == old @claims.size + Int(result)
+  claim if result { @claims.get(visit)?.number == old @claims.size }
   claim every known, receipt in old @claims { @claims.get(known)?.number == receipt.number }
   claim @claims.get(visit)?.received
     == if (old @claims).get(visit) is some(was) and was.received < received {
