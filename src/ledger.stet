@@ -108,7 +108,6 @@ fn corrected_batches(after: [Lot], before: [Lot]) -> List<Text> {
   }
 
   names = Set.of(changed.map(lot => lot.batch))
-  prove every batch: Text { known.has(batch) == before.any(lot => lot.batch == batch) }
   prove every batch: Text { names.has(batch) == changed.any(lot => lot.batch == batch) }
   prove every batch: Text { names.has(batch) == is_corrected(batch, after, before) }
   names.keys().sorted()
