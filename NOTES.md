@@ -6,15 +6,28 @@
 - **What are "young", "the minimum sample" and "more often"?** The spec gives no numbers, so they
   are settings.
 - **Should a bad batch count among the "earlier batches"?** It does, as the spec's words say. So a
-  fault that goes unmended for many batches slowly becomes the norm for later ones.
+  fault that goes unmended for many batches slowly becomes the norm for later ones. In a
+  trial where 10 good batches were followed by 42 that were three times as bad, only 10 got a case.
+  We could instead leave a batch with an open case out of that part's comparisons.
+- **Is a batch "normal" if its failures came at ages that can't be compared yet?** It is here, even
+  with 100 of them in 600 machines, and the report doesn't mention it. Unless it has a case, only
+  `show` says that they were left out. It happens when a batch sells sooner than the earlier ones
+  did, so mostly in a new ledger. It could instead get no verdict.
 - **How far should the allowance for late claims go?** A day counts for at least a tenth, so that one
   prompt claim can't look like an epidemic. That bends rule 3 if almost no claim is prompt. When all
   take 30 days, a batch that's 35 days old and twice as bad looks 1.25 times as bad, and the gap
-  closes as it ages. Nor is anything allowed for delays longer than any seen so far.
+  closes as it ages. Nor is anything allowed for delays longer than any seen so far. In simulations
+  with delays of 30 to 120 days, dropping the tenth found a bad batch up to a week sooner. But when
+  half of the claims suddenly became prompt, false cases rose from 0.1 a year to 2 with the tenth,
+  and to 5 without it.
 - **Is a repeat visit an "additional claim"?** Not here. It isn't a new failure, so it doesn't
   reopen a dismissed case.
 - **Should a wrong sale or claim be correctable?** The spec only accumulates them, so none can be
   withdrawn. Nor can a batch be renamed or removed, though its dates and ranges can be replaced.
+- **Should a later row add to a batch?** It replaces the batch's rows, so a file with just this
+  week's range of a batch takes its earlier machines out of the count. The report says so.
+- **Is there a list of parts?** We take any name, so "drain pump" with two spaces is another part,
+  and failures that are split between spellings can miss a case.
 
 ## Rules that must always hold
 1. A machine that hasn't been sold adds no time in service.
@@ -30,7 +43,8 @@
   number, which is at most its last 18 digits.
 - A part's name matches whatever its case. A batch's name has to match exactly.
 - A batch may have several rows, and its build date is their earliest. A run that names a batch again
-  replaces all of its rows, and says so if they changed. No two ranges may overlap.
+  replaces all of its rows, and says so if they changed. No two ranges may overlap. A range is printed
+  with as many digits as its first serial had, so with other leading zeros it's another row.
 - Batches built on the same day aren't compared with each other.
 - One bad row refuses the whole run, and all of that file's bad rows are listed. A sale or a claim
   dated after the run is bad, and so is a claim received before its failure.
@@ -51,5 +65,6 @@
 - A dismissed case reopens if it's still failing more often, and counts a machine whose first claim
   for a failure of that part in service was taken in after the dismissal. A claim that was waiting to
   be linked isn't enough.
-- If a command is stopped between printing and saving, the next run repeats its notices.
+- If a command is stopped between printing and saving, the next run repeats its notices. A report
+  counts as written once its file or pipe has taken it. If it's lost after that, `cases` has its cases.
 - New settings show at once in `cases`, `show` and `batches`, but only a run opens a case.

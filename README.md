@@ -32,7 +32,7 @@ NEW: batch W09, pump
 | `run` | Takes in any number of files, and reports new, reopened and worsening cases. `--as-of` is the last day that they cover, today by default. Rows can't be taken back, so try `--dry-run` on a file that you doubt |
 | `cases [--all]` | Lists the open cases, or the dismissed ones too |
 | `dismiss BATCH PART --reason TEXT` | Sets a case aside until an additional claim comes in |
-| `show BATCH PART` | Gives the comparison month by month, and the machines that failed |
+| `show BATCH PART` | Gives the comparison month by month, and the machines that failed, at any age |
 | `batches` | Lists each batch's months of service and verdict |
 | `unlinked` | Lists the sales and claims that aren't counted, and why |
 | `settings` | Prints or changes the thresholds below |
@@ -90,7 +90,10 @@ src/facts.stet has the terms that the claims use.
   linked failure of the part, at any age, is in exactly one of them, and a line has the count of its
   failures and the lowest and highest serial. How a serial is spelled, and the rest of the wording,
   are only tested.
-- **Saving.** The ledger is never saved before the command's output has been written.
+- **Corrections.** A run finds just the known batches whose rows it has changed, and the reason that
+  it finds for leaving a claim out is true. Printing those is only tested.
+- **Saving.** The ledger is never saved before the command's output has been written. Whether that
+  output is then read, or survives a power cut, is up to whatever it was sent to.
 
 Two things are checked as it runs: that a saved ledger's ranges don't overlap, and that no counted
 failure was heard of before it happened or after the run.
