@@ -260,6 +260,19 @@ test "a damaged ledger isn't replaced" with scenarios {
   })
 }
 
+test "a ledger in which a serial or a name has been damaged is refused" with scenarios {
+  with_tool(() => {
+    _ = output(first_run)
+    saved = read_file_bytes("warranty-data/ledger") else panic("the run has saved it")
+    name = each("DW", "W09")
+    var damaged = copy saved
+    damaged[saved.find_bytes(name) else panic("the ledger has that")] = 'X'
+    write_file("warranty-data/ledger", damaged)
+    expect run_command("cases")
+      == refusal("the data folder's ledger is damaged, or is from a later version")
+  })
+}
+
 test "a case whose report was lost is announced by the next run" with scenarios {
   with_tool(() => {
     process = start_command(first_run)
