@@ -273,6 +273,20 @@ test "a ledger in which a serial or a name has been damaged is refused" with sce
   })
 }
 
+test "a flipped bit is noticed in any byte of a ledger" with scenarios {
+  with_tool(() => {
+    _ = output("run --batches batches --claims more --as-of 2020-04-14")
+    saved = read_file_bytes("warranty-data/ledger") else panic("the run has saved it")
+    for at in 0..saved.size {
+      var damaged = copy saved
+      damaged[at] ^= u8(1) << (at % 8)
+      write_file("warranty-data/ledger", damaged)
+      expect run_command("settings")
+        == refusal("the data folder's ledger is damaged, or is from a later version")
+    }
+  })
+}
+
 test "a case whose report was lost is announced by the next run" with scenarios {
   with_tool(() => {
     process = start_command(first_run)
