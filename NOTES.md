@@ -68,3 +68,5 @@
 - If a command is stopped between printing and saving, the next run repeats its notices. A report
   counts as written once its file or pipe has taken it. If it's lost after that, `cases` has its cases.
 - New settings show at once in `cases`, `show` and `batches`, but only a run opens a case.
+- A damaged ledger is refused, and left as it is. In one from before ledgers had a checksum, only
+  some damage shows. It gains one when it's next saved, and earlier versions can't read it then.

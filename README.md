@@ -95,8 +95,8 @@ src/facts.stet has the terms that the claims use.
 - **Saving.** The ledger is never saved before the command's output has been written. Whether that
   output is then read, or survives a power cut, is up to whatever it was sent to.
 
-Two things are checked as it runs: that a saved ledger's ranges don't overlap, and that no counted
-failure was heard of before it happened or after the run.
+Three things are checked as it runs: that a saved ledger matches its checksum, that its ranges don't
+overlap, and that no counted failure was heard of before it happened or after the run.
 
 The rest is only tested: reading the files (including which spellings are the same serial or part),
 that a run stores their batches and `received` dates, the command line, that `run` prints its report,

@@ -77,6 +77,15 @@ pub fn Ledger.new() -> Ledger {
   }
 }
 
+// Whether its parts agree in the ways that commands rely on. Only damage can make this false.
+pub fn Ledger.is_plausible(self) -> Bool {
+  batches = Set.of(@production.lots.map(lot => lot.batch))
+  @casebook.cases.all((subject, _) => batches.has(subject.batch))
+    and @records.claims.all((visit, receipt) => {
+      @as_of is some(last_run) and visit.failed <= receipt.received <= last_run
+    })
+}
+
 // The records have the rows that they had and those that were delivered, and no others.
 spec fn has_taken_in(after: Records, before: Records, sales: [Sale], claims: [Claim]) -> Bool {
   (every sale: Sale {

@@ -1,4 +1,5 @@
 // These tests run the real main on a simulated machine.
+import bytes
 import server/scenarios {
   CommandResult, check_all_or_nothing, check_concurrent, read_file_bytes, run_command,
   start_command, write_file,
@@ -284,6 +285,42 @@ test "a flipped bit is noticed in any byte of a ledger" with scenarios {
       expect run_command("settings")
         == refusal("the data folder's ledger is damaged, or is from a later version")
     }
+  })
+}
+
+// Makes the first run, and returns its ledger without the mark and the checksum.
+fn unchecked_ledger() -> List<u8> {
+  _ = output(first_run)
+  saved = read_file_bytes("warranty-data/ledger") else panic("the run has saved it")
+  copy saved[12..]
+}
+
+fn encoded_date(text: Str) -> List<u8> {
+  bytes.encode(time.Date.read(text) else panic("that's a date"))
+}
+
+test "a ledger that an earlier version saved, with no checksum, is still read" with scenarios {
+  with_tool(() => {
+    write_file("warranty-data/ledger", unchecked_ledger())
+    expect output(second_run).contains("WORSENING: batch W09, pump")
+    expect output("cases").contains("last reported on 2020-04-14")
+  })
+}
+
+test "a ledger with no checksum is refused if its cases or its dates are impossible"
+    with scenarios {
+  with_tool(() => {
+    var damaged = unchecked_ledger()
+    if each(true, false) {
+      damaged[damaged.find_bytes("W09") else panic("the case has that")] = 'X'
+    } else {
+      // The last run is now dated before the claims.
+      damaged = damaged.replace(encoded_date("2020-04-07"), encoded_date("2020-03-01"))
+    }
+
+    write_file("warranty-data/ledger", damaged)
+    expect run_command("cases")
+      == refusal("the data folder's ledger is damaged, or is from a later version")
   })
 }
 

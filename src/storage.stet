@@ -1,5 +1,6 @@
 // Keeps the ledger in one file of the data folder, so that a change is saved whole or not at all.
 import bytes
+import crc
 import io
 import ./ledger { Ledger }
 
@@ -11,10 +12,30 @@ pub Damaged is Shown {
   }
 }
 
+// The file is this mark, the CRC-32 of the rest, and then the ledger. Earlier versions saved just
+// the ledger.
+const mark = "warranty"
+
+fn file_of(book: Ledger) -> List<u8> {
+  encoded = bytes.encode(book)
+  concat([mark, crc.crc32(0, encoded).be_bytes(), encoded])
+}
+
+fn ledger_in(file: [u8]) -> Ledger? {
+  marked = file.strip_prefix(mark) else {
+    unchecked = try bytes.try_decode<Ledger>(file)
+    return if unchecked.is_plausible() { unchecked } else { none }
+  }
+
+  checksum = try marked.be32(0)
+  if checksum != crc.crc32(0, marked[4..]) { return none }
+  bytes.try_decode<Ledger>(marked[4..])
+}
+
 // A folder with no ledger has an empty one.
 pub fn load(folder: Path) -> Ledger {
   saved = io.read("{folder}/ledger") catch io.Error { reason: :missing, .. } { return Ledger.new() }
-  bytes.try_decode<Ledger>(saved) else fail Damaged {}
+  ledger_in(saved) else fail Damaged {}
 }
 
 // Applies a change, while other commands wait their turn, and prints the text that it returns.
@@ -29,5 +50,5 @@ pub fn change<E>(folder: Path, apply: fn(edit Ledger) -> Text fails E) {
   var book = load(folder)
   message = apply(edit book)
   io.write_stdout(message)
-  io.save("{folder}/ledger", bytes.encode(book))
+  io.save("{folder}/ledger", file_of(book))
 }
