@@ -1,10 +1,6 @@
 # Notes
 
 ## Open questions about the spec
-- **How does a serial number lead to a batch?** The spec names only sales and claims as input. We
-  take a third file, which gives each batch's build date and serial ranges.
-- **What are "young", "the minimum sample" and "more often"?** The spec gives no numbers, so they
-  are settings.
 - **Should a bad batch count among the "earlier batches"?** It does, as the spec's words say. So a
   fault that goes unmended for many batches slowly becomes the norm for later ones. In a
   trial where 10 good batches were followed by 42 that were three times as bad, only 10 got a case.
@@ -13,27 +9,14 @@
   with 100 of them in 600 machines, and the report doesn't mention it. Unless it has a case, only
   `show` says that they were left out. It happens when a batch sells sooner than the earlier ones
   did, so mostly in a new ledger. It could instead get no verdict.
-- **How far should the allowance for late claims go?** A day counts for at least a tenth, so that one
-  prompt claim can't look like an epidemic. That bends rule 3 if almost no claim is prompt. When all
-  take 30 days, a batch that's 35 days old and twice as bad looks 1.25 times as bad, and the gap
-  closes as it ages. Nor is anything allowed for delays longer than any seen so far. In simulations
-  with delays of 30 to 120 days, dropping the tenth found a bad batch up to a week sooner. But when
-  half of the claims suddenly became prompt, false cases rose from 0.1 a year to 2 with the tenth,
-  and to 5 without it.
-- **Is a repeat visit an "additional claim"?** Not here. It isn't a new failure, so it doesn't
-  reopen a dismissed case.
-- **Should a wrong sale or claim be correctable?** The spec only accumulates them, so none can be
-  withdrawn. Nor can a batch be renamed or removed, though its dates and ranges can be replaced.
-- **Should a later row add to a batch?** It replaces the batch's rows, so a file with just this
-  week's range of a batch takes its earlier machines out of the count. The report says so.
-- **Is there a list of parts?** We take any name, so "drain pump" with two spaces is another part,
-  and failures that are split between spellings can miss a case.
 
 ## Rules that must always hold
 1. A machine that hasn't been sold adds no time in service.
 2. One machine's part fails once, however many visits it takes and however often they're sent in.
 3. A batch is compared only with batches built before it, at equal ages, and claims that are still
-   on their way don't make it look better than it is.
+   on their way don't make it look better than it is. That allowance goes by the delays seen so
+   far, and has two limits: a day of service counts for at least a tenth of a day, and one slow
+   claim speaks for at most 20.
 4. A batch below the minimum sample gets no verdict, and so raises no case.
 5. A case that I dismissed stays dismissed until an additional claim comes in.
 6. A run is saved whole or not at all, and never before its report has been written.
@@ -56,15 +39,12 @@
 - A claim is the same claim if its serial, part and day of failure are. Its earliest `received` holds.
 - An age is compared only if the minimum sample of earlier machines has reached it. Failures at other
   ages play no part in a verdict, but the serial ranges and `show` have them all.
-- However slow claims are, a day of service counts for at least a tenth of a day.
-- In estimating delays, one slow claim stands for at most 20, even if few other failures are old
-  enough to have shown such a delay.
 - A case is worsening if it's still failing more often, has more failures than when it was last
   reported, and is at least one whole failure further above the prediction.
 - A case stays open until it's dismissed, even if its batch comes to look normal.
 - A dismissed case reopens if it's still failing more often, and counts a machine whose first claim
-  for a failure of that part in service was taken in after the dismissal. A claim that was waiting to
-  be linked isn't enough.
+  for a failure of that part in service was taken in after the dismissal. A repeat visit, or a claim
+  that was waiting to be linked, isn't enough.
 - If a command is stopped between printing and saving, the next run repeats its notices. A report
   counts as written once its file or pipe has taken it. If it's lost after that, `cases` has its cases.
 - New settings show at once in `cases`, `show` and `batches`, but only a run opens a case.

@@ -44,6 +44,16 @@ The files are UTF-8 CSV with the columns above, in any order, and others are ign
 twice does no harm. `received` has to be the day that the claim really reached you, even in old
 data, because the delays are learned from it.
 
+## Limits
+- A batch's new rows replace its old ones. To add a range, send all of that batch's rows again, or
+  its other machines drop out of the count. The report names each batch whose rows were replaced.
+- Rows can't be withdrawn, and a batch can't be renamed.
+- It doesn't guess that two spellings are one part, though capitals don't matter. "drain pump" with
+  two spaces is another part, and failures that are split between spellings can miss a case.
+- A day of service counts for at least a tenth, so a young batch looks better than it is if almost
+  no claim is prompt. When all take 30 days, one that's 35 days old and twice as bad looks 1.25 times
+  as bad, and the gap closes as it ages. Nothing is allowed for delays longer than any seen so far.
+
 ## How it decides
 For each day of age, the earlier batches give a rate of first failures. Applying those rates to a
 batch's own time in service predicts its failures. Recent days count for less, by the share of their
@@ -77,7 +87,7 @@ src/facts.stet has the terms that the claims use.
   A day counts in full just when no failure has taken longer to be heard of than the time since, and
   never for more than an earlier day. A few slow claims can't make all claims look slow: one in a
   thousand takes about 2% off a day at most. That the estimate is close to the true delays is only
-  tested, and NOTES.md says where it falls short.
+  tested, and "Limits" says where it falls short.
 - **The minimum sample.** A run gives no verdict on a batch with fewer machines sold than the minimum,
   and opens, reopens or worsens no case for it.
 - **Dismissals.** A dismissed case stays as it is until a machine of that batch has a failure of that

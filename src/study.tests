@@ -95,7 +95,7 @@ test "a few very late claims for the oldest machines don't hide a new bad batch"
   expect findings[Subject { batch: "B", part: "pump" }].verdict == :excess
 }
 
-// This is where the allowance stops. NOTES.md has it as an open question.
+// This is where the allowance stops. Rule 3 in NOTES.md admits it.
 test "if no claim comes within 30 days, those days still count for a tenth each" {
   in_a = List.filled_by(60, age => (age, 30))
   in_b = List.filled_by(10, at => (at / 2, 30))
