@@ -171,6 +171,73 @@ test "a failure is shown even at an age that too few earlier machines have reach
   })
 }
 
+// A row for each of `count` machines, from the serial number `first` on.
+fn rows(first: Int, count: Int, cells: Str) -> Text {
+  List.filled_by(count, at => "DW{first + at},{cells}\n").join("")
+}
+
+// Each repair is a part, the first machine in which it failed, and how many it failed in.
+fn write_fleet(lots: [Str], sales: Str, repairs: [(Str, Int, Int)]) {
+  var claims = "serial,part,failed,received\n"
+  for (part, first, count) in repairs {
+    claims.add(rows(first, count, "{part},2026-03-20,2026-03-27"))
+  }
+
+  write_file("batches", "batch,built,first_serial,last_serial\n{lots.join("\n")}\n")
+  write_file("sales", "serial,sold\n{sales}")
+  write_file("claims", claims)
+}
+
+fn run_fleet(as_of: Str) -> Text {
+  output("run --batches batches --sales sales --claims claims --as-of {as_of}")
+}
+
+// W02's pumps are bad, and so are W03's, though less so. Returns the report.
+fn run_lasting_fault() -> Text {
+  write_fleet(
+    [
+      "W01,2026-01-05,DW1000,DW1399",
+      "W02,2026-01-12,DW2000,DW2199",
+      "W03,2026-01-19,DW3000,DW3199",
+    ],
+    rows(1000, 400, "2026-03-09") + rows(2000, 200, "2026-03-09") + rows(3000, 200, "2026-03-09"),
+    [
+      ("pump", 1010, 2),
+      ("pump", 2010, 20),
+      ("pump", 3010, 12),
+      ("heater", 1100, 1),
+      ("heater", 2100, 2),
+      ("heater", 3100, 1),
+    ],
+  )
+  run_fleet("2026-04-06")
+}
+
+test "a batch with an open case doesn't excuse the next one, even in the same run" with scenarios {
+  with_tool(() => {
+    expect run_lasting_fault() == """
+      Warranty early warning, as of 2026-04-06
+      Cases: 2 new, 0 reopened, 0 worsening, 2 open in all
+
+      NEW: batch W02, pump
+        20 first failures in 200 machines sold, where earlier batches predict 1.00
+        Luck alone gives that many less than once in a million times
+        Serials DW2000 to DW2199: 20 failed, from DW2010 to DW2029
+
+      NEW: batch W03, pump
+        12 first failures in 200 machines sold, where earlier batches predict 1.00
+        Luck alone gives that many about once in 12,170 times
+        Serials DW3000 to DW3199: 12 failed, from DW3010 to DW3021
+
+      Taken in: 3 batches, 800 sales and 38 claims
+      In service: 800 machines, for 772 months in all
+      Claims: half arrive within 7 days, and 90% within 7
+
+      """
+    expect output("run --as-of 2026-04-06").contains("0 new, 0 reopened, 0 worsening, 2 open")
+  })
+}
+
 test "batches gives each one's service and verdict" with scenarios {
   with_tool(() => {
     _ = output(first_run)
