@@ -2,7 +2,7 @@
 // as they were sent, and calls none of the code that it checks. Days are numbers, as in
 // `samples.day`.
 import ./policy { Policy }
-import ./study { Finding }
+import ./study { Finding, Subject }
 import ./verdict { Verdict }
 
 pub data Made { batch: Text, built: Int, first: Int, last: Int }
@@ -13,6 +13,7 @@ pub data World {
   lots: List<Made>,
   sales: List<Sold> = [],
   repairs: List<Repair> = [],
+  open_cases: Set<Subject> = Set(),
   today: Int,
   policy: Policy,
 }
@@ -109,7 +110,7 @@ fn chance_of(hits: Int, tries: Int, p: F64) -> F64 {
   at_least[hits]
 }
 
-fn World.built(self, batch: Str) -> Int {
+pub fn World.built(self, batch: Str) -> Int {
   @lots.filter(lot => lot.batch == batch).map(lot => lot.built).min() else panic("no such batch")
 }
 
@@ -117,7 +118,10 @@ fn World.built(self, batch: Str) -> Int {
 pub fn World.figures(self, batch: Str, part: Str) -> Figures? {
   young_days = @policy.young_months * 30
   own = @lives(@lots.filter(lot => lot.batch == batch), part)
-  earlier = @lives(@lots.filter(lot => @built(lot.batch) < @built(batch)), part)
+  baseline = @lots
+    .filter(lot => @built(lot.batch) < @built(batch))
+    .filter(lot => not @open_cases.has(Subject { batch: lot.batch, part }))
+  earlier = @lives(baseline, part)
   if not own.any(life => life.failure_age is some(age) and age < young_days) { return none }
 
   shares = @shares()

@@ -109,6 +109,10 @@ fn expect_whole_detail(world: World, subject: Subject, detail: Str) {
   expect listed == failed.sorted().map(machine => some(machine))
 }
 
+fn oldest_first(world: World) -> List<Text> {
+  List.filled_by(batches, batch => "{batch}").sorted_by(batch => world.built(batch))
+}
+
 // Returns all the news that there was.
 fn follow_weeks(seed: u64) -> List<News> {
   var rng = random.new(seed), book = Ledger.new(), heard = List<News>()
@@ -121,9 +125,12 @@ fn follow_weeks(seed: u64) -> List<News> {
     outcome = book.run(deliver(edit world, edit rng), day(world.today))
     printed = report.of_run(outcome, book.casebook) + "\n" + views.case_list(book, true)
 
-    for batch in 0..batches {
+    var again = copy book
+    expect again.run(Delivery {}, day(world.today)).notices == []
+
+    for batch in oldest_first(world) {
       for part in parts {
-        subject = Subject { batch: "{batch}", part }
+        subject = Subject { batch, part }
         var wanted = List<News>()
         if world.figures(subject.batch, part) is some(figures) {
           finding = outcome.findings[subject]
@@ -142,6 +149,7 @@ fn follow_weeks(seed: u64) -> List<News> {
           if finding.verdict is :excess and news is some(kind) {
             wanted.push(kind)
             model_cases[subject] = ModelCase { failures: figures.failed.size, hundredths }
+            world.open_cases.add(subject)
           }
         } else {
           expect not outcome.findings.has(subject)
@@ -160,6 +168,7 @@ fn follow_weeks(seed: u64) -> List<News> {
       if case.rows_known is none and rng.below(3) == 0 {
         book.dismiss(subject, "a reason", day(world.today))
         case.rows_known = world.repairs.size
+        _ = world.open_cases.swap_remove(subject)
       }
     }
 
