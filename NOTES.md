@@ -1,10 +1,6 @@
 # Notes
 
 ## Open questions about the spec
-- **Should a bad batch count among the "earlier batches"?** It does, as the spec's words say. So a
-  fault that goes unmended for many batches slowly becomes the norm for later ones. In a
-  trial where 10 good batches were followed by 42 that were three times as bad, only 10 got a case.
-  We could instead leave a batch with an open case out of that part's comparisons.
 - **Is a batch "normal" if its failures came at ages that can't be compared yet?** It is here, even
   with 100 of them in 600 machines, and the report doesn't mention it. Unless it has a case, only
   `show` says that they were left out. It happens when a batch sells sooner than the earlier ones
@@ -20,6 +16,8 @@
 4. A batch below the minimum sample gets no verdict, and so raises no case.
 5. A case that I dismissed stays dismissed until an additional claim comes in.
 6. A run is saved whole or not at all, and never before its report has been written.
+7. A batch's failures of a part never excuse a later batch while its own case for that part is open.
+8. Running again straight away, with the same date and nothing new, gives no notice.
 
 ## Other rules
 - A serial is ASCII and ends in a digit. Its case doesn't matter, and nor do leading zeros in its
@@ -29,6 +27,8 @@
   replaces all of its rows, and says so if they changed. No two ranges may overlap. A range is printed
   with as many digits as its first serial had, so with other leading zeros it's another row.
 - Batches built on the same day aren't compared with each other.
+- A batch that's left out for a part doesn't count towards the minimum of earlier machines for it. It
+  stays out until its case is dismissed, even if it comes to look normal or has too few sold.
 - One bad row refuses the whole run, and all of that file's bad rows are listed. A sale or a claim
   dated after the run is bad, and so is a claim received before its failure.
 - A run can't be dated before the last one, or after today in the machine's time zone.

@@ -59,6 +59,11 @@ For each day of age, the earlier batches give a rate of first failures. Applying
 batch's own time in service predicts its failures. Recent days count for less, by the share of their
 claims that can have arrived, which is estimated from the claims so far.
 
+While a batch has an open case for a part, later batches aren't compared with it for that part. It
+still counts for other parts, and for learning claims' delays. A run judges the oldest batch first,
+so a case that it opens or reopens takes effect in the same run. Dismissing a case puts its batch
+back at once, and later batches' cases stay open.
+
 | A case needs | Setting | Default |
 |-|-|-|
 | failures before this age, in months of 30 days | `--young-months` | 12 |

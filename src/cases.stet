@@ -30,6 +30,10 @@ pub Refusal is Shown {
 
 pub fn Casebook.new() -> Casebook { Casebook {} }
 
+pub fn Casebook.open_cases(self) -> Set<Subject> {
+  Set.of(@cases.keys().filter(subject => @cases[subject].dismissal is none))
+}
+
 fn has_additional_claim(finding: Finding, dismissal: Dismissal) -> Bool {
   finding.failures.any(failure => failure.claim_number >= dismissal.claims_known)
 }
@@ -52,6 +56,11 @@ fn change_for(known: Case?, finding: Finding) -> Change? {
   }
 
   if is_worse(finding, case.reported) { :worsened(case.reported) } else { none }
+}
+
+// Whether `review` would give a notice for this finding, which always leaves its case open.
+pub fn Casebook.is_news(self, subject: Subject, finding: Finding) -> Bool {
+  change_for(@cases.get(subject), finding) is not none
 }
 
 // How far the failures are above the prediction, in hundredths.

@@ -7,6 +7,7 @@ import ./delays { Delays }
 import ./facts { age_of, days_since_age }
 import ./fleet { Failure, History }
 import ./records { Sale }
+import ./study { Subject }
 
 pub const days_per_month = 30
 
@@ -14,8 +15,9 @@ pub const days_per_month = 30
 // days of those whose part hadn't failed yet, each weighted by its share of the claims that are in.
 pub data Experience { machines: Int = 0, exposure: Int = 0, failures: Int = 0 }
 
-// `lost` is the exposure of machines whose part had already failed.
-data Losses { failures: Int = 0, lost: Int = 0 }
+// `left_out` counts the machines that aren't compared for this part. `lost` is their exposure, and
+// that of machines whose part had already failed.
+data Losses { failures: Int = 0, left_out: Int = 0, lost: Int = 0 }
 
 // Each list has an item for every day of age. `intact` is for a part that has never failed.
 pub type Cohort { intact: List<Experience>, parts: Map<Text, List<Losses>> = Map() }
@@ -32,6 +34,10 @@ pub spec fn Cohort.machines_at(self, age: Int) -> Int {
   if 0 <= age < @intact.size { @intact[age].machines } else { 0 }
 }
 
+pub spec fn Cohort.machines_for(self, part: Str, age: Int) -> Int {
+  @machines_at(age) - losses_in(@parts, part, age).left_out
+}
+
 pub spec fn Cohort.failures_at(self, part: Str, age: Int) -> Int {
   losses_in(@parts, part, age).failures
 }
@@ -44,19 +50,37 @@ pub spec fn Cohort.exposure_at(self, part: Str, age: Int) -> Int {
   }
 }
 
-// At each age, the cohort has just what these batches' machines went through at that age.
-pub spec fn Cohort.adds_up(self, histories: [History], late: Delays, as_of: time.Date) -> Bool {
+// At each age, the cohort has just what these batches' machines went through at that age. For each
+// part, that's without the batches that have an open case for it.
+pub spec fn Cohort.adds_up(
+  self,
+  histories: [History],
+  open_cases: Set<Subject>,
+  late: Delays,
+  as_of: time.Date,
+) -> Bool {
   opaque
   (every age in 0..@days() {
     @machines_at(age) == histories.sum(history => facts.machines_at(history, age, as_of))
   })
     and every part: Text {
-      every age in 0..@days() {
-        @failures_at(part, age) == histories.sum(history => facts.failures_at(history, part, age))
-          and @exposure_at(part, age)
-            == histories.sum(history => facts.exposure_at(history, part, age, as_of, late))
-      }
+      @part_adds_up(part, facts.without_open_case(histories, part, open_cases), late, as_of)
     }
+}
+
+pub spec fn Cohort.part_adds_up(
+  self,
+  part: Str,
+  histories: [History],
+  late: Delays,
+  as_of: time.Date,
+) -> Bool {
+  every age in 0..@days() {
+    @machines_for(part, age) == histories.sum(history => facts.machines_at(history, age, as_of))
+      and @failures_at(part, age) == histories.sum(history => facts.failures_at(history, part, age))
+      and @exposure_at(part, age)
+        == histories.sum(history => facts.exposure_at(history, part, age, as_of, late))
+  }
 }
 
 pub spec fn Cohort.is_sum_of(self, a: Cohort, b: Cohort) -> Bool {
@@ -66,7 +90,8 @@ pub spec fn Cohort.is_sum_of(self, a: Cohort, b: Cohort) -> Bool {
     and (every age in 0..@days() { @machines_at(age) == a.machines_at(age) + b.machines_at(age) })
     and every part: Text {
       every age in 0..@days() {
-        @failures_at(part, age) == a.failures_at(part, age) + b.failures_at(part, age)
+        @machines_for(part, age) == a.machines_for(part, age) + b.machines_for(part, age)
+          and @failures_at(part, age) == a.failures_at(part, age) + b.failures_at(part, age)
           and @exposure_at(part, age) == a.exposure_at(part, age) + b.exposure_at(part, age)
       }
     }
@@ -107,7 +132,9 @@ pub fn months_in_service(history: History, as_of: time.Date) -> Int {
 pub fn Cohort.empty(young_days: Size) -> Cohort {
   claim result.days() == young_days
   claim every late: Delays {
-    every as_of: time.Date { result.adds_up([], late, as_of) }
+    every as_of: time.Date {
+      every open_cases: Set<Subject> { result.adds_up([], open_cases, late, as_of) }
+    }
   }
 
   Cohort { intact: List.filled(young_days, Experience {}) }
@@ -184,6 +211,7 @@ fn add_failure(edit losses: List<Losses>, failure: Failure, delays: Delays, as_o
   claim losses.size == old losses.size
   claim every age, day in losses {
     day.failures == (old losses)[age].failures + Int(age == age_of(failure))
+      and day.left_out == (old losses)[age].left_out
       and day.lost == (old losses)[age].lost + lost_by(failure, age, delays, as_of)
   }
 
@@ -196,7 +224,7 @@ fn add_failure(edit losses: List<Losses>, failure: Failure, delays: Delays, as_o
 
 pub fn Cohort.of(history: History, delays: Delays, as_of: time.Date, young_days: Size) -> Cohort {
   claim result.days() == young_days
-  claim if facts.is_consistent(history) { result.adds_up([history], delays, as_of) }
+  claim if facts.is_consistent(history) { result.adds_up([history], Set(), delays, as_of) }
   claim every part: Text {
     result.has_failed(part) == facts.has_failed_young(history, part, young_days)
   }
@@ -206,7 +234,7 @@ pub fn Cohort.of(history: History, delays: Delays, as_of: time.Date, young_days:
     parts: losses_by_part(history.failures, delays, as_of, young_days),
   }
 
-  prove if facts.is_consistent(history) { cohort.adds_up([history], delays, as_of) } by {
+  prove if facts.is_consistent(history) { cohort.adds_up([history], Set(), delays, as_of) } by {
     goes_by_machine(cohort, history, delays, as_of)
   }
 
@@ -239,6 +267,7 @@ pub fn Cohort.add(edit self, other: Cohort) {
         was = losses_in(old @parts, name, age)
         added = if _rest.has(name) { Losses {} } else { losses_in(other.parts, name, age) }
         losses_in(@parts, name, age).failures == was.failures + added.failures
+          and losses_in(@parts, name, age).left_out == was.left_out + added.left_out
           and losses_in(@parts, name, age).lost == was.lost + added.lost
       }
     }
@@ -253,13 +282,20 @@ fn add_losses(edit ours: List<Losses>, theirs: [Losses]) {
   claim ours.size == theirs.size
   claim every age, day in ours {
     day.failures == (old ours)[age].failures + theirs[age].failures
+      and day.left_out == (old ours)[age].left_out + theirs[age].left_out
       and day.lost == (old ours)[age].lost + theirs[age].lost
   }
 
   for age, day in theirs {
     ours[age].failures += day.failures
+    ours[age].left_out += day.left_out
     ours[age].lost += day.lost
   }
+}
+
+// The machines, their service and their failures no longer count for this part.
+pub fn Cohort.leave_out(edit self, part: Str) {
+  @parts[part] = @intact.map(day => Losses { left_out: day.machines, lost: day.exposure })
 }
 
 // The number of machines that have been sold.
@@ -282,14 +318,14 @@ pub spec fn Cohort.has_failed(self, part: Str) -> Bool { @parts.has(part) }
 pub fn Cohort.experience(self, part: Str) -> List<Experience> {
   claim result.size == @days()
   claim every age, day in result {
-    day.machines == @machines_at(age)
+    day.machines == @machines_for(part, age)
       and day.exposure == @exposure_at(part, age)
       and day.failures == @failures_at(part, age)
   }
 
   losses = @parts.get(part) else return @intact
   List.filled_by(@intact.size, age => Experience {
-    machines: @intact[age].machines,
+    machines: @intact[age].machines - losses[age].left_out,
     exposure: @intact[age].exposure - losses[age].lost,
     failures: losses[age].failures,
   })

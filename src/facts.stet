@@ -211,6 +211,15 @@ pub spec fn exposure_at(
   })
 }
 
+// The batches that later ones may be compared with, for this part.
+pub spec fn without_open_case(
+  histories: [History],
+  part: Str,
+  open_cases: Set<Subject>,
+) -> [History] {
+  histories.filter(history => not open_cases.has(Subject { batch: history.batch.name, part }))
+}
+
 pub spec fn has_failed_young(history: History, part: Str, young_days: Int) -> Bool {
   history.failures.any(failure => failure.part == part and age_of(failure) < young_days)
 }

@@ -190,9 +190,11 @@ pub fn Ledger.run(edit self, delivery: Delivery, as_of: time.Date) -> Outcome {
     }
   }
 
-  // The findings are about this ledger as it now is, and every excess has a case.
+  // The findings are about this ledger as it now is, with the cases that the run has left open.
+  // Every excess has a case.
   claim if succeeds {
-    @is_studied_by(result.study, as_of) and result.study.are_findings(result.findings)
+    @is_studied_by(result.study, as_of)
+      and result.study.are_findings(result.findings, @casebook.open_cases())
   }
 
   claim if succeeds {
@@ -211,7 +213,9 @@ pub fn Ledger.run(edit self, delivery: Delivery, as_of: time.Date) -> Outcome {
   tally = @take_in(delivery)
   @as_of = as_of
   current = @study_on(as_of)
-  findings = current.findings()
+  var open_cases = @casebook.open_cases()
+  findings =
+    current.judge(edit open_cases, (subject, finding) => @casebook.is_news(subject, finding))
   prove every subject, finding in findings {
     every failure in finding.failures {
       every known: Size {

@@ -238,6 +238,61 @@ test "a batch with an open case doesn't excuse the next one, even in the same ru
   })
 }
 
+test "a batch with an open case still counts for its other parts" with scenarios {
+  with_tool(() => {
+    _ = run_lasting_fault()
+    expect output("show W03 heater") == """
+      Batch W03, heater
+        Now: normal
+        1 first failure in 200 machines sold, where earlier batches predict 1.00
+        Luck alone gives that many most of the time
+        Serials DW3000 to DW3199: 1 failed, DW3100
+
+      month  machines  failures  predicted  earlier machines  earlier failures
+          1       200         1       1.00               600                 3
+
+      serial  sold        first failed  age in days
+      DW3100  2026-03-09  2026-03-20             11
+
+      """
+  })
+}
+
+test "dismissing a case puts its batch back at once, and reopening it doesn't wait either"
+    with scenarios {
+  with_tool(() => {
+    _ = run_lasting_fault()
+    expect output("batches").ends_with("13  failing more often: pump\n")
+    expect output("dismiss W02 pump --reason \"one installer's mistake\"")
+      == "Dismissing batch W02, pump\n"
+    expect output("cases") == """
+      Batch W03, pump
+        Open since 2026-04-06, and last reported on 2026-04-06
+        Now: normal
+        12 first failures in 200 machines sold, where earlier batches predict 7.33
+        Luck alone gives that many about once in 8 times
+        Serials DW3000 to DW3199: 12 failed, from DW3010 to DW3021
+
+      """
+    expect output("show W03 pump").contains("predict 7.33\n")
+    expect output("batches").ends_with("13  normal\n")
+
+    more = rows(2030, 1, "pump,2026-03-20,2026-03-27") + rows(3030, 1, "pump,2026-03-20,2026-03-27")
+    write_file("more", "serial,part,failed,received\n{more}")
+    expect output("run --claims more --as-of 2026-04-06").contains("0 new, 1 reopened, 1 worsening")
+  })
+}
+
+test "only a case leaves a batch out, and not a setting that would give it one" with scenarios {
+  with_tool(() => {
+    _ = output("settings --min-failures 21")
+    expect run_lasting_fault().contains("0 open in all")
+    _ = output("settings --min-failures 3")
+    expect output("batches").ends_with("13  normal\n")
+    expect output("run --as-of 2026-04-06").contains("Cases: 2 new")
+  })
+}
+
 test "batches gives each one's service and verdict" with scenarios {
   with_tool(() => {
     _ = output(first_run)

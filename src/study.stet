@@ -1,4 +1,4 @@
-// Compares every batch with those that were built before it.
+// Compares every batch with those that were built before it and have no open case for the part.
 import time
 import ./cohort { Cohort, Experience }
 import ./delays { Delays }
@@ -21,17 +21,18 @@ pub data Finding {
 // A batch, beside all the batches that were built on an earlier day.
 pub type Comparison {
   study: ProofOnly<Study>,
+  open_cases: ProofOnly<Set<Subject>>,
   pub readonly history: read History,
   pub readonly own: read Cohort,
   pub readonly earlier: read Cohort,
 }
   claim @own.days() == @study.young_days() and @earlier.days() == @study.young_days()
-  claim @own.adds_up([@history], @study.delays, @study.as_of)
+  claim @own.adds_up([@history], Set(), @study.delays, @study.as_of)
   claim every part: Text {
     @own.has_failed(part) == facts.has_failed_young(@history, part, @study.young_days())
   }
   claim @own.machines_at(0) <= @history.machines.size
-  claim @earlier.adds_up(@study.built_before(@history), @study.delays, @study.as_of)
+  claim @earlier.adds_up(@study.built_before(@history), @open_cases, @study.delays, @study.as_of)
 
 pub data Study { fleet: Fleet, delays: Delays, as_of: time.Date, policy: Policy }
 
@@ -53,6 +54,16 @@ pub spec fn Study.built_before(self, history: History) -> [History] {
   @fleet.histories.filter(other => other.batch.built < history.batch.built)
 }
 
+// The batches that this one is compared with, for this part.
+pub spec fn Study.baseline(
+  self,
+  history: History,
+  part: Str,
+  open_cases: Set<Subject>,
+) -> [History] {
+  facts.without_open_case(@built_before(history), part, open_cases)
+}
+
 // This is what these batches' machines and one of their parts went through on this day of age.
 pub spec fn Study.is_experience(
   self,
@@ -67,16 +78,28 @@ pub spec fn Study.is_experience(
       == histories.sum(history => facts.exposure_at(history, part, age, @as_of, @delays))
 }
 
-// Each day of the batch's youth is set beside the same day of age in the batches built before it.
-pub spec fn Study.are_equal_ages(self, ages: [AgePair], history: History, part: Str) -> Bool {
+// Each day of the batch's youth is set beside the same day of age in the earlier batches.
+pub spec fn Study.are_equal_ages(
+  self,
+  ages: [AgePair],
+  history: History,
+  part: Str,
+  earlier: [History],
+) -> Bool {
   ages.size == @young_days() and every age, pair in ages {
     @is_experience(pair.own, [history], part, age)
-      and @is_experience(pair.earlier, @built_before(history), part, age)
+      and @is_experience(pair.earlier, earlier, part, age)
   }
 }
 
 // The finding comes from comparing this part of this batch with the earlier ones, and nothing else.
-pub spec fn Study.is_finding_for(self, finding: Finding, history: History, part: Str) -> Bool {
+pub spec fn Study.is_finding_for(
+  self,
+  finding: Finding,
+  history: History,
+  part: Str,
+  earlier: [History],
+) -> Bool {
   opaque
 
   claim if result {
@@ -88,8 +111,8 @@ pub spec fn Study.is_finding_for(self, finding: Finding, history: History, part:
   }
 
   sold = facts.machines_at(history, 0, @as_of)
-  sold_earlier = @built_before(history).sum(other => facts.machines_at(other, 0, @as_of))
-  @are_equal_ages(finding.ages, history, part)
+  sold_earlier = earlier.sum(other => facts.machines_at(other, 0, @as_of))
+  @are_equal_ages(finding.ages, history, part, earlier)
     and identical(finding.evidence, verdict.weigh(finding.ages, @policy))
     and finding.verdict == verdict.verdict_on(sold, sold_earlier, finding.evidence, @policy)
     and finding.failures.size == finding.evidence.failures
@@ -97,9 +120,20 @@ pub spec fn Study.is_finding_for(self, finding: Finding, history: History, part:
       == history.failures.filter(failure => is_counted(failure, part, finding.ages, @policy))
 }
 
-pub spec fn Study.is_right(self, subject: Subject, finding: Finding) -> Bool {
+pub spec fn Study.is_right(
+  self,
+  subject: Subject,
+  finding: Finding,
+  open_cases: Set<Subject>,
+) -> Bool {
   any history in @fleet.histories {
-    history.batch.name == subject.batch and @is_finding_for(finding, history, subject.part)
+    history.batch.name == subject.batch
+      and @is_finding_for(
+        finding,
+        history,
+        subject.part,
+        @baseline(history, subject.part, open_cases),
+      )
   }
 }
 
@@ -112,8 +146,12 @@ pub spec fn Study.covers(self, findings: Map<Subject, Finding>, history: History
 }
 
 // Every finding is right, and every part that has failed young in a batch has one.
-pub spec fn Study.are_findings(self, findings: Map<Subject, Finding>) -> Bool {
-  (every subject, finding in findings { @is_right(subject, finding) })
+pub spec fn Study.are_findings(
+  self,
+  findings: Map<Subject, Finding>,
+  open_cases: Set<Subject>,
+) -> Bool {
+  (every subject, finding in findings { @is_right(subject, finding, open_cases) })
     and every history in @fleet.histories { @covers(findings, history) }
 }
 
@@ -124,7 +162,16 @@ spec fn is_counted(failure: Failure, part: Str, ages: [AgePair], policy: Policy)
 }
 
 // Goes from the oldest batch to the newest.
-pub fn Study.each_comparison(self, handle: fn(Comparison)) {
+pub fn Study.each_comparison(self, take open_cases: Set<Subject>, handle: fn(Comparison)) {
+  @compare_in_turn(edit open_cases, (comparison, edit _) => handle(comparison))
+}
+
+// `handle` may add cases for the batch that it's given, which then hold for the later batches.
+fn Study.compare_in_turn(
+  self,
+  edit open_cases: Set<Subject>,
+  handle: fn(Comparison, edit Set<Subject>),
+) {
   young_days = @policy.young_months * cohort.days_per_month
   histories = @fleet.histories
 
@@ -138,8 +185,8 @@ pub fn Study.each_comparison(self, handle: fn(Comparison)) {
     }
 
     invariant earlier.days() == young_days and newest.days() == young_days
-    invariant earlier.adds_up(histories[..first_of_day], @delays, @as_of)
-    invariant newest.adds_up(histories[first_of_day..at], @delays, @as_of)
+    invariant earlier.adds_up(histories[..first_of_day], open_cases, @delays, @as_of)
+    invariant newest.adds_up(histories[first_of_day..at], open_cases, @delays, @as_of)
 
     if at > 0 and histories[at - 1].batch.built < history.batch.built {
       earlier.add(newest)
@@ -152,8 +199,20 @@ pub fn Study.each_comparison(self, handle: fn(Comparison)) {
       filter_takes_start(histories, first_of_day, other => other.batch.built < history.batch.built)
     }
 
-    own = Cohort.of(history, @delays, @as_of, young_days)
-    handle(Comparison { study: proof_only(self), history, own, earlier })
+    var own = Cohort.of(history, @delays, @as_of, young_days)
+    comparison = Comparison {
+      study: proof_only(self),
+      open_cases: proof_only(open_cases),
+      history,
+      own,
+      earlier,
+    }
+
+    handle(comparison, edit open_cases)
+    for subject in open_cases {
+      if subject.batch == history.batch.name { own.leave_out(subject.part) }
+    }
+
     newest.add(own)
     prove identical(histories[first_of_day..at] + [history], histories[first_of_day..at + 1])
   }
@@ -178,9 +237,13 @@ proof fn counts_each_age(history: History, part: Str, ages: [AgePair], policy: P
   }
 }
 
+spec fn Comparison.baseline(self, part: Str) -> [History] {
+  @study.baseline(@history, part, @open_cases)
+}
+
 // Returns an item for each day of age.
 pub fn Comparison.ages(self, part: Str) -> List<AgePair> {
-  claim @study.are_equal_ages(result, @history, part)
+  claim @study.are_equal_ages(result, @history, part, @baseline(part))
 
   own = @own.experience(part)
   earlier = @earlier.experience(part)
@@ -191,13 +254,15 @@ pub fn Comparison.finding(self, part: Str, policy: Policy) -> Finding {
   claim every failure in result.failures { @history.failures.has(failure) and failure.part == part }
   claim if @own.machines() < policy.min_machines { result.verdict is :too_few_machines }
   claim if @history.machines.size < policy.min_machines { result.verdict is :too_few_machines }
-  claim if policy == @study.policy { @study.is_finding_for(result, @history, part) }
+  claim if policy == @study.policy {
+    @study.is_finding_for(result, @history, part, @baseline(part))
+  }
 
   ages = @ages(part)
   evidence = verdict.weigh(ages, policy)
   proof counts_each_age(@history, part, ages, policy)
   Finding {
-    verdict: verdict.judge(@own.machines(), @earlier.machines(), evidence, policy),
+    verdict: verdict.judge(@own.machines(), ages[0].earlier.machines, evidence, policy),
     evidence,
     failures: @history.failures.filter(failure => {
       failure.part == part and ages.get(failure.age()) is some(age) and age.is_comparable(policy)
@@ -206,23 +271,42 @@ pub fn Comparison.finding(self, part: Str, policy: Policy) -> Finding {
   }
 }
 
-fn Comparison.add_findings(self, edit findings: Map<Subject, Finding>, policy: Policy) {
+fn Comparison.add_findings(
+  self,
+  edit findings: Map<Subject, Finding>,
+  edit open_cases: Set<Subject>,
+  policy: Policy,
+  opens_case: fn(Subject, Finding) -> Bool,
+) {
   claim every subject, _ in old findings { findings.has(subject) }
   claim @study.covers(findings, @history)
   claim every subject, finding in findings {
     policy != @study.policy
       or identical((old findings).get(subject), finding)
       or (subject.batch == @history.batch.name
-        and @study.is_finding_for(finding, @history, subject.part))
+        and @study.is_finding_for(finding, @history, subject.part, @baseline(subject.part)))
   }
 
   for part in @own.failed_parts() {
-    findings[Subject { batch: @history.batch.name, part }] = @finding(part, policy)
+    subject = Subject { batch: @history.batch.name, part }
+    finding = @finding(part, policy)
+    if opens_case(subject, finding) { open_cases.add(subject) }
+    findings[subject] = finding
   }
 }
 
 // Has a finding for each part that has failed young in each batch, with the oldest batch first.
-pub fn Study.findings(self) -> Map<Subject, Finding> {
+pub fn Study.findings(self, take open_cases: Set<Subject>) -> Map<Subject, Finding> {
+  @judge(edit open_cases, (_, _) => false)
+}
+
+// Returns the findings as a run makes them. One that opens a case joins `open_cases` at once, so
+// its batch is left out for the later ones.
+pub fn Study.judge(
+  self,
+  edit open_cases: Set<Subject>,
+  opens_case: fn(Subject, Finding) -> Bool,
+) -> Map<Subject, Finding> {
   claim every subject, finding in result {
     every failure in finding.failures {
       failure.part == subject.part and any history in @fleet.histories {
@@ -231,7 +315,7 @@ pub fn Study.findings(self) -> Map<Subject, Finding> {
     }
   }
 
-  claim @are_findings(result)
+  claim @are_findings(result, open_cases)
   claim every subject, finding in result {
     finding.verdict is :too_few_machines or any history in @fleet.histories {
       history.batch.name == subject.batch and history.machines.size >= @policy.min_machines
@@ -240,13 +324,13 @@ pub fn Study.findings(self) -> Map<Subject, Finding> {
 
   var findings = Map<Subject, Finding>()
   spec var done = 0
-  @each_comparison(comparison => {
+  @compare_in_turn(edit open_cases, (comparison, edit open) => {
     invariant 0 <= done <= @fleet.histories.size
-    invariant every subject, finding in findings { @is_right(subject, finding) }
+    invariant every subject, finding in findings { @is_right(subject, finding, open_cases) }
     invariant every history in @fleet.histories[..done] { @covers(findings, history) }
 
     prove identical(comparison.history, @fleet.histories[done])
-    comparison.add_findings(edit findings, @policy)
+    comparison.add_findings(edit findings, edit open, @policy, opens_case)
     spec done += 1
   })
 

@@ -30,7 +30,8 @@ fn second_batch(sold: Int, in_a: [(Int, Int)], in_b: [(Int, Int)]) -> Finding {
   }
 
   lots = [lot("A", 0, 0, 999), lot("B", 1, 1000, 1999)]
-  study_of(lots, sales, repairs, 400, Policy {}).findings()[Subject { batch: "B", part: "pump" }]
+  study_of(lots, sales, repairs, 400, Policy {})
+    .findings(Set())[Subject { batch: "B", part: "pump" }]
 }
 
 test "a young batch isn't excused by failures that the older one had later in life" {
@@ -91,7 +92,7 @@ test "a few very late claims for the oldest machines don't hide a new bad batch"
   }
 
   lots = [lot("A", 0, 0, 9999), lot("B", 1, 10_000, 19_999)]
-  findings = study_of(lots, sales, repairs, 400, Policy {}).findings()
+  findings = study_of(lots, sales, repairs, 400, Policy {}).findings(Set())
   expect findings[Subject { batch: "B", part: "pump" }].verdict == :excess
 }
 
@@ -142,7 +143,7 @@ test "findings match a model that follows each machine day by day" (
   }
 
   lots = made.map(each => lot(each.batch, each.built, each.first, each.last))
-  findings = study_of(lots, world.sales, world.repairs, today, policy).findings()
+  findings = study_of(lots, world.sales, world.repairs, today, policy).findings(Set())
   for each in made {
     for part in ["pump", "door"] {
       found = findings.get(Subject { batch: each.batch, part })

@@ -39,7 +39,7 @@ fn finding_lines(history: History, part: Str, finding: Finding) -> Text {
 // Lists cases in the order that they were opened.
 pub fn case_list(book: Ledger, with_dismissed: Bool) -> Text {
   current = book.study()
-  findings = current.findings()
+  findings = current.findings(book.casebook.open_cases())
   var entries = List<Text>()
   for subject, case in book.casebook.cases {
     if case.dismissal is not none and not with_dismissed { continue }
@@ -111,7 +111,7 @@ pub fn detail(book: Ledger, subject: Subject) -> Text {
 
   var text = "Batch {subject.batch}, {subject.part}\n"
   if book.casebook.cases.get(subject) is some(case) { text.add("  {status(case)}\n") }
-  current.each_comparison(comparison => {
+  current.each_comparison(book.casebook.open_cases(), comparison => {
     if comparison.history.batch.name != subject.batch { return }
     finding = comparison.finding(subject.part, book.policy)
     text.add(finding_lines(comparison.history, subject.part, finding))
@@ -143,7 +143,7 @@ pub fn batch_list(book: Ledger) -> Text {
   var rows: List<List<Text>> = [
     ["batch", "built", "sold", "months in service", "failures", "verdict"],
   ]
-  current.each_comparison(comparison => {
+  current.each_comparison(book.casebook.open_cases(), comparison => {
     history = comparison.history
     rows.push([
       history.batch.name,

@@ -33,6 +33,7 @@ spec fn are_losses_of(
   as_of: time.Date,
 ) -> Bool {
   losses.failures == failures.count(failure => failure.part == part and age_of(failure) == age)
+    and losses.left_out == 0
     and losses.lost == lost_in(failures, part, age, late, as_of)
 }
 
@@ -134,7 +135,7 @@ proof fn goes_by_machine(cohort: Cohort, history: History, late: Delays, as_of: 
     }
   }
 
-  claim cohort.adds_up([history], late, as_of)
+  claim cohort.adds_up([history], Set(), late, as_of)
 
   prove every age in 0..cohort.days() {
     cohort.machines_at(age) == facts.machines_at(history, age, as_of)
@@ -166,11 +167,15 @@ proof fn sums_add_up(
   b: Cohort,
   in_a: [History],
   in_b: [History],
+  open_cases: Set<Subject>,
   late: Delays,
   as_of: time.Date,
 ) {
-  require sum.is_sum_of(a, b), a.adds_up(in_a, late, as_of), b.adds_up(in_b, late, as_of)
+  require sum.is_sum_of(a, b)
+  require a.adds_up(in_a, open_cases, late, as_of), b.adds_up(in_b, open_cases, late, as_of)
 
-  about sum.is_sum_of(a, b), a.adds_up(in_a, late, as_of), b.adds_up(in_b, late, as_of)
-  claim sum.adds_up(in_a + in_b, late, as_of)
+  about sum.is_sum_of(a, b),
+    a.adds_up(in_a, open_cases, late, as_of),
+    b.adds_up(in_b, open_cases, late, as_of)
+  claim sum.adds_up(in_a + in_b, open_cases, late, as_of)
 }
