@@ -29,6 +29,7 @@
 - Batches built on the same day aren't compared with each other.
 - A batch that's left out for a part doesn't count towards the minimum of earlier machines for it. It
   stays out until its case is dismissed, even if it comes to look normal or has too few sold.
+- `show` names the batches that were left out even if it gives no verdict.
 - One bad row refuses the whole run, and all of that file's bad rows are listed. A sale or a claim
   dated after the run is bad, and so is a claim received before its failure.
 - A run can't be dated before the last one, or after today in the machine's time zone.

@@ -32,7 +32,7 @@ NEW: batch W09, pump
 | `run` | Takes in any number of files, and reports new, reopened and worsening cases. `--as-of` is the last day that they cover, today by default. Rows can't be taken back, so try `--dry-run` on a file that you doubt |
 | `cases [--all]` | Lists the open cases, or the dismissed ones too |
 | `dismiss BATCH PART --reason TEXT` | Sets a case aside until an additional claim comes in |
-| `show BATCH PART` | Gives the comparison month by month, and the machines that failed, at any age |
+| `show BATCH PART` | Gives the comparison month by month, the earlier batches that were left out, and the machines that failed, at any age |
 | `batches` | Lists each batch's months of service and verdict |
 | `unlinked` | Lists the sales and claims that aren't counted, and why |
 | `settings` | Prints or changes the thresholds below |

@@ -135,7 +135,8 @@ test "show gives the months and the machines behind a verdict" with scenarios {
       DW3060  2020-03-09  2020-04-10             32
 
       """)
-    expect output("show W10 pump") == "Batch W10, pump\n  Now: no verdict: too few sold\n"
+    expect output("show W10 pump")
+      == "Batch W10, pump\n  Now: no verdict: too few sold\n  Left out, with open cases: W09\n"
     expect run_command("show W99 pump") == refusal("there's no batch with that name")
     expect run_command("show W09 pmup") == refusal("no claim has named that part")
   })
@@ -235,6 +236,38 @@ test "a batch with an open case doesn't excuse the next one, even in the same ru
 
       """
     expect output("run --as-of 2026-04-06").contains("0 new, 0 reopened, 0 worsening, 2 open")
+  })
+}
+
+test "show names the earlier batches that were left out, with or without a verdict" with scenarios {
+  with_tool(() => {
+    _ = run_lasting_fault()
+    expect output("show W03 pump")
+      == """
+        Batch W03, pump
+          Open since 2026-04-06, and last reported on 2026-04-06
+          Now: failing more often
+          12 first failures in 200 machines sold, where earlier batches predict 1.00
+          Luck alone gives that many about once in 12,170 times
+          Serials DW3000 to DW3199: 12 failed, from DW3010 to DW3021
+          Left out, with open cases: W02
+
+        month  machines  failures  predicted  earlier machines  earlier failures
+            1       200        12       1.00               400                 2
+
+        serial  sold        first failed  age in days
+
+        """
+        + rows(3010, 12, "").replace(",", "  2026-03-09  2026-03-20             11")
+
+    write_file("new", "batch,built,first_serial,last_serial\nW04,2026-01-26,DW4000,DW4199\n")
+    _ = output("run --batches new --as-of 2026-04-06")
+    expect output("show W04 pump") == """
+      Batch W04, pump
+        Now: no verdict: too few sold
+        Left out, with open cases: W02, W03
+
+      """
   })
 }
 

@@ -64,6 +64,14 @@ pub spec fn Study.baseline(
   facts.without_open_case(@built_before(history), part, open_cases)
 }
 
+// Names the earlier batches that this one isn't compared with for this part, oldest first.
+pub fn Study.left_out(self, history: History, part: Str, open_cases: Set<Subject>) -> List<Text> {
+  @fleet.histories.filter_map(other => {
+    has_case = open_cases.has(Subject { batch: other.batch.name, part })
+    if has_case and other.batch.built < history.batch.built { copy other.batch.name } else { none }
+  })
+}
+
 // This is what these batches' machines and one of their parts went through on this day of age.
 pub spec fn Study.is_experience(
   self,
@@ -162,8 +170,9 @@ spec fn is_counted(failure: Failure, part: Str, ages: [AgePair], policy: Policy)
 }
 
 // Goes from the oldest batch to the newest.
-pub fn Study.each_comparison(self, take open_cases: Set<Subject>, handle: fn(Comparison)) {
-  @compare_in_turn(edit open_cases, (comparison, edit _) => handle(comparison))
+pub fn Study.each_comparison(self, open_cases: Set<Subject>, handle: fn(Comparison)) {
+  var open = copy open_cases
+  @compare_in_turn(edit open, (comparison, edit _) => handle(comparison))
 }
 
 // `handle` may add cases for the batch that it's given, which then hold for the later batches.

@@ -111,10 +111,16 @@ pub fn detail(book: Ledger, subject: Subject) -> Text {
 
   var text = "Batch {subject.batch}, {subject.part}\n"
   if book.casebook.cases.get(subject) is some(case) { text.add("  {status(case)}\n") }
-  current.each_comparison(book.casebook.open_cases(), comparison => {
+  open_cases = book.casebook.open_cases()
+  current.each_comparison(open_cases, comparison => {
     if comparison.history.batch.name != subject.batch { return }
     finding = comparison.finding(subject.part, book.policy)
     text.add(finding_lines(comparison.history, subject.part, finding))
+    left_out = current.left_out(comparison.history, subject.part, open_cases)
+    if not left_out.is_empty() {
+      text.add("  Left out, with open cases: {left_out.join(", ")}\n")
+    }
+
     if finding.verdict is :too_few_machines | :no_baseline { return }
     text.add("\n{month_table(comparison.ages(subject.part), book.policy)}")
     failures = comparison.history.failures_of(subject.part)

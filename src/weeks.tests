@@ -100,6 +100,22 @@ fn expect_every_failure(world: World, subject: Subject, printed: Str) {
   }
 }
 
+fn oldest_first(world: World) -> List<Text> {
+  List.filled_by(batches, batch => "{batch}").sorted_by(batch => world.built(batch))
+}
+
+// The opening block's last line names the earlier batches with an open case, if there are any.
+fn expect_left_out(world: World, subject: Subject, detail: Str) {
+  left_out = oldest_first(world).filter(batch => {
+    world.built(batch) < world.built(subject.batch)
+      and world.open_cases.has(Subject { batch, part: subject.part })
+  })
+
+  last_line = detail.cut_text("\n\n").0.lines().last() else panic("it has a heading")
+  expect last_line.strip_prefix("  Left out, with open cases: ")
+    == if left_out.is_empty() { none } else { some(left_out.join(", ")[..]) }
+}
+
 fn expect_whole_detail(world: World, subject: Subject, detail: Str) {
   expect_every_failure(world, subject, detail)
   failed = world.lots
@@ -107,10 +123,6 @@ fn expect_whole_detail(world: World, subject: Subject, detail: Str) {
     .flat_map(made => world.failed_machines(made, subject.part))
   listed = detail.lines().filter(line => line.starts_with("DW")).map(line => line[2..6].to_int())
   expect listed == failed.sorted().map(machine => some(machine))
-}
-
-fn oldest_first(world: World) -> List<Text> {
-  List.filled_by(batches, batch => "{batch}").sorted_by(batch => world.built(batch))
 }
 
 // Returns all the news that there was.
@@ -135,8 +147,10 @@ fn follow_weeks(seed: u64) -> List<News> {
         if world.figures(subject.batch, part) is some(figures) {
           finding = outcome.findings[subject]
           figures.expect_same(finding, world.policy)
+          detail = views.detail(book, subject)
+          expect_left_out(world, subject, detail)
           if finding.verdict is :normal | :excess {
-            expect_whole_detail(world, subject, views.detail(book, subject))
+            expect_whole_detail(world, subject, detail)
             for paragraph in printed.split_text("\n\n") {
               if paragraph.lower_ascii().contains("batch {batch}, {part}\n") {
                 expect_every_failure(world, subject, paragraph)
