@@ -326,6 +326,41 @@ test "only a case leaves a batch out, and not a setting that would give it one" 
   })
 }
 
+// W01 was sold only yesterday, so none of W09's failures can be compared. Returns the report.
+fn run_before_baseline() -> Text {
+  write_fleet(
+    ["W01,2026-01-05,DW1000,DW1199", "W09,2026-03-02,DW3000,DW3199"],
+    rows(1000, 200, "2026-06-01") + rows(3000, 200, "2026-03-09"),
+    [("pump", 3010, 90), ("heater", 3100, 3), ("hose", 3110, 2)],
+  )
+  run_fleet("2026-06-02")
+}
+
+test "a part whose failures can't be compared yet gets no verdict" with scenarios {
+  with_tool(() => {
+    _ = run_before_baseline()
+    expect output("show W09 heater") == """
+      Batch W09, heater
+        Now: no verdict: failures not compared
+        0 first failures in 200 machines sold, where earlier batches predict 0.00
+        Luck alone gives that many most of the time
+        3 more failed at ages that aren't compared
+        Serials DW3000 to DW3199: 3 failed, from DW3100 to DW3102
+
+      month  machines  failures  predicted  earlier machines  earlier failures
+          1       200         0       0.00               200                 0
+
+      serial  sold        first failed  age in days
+      DW3100  2026-03-09  2026-03-20             11  not compared
+      DW3101  2026-03-09  2026-03-20             11  not compared
+      DW3102  2026-03-09  2026-03-20             11  not compared
+
+      """
+    expect output("show W09 hose").contains("  Now: normal\n")
+    expect output("cases --all") == "No cases\n"
+  })
+}
+
 test "batches gives each one's service and verdict" with scenarios {
   with_tool(() => {
     _ = output(first_run)
