@@ -224,6 +224,10 @@ pub spec fn has_failed_young(history: History, part: Str, young_days: Int) -> Bo
   history.failures.any(failure => failure.part == part and age_of(failure) < young_days)
 }
 
+pub spec fn young_failures(history: History, part: Str, young_days: Int) -> Int {
+  history.failures.count(failure => failure.part == part and age_of(failure) < young_days)
+}
+
 // The number of a batch's machines that have a registered sale.
 pub spec fn machines_sold(lots: [Lot], sales: Set<Sale>, batch: Str) -> Int {
   sales.keys()

@@ -21,8 +21,16 @@ pub data World {
 // A sold machine, with the age at which one of its parts first failed.
 data Life { machine: Int, start: Int, failure_age: Int? }
 
-// `failed` has the machines whose failures were compared.
-pub data Figures { sold: Int, earlier_sold: Int, failed: List<Int>, expected: F64, chance: F64 }
+// `failed` has the machines whose failures were compared, and `not_compared` counts the other young
+// failures.
+pub data Figures {
+  sold: Int,
+  earlier_sold: Int,
+  failed: List<Int>,
+  not_compared: Int,
+  expected: F64,
+  chance: F64,
+}
 
 fn World.start(self, machine: Int) -> Int? {
   lot = try @lots.first_where(each => each.first <= machine <= each.last)
@@ -122,7 +130,8 @@ pub fn World.figures(self, batch: Str, part: Str) -> Figures? {
     .filter(lot => @built(lot.batch) < @built(batch))
     .filter(lot => not @open_cases.has(Subject { batch: lot.batch, part }))
   earlier = @lives(baseline, part)
-  if not own.any(life => life.failure_age is some(age) and age < young_days) { return none }
+  young = own.count(life => life.failure_age is some(age) and age < young_days)
+  if young == 0 { return none }
 
   shares = @shares()
   var failed = List<Int>(), expected = 0.0, tries = 0, fair_share = 0.0
@@ -137,7 +146,8 @@ pub fn World.figures(self, batch: Str, part: Str) -> Figures? {
   }
 
   chance = chance_of(failed.size, tries, fair_share / F64(tries))
-  Figures { sold: own.size, earlier_sold: earlier.size, failed, expected, chance }
+  not_compared = young - failed.size
+  Figures { sold: own.size, earlier_sold: earlier.size, failed, not_compared, expected, chance }
 }
 
 // The model's floats may round another way at a threshold. So the finding's prediction and chance
@@ -148,6 +158,7 @@ pub fn Figures.expect_same(self, finding: Finding, policy: Policy) {
   expect evidence.failures == @failed.size
   expect (F64(evidence.expected.units) - @expected * 100.0).abs() < 0.501
   expect (evidence.chance / @chance - 1.0).abs() < 1e-9
+  expect finding.verdict is not :normal or @not_compared < policy.min_failures
 
   is_many = @failed.size >= policy.min_failures
   is_large = @failed.size * 100 * 100 >= evidence.expected.units * policy.min_ratio.units

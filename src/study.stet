@@ -267,6 +267,12 @@ pub fn Comparison.finding(self, part: Str, policy: Policy) -> Finding {
     @study.is_finding_for(result, @history, part, @baseline(part))
   }
 
+  // "Normal" never overlooks as many young failures as a case needs.
+  claim if result.verdict is :normal {
+    facts.young_failures(@history, part, @study.young_days()) - result.failures.size
+      < policy.min_failures
+  }
+
   ages = @ages(part)
   evidence = verdict.weigh(ages, policy)
   proof counts_each_age(@history, part, ages, policy)
