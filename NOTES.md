@@ -1,10 +1,7 @@
 # Notes
 
 ## Open questions about the spec
-- **Is a batch "normal" if its failures came at ages that can't be compared yet?** It is here, even
-  with 100 of them in 600 machines, and the report doesn't mention it. Unless it has a case, only
-  `show` says that they were left out. It happens when a batch sells sooner than the earlier ones
-  did, so mostly in a new ledger. It could instead get no verdict.
+None.
 
 ## Rules that must always hold
 1. A machine that hasn't been sold adds no time in service.
@@ -18,6 +15,7 @@
 6. A run is saved whole or not at all, and never before its report has been written.
 7. A batch's failures of a part never excuse a later batch while its own case for that part is open.
 8. Running again straight away, with the same date and nothing new, gives no notice.
+9. A part is never "normal" while `--min-failures` or more of its young failures aren't compared.
 
 ## Other rules
 - A serial is ASCII and ends in a digit. Its case doesn't matter, and nor do leading zeros in its
@@ -39,7 +37,7 @@
 - A repair before the sale isn't a failure in service, and doesn't hide a later one.
 - A claim is the same claim if its serial, part and day of failure are. Its earliest `received` holds.
 - An age is compared only if the minimum sample of earlier machines has reached it. Failures at other
-  ages play no part in a verdict, but the serial ranges and `show` have them all.
+  ages never count towards a case, but the serial ranges and `show` have them all.
 - A case is worsening if it's still failing more often, has more failures than when it was last
   reported, and is at least one whole failure further above the prediction.
 - A case stays open until it's dismissed, even if its batch comes to look normal.

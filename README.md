@@ -75,6 +75,10 @@ back at once, and later batches' cases stay open.
 The odds are for one part of one batch in one run. With the defaults, a simulated maker with 23
 parts and a batch a week had about one false case a year.
 
+An age is only compared once `--min-machines` earlier machines have reached it. If `--min-failures`
+or more of a part's young failures are at other ages, it gets "no verdict: failures not compared" in
+place of "normal". That opens no case.
+
 ## What's proved
 These hold for any rows, once they've been read from the files, and for any command that finishes.
 src/facts.stet has the terms that the claims use.

@@ -8,7 +8,7 @@ const pump = Subject { batch: "B", part: "pump" }
 fn finding_of(judged: Verdict, failures: Int, expected: Expected) -> Finding {
   Finding {
     verdict: judged,
-    evidence: Evidence { days_compared: 9, failures, expected, chance: 0.0 },
+    evidence: Evidence { days_compared: 9, failures, not_compared: 0, expected, chance: 0.0 },
     failures: List.filled_by(failures, number => Failure {
       serial: machine(number),
       part: "pump",
@@ -37,7 +37,7 @@ fn dismissal_after(claims_known: Size) -> Dismissal {
 
 test "only an excess opens a case, and just once" {
   var book = Casebook.new()
-  expect book.see(each(:too_few_machines, :no_baseline, :normal), 5, 1) == []
+  expect book.see(each(:too_few_machines, :no_baseline, :not_compared, :normal), 5, 1) == []
   expect book.cases.is_empty()
   expect book.see(:excess, 5, 1) == [:opened]
   expect book.see(:excess, 5, 1) == []

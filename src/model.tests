@@ -155,7 +155,7 @@ pub fn World.figures(self, batch: Str, part: Str) -> Figures? {
 pub fn Figures.expect_same(self, finding: Finding, policy: Policy) {
   evidence = finding.evidence
   expect finding.failures.map(failure => Int(failure.serial.number)).sorted() == @failed.sorted()
-  expect evidence.failures == @failed.size
+  expect (evidence.failures, evidence.not_compared) == (@failed.size, @not_compared)
   expect (F64(evidence.expected.units) - @expected * 100.0).abs() < 0.501
   expect (evidence.chance / @chance - 1.0).abs() < 1e-9
   expect finding.verdict is not :normal or @not_compared < policy.min_failures
@@ -169,6 +169,8 @@ pub fn Figures.expect_same(self, finding: Finding, policy: Policy) {
     :no_baseline
   } else if is_many and is_large and is_unlikely {
     :excess
+  } else if @not_compared >= policy.min_failures {
+    :not_compared
   } else {
     :normal
   }

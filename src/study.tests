@@ -40,6 +40,11 @@ test "a young batch isn't excused by failures that the older one had later in li
   expect (found.verdict, found.evidence.expected) == (:excess, 2)
 }
 
+test "failures after a batch's youth don't cost it its verdict" {
+  found = second_batch(1, [], [(9, 0)] + List.filled(50, (360, 0)))
+  expect (found.verdict, found.evidence.not_compared) == (:normal, 0)
+}
+
 test "a new batch isn't blamed for failures at installation that the older one had too" {
   found = second_batch(399, List.filled(50, (0, 0)), List.filled(50, (0, 0)))
   expect (found.verdict, found.evidence.expected) == (:normal, 50)

@@ -9,13 +9,21 @@ pub type Expected = Decimal(2)
 // One day of age, in the batch and in all earlier batches together.
 pub data AgePair { own: Experience, earlier: Experience }
 
-// This covers only the ages that could be compared. `expected` is how many failures the batch would
-// have had at the earlier batches' rates, and `chance` is how often luck alone gives it this many.
-pub data Evidence { days_compared: Size, failures: Int, expected: Expected, chance: F64 }
+// `not_compared` counts the young failures at ages that couldn't be compared, and the rest covers
+// only the ages that could. `expected` is how many failures the batch would have had at the earlier
+// batches' rates, and `chance` is how often luck alone gives it this many.
+pub data Evidence {
+  days_compared: Size,
+  failures: Int,
+  not_compared: Int,
+  expected: Expected,
+  chance: F64,
+}
 
 pub table Verdict  | label: Str {
   too_few_machines | "no verdict: too few sold"
   no_baseline      | "no verdict: too few earlier machines"
+  not_compared     | "no verdict: failures not compared"
   normal           | "normal"
   excess           | "failing more often"
 }
@@ -50,13 +58,19 @@ pub fn weigh(ages: [AgePair], policy: Policy) -> Evidence {
   claim result.days_compared == ages.count(age => is_compared(age, policy))
   claim result.failures
     == ages.sum(age => if is_compared(age, policy) { age.own.failures } else { 0 })
+  claim result.failures + result.not_compared == ages.sum(age => age.own.failures)
   claim Expected.from_float(prediction(ages, policy), :half_up) == result.expected
 
   var days_compared = 0, failures = 0, all_failures = 0, expected = 0.0, fair_share = 0.0
+  var not_compared = 0
   for at, age in ages {
     invariant identical(expected, prediction(ages[..at], policy))
 
-    if not age.is_comparable(policy) { continue }
+    if not age.is_comparable(policy) {
+      not_compared += age.own.failures
+      continue
+    }
+
     own = F64(age.own.exposure)
     earlier = F64(age.earlier.exposure)
     both_failures = age.own.failures + age.earlier.failures
@@ -70,6 +84,7 @@ pub fn weigh(ages: [AgePair], policy: Policy) -> Evidence {
   Evidence {
     days_compared,
     failures,
+    not_compared,
     expected: Expected.from_float(expected, :half_up) else panic("no fleet has that many machines"),
     chance: if failures == 0 {
       1.0
@@ -100,13 +115,14 @@ pub spec fn verdict_on(
 ) -> Verdict {
   if machines < policy.min_machines { return :too_few_machines }
   if earlier_machines < policy.min_machines { return :no_baseline }
-  if is_alarming(evidence, policy) { :excess } else { :normal }
+  if is_alarming(evidence, policy) { return :excess }
+  if evidence.not_compared >= policy.min_failures { :not_compared } else { :normal }
 }
 
 pub fn judge(machines: Int, earlier_machines: Int, evidence: Evidence, policy: Policy) -> Verdict {
   claim result == verdict_on(machines, earlier_machines, evidence, policy)
   claim (result is :too_few_machines) == (machines < policy.min_machines)
-  claim (result is :normal | :excess)
+  claim (result is :not_compared | :normal | :excess)
     == (machines >= policy.min_machines and earlier_machines >= policy.min_machines)
 
   // Whatever the settings are, nobody is warned about a batch that's no worse than expected.
@@ -116,5 +132,6 @@ pub fn judge(machines: Int, earlier_machines: Int, evidence: Evidence, policy: P
   is_excess = evidence.failures >= policy.min_failures
     and evidence.failures * 10_000 >= evidence.expected.units * policy.min_ratio.units
     and evidence.chance * F64(policy.odds) <= 1.0
-  if is_excess { :excess } else { :normal }
+  if is_excess { return :excess }
+  if evidence.not_compared >= policy.min_failures { :not_compared } else { :normal }
 }

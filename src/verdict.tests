@@ -7,7 +7,7 @@ fn age(own: (Int, Int), earlier: (Int, Int)) -> AgePair {
 }
 
 fn evidence(failures: Int, expected: Expected, chance: F64) -> Evidence {
-  Evidence { days_compared: 1, failures, expected, chance }
+  Evidence { days_compared: 1, failures, not_compared: 0, expected, chance }
 }
 
 test "each age is expected to fail at the earlier rate for that age" {
@@ -19,6 +19,7 @@ test "an age is left out unless the batch and enough earlier machines have reach
   found =
     weigh([age((500, 1), (200, 1)), age((500, 50), (199, 0)), age((0, 0), (900, 70))], Policy {})
   expect (found.days_compared, found.failures, found.expected) == (1, 1, 2.5)
+  expect found.not_compared == 50
 }
 
 test "a spotless past is only as convincing as it is large" {
@@ -39,4 +40,12 @@ test "an excess has to be many enough, large enough and unlikely enough" {
   expect judge(200, 200, evidence(2, 0, 0.0), Policy {}) == :normal
   expect judge(200, 200, evidence(3, 2.01, 0.0), Policy {}) == :normal
   expect judge(200, 200, evidence(3, 0, 0.00011), Policy {}) == :normal
+}
+
+test "failures that aren't compared only take the place of a normal verdict" {
+  quiet = evidence(0, 0, 1.0)
+  expect judge(200, 200, Evidence { ..quiet, not_compared: 2 }, Policy {}) == :normal
+  expect judge(200, 200, Evidence { ..quiet, not_compared: 3 }, Policy {}) == :not_compared
+  expect judge(200, 199, Evidence { ..quiet, not_compared: 3 }, Policy {}) == :no_baseline
+  expect judge(200, 200, Evidence { ..evidence(9, 0, 0.0), not_compared: 3 }, Policy {}) == :excess
 }

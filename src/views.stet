@@ -27,12 +27,12 @@ fn status(case: Case) -> Text {
   }
 }
 
-// A batch with no verdict gets no figures either, since they would be read as one.
+// With too few machines there are no figures, since they would be read as a verdict.
 fn finding_lines(history: History, part: Str, finding: Finding) -> Text {
   heading = "  Now: {finding.verdict.label}\n"
   match finding.verdict {
     :too_few_machines | :no_baseline => heading
-    :normal | :excess => heading + report.evidence_lines(history, part, finding)
+    :not_compared | :normal | :excess => heading + report.evidence_lines(history, part, finding)
   }
 }
 

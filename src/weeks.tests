@@ -149,7 +149,7 @@ fn follow_weeks(seed: u64) -> List<News> {
           figures.expect_same(finding, world.policy)
           detail = views.detail(book, subject)
           expect_left_out(world, subject, detail)
-          if finding.verdict is :normal | :excess {
+          if finding.verdict is :not_compared | :normal | :excess {
             expect_whole_detail(world, subject, detail)
             for paragraph in printed.split_text("\n\n") {
               if paragraph.lower_ascii().contains("batch {batch}, {part}\n") {
