@@ -77,7 +77,7 @@ parts and a batch a week had about one false case a year.
 
 An age is only compared once `--min-machines` earlier machines have reached it. If `--min-failures`
 or more of a part's young failures are at other ages, it gets "no verdict: failures not compared" in
-place of "normal". That opens no case.
+place of "normal". That opens no case, but every run's report has a line for it.
 
 ## What's proved
 These hold for any rows, once they've been read from the files, and for any command that finishes.

@@ -361,6 +361,30 @@ test "a part whose failures can't be compared yet gets no verdict" with scenario
   })
 }
 
+test "every run's report has the parts whose failures can't be compared" with scenarios {
+  with_tool(() => {
+    ending = """
+      Claims: half arrive within 7 days, and 90% within 7
+      No verdict: batch W09, heater (3 not compared)
+      No verdict: batch W09, pump (90 not compared)
+
+      """
+    expect run_before_baseline() == """
+      Warranty early warning, as of 2026-06-02
+      Cases: 0 new, 0 reopened, 0 worsening, 0 open in all
+
+      Taken in: 2 batches, 400 sales and 95 claims
+      In service: 400 machines, for 586 months in all
+      {ending}
+      """
+    expect output("run --as-of 2026-06-02").ends_with(ending)
+
+    // By now W01 has reached the age at which they failed, and its claims have had time to arrive.
+    expect not output("run --as-of 2026-06-19").contains("No verdict")
+    expect output("cases").contains("Batch W09, pump")
+  })
+}
+
 test "batches gives each one's service and verdict" with scenarios {
   with_tool(() => {
     _ = output(first_run)

@@ -105,7 +105,12 @@ fn tally_lines(tally: Tally) -> Text {
   text
 }
 
-fn fleet_lines(current: Study) -> Text {
+fn no_verdict_line(subject: Subject, finding: Finding) -> Text {
+  count = finding.evidence.not_compared.with_commas()
+  "No verdict: batch {subject.batch}, {subject.part} ({count} not compared)\n"
+}
+
+fn fleet_lines(current: Study, findings: Map<Subject, Finding>) -> Text {
   histories = current.fleet.histories
   machines = histories.sum(history => history.machines_sold())
   months = histories.sum(history => cohort.months_in_service(history, current.as_of))
@@ -120,6 +125,10 @@ fn fleet_lines(current: Study) -> Text {
   small = histories.count(history => history.machines_sold() < minimum)
   if small > 0 {
     text.add("No verdict: {small.with_noun("batch", "batches")} with fewer than {minimum} sold\n")
+  }
+
+  for subject, finding in findings {
+    if finding.verdict is :not_compared { text.add(no_verdict_line(subject, finding)) }
   }
 
   sales = current.fleet.unlinked_sales.size
@@ -167,5 +176,5 @@ pub fn of_run(outcome: Outcome, casebook: Casebook) -> Text {
     text.add(notice_lines(outcome, notice))
   }
 
-  text + tally_lines(outcome.tally) + fleet_lines(outcome.study)
+  text + tally_lines(outcome.tally) + fleet_lines(outcome.study, outcome.findings)
 }

@@ -70,3 +70,31 @@ test "a report has each kind of notice, worst first, with its serial ranges" {
 
     """
 }
+
+test "parts with no verdict come by batch and then by name, among the other things left out" {
+  var book = Ledger.new()
+  delivery = Delivery {
+    lots: [
+      lot("old", 0, 0, 199),
+      lot("Z", 1, 200, 399),
+      lot("Y", 2, 400, 1599),
+      lot("small", 3, 1600, 1609),
+    ],
+    // Each batch was sold before those that were built earlier.
+    sales: List.filled_by(1611, machine => {
+      sale(machine, if machine < 200 { 30 } else if machine < 400 { 19 } else { 3 })
+    }),
+    claims: claims_for(List.filled_by(1000, at => 400 + at), "door", 20)
+      + claims_for([200, 201, 202, 203], "pump", 20)
+      + claims_for([200, 201, 202, 1600, 1601, 1602], "hose", 20),
+  }
+
+  expect book.report(delivery, 30).ends_with("""
+    No verdict: 1 batch with fewer than 200 sold
+    No verdict: batch Z, hose (3 not compared)
+    No verdict: batch Z, pump (4 not compared)
+    No verdict: batch Y, door (1,000 not compared)
+    Unlinked, and not counted: 1 sale and 0 claims
+
+    """)
+}

@@ -310,7 +310,8 @@ fn Comparison.add_findings(
   }
 }
 
-// Has a finding for each part that has failed young in each batch, with the oldest batch first.
+// Has a finding for each part that has failed young in each batch, with the oldest batch first, and
+// its parts in alphabetical order.
 pub fn Study.findings(self, take open_cases: Set<Subject>) -> Map<Subject, Finding> {
   @judge(edit open_cases, (_, _) => false)
 }
