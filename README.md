@@ -33,7 +33,7 @@ NEW: batch W09, pump
 | `cases [--all]` | Lists the open cases, or the dismissed ones too |
 | `dismiss BATCH PART --reason TEXT` | Sets a case aside until an additional claim comes in |
 | `show BATCH PART` | Gives the comparison month by month, the earlier batches that were left out, and the machines that failed, at any age |
-| `batches` | Lists each batch's months of service and verdict |
+| `batches` | Lists each batch's months of service and verdict. In place of "normal", it names any parts that have failed young and have no verdict |
 | `unlinked` | Lists the sales and claims that aren't counted, and why |
 | `settings` | Prints or changes the thresholds below |
 

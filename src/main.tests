@@ -385,6 +385,30 @@ test "every run's report has the parts whose failures can't be compared" with sc
   })
 }
 
+test "batches names the parts that have no verdict" with scenarios {
+  with_tool(() => {
+    _ = run_before_baseline()
+    expect output("batches") == """
+      batch  built       sold  months in service  failures  verdict
+      W01    2026-01-05   200                 13         0  no verdict: too few earlier machines
+      W09    2026-03-02   200                573        95  no verdict on heater, pump
+
+      """
+  })
+}
+
+test "a batch that's left out doesn't count towards the minimum of earlier machines"
+    with scenarios {
+  with_tool(() => {
+    _ = run_lasting_fault()
+    write_file("fix", "batch,built,first_serial,last_serial\nW01,2026-01-05,DW1000,DW1198\n")
+    expect not output("run --batches fix --as-of 2026-04-06").contains("not compared")
+    expect output("batches").ends_with("13  no verdict on pump\n")
+    expect output("show W03 pump")
+      .ends_with("  Now: no verdict: too few earlier machines\n  Left out, with open cases: W02\n")
+  })
+}
+
 test "batches gives each one's service and verdict" with scenarios {
   with_tool(() => {
     _ = output(first_run)

@@ -122,6 +122,13 @@ pub fn World.built(self, batch: Str) -> Int {
   @lots.filter(lot => lot.batch == batch).map(lot => lot.built).min() else panic("no such batch")
 }
 
+// Whether the batch, and those built before it, have each sold the minimum sample.
+pub fn World.has_sample(self, batch: Str) -> Bool {
+  own = @lots.filter(lot => lot.batch == batch)
+  earlier = @lots.filter(lot => @built(lot.batch) < @built(batch))
+  min(@lives(own, "").size, @lives(earlier, "").size) >= @policy.min_machines
+}
+
 // Returns none unless the part has failed young in this batch.
 pub fn World.figures(self, batch: Str, part: Str) -> Figures? {
   young_days = @policy.young_months * 30

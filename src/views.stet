@@ -139,9 +139,17 @@ fn batch_verdict(comparison: Comparison, policy: Policy) -> Text {
 
   reason = verdict.withheld(comparison.own.machines(), comparison.earlier.machines(), policy)
   if reason is some(withheld) { return withheld.label }
-  parts = comparison.own.failed_parts()
-    .filter(part => comparison.finding(part, policy).verdict is :excess)
-  if parts.is_empty() { Verdict.normal.label } else { "{Verdict.excess.label}: {parts.join(", ")}" }
+  var failing = List<Text>(), unjudged = List<Text>()
+  for part in comparison.own.failed_parts() {
+    match comparison.finding(part, policy).verdict {
+      :excess => failing.push(part)
+      :too_few_machines | :no_baseline | :not_compared => unjudged.push(part)
+      :normal => {}
+    }
+  }
+
+  if not failing.is_empty() { return "{Verdict.excess.label}: {failing.join(", ")}" }
+  if unjudged.is_empty() { Verdict.normal.label } else { "no verdict on {unjudged.join(", ")}" }
 }
 
 pub fn batch_list(book: Ledger) -> Text {

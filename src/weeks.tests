@@ -8,7 +8,7 @@ import ./model { Made, Repair, Sold, World }
 import ./policy { Policy }
 import ./report
 import ./samples { day, lot, sale, visit }
-import ./study { Subject }
+import ./study { Finding, Subject }
 import ./views
 
 const batches = 4
@@ -125,6 +125,37 @@ fn expect_whole_detail(world: World, subject: Subject, detail: Str) {
   expect listed == failed.sorted().map(machine => some(machine))
 }
 
+// The report and `batches` call nothing normal that has no verdict.
+fn expect_verdicts(world: World, findings: Map<Subject, Finding>, report_text: Str, listed: Str) {
+  var wanted_lines = List<Text>()
+  for at, batch in oldest_first(world) {
+    var failing = List<Text>(), unjudged = List<Text>()
+    for part in parts.sorted() {
+      finding = findings.get(Subject { batch, part }) else continue
+      if finding.verdict is :excess { failing.push(part) }
+      if finding.verdict is not :excess | :normal { unjudged.push(part) }
+      if finding.verdict is :not_compared {
+        count = finding.evidence.not_compared
+        wanted_lines.push("No verdict: batch {batch}, {part} ({count} not compared)")
+      }
+    }
+
+    row = listed.lines()[at + 1]
+    if not world.has_sample(batch) {
+      expect row.contains("  no verdict: too few")
+    } else if not failing.is_empty() {
+      expect row.ends_with("  failing more often: {failing.join(", ")}")
+    } else if not unjudged.is_empty() {
+      expect row.ends_with("  no verdict on {unjudged.join(", ")}")
+    } else {
+      expect row.ends_with("  normal")
+    }
+  }
+
+  expect report_text.lines().filter(line => line.starts_with("No verdict: batch ")).join("\n")
+    == wanted_lines.join("\n")
+}
+
 // Returns all the news that there was.
 fn follow_weeks(seed: u64) -> List<News> {
   var rng = random.new(seed), book = Ledger.new(), heard = List<News>()
@@ -175,6 +206,7 @@ fn follow_weeks(seed: u64) -> List<News> {
       }
     }
 
+    expect_verdicts(world, outcome.findings, printed, views.batch_list(book))
     expect book.casebook.cases.size == model_cases.size
     for subject in model_cases.keys() {
       edit case = model_cases[subject]
