@@ -30,7 +30,17 @@ pub Refusal is Shown {
 
 pub fn Casebook.new() -> Casebook { Casebook {} }
 
+pub spec fn Casebook.is_open(self, subject: Subject) -> Bool {
+  @cases.get(subject) is some(case) and case.dismissal is none
+}
+
+pub spec fn Casebook.are_open_cases(self, subjects: Set<Subject>) -> Bool {
+  every subject: Subject { subjects.has(subject) == @is_open(subject) }
+}
+
 pub fn Casebook.open_cases(self) -> Set<Subject> {
+  claim @are_open_cases(result)
+
   Set.of(@cases.keys().filter(subject => @cases[subject].dismissal is none))
 }
 
@@ -129,6 +139,13 @@ pub fn Casebook.review(
           expected: finding.evidence.expected,
         },
       }
+  }
+
+  // The cases that are open now are those that were, and those that had news.
+  claim every subject: Subject {
+    @is_open(subject)
+      == ((old self).is_open(subject)
+        or (findings.get(subject) is some(finding) and (old self).is_news(subject, finding)))
   }
 
   // Nobody is told the same news twice.

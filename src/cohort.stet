@@ -293,9 +293,41 @@ fn add_losses(edit ours: List<Losses>, theirs: [Losses]) {
   }
 }
 
-// The machines, their service and their failures no longer count for this part.
-pub fn Cohort.leave_out(edit self, part: Str) {
-  @parts[part] = @intact.map(day => Losses { left_out: day.machines, lost: day.exposure })
+// The cohort has nothing for the parts that this batch has an open case for, and is otherwise as it
+// was.
+pub spec fn Cohort.is_without(self, was: Cohort, batch: Str, open_cases: Set<Subject>) -> Bool {
+  opaque
+  identical(@intact, was.intact) and every part: Text {
+    every age in 0..@days() {
+      if open_cases.has(Subject { batch, part }) {
+        @machines_for(part, age) == 0
+          and @failures_at(part, age) == 0
+          and @exposure_at(part, age) == 0
+      } else {
+        losses_in(@parts, part, age) == losses_in(was.parts, part, age)
+      }
+    }
+  }
+}
+
+// For each part that this batch has an open case for, its machines, service and failures stop
+// counting.
+pub fn Cohort.leave_out(edit self, batch: Str, open_cases: Set<Subject>) {
+  claim @is_without(old self, batch, open_cases) and @days() == old @days()
+
+  everything = @intact.map(day => Losses { left_out: day.machines, lost: day.exposure })
+  for subject in open_cases {
+    invariant every part: Text {
+      key = Subject { batch, part }
+      if open_cases.has(key) and not _rest.has(key) {
+        identical(@parts.get(part), everything)
+      } else {
+        identical(@parts.get(part), (old @parts).get(part))
+      }
+    }
+
+    if subject.batch == batch { @parts[subject.part] = everything }
+  }
 }
 
 // The number of machines that have been sold.
@@ -308,6 +340,7 @@ pub fn Cohort.machines(self) -> Int {
 // The parts that have failed while young, in alphabetical order.
 pub fn Cohort.failed_parts(self) -> List<Text> {
   claim every part: Text { result.has(part) == @has_failed(part) }
+  claim result.all_distinct(part => part)
 
   @parts.keys().sorted()
 }

@@ -220,6 +220,31 @@ pub spec fn without_open_case(
   histories.filter(history => not open_cases.has(Subject { batch: history.batch.name, part }))
 }
 
+pub proof fn same_cases_leave_same_batches(
+  histories: [History],
+  part: Str,
+  a: Set<Subject>,
+  b: Set<Subject>,
+) {
+  require every history in histories {
+    subject = Subject { batch: history.batch.name, part }
+    a.has(subject) == b.has(subject)
+  }
+
+  claim identical(without_open_case(histories, part, a), without_open_case(histories, part, b))
+
+  filter_same(
+    histories,
+    history => not a.has(Subject { batch: history.batch.name, part }),
+    history => not b.has(Subject { batch: history.batch.name, part }),
+  )
+}
+
+pub spec fn differ_only_for(batch: Str, a: Set<Subject>, b: Set<Subject>) -> Bool {
+  opaque
+  every subject: Subject { subject.batch == batch or a.has(subject) == b.has(subject) }
+}
+
 pub spec fn has_failed_young(history: History, part: Str, young_days: Int) -> Bool {
   history.failures.any(failure => failure.part == part and age_of(failure) < young_days)
 }

@@ -192,9 +192,11 @@ pub fn Ledger.run(edit self, delivery: Delivery, as_of: time.Date) -> Outcome {
 
   // The findings are about this ledger as it now is, with the cases that the run has left open.
   // Every excess has a case.
+  claim if succeeds { @is_studied_by(result.study, as_of) }
   claim if succeeds {
-    @is_studied_by(result.study, as_of)
-      and result.study.are_findings(result.findings, @casebook.open_cases())
+    every open: Set<Subject> {
+      if @casebook.are_open_cases(open) { result.study.are_findings(result.findings, open) }
+    }
   }
 
   claim if succeeds {
@@ -240,6 +242,13 @@ pub fn Ledger.run(edit self, delivery: Delivery, as_of: time.Date) -> Outcome {
   }
 
   notices = @casebook.review(findings, as_of)
+  prove @casebook.are_open_cases(open_cases)
+  prove every open: Set<Subject> {
+    if @casebook.are_open_cases(open) { current.are_findings(findings, open) }
+  } by {
+    study.are_findings_with(current, findings, open_cases, open)
+  }
+
   Outcome { tally, study: current, findings, notices }
 }
 

@@ -31,6 +31,7 @@ pub type Comparison {
   claim every part: Text {
     @own.has_failed(part) == facts.has_failed_young(@history, part, @study.young_days())
   }
+  claim facts.is_consistent(@history)
   claim @own.machines_at(0) <= @history.machines.size
   claim @earlier.adds_up(@study.built_before(@history), @open_cases, @study.delays, @study.as_of)
 
@@ -124,6 +125,8 @@ pub spec fn Study.is_finding_for(
     and identical(finding.evidence, verdict.weigh(finding.ages, @policy))
     and finding.verdict == verdict.verdict_on(sold, sold_earlier, finding.evidence, @policy)
     and finding.failures.size == finding.evidence.failures
+    and finding.evidence.failures + finding.evidence.not_compared
+      == facts.young_failures(history, part, @young_days())
     and finding.failures
       == history.failures.filter(failure => is_counted(failure, part, finding.ages, @policy))
 }
@@ -217,11 +220,14 @@ fn Study.compare_in_turn(
       earlier,
     }
 
+    spec open_before = open_cases
     handle(comparison, edit open_cases)
-    for subject in open_cases {
-      if subject.batch == history.batch.name { own.leave_out(subject.part) }
-    }
+    prove facts.differ_only_for(history.batch.name, open_before, open_cases)
+    prove earlier.adds_up(histories[..first_of_day], open_cases, @delays, @as_of)
+    prove newest.adds_up(histories[first_of_day..at], open_cases, @delays, @as_of)
 
+    own.leave_out(history.batch.name, open_cases)
+    prove own.adds_up([history], open_cases, @delays, @as_of)
     newest.add(own)
     prove identical(histories[first_of_day..at] + [history], histories[first_of_day..at + 1])
   }
@@ -243,6 +249,76 @@ proof fn counts_each_age(history: History, part: Str, ages: [AgePair], policy: P
 
   if ages.size > 0 {
     counts_each_age(history, part, ages[..ages.size - 1], policy)
+  }
+}
+
+proof fn counts_young_failures(history: History, part: Str, ages: [AgePair]) {
+  require facts.is_consistent(history)
+  require every age, pair in ages { pair.own.failures == facts.failures_at(history, part, age) }
+  claim facts.young_failures(history, part, ages.size) == ages.sum(age => age.own.failures)
+
+  if ages.size > 0 { counts_young_failures(history, part, ages[..ages.size - 1]) }
+}
+
+// Only the cases of earlier batches bear on a finding.
+proof fn is_right_with(
+  current: Study,
+  subject: Subject,
+  finding: Finding,
+  before: Set<Subject>,
+  after: Set<Subject>,
+) {
+  require current.is_right(subject, finding, before)
+  require every history in current.fleet.histories {
+    every other in current.built_before(history) {
+      theirs = Subject { batch: other.batch.name, part: subject.part }
+      history.batch.name != subject.batch or before.has(theirs) == after.has(theirs)
+    }
+  }
+
+  claim current.is_right(subject, finding, after)
+
+  if current.fleet.histories.first_where(each => each.batch.name == subject.batch)
+      is some(history) {
+    facts.same_cases_leave_same_batches(current.built_before(history), subject.part, before, after)
+  }
+}
+
+// The cases of the batch at `at` change nothing that was found for it, or for one before it.
+proof fn stay_right(
+  current: Study,
+  findings: Map<Subject, Finding>,
+  at: Int,
+  before: Set<Subject>,
+  after: Set<Subject>,
+) {
+  require 0 <= at < current.fleet.histories.size
+  require facts.differ_only_for(current.fleet.histories[at].batch.name, before, after)
+  require every subject, finding in findings { current.is_right(subject, finding, before) }
+  require current.are_among_first(findings, at + 1)
+  claim every subject, finding in findings { current.is_right(subject, finding, after) } by {
+    is_right_with(current, subject, finding, before, after)
+  }
+}
+
+pub proof fn are_findings_with(
+  current: Study,
+  findings: Map<Subject, Finding>,
+  a: Set<Subject>,
+  b: Set<Subject>,
+) {
+  require current.are_findings(findings, a),
+    every subject: Subject { a.has(subject) == b.has(subject) }
+  claim current.are_findings(findings, b)
+
+  prove every subject, finding in findings { current.is_right(subject, finding, b) } by {
+    is_right_with(current, subject, finding, a, b)
+  }
+}
+
+spec fn Study.are_among_first(self, findings: Map<Subject, Finding>, count: Int) -> Bool {
+  every subject, _ in findings {
+    every at, history in @fleet.histories { at < count or history.batch.name != subject.batch }
   }
 }
 
@@ -275,13 +351,21 @@ pub fn Comparison.finding(self, part: Str, policy: Policy) -> Finding {
 
   ages = @ages(part)
   evidence = verdict.weigh(ages, policy)
-  proof counts_each_age(@history, part, ages, policy)
+  failures = @history.failures.filter(failure => {
+    failure.part == part and ages.get(failure.age()) is some(age) and age.is_comparable(policy)
+  })
+
+  prove failures == @history.failures.filter(failure => is_counted(failure, part, ages, policy))
+  prove failures.size == evidence.failures by { counts_each_age(@history, part, ages, policy) }
+  prove evidence.failures + evidence.not_compared
+      == facts.young_failures(@history, part, @study.young_days()) by {
+    counts_young_failures(@history, part, ages)
+  }
+
   Finding {
     verdict: verdict.judge(@own.machines(), ages[0].earlier.machines, evidence, policy),
     evidence,
-    failures: @history.failures.filter(failure => {
-      failure.part == part and ages.get(failure.age()) is some(age) and age.is_comparable(policy)
-    }),
+    failures,
     ages: proof_only(ages),
   }
 }
@@ -293,7 +377,22 @@ fn Comparison.add_findings(
   policy: Policy,
   opens_case: fn(Subject, Finding) -> Bool,
 ) {
+  proved require every subject, _ in findings { subject.batch != @history.batch.name }
   claim every subject, _ in old findings { findings.has(subject) }
+  claim every subject: Subject {
+    subject.batch == @history.batch.name
+      or identical(findings.get(subject), (old findings).get(subject))
+  }
+
+  claim facts.differ_only_for(@history.batch.name, old open_cases, open_cases)
+  claim every subject: Subject {
+    if subject.batch == @history.batch.name {
+      open_cases.has(subject)
+        == ((old open_cases).has(subject)
+          or (findings.get(subject) is some(finding) and opens_case(subject, finding)))
+    }
+  }
+
   claim @study.covers(findings, @history)
   claim every subject, finding in findings {
     policy != @study.policy
@@ -302,7 +401,20 @@ fn Comparison.add_findings(
         and @study.is_finding_for(finding, @history, subject.part, @baseline(subject.part)))
   }
 
-  for part in @own.failed_parts() {
+  parts = @own.failed_parts()
+  for done, part in parts {
+    invariant every name: Text {
+      findings.has(Subject { batch: @history.batch.name, part: name }) == parts[..done].has(name)
+    }
+
+    invariant every subject: Subject {
+      if subject.batch == @history.batch.name {
+        open_cases.has(subject)
+          == ((old open_cases).has(subject)
+            or (findings.get(subject) is some(finding) and opens_case(subject, finding)))
+      }
+    }
+
     subject = Subject { batch: @history.batch.name, part }
     finding = @finding(part, policy)
     if opens_case(subject, finding) { open_cases.add(subject) }
@@ -312,8 +424,13 @@ fn Comparison.add_findings(
 
 // Has a finding for each part that has failed young in each batch, with the oldest batch first, and
 // its parts in alphabetical order.
-pub fn Study.findings(self, take open_cases: Set<Subject>) -> Map<Subject, Finding> {
-  @judge(edit open_cases, (_, _) => false)
+pub fn Study.findings(self, open_cases: Set<Subject>) -> Map<Subject, Finding> {
+  claim @are_findings(result, open_cases)
+
+  var open = copy open_cases
+  findings = @judge(edit open, (_, _) => false)
+  proof are_findings_with(self, findings, open, open_cases)
+  findings
 }
 
 // Returns the findings as a run makes them. One that opens a case joins `open_cases` at once, so
@@ -332,6 +449,12 @@ pub fn Study.judge(
   }
 
   claim @are_findings(result, open_cases)
+  claim every subject: Subject {
+    open_cases.has(subject)
+      == ((old open_cases).has(subject)
+        or (result.get(subject) is some(finding) and opens_case(subject, finding)))
+  }
+
   claim every subject, finding in result {
     finding.verdict is :too_few_machines or any history in @fleet.histories {
       history.batch.name == subject.batch and history.machines.size >= @policy.min_machines
@@ -343,10 +466,19 @@ pub fn Study.judge(
   @compare_in_turn(edit open_cases, (comparison, edit open) => {
     invariant 0 <= done <= @fleet.histories.size
     invariant every subject, finding in findings { @is_right(subject, finding, open_cases) }
+    invariant @are_among_first(findings, done)
+    invariant every subject: Subject {
+      open_cases.has(subject)
+        == ((old open_cases).has(subject)
+          or (findings.get(subject) is some(finding) and opens_case(subject, finding)))
+    }
+
     invariant every history in @fleet.histories[..done] { @covers(findings, history) }
 
     prove identical(comparison.history, @fleet.histories[done])
+    spec before = open
     comparison.add_findings(edit findings, edit open, @policy, opens_case)
+    proof stay_right(self, findings, done, before, open)
     spec done += 1
   })
 

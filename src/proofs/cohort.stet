@@ -179,3 +179,58 @@ proof fn sums_add_up(
     b.adds_up(in_b, open_cases, late, as_of)
   claim sum.adds_up(in_a + in_b, open_cases, late, as_of)
 }
+
+proof fn adds_up_without(
+  cohort: Cohort,
+  was: Cohort,
+  history: History,
+  open_cases: Set<Subject>,
+  late: Delays,
+  as_of: time.Date,
+) {
+  require was.adds_up([history], Set(), late, as_of)
+  require cohort.is_without(was, history.batch.name, open_cases)
+
+  about cohort.is_without(was, history.batch.name, open_cases),
+    cohort.adds_up([history], open_cases, late, as_of)
+  claim cohort.adds_up([history], open_cases, late, as_of)
+
+  prove every part: Text {
+    cohort.part_adds_up(part, facts.without_open_case([history], part, open_cases), late, as_of)
+  } by {
+    prove identical(facts.without_open_case([history], part, Set()), [history])
+    prove was.part_adds_up(part, [history], late, as_of)
+    if open_cases.has(Subject { batch: history.batch.name, part }) {
+      prove facts.without_open_case([history], part, open_cases).size == 0
+    } else {
+      prove identical(facts.without_open_case([history], part, open_cases), [history])
+    }
+  }
+}
+
+// Another batch's cases make no difference to a cohort.
+proof fn still_adds_up(
+  cohort: Cohort,
+  histories: [History],
+  batch: Str,
+  before: Set<Subject>,
+  after: Set<Subject>,
+  late: Delays,
+  as_of: time.Date,
+) {
+  require cohort.adds_up(histories, before, late, as_of)
+  require facts.differ_only_for(batch, before, after)
+  require every history in histories { history.batch.name != batch }
+
+  about cohort.adds_up(histories, before, late, as_of), facts.differ_only_for(batch, before, after)
+  claim cohort.adds_up(histories, after, late, as_of)
+
+  prove every part: Text {
+    identical(
+      facts.without_open_case(histories, part, before),
+      facts.without_open_case(histories, part, after),
+    )
+  } by {
+    facts.same_cases_leave_same_batches(histories, part, before, after)
+  }
+}
