@@ -111,6 +111,10 @@ fn no_verdict_line(subject: Subject, finding: Finding) -> Text {
 }
 
 fn fleet_lines(current: Study, findings: Map<Subject, Finding>) -> Text {
+  claim every subject, finding in findings {
+    if finding.verdict is :not_compared { result.contains(no_verdict_line(subject, finding)) }
+  }
+
   histories = current.fleet.histories
   machines = histories.sum(history => history.machines_sold())
   months = histories.sum(history => cohort.months_in_service(history, current.as_of))
@@ -128,6 +132,12 @@ fn fleet_lines(current: Study, findings: Map<Subject, Finding>) -> Text {
   }
 
   for subject, finding in findings {
+    invariant every each, found in findings {
+      if found.verdict is :not_compared and not _rest.has(each) {
+        text.contains(no_verdict_line(each, found))
+      }
+    }
+
     if finding.verdict is :not_compared { text.add(no_verdict_line(subject, finding)) }
   }
 
@@ -157,6 +167,9 @@ fn notice_lines(outcome: Outcome, notice: Notice) -> Text {
 // The cases with the most failures beyond those predicted come first.
 pub fn of_run(outcome: Outcome, casebook: Casebook) -> Text {
   claim every notice in outcome.notices { result.contains(notice_lines(outcome, notice)) }
+  claim every subject, finding in outcome.findings {
+    if finding.verdict is :not_compared { result.contains(no_verdict_line(subject, finding)) }
+  }
 
   notices = outcome.notices.sorted_by(notice => {
     evidence = outcome.findings[notice.subject].evidence

@@ -137,10 +137,22 @@ fn batch_verdict(comparison: Comparison, policy: Policy) -> Text {
     result == Verdict.too_few_machines.label
   }
 
+  // A batch is only called normal if every part that has failed young is.
+  claim if result == Verdict.normal.label {
+    every part: Text {
+      if comparison.own.has_failed(part) { comparison.finding(part, policy).verdict is :normal }
+    }
+  }
+
   reason = verdict.withheld(comparison.own.machines(), comparison.earlier.machines(), policy)
   if reason is some(withheld) { return withheld.label }
   var failing = List<Text>(), unjudged = List<Text>()
-  for part in comparison.own.failed_parts() {
+  parts = comparison.own.failed_parts()
+  for done, part in parts {
+    invariant if failing.is_empty() and unjudged.is_empty() {
+      every each in parts[..done] { comparison.finding(each, policy).verdict is :normal }
+    }
+
     match comparison.finding(part, policy).verdict {
       :excess => failing.push(part)
       :too_few_machines | :no_baseline | :not_compared => unjudged.push(part)
