@@ -112,6 +112,33 @@ test "if no claim comes within 30 days, those days still count for a tenth each"
   expect (evidence.failures, evidence.expected) == (10, 8.02)
 }
 
+type Age = Int where 0 <= it <= 380
+
+test "whatever fails in a batch with an open case, a later batch is judged as if it weren't there" (
+  in_b: List<Age>,
+) {
+  sales = List.filled_by(900, machine => Sold { machine, day: 2 })
+  var repairs = List<Repair>()
+  usual: Age = 9
+  for (first, ages) in [(0, List.filled(2, usual)), (300, in_b), (600, List.filled(30, usual))] {
+    for at, age in ages {
+      repairs.push(Repair {
+        machine: first + at % 300,
+        part: "pump",
+        failed: 2 + age,
+        received: 2 + age,
+      })
+    }
+  }
+
+  (a, b, c) = (lot("A", 0, 0, 299), lot("B", 1, 300, 599), lot("C", 2, 600, 899))
+  open_cases = Set.of([Subject { batch: "B", part: "pump" }])
+  later = Subject { batch: "C", part: "pump" }
+  found = study_of([a, b, c], sales, repairs, 400, Policy {}).findings(open_cases)[later]
+  without = study_of([a, c], sales, repairs, 400, Policy {}).findings(Set())[later]
+  expect (found.verdict, found.evidence) == (:excess, without.evidence)
+}
+
 // A small world for the model. Its 12 machines are in batches of 3, and the middle two batches
 // were built on the same day.
 const today = 45

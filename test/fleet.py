@@ -1,8 +1,8 @@
 #!/usr/bin/env python3
 """Feeds the built program a made-up maker's files, in which one batch has a bad pump.
 
-It has to find that batch while it's young, and raise few other cases. A second, much larger fleet
-tries it at real size.
+It has to find that batch while it's young, and raise few other cases. In a second fleet the fault
+is never mended, and a third, much larger one tries it at real size.
 """
 import collections
 import datetime
@@ -27,7 +27,7 @@ def date(day):
     return (START + datetime.timedelta(day)).isoformat()
 
 
-def make_fleet(weeks, size, bad_week):
+def make_fleet(weeks, size, bad_weeks):
     """Returns each file's rows, with the day on which the maker learns of each."""
     rng = random.Random(1)
     rows = collections.defaultdict(list)
@@ -41,7 +41,7 @@ def make_fleet(weeks, size, bad_week):
                 day = sold[f"DW{number:08}"] = built + 7 + int(rng.expovariate(1 / 40))
                 rows["sales"].append((day, f"DW{number:08},{date(day)}"))
         for part, (chance, mean_age) in PARTS.items():
-            if (week, part) == (bad_week, "pump"):
+            if week in bad_weeks and part == "pump":
                 chance *= 5
             for serial in [serial for serial in sold if rng.random() < chance]:
                 failed = sold[serial] + int(rng.expovariate(1 / mean_age))
@@ -67,7 +67,7 @@ def batches(folder):
 
 
 def week_by_week():
-    rows = make_fleet(weeks=60, size=2000, bad_week=30)
+    rows = make_fleet(weeks=60, size=2000, bad_weeks=[30])
     opened, worsened = {}, set()
     for week in range(70):
         report, _ = run("weekly", rows, week * 7 - 7, week * 7)
@@ -89,8 +89,19 @@ def week_by_week():
     assert batches("at-once") == batches("weekly"), "it matters how the files were split"
 
 
+def with_lasting_fault():
+    rows = make_fleet(weeks=52, size=2000, bad_weeks=range(10, 52))
+    opened = []
+    for day in range(0, 70 * 7, 28):
+        report, _ = run("lasting", rows, day - 28, day)
+        opened += re.findall(r"^NEW: batch W(\d+), pump$", report, re.M)
+        again, _ = run("lasting", rows, day, day)
+        assert "0 new, 0 reopened, 0 worsening" in again, "running again gave a notice"
+    assert sorted(map(int, opened)) == list(range(10, 52)), "the fault became the norm"
+
+
 def at_real_size():
-    rows = make_fleet(weeks=260, size=8000, bad_week=240)
+    rows = make_fleet(weeks=260, size=8000, bad_weeks=[240])
     report, first_seconds = run("large", rows, -1, 259 * 7)
     assert "NEW: batch W240, pump" in report
     report, weekly_seconds = run("large", rows, 259 * 7, 260 * 7)
@@ -98,4 +109,5 @@ def at_real_size():
 
 
 week_by_week()
+with_lasting_fault()
 at_real_size()
