@@ -1,7 +1,11 @@
 # Notes
 
 ## Open questions about the spec
-None.
+- **Should a part be "normal" when only the odds keep it from a case?** It is here. An age is compared
+  as soon as enough earlier machines reach it, though few of their claims may be in. Say that 90 pumps
+  in 200 failed at 11 days old, claims take a week, and 200 earlier machines have just reached that
+  age. For that week the pump is "normal", with 90 failures against 0.00, because luck gives that once
+  in 5,313 times and not 10,000. Then it gets a case. It could instead keep "no verdict" until then.
 
 ## Rules that must always hold
 1. A machine that hasn't been sold adds no time in service.
@@ -14,6 +18,7 @@ None.
 5. A case that I dismissed stays dismissed until an additional claim comes in.
 6. A run is saved whole or not at all, and never before its report has been written.
 7. A batch's failures of a part never excuse a later batch while its own case for that part is open.
+   Its claims still count for learning delays.
 8. Running again straight away, with the same date and nothing new, gives no notice.
 9. A part is never "normal" while `--min-failures` or more of its young failures aren't compared.
 

@@ -89,9 +89,15 @@ src/facts.stet has the terms that the claims use.
 - **Failures.** A machine's visits for one part since its sale are exactly one failure, dated by the
   first. It's counted at that age only, and the part adds no service after it.
 - **Comparing.** Each day of age is set beside the same day of age in all the batches built on an
-  earlier day, and in no others. The prediction applies their rate at each compared age to the
-  batch's own service, and the verdict follows from the table above. Every part that has failed young
-  is judged. The figure for luck is only tested.
+  earlier day that have no open case for the part, and in no others. A run goes by the cases that are
+  open when it ends, so those include its own. The prediction applies their rate at each compared age
+  to the batch's own service, and the verdict follows from the rules above. Every part that has failed
+  young is judged. The figure for luck is only tested, and so is that `cases`, `show` and `batches` go
+  by the cases that are open now.
+- **Failures that aren't compared.** A part is never "normal" while `--min-failures` or more of its
+  young failures aren't compared, and a batch is only "normal" if all of its parts that have failed
+  young are. The report has a line for each part whose verdict is "failures not compared". The wording
+  and the order of those lines are only tested.
 - **Late claims.** Each day of service is weighted by the estimated share of its claims that are in.
   A day counts in full just when no failure has taken longer to be heard of than the time since, and
   never for more than an earlier day. A few slow claims can't make all claims look slow: one in a
@@ -104,7 +110,8 @@ src/facts.stet has the terms that the claims use.
   visits and claims that are sent again can't reopen it.
 - **Notices.** A run gives a notice just for each case that's new, reopened or worsening by the rules
   in NOTES.md, and the same findings wouldn't give it again. Only "failing more often" gives one, and
-  that needs more failures than were predicted.
+  that needs more failures than were predicted. That running again straight away finds the same, and
+  so gives no notice, is only tested.
 - **Serial ranges.** The report has every notice, with a line for each range of its batch. Each
   linked failure of the part, at any age, is in exactly one of them, and a line has the count of its
   failures and the lowest and highest serial. How a serial is spelled, and the rest of the wording,
