@@ -232,12 +232,6 @@ pub proof fn same_cases_leave_same_batches(
   }
 
   claim identical(without_open_case(histories, part, a), without_open_case(histories, part, b))
-
-  filter_same(
-    histories,
-    history => not a.has(Subject { batch: history.batch.name, part }),
-    history => not b.has(Subject { batch: history.batch.name, part }),
-  )
 }
 
 pub spec fn differ_only_for(batch: Str, a: Set<Subject>, b: Set<Subject>) -> Bool {

@@ -428,9 +428,7 @@ pub fn Study.findings(self, open_cases: Set<Subject>) -> Map<Subject, Finding> {
   claim @are_findings(result, open_cases)
 
   var open = copy open_cases
-  findings = @judge(edit open, (_, _) => false)
-  proof are_findings_with(self, findings, open, open_cases)
-  findings
+  @judge(edit open, (_, _) => false)
 }
 
 // Returns the findings as a run makes them. One that opens a case joins `open_cases` at once, so

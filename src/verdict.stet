@@ -63,9 +63,7 @@ pub fn weigh(ages: [AgePair], policy: Policy) -> Evidence {
 
   var days_compared = 0, failures = 0, all_failures = 0, expected = 0.0, fair_share = 0.0
   var not_compared = 0
-  for at, age in ages {
-    invariant identical(expected, prediction(ages[..at], policy))
-
+  for age in ages {
     if not age.is_comparable(policy) {
       not_compared += age.own.failures
       continue

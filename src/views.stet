@@ -147,12 +147,7 @@ fn batch_verdict(comparison: Comparison, policy: Policy) -> Text {
   reason = verdict.withheld(comparison.own.machines(), comparison.earlier.machines(), policy)
   if reason is some(withheld) { return withheld.label }
   var failing = List<Text>(), unjudged = List<Text>()
-  parts = comparison.own.failed_parts()
-  for done, part in parts {
-    invariant if failing.is_empty() and unjudged.is_empty() {
-      every each in parts[..done] { comparison.finding(each, policy).verdict is :normal }
-    }
-
+  for part in comparison.own.failed_parts() {
     match comparison.finding(part, policy).verdict {
       :excess => failing.push(part)
       :too_few_machines | :no_baseline | :not_compared => unjudged.push(part)

@@ -200,11 +200,6 @@ proof fn adds_up_without(
   } by {
     prove identical(facts.without_open_case([history], part, Set()), [history])
     prove was.part_adds_up(part, [history], late, as_of)
-    if open_cases.has(Subject { batch: history.batch.name, part }) {
-      prove facts.without_open_case([history], part, open_cases).size == 0
-    } else {
-      prove identical(facts.without_open_case([history], part, open_cases), [history])
-    }
   }
 }
 
