@@ -1,11 +1,7 @@
 # Notes
 
 ## Open questions about the spec
-- **Should a part be "normal" when only the odds keep it from a case?** It is here. An age is compared
-  as soon as enough earlier machines reach it, though few of their claims may be in. Say that 90 pumps
-  in 200 failed at 11 days old, claims take a week, and 200 earlier machines have just reached that
-  age. For that week the pump is "normal", with 90 failures against 0.00, because luck gives that once
-  in 5,313 times and not 10,000. Then it gets a case. It could instead keep "no verdict" until then.
+None.
 
 ## Rules that must always hold
 1. A machine that hasn't been sold adds no time in service.
@@ -13,14 +9,20 @@
 3. A batch is compared only with batches built before it, at equal ages, and claims that are still
    on their way don't make it look better than it is. That allowance goes by the delays seen so
    far, and has two limits: a day of service counts for at least a tenth of a day, and one slow
-   claim speaks for at most 20.
-4. A batch below the minimum sample gets no verdict, and so raises no case.
+   claim speaks for at most 20. The only comparison with later batches is the one that decides
+   whether a problem is "better" since its fix.
+4. A batch below the minimum sample gets no verdict of its own, and so raises no case. It does count
+   towards a problem's total.
 5. A case that I dismissed stays dismissed until an additional claim comes in.
 6. A run is saved whole or not at all, and never before its report has been written.
-7. A batch's failures of a part never excuse a later batch while its own case for that part is open.
-   Its claims still count for learning delays.
+7. A batch's failures of a part never excuse a later batch while its own case for that part is open,
+   or a problem covers it. Its claims still count for learning delays.
 8. Running again straight away, with the same date and nothing new, gives no notice.
 9. A part is never "normal" while `--min-failures` or more of its young failures aren't compared.
+10. A run never opens, reopens or worsens the case of a part that a problem covers.
+11. `recall` lists every range of every covered batch exactly once, sold or not, whatever its
+    verdict, and no others.
+12. Confirming a new problem and at once retracting it changes no answer.
 
 ## Other rules
 - A serial is ASCII and ends in a digit. Its case doesn't matter, and nor do leading zeros in its
@@ -31,7 +33,8 @@
   with as many digits as its first serial had, so with other leading zeros it's another row.
 - Batches built on the same day aren't compared with each other.
 - A batch that's left out for a part doesn't count towards the minimum of earlier machines for it. It
-  stays out until its case is dismissed, even if it comes to look normal or has too few sold.
+  stays out while its case is open or a problem covers it, even if it comes to look normal or has too
+  few sold.
 - `show` names the batches that were left out even if it gives no verdict.
 - One bad row refuses the whole run, and all of that file's bad rows are listed. A sale or a claim
   dated after the run is bad, and so is a claim received before its failure.
@@ -52,5 +55,17 @@
 - If a command is stopped between printing and saving, the next run repeats its notices. A report
   counts as written once its file or pipe has taken it. If it's lost after that, `cases` has its cases.
 - New settings show at once in `cases`, `show` and `batches`, but only a run opens a case.
+- A problem goes by a batch's build date, so it covers all of a batch's ranges or none of them. One
+  problem may begin on the day that another is fixed, and its dates may be in the future.
+- A problem that's replaced keeps its place in the list. One that's retracted and confirmed again
+  goes last.
+- A name for `confirm` that's blank, or isn't one line, is a wrong command line, as a reason is.
+- `problems` prints "No problems" even before the first run.
+- A covered part's open case can still be dismissed, and is then dismissed once it's uncovered.
+- A covered part whose failures aren't compared keeps its "No verdict" line in the report.
+- "Since the fix" has figures only if those batches, and the ones before the problem, each have the
+  minimum sample. It can be "better" without them.
+- `recall` counts only linked sales and failures. It quotes a cell where CSV needs that, and changes
+  none.
 - A damaged ledger is refused, and left as it is. In one from before ledgers had a checksum, only
   some damage shows. It gains one when it's next saved, and earlier versions can't read it then.
