@@ -51,11 +51,11 @@ pub spec fn Cohort.exposure_at(self, part: Str, age: Int) -> Int {
 }
 
 // At each age, the cohort has just what these batches' machines went through at that age. For each
-// part, that's without the batches that have an open case for it.
+// part, that's without the batches that are left out for it.
 pub spec fn Cohort.adds_up(
   self,
   histories: [History],
-  open_cases: Set<Subject>,
+  left_out: Set<Subject>,
   late: Delays,
   as_of: time.Date,
 ) -> Bool {
@@ -64,7 +64,7 @@ pub spec fn Cohort.adds_up(
     @machines_at(age) == histories.sum(history => facts.machines_at(history, age, as_of))
   })
     and every part: Text {
-      @part_adds_up(part, facts.without_open_case(histories, part, open_cases), late, as_of)
+      @part_adds_up(part, facts.compared_for(histories, part, left_out), late, as_of)
     }
 }
 
@@ -133,7 +133,7 @@ pub fn Cohort.empty(young_days: Size) -> Cohort {
   claim result.days() == young_days
   claim every late: Delays {
     every as_of: time.Date {
-      every open_cases: Set<Subject> { result.adds_up([], open_cases, late, as_of) }
+      every left_out: Set<Subject> { result.adds_up([], left_out, late, as_of) }
     }
   }
 
@@ -293,13 +293,12 @@ fn add_losses(edit ours: List<Losses>, theirs: [Losses]) {
   }
 }
 
-// The cohort has nothing for the parts that this batch has an open case for, and is otherwise as it
-// was.
-pub spec fn Cohort.is_without(self, was: Cohort, batch: Str, open_cases: Set<Subject>) -> Bool {
+// The cohort has nothing for the parts that this batch is left out for, and is otherwise as it was.
+pub spec fn Cohort.is_without(self, was: Cohort, batch: Str, left_out: Set<Subject>) -> Bool {
   opaque
   identical(@intact, was.intact) and every part: Text {
     every age in 0..@days() {
-      if open_cases.has(Subject { batch, part }) {
+      if left_out.has(Subject { batch, part }) {
         @machines_for(part, age) == 0
           and @failures_at(part, age) == 0
           and @exposure_at(part, age) == 0
@@ -310,16 +309,15 @@ pub spec fn Cohort.is_without(self, was: Cohort, batch: Str, open_cases: Set<Sub
   }
 }
 
-// For each part that this batch has an open case for, its machines, service and failures stop
-// counting.
-pub fn Cohort.leave_out(edit self, batch: Str, open_cases: Set<Subject>) {
-  claim @is_without(old self, batch, open_cases) and @days() == old @days()
+// For each part that this batch is left out for, its machines, service and failures stop counting.
+pub fn Cohort.leave_out(edit self, batch: Str, left_out: Set<Subject>) {
+  claim @is_without(old self, batch, left_out) and @days() == old @days()
 
   everything = @intact.map(day => Losses { left_out: day.machines, lost: day.exposure })
-  for subject in open_cases {
+  for subject in left_out {
     invariant every part: Text {
       key = Subject { batch, part }
-      if open_cases.has(key) and not _rest.has(key) {
+      if left_out.has(key) and not _rest.has(key) {
         identical(@parts.get(part), everything)
       } else {
         identical(@parts.get(part), (old @parts).get(part))

@@ -212,15 +212,11 @@ pub spec fn exposure_at(
 }
 
 // The batches that later ones may be compared with, for this part.
-pub spec fn without_open_case(
-  histories: [History],
-  part: Str,
-  open_cases: Set<Subject>,
-) -> [History] {
-  histories.filter(history => not open_cases.has(Subject { batch: history.batch.name, part }))
+pub spec fn compared_for(histories: [History], part: Str, left_out: Set<Subject>) -> [History] {
+  histories.filter(history => not left_out.has(Subject { batch: history.batch.name, part }))
 }
 
-pub proof fn same_cases_leave_same_batches(
+pub proof fn same_subjects_leave_same_batches(
   histories: [History],
   part: Str,
   a: Set<Subject>,
@@ -231,7 +227,7 @@ pub proof fn same_cases_leave_same_batches(
     a.has(subject) == b.has(subject)
   }
 
-  claim identical(without_open_case(histories, part, a), without_open_case(histories, part, b))
+  claim identical(compared_for(histories, part, a), compared_for(histories, part, b))
 }
 
 pub spec fn differ_only_for(batch: Str, a: Set<Subject>, b: Set<Subject>) -> Bool {

@@ -1,4 +1,4 @@
-// Compares every batch with those that were built before it and have no open case for the part.
+// Compares every batch with those that were built before it and aren't left out for the part.
 part proofs/study
 
 import time
@@ -23,7 +23,7 @@ pub data Finding {
 // A batch, beside all the batches that were built on an earlier day.
 pub type Comparison {
   study: ProofOnly<Study>,
-  open_cases: ProofOnly<Set<Subject>>,
+  left_out: ProofOnly<Set<Subject>>,
   pub readonly history: read History,
   pub readonly own: read Cohort,
   pub readonly earlier: read Cohort,
@@ -35,7 +35,7 @@ pub type Comparison {
   }
   claim facts.is_consistent(@history)
   claim @own.machines_at(0) <= @history.machines.size
-  claim @earlier.adds_up(@study.built_before(@history), @open_cases, @study.delays, @study.as_of)
+  claim @earlier.adds_up(@study.built_before(@history), @left_out, @study.delays, @study.as_of)
 
 pub data Study { fleet: Fleet, delays: Delays, as_of: time.Date, policy: Policy }
 
@@ -58,20 +58,15 @@ pub spec fn Study.built_before(self, history: History) -> [History] {
 }
 
 // The batches that this one is compared with, for this part.
-pub spec fn Study.baseline(
-  self,
-  history: History,
-  part: Str,
-  open_cases: Set<Subject>,
-) -> [History] {
-  facts.without_open_case(@built_before(history), part, open_cases)
+pub spec fn Study.baseline(self, history: History, part: Str, left_out: Set<Subject>) -> [History] {
+  facts.compared_for(@built_before(history), part, left_out)
 }
 
-// Names the earlier batches that this one isn't compared with for this part, oldest first.
-pub fn Study.left_out(self, history: History, part: Str, open_cases: Set<Subject>) -> List<Text> {
+// Names the batches built before this one that have this part in `subjects`, oldest first.
+pub fn Study.earlier_in(self, subjects: Set<Subject>, history: History, part: Str) -> List<Text> {
   @fleet.histories.filter_map(other => {
-    has_case = open_cases.has(Subject { batch: other.batch.name, part })
-    if has_case and other.batch.built < history.batch.built { copy other.batch.name } else { none }
+    is_in = subjects.has(Subject { batch: other.batch.name, part })
+    if is_in and other.batch.built < history.batch.built { copy other.batch.name } else { none }
   })
 }
 
@@ -137,7 +132,7 @@ pub spec fn Study.is_right(
   self,
   subject: Subject,
   finding: Finding,
-  open_cases: Set<Subject>,
+  left_out: Set<Subject>,
 ) -> Bool {
   any history in @fleet.histories {
     history.batch.name == subject.batch
@@ -145,7 +140,7 @@ pub spec fn Study.is_right(
         finding,
         history,
         subject.part,
-        @baseline(history, subject.part, open_cases),
+        @baseline(history, subject.part, left_out),
       )
   }
 }
@@ -162,9 +157,9 @@ pub spec fn Study.covers(self, findings: Map<Subject, Finding>, history: History
 pub spec fn Study.are_findings(
   self,
   findings: Map<Subject, Finding>,
-  open_cases: Set<Subject>,
+  left_out: Set<Subject>,
 ) -> Bool {
-  (every subject, finding in findings { @is_right(subject, finding, open_cases) })
+  (every subject, finding in findings { @is_right(subject, finding, left_out) })
     and every history in @fleet.histories { @covers(findings, history) }
 }
 
@@ -175,15 +170,16 @@ spec fn is_counted(failure: Failure, part: Str, ages: [AgePair], policy: Policy)
 }
 
 // Goes from the oldest batch to the newest.
-pub fn Study.each_comparison(self, open_cases: Set<Subject>, handle: fn(Comparison)) {
-  var open = copy open_cases
-  @compare_in_turn(edit open, (comparison, edit _) => handle(comparison))
+pub fn Study.each_comparison(self, left_out: Set<Subject>, handle: fn(Comparison)) {
+  var out = copy left_out
+  @compare_in_turn(edit out, (comparison, edit _) => handle(comparison))
 }
 
-// `handle` may add cases for the batch that it's given, which then hold for the later batches.
+// `handle` may leave out parts of the batch that it's given, which then holds for the later
+// batches.
 fn Study.compare_in_turn(
   self,
-  edit open_cases: Set<Subject>,
+  edit left_out: Set<Subject>,
   handle: fn(Comparison, edit Set<Subject>),
 ) {
   young_days = @policy.young_months * cohort.days_per_month
@@ -199,8 +195,8 @@ fn Study.compare_in_turn(
     }
 
     invariant earlier.days() == young_days and newest.days() == young_days
-    invariant earlier.adds_up(histories[..first_of_day], open_cases, @delays, @as_of)
-    invariant newest.adds_up(histories[first_of_day..at], open_cases, @delays, @as_of)
+    invariant earlier.adds_up(histories[..first_of_day], left_out, @delays, @as_of)
+    invariant newest.adds_up(histories[first_of_day..at], left_out, @delays, @as_of)
 
     if at > 0 and histories[at - 1].batch.built < history.batch.built {
       earlier.add(newest)
@@ -216,27 +212,27 @@ fn Study.compare_in_turn(
     var own = Cohort.of(history, @delays, @as_of, young_days)
     comparison = Comparison {
       study: proof_only(self),
-      open_cases: proof_only(open_cases),
+      left_out: proof_only(left_out),
       history,
       own,
       earlier,
     }
 
-    spec open_before = open_cases
-    handle(comparison, edit open_cases)
-    prove facts.differ_only_for(history.batch.name, open_before, open_cases)
-    prove earlier.adds_up(histories[..first_of_day], open_cases, @delays, @as_of)
-    prove newest.adds_up(histories[first_of_day..at], open_cases, @delays, @as_of)
+    spec out_before = left_out
+    handle(comparison, edit left_out)
+    prove facts.differ_only_for(history.batch.name, out_before, left_out)
+    prove earlier.adds_up(histories[..first_of_day], left_out, @delays, @as_of)
+    prove newest.adds_up(histories[first_of_day..at], left_out, @delays, @as_of)
 
-    own.leave_out(history.batch.name, open_cases)
-    prove own.adds_up([history], open_cases, @delays, @as_of)
+    own.leave_out(history.batch.name, left_out)
+    prove own.adds_up([history], left_out, @delays, @as_of)
     newest.add(own)
     prove identical(histories[first_of_day..at] + [history], histories[first_of_day..at + 1])
   }
 }
 
 spec fn Comparison.baseline(self, part: Str) -> [History] {
-  @study.baseline(@history, part, @open_cases)
+  @study.baseline(@history, part, @left_out)
 }
 
 // Returns an item for each day of age.
@@ -286,7 +282,7 @@ pub fn Comparison.finding(self, part: Str, policy: Policy) -> Finding {
 fn Comparison.add_findings(
   self,
   edit findings: Map<Subject, Finding>,
-  edit open_cases: Set<Subject>,
+  edit left_out: Set<Subject>,
   policy: Policy,
   opens_case: fn(Subject, Finding) -> Bool,
 ) {
@@ -297,11 +293,11 @@ fn Comparison.add_findings(
       or identical(findings.get(subject), (old findings).get(subject))
   }
 
-  claim facts.differ_only_for(@history.batch.name, old open_cases, open_cases)
+  claim facts.differ_only_for(@history.batch.name, old left_out, left_out)
   claim every subject: Subject {
     if subject.batch == @history.batch.name {
-      open_cases.has(subject)
-        == ((old open_cases).has(subject)
+      left_out.has(subject)
+        == ((old left_out).has(subject)
           or (findings.get(subject) is some(finding) and opens_case(subject, finding)))
     }
   }
@@ -322,33 +318,33 @@ fn Comparison.add_findings(
 
     invariant every subject: Subject {
       if subject.batch == @history.batch.name {
-        open_cases.has(subject)
-          == ((old open_cases).has(subject)
+        left_out.has(subject)
+          == ((old left_out).has(subject)
             or (findings.get(subject) is some(finding) and opens_case(subject, finding)))
       }
     }
 
     subject = Subject { batch: @history.batch.name, part }
     finding = @finding(part, policy)
-    if opens_case(subject, finding) { open_cases.add(subject) }
+    if opens_case(subject, finding) { left_out.add(subject) }
     findings[subject] = finding
   }
 }
 
 // Has a finding for each part that has failed young in each batch, with the oldest batch first, and
 // its parts in alphabetical order.
-pub fn Study.findings(self, open_cases: Set<Subject>) -> Map<Subject, Finding> {
-  claim @are_findings(result, open_cases)
+pub fn Study.findings(self, left_out: Set<Subject>) -> Map<Subject, Finding> {
+  claim @are_findings(result, left_out)
 
-  var open = copy open_cases
-  @judge(edit open, (_, _) => false)
+  var out = copy left_out
+  @judge(edit out, (_, _) => false)
 }
 
-// Returns the findings as a run makes them. One that opens a case joins `open_cases` at once, so
+// Returns the findings as a run makes them. One that opens a case joins `left_out` at once, so
 // its batch is left out for the later ones.
 pub fn Study.judge(
   self,
-  edit open_cases: Set<Subject>,
+  edit left_out: Set<Subject>,
   opens_case: fn(Subject, Finding) -> Bool,
 ) -> Map<Subject, Finding> {
   claim every subject, finding in result {
@@ -359,10 +355,10 @@ pub fn Study.judge(
     }
   }
 
-  claim @are_findings(result, open_cases)
+  claim @are_findings(result, left_out)
   claim every subject: Subject {
-    open_cases.has(subject)
-      == ((old open_cases).has(subject)
+    left_out.has(subject)
+      == ((old left_out).has(subject)
         or (result.get(subject) is some(finding) and opens_case(subject, finding)))
   }
 
@@ -374,22 +370,22 @@ pub fn Study.judge(
 
   var findings = Map<Subject, Finding>()
   spec var done = 0
-  @compare_in_turn(edit open_cases, (comparison, edit open) => {
+  @compare_in_turn(edit left_out, (comparison, edit out) => {
     invariant 0 <= done <= @fleet.histories.size
-    invariant every subject, finding in findings { @is_right(subject, finding, open_cases) }
+    invariant every subject, finding in findings { @is_right(subject, finding, left_out) }
     invariant @are_among_first(findings, done)
     invariant every subject: Subject {
-      open_cases.has(subject)
-        == ((old open_cases).has(subject)
+      left_out.has(subject)
+        == ((old left_out).has(subject)
           or (findings.get(subject) is some(finding) and opens_case(subject, finding)))
     }
 
     invariant every history in @fleet.histories[..done] { @covers(findings, history) }
 
     prove identical(comparison.history, @fleet.histories[done])
-    spec before = open
-    comparison.add_findings(edit findings, edit open, @policy, opens_case)
-    proof stay_right(self, findings, done, before, open)
+    spec before = out
+    comparison.add_findings(edit findings, edit out, @policy, opens_case)
+    proof stay_right(self, findings, done, before, out)
     spec done += 1
   })
 

@@ -116,7 +116,7 @@ pub fn detail(book: Ledger, subject: Subject) -> Text {
     if comparison.history.batch.name != subject.batch { return }
     finding = comparison.finding(subject.part, book.policy)
     text.add(finding_lines(comparison.history, subject.part, finding))
-    left_out = current.left_out(comparison.history, subject.part, open_cases)
+    left_out = current.earlier_in(open_cases, comparison.history, subject.part)
     if not left_out.is_empty() {
       text.add("  Left out, with open cases: {left_out.join(", ")}\n")
     }

@@ -167,43 +167,43 @@ proof fn sums_add_up(
   b: Cohort,
   in_a: [History],
   in_b: [History],
-  open_cases: Set<Subject>,
+  left_out: Set<Subject>,
   late: Delays,
   as_of: time.Date,
 ) {
   require sum.is_sum_of(a, b)
-  require a.adds_up(in_a, open_cases, late, as_of), b.adds_up(in_b, open_cases, late, as_of)
+  require a.adds_up(in_a, left_out, late, as_of), b.adds_up(in_b, left_out, late, as_of)
 
   about sum.is_sum_of(a, b),
-    a.adds_up(in_a, open_cases, late, as_of),
-    b.adds_up(in_b, open_cases, late, as_of)
-  claim sum.adds_up(in_a + in_b, open_cases, late, as_of)
+    a.adds_up(in_a, left_out, late, as_of),
+    b.adds_up(in_b, left_out, late, as_of)
+  claim sum.adds_up(in_a + in_b, left_out, late, as_of)
 }
 
 proof fn adds_up_without(
   cohort: Cohort,
   was: Cohort,
   history: History,
-  open_cases: Set<Subject>,
+  left_out: Set<Subject>,
   late: Delays,
   as_of: time.Date,
 ) {
   require was.adds_up([history], Set(), late, as_of)
-  require cohort.is_without(was, history.batch.name, open_cases)
+  require cohort.is_without(was, history.batch.name, left_out)
 
-  about cohort.is_without(was, history.batch.name, open_cases),
-    cohort.adds_up([history], open_cases, late, as_of)
-  claim cohort.adds_up([history], open_cases, late, as_of)
+  about cohort.is_without(was, history.batch.name, left_out),
+    cohort.adds_up([history], left_out, late, as_of)
+  claim cohort.adds_up([history], left_out, late, as_of)
 
   prove every part: Text {
-    cohort.part_adds_up(part, facts.without_open_case([history], part, open_cases), late, as_of)
+    cohort.part_adds_up(part, facts.compared_for([history], part, left_out), late, as_of)
   } by {
-    prove identical(facts.without_open_case([history], part, Set()), [history])
+    prove identical(facts.compared_for([history], part, Set()), [history])
     prove was.part_adds_up(part, [history], late, as_of)
   }
 }
 
-// Another batch's cases make no difference to a cohort.
+// Leaving out another batch makes no difference to a cohort.
 proof fn still_adds_up(
   cohort: Cohort,
   histories: [History],
@@ -222,10 +222,10 @@ proof fn still_adds_up(
 
   prove every part: Text {
     identical(
-      facts.without_open_case(histories, part, before),
-      facts.without_open_case(histories, part, after),
+      facts.compared_for(histories, part, before),
+      facts.compared_for(histories, part, after),
     )
   } by {
-    facts.same_cases_leave_same_batches(histories, part, before, after)
+    facts.same_subjects_leave_same_batches(histories, part, before, after)
   }
 }

@@ -28,7 +28,7 @@ proof fn counts_young_failures(history: History, part: Str, ages: [AgePair]) {
   if ages.size > 0 { counts_young_failures(history, part, ages[..ages.size - 1]) }
 }
 
-// Only the cases of earlier batches bear on a finding.
+// A finding depends only on which earlier batches are left out.
 proof fn is_right_with(
   current: Study,
   subject: Subject,
@@ -48,11 +48,16 @@ proof fn is_right_with(
 
   if current.fleet.histories.first_where(each => each.batch.name == subject.batch)
       is some(history) {
-    facts.same_cases_leave_same_batches(current.built_before(history), subject.part, before, after)
+    facts.same_subjects_leave_same_batches(
+      current.built_before(history),
+      subject.part,
+      before,
+      after,
+    )
   }
 }
 
-// The cases of the batch at `at` change nothing that was found for it, or for one before it.
+// Leaving out the batch at `at` changes nothing that was found for it, or for one before it.
 proof fn stay_right(
   current: Study,
   findings: Map<Subject, Finding>,
