@@ -6,6 +6,7 @@ import ./facts
 import ./fleet
 import ./intake { Claim }
 import ./policy { Policy }
+import ./problems { Problem, Problems }
 import ./production { Lot, Production }
 import ./records { Records, Sale, Visit }
 import ./study { Finding, Study, Subject }
@@ -17,6 +18,7 @@ pub type Ledger {
   pub readonly production: Production,
   pub readonly records: Records,
   pub readonly casebook: Casebook,
+  pub readonly problems: Problems = Problems.new(),
 }
   // A claim is never lost or numbered again, so one that was known can't come to look additional.
   claim every method {
@@ -59,6 +61,12 @@ pub data NoRunYet {}
 
 pub NoRunYet is Shown {
   fn text(self) -> Text { "nothing has been run with this data folder yet" }
+}
+
+pub data UnknownPart {}
+
+pub UnknownPart is Shown {
+  fn text(self) -> Text { "no claim has named that part" }
 }
 
 pub data BeforeLastRun { last_run: time.Date }
@@ -276,3 +284,15 @@ pub fn Ledger.dismiss(edit self, subject: Subject, reason: Str, today: time.Date
   if @as_of is none { fail NoRunYet {} }
   @casebook.dismiss(subject, Dismissal { on: today, reason, claims_known: @records.claims.size })
 }
+
+// A mistyped part would otherwise be called normal.
+pub fn Ledger.check_part(self, part: Str) {
+  if not @records.claims.any((visit, _) => visit.part == part) { fail UnknownPart {} }
+}
+
+pub fn Ledger.confirm(edit self, problem: Problem) {
+  @check_part(problem.part)
+  @problems.confirm(problem)
+}
+
+pub fn Ledger.retract(edit self, name: Str) { @problems.retract(name) }

@@ -7,6 +7,7 @@ import zone
 import ./intake { BadFile }
 import ./ledger { Delivery, Ledger }
 import ./policy { Minimum, Months, Policy, Ratio }
+import ./problems { Problem }
 import ./report
 import ./storage
 import ./study { Subject }
@@ -26,6 +27,8 @@ type Command =
   | cases(Cases)  // list the open cases
   | dismiss(batch: Text, part: Text, Dismiss)  // set a case aside until more claims come in
   | show(batch: Text, part: Text)  // compare one part with earlier batches, month by month
+  | confirm(name: Line, part: Text, Confirm)  // follow one fault across many batches, as a problem
+  | retract(name: Text)  // remove a problem
   | batches  // list each batch's months of service and verdict
   | unlinked  // list the sales and claims that aren't counted
   | settings(Settings)  // print the settings, or change them for later runs
@@ -43,7 +46,12 @@ data Cases {
 }
 
 data Dismiss {
-  reason: Reason,  // why, for whoever sees the case next
+  reason: Line,  // why, for whoever sees the case next
+}
+
+data Confirm {
+  from: time.Date,    // the first build date that has the fault
+  fixed: time.Date?,  // the first build date that has the fix
 }
 
 data Settings {
@@ -54,12 +62,13 @@ data Settings {
   odds: Minimum? = none,          // luck must explain a case at most once in this many times
 }
 
-type Reason = Text where not it.is_blank() and intake.is_printable(it), "must be one line of text"
+type Line = Text where not it.is_blank() and intake.is_printable(it), "must be one line of text"
 
 Options is cli.Cli { data as "--data DIR", command as "COMMAND" }
 Run is cli.Cli { as_of as "--as-of DATE" }
 Cases is cli.Cli
 Dismiss is cli.Cli
+Confirm is cli.Cli { from as "--from DATE", fixed as "--fixed DATE" }
 Settings is cli.Cli
 
 // A command that can't be carried out as it was given.
@@ -109,11 +118,26 @@ fn run_and_report(edit book: Ledger, delivery: Delivery, as_of: time.Date) -> Te
 
 fn subject_of(batch: Str, part: Str) -> Subject { Subject { batch, part: intake.part_name(part) } }
 
-fn dismiss(folder: Path, subject: Subject, reason: Reason) {
+fn dismiss(folder: Path, subject: Subject, reason: Line) {
   date = today()
   storage.change(folder, (edit book) => {
     book.dismiss(subject, reason, date)
     "Dismissing batch {subject.batch}, {subject.part}\n"
+  })
+}
+
+fn confirm(folder: Path, name: Line, part: Str, dates: Confirm) {
+  problem = Problem { name, part: intake.part_name(part), from: dates.from, fixed: dates.fixed }
+  storage.change(folder, (edit book) => {
+    book.confirm(problem)
+    "Confirming problem {name}\n"
+  })
+}
+
+fn retract(folder: Path, name: Str) {
+  storage.change(folder, (edit book) => {
+    book.retract(name)
+    "Retracting problem {name}\n"
   })
 }
 
@@ -143,6 +167,8 @@ fn carry_out(options: Options) {
     :dismiss(batch, part, why) => dismiss(folder, subject_of(batch, part), why.reason)
     :show(batch, part) =>
       io.write_stdout(views.detail(storage.load(folder), subject_of(batch, part)))
+    :confirm(name, part, dates) => confirm(folder, name, part, dates)
+    :retract(name) => retract(folder, name)
     :batches => io.write_stdout(views.batch_list(storage.load(folder)))
     :unlinked => io.write_stdout(views.unlinked_list(storage.load(folder)))
     :settings(wanted) => change_settings(folder, wanted)

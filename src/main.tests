@@ -409,6 +409,62 @@ test "a batch that's left out doesn't count towards the minimum of earlier machi
   })
 }
 
+const confirm_seal = "confirm seal pump --from 2026-01-12 --fixed 2026-02-02"
+
+// The pumps of W02 to W04 are bad, though only W02's have a case so far. W03 has too few sold, and
+// W05 has the fix. Returns the report.
+fn run_bad_seals() -> Text {
+  write_fleet(
+    [
+      "W01,2026-01-05,DW1000,DW1399",
+      "W02,2026-01-12,DW2000,DW2199",
+      "W03,2026-01-21,DW3500,DW3599",
+      "W03,2026-01-19,DW3000,DW3099",
+      "W04,2026-01-26,DW4000,DW4199",
+      "W05,2026-02-02,DW5000,DW5399",
+    ],
+    rows(1000, 400, "2026-03-09")
+      + rows(2000, 200, "2026-03-09")
+      + rows(3000, 100, "2026-03-09")
+      + rows(4000, 200, "2026-03-09")
+      + rows(5000, 200, "2026-04-01"),
+    [("pump", 1010, 2), ("pump", 2010, 20), ("pump", 3010, 6), ("pump", 4010, 4)],
+  )
+  run_fleet("2026-04-06")
+}
+
+test "confirming a new problem and retracting it leaves the ledger as it was" with scenarios {
+  with_tool(() => {
+    _ = run_bad_seals()
+    before = read_file_bytes("warranty-data/ledger")
+    expect output(confirm_seal) == "Confirming problem seal\n"
+    expect read_file_bytes("warranty-data/ledger") != before
+    expect output("retract seal") == "Retracting problem seal\n"
+    expect read_file_bytes("warranty-data/ledger") == before
+  })
+}
+
+test "a problem that's refused changes nothing" with scenarios {
+  with_tool(() => {
+    expect run_command(confirm_seal) == refusal("no claim has named that part")
+    _ = run_bad_seals()
+    _ = output(confirm_seal)
+    before = read_file_bytes("warranty-data/ledger")
+    expect run_command("confirm seal pmup --from 2026-01-12")
+      == refusal("no claim has named that part")
+    expect run_command("confirm seal pump --from 2026-01-12 --fixed 2026-01-12")
+      == refusal("--fixed must be after --from")
+    expect run_command("confirm Seal PUMP --from 2026-02-01")
+      == refusal("those dates overlap problem seal, for the same part")
+    expect run_command("retract Seal") == refusal("there's no problem with that name")
+    for wrong in ["' ' pump --from 2026-03-01", "'a\nb' pump --from 2026-03-01", "a pump"] {
+      expect run_command("confirm {wrong}").exit_code == 2
+    }
+
+    expect read_file_bytes("warranty-data/ledger") == before
+  })
+}
+
 test "batches gives each one's service and verdict" with scenarios {
   with_tool(() => {
     _ = output(first_run)
@@ -590,5 +646,16 @@ test "two commands at once act as if one ran after the other" with scenarios {
   with_tool(() => {
     _ = output(first_run)
     check_concurrent(each(Concurrent.all).arguments, each(Concurrent.all).arguments)
+  })
+}
+
+test "a problem is confirmed either before or after another command at the same time"
+    with scenarios {
+  with_tool(() => {
+    _ = output(first_run)
+    check_concurrent(
+      "confirm seal pump --from 2020-03-02",
+      each("confirm rotor pump --from 2020-03-09", "retract seal", second_run),
+    )
   })
 }

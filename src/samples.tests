@@ -1,5 +1,6 @@
-// Short ways for tests to write dates, serials, lots, sales and visits.
+// Short ways for tests to write dates, serials, lots, sales, visits and problems.
 import time
+import ./problems { Problem }
 import ./production { Lot }
 import ./records { Sale, Visit }
 import ./serial { Serial, SerialRange }
@@ -20,4 +21,8 @@ pub fn sale(number: Int, sold: Int) -> Sale { Sale { serial: machine(number), so
 
 pub fn visit(number: Int, part: Str, failed: Int) -> Visit {
   Visit { serial: machine(number), part, failed: day(failed) }
+}
+
+pub fn problem(name: Str, part: Str, from: Int, fixed: Int?) -> Problem {
+  Problem { name, part, from: day(from), fixed: fixed.map(number => day(number)) }
 }

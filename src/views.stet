@@ -10,13 +10,10 @@ import ./report
 import ./study { Comparison, Finding, Subject }
 import ./verdict { AgePair, Verdict }
 
-pub table Unknown | message: Str {
-  batch           | "there's no batch with that name"
-  part            | "no claim has named that part"
-}
+pub data UnknownBatch {}
 
-pub Unknown is Shown {
-  fn text(self) -> Text { @message }
+pub UnknownBatch is Shown {
+  fn text(self) -> Text { "there's no batch with that name" }
 }
 
 fn status(case: Case) -> Text {
@@ -104,10 +101,8 @@ fn failure_table(production: Production, failures: [Failure], finding: Finding) 
 // Shows how one part has fared in one batch, whether or not it has a case.
 pub fn detail(book: Ledger, subject: Subject) -> Text {
   current = book.study()
-  if current.fleet.history(subject.batch) is none { fail Unknown.batch }
-
-  // A mistyped part would otherwise be called normal.
-  if not book.records.claims.any((visit, _) => visit.part == subject.part) { fail Unknown.part }
+  if current.fleet.history(subject.batch) is none { fail UnknownBatch {} }
+  book.check_part(subject.part)
 
   var text = "Batch {subject.batch}, {subject.part}\n"
   if book.casebook.cases.get(subject) is some(case) { text.add("  {status(case)}\n") }

@@ -1,0 +1,84 @@
+// The faults that engineers have confirmed. Each covers one part in the batches of a span of days.
+import bytes { Bytes }
+import time
+
+pub data Problem { name: Text, part: Text, from: time.Date, fixed: time.Date? = none }
+
+// `all` is in the order that they were first confirmed.
+pub type Problems { pub readonly all: List<Problem> = [] }
+  // allow(slow-guard): engineers confirm each one by hand.
+  claim every j in 0..@all.size {
+    every i in 0..j { are_apart(@all[i], @all[j]) }
+  }
+
+pub Problems is Bytes
+
+pub type Refusal = unknown | fixed_too_soon | overlaps(Text)
+
+pub Refusal is Shown {
+  fn text(self) -> Text {
+    match self {
+      :unknown => "there's no problem with that name"
+      :fixed_too_soon => "--fixed must be after --from"
+      :overlaps(name) => "those dates overlap problem {name}, for the same part"
+    }
+  }
+}
+
+// They have different names, and either different parts or dates that don't overlap.
+spec fn are_apart(a: Problem, b: Problem) -> Bool {
+  a.name != b.name and (a.part != b.part or is_fixed_by(a, b.from) or is_fixed_by(b, a.from))
+}
+
+spec fn is_fixed_by(problem: Problem, day: time.Date) -> Bool {
+  problem.fixed is some(fixed) and fixed <= day
+}
+
+pub fn Problems.new() -> Problems { Problems {} }
+
+// Whether a batch that was built on this day has the fix.
+pub fn Problem.is_fixed_on(self, built: time.Date) -> Bool {
+  @fixed is some(fixed) and fixed <= built
+}
+
+// Whether it covers its part in a batch that was built on this day.
+pub fn Problem.covers(self, built: time.Date) -> Bool { @from <= built and not @is_fixed_on(built) }
+
+fn Problem.overlaps(self, other: Problem) -> Bool {
+  @part == other.part and not @is_fixed_on(other.from) and not other.is_fixed_on(@from)
+}
+
+// It takes the place of any problem with the same name.
+pub fn Problems.confirm(edit self, problem: Problem) {
+  claim fails
+    == (is_fixed_by(problem, problem.from)
+      or any other in old @all { other.name != problem.name and not are_apart(other, problem) })
+  claim if fails { identical(self, old self) }
+  claim if succeeds {
+    if (old @all).any(known => known.name == problem.name) {
+      @all == (old @all).map(known => if known.name == problem.name { problem } else { known })
+    } else {
+      @all == old @all + [problem]
+    }
+  }
+
+  if problem.is_fixed_on(problem.from) { fail Refusal.fixed_too_soon }
+  if @all.first_where(other => other.name != problem.name and other.overlaps(problem))
+      is some(other) {
+    fail Refusal.overlaps(other.name)
+  }
+
+  if @all.find_where(known => known.name == problem.name) is some(at) {
+    @all[at] = problem
+  } else {
+    @all.push(problem)
+  }
+}
+
+pub fn Problems.retract(edit self, name: Str) {
+  claim succeeds == (old @all).any(known => known.name == name)
+  claim @all == (old @all).filter(known => known.name != name)
+
+  if @all.all(known => known.name != name) { fail Refusal.unknown }
+  @all.retain(known => known.name != name)
+}
