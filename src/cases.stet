@@ -68,7 +68,8 @@ fn change_for(known: Case?, finding: Finding) -> Change? {
   if is_worse(finding, case.reported) { :worsened(case.reported) } else { none }
 }
 
-// Whether `review` would give a notice for this finding, which always leaves its case open.
+// Whether `review` would give a notice for this finding, if no problem covered it. A notice always
+// leaves its case open.
 pub fn Casebook.is_news(self, subject: Subject, finding: Finding) -> Bool {
   change_for(@cases.get(subject), finding) is not none
 }
@@ -91,19 +92,28 @@ spec fn is_due(change: Change, known: Case?, finding: Finding) -> Bool {
   }
 }
 
-// The notices are all that's due and nothing else, with at most one for each case.
-pub spec fn Casebook.is_owed(self, notices: [Notice], findings: Map<Subject, Finding>) -> Bool {
+// The notices are all that's due and nothing else, with at most one for each case. None is due for
+// a part that's covered.
+pub spec fn Casebook.is_owed(
+  self,
+  notices: [Notice],
+  findings: Map<Subject, Finding>,
+  covered: Set<Subject>,
+) -> Bool {
   notices.all_distinct(notice => notice.subject) and every notice: Notice {
     notices.has(notice)
       == (findings.get(notice.subject) is some(finding)
+        and not covered.has(notice.subject)
         and is_due(notice.change, @cases.get(notice.subject), finding))
   }
 }
 
-// Opens and updates cases, and returns what the engineers have to be told.
+// Opens and updates cases, and returns what the engineers have to be told. It leaves the cases
+// of `covered` as they are.
 pub fn Casebook.review(
   edit self,
   findings: Map<Subject, Finding>,
+  covered: Set<Subject>,
   as_of: time.Date,
 ) -> List<Notice> {
   // A dismissed case stays as it is, unless its finding counts a claim that came in later.
@@ -121,12 +131,14 @@ pub fn Casebook.review(
     }
   }
 
-  // Every excess has a case.
+  claim every subject in covered { @cases.get(subject) == (old @cases).get(subject) }
+
+  // Every excess has a case or a problem.
   claim every subject, finding in findings {
-    if finding.verdict is :excess { @cases.has(subject) }
+    if finding.verdict is :excess { @cases.has(subject) or covered.has(subject) }
   }
 
-  claim (old self).is_owed(result, findings)
+  claim (old self).is_owed(result, findings, covered)
 
   // A case that's reported is open, and has the figures that the next worsening is measured from.
   claim every notice in result {
@@ -145,11 +157,13 @@ pub fn Casebook.review(
   claim every subject: Subject {
     @is_open(subject)
       == ((old self).is_open(subject)
-        or (findings.get(subject) is some(finding) and (old self).is_news(subject, finding)))
+        or (findings.get(subject) is some(finding)
+          and not covered.has(subject)
+          and (old self).is_news(subject, finding)))
   }
 
   // Nobody is told the same news twice.
-  claim @is_owed([], findings)
+  claim @is_owed([], findings, covered)
 
   var notices = List<Notice>()
   for subject, finding in findings {
@@ -162,9 +176,11 @@ pub fn Casebook.review(
       notices.has(notice)
         == (findings.get(notice.subject) is some(found)
           and not _rest.has(notice.subject)
+          and not covered.has(notice.subject)
           and is_due(notice.change, (old @cases).get(notice.subject), found))
     }
 
+    if covered.has(subject) { continue }
     change = change_for(@cases.get(subject), finding) else continue
     opened = @cases.get(subject)?.opened else as_of
     reported = Reported {

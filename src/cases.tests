@@ -22,7 +22,7 @@ fn finding_of(judged: Verdict, failures: Int, expected: Expected) -> Finding {
 
 fn Casebook.see(edit self, judged: Verdict, failures: Int, expected: Expected) -> List<Change> {
   findings = Map.of_pairs([(pump, finding_of(judged, failures, expected))])
-  @review(findings, day(9)).map(notice => notice.change)
+  @review(findings, Set(), day(9)).map(notice => notice.change)
 }
 
 fn with_open_case() -> Casebook {

@@ -3,6 +3,7 @@
 import time
 import ./delays { Delays }
 import ./fleet { Failure, History, Obstacle }
+import ./problems { Problem }
 import ./production { Lot }
 import ./records { Receipt, Records, Sale, Visit }
 import ./serial { Serial }
@@ -209,6 +210,19 @@ pub spec fn exposure_at(
       late.weight(days_since_age(machine.sold, age, as_of))
     }
   })
+}
+
+// The batch's first lot was built on or after the problem's first day, and before any fix.
+pub spec fn is_in_problem(batch: Str, problem: Problem, lots: [Lot]) -> Bool {
+  (every lot in lots { lot.batch != batch or problem.from <= lot.built }) and any lot in lots {
+    lot.batch == batch and if problem.fixed is some(fixed) { lot.built < fixed }
+  }
+}
+
+pub spec fn is_covered(subject: Subject, problems: [Problem], lots: [Lot]) -> Bool {
+  any problem in problems {
+    problem.part == subject.part and is_in_problem(subject.batch, problem, lots)
+  }
 }
 
 // The batches that later ones may be compared with, for this part.

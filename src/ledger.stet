@@ -54,6 +54,7 @@ pub data Outcome {
   tally: Tally,
   study: Study,
   findings: Map<Subject, Finding>,
+  covered: Set<Subject>,
   notices: List<Notice>,
 }
 
@@ -177,6 +178,23 @@ spec fn Ledger.is_studied_by(self, current: Study, as_of: time.Date) -> Bool {
     and current.allows_for_delays()
 }
 
+spec fn Ledger.is_covered(self, subject: Subject) -> Bool {
+  facts.is_covered(subject, @problems.all, @production.lots)
+}
+
+spec fn Ledger.are_left_out(self, subjects: Set<Subject>) -> Bool {
+  every subject: Subject {
+    subjects.has(subject) == (@casebook.is_open(subject) or @is_covered(subject))
+  }
+}
+
+// The parts of batches that later batches aren't compared with.
+pub fn Ledger.left_out(self) -> Set<Subject> {
+  claim @are_left_out(result)
+
+  @casebook.open_cases().union(@problems.covered(@production))
+}
+
 // Nothing in the delivery may be dated after `as_of`, apart from a batch that's still to be built.
 pub fn Ledger.run(edit self, delivery: Delivery, as_of: time.Date) -> Outcome {
   claim if succeeds {
@@ -198,34 +216,48 @@ pub fn Ledger.run(edit self, delivery: Delivery, as_of: time.Date) -> Outcome {
     }
   }
 
-  // The findings are about this ledger as it now is, with the cases that the run has left open.
-  // Every excess has a case.
+  // The findings are about this ledger as it now is, with its problems and the cases that the run
+  // has left open. Every excess has a case or a problem.
   claim if succeeds { @is_studied_by(result.study, as_of) }
   claim if succeeds {
-    every open: Set<Subject> {
-      if @casebook.are_open_cases(open) { result.study.are_findings(result.findings, open) }
+    every out: Set<Subject> {
+      if @are_left_out(out) { result.study.are_findings(result.findings, out) }
     }
   }
 
   claim if succeeds {
     every subject, finding in result.findings {
-      if finding.verdict is :excess { @casebook.cases.has(subject) }
+      if finding.verdict is :excess { @casebook.cases.has(subject) or @is_covered(subject) }
     }
   }
 
+  // A part that's in a problem has no case opened or changed, even if its batch has only now been
+  // sent or corrected.
+  claim every subject: Subject {
+    if @is_covered(subject) {
+      @casebook.cases.get(subject) == (old @casebook.cases).get(subject)
+    }
+  }
+
+  claim @problems == old @problems
+  claim if succeeds {
+    every subject: Subject { result.covered.has(subject) == @is_covered(subject) }
+  }
+
   // Engineers hear of each case that's new, reopened or worsening, and of no other.
-  claim if succeeds { (old @casebook).is_owed(result.notices, result.findings) }
+  claim if succeeds {
+    (old @casebook).is_owed(result.notices, result.findings, result.covered)
+  }
 
   // The ledger keeps what they've heard, so the same findings aren't news again.
-  claim if succeeds { @casebook.is_owed([], result.findings) }
+  claim if succeeds { @casebook.is_owed([], result.findings, result.covered) }
 
   if @as_of is some(last_run) and as_of < last_run { fail BeforeLastRun { last_run } }
   tally = @take_in(delivery)
   @as_of = as_of
   current = @study_on(as_of)
-  var open_cases = @casebook.open_cases()
-  findings =
-    current.judge(edit open_cases, (subject, finding) => @casebook.is_news(subject, finding))
+  var left_out = @left_out()
+  findings = current.judge(edit left_out, (subject, finding) => @casebook.is_news(subject, finding))
   prove every subject, finding in findings {
     every failure in finding.failures {
       every known: Size {
@@ -249,15 +281,16 @@ pub fn Ledger.run(edit self, delivery: Delivery, as_of: time.Date) -> Outcome {
     facts.counts_sold_machines(history, @production.lots, @records.sales)
   }
 
-  notices = @casebook.review(findings, as_of)
-  prove @casebook.are_open_cases(open_cases)
-  prove every open: Set<Subject> {
-    if @casebook.are_open_cases(open) { current.are_findings(findings, open) }
+  covered = @problems.covered(@production)
+  notices = @casebook.review(findings, covered, as_of)
+  prove @are_left_out(left_out)
+  prove every out: Set<Subject> {
+    if @are_left_out(out) { current.are_findings(findings, out) }
   } by {
-    study.are_findings_with(current, findings, open_cases, open)
+    study.are_findings_with(current, findings, left_out, out)
   }
 
-  Outcome { tally, study: current, findings, notices }
+  Outcome { tally, study: current, findings, covered, notices }
 }
 
 fn Ledger.study_on(self, as_of: time.Date) -> Study {

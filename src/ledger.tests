@@ -1,5 +1,5 @@
 import ./cases { Change }
-import ./samples { day, lot, sale, visit }
+import ./samples { day, lot, problem, sale, visit }
 
 const pump = Subject { batch: "B", part: "pump" }
 
@@ -56,6 +56,13 @@ test "nothing but an additional claim for the part reopens a dismissed case" {
 
   // This one is additional, though its dates are from before the dismissal.
   expect ledger.changes(Delivery { claims: [pump_claim(5005, 101)] }, 130) is [:reopened(_)]
+}
+
+test "an additional claim doesn't reopen a covered case until a correction uncovers its batch" {
+  var ledger = with_dismissed_case()
+  ledger.confirm(problem("seal", "pump", 100, none))
+  expect ledger.changes(Delivery { claims: [pump_claim(5005, 125)] }, 130) == []
+  expect ledger.changes(Delivery { lots: [lot("B", 99, 5000, 5999)] }, 130) is [:reopened(_)]
 }
 
 test "a batch's case opens on the run that brings it to the minimum sample" {

@@ -42,7 +42,7 @@ data Run {
 }
 
 data Cases {
-  all: Bool,  // list the dismissed ones too
+  all: Bool,  // list those that are dismissed or in a problem too
 }
 
 data Dismiss {

@@ -465,6 +465,120 @@ test "a problem that's refused changes nothing" with scenarios {
   })
 }
 
+// Returns the report. W03b is sent after the problem was confirmed, and none of it is sold.
+fn run_four_weeks_on() -> Text {
+  write_fleet(["W03b,2026-01-22,DW6000,DW6049"], rows(5200, 200, "2026-04-08"), [])
+  late = "2026-04-18,2026-04-25"
+  claims = rows(2050, 5, "pump,{late}")
+    + rows(2010, 1, "pump,{late}")
+    + rows(4050, 14, "pump,{late}")
+    + rows(5010, 1, "pump,2026-04-12,2026-04-19")
+    + rows(2100, 10, "heater,{late}")
+  write_file("claims", "serial,part,failed,received\n{claims}")
+  run_fleet("2026-05-04")
+}
+
+test "a covered batch is left out of later comparisons, but gets its own verdict" with scenarios {
+  with_tool(() => {
+    _ = run_bad_seals()
+    _ = output(confirm_seal)
+    _ = run_four_weeks_on()
+    expect output("show W04 pump")
+      == """
+        Batch W04, pump
+          In problem seal
+          Now: failing more often
+          18 first failures in 200 machines sold, where earlier batches predict 1.00
+          Luck alone gives that many less than once in a million times
+          Serials DW4000 to DW4199: 18 failed, from DW4010 to DW4063
+          Left out, in problems: W02, W03, W03b
+
+        month  machines  failures  predicted  earlier machines  earlier failures
+            1       200         4       1.00               400                 2
+            2       200        14       0.00               400                 0
+
+        serial  sold        first failed  age in days
+
+        """
+        + rows(4010, 4, "").replace(",", "  2026-03-09  2026-03-20             11")
+        + rows(4050, 14, "").replace(",", "  2026-03-09  2026-04-18             40")
+  })
+}
+
+test "a covered part's case is set aside, and gets what's due once it's uncovered" with scenarios {
+  with_tool(() => {
+    _ = run_bad_seals()
+    _ = output(confirm_seal)
+    expect output("cases") == "No open cases\n"
+    expect run_four_weeks_on().contains("1 new, 0 reopened, 0 worsening, 1 open in all\n")
+    expect output("cases").starts_with("Batch W02, heater\n  Open since")
+    expect output("cases --all").starts_with("""
+      Batch W02, pump
+        In problem seal
+        Open since 2026-04-06, and last reported on 2026-04-06
+        Now: failing more often
+      """)
+
+    _ = output("retract seal")
+    expect output("run --as-of 2026-05-04") == """
+      Warranty early warning, as of 2026-05-04
+      Cases: 1 new, 0 reopened, 1 worsening, 3 open in all
+
+      WORSENING: batch W02, pump
+        On 2026-04-06 it had 20, against 1.00 predicted
+        25 first failures in 200 machines sold, where earlier batches predict 1.00
+        Luck alone gives that many less than once in a million times
+        Serials DW2000 to DW2199: 25 failed, from DW2010 to DW2054
+
+      NEW: batch W04, pump
+        18 first failures in 200 machines sold, where earlier batches predict 3.20
+        Luck alone gives that many about once in 50,279 times
+        Serials DW4000 to DW4199: 18 failed, from DW4010 to DW4063
+
+      Taken in: 0 batches, 0 sales and 0 claims
+      In service: 1,300 machines, for 2,116 months in all
+      Claims: half arrive within 7 days, and 90% within 7
+      No verdict: 2 batches with fewer than 200 sold
+
+      """
+  })
+}
+
+test "a covered batch is left out at once, even with its case dismissed" with scenarios {
+  with_tool(() => {
+    _ = run_lasting_fault()
+    _ = output("dismiss W02 pump --reason x")
+    heater = output("show W03 heater")
+    expect output("batches").ends_with("13  normal\n")
+
+    _ = output("confirm seal pump --from 2026-01-12 --fixed 2026-01-19")
+    expect output("batches").ends_with("13  failing more often: pump\n")
+    expect output("cases").starts_with("Batch W03, pump\n  Open since")
+    expect output("cases").contains("predict 1.00\n")
+    expect output("cases --all").starts_with("Batch W02, pump\n  In problem seal\n  Dismissed on")
+    expect output("show W03 heater") == heater
+
+    _ = output("retract seal")
+    expect output("batches").ends_with("13  normal\n")
+  })
+}
+
+test "show names a covered batch on the last line, and not among the open cases" with scenarios {
+  with_tool(() => {
+    _ = run_lasting_fault()
+    _ = output("confirm seal pump --from 2026-01-12 --fixed 2026-01-19")
+    write_file("new", "batch,built,first_serial,last_serial\nW04,2026-01-26,DW4000,DW4199\n")
+    _ = output("run --batches new --as-of 2026-04-06")
+    expect output("show W04 pump") == """
+      Batch W04, pump
+        Now: no verdict: too few sold
+        Left out, with open cases: W03
+        Left out, in problems: W02
+
+      """
+  })
+}
+
 test "batches gives each one's service and verdict" with scenarios {
   with_tool(() => {
     _ = output(first_run)

@@ -1,6 +1,9 @@
 // The faults that engineers have confirmed. Each covers one part in the batches of a span of days.
 import bytes { Bytes }
 import time
+import ./facts
+import ./production { Production }
+import ./study { Subject }
 
 pub data Problem { name: Text, part: Text, from: time.Date, fixed: time.Date? = none }
 
@@ -81,4 +84,28 @@ pub fn Problems.retract(edit self, name: Str) {
 
   if @all.all(known => known.name != name) { fail Refusal.unknown }
   @all.retain(known => known.name != name)
+}
+
+// The parts of batches that are in a problem. They go by the batches as they are now, so one that's
+// sent or corrected later joins or leaves a problem at once.
+pub fn Problems.covered(self, production: Production) -> Set<Subject> {
+  claim every subject: Subject {
+    result.has(subject) == facts.is_covered(subject, @all, production.lots)
+  }
+
+  var covered = Set<Subject>()
+  for batch in production.batches() {
+    for problem in @all {
+      if problem.covers(batch.built) {
+        covered.add(Subject { batch: batch.name, part: problem.part })
+      }
+    }
+  }
+
+  covered
+}
+
+// The problem that covers this part in a batch that was built on this day.
+pub fn Problems.covering(self, part: Str, built: time.Date) -> read Problem? {
+  @all.first_where(problem => problem.part == part and problem.covers(built))
 }

@@ -179,7 +179,9 @@ pub fn of_run(outcome: Outcome, casebook: Casebook) -> Text {
   opened = notices.count(notice => notice.change is :opened)
   reopened = notices.count(notice => notice.change is :reopened(_))
   worsened = notices.count(notice => notice.change is :worsened(_))
-  open = casebook.cases.count((_, case) => case.dismissal is none)
+  open = casebook.cases.count(
+    (subject, case) => case.dismissal is none and not outcome.covered.has(subject)
+  )
 
   var text = "Warranty early warning, as of {outcome.study.as_of}\n"
   text.add("Cases: {opened} new, {reopened} reopened, {worsened} worsening, {open} open in all\n\n")

@@ -7,13 +7,19 @@ import ./ledger { Ledger }
 import ./policy { Policy }
 import ./production { Production }
 import ./report
-import ./study { Comparison, Finding, Subject }
+import ./study { Comparison, Finding, Study, Subject }
 import ./verdict { AgePair, Verdict }
 
 pub data UnknownBatch {}
 
 pub UnknownBatch is Shown {
   fn text(self) -> Text { "there's no batch with that name" }
+}
+
+fn heading(book: Ledger, history: History, part: Str) -> Text {
+  title = "Batch {history.batch.name}, {part}\n"
+  problem = book.problems.covering(part, history.batch.built) else return title
+  "{title}  In problem {problem.name}\n"
 }
 
 fn status(case: Case) -> Text {
@@ -26,20 +32,22 @@ fn status(case: Case) -> Text {
 
 // With too few machines there are no figures, since they would be read as a verdict.
 fn finding_lines(history: History, part: Str, finding: Finding) -> Text {
-  heading = "  Now: {finding.verdict.label}\n"
+  now = "  Now: {finding.verdict.label}\n"
   match finding.verdict {
-    :too_few_machines | :no_baseline => heading
-    :not_compared | :normal | :excess => heading + report.evidence_lines(history, part, finding)
+    :too_few_machines | :no_baseline => now
+    :not_compared | :normal | :excess => now + report.evidence_lines(history, part, finding)
   }
 }
 
-// Lists cases in the order that they were opened.
-pub fn case_list(book: Ledger, with_dismissed: Bool) -> Text {
+// Lists cases in the order that they were opened. Only `with_all` has those that are dismissed or
+// in a problem.
+pub fn case_list(book: Ledger, with_all: Bool) -> Text {
   current = book.study()
-  findings = current.findings(book.casebook.open_cases())
+  findings = current.findings(book.left_out())
+  covered = book.problems.covered(book.production)
   var entries = List<Text>()
   for subject, case in book.casebook.cases {
-    if case.dismissal is not none and not with_dismissed { continue }
+    if not with_all and (case.dismissal is not none or covered.has(subject)) { continue }
     history = current.fleet.history(subject.batch) else panic("batches are never removed")
 
     // A corrected serial range or a new setting can leave a case with no failures.
@@ -49,11 +57,11 @@ pub fn case_list(book: Ledger, with_dismissed: Bool) -> Text {
       "  Now: no young failures\n"
     }
 
-    entries.push("Batch {subject.batch}, {subject.part}\n  {status(case)}\n{details}")
+    entries.push("{heading(book, history, subject.part)}  {status(case)}\n{details}")
   }
 
   if entries.is_empty() {
-    return if with_dismissed { "No cases\n" } else { "No open cases\n" }
+    return if with_all { "No cases\n" } else { "No open cases\n" }
   }
 
   entries.join("\n")
@@ -98,27 +106,39 @@ fn failure_table(production: Production, failures: [Failure], finding: Finding) 
   unicode.format_table(rows, [:left, :left, :left, :right])
 }
 
+// A batch that's in a problem is named only for that, even if it has an open case.
+fn left_out_lines(book: Ledger, current: Study, history: History, part: Str) -> Text {
+  covered = book.problems.covered(book.production)
+  with_cases = current.earlier_in(book.casebook.open_cases().difference(covered), history, part)
+  in_problems = current.earlier_in(covered, history, part)
+  var text = ""
+  if not with_cases.is_empty() {
+    text.add("  Left out, with open cases: {with_cases.join(", ")}\n")
+  }
+
+  if not in_problems.is_empty() {
+    text.add("  Left out, in problems: {in_problems.join(", ")}\n")
+  }
+
+  text
+}
+
 // Shows how one part has fared in one batch, whether or not it has a case.
 pub fn detail(book: Ledger, subject: Subject) -> Text {
   current = book.study()
-  if current.fleet.history(subject.batch) is none { fail UnknownBatch {} }
+  history = current.fleet.history(subject.batch) else fail UnknownBatch {}
   book.check_part(subject.part)
 
-  var text = "Batch {subject.batch}, {subject.part}\n"
+  var text = heading(book, history, subject.part)
   if book.casebook.cases.get(subject) is some(case) { text.add("  {status(case)}\n") }
-  open_cases = book.casebook.open_cases()
-  current.each_comparison(open_cases, comparison => {
+  current.each_comparison(book.left_out(), comparison => {
     if comparison.history.batch.name != subject.batch { return }
     finding = comparison.finding(subject.part, book.policy)
-    text.add(finding_lines(comparison.history, subject.part, finding))
-    left_out = current.earlier_in(open_cases, comparison.history, subject.part)
-    if not left_out.is_empty() {
-      text.add("  Left out, with open cases: {left_out.join(", ")}\n")
-    }
-
+    text.add(finding_lines(history, subject.part, finding))
+    text.add(left_out_lines(book, current, history, subject.part))
     if finding.verdict is :too_few_machines | :no_baseline { return }
     text.add("\n{month_table(comparison.ages(subject.part), book.policy)}")
-    failures = comparison.history.failures_of(subject.part)
+    failures = history.failures_of(subject.part)
     if not failures.is_empty() {
       text.add("\n{failure_table(book.production, failures, finding)}")
     }
@@ -159,7 +179,7 @@ pub fn batch_list(book: Ledger) -> Text {
   var rows: List<List<Text>> = [
     ["batch", "built", "sold", "months in service", "failures", "verdict"],
   ]
-  current.each_comparison(book.casebook.open_cases(), comparison => {
+  current.each_comparison(book.left_out(), comparison => {
     history = comparison.history
     rows.push([
       history.batch.name,
