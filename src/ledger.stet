@@ -9,6 +9,7 @@ import ./policy { Policy }
 import ./problems { Problem, Problems }
 import ./production { Lot, Production }
 import ./records { Records, Sale, Visit }
+import ./standing { Standing }
 import ./study { Finding, Study, Subject }
 
 // `as_of` is the date of the last run. No sale or claim is dated after it.
@@ -56,6 +57,7 @@ pub data Outcome {
   findings: Map<Subject, Finding>,
   covered: Set<Subject>,
   notices: List<Notice>,
+  standings: List<Standing>,
 }
 
 pub data NoRunYet {}
@@ -290,7 +292,8 @@ pub fn Ledger.run(edit self, delivery: Delivery, as_of: time.Date) -> Outcome {
     study.are_findings_with(current, findings, left_out, out)
   }
 
-  Outcome { tally, study: current, findings, covered, notices }
+  standings = standing.of_all(@problems, current, left_out)
+  Outcome { tally, study: current, findings, covered, notices, standings }
 }
 
 fn Ledger.study_on(self, as_of: time.Date) -> Study {

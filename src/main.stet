@@ -29,6 +29,7 @@ type Command =
   | show(batch: Text, part: Text)  // compare one part with earlier batches, month by month
   | confirm(name: Line, part: Text, Confirm)  // follow one fault across many batches, as a problem
   | retract(name: Text)  // remove a problem
+  | problems  // say how each problem stands
   | batches  // list each batch's months of service and verdict
   | unlinked  // list the sales and claims that aren't counted
   | settings(Settings)  // print the settings, or change them for later runs
@@ -169,6 +170,7 @@ fn carry_out(options: Options) {
       io.write_stdout(views.detail(storage.load(folder), subject_of(batch, part)))
     :confirm(name, part, dates) => confirm(folder, name, part, dates)
     :retract(name) => retract(folder, name)
+    :problems => io.write_stdout(views.problem_list(storage.load(folder)))
     :batches => io.write_stdout(views.batch_list(storage.load(folder)))
     :unlinked => io.write_stdout(views.unlinked_list(storage.load(folder)))
     :settings(wanted) => change_settings(folder, wanted)

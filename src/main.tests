@@ -579,6 +579,50 @@ test "show names a covered batch on the last line, and not among the open cases"
   })
 }
 
+test "a problem's batches are judged together, even those with too few sold" with scenarios {
+  with_tool(() => {
+    expect output("problems") == "No problems\n"
+    _ = run_bad_seals()
+    _ = output("confirm seal pump --from 2026-01-19")
+    _ = output("settings --min-machines 400")
+    expect output("show W04 pump").contains("  Now: no verdict: too few sold\n")
+
+    // W02 has an open case, so only W01 is compared with them.
+    block = """
+      Problem seal: pump, in 3 batches built from 2026-01-19
+        Now: normal
+        10 first failures in 500 machines sold, where earlier batches predict 1.50
+        Luck alone gives that many about once in 194 times
+
+      """
+    expect output("problems") == block
+    expect output("run --as-of 2026-04-06").contains("1 open in all\n\n{block}\nTaken in: ")
+  })
+}
+
+test "a problem has no figures where a batch would have none" with scenarios {
+  with_tool(() => {
+    _ = run_before_baseline()
+    _ = output("confirm 'new hose' hose --from 2026-03-03")
+    _ = output("confirm always pump --from 2026-01-05")
+    _ = output("confirm element Heater --from 2026-03-02")
+    expect output("problems") == """
+      Problem new hose: hose, in 0 batches built from 2026-03-03
+        Now: no verdict: too few sold
+
+      Problem always: pump, in 2 batches built from 2026-01-05
+        Now: no verdict: too few earlier machines
+
+      Problem element: heater, in 1 batch built from 2026-03-02
+        Now: no verdict: failures not compared
+        0 first failures in 200 machines sold, where earlier batches predict 0.00
+        Luck alone gives that many most of the time
+        3 more failed at ages that aren't compared
+
+      """
+  })
+}
+
 test "batches gives each one's service and verdict" with scenarios {
   with_tool(() => {
     _ = output(first_run)

@@ -3,8 +3,11 @@ import ./cases { Casebook, Change, Notice }
 import ./cohort
 import ./fleet { Failure, History }
 import ./ledger { Outcome, Tally }
+import ./pool { Judgement }
 import ./serial { Number, SerialRange }
+import ./standing { Standing }
 import ./study { Finding, Study, Subject }
+import ./verdict { Evidence }
 
 fn chance_text(chance: F64) -> Text {
   if chance < 1e-6 { return "less than once in a million times" }
@@ -57,6 +60,21 @@ fn range_line(range: SerialRange, failures: [Failure]) -> Text {
   "  Serials {range}: {span.count.with_commas()} failed, {serials}\n"
 }
 
+fn figure_lines(evidence: Evidence, sold: Int, all_failures: Int) -> Text {
+  failures = evidence.failures.with_noun("first failure", "first failures")
+  machines = sold.with_noun("machine", "machines")
+  var text = "  {failures} in {machines} sold, where earlier batches predict {evidence.expected}\n"
+  text.add("  Luck alone gives that many {chance_text(evidence.chance)}\n")
+
+  uncompared = all_failures - evidence.failures
+  if uncompared > 0 {
+    ages = if uncompared == 1 { "an age that isn't" } else { "ages that aren't" }
+    text.add("  {uncompared.with_commas()} more failed at {ages} compared\n")
+  }
+
+  text
+}
+
 // The figures and the serial ranges, as indented lines. The ranges have the failures at every age,
 // compared or not, since one that looks clean may be left out of a recall.
 pub fn evidence_lines(history: History, part: Str, finding: Finding) -> Text {
@@ -64,19 +82,8 @@ pub fn evidence_lines(history: History, part: Str, finding: Finding) -> Text {
     result.contains(range_line(range, history.failures.filter(failure => failure.part == part)))
   }
 
-  evidence = finding.evidence
-  failures = evidence.failures.with_noun("first failure", "first failures")
-  machines = history.machines_sold().with_noun("machine", "machines")
-  var text = "  {failures} in {machines} sold, where earlier batches predict {evidence.expected}\n"
-  text.add("  Luck alone gives that many {chance_text(evidence.chance)}\n")
-
   all_failures = history.failures_of(part)
-  uncompared = all_failures.size - evidence.failures
-  if uncompared > 0 {
-    ages = if uncompared == 1 { "an age that isn't" } else { "ages that aren't" }
-    text.add("  {uncompared.with_commas()} more failed at {ages} compared\n")
-  }
-
+  var text = figure_lines(finding.evidence, history.machines_sold(), all_failures.size)
   for range in history.batch.ranges { text.add(range_line(range, all_failures)) }
   text
 }
@@ -89,6 +96,20 @@ fn notice_heading(subject: Subject, change: Change) -> Text {
     :worsened(was) =>
       "WORSENING: {title}\n  On {was.on} it had {was.failures}, against {was.expected} predicted\n"
   }
+}
+
+fn judgement_lines(judged: Judgement) -> Text {
+  if not judged.verdict.has_figures { return "" }
+  figure_lines(judged.evidence, judged.sold, judged.all_failures)
+}
+
+pub fn problem_lines(standing: Standing) -> Text {
+  problem = standing.problem
+  batches = standing.batches.with_noun("batch", "batches")
+  var text = "Problem {problem.name}: {problem.part}, in {batches} built from {problem.from}"
+  if problem.fixed is some(fixed) { text.add(", fixed on {fixed}") }
+  text.add("\n  Now: {standing.now.verdict.label}\n{judgement_lines(standing.now)}")
+  text
 }
 
 fn tally_lines(tally: Tally) -> Text {
@@ -191,5 +212,6 @@ pub fn of_run(outcome: Outcome, casebook: Casebook) -> Text {
     text.add(notice_lines(outcome, notice))
   }
 
+  for standing in outcome.standings { text.add("{problem_lines(standing)}\n") }
   text + tally_lines(outcome.tally) + fleet_lines(outcome.study, outcome.findings)
 }

@@ -20,12 +20,13 @@ pub data Evidence {
   chance: F64,
 }
 
-pub table Verdict  | label: Str {
-  too_few_machines | "no verdict: too few sold"
-  no_baseline      | "no verdict: too few earlier machines"
-  not_compared     | "no verdict: failures not compared"
-  normal           | "normal"
-  excess           | "failing more often"
+// With too few machines there are no figures, since they would be read as a verdict.
+pub table Verdict  | label: Str                             | has_figures: Bool {
+  too_few_machines | "no verdict: too few sold"             | false
+  no_baseline      | "no verdict: too few earlier machines" | false
+  not_compared     | "no verdict: failures not compared"    | true
+  normal           | "normal"                               | true
+  excess           | "failing more often"                   | true
 }
 
 // An age is compared once the batch, and the minimum sample of earlier machines, have reached it.

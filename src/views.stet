@@ -7,6 +7,7 @@ import ./ledger { Ledger }
 import ./policy { Policy }
 import ./production { Production }
 import ./report
+import ./standing
 import ./study { Comparison, Finding, Study, Subject }
 import ./verdict { AgePair, Verdict }
 
@@ -30,12 +31,12 @@ fn status(case: Case) -> Text {
   }
 }
 
-// With too few machines there are no figures, since they would be read as a verdict.
 fn finding_lines(history: History, part: Str, finding: Finding) -> Text {
   now = "  Now: {finding.verdict.label}\n"
-  match finding.verdict {
-    :too_few_machines | :no_baseline => now
-    :not_compared | :normal | :excess => now + report.evidence_lines(history, part, finding)
+  if finding.verdict.has_figures {
+    now + report.evidence_lines(history, part, finding)
+  } else {
+    now
   }
 }
 
@@ -65,6 +66,12 @@ pub fn case_list(book: Ledger, with_all: Bool) -> Text {
   }
 
   entries.join("\n")
+}
+
+pub fn problem_list(book: Ledger) -> Text {
+  if book.problems.all.is_empty() { return "No problems\n" }
+  standings = standing.of_all(book.problems, book.study(), book.left_out())
+  standings.map(each => report.problem_lines(each)).join("\n")
 }
 
 // An engineer can check a verdict by this. It covers only the ages that were compared.
@@ -136,7 +143,7 @@ pub fn detail(book: Ledger, subject: Subject) -> Text {
     finding = comparison.finding(subject.part, book.policy)
     text.add(finding_lines(history, subject.part, finding))
     text.add(left_out_lines(book, current, history, subject.part))
-    if finding.verdict is :too_few_machines | :no_baseline { return }
+    if not finding.verdict.has_figures { return }
     text.add("\n{month_table(comparison.ages(subject.part), book.policy)}")
     failures = history.failures_of(subject.part)
     if not failures.is_empty() {

@@ -1,0 +1,45 @@
+// How each problem stands, with its batches judged together.
+import ./cohort { Cohort }
+import ./fleet { History }
+import ./policy { Policy }
+import ./pool { Judgement, Pool }
+import ./problems { Problem, Problems }
+import ./study { Study, Subject }
+
+// `batches` counts those that the problem covers, and `now` is how they compare with earlier ones.
+pub data Standing { problem: Problem, batches: Int, now: Judgement }
+
+// The batches that bear on one problem.
+data Pools { problem: Problem, earlier: Pool, covered: Pool }
+
+fn Pools.add(edit self, history: History, served: Cohort, left_out: Set<Subject>) {
+  part = @problem.part
+  built = history.batch.built
+  if built < @problem.from {
+    if not left_out.has(Subject { batch: history.batch.name, part }) {
+      @earlier.add(history, served, part)
+    }
+  } else if @problem.covers(built) {
+    @covered.add(history, served, part)
+  }
+}
+
+fn Pools.standing(self, policy: Policy) -> Standing {
+  Standing { problem: @problem, batches: @covered.batches, now: @covered.against(@earlier, policy) }
+}
+
+// Returns an item for each problem, in their order.
+pub fn of_all(problems: Problems, current: Study, left_out: Set<Subject>) -> List<Standing> {
+  if problems.all.is_empty() { return [] }
+  young_days = current.policy.young_months * cohort.days_per_month
+  empty = Pool.empty(young_days)
+  var all = problems.all.map(problem => Pools { problem, earlier: empty, covered: empty })
+
+  // A cohort is slow to work out, so each is shared by all the problems.
+  for history in current.fleet.histories {
+    served = Cohort.of(history, current.delays, current.as_of, young_days)
+    for edit pools in all { pools.add(history, served, left_out) }
+  }
+
+  all.map(pools => pools.standing(current.policy))
+}
