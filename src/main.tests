@@ -600,6 +600,71 @@ test "a problem's batches are judged together, even those with too few sold" wit
   })
 }
 
+test "a fix is called better once its batches have served long enough" with scenarios {
+  with_tool(() => {
+    _ = run_bad_seals()
+    _ = output(confirm_seal)
+    expect output("problems") == """
+      Problem seal: pump, in 3 batches built from 2026-01-12, fixed on 2026-02-02
+        Now: failing more often
+        30 first failures in 500 machines sold, where earlier batches predict 2.50
+        Luck alone gives that many about once in 428,658 times
+        Since the fix: can't tell yet
+        0 first failures in 200 machines sold, where earlier batches predict 0.00
+        Luck alone gives that many most of the time
+
+      """
+    expect run_four_weeks_on() == """
+      Warranty early warning, as of 2026-05-04
+      Cases: 1 new, 0 reopened, 0 worsening, 1 open in all
+
+      NEW: batch W02, heater
+        10 first failures in 200 machines sold, where earlier batches predict 0.00
+        Luck alone gives that many about once in 59,049 times
+        Serials DW2000 to DW2199: 10 failed, from DW2100 to DW2109
+
+      Problem seal: pump, in 4 batches built from 2026-01-12, fixed on 2026-02-02
+        Now: failing more often
+        49 first failures in 500 machines sold, where earlier batches predict 2.50
+        Luck alone gives that many less than once in a million times
+        Since the fix: better
+        1 first failure in 400 machines sold, where earlier batches predict 2.00
+        Luck alone gives that many most of the time
+
+      Taken in: 1 batch, 200 sales and 31 claims
+      In service: 1,300 machines, for 2,116 months in all
+      Claims: half arrive within 7 days, and 90% within 7
+      No verdict: 2 batches with fewer than 200 sold
+
+      """
+  })
+}
+
+test "batches with open cases count against a fix, until the part's next problem" with scenarios {
+  with_tool(() => {
+    _ = run_lasting_fault()
+    _ = output("confirm seal pump --from 2026-01-12 --fixed 2026-01-13")
+    _ = output("confirm element heater --from 2026-01-15")
+    expect output("problems").contains("""
+        Since the fix: failing more often
+        12 first failures in 200 machines sold, where earlier batches predict 1.00
+      """)
+
+    _ = output("confirm rotor pump --from 2026-01-19")
+    expect output("problems").contains("  Since the fix: can't tell yet\n\nProblem element")
+  })
+}
+
+test "a fix can be better though nothing was built before its problem" with scenarios {
+  with_tool(() => {
+    _ = run_bad_seals()
+    _ = run_four_weeks_on()
+    _ = output("confirm seal pump --from 2026-01-01 --fixed 2026-02-02")
+    _ = output("settings --odds 1000")
+    expect output("problems").ends_with("too few earlier machines\n  Since the fix: better\n")
+  })
+}
+
 test "a problem has no figures where a batch would have none" with scenarios {
   with_tool(() => {
     _ = run_before_baseline()

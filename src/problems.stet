@@ -109,3 +109,11 @@ pub fn Problems.covered(self, production: Production) -> Set<Subject> {
 pub fn Problems.covering(self, part: Str, built: time.Date) -> read Problem? {
   @all.first_where(problem => problem.part == part and problem.covers(built))
 }
+
+// The first day of the next problem for the same part.
+pub fn Problems.next_after(self, problem: Problem) -> time.Date? {
+  @all
+    .filter(other => other.part == problem.part and other.from > problem.from)
+    .map(other => other.from)
+    .min()
+}

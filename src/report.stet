@@ -109,6 +109,10 @@ pub fn problem_lines(standing: Standing) -> Text {
   var text = "Problem {problem.name}: {problem.part}, in {batches} built from {problem.from}"
   if problem.fixed is some(fixed) { text.add(", fixed on {fixed}") }
   text.add("\n  Now: {standing.now.verdict.label}\n{judgement_lines(standing.now)}")
+  if standing.fix is some(fix) {
+    text.add("  Since the fix: {fix.progress.label}\n{judgement_lines(fix.since)}")
+  }
+
   text
 }
 

@@ -1,4 +1,5 @@
 // How each problem stands, with its batches judged together.
+import time
 import ./cohort { Cohort }
 import ./fleet { History }
 import ./policy { Policy }
@@ -6,11 +7,20 @@ import ./pool { Judgement, Pool }
 import ./problems { Problem, Problems }
 import ./study { Study, Subject }
 
-// `batches` counts those that the problem covers, and `now` is how they compare with earlier ones.
-pub data Standing { problem: Problem, batches: Int, now: Judgement }
+pub table Progress | label: Str {
+  still_failing    | "failing more often"
+  better           | "better"
+  unclear          | "can't tell yet"
+}
 
-// The batches that bear on one problem.
-data Pools { problem: Problem, earlier: Pool, covered: Pool }
+// `since` is how the batches with the fix compare with those from before the problem.
+pub data Fix { progress: Progress, since: Judgement }
+
+// `batches` counts those that the problem covers, and `now` is how they compare with earlier ones.
+pub data Standing { problem: Problem, batches: Int, now: Judgement, fix: Fix? }
+
+// The batches that bear on one problem. `next` is when the part's next problem begins.
+data Pools { problem: Problem, next: time.Date?, earlier: Pool, covered: Pool, fixed: Pool }
 
 fn Pools.add(edit self, history: History, served: Cohort, left_out: Set<Subject>) {
   part = @problem.part
@@ -21,11 +31,32 @@ fn Pools.add(edit self, history: History, served: Cohort, left_out: Set<Subject>
     }
   } else if @problem.covers(built) {
     @covered.add(history, served, part)
+  } else if not (@next is some(next) and next <= built) {
+    @fixed.add(history, served, part)
   }
 }
 
+// "Normal" isn't enough to call a fix better, since too little service looks normal too.
+fn Pools.fix(self, policy: Policy) -> Fix {
+  since = @fixed.against(@earlier, policy)
+  progress: Progress = if since.verdict is :excess {
+    :still_failing
+  } else if @covered.against(@fixed, policy).verdict is :excess {
+    :better
+  } else {
+    :unclear
+  }
+
+  Fix { progress, since }
+}
+
 fn Pools.standing(self, policy: Policy) -> Standing {
-  Standing { problem: @problem, batches: @covered.batches, now: @covered.against(@earlier, policy) }
+  Standing {
+    problem: @problem,
+    batches: @covered.batches,
+    now: @covered.against(@earlier, policy),
+    fix: if @problem.fixed is none { none } else { @fix(policy) },
+  }
 }
 
 // Returns an item for each problem, in their order.
@@ -33,7 +64,13 @@ pub fn of_all(problems: Problems, current: Study, left_out: Set<Subject>) -> Lis
   if problems.all.is_empty() { return [] }
   young_days = current.policy.young_months * cohort.days_per_month
   empty = Pool.empty(young_days)
-  var all = problems.all.map(problem => Pools { problem, earlier: empty, covered: empty })
+  var all = problems.all.map(problem => Pools {
+    problem,
+    next: problems.next_after(problem),
+    earlier: empty,
+    covered: empty,
+    fixed: empty,
+  })
 
   // A cohort is slow to work out, so each is shared by all the problems.
   for history in current.fleet.histories {
