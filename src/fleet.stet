@@ -4,7 +4,7 @@ import ./cohort
 import ./facts
 import ./production { Batch, Lot, Production }
 import ./records { Receipt, Records, Sale, Visit }
-import ./serial { Serial }
+import ./serial { Serial, SerialRange }
 
 // The first failure of one machine's part. `claim_number` is the lowest among all of its visits.
 pub data Failure {
@@ -183,6 +183,17 @@ fn first_sales(production: Production, sales: Set<Sale>) -> SaleDates {
   }
 
   dates
+}
+
+// How many machines have been sold, in each range that has any.
+pub fn sold_by_range(production: Production, sales: Set<Sale>) -> Map<SerialRange, Int> {
+  var counts = Map<SerialRange, Int>()
+  for serial, _ in first_sales(production, sales) {
+    lot = production.lot_of(serial) else panic("only a machine in a batch has a sale date")
+    counts.increment(lot.serials)
+  }
+
+  counts
 }
 
 // Returns what's known of a failure once one more visit for it has been seen.

@@ -8,6 +8,7 @@ import ./intake { BadFile }
 import ./ledger { Delivery, Ledger }
 import ./policy { Minimum, Months, Policy, Ratio }
 import ./problems { Problem }
+import ./recall
 import ./report
 import ./storage
 import ./study { Subject }
@@ -30,6 +31,7 @@ type Command =
   | confirm(name: Line, part: Text, Confirm)  // follow one fault across many batches, as a problem
   | retract(name: Text)  // remove a problem
   | problems  // say how each problem stands
+  | recall(name: Text)  // list a problem's serial ranges, as CSV
   | batches  // list each batch's months of service and verdict
   | unlinked  // list the sales and claims that aren't counted
   | settings(Settings)  // print the settings, or change them for later runs
@@ -171,6 +173,7 @@ fn carry_out(options: Options) {
     :confirm(name, part, dates) => confirm(folder, name, part, dates)
     :retract(name) => retract(folder, name)
     :problems => io.write_stdout(views.problem_list(storage.load(folder)))
+    :recall(name) => io.write_stdout(recall.list(storage.load(folder), name))
     :batches => io.write_stdout(views.batch_list(storage.load(folder)))
     :unlinked => io.write_stdout(views.unlinked_list(storage.load(folder)))
     :settings(wanted) => change_settings(folder, wanted)

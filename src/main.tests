@@ -457,6 +457,7 @@ test "a problem that's refused changes nothing" with scenarios {
     expect run_command("confirm Seal PUMP --from 2026-02-01")
       == refusal("those dates overlap problem seal, for the same part")
     expect run_command("retract Seal") == refusal("there's no problem with that name")
+    expect run_command("recall Seal") == refusal("there's no problem with that name")
     for wrong in ["' ' pump --from 2026-03-01", "'a\nb' pump --from 2026-03-01", "a pump"] {
       expect run_command("confirm {wrong}").exit_code == 2
     }
@@ -685,6 +686,39 @@ test "a problem has no figures where a batch would have none" with scenarios {
         3 more failed at ages that aren't compared
 
       """
+  })
+}
+
+test "recall lists every range of the covered batches, sold or not" with scenarios {
+  with_tool(() => {
+    _ = run_bad_seals()
+    _ = output(confirm_seal)
+    _ = run_four_weeks_on()
+    expect output("recall seal") == """
+      batch,built,first_serial,last_serial,sold,failed
+      W02,2026-01-12,DW2000,DW2199,200,25
+      W03,2026-01-19,DW3000,DW3099,100,6
+      W03,2026-01-19,DW3500,DW3599,0,0
+      W03b,2026-01-22,DW6000,DW6049,0,0
+      W04,2026-01-26,DW4000,DW4199,200,18
+
+      """
+    _ = output("confirm seal pump --from 2026-02-03")
+    expect output("recall seal") == "batch,built,first_serial,last_serial,sold,failed\n"
+  })
+}
+
+test "recall is CSV whatever a batch is called, and counts failures at any age" with scenarios {
+  with_tool(() => {
+    write_fleet(
+      [`"W1, ""late""",2024-01-01,DW0001,DW1999`, `W2,2024-01-08,"A,01","A,09"`],
+      rows(1, 1500, "2024-02-01") + rows(1, 5, "2025-01-01") + rows(1600, 1, "2023-01-01"),
+      [("pump", 1, 1200), ("pump", 1600, 2), ("door", 1300, 1)],
+    )
+    _ = run_fleet("2026-04-06")
+    _ = output("confirm seal pump --from 2024-01-01")
+    expect output("recall seal").lines()[1..]
+      == [`"W1, ""late""",2024-01-01,DW0001,DW1999,1500,1200`, `W2,2024-01-08,"A,01","A,09",0,0`]
   })
 }
 

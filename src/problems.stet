@@ -51,6 +51,10 @@ fn Problem.overlaps(self, other: Problem) -> Bool {
   @part == other.part and not @is_fixed_on(other.from) and not other.is_fixed_on(@from)
 }
 
+pub fn Problems.named(self, name: Str) -> read Problem {
+  @all.first_where(known => known.name == name) else fail Refusal.unknown
+}
+
 // It takes the place of any problem with the same name.
 pub fn Problems.confirm(edit self, problem: Problem) {
   claim fails
