@@ -3,17 +3,19 @@
 // `samples.day`.
 import ./policy { Policy }
 import ./study { Finding, Subject }
-import ./verdict { Verdict }
+import ./verdict { Evidence, Verdict }
 
 pub data Made { batch: Text, built: Int, first: Int, last: Int }
 pub data Sold { machine: Int, day: Int }
 pub data Repair { machine: Int, part: Text, failed: Int, received: Int }
+pub data Fault { name: Text, part: Text, from: Int, fixed: Int? }
 
 pub data World {
   lots: List<Made>,
   sales: List<Sold> = [],
   repairs: List<Repair> = [],
   open_cases: Set<Subject> = Set(),
+  problems: List<Fault> = [],
   today: Int,
   policy: Policy,
 }
@@ -32,7 +34,7 @@ pub data Figures {
   chance: F64,
 }
 
-fn World.start(self, machine: Int) -> Int? {
+pub fn World.start(self, machine: Int) -> Int? {
   lot = try @lots.first_where(each => each.first <= machine <= each.last)
   @sales
     .filter(sold => sold.machine == machine and sold.day >= lot.built)
@@ -129,17 +131,36 @@ pub fn World.has_sample(self, batch: Str) -> Bool {
   min(@lives(own, "").size, @lives(earlier, "").size) >= @policy.min_machines
 }
 
+// The lots of the batches that were built from one day, and before another.
+pub fn World.built_between(self, first: Int, end: Int?) -> List<Made> {
+  @lots.filter(lot => first <= @built(lot.batch) < (end else Int.max_value()))
+}
+
+pub fn World.problem_of(self, batch: Str, part: Str) -> Fault? {
+  @problems.first_where(fault => {
+    fault.part == part and @built_between(fault.from, fault.fixed).any(lot => lot.batch == batch)
+  })
+}
+
+// The lots of the batches that were built before this day, and aren't left out for the part.
+pub fn World.baseline(self, day: Int, part: Str) -> List<Made> {
+  @built_between(0, day)
+    .filter(lot => not @open_cases.has(Subject { batch: lot.batch, part }))
+    .filter(lot => @problem_of(lot.batch, part) is none)
+}
+
 // Returns none unless the part has failed young in this batch.
 pub fn World.figures(self, batch: Str, part: Str) -> Figures? {
+  own = @lots.filter(lot => lot.batch == batch)
+  figures = @compare(own, @baseline(@built(batch), part), part)
+  if figures.failed.size + figures.not_compared == 0 { none } else { figures }
+}
+
+pub fn World.compare(self, lots: [Made], baseline: [Made], part: Str) -> Figures {
   young_days = @policy.young_months * 30
-  own = @lives(@lots.filter(lot => lot.batch == batch), part)
-  baseline = @lots
-    .filter(lot => @built(lot.batch) < @built(batch))
-    .filter(lot => not @open_cases.has(Subject { batch: lot.batch, part }))
+  own = @lives(lots, part)
   earlier = @lives(baseline, part)
   young = own.count(life => life.failure_age is some(age) and age < young_days)
-  if young == 0 { return none }
-
   shares = @shares()
   var failed = List<Int>(), expected = 0.0, tries = 0, fair_share = 0.0
   for age in 0..young_days {
@@ -157,15 +178,18 @@ pub fn World.figures(self, batch: Str, part: Str) -> Figures? {
   Figures { sold: own.size, earlier_sold: earlier.size, failed, not_compared, expected, chance }
 }
 
-// The model's floats may round another way at a threshold. So the finding's prediction and chance
-// are checked against the model's first, and then decide the verdict that it must have.
 pub fn Figures.expect_same(self, finding: Finding, policy: Policy) {
-  evidence = finding.evidence
   expect finding.failures.map(failure => Int(failure.serial.number)).sorted() == @failed.sorted()
+  @expect_verdict(finding.verdict, finding.evidence, policy)
+}
+
+// The model's floats may round another way at a threshold. So the program's prediction and chance
+// are checked against the model's first, and then decide the verdict that it must have.
+pub fn Figures.expect_verdict(self, judged: Verdict, evidence: Evidence, policy: Policy) {
   expect (evidence.failures, evidence.not_compared) == (@failed.size, @not_compared)
   expect (F64(evidence.expected.units) - @expected * 100.0).abs() < 0.501
   expect (evidence.chance / @chance - 1.0).abs() < 1e-9
-  expect finding.verdict is not :normal or @not_compared < policy.min_failures
+  expect judged is not :normal or @not_compared < policy.min_failures
 
   is_many = @failed.size >= policy.min_failures
   is_large = @failed.size * 100 * 100 >= evidence.expected.units * policy.min_ratio.units
@@ -182,5 +206,5 @@ pub fn Figures.expect_same(self, finding: Finding, policy: Policy) {
     :normal
   }
 
-  expect finding.verdict == wanted
+  expect judged == wanted
 }

@@ -13,8 +13,9 @@ pub table Progress | label: Str {
   unclear          | "can't tell yet"
 }
 
-// `since` is how the batches with the fix compare with those from before the problem.
-pub data Fix { progress: Progress, since: Judgement }
+// `since` is how the batches with the fix compare with those from before the problem, and
+// `unfixed` is how the covered batches compare with those that have the fix.
+pub data Fix { progress: Progress, since: Judgement, unfixed: Judgement }
 
 // `batches` counts those that the problem covers, and `now` is how they compare with earlier ones.
 pub data Standing { problem: Problem, batches: Int, now: Judgement, fix: Fix? }
@@ -39,15 +40,16 @@ fn Pools.add(edit self, history: History, served: Cohort, left_out: Set<Subject>
 // "Normal" isn't enough to call a fix better, since too little service looks normal too.
 fn Pools.fix(self, policy: Policy) -> Fix {
   since = @fixed.against(@earlier, policy)
+  unfixed = @covered.against(@fixed, policy)
   progress: Progress = if since.verdict is :excess {
     :still_failing
-  } else if @covered.against(@fixed, policy).verdict is :excess {
+  } else if unfixed.verdict is :excess {
     :better
   } else {
     :unclear
   }
 
-  Fix { progress, since }
+  Fix { progress, since, unfixed }
 }
 
 fn Pools.standing(self, policy: Policy) -> Standing {

@@ -1,13 +1,17 @@
-// Runs a ledger week after week beside the model, with dismissals, corrections and new settings.
+// Runs a ledger week after week beside the model, with dismissals, corrections, new settings and
+// problems.
 import bytes
 import random
 import ./cases { Change }
 import ./intake { Claim }
 import ./ledger { Delivery, Ledger }
-import ./model { Made, Repair, Sold, World }
+import ./model { Fault, Made, Repair, Sold, World }
 import ./policy { Policy }
+import ./pool { Judgement }
+import ./recall
 import ./report
-import ./samples { day, lot, sale, visit }
+import ./samples { day, lot, problem, sale, visit }
+import ./standing { Progress, Standing }
 import ./study { Finding, Subject }
 import ./views
 
@@ -104,16 +108,29 @@ fn oldest_first(world: World) -> List<Text> {
   List.filled_by(batches, batch => "{batch}").sorted_by(batch => world.built(batch))
 }
 
-// The opening block's last line names the earlier batches with an open case, if there are any.
+// The opening block's last lines name the earlier batches that are left out, if there are any.
 fn expect_left_out(world: World, subject: Subject, detail: Str) {
-  left_out = oldest_first(world).filter(batch => {
-    world.built(batch) < world.built(subject.batch)
-      and world.open_cases.has(Subject { batch, part: subject.part })
-  })
+  var with_cases = List<Text>(), in_problems = List<Text>(), ending = ""
+  for batch in oldest_first(world).filter(each => world.built(each) < world.built(subject.batch)) {
+    if world.problem_of(batch, subject.part) is not none {
+      in_problems.push(batch)
+    } else if world.open_cases.has(Subject { batch, part: subject.part }) {
+      with_cases.push(batch)
+    }
+  }
 
-  last_line = detail.cut_text("\n\n").0.lines().last() else panic("it has a heading")
-  expect last_line.strip_prefix("  Left out, with open cases: ")
-    == if left_out.is_empty() { none } else { some(left_out.join(", ")[..]) }
+  if with_cases.size > 0 {
+    ending.add("\n  Left out, with open cases: {with_cases.join(", ")}")
+  }
+
+  if in_problems.size > 0 {
+    ending.add("\n  Left out, in problems: {in_problems.join(", ")}")
+  }
+
+  opening = detail.cut_text("\n\n").0.trim_end()
+  expect opening.strip_suffix(ending) is some(rest) and not rest.contains("Left out")
+  expect (opening.lines()[1].strip_prefix("  In problem ") else "")
+    == (world.problem_of(subject.batch, subject.part)?.name else "")
 }
 
 fn expect_whole_detail(world: World, subject: Subject, detail: Str) {
@@ -156,15 +173,112 @@ fn expect_verdicts(world: World, findings: Map<Subject, Finding>, report_text: S
     == wanted_lines.join("\n")
 }
 
-// Returns all the news that there was.
-fn follow_weeks(seed: u64) -> List<News> {
-  var rng = random.new(seed), book = Ledger.new(), heard = List<News>()
+// Confirms, replaces or retracts a problem, unless the model says that it has to be refused.
+fn change_problems(edit world: World, edit book: Ledger, edit rng: random.Rng) {
+  name = "p{rng.below(3)}"
+  known = world.problems.find_where(each => each.name == name)
+  if known is some(at) and rng.below(3) == 0 {
+    _ = world.problems.remove(at)
+    return book.retract(name)
+  }
+
+  from = rng.below(batches + 1)
+  fixed = if rng.below(4) == 0 { none } else { some(from + rng.below(4)) }
+  fault = Fault { name, part: parts[rng.below(2)], from, fixed }
+  days = List.filled_by((fixed else 99) - from, at => from + at)
+  is_taken = world.problems.any(other => {
+    other.name != name
+      and other.part == fault.part
+      and days.any(built => other.from <= built < (other.fixed else 99))
+  })
+
+  before = copy book
+  confirmed = problem(name, fault.part, from, fixed)
+  if days.is_empty() or is_taken or world.repairs.all(each => each.part != fault.part) {
+    expect book.confirm(confirmed) fails _
+    expect book == before
+  } else if known is some(at) {
+    book.confirm(confirmed)
+    world.problems[at] = fault
+  } else {
+    book.confirm(confirmed)
+    world.problems.push(fault)
+    var undone = copy book
+    undone.retract(name)
+    expect bytes.encode(undone) == bytes.encode(before)
+  }
+}
+
+fn expect_judgement(world: World, judged: Judgement, lots: [Made], baseline: [Made], part: Str) {
+  figures = world.compare(lots, baseline, part)
+  figures.expect_verdict(judged.verdict, judged.evidence, world.policy)
+  expect judged.sold == figures.sold
+  expect judged.all_failures == lots.sum(made => world.failed_machines(made, part).size)
+}
+
+fn expect_standing(world: World, fault: Fault, found: Standing) {
+  covered = world.built_between(fault.from, fault.fixed)
+  earlier = world.baseline(fault.from, fault.part)
+  expect found.problem == problem(fault.name, fault.part, fault.from, fault.fixed)
+  expect found.batches == Set.of(covered.map(made => made.batch)).size
+  expect_judgement(world, found.now, covered, earlier, fault.part)
+
+  expect (found.fix is none) == (fault.fixed is none)
+  (some(fix), some(fixed)) = (found.fix, fault.fixed) else return
+  later = world.problems.filter(other => other.part == fault.part and other.from >= fixed)
+  since = world.built_between(fixed, later.map(other => other.from).min())
+  expect_judgement(world, fix.since, since, earlier, fault.part)
+  expect_judgement(world, fix.unfixed, covered, since, fault.part)
+  expect (fix.progress is :still_failing) == (fix.since.verdict is :excess)
+  expect (fix.progress is :better)
+    == (fix.since.verdict is not :excess and fix.unfixed.verdict is :excess)
+}
+
+fn expect_recall(world: World, fault: Fault, printed: Str) {
+  covered = world.built_between(fault.from, fault.fixed)
+    .sorted_by(made => (world.built(made.batch), made.batch[..], made.first))
+  expect printed.lines()[1..].join("\n")
+    == covered
+      .map(made => {
+        machines = List.filled_by(made.last - made.first + 1, at => made.first + at)
+        sold = machines.count(machine => world.start(machine) is not none)
+        failed = world.failed_machines(made, fault.part).size
+        range = "DW{made.first.zero_pad(4)},DW{made.last.zero_pad(4)}"
+        "{made.batch},{day(world.built(made.batch))},{range},{sold},{failed}"
+      })
+      .join("\n")
+}
+
+fn expect_problems(world: World, book: Ledger, standings: [Standing], report_text: Str) {
+  expect standings.size == world.problems.size
+  for at, fault in world.problems {
+    expect_standing(world, fault, standings[at])
+    expect_recall(world, fault, recall.list(book, fault.name))
+  }
+
+  if standings.size > 0 {
+    expect report_text.contains("\n\n{views.problem_list(book)}\nTaken in")
+  }
+
+  open = world.open_cases.filter(subject => world.problem_of(subject.batch, subject.part) is none)
+  expect report_text.contains(", {open.size} open in all\n")
+  headings = views.case_list(book, false).lines().filter(line => line.starts_with("Batch "))
+  expect headings.sorted().join("\n")
+    == open.map(each => "Batch {each.batch}, {each.part}").sorted().join("\n")
+}
+
+// All that the engineers were told of cases and of fixes.
+data Heard { news: List<News> = [], progress: List<Progress> = [] }
+
+fn follow_weeks(seed: u64, has_problems: Bool) -> Heard {
+  var rng = random.new(seed), book = Ledger.new(), heard = Heard {}
   var world = World { lots: [], today: 0, policy: draw_policy(edit rng) }
   var model_cases = Map<Subject, ModelCase>()
   for _ in 0..10 {
     world.today += 7
     if rng.below(4) == 0 { world.policy = draw_policy(edit rng) }
     book.policy = world.policy
+    if has_problems and world.today > 7 { change_problems(edit world, edit book, edit rng) }
     outcome = book.run(deliver(edit world, edit rng), day(world.today))
     printed = report.of_run(outcome, book.casebook) + "\n" + views.case_list(book, true)
 
@@ -191,7 +305,8 @@ fn follow_weeks(seed: u64) -> List<News> {
 
           hundredths = finding.evidence.expected.units
           news = news_for(world, part, figures.failed, hundredths, model_cases.get(subject))
-          if finding.verdict is :excess and news is some(kind) {
+          is_covered = world.problem_of(batch, part) is not none
+          if finding.verdict is :excess and not is_covered and news is some(kind) {
             wanted.push(kind)
             model_cases[subject] = ModelCase { failures: figures.failed.size, hundredths }
             world.open_cases.add(subject)
@@ -202,11 +317,13 @@ fn follow_weeks(seed: u64) -> List<News> {
 
         notices = outcome.notices.filter(notice => notice.subject == subject)
         expect notices.map(notice => news_of(notice.change)) == wanted
-        heard.extend(wanted)
+        heard.news.extend(wanted)
       }
     }
 
     expect_verdicts(world, outcome.findings, printed, views.batch_list(book))
+    expect_problems(world, book, outcome.standings, printed)
+    heard.progress.extend(outcome.standings.filter_map(each => each.fix?.progress))
     expect book.casebook.cases.size == model_cases.size
     for subject in model_cases.keys() {
       edit case = model_cases[subject]
@@ -224,10 +341,28 @@ fn follow_weeks(seed: u64) -> List<News> {
   heard
 }
 
-test "each week's findings and notices match the model's" (seed: u64) { _ = follow_weeks(seed) }
+test "each week's findings and notices match the model's" (seed: u64) {
+  _ = follow_weeks(seed, has_problems: false)
+}
+
+test "they still match as problems come and go, and so do the problems and recalls" (seed: u64) {
+  _ = follow_weeks(seed, has_problems: true)
+}
 
 test "these weeks are busy enough to open, worsen and reopen cases" {
   var heard = List<News>()
-  for seed in 0..40 { heard.extend(follow_weeks(u64(seed))) }
+  for seed in 0..40 {
+    heard.extend(follow_weeks(u64(seed), has_problems: false).news)
+  }
+
   for kind in News.all { expect heard.count(each => each == kind) >= 10 }
+}
+
+test "their problems are busy enough for fixes to get each answer" {
+  var heard = List<Progress>()
+  for seed in 0..100 {
+    heard.extend(follow_weeks(u64(seed), has_problems: true).progress)
+  }
+
+  for kind in Progress.all { expect heard.count(each => each == kind) >= 10 }
 }
