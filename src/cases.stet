@@ -180,6 +180,15 @@ pub fn Casebook.review(
           and is_due(notice.change, (old @cases).get(notice.subject), found))
     }
 
+    invariant every each: Subject {
+      @is_open(each)
+        == ((old self).is_open(each)
+          or (findings.get(each) is some(found)
+            and not _rest.has(each)
+            and not covered.has(each)
+            and (old self).is_news(each, found)))
+    }
+
     if covered.has(subject) { continue }
     change = change_for(@cases.get(subject), finding) else continue
     opened = @cases.get(subject)?.opened else as_of

@@ -90,6 +90,31 @@ pub fn Problems.retract(edit self, name: Str) {
   @all.retain(known => known.name != name)
 }
 
+fn Problem.subjects(self, production: Production) -> Set<Subject> {
+  claim every subject: Subject {
+    result.has(subject)
+      == (subject.part == @part and facts.is_in_problem(subject.batch, self, production.lots))
+  }
+
+  batches = production.batches()
+  prove every batch in batches {
+    @covers(batch.built) == facts.is_in_problem(batch.name, self, production.lots)
+  }
+
+  var subjects = Set<Subject>()
+  for done, batch in batches {
+    invariant every subject: Subject {
+      subjects.has(subject)
+        == (subject.part == @part
+          and any each in batches[..done] { each.name == subject.batch and @covers(each.built) })
+    }
+
+    if @covers(batch.built) { subjects.add(Subject { batch: batch.name, part: @part }) }
+  }
+
+  subjects
+}
+
 // The parts of batches that are in a problem. They go by the batches as they are now, so one that's
 // sent or corrected later joins or leaves a problem at once.
 pub fn Problems.covered(self, production: Production) -> Set<Subject> {
@@ -98,12 +123,12 @@ pub fn Problems.covered(self, production: Production) -> Set<Subject> {
   }
 
   var covered = Set<Subject>()
-  for batch in production.batches() {
-    for problem in @all {
-      if problem.covers(batch.built) {
-        covered.add(Subject { batch: batch.name, part: problem.part })
-      }
+  for done, problem in @all {
+    invariant every subject: Subject {
+      covered.has(subject) == facts.is_covered(subject, @all[..done], production.lots)
     }
+
+    covered.add_all(problem.subjects(production))
   }
 
   covered
