@@ -1,4 +1,6 @@
 // All that's kept from one run to the next, and the changes that can be made to it.
+part proofs/ledger
+
 import bytes { Bytes }
 import time
 import ./cases { Casebook, Dismissal, Notice }
@@ -228,6 +230,12 @@ pub fn Ledger.run(edit self, delivery: Delivery, as_of: time.Date) -> Outcome {
   }
 
   claim if succeeds {
+    any out: Set<Subject> {
+      @are_left_out(out) and standing.are_standings(result.standings, @problems, result.study, out)
+    }
+  }
+
+  claim if succeeds {
     every subject, finding in result.findings {
       if finding.verdict is :excess { @casebook.cases.has(subject) or @is_covered(subject) }
     }
@@ -327,8 +335,18 @@ pub fn Ledger.check_part(self, part: Str) {
 }
 
 pub fn Ledger.confirm(edit self, problem: Problem) {
+  claim if fails { identical(self, old self) }
+  claim if succeeds { @problems.all.has(problem) }
+  claim identical(self, Ledger { ..old self, problems: @problems })
+
   @check_part(problem.part)
   @problems.confirm(problem)
 }
 
-pub fn Ledger.retract(edit self, name: Str) { @problems.retract(name) }
+pub fn Ledger.retract(edit self, name: Str) {
+  claim if fails { identical(self, old self) }
+  claim every known in @problems.all { known.name != name }
+  claim identical(self, Ledger { ..old self, problems: @problems })
+
+  @problems.retract(name)
+}

@@ -1,40 +1,119 @@
 // Takes several batches together as one, for one of their parts.
 import ./cohort { Cohort, Experience }
+import ./facts
 import ./fleet { History }
-import ./policy { Policy }
+import ./study { Study }
 import ./verdict { AgePair, Evidence, Verdict }
 
 // `failures` counts the part's first failures at any age, and `days` has an item for each day of
 // age.
-pub data Pool { batches: Int = 0, failures: Int = 0, days: List<Experience> }
+pub type Pool {
+  study: ProofOnly<Study>,
+  histories: ProofOnly<List<History>> = proof_only([]),
+  part: Text,
+  pub readonly batches: Int = 0,
+  failures: Int = 0,
+  days: List<Experience>,
+}
+  claim @batches == @histories.size and @failures == failures_in(@histories, @part)
+  claim are_days_of(@days, @histories, @part, @study)
 
 // One pool, beside another. `all_failures` includes those at ages that weren't compared.
-pub data Judgement { verdict: Verdict, evidence: Evidence, sold: Int, all_failures: Int }
-
-pub fn Pool.empty(young_days: Size) -> Pool {
-  Pool { days: List.filled(young_days, Experience {}) }
+pub data Judgement {
+  verdict: Verdict,
+  evidence: Evidence,
+  sold: Int,
+  all_failures: Int,
+  ages: ProofOnly<List<AgePair>>,
 }
 
-// `served` is the batch's own cohort.
-pub fn Pool.add(edit self, history: History, served: Cohort, part: Str) {
+spec fn failures_in(histories: [History], part: Str) -> Int {
+  histories.sum(history => history.failures.count(failure => failure.part == part))
+}
+
+pub spec fn sold_in(histories: [History], current: Study) -> Int {
+  histories.sum(history => facts.machines_at(history, 0, current.as_of))
+}
+
+spec fn are_days_of(days: [Experience], histories: [History], part: Str, current: Study) -> Bool {
+  opaque
+  days.size == current.young_days()
+    and every age, day in days { current.is_experience(day, histories, part, age) }
+}
+
+pub spec fn Pool.is_of(self, histories: [History], part: Str, current: Study) -> Bool {
+  identical(@histories, histories) and @part == part and identical(@study, current)
+}
+
+pub spec fn is_cohort_of(served: Cohort, history: History, current: Study) -> Bool {
+  served.days() == current.young_days()
+    and served.adds_up([history], Set(), current.delays, current.as_of)
+}
+
+// It comes from comparing `own` with `earlier` at equal ages, by the rules for a batch.
+pub spec fn Judgement.compares(
+  self,
+  own: [History],
+  earlier: [History],
+  part: Str,
+  current: Study,
+) -> Bool {
+  opaque
+  @ages.size == current.young_days()
+    and (every age, pair in @ages {
+      current.is_experience(pair.own, own, part, age)
+        and current.is_experience(pair.earlier, earlier, part, age)
+    })
+    and @sold == sold_in(own, current)
+    and @all_failures == failures_in(own, part)
+    and identical(@evidence, verdict.weigh(@ages, current.policy))
+    and @verdict == verdict.verdict_on(@sold, sold_in(earlier, current), @evidence, current.policy)
+}
+
+pub fn Pool.empty(current: Study, part: Str) -> Pool {
+  claim result.is_of([], part, current)
+
+  days = List.filled(current.policy.young_months * cohort.days_per_month, Experience {})
+  Pool { study: proof_only(current), part, days }
+}
+
+pub fn Pool.add(edit self, history: History, served: Cohort) {
+  proved require is_cohort_of(served, history, @study)
+  claim @is_of(old @histories + [history], old @part, old @study)
+
+  added = served.experience(@part)
+  prove identical(facts.compared_for([history], @part, Set()), [history])
+  prove served.part_adds_up(@part, [history], @study.delays, @study.as_of)
+  @days = List.filled_by(@days.size, age => Experience {
+    machines: @days[age].machines + added[age].machines,
+    exposure: @days[age].exposure + added[age].exposure,
+    failures: @days[age].failures + added[age].failures,
+  })
+
   @batches += 1
-  @failures += history.failures.count(failure => failure.part == part)
-  for age, day in served.experience(part) {
-    @days[age].machines += day.machines
-    @days[age].exposure += day.exposure
-    @days[age].failures += day.failures
-  }
+  @failures += history.failures.count(failure => failure.part == @part)
+  @histories = proof_only(@histories + [history])
 }
 
 // Judges this pool by the same rules as a batch, with the other as its earlier batches.
-pub fn Pool.against(self, earlier: Pool, policy: Policy) -> Judgement {
+pub fn Pool.against(self, earlier: Pool, current: Study) -> Judgement {
+  proved require identical(@study, current)
+    and identical(earlier.study, current)
+    and earlier.part == @part
+  claim result.compares(@histories, earlier.histories, @part, current)
+  claim if result.verdict is :excess {
+    sold_in(earlier.histories, current) >= current.policy.min_machines
+      and result.evidence.failures * 100 > result.evidence.expected.units
+  }
+
   ages = List.filled_by(@days.size, age => AgePair { own: @days[age], earlier: earlier.days[age] })
-  evidence = verdict.weigh(ages, policy)
+  evidence = verdict.weigh(ages, current.policy)
   sold = @days[0].machines
   Judgement {
-    verdict: verdict.judge(sold, earlier.days[0].machines, evidence, policy),
+    verdict: verdict.judge(sold, earlier.days[0].machines, evidence, current.policy),
     evidence,
     sold,
     all_failures: @failures,
+    ages: proof_only(ages),
   }
 }

@@ -84,6 +84,7 @@ pub fn Problems.confirm(edit self, problem: Problem) {
 
 pub fn Problems.retract(edit self, name: Str) {
   claim succeeds == (old @all).any(known => known.name == name)
+  claim if fails { identical(self, old self) }
   claim @all == (old @all).filter(known => known.name != name)
 
   if @all.all(known => known.name != name) { fail Refusal.unknown }
@@ -139,8 +140,18 @@ pub fn Problems.covering(self, part: Str, built: time.Date) -> read Problem? {
   @all.first_where(problem => problem.part == part and problem.covers(built))
 }
 
+pub spec fn Problems.has_next_begun(self, problem: Problem, day: time.Date) -> Bool {
+  any other in @all {
+    other.part == problem.part and problem.from < other.from <= day
+  }
+}
+
 // The first day of the next problem for the same part.
 pub fn Problems.next_after(self, problem: Problem) -> time.Date? {
+  claim every day: time.Date {
+    (result is some(next) and next <= day) == @has_next_begun(problem, day)
+  }
+
   @all
     .filter(other => other.part == problem.part and other.from > problem.from)
     .map(other => other.from)

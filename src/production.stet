@@ -135,3 +135,15 @@ pub proof fn is_in_one_range(production: Production, batch: Batch, serial: Seria
     )
   }
 }
+
+pub proof fn has_range_once(production: Production, batch: Batch, range: SerialRange) {
+  require is_made_of(batch, production.lots)
+  claim batch.ranges.count(each => each == range)
+    == Int(any lot in production.lots { lot.batch == batch.name and lot.serials == range })
+
+  lots = production.lots
+  all_in_order(lots)
+  if lots.find_where(lot => lot.batch == batch.name and lot.serials == range) is some(at) {
+    count_differs_at(lots, at, lot => lot.batch == batch.name and lot.serials == range, _ => false)
+  }
+}

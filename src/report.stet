@@ -192,6 +192,7 @@ fn notice_lines(outcome: Outcome, notice: Notice) -> Text {
 // The cases with the most failures beyond those predicted come first.
 pub fn of_run(outcome: Outcome, casebook: Casebook) -> Text {
   claim every notice in outcome.notices { result.contains(notice_lines(outcome, notice)) }
+  claim every standing in outcome.standings { result.contains(problem_lines(standing)) }
   claim every subject, finding in outcome.findings {
     if finding.verdict is :not_compared { result.contains(no_verdict_line(subject, finding)) }
   }
@@ -216,6 +217,12 @@ pub fn of_run(outcome: Outcome, casebook: Casebook) -> Text {
     text.add(notice_lines(outcome, notice))
   }
 
-  for standing in outcome.standings { text.add("{problem_lines(standing)}\n") }
+  for done, standing in outcome.standings {
+    invariant every each in notices { text.contains(notice_lines(outcome, each)) }
+    invariant every each in outcome.standings[..done] { text.contains(problem_lines(each)) }
+
+    text.add("{problem_lines(standing)}\n")
+  }
+
   text + tally_lines(outcome.tally) + fleet_lines(outcome.study, outcome.findings)
 }
