@@ -2,10 +2,12 @@
 """Feeds the built program a made-up maker's files, in which one batch has a bad pump.
 
 It has to find that batch while it's young, and raise few other cases. In a second fleet the fault
-is never mended, and a third, much larger one tries it at real size.
+is never mended, in a third it's confirmed and fixed, and a fourth, much larger one tries it at real
+size.
 """
 import collections
 import datetime
+import itertools
 import os
 import random
 import re
@@ -62,8 +64,12 @@ def run(folder, rows, after, until):
     return report, time.monotonic() - began
 
 
+def output(folder, *arguments):
+    return subprocess.check_output([os.environ["PROGRAM"], "--data", folder, *arguments], text=True)
+
+
 def batches(folder):
-    return subprocess.check_output([os.environ["PROGRAM"], "--data", folder, "batches"])
+    return output(folder, "batches")
 
 
 def week_by_week():
@@ -100,6 +106,25 @@ def with_lasting_fault():
     assert sorted(map(int, opened)) == list(range(10, 52)), "the fault became the norm"
 
 
+def with_confirmed_fault():
+    rows = make_fleet(weeks=60, size=2000, bad_weeks=range(10, 40))
+    run("confirmed", rows, -1, 20 * 7)
+    output("confirmed", "confirm", "seal", "pump", "--from", date(10 * 7), "--fixed", date(40 * 7))
+    answers = []
+    for day in range(24 * 7, 70 * 7, 28):
+        report, _ = run("confirmed", rows, day - 28, day)
+        assert not re.search(r"^[A-Z]+: batch W\d+, pump$", report, re.M), "a pump had a notice"
+        answers += re.findall(r"Since the fix: (.*)", report)
+    assert [answer for answer, _ in itertools.groupby(answers)] == ["can't tell yet", "better"]
+
+    recalled = [line.split(",")[0] for line in output("confirmed", "recall", "seal").splitlines()]
+    assert recalled[1:] == [f"W{week}" for week in range(10, 40)]
+
+    # Nothing had been mended by this date.
+    output("confirmed", "confirm", "seal", "pump", "--from", date(10 * 7), "--fixed", date(20 * 7))
+    assert "Since the fix: failing more often" in output("confirmed", "problems")
+
+
 def at_real_size():
     rows = make_fleet(weeks=260, size=8000, bad_weeks=[240])
     report, first_seconds = run("large", rows, -1, 259 * 7)
@@ -107,7 +132,15 @@ def at_real_size():
     report, weekly_seconds = run("large", rows, 259 * 7, 260 * 7)
     print(report, f"five years took {first_seconds:.1f} s, and a week {weekly_seconds:.1f} s")
 
+    output("large", "confirm", "all", "pump", "--from", date(0))
+    report, seconds = run("large", rows, 260 * 7, 261 * 7)
+    assert "Problem all: pump, in 260 batches" in report
+    sold = sum(int(line.split(",")[4]) for line in output("large", "recall", "all").splitlines()[1:])
+    assert sold == sum(day <= 261 * 7 for day, _ in rows["sales"])
+    print(f"a week with a problem took {seconds:.1f} s")
+
 
 week_by_week()
 with_lasting_fault()
+with_confirmed_fault()
 at_real_size()
