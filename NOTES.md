@@ -1,7 +1,11 @@
 # Notes
 
 ## Open questions about the spec
-None.
+- **Should "better" wait until the claims for the fixed batches can have arrived?** It doesn't here.
+  A day of service counts for at least a tenth (rule 3), even if none of its claims can be in yet.
+  Say that every claim takes 30 days, 120 pumps in 2,000 failed at 5 days old, and the fix did
+  nothing. Twenty days after 2,000 more are sold, the fix is "better". It turns to "failing more
+  often" when their claims arrive. It could instead stay at "can't tell yet" until then.
 
 ## Rules that must always hold
 1. A machine that hasn't been sold adds no time in service.

@@ -30,9 +30,13 @@ NEW: batch W09, pump
 | Command | What it does |
 |-|-|
 | `run` | Takes in any number of files, and reports new, reopened and worsening cases. `--as-of` is the last day that they cover, today by default. Rows can't be taken back, so try `--dry-run` on a file that you doubt |
-| `cases [--all]` | Lists the open cases, or the dismissed ones too |
+| `cases [--all]` | Lists the open cases. `--all` adds those that are dismissed or in a problem |
 | `dismiss BATCH PART --reason TEXT` | Sets a case aside until an additional claim comes in |
 | `show BATCH PART` | Gives the comparison month by month, the earlier batches that were left out, and the machines that failed, at any age |
+| `confirm NAME PART --from DATE [--fixed DATE]` | Records a problem, in place of any with that name |
+| `retract NAME` | Removes a problem |
+| `problems` | Says how each problem stands, and whether its fix has worked. Every run's report does too |
+| `recall NAME` | Prints CSV with each serial range that a problem covers, and how many were sold and have failed |
 | `batches` | Lists each batch's months of service and verdict. In place of "normal", it names any parts that have failed young and have no verdict |
 | `unlinked` | Lists the sales and claims that aren't counted, and why |
 | `settings` | Prints or changes the thresholds below |
@@ -44,7 +48,40 @@ The files are UTF-8 CSV with the columns above, in any order, and others are ign
 twice does no harm. `received` has to be the day that the claim really reached you, even in old
 data, because the delays are learned from it.
 
+## Problems
+A fault that lasts for many batches can be followed as one problem, in place of a case for each:
+
+```sh
+warranty confirm seal pump --from 2026-01-12 --fixed 2026-02-02
+warranty problems
+```
+```text
+Problem seal: pump, in 4 batches built from 2026-01-12, fixed on 2026-02-02
+  Now: failing more often
+  49 first failures in 500 machines sold, where earlier batches predict 2.50
+  Luck alone gives that many less than once in a million times
+  Since the fix: better
+  1 first failure in 400 machines sold, where earlier batches predict 2.00
+  Luck alone gives that many most of the time
+```
+It covers that part in every batch built on or after `--from` and before any `--fixed`, even one
+that's sent or corrected later. Some claim has to have named the part, and two problems for one part
+can't overlap.
+
+- **Now** judges the covered batches as one, against those built before `--from` that aren't left
+  out. The minimum sample applies to their total.
+- **Since the fix** judges all the batches from `--fixed` until the part's next problem, against the
+  same earlier ones. It says "failing more often" if they are. Otherwise it says "better" if the
+  covered batches fail more often than these do, by the rules for a case, and else "can't tell yet".
+- **A covered part** still gets its own verdict, but later batches aren't compared with it, and runs
+  don't open, reopen or worsen its case. Only `show` and `cases --all` have that case. Once it's no
+  longer covered, the next run gives any notice that's due.
+
 ## Limits
+- A part that only the odds keep from a case stays "normal". Say that 90 pumps in 200 failed at 11
+  days old, claims take a week, and 200 earlier machines have just reached that age. For that week the
+  pump is "normal", with 90 failures against 0.00, because luck gives that once in 5,313 times and not
+  10,000. Then it gets a case.
 - A batch's new rows replace its old ones. To add a range, send all of that batch's rows again, or
   its other machines drop out of the count. The report names each batch whose rows were replaced.
 - Rows can't be withdrawn, and a batch can't be renamed.
@@ -53,16 +90,18 @@ data, because the delays are learned from it.
 - A day of service counts for at least a tenth, so a young batch looks better than it is if almost
   no claim is prompt. When all take 30 days, one that's 35 days old and twice as bad looks 1.25 times
   as bad, and the gap closes as it ages. Nothing is allowed for delays longer than any seen so far.
+  In the same way, a fix that did nothing can be called "better" until its claims arrive.
 
 ## How it decides
 For each day of age, the earlier batches give a rate of first failures. Applying those rates to a
 batch's own time in service predicts its failures. Recent days count for less, by the share of their
 claims that can have arrived, which is estimated from the claims so far.
 
-While a batch has an open case for a part, later batches aren't compared with it for that part. It
-still counts for other parts, and for learning claims' delays. A run judges the oldest batch first,
-so a case that it opens or reopens takes effect in the same run. Dismissing a case puts its batch
-back at once, and later batches' cases stay open.
+While a batch has an open case for a part, or a problem covers it, it's left out: later batches
+aren't compared with it for that part. It still counts for other parts, and for learning claims'
+delays. A run judges the oldest batch first, so a case that it opens or reopens takes effect in the
+same run. Dismissing a case puts its batch back at once, unless it's covered, and later batches'
+cases stay open.
 
 | A case needs | Setting | Default |
 |-|-|-|
@@ -89,11 +128,11 @@ src/facts.stet has the terms that the claims use.
 - **Failures.** A machine's visits for one part since its sale are exactly one failure, dated by the
   first. It's counted at that age only, and the part adds no service after it.
 - **Comparing.** Each day of age is set beside the same day of age in all the batches built on an
-  earlier day that have no open case for the part, and in no others. A run goes by the cases that are
-  open when it ends, so those include its own. The prediction applies their rate at each compared age
-  to the batch's own service, and the verdict follows from the rules above. Every part that has failed
-  young is judged. The figure for luck is only tested, and so is that `cases`, `show` and `batches` go
-  by the cases that are open now.
+  earlier day that have no open case or problem for the part, and in no others. A run goes by the
+  cases that are open when it ends, so those include its own. The prediction applies their rate at
+  each compared age to the batch's own service, and the verdict follows from the rules above. Every
+  part that has failed young is judged. The figure for luck is only tested, and so is that `cases`,
+  `show`, `batches` and `problems` go by the cases and problems that there are now.
 - **Failures that aren't compared.** A part is never "normal" while `--min-failures` or more of its
   young failures aren't compared, and a batch is only "normal" if all of its parts that have failed
   young are. The report has a line for each part whose verdict is "failures not compared". The wording
@@ -109,9 +148,17 @@ src/facts.stet has the terms that the claims use.
   part whose claims were all taken in after the dismissal. So other parts, other batches, repeat
   visits and claims that are sent again can't reopen it.
 - **Notices.** A run gives a notice just for each case that's new, reopened or worsening by the rules
-  in NOTES.md, and the same findings wouldn't give it again. Only "failing more often" gives one, and
-  that needs more failures than were predicted. That running again straight away finds the same, and
-  so gives no notice, is only tested.
+  in NOTES.md and isn't in a problem, and the same findings wouldn't give it again. Only "failing more
+  often" gives one, and that needs more failures than were predicted. That running again straight
+  away finds the same, and so gives no notice, is only tested.
+- **Problems.** No two have the same name, or overlap for one part. Confirming a new one and at once
+  retracting it leaves the ledger as it was, and so does either command if it's refused. A run
+  changes no case of a part that's covered. It judges each problem and its fix by just the batches
+  that "Problems" names, and the report has a block for each. A fix is never "better" before the
+  minimum sample of machines with it have been sold. The blocks' wording and order, and leaving
+  covered cases out of `cases` and "open in all", are only tested.
+- **Recalls.** `recall` finds each range of each covered batch exactly once, and no others. Their
+  order, dates and counts, and writing them as CSV, are only tested.
 - **Serial ranges.** The report has every notice, with a line for each range of its batch. Each
   linked failure of the part, at any age, is in exactly one of them, and a line has the count of its
   failures and the lowest and highest serial. How a serial is spelled, and the rest of the wording,
@@ -121,13 +168,15 @@ src/facts.stet has the terms that the claims use.
 - **Saving.** The ledger is never saved before the command's output has been written. Whether that
   output is then read, or survives a power cut, is up to whatever it was sent to.
 
-Three things are checked as it runs: that a saved ledger matches its checksum, that its ranges don't
-overlap, and that no counted failure was heard of before it happened or after the run.
+Three things are checked as it runs: that a saved ledger matches its checksum, that its ranges and
+its problems don't overlap, and that no counted failure was heard of before it happened or after the
+run.
 
 The rest is only tested: reading the files (including which spellings are the same serial or part),
 that a run stores their batches and `received` dates, the command line, that `run` prints its report,
 what the other commands print, two commands at once, and that a run is saved whole or not at all
 despite kills, power cuts and disk faults. A plain model, which shares no logic with the program,
-checks each finding's failures, prediction, odds, verdict and notices over weeks of runs, dismissals
-and corrections. A run on 1.8 million machines takes under 2 seconds, and about half a gigabyte of
-memory.
+checks each finding's failures, prediction, odds, verdict and notices, and each problem and recall,
+over weeks of runs, dismissals and corrections.
+
+A run on 1.8 million machines takes 2 to 3 seconds, and about half a gigabyte of memory.
