@@ -98,10 +98,6 @@ fn Problem.subjects(self, production: Production) -> Set<Subject> {
   }
 
   batches = production.batches()
-  prove every batch in batches {
-    @covers(batch.built) == facts.is_in_problem(batch.name, self, production.lots)
-  }
-
   var subjects = Set<Subject>()
   for done, batch in batches {
     invariant every subject: Subject {

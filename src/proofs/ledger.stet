@@ -11,6 +11,5 @@ pub fn retracting_undoes_confirming(book: Ledger, problem: Problem) -> ProofOnly
   changed.confirm(problem) catch _ { return proof_only(identical(changed, book)) }
   changed.retract(problem.name)
   proof filter_all(book.problems.all, known => known.name != problem.name)
-  proof filter_join(book.problems.all, [problem], known => known.name != problem.name)
   proof_only(identical(changed, book))
 }
