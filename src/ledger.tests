@@ -88,8 +88,7 @@ test "a batch isn't corrected by the same rows in another order" {
   expect tally.batches == 1 and tally.corrected == []
 }
 
-// This is where the allowance for late claims stops. NOTES.md asks about it.
-test "if every claim takes 30 days, a fix that did nothing looks better until its claims arrive" {
+test "if every claim takes 30 days, a fix that did nothing is unclear until its claims arrive" {
   var ledger = Ledger.new(), claims = List<Claim>()
   for (first, count, failed) in [(0, 5, 15), (2000, 120, 15), (4000, 120, 115)] {
     for machine in first..first + count {
@@ -101,7 +100,7 @@ test "if every claim takes 30 days, a fix that did nothing looks better until it
   sales = List.filled_by(6000, machine => sale(machine, if machine < 4000 { 10 } else { 110 }))
   _ = ledger.run(Delivery { lots, sales, claims: claims[..125] }, day(130))
   ledger.confirm(problem("seal", "pump", 7, 100))
-  expect ledger.run(Delivery {}, day(130)).standings[0].fix?.progress == :better
+  expect ledger.run(Delivery {}, day(130)).standings[0].fix?.progress == :unclear
   expect ledger.run(Delivery { claims }, day(145)).standings[0].fix?.progress == :still_failing
 }
 

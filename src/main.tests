@@ -641,6 +641,170 @@ test "a fix is called better once its batches have served long enough" with scen
   })
 }
 
+// W02's pumps and heaters failed at 5 days old. W10 has a fix for both, but only the heater's
+// works. 199 of it were sold on 17 March, and the rest a day later. Returns the report.
+fn run_slow_claims() -> Text {
+  write_fleet(
+    [
+      "W01,2026-01-05,DW1000,DW1399",
+      "W02,2026-01-12,DW2000,DW2199",
+      "W10,2026-03-09,DW3000,DW3399",
+    ],
+    rows(1000, 400, "2026-01-19")
+      + rows(2000, 200, "2026-01-19")
+      + rows(3000, 199, "2026-03-17")
+      + rows(3199, 201, "2026-03-18"),
+    [],
+  )
+  claims = rows(1010, 2, "pump,2026-01-24,2026-02-23")
+    + rows(2000, 60, "pump,2026-01-24,2026-02-23")
+    + rows(2100, 80, "heater,2026-01-24,2026-02-13")
+    + rows(1020, 4, "heater,2026-01-24,2026-03-10")
+  write_file("claims", "serial,part,failed,received\n{claims}")
+  run_fleet("2026-04-06")
+}
+
+// Takes in the claims for 60 pumps, on the day that they arrive. Returns the report.
+fn run_pump_claims(first: Int, failed: Str, received: Str) -> Text {
+  claims = rows(first, 60, "pump,{failed},{received}")
+  write_file("claims", "serial,part,failed,received\n{claims}")
+  output("run --claims claims --as-of {received}")
+}
+
+test "a fix isn't called better before its claims can have arrived" with scenarios {
+  with_tool(() => {
+    expect run_slow_claims() == """
+      Warranty early warning, as of 2026-04-06
+      Cases: 2 new, 0 reopened, 0 worsening, 2 open in all
+
+      NEW: batch W02, heater
+        80 first failures in 200 machines sold, where earlier batches predict 2.00
+        Luck alone gives that many less than once in a million times
+        Serials DW2000 to DW2199: 80 failed, from DW2100 to DW2179
+
+      NEW: batch W02, pump
+        60 first failures in 200 machines sold, where earlier batches predict 1.00
+        Luck alone gives that many less than once in a million times
+        Serials DW2000 to DW2199: 60 failed, from DW2000 to DW2059
+
+      Taken in: 3 batches, 1,000 sales and 146 claims
+      In service: 1,000 machines, for 1,833 months in all
+      Claims: half arrive within 20 days, and 90% within 30
+
+      """
+    expect output("confirm seal pump --from 2026-01-12 --fixed 2026-03-09")
+      == "Confirming problem seal\n"
+    expect output("confirm wiring heater --from 2026-01-12 --fixed 2026-03-09")
+      == "Confirming problem wiring\n"
+    expect output("problems") == """
+      Problem seal: pump, in 1 batch built from 2026-01-12, fixed on 2026-03-09
+        Now: failing more often
+        60 first failures in 200 machines sold, where earlier batches predict 1.00
+        Luck alone gives that many less than once in a million times
+        Since the fix: can't tell yet
+        0 first failures in 400 machines sold, where earlier batches predict 0.20
+        Luck alone gives that many most of the time
+
+      Problem wiring: heater, in 1 batch built from 2026-01-12, fixed on 2026-03-09
+        Now: failing more often
+        80 first failures in 200 machines sold, where earlier batches predict 2.00
+        Luck alone gives that many less than once in a million times
+        Since the fix: can't tell yet
+        0 first failures in 400 machines sold, where earlier batches predict 0.40
+        Luck alone gives that many most of the time
+
+      """
+    expect output("run --as-of 2026-04-20") == """
+      Warranty early warning, as of 2026-04-20
+      Cases: 0 new, 0 reopened, 0 worsening, 0 open in all
+
+      Problem seal: pump, in 1 batch built from 2026-01-12, fixed on 2026-03-09
+        Now: failing more often
+        60 first failures in 200 machines sold, where earlier batches predict 1.00
+        Luck alone gives that many less than once in a million times
+        Since the fix: can't tell yet
+        0 first failures in 400 machines sold, where earlier batches predict 1.10
+        Luck alone gives that many most of the time
+
+      Problem wiring: heater, in 1 batch built from 2026-01-12, fixed on 2026-03-09
+        Now: failing more often
+        80 first failures in 200 machines sold, where earlier batches predict 2.00
+        Luck alone gives that many less than once in a million times
+        Since the fix: can't tell yet
+        0 first failures in 400 machines sold, where earlier batches predict 2.20
+        Luck alone gives that many most of the time
+
+      Taken in: 0 batches, 0 sales and 0 claims
+      In service: 1,000 machines, for 2,298 months in all
+      Claims: half arrive within 20 days, and 90% within 30
+
+      """
+
+    // "Failing more often" doesn't wait. Only 199 heaters were 5 days old on a settled day.
+    expect run_pump_claims(3000, "2026-03-22", "2026-04-21") == """
+      Warranty early warning, as of 2026-04-21
+      Cases: 1 new, 0 reopened, 0 worsening, 1 open in all
+
+      NEW: batch W10, pump
+        60 first failures in 400 machines sold, where earlier batches predict 1.36
+        Luck alone gives that many less than once in a million times
+        Serials DW3000 to DW3399: 60 failed, from DW3000 to DW3059
+
+      Problem seal: pump, in 1 batch built from 2026-01-12, fixed on 2026-03-09
+        Now: failing more often
+        60 first failures in 200 machines sold, where earlier batches predict 1.00
+        Luck alone gives that many less than once in a million times
+        Since the fix: failing more often
+        60 first failures in 400 machines sold, where earlier batches predict 1.36
+        Luck alone gives that many less than once in a million times
+
+      Problem wiring: heater, in 1 batch built from 2026-01-12, fixed on 2026-03-09
+        Now: failing more often
+        80 first failures in 200 machines sold, where earlier batches predict 2.00
+        Luck alone gives that many less than once in a million times
+        Since the fix: can't tell yet
+        0 first failures in 400 machines sold, where earlier batches predict 2.72
+        Luck alone gives that many most of the time
+
+      Taken in: 0 batches, 0 sales and 60 claims
+      In service: 1,000 machines, for 2,333 months in all
+      Claims: half arrive within 30 days, and 90% within 30
+
+      """
+    expect run_pump_claims(3200, "2026-03-23", "2026-04-22") == """
+      Warranty early warning, as of 2026-04-22
+      Cases: 0 new, 0 reopened, 1 worsening, 1 open in all
+
+      WORSENING: batch W10, pump
+        On 2026-04-21 it had 60, against 1.36 predicted
+        120 first failures in 400 machines sold, where earlier batches predict 1.95
+        Luck alone gives that many less than once in a million times
+        Serials DW3000 to DW3399: 120 failed, from DW3000 to DW3259
+
+      Problem seal: pump, in 1 batch built from 2026-01-12, fixed on 2026-03-09
+        Now: failing more often
+        60 first failures in 200 machines sold, where earlier batches predict 1.00
+        Luck alone gives that many less than once in a million times
+        Since the fix: failing more often
+        120 first failures in 400 machines sold, where earlier batches predict 1.95
+        Luck alone gives that many less than once in a million times
+
+      Problem wiring: heater, in 1 batch built from 2026-01-12, fixed on 2026-03-09
+        Now: failing more often
+        80 first failures in 200 machines sold, where earlier batches predict 2.00
+        Luck alone gives that many less than once in a million times
+        Since the fix: better
+        0 first failures in 400 machines sold, where earlier batches predict 3.89
+        Luck alone gives that many most of the time
+
+      Taken in: 0 batches, 0 sales and 60 claims
+      In service: 1,000 machines, for 2,365 months in all
+      Claims: half arrive within 30 days, and 90% within 30
+
+      """
+  })
+}
+
 test "batches with open cases count against a fix, until the part's next problem" with scenarios {
   with_tool(() => {
     _ = run_lasting_fault()
