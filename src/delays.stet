@@ -128,6 +128,13 @@ pub fn Delays.days_until(self, percent: Int) -> Int? {
   @shares.find_where(share => share * 100 >= percent * whole)
 }
 
+// A day is settled once it's this many days old, which is when 90% of its claims are in.
+pub spec fn Delays.settling_days(self) -> Int {
+  claim result >= 0
+
+  @shares.find_where(share => share >= 900_000) else 0
+}
+
 // If any claim has taken longer than so many days, then a day that recent doesn't count in full.
 // Nor does a day ever count for more than an earlier one.
 pub proof fn allows_for_slow_claims(

@@ -212,6 +212,47 @@ pub spec fn exposure_at(
   })
 }
 
+// A machine that was sold on this day was this old on a settled day.
+pub spec fn is_settled(sold: time.Date, age: Int, as_of: time.Date, late: Delays) -> Bool {
+  days_since_age(sold, age, as_of) >= late.settling_days()
+}
+
+// The sold machines that reached this age on a settled day.
+pub spec fn settled_machines_at(history: History, age: Int, as_of: time.Date, late: Delays) -> Int {
+  history.machines.count(machine => is_settled(machine.sold, age, as_of, late))
+}
+
+// The machines whose part first failed at this age, on a settled day, whenever their claims came.
+pub spec fn settled_failures_at(
+  history: History,
+  part: Str,
+  age: Int,
+  as_of: time.Date,
+  late: Delays,
+) -> Int {
+  history.failures.count(failure => {
+    failure.part == part and age_of(failure) == age and is_settled(failure.sold, age, as_of, late)
+  })
+}
+
+// A settled day adds just what it does to `exposure_at`, and a later day adds nothing.
+pub spec fn settled_exposure_at(
+  history: History,
+  part: Str,
+  age: Int,
+  as_of: time.Date,
+  late: Delays,
+) -> Int {
+  history.machines.sum(machine => {
+    if is_settled(machine.sold, age, as_of, late)
+        and not has_failed_before(history.failures, machine.serial, part, age) {
+      late.weight(days_since_age(machine.sold, age, as_of))
+    } else {
+      0
+    }
+  })
+}
+
 // The batch's first lot was built on or after the problem's first day, and before any fix.
 pub spec fn is_in_problem(batch: Str, problem: Problem, lots: [Lot]) -> Bool {
   (every lot in lots { lot.batch != batch or problem.from <= lot.built }) and any lot in lots {

@@ -35,6 +35,11 @@ pub spec fn sold_in(histories: [History], current: Study) -> Int {
   histories.sum(history => facts.machines_at(history, 0, current.as_of))
 }
 
+// How many of their machines reached this age on a settled day.
+pub spec fn settled_at(histories: [History], age: Int, current: Study) -> Int {
+  histories.sum(history => facts.settled_machines_at(history, age, current.as_of, current.delays))
+}
+
 spec fn are_days_of(days: [Experience], histories: [History], part: Str, current: Study) -> Bool {
   opaque
   days.size == current.young_days()
@@ -68,6 +73,29 @@ pub spec fn Judgement.compares(
     and @all_failures == failures_in(own, part)
     and identical(@evidence, verdict.weigh(@ages, current.policy))
     and @verdict == verdict.verdict_on(@sold, sold_in(earlier, current), @evidence, current.policy)
+}
+
+// It comes from comparing them by the same rules, but with only the settled days of each.
+pub spec fn Judgement.compares_settled(
+  self,
+  own: [History],
+  earlier: [History],
+  part: Str,
+  current: Study,
+) -> Bool {
+  opaque
+  @ages.size == current.young_days()
+    and (every age, pair in @ages {
+      current.is_settled_experience(pair.own, own, part, age)
+        and current.is_settled_experience(pair.earlier, earlier, part, age)
+    })
+    and identical(@evidence, verdict.weigh(@ages, current.policy))
+    and @verdict == verdict.verdict_on(
+      settled_at(own, 0, current),
+      settled_at(earlier, 0, current),
+      @evidence,
+      current.policy,
+    )
 }
 
 pub fn Pool.empty(current: Study, part: Str) -> Pool {

@@ -1,6 +1,7 @@
 // How each problem stands, with its batches judged together.
 import time
 import ./cohort { Cohort }
+import ./facts
 import ./fleet { History }
 import ./pool { Judgement, Pool }
 import ./problems { Problem, Problems }
@@ -169,6 +170,26 @@ fn Pools.standing(self, current: Study) -> Standing {
   claim if result.fix is some(fix) and fix.progress is :better {
     pool.sold_in(fixed_among(@seen, @problem, @problems), current) >= current.policy.min_machines
       and fix.unfixed.evidence.failures * 100 > fix.unfixed.evidence.expected.units
+  }
+
+  // Nor are they told unless settled days alone show it.
+  claim if result.fix is some(fix) and fix.progress is :better {
+    covered = covered_among(@seen, @problem)
+    fixed = fixed_among(@seen, @problem, @problems)
+    any judged: Judgement {
+      judged.compares_settled(covered, fixed, @problem.part, current) and judged.verdict is :excess
+    }
+  }
+
+  // By then, the minimum sample with the fix has had time to be heard of at an age when the covered
+  // batches failed.
+  claim if result.fix is some(fix) and fix.progress is :better {
+    covered = covered_among(@seen, @problem)
+    fixed = fixed_among(@seen, @problem, @problems)
+    any age in 0..current.young_days() {
+      covered.sum(history => facts.failures_at(history, @problem.part, age)) > 0
+        and pool.settled_at(fixed, age, current) >= current.policy.min_machines
+    }
   }
 
   Standing {

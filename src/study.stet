@@ -84,6 +84,21 @@ pub spec fn Study.is_experience(
       == histories.sum(history => facts.exposure_at(history, part, age, @as_of, @delays))
 }
 
+// The same, on settled days alone.
+pub spec fn Study.is_settled_experience(
+  self,
+  day: Experience,
+  histories: [History],
+  part: Str,
+  age: Int,
+) -> Bool {
+  day.machines == histories.sum(each => facts.settled_machines_at(each, age, @as_of, @delays))
+    and day.failures
+      == histories.sum(each => facts.settled_failures_at(each, part, age, @as_of, @delays))
+    and day.exposure
+      == histories.sum(each => facts.settled_exposure_at(each, part, age, @as_of, @delays))
+}
+
 // Each day of the batch's youth is set beside the same day of age in the earlier batches.
 pub spec fn Study.are_equal_ages(
   self,
