@@ -1,11 +1,7 @@
 # Notes
 
 ## Open questions about the spec
-- **Should "better" wait until the claims for the fixed batches can have arrived?** It doesn't here.
-  A day of service counts for at least a tenth (rule 3), even if none of its claims can be in yet.
-  Say that every claim takes 30 days, 120 pumps in 2,000 failed at 5 days old, and the fix did
-  nothing. Twenty days after 2,000 more are sold, the fix is "better". It turns to "failing more
-  often" when their claims arrive. It could instead stay at "can't tell yet" until then.
+None.
 
 ## Rules that must always hold
 1. A machine that hasn't been sold adds no time in service.
@@ -27,6 +23,9 @@
 11. `recall` lists every range of every covered batch exactly once, sold or not, whatever its
     verdict, and no others.
 12. Confirming a new problem and at once retracting it changes no answer.
+13. A fix is never "better" unless settled days alone show it. A day is settled if it's N or more
+    days before the last run's date, where N is from the report's "90% within N".
+14. Waiting for settled days changes nothing but turning "better" into "can't tell yet".
 
 ## Other rules
 - A serial is ASCII and ends in a digit. Its case doesn't matter, and nor do leading zeros in its

@@ -14,6 +14,9 @@ const least_share = 100_000
 // could speak for half of all claims. It speaks for at most this many.
 const most_spoken_for = 20
 
+// A day is settled once this percentage of its claims are in.
+pub const settled_percent = 90
+
 pub type Share = Int where least_share <= it <= whole
 
 // `shares[n]` is the share of claims that arrive within n days. Past its end, they all have.
@@ -126,6 +129,15 @@ pub fn Delays.share(self, days_ago: Size) -> Share {
 // claims to go by.
 pub fn Delays.days_until(self, percent: Int) -> Int? {
   @shares.find_where(share => share * 100 >= percent * whole)
+}
+
+// The same weights, but counted back from a day that's so many days ago.
+pub fn Delays.counted_from(self, days_ago: Size) -> Delays {
+  claim every before: Int {
+    result.weight(before) == if before < 0 { 0 } else { @weight(days_ago + before) }
+  }
+
+  Delays { shares: @shares[min(days_ago, @shares.size)..] }
 }
 
 // A day is settled once it's this many days old, which is when 90% of its claims are in.

@@ -253,6 +253,17 @@ pub spec fn settled_exposure_at(
   })
 }
 
+// `cut` is the same history, without the failures after this day.
+pub spec fn is_cut_from(cut: History, history: History, last_day: time.Date) -> Bool {
+  identical(cut, History { ..history, failures: cut.failures })
+    and cut.failures == history.failures.filter(failure => failure.failed <= last_day)
+}
+
+pub spec fn are_cut_from(cut: [History], histories: [History], last_day: time.Date) -> Bool {
+  cut.size == histories.size
+    and every at, history in histories { is_cut_from(cut[at], history, last_day) }
+}
+
 // The batch's first lot was built on or after the problem's first day, and before any fix.
 pub spec fn is_in_problem(batch: Str, problem: Problem, lots: [Lot]) -> Bool {
   (every lot in lots { lot.batch != batch or problem.from <= lot.built }) and any lot in lots {

@@ -87,6 +87,18 @@ pub fn Fleet.history(self, batch: Str) -> read History? {
   @histories.first_where(history => history.batch.name == batch)
 }
 
+// Keeps only the failures up to this day, whenever their claims came, and nothing that's unlinked.
+pub fn Fleet.until(self, last_day: time.Date) -> Fleet {
+  claim facts.are_cut_from(result.histories, @histories, last_day)
+
+  histories = @histories.map(history => History {
+    ..history,
+    failures: history.failures.filter(failure => failure.failed <= last_day),
+  })
+
+  Fleet { histories, unlinked_sales: [], unlinked_claims: [] }
+}
+
 fn sale_obstacle(production: Production, sale: Sale) -> Obstacle? {
   claim (result is none) == facts.is_possible(production.lots, sale)
 

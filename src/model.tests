@@ -96,9 +96,19 @@ fn World.shares(self) -> List<Int> {
   shares
 }
 
-// Returns how many machines have reached an age, their exposure on that day, and those that failed.
-fn World.at_age(self, lives: [Life], age: Int, shares: [Int]) -> (Int, Int, List<Int>) {
-  reached = lives.filter(life => life.start + age <= @today)
+// The days that it takes for 90% of claims to arrive.
+pub fn World.settling_days(self) -> Int { @shares().count(share => share < 900_000) }
+
+// Returns how many machines had reached an age by `last_day`, their exposure at that age, and those
+// that failed.
+fn World.at_age(
+  self,
+  lives: [Life],
+  age: Int,
+  shares: [Int],
+  last_day: Int,
+) -> (Int, Int, List<Int>) {
+  reached = lives.filter(life => life.start + age <= last_day)
   working = reached.filter(life => (life.failure_age else age) >= age)
   exposure = working.sum(life => shares[@today - life.start - age])
   (
@@ -152,20 +162,24 @@ pub fn World.baseline(self, day: Int, part: Str) -> List<Made> {
 // Returns none unless the part has failed young in this batch.
 pub fn World.figures(self, batch: Str, part: Str) -> Figures? {
   own = @lots.filter(lot => lot.batch == batch)
-  figures = @compare(own, @baseline(@built(batch), part), part)
+  figures = @compare(own, @baseline(@built(batch), part), part, @today)
   if figures.failed.size + figures.not_compared == 0 { none } else { figures }
 }
 
-pub fn World.compare(self, lots: [Made], baseline: [Made], part: Str) -> Figures {
+// Leaves out the sales, service and failures of the days after `last_day`.
+pub fn World.compare(self, lots: [Made], baseline: [Made], part: Str, last_day: Int) -> Figures {
   young_days = @policy.young_months * 30
-  own = @lives(lots, part)
-  earlier = @lives(baseline, part)
-  young = own.count(life => life.failure_age is some(age) and age < young_days)
+  own = @lives(lots, part).filter(life => life.start <= last_day)
+  earlier = @lives(baseline, part).filter(life => life.start <= last_day)
+  young = own.count(life => {
+    life.failure_age is some(age) and age < young_days and life.start + age <= last_day
+  })
+
   shares = @shares()
   var failed = List<Int>(), expected = 0.0, tries = 0, fair_share = 0.0
   for age in 0..young_days {
-    (_, exposure, ours) = @at_age(own, age, shares)
-    (reached, old_exposure, theirs) = @at_age(earlier, age, shares)
+    (_, exposure, ours) = @at_age(own, age, shares, last_day)
+    (reached, old_exposure, theirs) = @at_age(earlier, age, shares, last_day)
     if reached < @policy.min_machines or old_exposure == 0 or exposure == 0 { continue }
     failed.extend(ours)
     expected += F64(theirs.size) / F64(old_exposure) * F64(exposure)

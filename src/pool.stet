@@ -55,6 +55,15 @@ pub spec fn is_cohort_of(served: Cohort, history: History, current: Study) -> Bo
     and served.adds_up([history], Set(), current.delays, current.as_of)
 }
 
+spec fn Judgement.is_weighed(self, current: Study) -> Bool {
+  identical(@evidence, verdict.weigh(@ages, current.policy))
+    and @evidence.failures == @ages.sum(age => if verdict.is_compared(age, current.policy) {
+      age.own.failures
+    } else {
+      0
+    })
+}
+
 // It comes from comparing `own` with `earlier` at equal ages, by the rules for a batch.
 pub spec fn Judgement.compares(
   self,
@@ -71,7 +80,7 @@ pub spec fn Judgement.compares(
     })
     and @sold == sold_in(own, current)
     and @all_failures == failures_in(own, part)
-    and identical(@evidence, verdict.weigh(@ages, current.policy))
+    and @is_weighed(current)
     and @verdict == verdict.verdict_on(@sold, sold_in(earlier, current), @evidence, current.policy)
 }
 
@@ -89,7 +98,7 @@ pub spec fn Judgement.compares_settled(
       current.is_settled_experience(pair.own, own, part, age)
         and current.is_settled_experience(pair.earlier, earlier, part, age)
     })
-    and identical(@evidence, verdict.weigh(@ages, current.policy))
+    and @is_weighed(current)
     and @verdict == verdict.verdict_on(
       settled_at(own, 0, current),
       settled_at(earlier, 0, current),

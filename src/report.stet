@@ -1,6 +1,7 @@
 // What the engineers read after each run.
 import ./cases { Casebook, Change, Notice }
 import ./cohort
+import ./delays { settled_percent }
 import ./fleet { Failure, History }
 import ./ledger { Outcome, Tally }
 import ./pool { Judgement }
@@ -146,8 +147,10 @@ fn fleet_lines(current: Study, findings: Map<Subject, Finding>) -> Text {
   var text = "In service: {machines.with_noun("machine", "machines")}, "
   text.add("for {months.with_noun("month", "months")} in all\n")
 
-  if (current.delays.days_until(50), current.delays.days_until(90)) is (some(half), some(most)) {
-    text.add("Claims: half arrive within {half.with_noun("day", "days")}, and 90% within {most}\n")
+  late = current.delays
+  if (late.days_until(50), late.days_until(settled_percent)) is (some(half), some(most)) {
+    text.add("Claims: half arrive within {half.with_noun("day", "days")}, ")
+    text.add("and {settled_percent}% within {most}\n")
   }
 
   minimum = current.policy.min_machines

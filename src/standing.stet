@@ -1,4 +1,6 @@
 // How each problem stands, with its batches judged together.
+part proofs/standing
+
 import time
 import ./cohort { Cohort }
 import ./facts
@@ -14,8 +16,9 @@ pub table Progress | label: Str {
 }
 
 // `since` is how the batches with the fix compare with those from before the problem, and
-// `unfixed` is how the covered batches compare with those that have the fix.
-pub data Fix { progress: Progress, since: Judgement, unfixed: Judgement }
+// `unfixed` is how the covered batches compare with those that have the fix. `settled` is that
+// again, on settled days alone.
+pub data Fix { progress: Progress, since: Judgement, unfixed: Judgement, settled: Judgement }
 
 // `batches` counts those that the problem covers, and `now` is how they compare with earlier ones.
 pub data Standing { problem: Problem, batches: Int, now: Judgement, fix: Fix? }
@@ -61,9 +64,12 @@ spec fn Standing.is_right(
     and if @fix is some(fix) {
       fix.since.compares(fixed, earlier, @problem.part, current)
         and fix.unfixed.compares(covered, fixed, @problem.part, current)
+        and fix.settled.compares_settled(covered, fixed, @problem.part, current)
         and (fix.progress is :still_failing) == (fix.since.verdict is :excess)
         and (fix.progress is :better)
-          == (fix.since.verdict is not :excess and fix.unfixed.verdict is :excess)
+          == (fix.since.verdict is not :excess
+            and fix.unfixed.verdict is :excess
+            and fix.settled.verdict is :excess)
     }
 }
 
@@ -144,25 +150,39 @@ fn Pools.add(edit self, history: History, served: Cohort, left_out: Set<Subject>
   @seen = proof_only(@seen + [history])
 }
 
-// "Normal" isn't enough to call a fix better, since too little service looks normal too.
-fn Pools.fix(self, current: Study) -> Fix {
-  proved require identical(@study, current)
+// They have the same problem's batches as `all` does, but in a study of the settled days alone.
+spec fn Pools.are_settled_from(self, all: Pools, settled: Study) -> Bool {
+  @problem == all.problem
+    and @are_for(all.problems, settled, all.left_out)
+    and identical(@seen, settled.fleet.histories)
+    and settled.is_settled_from(all.study)
+}
+
+// "Normal" isn't enough to call a fix better, since too little service looks normal too. Nor are
+// recent days, which count for something even if none of their claims can be in. `cut` has this
+// problem's pools in `settled_days`.
+fn Pools.fix(self, current: Study, cut: Pools, settled_days: Study) -> Fix {
+  proved require identical(@study, current), identical(@seen, current.fleet.histories)
+  proved require cut.are_settled_from(self, settled_days)
 
   since = @fixed.against(@earlier, current)
   unfixed = @covered.against(@fixed, current)
+  settled = cut.covered.against(cut.fixed, settled_days)
+  proof goes_by_settled_days(settled, @problem, @problems, settled_days, current)
   progress: Progress = if since.verdict is :excess {
     :still_failing
-  } else if unfixed.verdict is :excess {
+  } else if unfixed.verdict is :excess and settled.verdict is :excess {
     :better
   } else {
     :unclear
   }
 
-  Fix { progress, since, unfixed }
+  Fix { progress, since, unfixed, settled }
 }
 
-fn Pools.standing(self, current: Study) -> Standing {
+fn Pools.standing(self, current: Study, cut: Pools, settled_days: Study) -> Standing {
   proved require identical(@study, current), identical(@seen, current.fleet.histories)
+  proved require cut.are_settled_from(self, settled_days)
   claim result.problem == @problem and result.is_right(@problems, current, @left_out)
 
   // Nobody is told that a fix worked before enough machines with it have been sold, or unless the
@@ -190,20 +210,33 @@ fn Pools.standing(self, current: Study) -> Standing {
       covered.sum(history => facts.failures_at(history, @problem.part, age)) > 0
         and pool.settled_at(fixed, age, current) >= current.policy.min_machines
     }
+  } by {
+    if result.fix is some(fix) {
+      has_settled_age(
+        fix.settled,
+        covered_among(@seen, @problem),
+        fixed_among(@seen, @problem, @problems),
+        @problem.part,
+        current,
+      )
+    }
   }
 
   Standing {
     problem: @problem,
     batches: @covered.batches,
     now: @covered.against(@earlier, current),
-    fix: if @problem.fixed is none { none } else { @fix(current) },
+    fix: if @problem.fixed is none { none } else { @fix(current, cut, settled_days) },
   }
 }
 
-pub fn of_all(problems: Problems, current: Study, left_out: Set<Subject>) -> List<Standing> {
-  claim are_standings(result, problems, current, left_out)
+fn pools_of(problems: Problems, current: Study, left_out: Set<Subject>) -> List<Pools> {
+  claim result.size == problems.all.size and every at, pools in result {
+    pools.problem == problems.all[at]
+      and pools.are_for(problems, current, left_out)
+      and identical(pools.seen, current.fleet.histories)
+  }
 
-  if problems.all.is_empty() { return [] }
   young_days = current.policy.young_months * cohort.days_per_month
   histories = current.fleet.histories
   var all = problems.all.map(problem => Pools.new(problem, problems, current, left_out))
@@ -229,5 +262,15 @@ pub fn of_all(problems: Problems, current: Study, left_out: Set<Subject>) -> Lis
     }
   }
 
-  all.map(pools => pools.standing(current))
+  all
+}
+
+pub fn of_all(problems: Problems, current: Study, left_out: Set<Subject>) -> List<Standing> {
+  claim are_standings(result, problems, current, left_out)
+
+  if problems.all.is_empty() { return [] }
+  settled_days = current.settled()
+  all = pools_of(problems, current, left_out)
+  cut = pools_of(problems, settled_days, left_out)
+  List.filled_by(all.size, at => all[at].standing(current, cut[at], settled_days))
 }

@@ -46,6 +46,17 @@ pub fn Study.new(take linked: Fleet, as_of: time.Date, policy: Policy) -> Study 
   Study { delays: delays.estimate(failures, as_of), fleet: linked, as_of, policy }
 }
 
+// The study of settled days alone. It ends on the last of them, but each has the weight and the
+// failures that it has now.
+pub fn Study.settled(self) -> Study {
+  claim result.is_settled_from(self)
+
+  // With no claims to go by, there's nothing to wait for.
+  wait = @delays.days_until(delays.settled_percent) else 0
+  as_of = @as_of.plus_days(-wait) else panic("some failure is at least that old")
+  Study { fleet: @fleet.until(as_of), delays: @delays.counted_from(wait), as_of, policy: @policy }
+}
+
 // The delays are learned from every first failure, in any batch.
 pub spec fn Study.allows_for_delays(self) -> Bool {
   @delays.is_estimate_from(@fleet.histories.flat_map(history => history.failures), @as_of)

@@ -210,7 +210,7 @@ fn change_problems(edit world: World, edit book: Ledger, edit rng: random.Rng) {
 }
 
 fn expect_judgement(world: World, judged: Judgement, lots: [Made], baseline: [Made], part: Str) {
-  figures = world.compare(lots, baseline, part)
+  figures = world.compare(lots, baseline, part, world.today)
   figures.expect_verdict(judged.verdict, judged.evidence, world.policy)
   expect judged.sold == figures.sold
   expect judged.all_failures == lots.sum(made => world.failed_machines(made, part).size)
@@ -229,9 +229,13 @@ fn expect_standing(world: World, fault: Fault, found: Standing) {
   since = world.built_between(fixed, later.map(other => other.from).min())
   expect_judgement(world, fix.since, since, earlier, fault.part)
   expect_judgement(world, fix.unfixed, covered, since, fault.part)
+  world.compare(covered, since, fault.part, world.today - world.settling_days())
+    .expect_verdict(fix.settled.verdict, fix.settled.evidence, world.policy)
   expect (fix.progress is :still_failing) == (fix.since.verdict is :excess)
   expect (fix.progress is :better)
-    == (fix.since.verdict is not :excess and fix.unfixed.verdict is :excess)
+    == (fix.since.verdict is not :excess
+      and fix.unfixed.verdict is :excess
+      and fix.settled.verdict is :excess)
 }
 
 fn expect_recall(world: World, fault: Fault, printed: Str) {

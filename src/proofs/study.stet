@@ -94,3 +94,14 @@ spec fn Study.are_among_first(self, findings: Map<Subject, Finding>, count: Int)
     every at, history in @fleet.histories { at < count or history.batch.name != subject.batch }
   }
 }
+
+// It ends on `current`'s last settled day, and keeps the weights and the failures up to then.
+pub spec fn Study.is_settled_from(self, current: Study) -> Bool {
+  wait = current.delays.settling_days()
+  @policy == current.policy
+    and time.days_between(@as_of, current.as_of) == wait
+    and facts.are_cut_from(@fleet.histories, current.fleet.histories, @as_of)
+    and every ago: Int {
+      @delays.weight(ago) == if ago < 0 { 0 } else { current.delays.weight(wait + ago) }
+    }
+}
