@@ -73,3 +73,23 @@ test "a fix that worked is better once claims for the same ages could have arriv
   var rng = random.new(seed)
   expect answers(draw_fates(edit rng, last_age, slowest), [], [2 + last_age + slowest]) == [:better]
 }
+
+fn fail_at_five_days(count: Size, delay: Int) -> List<Fate> {
+  List.filled(count, Fate { age: 5, delay })
+}
+
+test "a good fix waits until the minimum sample has reached the failing age on a settled day" {
+  // The second day's sales bring it to 200, and they're 5 days old on day 6.
+  expect answers(fail_at_five_days(30, 30), [], [35, 36]) == [:unclear, :better]
+}
+
+// These two are where the wait stops. README.md admits both, and NOTES.md asks about the second.
+test "a fix that did nothing looks better for a while if its claims are slower than any so far" {
+  expect answers(fail_at_five_days(30, 10), fail_at_five_days(30, 30), [15, 16, 37])
+    == [:unclear, :better, :unclear]
+}
+
+test "it does too if its claims are all among the slowest tenth" {
+  covered = fail_at_five_days(28, 10) + fail_at_five_days(2, 30)
+  expect answers(covered, fail_at_five_days(30, 30), [15, 16, 37]) == [:unclear, :better, :unclear]
+}
