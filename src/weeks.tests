@@ -11,7 +11,7 @@ import ./pool { Judgement }
 import ./recall
 import ./report
 import ./samples { day, lot, problem, sale, visit }
-import ./standing { Progress, Standing }
+import ./standing { Fix, Progress, Standing }
 import ./study { Finding, Subject }
 import ./views
 
@@ -272,7 +272,7 @@ fn expect_problems(world: World, book: Ledger, standings: [Standing], report_tex
 }
 
 // All that the engineers were told of cases and of fixes.
-data Heard { news: List<News> = [], progress: List<Progress> = [] }
+data Heard { news: List<News> = [], fixes: List<Fix> = [] }
 
 fn follow_weeks(seed: u64, has_problems: Bool) -> Heard {
   var rng = random.new(seed), book = Ledger.new(), heard = Heard {}
@@ -327,7 +327,7 @@ fn follow_weeks(seed: u64, has_problems: Bool) -> Heard {
 
     expect_verdicts(world, outcome.findings, printed, views.batch_list(book))
     expect_problems(world, book, outcome.standings, printed)
-    heard.progress.extend(outcome.standings.filter_map(each => each.fix?.progress))
+    heard.fixes.extend(outcome.standings.filter_map(each => each.fix))
     expect book.casebook.cases.size == model_cases.size
     for subject in model_cases.keys() {
       edit case = model_cases[subject]
@@ -362,11 +362,12 @@ test "these weeks are busy enough to open, worsen and reopen cases" {
   for kind in News.all { expect heard.count(each => each == kind) >= 10 }
 }
 
-test "their problems are busy enough for fixes to get each answer" {
-  var heard = List<Progress>()
+test "their problems are busy enough for fixes to get each answer, and for some to wait" {
+  var heard = List<Fix>()
   for seed in 0..100 {
-    heard.extend(follow_weeks(u64(seed), has_problems: true).progress)
+    heard.extend(follow_weeks(u64(seed), has_problems: true).fixes)
   }
 
-  for kind in Progress.all { expect heard.count(each => each == kind) >= 10 }
+  for kind in Progress.all { expect heard.count(fix => fix.progress == kind) >= 10 }
+  expect heard.count(fix => fix.progress is :unclear and fix.unfixed.verdict is :excess) >= 10
 }

@@ -2,8 +2,8 @@
 """Feeds the built program a made-up maker's files, in which one batch has a bad pump.
 
 It has to find that batch while it's young, and raise few other cases. In a second fleet the fault
-is never mended, in a third it's confirmed and fixed, and a fourth, much larger one tries it at real
-size.
+is never mended, in a third it's confirmed and fixed, and in a fourth the claims come monthly. A
+last, much larger one tries it at real size.
 """
 import collections
 import datetime
@@ -125,6 +125,40 @@ def with_confirmed_fault():
     assert "Since the fix: failing more often" in output("confirmed", "problems")
 
 
+def monthly_fleet(claims_day, bad_weeks):
+    """Pumps fail in their first 10 days, and all the dealers send their claims every 30 days."""
+    rng = random.Random(1)
+    rows = collections.defaultdict(list)
+    for week in range(36):
+        built, first = week * 7, week * 300
+        rows["batches"].append((built, f"W{week},{date(built)},DW{first},DW{first + 299}"))
+        for number in range(first, first + 300):
+            sold = built + 7 + rng.randrange(14)
+            rows["sales"].append((sold, f"DW{number},{date(sold)}"))
+            if rng.random() < (0.1 if week in bad_weeks else 0.005):
+                failed = sold + rng.randrange(10)
+                received = failed + (claims_day - failed) % 30 + 5
+                rows["claims"].append((received, f"DW{number},pump,{date(failed)},{date(received)}"))
+    return rows
+
+
+def with_monthly_claims():
+    for claims_day in range(0, 30, 5):
+        for mended, last_answer in [(36, "failing more often"), (20, "better")]:
+            rows, folder = monthly_fleet(claims_day, range(8, mended)), f"monthly-{claims_day}-{mended}"
+            run(folder, rows, -1, 20 * 7)
+            output(folder, "confirm", "seal", "pump", "--from", date(8 * 7), "--fixed", date(20 * 7))
+            reports = [run(folder, rows, week * 7 - 7, week * 7)[0] for week in range(21, 36)]
+            answers = re.findall(r"Since the fix: (.*)", "".join(reports))
+            changes = [answer for answer, _ in itertools.groupby(answers)]
+
+            # "Failing more often" doesn't wait, so a month's claims at once can give it for a while.
+            # That happens to one useless fix here, and to one good one.
+            is_brief = (claims_day, mended) in [(5, 36), (20, 20)]
+            brief = ["failing more often", "can't tell yet"] if is_brief else []
+            assert changes == ["can't tell yet", *brief, last_answer], (folder, changes)
+
+
 def at_real_size():
     rows = make_fleet(weeks=260, size=8000, bad_weeks=[240])
     report, first_seconds = run("large", rows, -1, 259 * 7)
@@ -139,8 +173,12 @@ def at_real_size():
     assert sold == sum(day <= 261 * 7 for day, _ in rows["sales"])
     print(f"a week with a problem took {seconds:.1f} s")
 
+    output("large", "confirm", "all", "pump", "--from", date(240 * 7), "--fixed", date(241 * 7))
+    assert "Since the fix: better" in output("large", "problems")
+
 
 week_by_week()
 with_lasting_fault()
 with_confirmed_fault()
+with_monthly_claims()
 at_real_size()
