@@ -1,7 +1,12 @@
 # Notes
 
 ## Open questions about the spec
-None.
+- **Should "better" also wait for the slowest tenth of claims?** It doesn't here, so a useless fix can
+  be "better" though its claims are no slower than some already seen. Say that 93% of claims take 10
+  days and the rest take 30. Then N is 10, and a fix whose claims all take 30 is "better" for 20 days.
+  It also happened for a week in 1 of 10 simulations with 2,000 machines a week, in which all dealers
+  sent their claims on the same day each month. N could instead be the longest delay seen, but then
+  one very late claim would hold up every fix.
 
 ## Rules that must always hold
 1. A machine that hasn't been sold adds no time in service.
@@ -68,6 +73,8 @@ None.
 - A covered part whose failures aren't compared keeps its "No verdict" line in the report.
 - "Since the fix" has figures only if those batches, and the ones before the problem, each have the
   minimum sample. It can be "better" without them.
+- "Since the fix" is worked out afresh each time. It can go back to "can't tell yet" from "better", as
+  when N grows, and from "failing more often", as between one month's claims and the next.
 - `recall` counts only linked sales and failures. It quotes a cell where CSV needs that, and changes
   none.
 - A damaged ledger is refused, and left as it is. In one from before ledgers had a checksum, only

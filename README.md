@@ -72,7 +72,15 @@ can't overlap.
   out. The minimum sample applies to their total.
 - **Since the fix** judges all the batches from `--fixed` until the part's next problem, against the
   same earlier ones. It says "failing more often" if they are. Otherwise it says "better" if the
-  covered batches fail more often than these do, by the rules for a case, and else "can't tell yet".
+  covered batches fail more often than these do, by the rules for a case, both on all days and on
+  settled days alone. Until then it says "can't tell yet".
+- **The wait for "better"** is there because a lack of claims means little until they've had time to
+  arrive. A day is *settled* if it's N or more days before the last run's date, where N is from the
+  report's "90% within N". The comparison on settled days leaves out later service and failures on
+  both sides, and its minimum sample counts only machines that were sold, or reached that age, on a
+  settled day. A settled day keeps its weight, and its failures count however recently their claims
+  came. So a good fix is recognized some weeks later. "Failing more often" doesn't wait, and the
+  printed figures include every day.
 - **A covered part** still gets its own verdict, but later batches aren't compared with it, and runs
   don't open, reopen or worsen its case. Only `show` and `cases --all` have that case. Once it's no
   longer covered, the next run gives any notice that's due.
@@ -90,7 +98,9 @@ can't overlap.
 - A day of service counts for at least a tenth, so a young batch looks better than it is if almost
   no claim is prompt. When all take 30 days, one that's 35 days old and twice as bad looks 1.25 times
   as bad, and the gap closes as it ages. Nothing is allowed for delays longer than any seen so far.
-  In the same way, a fix that did nothing can be called "better" until its claims arrive.
+- A fix can still look better than it is if its claims are slower than any seen so far. It can also
+  if they're all among the slowest tenth, since N goes by all parts' claims together. That can happen
+  to a part whose claims are unusually slow, or just before a month's claims arrive at once.
 
 ## How it decides
 For each day of age, the earlier batches give a rate of first failures. Applying those rates to a
@@ -154,9 +164,12 @@ src/facts.stet has the terms that the claims use.
 - **Problems.** No two have the same name, or overlap for one part. Confirming a new one and at once
   retracting it leaves the ledger as it was, and so does either command if it's refused. A run
   changes no case of a part that's covered. It judges each problem and its fix by just the batches
-  that "Problems" names, and the report has a block for each. A fix is never "better" before the
-  minimum sample of machines with it have been sold. The blocks' wording and order, and leaving
-  covered cases out of `cases` and "open in all", are only tested.
+  that "Problems" names, and the report has a block for each. The blocks' wording and order, and
+  leaving covered cases out of `cases` and "open in all", are only tested.
+- **Fixes.** A fix is "better" just when "Problems" says, and so never unless settled days alone show
+  it. By then, the minimum sample of machines with it have reached, on a settled day, an age at which
+  the covered batches had a failure. "Now", "failing more often" and the figures go by all days, so
+  waiting only turns "better" into "can't tell yet". That the report prints the same N is only tested.
 - **Recalls.** `recall` finds each range of each covered batch exactly once, and no others. Their
   order, dates and counts, and writing them as CSV, are only tested.
 - **Serial ranges.** The report has every notice, with a line for each range of its batch. Each
