@@ -101,6 +101,8 @@ can't overlap.
 - A fix can still look better than it is if its claims are slower than any seen so far. It can also
   if they're all among the slowest tenth, since N goes by all parts' claims together. That can happen
   to a part whose claims are unusually slow, or just before a month's claims arrive at once.
+- The allowance for late claims takes them to arrive steadily. Just after a month's claims arrive at
+  once, a young batch looks worse than it is, and a good fix can briefly be "failing more often".
 
 ## How it decides
 For each day of age, the earlier batches give a rate of first failures. Applying those rates to a
@@ -162,10 +164,10 @@ src/facts.stet has the terms that the claims use.
   often" gives one, and that needs more failures than were predicted. That running again straight
   away finds the same, and so gives no notice, is only tested.
 - **Problems.** No two have the same name, or overlap for one part. Confirming a new one and at once
-  retracting it leaves the ledger as it was, and so does either command if it's refused. A run
-  changes no case of a part that's covered. It judges each problem and its fix by just the batches
-  that "Problems" names, and the report has a block for each. The blocks' wording and order, and
-  leaving covered cases out of `cases` and "open in all", are only tested.
+  retracting it leaves the ledger as it was, and so does either command if it's refused. A run changes
+  no case of a part that's covered. It judges each problem and its fix by just the batches that
+  "Problems" names, and the report has a block for each. The blocks' wording and order, and leaving
+  covered cases out of `cases` and "open in all", are only tested.
 - **Fixes.** A fix is "better" just when "Problems" says, and so never unless settled days alone show
   it. By then, the minimum sample of machines with it have reached, on a settled day, an age at which
   the covered batches had a failure. "Now", "failing more often" and the figures go by all days, so
