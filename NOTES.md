@@ -1,12 +1,13 @@
 # Notes
 
 ## Open questions about the spec
-- **Should "better" also wait for the slowest tenth of claims?** It doesn't here, so a useless fix can
-  be "better" though its claims are no slower than some already seen. Say that 93% of claims take 10
-  days and the rest take 30. Then N is 10, and a fix whose claims all take 30 is "better" for 20 days.
-  It also happened for a week in 1 of 10 simulations with 2,000 machines a week, in which all dealers
-  sent their claims on the same day each month. N could instead be the longest delay seen, but then
-  one very late claim would hold up every fix.
+- **Should a merge keep an open case, if the other name's case in that batch is dismissed?** The
+  ticket only says what happens if both are open. Rule 5 decides it here, so the joined case is the
+  dismissed one, even if it was only dismissed as a duplicate. A run reopens it by the usual rule, for
+  which a claim under either name since the dismissal is enough.
+- **Is it right to refuse a merge that would make two problems overlap?** The ticket has NAME's
+  problems carry on under PART, but rule 17 doesn't let both. Joining or dropping one couldn't be
+  undone, so the engineer has to retract one, or change its dates, first.
 
 ## Rules that must always hold
 1. A machine that hasn't been sold adds no time in service.
@@ -31,6 +32,9 @@
 13. A fix is never "better" unless settled days alone show it. A day is settled if it's N or more
     days before the last run's date, where N is from the report's "90% within N".
 14. Waiting for settled days changes nothing but turning "better" into "can't tell yet".
+15. Once merged, two names are one part in every answer, whichever a claim used and whenever it came.
+16. A merge that's refused changes nothing.
+17. Two problems for one part never overlap.
 
 ## Other rules
 - A serial is ASCII and ends in a digit. Its case doesn't matter, and nor do leading zeros in its
@@ -52,11 +56,18 @@
 - A sale or a claim that can't be linked is kept, and counts once it can be.
 - A repair before the sale isn't a failure in service, and doesn't hide a later one.
 - A claim is the same claim if its serial, part and day of failure are. Its earliest `received` holds.
+  So a merge makes one claim of a visit that was sent under both names, and it counts as taken in when
+  the first of them was.
 - An age is compared only if the minimum sample of earlier machines has reached it. Failures at other
   ages never count towards a case, but the serial ranges and `show` have them all.
 - A case is worsening if it's still failing more often, has more failures than when it was last
   reported, and is at least one whole failure further above the prediction.
-- A case stays open until it's dismissed, even if its batch comes to look normal.
+- A case stays open until it's dismissed, or a merge keeps the other name's, even if its batch comes
+  to look normal.
+- If both names of a merge have a case in one batch, a dismissed one is kept over an open one. Of two
+  that are dismissed, it's the one that was dismissed with more claims in. Otherwise it's PART's.
+- A case that's kept in a merge has its place in the list, and the figures that it was last reported
+  with. So the joined figures can make it worsening in the next run.
 - A dismissed case reopens if it's still failing more often, and counts a machine whose first claim
   for a failure of that part in service was taken in after the dismissal. A repeat visit, or a claim
   that was waiting to be linked, isn't enough.
@@ -67,6 +78,8 @@
   problem may begin on the day that another is fixed, and its dates may be in the future.
 - A problem that's replaced keeps its place in the list. One that's retracted and confirmed again
   goes last.
+- `merge` prints the parts that its names stand for, which aren't those typed if one is already merged.
+  A name that no claim has used is refused as that, even if it's given twice.
 - A name for `confirm` that's blank, or isn't one line, is a wrong command line, as a reason is.
 - `problems` prints "No problems" even before the first run.
 - A covered part's open case can still be dismissed, and is then dismissed once it's uncovered.
