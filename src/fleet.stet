@@ -387,7 +387,9 @@ fn add_failures(
 }
 
 pub fn link(production: Production, records: Records) -> Fleet {
-  claim every history in result.histories { numbered_below(history.failures, records.claims.size) }
+  claim every history in result.histories {
+    numbered_below(history.failures, records.next_number())
+  }
 
   // Only machines with a registered sale are counted.
   claim machines_in(result.histories) == first_sales(production, records.sales).size

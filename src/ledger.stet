@@ -31,9 +31,10 @@ pub type Ledger {
   }
   // A claim that's new is numbered after all that were known, so it does look additional.
   claim every method {
-    old @records.claims.size <= @records.claims.size and every visit, receipt in @records.claims {
-      (old @records.claims).has(visit) or receipt.number >= old @records.claims.size
-    }
+    (old @records).next_number() <= @records.next_number()
+      and every visit, receipt in @records.claims {
+        (old @records.claims).has(visit) or receipt.number >= (old @records).next_number()
+      }
   }
   // A dismissed case stays as it is, until a later claim tells of a new failure of its own part in
   // its own batch.
@@ -207,7 +208,7 @@ pub fn Ledger.run(edit self, delivery: Delivery, as_of: time.Date) -> Outcome {
 
   // Until the ledger gains a claim, a dismissed case stays dismissed, whatever else has changed.
   claim every subject, was in old @casebook.cases {
-    if was.dismissal?.claims_known == @records.claims.size { @casebook.cases.get(subject) == was }
+    if was.dismissal?.claims_known == @records.next_number() { @casebook.cases.get(subject) == was }
   }
 
   // A batch with fewer registered sales than the minimum gets no verdict, and no case of its opens
@@ -307,7 +308,7 @@ pub fn Ledger.run(edit self, delivery: Delivery, as_of: time.Date) -> Outcome {
 fn Ledger.study_on(self, as_of: time.Date) -> Study {
   claim @is_studied_by(result, as_of)
   claim every history in result.fleet.histories {
-    every failure in history.failures { failure.claim_number < @records.claims.size }
+    every failure in history.failures { failure.claim_number < @records.next_number() }
   }
 
   Study.new(fleet.link(@production, @records), as_of, @policy)
@@ -322,11 +323,11 @@ pub fn Ledger.study(self) -> Study {
 
 pub fn Ledger.dismiss(edit self, subject: Subject, reason: Str, today: time.Date) {
   claim if succeeds {
-    @casebook.cases.get(subject)?.dismissal?.claims_known == @records.claims.size
+    @casebook.cases.get(subject)?.dismissal?.claims_known == @records.next_number()
   }
 
   if @as_of is none { fail NoRunYet {} }
-  @casebook.dismiss(subject, Dismissal { on: today, reason, claims_known: @records.claims.size })
+  @casebook.dismiss(subject, Dismissal { on: today, reason, claims_known: @records.next_number() })
 }
 
 // A mistyped part would otherwise be called normal.

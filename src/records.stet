@@ -12,15 +12,21 @@ pub data Visit { serial: Serial, part: Text, failed: time.Date }
 // how a dismissed case tells which ones are additional.
 pub data Receipt { number: Size, received: time.Date }
 
+// `joined` counts the claims that a merge has made one with another. Their numbers aren't used
+// again.
 pub type Records {
   pub readonly sales: Set<Sale> = Set(),
   pub readonly claims: Map<Visit, Receipt> = Map(),
+  pub readonly joined: Size = 0,
 }
-  claim every _, receipt in @claims { receipt.number < @claims.size }
+  claim every _, receipt in @claims { receipt.number < @claims.size + @joined }
 
 pub Records is Bytes
 
 pub fn Records.new() -> Records { Records {} }
+
+// The number that the next new claim will get.
+pub fn Records.next_number(self) -> Int { @claims.size + @joined }
 
 // Returns false if the registration was already known.
 pub fn Records.add_sale(edit self, sale: Sale) -> ignorable Bool {
@@ -40,8 +46,8 @@ pub fn Records.add_claim(edit self, visit: Visit, received: time.Date) -> ignora
     other == visit or @claims.get(other) == (old @claims).get(other)
   }
 
-  claim @claims.size == old @claims.size + Int(result)
-  claim if result { @claims.get(visit)?.number == old @claims.size }
+  claim @next_number() == (old self).next_number() + Int(result)
+  claim if result { @claims.get(visit)?.number == (old self).next_number() }
   claim every known, receipt in old @claims { @claims.get(known)?.number == receipt.number }
   claim @claims.get(visit)?.received
     == if (old @claims).get(visit) is some(was) and was.received < received {
@@ -55,6 +61,46 @@ pub fn Records.add_claim(edit self, visit: Visit, received: time.Date) -> ignora
     return false
   }
 
-  @claims[visit] = Receipt { number: @claims.size, received }
+  @claims[visit] = Receipt { number: @next_number(), received }
   true
+}
+
+pub spec fn Visit.after_merge(self, name: Str, part: Str) -> Visit {
+  if @part == name { Visit { ..self, part } } else { self }
+}
+
+// Files the claims for `name` under `part`. Two for the same visit become one, as if the later had
+// been sent again.
+pub fn Records.merge(edit self, name: Str, part: Str) {
+  claim identical(@sales, old @sales) and @next_number() == (old self).next_number()
+
+  // No claim is lost, or comes to look later than it was.
+  claim every visit, was in old @claims {
+    @claims.get(visit.after_merge(name, part)) is some(receipt)
+      and receipt.number <= was.number
+      and receipt.received <= was.received
+  }
+
+  // No claim is made up, and nor is its number or its date.
+  claim every visit, receipt in @claims {
+    (any known, was in old @claims {
+      known.after_merge(name, part) == visit and was.number == receipt.number
+    })
+      and any known, was in old @claims {
+        known.after_merge(name, part) == visit and was.received == receipt.received
+      }
+  }
+
+  var claims = Map<Visit, Receipt>()
+  for visit, receipt in @claims {
+    filed = if visit.part == name { Visit { ..visit, part } } else { visit }
+    known = claims.get(filed) else receipt
+    claims[filed] = Receipt {
+      number: min(known.number, receipt.number),
+      received: if receipt.received < known.received { receipt.received } else { known.received },
+    }
+  }
+
+  @joined += @claims.size - claims.size
+  @claims = claims
 }
