@@ -218,3 +218,55 @@ pub fn Casebook.dismiss(edit self, subject: Subject, dismissal: Dismissal) {
   if case.dismissal is not none { fail Refusal.already_dismissed }
   case.dismissal = dismissal
 }
+
+// Whether a merge keeps this case over the other name's. A dismissal has to hold until a claim
+// comes in after it, so it outranks an open case, and an earlier dismissal.
+fn Case.outranks(self, other: Case) -> Bool {
+  dismissal = @dismissal else return false
+  theirs = other.dismissal else return true
+  dismissal.claims_known > theirs.claims_known
+}
+
+// Moves the cases for `name` to `part`. A batch that has both keeps the one for `part`, unless the
+// other outranks it.
+pub fn Casebook.merge(edit self, name: Str, part: Str) {
+  require name != part
+  claim every subject: Subject {
+    @cases.get(subject)
+      == if subject.part == name {
+        none
+      } else if subject.part == part {
+        kept_of(
+          (old @cases).get(Subject { batch: subject.batch, part: name }),
+          (old @cases).get(subject),
+        )
+      } else {
+        (old @cases).get(subject)
+      }
+  }
+
+  var cases = Map<Subject, Case>()
+  for subject, case in @cases {
+    joined = Subject { batch: subject.batch, part }
+    if subject.part == name {
+      if @cases.get(joined) is some(rival) and not case.outranks(rival) { continue }
+      cases[joined] = case
+    } else {
+      rival = @cases.get(Subject { batch: subject.batch, part: name })
+      if subject == joined and rival is some(other) and other.outranks(case) { continue }
+      cases[subject] = case
+    }
+  }
+
+  @cases = cases
+}
+
+// The case that a batch is left with, if it had these for a merge's two names.
+pub spec fn kept_of(of_name: Case?, of_part: Case?) -> Case? {
+  (some(moved), some(own)) = (of_name, of_part) else return of_part else of_name
+  match (moved.dismissal, own.dismissal) {
+    (none, _) => own
+    (some(_), none) => moved
+    (some(a), some(b)) => if a.claims_known > b.claims_known { moved } else { own }
+  }
+}

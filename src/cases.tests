@@ -78,3 +78,56 @@ test "only an open case can be dismissed" {
   book.dismiss(pump, dismissal_after(5))
   expect book.dismiss(pump, dismissal_after(6)) fails :already_dismissed
 }
+
+// Each case is a batch, a part, the day that it opened, and the claims known at any dismissal.
+fn casebook_of(cases: [(Str, Str, Int, Size?)]) -> Casebook {
+  var book = Casebook.new()
+  for (batch, part, opened, claims_known) in cases {
+    book.cases[Subject { batch, part }] = Case {
+      opened: day(opened),
+      reported: Reported { on: day(opened + 1), failures: opened, expected: 1 },
+      dismissal: claims_known.map(count => dismissal_after(count)),
+    }
+  }
+
+  book
+}
+
+test "a merge moves a name's cases to the part, in their places and with their dates" {
+  var book = casebook_of([
+    ("A", "drain", 1, 5),
+    ("A", "door", 2, none),
+    ("B", "drain", 3, none),
+    ("C", "pump", 4, none),
+  ])
+  book.merge("drain", "pump")
+  wanted = casebook_of([
+    ("A", "pump", 1, 5),
+    ("A", "door", 2, none),
+    ("B", "pump", 3, none),
+    ("C", "pump", 4, none),
+  ])
+  expect book.cases.entry_list() == wanted.cases.entry_list()
+}
+
+test "of two cases in one batch a merge keeps the part's, unless it would lose the last dismissal" {
+  choices: List<(Size?, Size?, Bool)> = [
+    (none, none, true),
+    (none, 5, true),
+    (5, none, false),
+    (5, 6, true),
+    (5, 5, true),
+    (6, 5, false),
+  ]
+  (of_name, of_part, keeps_parts) = each(choices)
+  var book =
+    casebook_of([("B", "drain", 1, of_name), ("B", "door", 2, none), ("B", "pump", 3, of_part)])
+  book.merge("drain", "pump")
+  wanted = if keeps_parts {
+    casebook_of([("B", "door", 2, none), ("B", "pump", 3, of_part)])
+  } else {
+    casebook_of([("B", "pump", 1, of_name), ("B", "door", 2, none)])
+  }
+
+  expect book.cases.entry_list() == wanted.cases.entry_list()
+}
