@@ -16,7 +16,7 @@ pub type Problems { pub readonly all: List<Problem> = [] }
 
 pub Problems is Bytes
 
-pub type Refusal = unknown | fixed_too_soon | overlaps(Text)
+pub type Refusal = unknown | fixed_too_soon | overlaps(Text) | would_overlap(Text, Text)
 
 pub Refusal is Shown {
   fn text(self) -> Text {
@@ -24,6 +24,8 @@ pub Refusal is Shown {
       :unknown => "there's no problem with that name"
       :fixed_too_soon => "--fixed must be after --from"
       :overlaps(name) => "those dates overlap problem {name}, for the same part"
+      :would_overlap(a, b) =>
+        "problem {a} would overlap problem {b}, so retract one or change its dates"
     }
   }
 }
@@ -89,6 +91,33 @@ pub fn Problems.retract(edit self, name: Str) {
 
   if @all.all(known => known.name != name) { fail Refusal.unknown }
   @all.retain(known => known.name != name)
+}
+
+// Moves the problems for `name` to `part`, unless that would give it two that overlap.
+pub fn Problems.merge(edit self, name: Str, part: Str) {
+  require name != part
+  claim fails == any moved in old @all {
+    moved.part == name and any own in old @all {
+      own.part == part and not is_fixed_by(moved, own.from) and not is_fixed_by(own, moved.from)
+    }
+  }
+
+  claim if fails { identical(self, old self) }
+  claim if succeeds {
+    @all.size == old @all.size and every at, was in old @all {
+      @all[at] == Problem { ..was, part: if was.part == name { part } else { was.part } }
+    }
+  }
+
+  for problem in @all {
+    if problem.part != name { continue }
+    moved = Problem { ..problem, part }
+    if @all.first_where(own => own.overlaps(moved)) is some(own) {
+      fail Refusal.would_overlap(moved.name, own.name)
+    }
+  }
+
+  @all = @all.map(known => if known.part == name { Problem { ..known, part } } else { known })
 }
 
 fn Problem.subjects(self, production: Production) -> Set<Subject> {

@@ -44,3 +44,21 @@ test "a problem is refused just if it covers no day, or a day that another does 
     expect problems.all.last() == new
   }
 }
+
+test "a merge moves a name's problems to the part, unless two would cover the same day" {
+  from = each(0..6)
+  moved = problem("moved", "drain", from, each(none, some(from + each(1, 5))))
+  own = problem("own", "pump", 2, each(none, some(4)))
+  door = problem("door", "door", 0, none)
+  var problems = Problems.new()
+  for known in [moved, door, own] { problems.confirm(known) }
+  before = copy problems
+
+  if List.filled_by(9, number => day(number)).any(on => moved.covers(on) and own.covers(on)) {
+    expect problems.merge("drain", "pump") fails :would_overlap("moved", "own")
+    expect problems == before
+  } else {
+    problems.merge("drain", "pump")
+    expect problems.all == [Problem { ..moved, part: "pump" }, door, own]
+  }
+}
