@@ -231,19 +231,7 @@ fn Case.outranks(self, other: Case) -> Bool {
 // other outranks it.
 pub fn Casebook.merge(edit self, name: Str, part: Str) {
   require name != part
-  claim every subject: Subject {
-    @cases.get(subject)
-      == if subject.part == name {
-        none
-      } else if subject.part == part {
-        kept_of(
-          (old @cases).get(Subject { batch: subject.batch, part: name }),
-          (old @cases).get(subject),
-        )
-      } else {
-        (old @cases).get(subject)
-      }
-  }
+  claim @is_merged_from(old self, name, part)
 
   var cases = Map<Subject, Case>()
   for subject, case in @cases {
@@ -262,11 +250,27 @@ pub fn Casebook.merge(edit self, name: Str, part: Str) {
 }
 
 // The case that a batch is left with, if it had these for a merge's two names.
-pub spec fn kept_of(of_name: Case?, of_part: Case?) -> Case? {
+spec fn kept_of(of_name: Case?, of_part: Case?) -> Case? {
   (some(moved), some(own)) = (of_name, of_part) else return of_part else of_name
   match (moved.dismissal, own.dismissal) {
     (none, _) => own
     (some(_), none) => moved
     (some(a), some(b)) => if a.claims_known > b.claims_known { moved } else { own }
+  }
+}
+
+pub spec fn Casebook.is_merged_from(self, before: Casebook, name: Str, part: Str) -> Bool {
+  every subject: Subject {
+    @cases.get(subject)
+      == if subject.part == name {
+        none
+      } else if subject.part == part {
+        kept_of(
+          before.cases.get(Subject { batch: subject.batch, part: name }),
+          before.cases.get(subject),
+        )
+      } else {
+        before.cases.get(subject)
+      }
   }
 }

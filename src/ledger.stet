@@ -3,6 +3,7 @@ part proofs/ledger
 
 import bytes { Bytes }
 import time
+import ./aliases { Aliases }
 import ./cases { Casebook, Dismissal, Notice }
 import ./facts
 import ./fleet
@@ -22,26 +23,43 @@ pub type Ledger {
   pub readonly records: Records,
   pub readonly casebook: Casebook,
   pub readonly problems: Problems = Problems.new(),
+  pub readonly aliases: Aliases = Aliases.new(),
 }
-  // A claim is never lost or numbered again, so one that was known can't come to look additional.
+  // Nothing is kept under a name that's been merged, so no answer can tell it from its part.
+  claim every visit, _ in @records.claims { not @aliases.parts.has(visit.part) }
+  claim every subject, _ in @casebook.cases { not @aliases.parts.has(subject.part) }
+  claim every problem in @problems.all { not @aliases.parts.has(problem.part) }
+  // A claim is never lost or given a later number, so one that was known can't come to look
+  // additional.
   claim every method {
-    every visit, receipt in old @records.claims {
-      @records.claims.get(visit)?.number == receipt.number
+    every visit, was in old @records.claims {
+      @records.claims.get(filed(visit, @aliases)) is some(receipt) and receipt.number <= was.number
     }
   }
-  // A claim that's new is numbered after all that were known, so it does look additional.
+  // A claim that's new is numbered after all that were known, so it does look additional. Any other
+  // has a number that it had before, under one of its part's names.
   claim every method {
     (old @records).next_number() <= @records.next_number()
       and every visit, receipt in @records.claims {
-        (old @records.claims).has(visit) or receipt.number >= (old @records).next_number()
+        receipt.number >= (old @records).next_number() or any known, was in old @records.claims {
+          filed(known, @aliases) == visit and was.number == receipt.number
+        }
       }
   }
   // A dismissed case stays as it is, until a later claim tells of a new failure of its own part in
-  // its own batch.
+  // its own batch. A merge can only put another name's in its place, that was dismissed no earlier.
   claim every method {
     every subject, was in old @casebook.cases {
-      if was.dismissal is some(dismissal) and @casebook.cases.get(subject) != was {
-        facts.has_new_failure(@production.lots, @records, subject, dismissal.claims_known)
+      joined = joined_subject(subject, @aliases)
+      if was.dismissal is some(dismissal) and @casebook.cases.get(joined) != was {
+        facts.has_new_failure(@production.lots, @records, joined, dismissal.claims_known)
+          or any other, kept in old @casebook.cases {
+            other != subject
+              and joined_subject(other, @aliases) == joined
+              and @casebook.cases.get(joined) == kept
+              and kept.dismissal is some(later)
+              and later.claims_known >= dismissal.claims_known
+          }
       }
     }
   }
@@ -75,6 +93,12 @@ pub UnknownPart is Shown {
   fn text(self) -> Text { "no claim has named that part" }
 }
 
+pub data AlreadyOnePart {}
+
+pub AlreadyOnePart is Shown {
+  fn text(self) -> Text { "those names are already one part" }
+}
+
 pub data BeforeLastRun { last_run: time.Date }
 
 pub BeforeLastRun is Shown {
@@ -100,14 +124,29 @@ pub fn Ledger.is_plausible(self) -> Bool {
     })
 }
 
+// The same visit, under the part that its name stands for.
+spec fn filed(visit: Visit, known: Aliases) -> Visit {
+  Visit { ..visit, part: known.parts.get(visit.part) else visit.part }
+}
+
+spec fn joined_subject(subject: Subject, known: Aliases) -> Subject {
+  Subject { ..subject, part: known.parts.get(subject.part) else subject.part }
+}
+
 // The records have the rows that they had and those that were delivered, and no others.
-spec fn has_taken_in(after: Records, before: Records, sales: [Sale], claims: [Claim]) -> Bool {
+spec fn has_taken_in(
+  after: Records,
+  before: Records,
+  sales: [Sale],
+  claims: [Claim],
+  known: Aliases,
+) -> Bool {
   (every sale: Sale {
     after.sales.has(sale) == (before.sales.has(sale) or sales.has(sale))
   })
     and every visit: Visit {
       after.claims.has(visit)
-        == (before.claims.has(visit) or claims.any(each => each.visit == visit))
+        == (before.claims.has(visit) or claims.any(each => filed(each.visit, known) == visit))
     }
 }
 
@@ -138,7 +177,7 @@ fn corrected_batches(after: [Lot], before: [Lot]) -> List<Text> {
 
 fn Ledger.take_in(edit self, delivery: Delivery) -> Tally {
   claim if succeeds {
-    has_taken_in(@records, old @records, delivery.sales, delivery.claims)
+    has_taken_in(@records, old @records, delivery.sales, delivery.claims, @aliases)
   }
 
   claim if succeeds {
@@ -152,15 +191,22 @@ fn Ledger.take_in(edit self, delivery: Delivery) -> Tally {
 
   var sales = 0, claims = 0
   for done, sale in delivery.sales {
-    invariant has_taken_in(@records, old @records, delivery.sales[..done], [])
+    invariant has_taken_in(@records, old @records, delivery.sales[..done], [], @aliases)
 
     sales += Int(@records.add_sale(sale))
   }
 
   for done, each in delivery.claims {
-    invariant has_taken_in(@records, old @records, delivery.sales, delivery.claims[..done])
+    invariant has_taken_in(
+      @records,
+      old @records,
+      delivery.sales,
+      delivery.claims[..done],
+      @aliases,
+    )
 
-    claims += Int(@records.add_claim(each.visit, each.received))
+    visit = Visit { ..each.visit, part: @aliases.part_of(each.visit.part) }
+    claims += Int(@records.add_claim(visit, each.received))
   }
 
   Tally {
@@ -203,7 +249,7 @@ pub fn Ledger.left_out(self) -> Set<Subject> {
 // Nothing in the delivery may be dated after `as_of`, apart from a batch that's still to be built.
 pub fn Ledger.run(edit self, delivery: Delivery, as_of: time.Date) -> Outcome {
   claim if succeeds {
-    has_taken_in(@records, old @records, delivery.sales, delivery.claims)
+    has_taken_in(@records, old @records, delivery.sales, delivery.claims, @aliases)
   }
 
   // Until the ledger gains a claim, a dismissed case stays dismissed, whatever else has changed.
@@ -250,7 +296,7 @@ pub fn Ledger.run(edit self, delivery: Delivery, as_of: time.Date) -> Outcome {
     }
   }
 
-  claim @problems == old @problems
+  claim @problems == old @problems and identical(@aliases, old @aliases)
   claim if succeeds {
     every subject: Subject { result.covered.has(subject) == @is_covered(subject) }
   }
@@ -350,4 +396,46 @@ pub fn Ledger.retract(edit self, name: Str) {
   claim identical(self, Ledger { ..old self, problems: @problems })
 
   @problems.retract(name)
+}
+
+// Makes one part of two. As in the other methods, a name that's been merged isn't a part, so look
+// it up in `aliases` first.
+pub fn Ledger.merge(edit self, name: Str, part: Str) {
+  claim succeeds
+    == (name != part
+      and (any visit, _ in old @records.claims { visit.part == name })
+      and (any visit, _ in old @records.claims { visit.part == part })
+      and not (old @problems).would_overlap(name, part))
+  claim if fails { identical(self, old self) }
+  claim identical(self, Ledger {
+    ..old self,
+    records: @records,
+    casebook: @casebook,
+    problems: @problems,
+    aliases: @aliases,
+  })
+
+  claim identical(@records.sales, old @records.sales)
+
+  // Every name for either part now stands for `part`, and other names are left alone.
+  claim if succeeds {
+    every other: Text {
+      was = (old @aliases).part_of(other)
+      @aliases.part_of(other) == if was == name { part } else { was }
+    }
+  }
+
+  claim if succeeds { @records.is_merged_from(old @records, name, part) }
+  claim if succeeds { @casebook.is_merged_from(old @casebook, name, part) }
+  claim if succeeds { @problems.is_merged_from(old @problems, name, part) }
+
+  @check_part(name)
+  @check_part(part)
+  if name == part { fail AlreadyOnePart {} }
+
+  // Only this step can be refused, so it comes first.
+  @problems.merge(name, part)
+  @records.merge(name, part)
+  @casebook.merge(name, part)
+  @aliases.merge(name, part)
 }

@@ -32,6 +32,7 @@ type Command =
   | retract(name: Text)  // remove a problem
   | problems  // say how each problem stands
   | recall(name: Text)  // list a problem's serial ranges, as CSV
+  | merge(name: Text, part: Text)  // count NAME as another name for PART, which can't be undone
   | batches  // list each batch's months of service and verdict
   | unlinked  // list the sales and claims that aren't counted
   | settings(Settings)  // print the settings, or change them for later runs
@@ -119,20 +120,31 @@ fn run_and_report(edit book: Ledger, delivery: Delivery, as_of: time.Date) -> Te
   report.of_run(outcome, book.casebook)
 }
 
-fn subject_of(batch: Str, part: Str) -> Subject { Subject { batch, part: intake.part_name(part) } }
+fn part_named(book: Ledger, typed: Str) -> Text { book.aliases.part_of(intake.part_name(typed)) }
 
-fn dismiss(folder: Path, subject: Subject, reason: Line) {
+fn dismiss(folder: Path, batch: Str, part: Str, reason: Line) {
   date = today()
   storage.change(folder, (edit book) => {
+    subject = Subject { batch, part: part_named(book, part) }
     book.dismiss(subject, reason, date)
     "Dismissing batch {subject.batch}, {subject.part}\n"
   })
 }
 
+fn show(folder: Path, batch: Str, part: Str) {
+  book = storage.load(folder)
+  io.write_stdout(views.detail(book, Subject { batch, part: part_named(book, part) }))
+}
+
 fn confirm(folder: Path, name: Line, part: Str, dates: Confirm) {
-  problem = Problem { name, part: intake.part_name(part), from: dates.from, fixed: dates.fixed }
   storage.change(folder, (edit book) => {
-    book.confirm(problem)
+    book.confirm(Problem {
+      name,
+      part: part_named(book, part),
+      from: dates.from,
+      fixed: dates.fixed,
+    })
+
     "Confirming problem {name}\n"
   })
 }
@@ -141,6 +153,15 @@ fn retract(folder: Path, name: Str) {
   storage.change(folder, (edit book) => {
     book.retract(name)
     "Retracting problem {name}\n"
+  })
+}
+
+fn merge(folder: Path, typed_name: Str, typed_part: Str) {
+  storage.change(folder, (edit book) => {
+    name = part_named(book, typed_name)
+    part = part_named(book, typed_part)
+    book.merge(name, part)
+    "Merging {name} into {part}\n"
   })
 }
 
@@ -167,13 +188,13 @@ fn carry_out(options: Options) {
   match options.command {
     :run(run_options) => run(folder, run_options)
     :cases(wanted) => io.write_stdout(views.case_list(storage.load(folder), wanted.all))
-    :dismiss(batch, part, why) => dismiss(folder, subject_of(batch, part), why.reason)
-    :show(batch, part) =>
-      io.write_stdout(views.detail(storage.load(folder), subject_of(batch, part)))
+    :dismiss(batch, part, why) => dismiss(folder, batch, part, why.reason)
+    :show(batch, part) => show(folder, batch, part)
     :confirm(name, part, dates) => confirm(folder, name, part, dates)
     :retract(name) => retract(folder, name)
     :problems => io.write_stdout(views.problem_list(storage.load(folder)))
     :recall(name) => io.write_stdout(recall.list(storage.load(folder), name))
+    :merge(name, part) => merge(folder, name, part)
     :batches => io.write_stdout(views.batch_list(storage.load(folder)))
     :unlinked => io.write_stdout(views.unlinked_list(storage.load(folder)))
     :settings(wanted) => change_settings(folder, wanted)

@@ -886,6 +886,108 @@ test "recall is CSV whatever a batch is called, and counts failures at any age" 
   })
 }
 
+// W02 has a case for its drain pumps. W03 has 7 failures under each name, and no case. Returns the
+// report.
+fn run_two_names() -> Text {
+  var repairs: List<(Str, Int, Int)> = [
+    ("pump", 1010, 1),
+    ("drain pump", 1020, 1),
+    ("heater", 1030, 1),
+    ("drain pump", 2010, 20),
+  ]
+  for machine in 3010..3024 {
+    repairs.push((if machine % 2 == 0 { "drain pump" } else { "pump" }, machine, 1))
+  }
+
+  write_fleet(
+    [
+      "W01,2026-01-05,DW1000,DW1399",
+      "W02,2026-01-12,DW2000,DW2199",
+      "W03,2026-01-19,DW3000,DW3199",
+      "W04,2026-01-26,DW4000,DW4199",
+    ],
+    rows(1000, 400, "2026-03-09")
+      + rows(2000, 200, "2026-03-09")
+      + rows(3000, 200, "2026-03-09")
+      + rows(4000, 200, "2026-03-09"),
+    repairs + [("pump", 4010, 1), ("drain pump", 4020, 1)],
+  )
+  run_fleet("2026-04-06")
+}
+
+// Takes in these rows of claims, and returns the report.
+fn run_claims(claims: Str, as_of: Str) -> Text {
+  write_file("claims", "serial,part,failed,received\n{claims}")
+  output("run --claims claims --as-of {as_of}")
+}
+
+test "merged names show as one part at once, and the next run opens its case" with scenarios {
+  with_tool(() => {
+    expect run_two_names() == """
+      Warranty early warning, as of 2026-04-06
+      Cases: 1 new, 0 reopened, 0 worsening, 1 open in all
+
+      NEW: batch W02, drain pump
+        20 first failures in 200 machines sold, where earlier batches predict 0.50
+        Luck alone gives that many less than once in a million times
+        Serials DW2000 to DW2199: 20 failed, from DW2010 to DW2029
+
+      Taken in: 4 batches, 1,000 sales and 39 claims
+      In service: 1,000 machines, for 965 months in all
+      Claims: half arrive within 7 days, and 90% within 7
+
+      """
+    expect output("confirm seal 'drain pump' --from 2026-01-26") == "Confirming problem seal\n"
+    expect output("merge 'Drain Pump' pump") == "Merging drain pump into pump\n"
+    expect output("cases") == """
+      Batch W02, pump
+        Open since 2026-04-06, and last reported on 2026-04-06
+        Now: failing more often
+        20 first failures in 200 machines sold, where earlier batches predict 1.00
+        Luck alone gives that many less than once in a million times
+        Serials DW2000 to DW2199: 20 failed, from DW2010 to DW2029
+
+      """
+    expect output("show W03 'drain pump'")
+      == """
+        Batch W03, pump
+          Now: failing more often
+          14 first failures in 200 machines sold, where earlier batches predict 1.00
+          Luck alone gives that many about once in 83,912 times
+          Serials DW3000 to DW3199: 14 failed, from DW3010 to DW3023
+          Left out, with open cases: W02
+
+        month  machines  failures  predicted  earlier machines  earlier failures
+            1       200        14       1.00               400                 2
+
+        serial  sold        first failed  age in days
+
+        """
+        + rows(3010, 14, "").replace(",", "  2026-03-09  2026-03-20             11")
+    expect run_claims("DW3100,Drain Pump,2026-04-01,2026-04-08\n", "2026-04-13") == """
+      Warranty early warning, as of 2026-04-13
+      Cases: 1 new, 0 reopened, 0 worsening, 2 open in all
+
+      NEW: batch W03, pump
+        15 first failures in 200 machines sold, where earlier batches predict 1.00
+        Luck alone gives that many about once in 231,438 times
+        Serials DW3000 to DW3199: 15 failed, from DW3010 to DW3100
+
+      Problem seal: pump, in 1 batch built from 2026-01-26
+        Now: normal
+        2 first failures in 200 machines sold, where earlier batches predict 1.00
+        Luck alone gives that many about once in 2 times
+
+      Taken in: 0 batches, 0 sales and 1 claim
+      In service: 1,000 machines, for 1,200 months in all
+      Claims: half arrive within 7 days, and 90% within 7
+
+      """
+    expect run_command("merge pump 'drain pump'") == refusal("those names are already one part")
+    expect run_command("merge hose pump") == refusal("no claim has named that part")
+  })
+}
+
 test "batches gives each one's service and verdict" with scenarios {
   with_tool(() => {
     _ = output(first_run)

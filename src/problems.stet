@@ -93,21 +93,27 @@ pub fn Problems.retract(edit self, name: Str) {
   @all.retain(known => known.name != name)
 }
 
-// Moves the problems for `name` to `part`, unless that would give it two that overlap.
-pub fn Problems.merge(edit self, name: Str, part: Str) {
-  require name != part
-  claim fails == any moved in old @all {
-    moved.part == name and any own in old @all {
+pub spec fn Problems.would_overlap(self, name: Str, part: Str) -> Bool {
+  any moved in @all {
+    moved.part == name and any own in @all {
       own.part == part and not is_fixed_by(moved, own.from) and not is_fixed_by(own, moved.from)
     }
   }
+}
 
-  claim if fails { identical(self, old self) }
-  claim if succeeds {
-    @all.size == old @all.size and every at, was in old @all {
-      @all[at] == Problem { ..was, part: if was.part == name { part } else { was.part } }
-    }
+// Each problem has its place, its name and its dates.
+pub spec fn Problems.is_merged_from(self, before: Problems, name: Str, part: Str) -> Bool {
+  @all.size == before.all.size and every at, was in before.all {
+    @all[at] == Problem { ..was, part: if was.part == name { part } else { was.part } }
   }
+}
+
+// Moves the problems for `name` to `part`, unless that would give it two that overlap.
+pub fn Problems.merge(edit self, name: Str, part: Str) {
+  require name != part
+  claim fails == (old self).would_overlap(name, part)
+  claim if fails { identical(self, old self) }
+  claim if succeeds { @is_merged_from(old self, name, part) }
 
   for problem in @all {
     if problem.part != name { continue }

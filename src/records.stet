@@ -65,31 +65,33 @@ pub fn Records.add_claim(edit self, visit: Visit, received: time.Date) -> ignora
   true
 }
 
-pub spec fn Visit.after_merge(self, name: Str, part: Str) -> Visit {
+spec fn Visit.after_merge(self, name: Str, part: Str) -> Visit {
   if @part == name { Visit { ..self, part } } else { self }
+}
+
+// No claim is lost, or comes to look later than it was. None is made up, and nor is its number or
+// its date.
+pub spec fn Records.is_merged_from(self, before: Records, name: Str, part: Str) -> Bool {
+  (every visit, was in before.claims {
+    @claims.get(visit.after_merge(name, part)) is some(receipt)
+      and receipt.number <= was.number
+      and receipt.received <= was.received
+  })
+    and every visit, receipt in @claims {
+      (any known, was in before.claims {
+        known.after_merge(name, part) == visit and was.number == receipt.number
+      })
+        and any known, was in before.claims {
+          known.after_merge(name, part) == visit and was.received == receipt.received
+        }
+    }
 }
 
 // Files the claims for `name` under `part`. Two for the same visit become one, as if the later had
 // been sent again.
 pub fn Records.merge(edit self, name: Str, part: Str) {
   claim identical(@sales, old @sales) and @next_number() == (old self).next_number()
-
-  // No claim is lost, or comes to look later than it was.
-  claim every visit, was in old @claims {
-    @claims.get(visit.after_merge(name, part)) is some(receipt)
-      and receipt.number <= was.number
-      and receipt.received <= was.received
-  }
-
-  // No claim is made up, and nor is its number or its date.
-  claim every visit, receipt in @claims {
-    (any known, was in old @claims {
-      known.after_merge(name, part) == visit and was.number == receipt.number
-    })
-      and any known, was in old @claims {
-        known.after_merge(name, part) == visit and was.received == receipt.received
-      }
-  }
+  claim @is_merged_from(old self, name, part)
 
   var claims = Map<Visit, Receipt>()
   for visit, receipt in @claims {
