@@ -1,5 +1,6 @@
 // These tests run the real main on a simulated machine.
 import bytes
+import codec
 import server/scenarios {
   CommandResult, check_all_or_nothing, check_concurrent, read_file_bytes, run_command,
   start_command, write_file,
@@ -988,6 +989,98 @@ test "merged names show as one part at once, and the next run opens its case" wi
   })
 }
 
+const merge_pumps = "merge 'drain pump' pump"
+
+test "a merged name stands for its part in every command, and follows it into a third"
+    with scenarios {
+  with_tool(() => {
+    _ = run_two_names()
+    _ = run_claims(
+      rows(2040, 1, "P-100,2026-03-20,2026-03-27") + rows(2041, 1, "P-200,2026-03-20,2026-03-27"),
+      "2026-04-06",
+    )
+    _ = output(merge_pumps)
+    expect output("merge P-100 'DRAIN PUMP'") == "Merging p-100 into pump\n"
+    expect output("merge 'drain pump' P-200") == "Merging pump into p-200\n"
+
+    name = each("'Drain Pump'", "pump", "p-100", "p-200")
+    expect run_command("merge {name} p-100") == refusal("those names are already one part")
+    expect output("show W01 {name}").starts_with("Batch W01, p-200\n")
+    expect output("batches").contains("22  failing more often: p-200\n")
+    expect output("batches").contains("14  failing more often: p-200\n")
+    expect output("dismiss W02 {name} --reason x") == "Dismissing batch W02, p-200\n"
+    _ = output("confirm seal {name} --from 2026-01-19")
+    expect output("problems").starts_with("Problem seal: p-200, in 2 batches")
+    expect output("recall seal").ends_with("DW3199,200,14\nW04,2026-01-26,DW4000,DW4199,200,2\n")
+  })
+}
+
+test "a merge that's refused changes nothing" with scenarios {
+  with_tool(() => {
+    expect run_command(merge_pumps) == refusal("no claim has named that part")
+    expect read_file_bytes("warranty-data/ledger") is none
+    _ = run_two_names()
+    _ = output("confirm seal 'drain pump' --from 2026-01-12 --fixed 2026-01-20")
+    _ = output("confirm rotor pump --from 2026-01-19")
+    before = read_file_bytes("warranty-data/ledger")
+    for names in ["hose pump", "pump hose", "hose hose", "'' pump"] {
+      expect run_command("merge {names}") == refusal("no claim has named that part")
+    }
+
+    expect run_command("merge pump PUMP") == refusal("those names are already one part")
+    expect run_command(merge_pumps)
+      == refusal("problem seal would overlap problem rotor, so retract one or change its dates")
+    expect run_command("merge pump").exit_code == 2
+    expect read_file_bytes("warranty-data/ledger") == before
+
+    _ = output("confirm rotor pump --from 2026-01-20")
+    _ = output(merge_pumps)
+    expect run_command("confirm valve 'drain pump' --from 2026-01-01 --fixed 2026-01-13")
+      == refusal("those dates overlap problem seal, for the same part")
+  })
+}
+
+test "a visit is one claim, and a machine's part fails once, whichever names they came under"
+    with scenarios {
+  with_tool(() => {
+    _ = run_two_names()
+    claims = """
+      DW3010,pump,2026-03-15,2026-03-27
+      DW9000,drain pump,2026-03-20,2026-03-27
+      DW9000,pump,2026-03-20,2026-03-27
+      """
+    expect run_claims(claims, "2026-04-06").contains("not counted: 0 sales and 2 claims\n")
+    _ = output(merge_pumps)
+    expect output("show W03 pump").contains(": 14 failed, from DW3010 to DW3023\n")
+    expect output("show W03 pump").contains("DW3010  2026-03-09  2026-03-15              6\n")
+    expect output("unlinked") == """
+      serial  record          date        why it isn't counted
+      DW9000  claim for pump  2026-03-20  the serial is in no batch
+
+      """
+    expect run_claims(claims, "2026-04-06").contains("0 sales and 0 claims (3 already known)\n")
+  })
+}
+
+test "a dismissal outlasts a merge, until an additional claim under either name" with scenarios {
+  with_tool(() => {
+    _ = run_two_names()
+    dates = "2026-03-20,2026-03-27"
+    expect run_claims(rows(2020, 20, "pump,{dates}"), "2026-04-06").contains("NEW: batch W02, pump")
+    _ = output("dismiss W02 {each("pump", "'drain pump'")} --reason 'one shop'")
+    _ = output(merge_pumps)
+    expect output("cases") == "No open cases\n"
+    expect output("cases --all").count("Batch ") == 1
+    expect output("cases --all").starts_with("Batch W02, pump\n  Dismissed on")
+
+    // DW2010 had only been claimed as a drain pump, so these are the same claim and a repeat visit.
+    repeats = "DW2010,pump,{dates}\nDW2010,pump,2026-03-25,2026-03-27\n"
+    expect run_claims(repeats, "2026-04-06").contains("0 reopened, 0 worsening, 0 open in all")
+    expect run_claims("DW2100,{each("pump", "drain pump")},{dates}\n", "2026-04-06")
+      .contains("REOPENED: batch W02, pump\n")
+  })
+}
+
 test "batches gives each one's service and verdict" with scenarios {
   with_tool(() => {
     _ = output(first_run)
@@ -1124,6 +1217,28 @@ test "a ledger that an earlier version saved, with no checksum, is still read" w
   })
 }
 
+// Batch B's S3 has a claim for a drain and a pump on the same day, and each has a case. The drain's
+// is dismissed, and it has a problem for later batches.
+const ledger_from_before_merges = """
+  d2FycmFudHnuIU6+hlMOuzC/NKFQtpKO/RleR4HhWKEEuBXfMGxKDOgZdUdEc2VhbEVkcmFpbuCFChMPU2CEo7yU/AEY
+  lgEMAYH+pGSCbEr4xUVkcmFpbkFCg0prWnIQoYNdBuROuqYCGVlRQXiD5E7yqRDHGV5HAAEZXkeCbEr4xURwdW1wQUKD
+  SmtachCh4IPkTvKpEMcZXkcAARleR4KaACuQZIO0FhgvbEqCdmuPrQNBUxlZR0VkcmFpboIeNnZrGVlHAIO0FhgvbEqC
+  dmuPrQNBUxlZR0RwdW1wgh42dmsZWUcBZIK0FnzdgnZrj60BQVMZWEeCtBZ83YJ2a4+tAkFTGVhHgrQWfN2CdmuPrQNB
+  UxlYR4K0FnzdgnZrj60EQVMZWEeBQvqiA+hq+MVHyBlWR0FBhMCQj62Stvi7AUFTAQIZV0dBQoTAkI+tkrb4uwNBUwEE
+  """
+
+test "a ledger from before there were merges is still read, and its names can be merged"
+    with scenarios {
+  with_tool(() => {
+    saved = codec.from_base64(ledger_from_before_merges) else panic("that's base64")
+    write_file("warranty-data/ledger", saved)
+    expect output("cases").starts_with("Batch B, pump\n  Open since 2020-01-09")
+    expect output("merge drain pump") == "Merging drain into pump\n"
+    expect output("cases --all").starts_with("Batch B, pump\n  Dismissed on 2027-01-07: x\n")
+    expect output("problems").starts_with("Problem seal: pump, in 0 batches")
+  })
+}
+
 test "a ledger with no checksum is refused if its cases or its dates are impossible"
     with scenarios {
   with_tool(() => {
@@ -1179,6 +1294,32 @@ test "a problem is confirmed either before or after another command at the same 
     check_concurrent(
       "confirm seal pump --from 2020-03-02",
       each("confirm rotor pump --from 2020-03-09", "retract seal", second_run),
+    )
+  })
+}
+
+// Makes the first run, and takes in a claim for a drain and one for a motor.
+fn run_three_names() {
+  _ = output(first_run)
+  _ = run_claims(
+    "DW3020,drain,2020-03-15,2020-03-15\nDW3021,motor,2020-03-15,2020-03-15\n",
+    "2020-04-07",
+  )
+}
+
+test "whatever fails, a merge is saved whole or not at all" with scenarios {
+  with_tool(() => {
+    run_three_names()
+    check_all_or_nothing("merge pump drain", reads: ["cases --all", "show W09 pump"])
+  })
+}
+
+test "names are merged either before or after another command at the same time" with scenarios {
+  with_tool(() => {
+    run_three_names()
+    check_concurrent(
+      "merge pump drain",
+      each("merge drain pump", "merge pump motor", "dismiss W09 pump --reason x", second_run),
     )
   })
 }
