@@ -10,7 +10,11 @@ pub data Sold { machine: Int, day: Int }
 pub data Repair { machine: Int, part: Text, failed: Int, received: Int }
 pub data Fault { name: Text, part: Text, from: Int, fixed: Int? }
 
+// `names` are those that dealers use for parts. A repair keeps the one that it was sent with, and
+// `merges` has each name and the part that it was merged into, in order.
 pub data World {
+  names: List<Text> = ["pump", "door"],
+  merges: List<(Text, Text)> = [],
   lots: List<Made>,
   sales: List<Sold> = [],
   repairs: List<Repair> = [],
@@ -34,6 +38,17 @@ pub data Figures {
   chance: F64,
 }
 
+pub fn World.part_of(self, name: Str) -> Text {
+  var part: Text = name
+  for (merged, into) in @merges {
+    if part == merged { part = into }
+  }
+
+  part
+}
+
+pub fn World.is_named(self, part: Str) -> Bool { @repairs.any(each => @part_of(each.part) == part) }
+
 pub fn World.start(self, machine: Int) -> Int? {
   lot = try @lots.first_where(each => each.first <= machine <= each.last)
   @sales
@@ -44,7 +59,9 @@ pub fn World.start(self, machine: Int) -> Int? {
 
 pub fn World.visits_in_service(self, machine: Int, part: Str) -> List<Repair> {
   start = @start(machine) else return []
-  @repairs.filter(each => each.machine == machine and each.part == part and each.failed >= start)
+  @repairs.filter(
+    each => each.machine == machine and @part_of(each.part) == part and each.failed >= start
+  )
 }
 
 // The machines of a lot whose part has failed, at any age.
@@ -74,7 +91,7 @@ fn World.lives(self, lots: [Made], part: Str) -> List<Life> {
 fn World.shares(self) -> List<Int> {
   // Each failure is the days that it took to be heard of, and the days since it happened.
   var failures = List<(Int, Int)>()
-  for (machine, part) in Set.of(@repairs.map(each => (each.machine, each.part))) {
+  for (machine, part) in Set.of(@repairs.map(each => (each.machine, @part_of(each.part)))) {
     visits = @visits_in_service(machine, part)
     failed = visits.map(each => each.failed).min() else continue
     heard = visits.map(each => each.received).min() else continue

@@ -1,5 +1,5 @@
-// Runs a ledger week after week beside the model, with dismissals, corrections, new settings and
-// problems.
+// Runs a ledger week after week beside the model, with dismissals, corrections, new settings,
+// problems and merges.
 import bytes
 import random
 import ./cases { Change }
@@ -17,7 +17,6 @@ import ./views
 
 const batches = 4
 const lot_size = 3
-const parts: List<Text> = ["pump", "door"]
 
 type News = opened | reopened | worsened
 
@@ -70,7 +69,7 @@ fn deliver(edit world: World, edit rng: random.Rng) -> Delivery {
 
   for _ in 0..rng.below(12) {
     machine = rng.below(batches * 2 * lot_size)
-    part = parts[rng.below(2)]
+    part = world.names[rng.below(world.names.size)]
     failed = rng.below(world.today + 1)
     received = failed + rng.below(world.today - failed + 1)
     world.repairs.push(Repair { machine, part, failed, received })
@@ -147,7 +146,7 @@ fn expect_verdicts(world: World, findings: Map<Subject, Finding>, report_text: S
   var wanted_lines = List<Text>()
   for at, batch in oldest_first(world) {
     var failing = List<Text>(), unjudged = List<Text>()
-    for part in parts.sorted() {
+    for part in world.names.sorted() {
       finding = findings.get(Subject { batch, part }) else continue
       if finding.verdict is :excess { failing.push(part) }
       if finding.verdict is not :excess | :normal { unjudged.push(part) }
@@ -184,7 +183,8 @@ fn change_problems(edit world: World, edit book: Ledger, edit rng: random.Rng) {
 
   from = rng.below(batches + 1)
   fixed = if rng.below(4) == 0 { none } else { some(from + rng.below(4)) }
-  fault = Fault { name, part: parts[rng.below(2)], from, fixed }
+  part = world.part_of(world.names[rng.below(world.names.size)])
+  fault = Fault { name, part, from, fixed }
   days = List.filled_by((fixed else 99) - from, at => from + at)
   is_taken = world.problems.any(other => {
     other.name != name
@@ -194,7 +194,7 @@ fn change_problems(edit world: World, edit book: Ledger, edit rng: random.Rng) {
 
   before = copy book
   confirmed = problem(name, fault.part, from, fixed)
-  if days.is_empty() or is_taken or world.repairs.all(each => each.part != fault.part) {
+  if days.is_empty() or is_taken or not world.is_named(part) {
     expect book.confirm(confirmed) fails _
     expect book == before
   } else if known is some(at) {
@@ -207,6 +207,70 @@ fn change_problems(edit world: World, edit book: Ledger, edit rng: random.Rng) {
     undone.retract(name)
     expect bytes.encode(undone) == bytes.encode(before)
   }
+}
+
+// What a merge has come up against.
+type Clash = overlap | both_open | one_dismissed | both_dismissed | same_visit | earlier_merge
+
+fn claims_in(world: World) -> Int {
+  Set.of(world.repairs.map(each => (each.machine, world.part_of(each.part), each.failed))).size
+}
+
+fn would_overlap(world: World, name: Str, part: Str) -> Bool {
+  List.filled_by(99, built => built).any(built => {
+    covering = world.problems.filter(each => each.from <= built < (each.fixed else 99))
+    covering.any(each => each.part == name) and covering.any(each => each.part == part)
+  })
+}
+
+// A batch keeps the case that was dismissed last, or else the one for `part`.
+fn merge_cases(edit cases: Map<Subject, ModelCase>, name: Str, part: Str) -> List<Clash> {
+  var clashes = List<Clash>()
+  for subject in cases.keys().filter(each => each.part == name) {
+    moved = cases.swap_remove(subject) else panic("that's one of its keys")
+    joined = Subject { batch: subject.batch, part }
+    if cases.get(joined) is some(own) {
+      dismissed = Int(own.rows_known is not none) + Int(moved.rows_known is not none)
+      clashes.push([Clash.both_open, :one_dismissed, :both_dismissed][dismissed])
+      if (own.rows_known else -1) >= (moved.rows_known else -1) { continue }
+    }
+
+    cases[joined] = moved
+  }
+
+  clashes
+}
+
+// Merges two names, unless the model says that it has to be refused.
+fn merge_names(
+  edit world: World,
+  edit cases: Map<Subject, ModelCase>,
+  edit book: Ledger,
+  edit rng: random.Rng,
+) -> List<Clash> {
+  typed = List.filled_by(2, _ => copy world.names[rng.below(world.names.size)])
+  (name, part) = (world.part_of(typed[0]), world.part_of(typed[1]))
+  expect typed.map(each => book.aliases.part_of(each)) == [name, part]
+
+  before = copy book
+  is_pair = name != part and world.is_named(name) and world.is_named(part)
+  if not is_pair or would_overlap(world, name, part) {
+    expect book.merge(name, part) fails _
+    expect bytes.encode(book) == bytes.encode(before)
+    return if is_pair { [:overlap] } else { [] }
+  }
+
+  book.merge(name, part)
+  var clashes = merge_cases(edit cases, name, part)
+  world.open_cases = Set.of(cases.keys().filter(subject => cases[subject].rows_known is none))
+  for edit fault in world.problems {
+    if fault.part == name { fault.part = part }
+  }
+
+  if world.merges.any(((_, into)) => into == name) { clashes.push(:earlier_merge) }
+  world.merges.push((name, part))
+  if claims_in(world) < before.records.claims.size { clashes.push(:same_visit) }
+  clashes
 }
 
 fn expect_judgement(world: World, judged: Judgement, lots: [Made], baseline: [Made], part: Str) {
@@ -271,26 +335,35 @@ fn expect_problems(world: World, book: Ledger, standings: [Standing], report_tex
     == open.map(each => "Batch {each.batch}, {each.part}").sorted().join("\n")
 }
 
-// All that the engineers were told of cases and of fixes.
-data Heard { news: List<News> = [], fixes: List<Fix> = [] }
+// All that the engineers were told of cases and of fixes, and what their merges came up against.
+data Heard { news: List<News> = [], fixes: List<Fix> = [], clashes: List<Clash> = [] }
 
-fn follow_weeks(seed: u64, has_problems: Bool) -> Heard {
+fn follow_weeks(seed: u64, has_problems: Bool, has_merges: Bool = false) -> Heard {
   var rng = random.new(seed), book = Ledger.new(), heard = Heard {}
   var world = World { lots: [], today: 0, policy: draw_policy(edit rng) }
+  if has_merges { world.names.push("drain") }
   var model_cases = Map<Subject, ModelCase>()
   for _ in 0..10 {
     world.today += 7
     if rng.below(4) == 0 { world.policy = draw_policy(edit rng) }
     book.policy = world.policy
     if has_problems and world.today > 7 { change_problems(edit world, edit book, edit rng) }
+    if has_merges and rng.below(10) < world.today / 14 {
+      heard.clashes.extend(merge_names(edit world, edit model_cases, edit book, edit rng))
+    }
+
     outcome = book.run(deliver(edit world, edit rng), day(world.today))
     printed = report.of_run(outcome, book.casebook) + "\n" + views.case_list(book, true)
+    expect book.records.claims.size == claims_in(world)
+    for (merged, _) in world.merges {
+      expect not (printed + views.batch_list(book) + views.unlinked_list(book)).contains(merged)
+    }
 
     var again = copy book
     expect again.run(Delivery {}, day(world.today)).notices == []
 
     for batch in oldest_first(world) {
-      for part in parts {
+      for part in world.names {
         subject = Subject { batch, part }
         var wanted = List<News>()
         if world.figures(subject.batch, part) is some(figures) {
@@ -332,7 +405,9 @@ fn follow_weeks(seed: u64, has_problems: Bool) -> Heard {
     for subject in model_cases.keys() {
       edit case = model_cases[subject]
       expect (book.casebook.cases[subject].dismissal is none) == (case.rows_known is none)
-      if case.rows_known is none and rng.below(3) == 0 {
+
+      // Cases have to stay open for longer, if a merge is to find two in one batch.
+      if case.rows_known is none and rng.below(if has_merges { 6 } else { 3 }) == 0 {
         book.dismiss(subject, "a reason", day(world.today))
         case.rows_known = world.repairs.size
         _ = world.open_cases.swap_remove(subject)
@@ -353,6 +428,10 @@ test "they still match as problems come and go, and so do the problems and recal
   _ = follow_weeks(seed, has_problems: true)
 }
 
+test "they still match as names are merged" (seed: u64, has_problems: Bool) {
+  _ = follow_weeks(seed, has_problems, has_merges: true)
+}
+
 test "these weeks are busy enough to open, worsen and reopen cases" {
   var heard = List<News>()
   for seed in 0..40 {
@@ -370,4 +449,13 @@ test "their problems are busy enough for fixes to get each answer, and for some 
 
   for kind in Progress.all { expect heard.count(fix => fix.progress == kind) >= 10 }
   expect heard.count(fix => fix.progress is :unclear and fix.unfixed.verdict is :excess) >= 10
+}
+
+test "their merges are busy enough to meet each kind of clash" {
+  var heard = List<Clash>()
+  for seed in 0..200 {
+    heard.extend(follow_weeks(u64(seed), has_problems: seed % 2 == 0, has_merges: true).clashes)
+  }
+
+  for kind in Clash.all { expect heard.count(each => each == kind) >= 5 }
 }
