@@ -235,6 +235,12 @@ pub fn Casebook.merge(edit self, name: Str, part: Str) {
 
   var cases = Map<Subject, Case>()
   for subject, case in @cases {
+    invariant every each: Subject {
+      source = @source_of(each, name, part)
+      cases.get(each)
+        == if each.part == name or _rest.has(source) { none } else { @cases.get(source) }
+    }
+
     joined = Subject { batch: subject.batch, part }
     if subject.part == name {
       if @cases.get(joined) is some(rival) and not case.outranks(rival) { continue }
@@ -247,6 +253,15 @@ pub fn Casebook.merge(edit self, name: Str, part: Str) {
   }
 
   @cases = cases
+}
+
+// Where a merge takes this subject's case from.
+spec fn Casebook.source_of(self, subject: Subject, name: Str, part: Str) -> Subject {
+  other = Subject { batch: subject.batch, part: name }
+  is_moved = subject.part == part
+    and @cases.get(other) is some(moved)
+    and if @cases.get(subject) is some(own) { moved.outranks(own) }
+  if is_moved { other } else { subject }
 }
 
 // The case that a batch is left with, if it had these for a merge's two names.

@@ -338,6 +338,7 @@ pub fn Ledger.run(edit self, delivery: Delivery, as_of: time.Date) -> Outcome {
     facts.counts_sold_machines(history, @production.lots, @records.sales)
   }
 
+  proof no_excess_is_for_merged_name(self, current, findings, left_out)
   covered = @problems.covered(@production)
   notices = @casebook.review(findings, covered, as_of)
   prove @are_left_out(left_out)

@@ -142,6 +142,8 @@ pub spec fn Study.is_finding_for(
     finding.verdict is :too_few_machines
   }
 
+  claim if result and finding.verdict is :excess { finding.failures.size > 0 }
+
   sold = facts.machines_at(history, 0, @as_of)
   sold_earlier = earlier.sum(other => facts.machines_at(other, 0, @as_of))
   @are_equal_ages(finding.ages, history, part, earlier)
