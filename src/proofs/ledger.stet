@@ -14,11 +14,9 @@ proof fn no_excess_is_for_merged_name(
   claim every subject, finding in findings {
     if finding.verdict is :excess { not book.aliases.parts.has(subject.part) }
   } by {
-    prove finding.failures.size > 0
     failure = finding.failures[0]
     prove failure.part == subject.part
       and any history in current.fleet.histories { history.failures.has(failure) }
-    prove facts.sums_up_visits(failure, book.records.claims)
   }
 }
 
