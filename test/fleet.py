@@ -2,8 +2,8 @@
 """Feeds the built program a made-up maker's files, in which one batch has a bad pump.
 
 It has to find that batch while it's young, and raise few other cases. In a second fleet the fault
-is never mended, in a third it's confirmed and fixed, and in a fourth the claims come monthly. A
-last, much larger one tries it at real size.
+is never mended, in a third it's confirmed and fixed, in a fourth the claims come monthly, and in a
+fifth the pump has three names. A last, much larger one tries it at real size.
 """
 import collections
 import datetime
@@ -159,6 +159,26 @@ def with_monthly_claims():
             assert changes == ["can't tell yet", *brief, last_answer], (folder, changes)
 
 
+def with_three_names():
+    """Once they're merged, the answers are those for files that had said "pump" all along."""
+    rng = random.Random(2)
+    rows = make_fleet(weeks=40, size=2000, bad_weeks=[20])
+    rows["sales"] = rows["sales"][::2]  # This leaves many claims unlinked.
+    rows["claims"] += rng.sample(rows["claims"], 2000)
+    names = [",pump,", ",Drain Pump,", ",P-100,"]
+    mixed = {**rows, "claims": [(day, row.replace(",pump,", rng.choice(names))) for day, row in rows["claims"]]}
+
+    for folder, sent in [("one-name", rows), ("three-names", mixed)]:
+        run(folder, sent, -1, 20 * 7)
+    output("three-names", "merge", "p-100", "drain pump")
+    output("three-names", "merge", "p-100", "pump")
+    for day in range(20 * 7, 60 * 7, 28):
+        for command in [["batches"], ["unlinked"], ["cases", "--all"], ["show", "W20", "pump"]]:
+            assert output("three-names", *command) == output("one-name", *command), (day, command)
+        assert run("three-names", mixed, day - 28, day + 28)[0] == run("one-name", rows, day - 28, day + 28)[0]
+    assert "Batch W20, pump" in output("three-names", "cases")
+
+
 def at_real_size():
     rows = make_fleet(weeks=260, size=8000, bad_weeks=[240])
     report, first_seconds = run("large", rows, -1, 259 * 7)
@@ -176,9 +196,16 @@ def at_real_size():
     output("large", "confirm", "all", "pump", "--from", date(240 * 7), "--fixed", date(241 * 7))
     assert "Since the fix: better" in output("large", "problems")
 
+    began = time.monotonic()
+    assert output("large", "merge", "pump", "part 0") == "Merging pump into part 0\n"
+    print(f"a merge took {time.monotonic() - began:.1f} s")
+    report, _ = run("large", rows, 261 * 7, 262 * 7)
+    assert "Problem all: part 0, in 1 batch" in report and "pump" not in report
+
 
 week_by_week()
 with_lasting_fault()
 with_confirmed_fault()
 with_monthly_claims()
+with_three_names()
 at_real_size()
