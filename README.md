@@ -37,6 +37,7 @@ NEW: batch W09, pump
 | `retract NAME` | Removes a problem |
 | `problems` | Says how each problem stands, and whether its fix has worked. Every run's report does too |
 | `recall NAME` | Prints CSV with each serial range that a problem covers, and how many were sold and have failed |
+| `merge NAME PART` | Counts NAME as another name for PART. **It can't be undone** |
 | `batches` | Lists each batch's months of service and verdict. In place of "normal", it names any parts that have failed young and have no verdict |
 | `unlinked` | Lists the sales and claims that aren't counted, and why |
 | `settings` | Prints or changes the thresholds below |
@@ -85,6 +86,27 @@ can't overlap.
   don't open, reopen or worsen its case. Only `show` and `cases --all` have that case. Once it's no
   longer covered, the next run gives any notice that's due.
 
+## Two names for one part
+If some dealers write "drain pump" and others "pump", say that they're one part:
+
+```sh
+warranty merge "drain pump" pump
+```
+That's also the way to follow a part whose number has changed: merge the old number into the new.
+**A merge can't be undone,** so copy the data folder first if you're in doubt.
+
+- Every claim for NAME then counts for PART, whether it's already in or comes later. Commands accept
+  either name, and print PART. They show the joined figures at once, but only a run opens a case or
+  gives a notice.
+- NAME's cases and problems carry on under PART, with their dates. If both names have an open case in
+  one batch, PART's is kept. If either is dismissed, the joined case is too, until an additional claim
+  under either name lets a run reopen it.
+- A part can have several other names. One that's already merged stands for its part, on either side
+  of `merge`, and follows it if that part is merged in turn.
+- It's refused, and changes nothing, if no claim has used one of the names, if they're already one
+  part, or if a problem for one would overlap a problem for the other. Retract one of those, or
+  confirm it again with other dates, and then merge.
+
 ## Limits
 - A part that only the odds keep from a case stays "normal". Say that 90 pumps in 200 failed at 11
   days old, claims take a week, and 200 earlier machines have just reached that age. For that week the
@@ -94,7 +116,8 @@ can't overlap.
   its other machines drop out of the count. The report names each batch whose rows were replaced.
 - Rows can't be withdrawn, and a batch can't be renamed.
 - It doesn't guess that two spellings are one part, though capitals don't matter. "drain pump" with
-  two spaces is another part, and failures that are split between spellings can miss a case.
+  two spaces is another part, and failures that are split between spellings can miss a case until
+  you merge them.
 - A day of service counts for at least a tenth, so a young batch looks better than it is if almost
   no claim is prompt. When all take 30 days, one that's 35 days old and twice as bad looks 1.25 times
   as bad, and the gap closes as it ages. Nothing is allowed for delays longer than any seen so far.
@@ -158,7 +181,8 @@ src/facts.stet has the terms that the claims use.
   and opens, reopens or worsens no case for it.
 - **Dismissals.** A dismissed case stays as it is until a machine of that batch has a failure of that
   part whose claims were all taken in after the dismissal. So other parts, other batches, repeat
-  visits and claims that are sent again can't reopen it.
+  visits and claims that are sent again can't reopen it. A merge leaves it dismissed, though it may
+  put the other name's case in its place, if that was dismissed with at least as many claims in.
 - **Notices.** A run gives a notice just for each case that's new, reopened or worsening by the rules
   in NOTES.md and isn't in a problem, and the same findings wouldn't give it again. Only "failing more
   often" gives one, and that needs more failures than were predicted. That running again straight
@@ -174,6 +198,11 @@ src/facts.stet has the terms that the claims use.
   waiting only turns "better" into "can't tell yet". That the report prints the same N is only tested.
 - **Recalls.** `recall` finds each range of each covered batch exactly once, and no others. Their
   order, dates and counts, and writing them as CSV, are only tested.
+- **Merges.** No claim, case or problem is kept under a name that's been merged, and a run files each
+  claim under the part that its name stands for. A merge loses no claim, makes none up, and makes none
+  look additional. Cases and problems carry on with their dates, as "Two names for one part" says. It's
+  refused just for the reasons there, and then leaves the ledger as it was. That commands look up a
+  name that's typed, and the order of cases and claims after a merge, are only tested.
 - **Serial ranges.** The report has every notice, with a line for each range of its batch. Each
   linked failure of the part, at any age, is in exactly one of them, and a line has the count of its
   failures and the lowest and highest serial. How a serial is spelled, and the rest of the wording,
@@ -183,15 +212,15 @@ src/facts.stet has the terms that the claims use.
 - **Saving.** The ledger is never saved before the command's output has been written. Whether that
   output is then read, or survives a power cut, is up to whatever it was sent to.
 
-Three things are checked as it runs: that a saved ledger matches its checksum, that its ranges and
-its problems don't overlap, and that no counted failure was heard of before it happened or after the
-run.
+Four things are checked as it runs: that a saved ledger matches its checksum, that its ranges and
+its problems don't overlap, that it has nothing under a merged name, and that no counted failure was
+heard of before it happened or after the run.
 
 The rest is only tested: reading the files (including which spellings are the same serial or part),
 that a run stores their batches and `received` dates, the command line, that `run` prints its report,
 what the other commands print, two commands at once, and that a run is saved whole or not at all
 despite kills, power cuts and disk faults. A plain model, which shares no logic with the program,
 checks each finding's failures, prediction, odds, verdict and notices, and each problem and recall,
-over weeks of runs, dismissals and corrections.
+over weeks of runs, dismissals, corrections and merges.
 
 A run on 1.8 million machines takes 2 to 3 seconds, and about half a gigabyte of memory.
