@@ -154,61 +154,60 @@ or more of a part's young failures are at other ages, it gets "no verdict: failu
 place of "normal". That opens no case, but every run's report has a line for it.
 
 ## What's proved
-These hold for any rows, once they've been read from the files, and for any command that finishes.
-src/facts.stet has the terms that the claims use.
+These rules hold for any rows, once they've been read from the files, and for any command that
+finishes. They're about the answers that the program works out and the ledger that it keeps.
+**Printing those answers is only tested,** figures and verdicts included, except where a rule says
+what the report has. src/facts.stet has the terms that the claims use.
 
-- **Service.** A run keeps the sales and claims that it's given, and adds no others. Each machine
-  with a registered sale is counted once, in its own batch, from its earliest sale that isn't before
-  it was built. A batch's months of service, and its days at each age, come from those machines alone.
+- **Service.** A run keeps the sales and claims that it's given, and adds no others. Each sold machine
+  is counted once, in its own batch, from its earliest sale that isn't before it was built. Only those
+  machines add to a batch's time in service.
 - **Failures.** A machine's visits for one part since its sale are exactly one failure, dated by the
   first. It's counted at that age only, and the part adds no service after it.
-- **Comparing.** Each day of age is set beside the same day of age in all the batches built on an
-  earlier day that have no open case or problem for the part, and in no others. A run goes by the
-  cases that are open when it ends, so those include its own. The prediction applies their rate at
-  each compared age to the batch's own service, and the verdict follows from the rules above. Every
-  part that has failed young is judged. The figure for luck is only tested, and so is that `cases`,
-  `show`, `batches` and `problems` go by the cases and problems that there are now.
+- **Comparing.** A batch is compared at equal ages with all the batches built on an earlier day, and no
+  others. Of those, just the ones with a problem or an open case for the part are left out, even if
+  the same run opens that case. For every part that has failed young, the prediction and the verdict
+  follow [How it decides](#how-it-decides). The figure for luck, which a verdict depends on, is only
+  tested.
 - **Failures that aren't compared.** A part is never "normal" while `--min-failures` or more of its
   young failures aren't compared, and a batch is only "normal" if all of its parts that have failed
-  young are. The report has a line for each part whose verdict is "failures not compared". The wording
-  and the order of those lines are only tested.
+  young are. The report has a line for each part whose verdict is "failures not compared". It has none
+  for a part with too few earlier machines.
 - **Late claims.** Each day of service is weighted by the estimated share of its claims that are in.
-  A day counts in full just when no failure has taken longer to be heard of than the time since, and
-  never for more than an earlier day. A few slow claims can't make all claims look slow: one in a
-  thousand takes about 2% off a day at most. That the estimate is close to the true delays is only
-  tested, and "Limits" says where it falls short.
+  A day never counts for more than an earlier day, and counts in full just when it's at least as
+  long ago as the longest delay so far. If only one failure in a thousand took longer to be heard of,
+  the day loses about 2% at most. That the estimate is close to the true delays is only tested, and
+  [Limits](#limits) says where it falls short.
 - **The minimum sample.** A run gives no verdict on a batch with fewer machines sold than the minimum,
   and opens, reopens or worsens no case for it.
-- **Dismissals.** A dismissed case stays as it is until a machine of that batch has a failure of that
+- **Dismissals.** A dismissed case stays dismissed until a machine of that batch has a failure of that
   part whose claims were all taken in after the dismissal. So other parts, other batches, repeat
-  visits and claims that are sent again can't reopen it. A merge leaves it dismissed, though it may
-  put the other name's case in its place, if that was dismissed with at least as many claims in.
-- **Notices.** A run gives a notice just for each case that's new, reopened or worsening by the rules
-  in NOTES.md and isn't in a problem, and the same findings wouldn't give it again. Only "failing more
-  often" gives one, and that needs more failures than were predicted. That running again straight
-  away finds the same, and so gives no notice, is only tested.
+  visits, claims that are sent again and merges can't reopen it.
+- **Notices.** A run gives a notice for each case that's new, reopened or worsening by the rules in
+  NOTES.md and isn't in a problem, and for no other. That takes the verdict "failing more often", which
+  needs more failures than were predicted. The same findings wouldn't give it again. That running
+  again straight away finds the same is only tested.
 - **Problems.** No two have the same name, or overlap for one part. Confirming a new one and at once
   retracting it leaves the ledger as it was, and so does either command if it's refused. A run changes
-  no case of a part that's covered. It judges each problem and its fix by just the batches that
-  "Problems" names, and the report has a block for each. The blocks' wording and order, and leaving
-  covered cases out of `cases` and "open in all", are only tested.
-- **Fixes.** A fix is "better" just when "Problems" says, and so never unless settled days alone show
-  it. By then, the minimum sample of machines with it have reached, on a settled day, an age at which
-  the covered batches had a failure. "Now", "failing more often" and the figures go by all days, so
-  waiting only turns "better" into "can't tell yet". That the report prints the same N is only tested.
-- **Recalls.** `recall` finds each range of each covered batch exactly once, and no others. Their
-  order, dates and counts, and writing them as CSV, are only tested.
-- **Merges.** No claim, case or problem is kept under a name that's been merged, and a run files each
-  claim under the part that its name stands for. A merge loses no claim, makes none up, and makes none
-  look additional. Cases and problems carry on with their dates, as "Two names for one part" says. It's
-  refused just for the reasons there, and then leaves the ledger as it was. That commands look up a
-  name that's typed, and the order of cases and claims after a merge, are only tested.
-- **Serial ranges.** The report has every notice, with a line for each range of its batch. Each
-  linked failure of the part, at any age, is in exactly one of them, and a line has the count of its
-  failures and the lowest and highest serial. How a serial is spelled, and the rest of the wording,
-  are only tested.
-- **Corrections.** A run finds just the known batches whose rows it has changed, and the reason that
-  it finds for leaving a claim out is true. Printing those is only tested.
+  no case of a part that's covered. It judges each problem and its fix by just the batches described
+  under [Problems](#problems), and the report has a block for each.
+- **Fixes.** A fix is "better" exactly when the rule under [Problems](#problems) is met, and so never
+  unless settled days alone show it. That needs the minimum sample of machines with the fix to have
+  reached, on a settled day, an age at which the covered batches had a failure. The wait only ever
+  turns "better" into "can't tell yet".
+- **Recalls.** `recall` finds each range of each covered batch exactly once, and no others. The dates
+  and counts beside them are only tested.
+- **Merges.** Every claim for a merged name counts for its part, whether it's already in or comes
+  later, and no case or problem stays under that name. A merge loses no claim, makes none up, and makes
+  none look newer than it is. Problems and cases carry on with their dates, but a batch with a case
+  under both names keeps only one. **If one is open and the other dismissed, the open one is dropped.**
+  A merge is refused just for the reasons under [Two names for one part](#two-names-for-one-part), and
+  then leaves the ledger as it was.
+- **Serial ranges.** For every notice, the report has a line for each range of its batch. Each linked
+  failure of the part, at any age, is in exactly one of them, and a line has the count of its failures
+  and the lowest and highest serial.
+- **Corrections.** A run finds just the known batches whose rows it has changed.
+- **Unlinked claims.** The reason that's found for leaving a claim out is true.
 - **Saving.** The ledger is never saved before the command's output has been written. Whether that
   output is then read, or survives a power cut, is up to whatever it was sent to.
 
@@ -216,11 +215,18 @@ Four things are checked as it runs: that a saved ledger matches its checksum, th
 its problems don't overlap, that it has nothing under a merged name, and that no counted failure was
 heard of before it happened or after the run.
 
-The rest is only tested: reading the files (including which spellings are the same serial or part),
-that a run stores their batches and `received` dates, the command line, that `run` prints its report,
-what the other commands print, two commands at once, and that a run is saved whole or not at all
-despite kills, power cuts and disk faults. A plain model, which shares no logic with the program,
-checks each finding's failures, prediction, odds, verdict and notices, and each problem and recall,
-over weeks of runs, dismissals, corrections and merges.
+The rest is only tested:
+- **Input:** reading the files, which spellings are the same serial or part, that good rows aren't
+  refused, and that a run stores their batches and `received` dates.
+- **Commands:** the command line, finding the part or the problem that you name (by a merged name too),
+  and that `run` prints its report. Also that `cases`, `show`, `batches` and `problems` go by the cases
+  and problems that there are now, and that covered cases are left out of `cases` and "open in all".
+- **The data folder:** that a saved ledger reads back as it was, with its merged names, and that older
+  ones still open. Also two commands at once, and that a change is saved whole or not at all despite
+  kills, power cuts and disk faults.
+
+A plain model, which shares no logic with the program, checks each finding's failures, prediction,
+odds, verdict and notices, and each problem and recall, over weeks of runs, dismissals, corrections
+and merges.
 
 A run on 1.8 million machines takes 2 to 3 seconds, and about half a gigabyte of memory.
