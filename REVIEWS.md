@@ -1,5 +1,63 @@
 # Reviews
 
+## 2027-01-07, a second look at the same code (25fe3a5)
+**One small bug,** which only Turkish, Azerbaijani or Greek part names are likely to meet. There are
+also six more gaps for the owner. Those of the review below still stand.
+
+### Bug: in some languages, capitals split a part and hide its case
+- **Input.** Follow README.md's "Try it", but with `FİLTRE` as the part in three of the six claims, and
+  `filtre` in the others. `ISITICI` and `ısıtıcı` (Turkish for heater) do the same. So do `ΑΝΤΛΙΑ` and
+  `αντλία` (Greek for pump, whose accent isn't written in capitals).
+- **The right answer** is a new case for W09 with 6 first failures, as `FILTER` and `filter` or `НАСОС`
+  and `насос` give. NOTES.md says that a part's name matches whatever its case, and README.md that
+  capitals don't matter.
+- **The program** says "0 new", with no warning, and `batches` calls W09 "normal". With claims for
+  both `ISITICI` and `ısıtıcı`, `show W09 Isıtıcı` says "no claim has named that part". Merging the two
+  names gets the case, but a user has been told that there's no need to.
+
+### What was tried
+All of it was on the built program, some on a release and some on a plain build.
+- The printed figures, which aren't proved, against a new model in Python: 1,000 random fleets with
+  varied settings, and 7,379 answers from `show`. Verdicts, predictions, odds, the months' counts, the
+  failed machines, new cases, and the figures in `batches` and `recall` all agreed.
+- 28 odd CSV files, such as UTF-16, Latin-1, semicolons, two files joined, line breaks in cells, times
+  after dates and rows cut short. Each was read rightly or refused, but for a row that was cut inside
+  its last cell, a serial, which became an unlinked claim. Also mistyped options and folders.
+- 150 runs that were sent a signal just after their report, a save that hit a limit on file size, a
+  hard-linked backup, and links that lead nowhere. The ledger was always the old one or the new.
+- `run` piped into loops that call `show` and `dismiss`, with up to 600 notices, and `recall` into `run`.
+- 1.8 million bad or unlinked rows, and a quote left open above 800,000 rows: under 2 s. Ten years of
+  daily batches with 300 parts and 150 problems: under 10 s, or 51 s with `--young-months 120`.
+
+### For the owner to decide, worst first
+Each follows a rule in README.md or NOTES.md, but could hurt a user. Unless it says otherwise, W01 has
+2,000 machines sold and no failures, and W09 was built later.
+
+1. **A bad batch that's too small for a verdict excuses the next one.** W08 has 150 pump failures in
+   199 sold, so it gets no case, and still counts as an earlier batch. W09, with 30 in 250, is then
+   "normal" against 17.05. The report names neither, and says only "1 batch with fewer than 200 sold".
+   Should it name a small batch with so many failures, so that someone can confirm a problem?
+2. **A fix can be "better" while its batch fails more than the problem's did.** W01 has 100 failures
+   at 5 days old, and a problem covers it, with nothing built earlier. W09 has the fix and 990 sold. Of
+   the 190 that have reached 84 days, 150 failed then. The report says "Since the fix: better", with no
+   figures, since that age isn't compared. Should such failures hold back "better", as they do "normal"?
+3. **One late claim can put off "better" for a year or more.** All 153 claims took 3 days, and a good
+   fix was "better". Then one claim for another part came 781 days late, for one of the oldest failures.
+   The report said "90% within 781", and the fix went back to "can't tell yet". It still was ten months
+   on, with no failure in 2,000 machines and no more claims. One slow claim speaks for up to 20, which
+   is over a tenth until there are 200.
+4. **Lowering `--young-months` can silence a case that's getting worse.** W09's case was reported with
+   60 failures in its sixth month. After `settings --young-months 3`, 40 more machines failed in their
+   first month, and the run said "0 worsening", since 40 is less than 60. The second gap of the review
+   below is the same thing after a merge, so one answer could settle both.
+5. **A script that acts on a report as it's printed sees the ledger from before that run.** A loop read
+   `run`'s output and called `show` for each "NEW" line. With 200,000 machines, it got last week's "no
+   verdict: too few sold" for the new case, 20 times out of 20. The report comes before the save, and
+   `show` doesn't wait for that, though `dismiss` does. Should the commands that only look wait too?
+6. **Reusing a problem's name replaces it without a word, even for another part.** With "seal" confirmed
+   for pump, `confirm seal door --from 2026-02-01` prints only "Confirming problem seal". The pump's
+   problem and its dates are gone. Should `confirm` say what it replaced?
+
 ## 2027-01-07, after `merge` was added (029a514)
 **No bug found.** The gaps below are for the owner to decide. The first two come from merging.
 
