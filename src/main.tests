@@ -1081,6 +1081,89 @@ test "a dismissal outlasts a merge, until an additional claim under either name"
   })
 }
 
+// W07 was built on three days, and W08 is one short of the minimum sample. W09 has three parts that
+// go by two names each. Returns the report.
+fn run_mixed_fleet() -> Text {
+  write_fleet(
+    [
+      "W01,2026-01-05,DW1000,DW1399",
+      "W07,2026-02-20,DW2000,DW2009",
+      "W07,2026-02-23,DW2010,DW2249",
+      "W07,2026-03-02,DW2250,DW2299",
+      "W08,2026-02-24,DW3000,DW3199",
+      "W08,2026-03-03,DW3500,DW3549",
+      "W09,2026-03-02,DW4000,DW4299",
+    ],
+    rows(1000, 400, "2026-03-09")
+      + rows(2000, 300, "2026-03-09")
+      + rows(3000, 199, "2026-03-09")
+      + rows(4000, 300, "2026-03-09"),
+    [
+      ("P-100", 1000, 90),
+      ("heater", 2010, 60),
+      ("heater", 3000, 150),
+      ("door", 3150, 10),
+      ("hose", 3160, 9),
+      ("heater", 4000, 30),
+      ("pump", 4030, 60),
+      ("drain pump", 4090, 12),
+      ("P-200", 4110, 30),
+      ("ISITICI", 4200, 4),
+      ("ısıtıcı", 4204, 4),
+    ],
+  )
+  run_fleet("2026-04-06")
+}
+
+const confirm_element = "confirm element heater --from 2026-02-23 --fixed 2026-03-02"
+
+test "every report names a small batch's bad parts, until a problem covers them" with scenarios {
+  with_tool(() => {
+    door = "No verdict: batch W08, door (10 failed in 199 sold)\n"
+    heater = "No verdict: batch W08, heater (150 failed in 199 sold)\n"
+    expect run_mixed_fleet() == """
+      Warranty early warning, as of 2026-04-06
+      Cases: 4 new, 0 reopened, 0 worsening, 4 open in all
+
+      NEW: batch W07, heater
+        60 first failures in 300 machines sold, where earlier batches predict 0.00
+        Luck alone gives that many less than once in a million times
+        Serials DW2000 to DW2009: none failed
+        Serials DW2010 to DW2249: 60 failed, from DW2010 to DW2069
+        Serials DW2250 to DW2299: none failed
+
+      NEW: batch W09, pump
+        60 first failures in 300 machines sold, where earlier batches predict 0.00
+        Luck alone gives that many less than once in a million times
+        Serials DW4000 to DW4299: 60 failed, from DW4030 to DW4089
+
+      NEW: batch W09, p-200
+        30 first failures in 300 machines sold, where earlier batches predict 0.00
+        Luck alone gives that many less than once in a million times
+        Serials DW4000 to DW4299: 30 failed, from DW4110 to DW4139
+
+      NEW: batch W09, drain pump
+        12 first failures in 300 machines sold, where earlier batches predict 0.00
+        Luck alone gives that many less than once in a million times
+        Serials DW4000 to DW4299: 12 failed, from DW4090 to DW4101
+
+      Taken in: 4 batches, 1,199 sales and 459 claims
+      In service: 1,199 machines, for 1,158 months in all
+      Claims: half arrive within 7 days, and 90% within 7
+      No verdict: 1 batch with fewer than 200 sold
+      {door}{heater}
+      """
+    expect output("run --as-of 2026-04-06").ends_with("200 sold\n{door}{heater}")
+
+    // W08 has no verdict, and it excuses W09 until it's covered.
+    expect output("show W08 heater").contains("  Now: no verdict: too few sold\n")
+    expect output("show W09 heater").contains("  Now: normal\n")
+    _ = output(confirm_element)
+    printed = output("run --as-of 2026-04-06")
+    expect printed.contains("NEW: batch W09, heater\n") and printed.ends_with("200 sold\n{door}")
+  })
+}
+
 test "batches gives each one's service and verdict" with scenarios {
   with_tool(() => {
     _ = output(first_run)
