@@ -1,6 +1,8 @@
+import random
 import ./intake { Claim }
 import ./ledger { Delivery, Ledger }
-import ./samples { day, lot, sale, visit }
+import ./policy { Policy }
+import ./samples { day, lot, problem, sale, visit }
 
 fn claims_for(machines: [Int], part: Str, failed: Int) -> List<Claim> {
   machines.map(machine => Claim { visit: visit(machine, part, failed), received: day(failed) })
@@ -97,4 +99,45 @@ test "parts with no verdict come by batch and then by name, among the other thin
     Unlinked, and not counted: 1 sale and 0 claims
 
     """)
+}
+
+fn small_batch_lines(printed: Str) -> List<Text> {
+  printed.lines().filter(line => line.ends_with(" sold)")).map(line => copy line)
+}
+
+// The counts are drawn close to each threshold, and the batch may or may not have an earlier one.
+test "a small batch's part is named just when enough have failed young, and it isn't covered" (
+  seed: u64,
+  has_earlier: Bool,
+) {
+  var rng = random.new(seed), book = Ledger.new()
+  min_failures = 1 + rng.below(4)
+  book.policy = Policy { young_months: 1, min_machines: 100, min_failures }
+  sold = 20 * (1 + rng.below(5)) + rng.below(3) - 1
+  var delivery = Delivery {
+    lots: [lot("A", 0, 1000, 1099), lot("B", 5, 0, 199)],
+    sales: List.filled_by(sold, machine => sale(machine, 10)),
+  }
+
+  if has_earlier {
+    delivery.sales.extend(List.filled_by(100, at => sale(1000 + at, 10)))
+  }
+
+  var wanted = List<Text>()
+  for part in ["door", "hose", "pump"] {
+    young = rng.below(8)
+    machines = List.filled_by(young + 2, machine => machine)
+
+    // The others are repeat visits, a day too old to be young, or not sold.
+    delivery.claims.extend(claims_for(machines[..young], part, 39))
+    delivery.claims.extend(claims_for(machines + [199], part, 40))
+    if sold < 100 and young >= min_failures and young >= sold.ceil_div(20) {
+      wanted.push("No verdict: batch B, {part} ({young} failed in {sold} sold)")
+    }
+  }
+
+  expect small_batch_lines(book.report(delivery, 50)) == wanted
+  book.confirm(problem("seal", "hose", 5, none))
+  expect small_batch_lines(book.report(Delivery {}, 50))
+    == wanted.filter(line => not line.contains("hose"))
 }

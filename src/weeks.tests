@@ -141,7 +141,8 @@ fn expect_whole_detail(world: World, subject: Subject, detail: Str) {
   expect listed == failed.sorted().map(machine => some(machine))
 }
 
-// The report and `batches` call nothing normal that has no verdict.
+// The report and `batches` call nothing normal that has no verdict, and the report names a small
+// batch's bad parts.
 fn expect_verdicts(world: World, findings: Map<Subject, Finding>, report_text: Str, listed: Str) {
   var wanted_lines = List<Text>()
   for at, batch in oldest_first(world) {
@@ -153,6 +154,14 @@ fn expect_verdicts(world: World, findings: Map<Subject, Finding>, report_text: S
       if finding.verdict is :not_compared {
         count = finding.evidence.not_compared
         wanted_lines.push("No verdict: batch {batch}, {part} ({count} not compared)")
+      }
+
+      figures = world.figures(batch, part) else panic("a part with a finding has failed young")
+      (young, sold) = (figures.failed.size + figures.not_compared, figures.sold)
+      if sold < world.policy.min_machines
+          and young >= max(world.policy.min_failures, sold.ceil_div(20))
+          and world.problem_of(batch, part) is none {
+        wanted_lines.push("No verdict: batch {batch}, {part} ({young} failed in {sold} sold)")
       }
     }
 
