@@ -18,7 +18,8 @@
    claim speaks for at most 20. The only comparison with later batches is the one that decides
    whether a problem is "better" since its fix.
 4. A batch below the minimum sample gets no verdict of its own, and so raises no case. It does count
-   towards a problem's total.
+   towards a problem's total. Every run's report names each of its parts whose young first failures
+   are at least `--min-failures` and one in twenty of those sold, unless a problem covers it.
 5. A case that I dismissed stays dismissed until an additional claim comes in.
 6. A run is saved whole or not at all, and never before its report has been written.
 7. A batch's failures of a part never excuse a later batch while its own case for that part is open,
@@ -84,6 +85,8 @@
 - `problems` prints "No problems" even before the first run.
 - A covered part's open case can still be dismissed, and is then dismissed once it's uncovered.
 - A covered part whose failures aren't compared keeps its "No verdict" line in the report.
+- A small batch's bad part has its "No verdict" line even if it has a case, open or dismissed. These
+  lines and the "not compared" ones come in the order of `batches`, and then by part.
 - "Since the fix" has figures only if those batches, and the ones before the problem, each have the
   minimum sample. It can be "better" without them.
 - "Since the fix" is worked out afresh each time. It can go back to "can't tell yet" from "better", as

@@ -108,6 +108,9 @@ That's also the way to follow a part whose number has changed: merge the old num
   confirm it again with other dates, and then merge.
 
 ## Limits
+- A batch with too few sold gets no verdict or case, however bad it is. It still counts as an earlier
+  batch until a problem covers it, so it can make the next bad batch look "normal". When the report
+  names one, confirm a problem.
 - A part that only the odds keep from a case stays "normal". Say that 90 pumps in 200 failed at 11
   days old, claims take a week, and 200 earlier machines have just reached that age. For that week the
   pump is "normal", with 90 failures against 0.00, because luck gives that once in 5,313 times and not
@@ -152,6 +155,12 @@ parts and a batch a week had about one false case a year.
 An age is only compared once `--min-machines` earlier machines have reached it. If `--min-failures`
 or more of a part's young failures are at other ages, it gets "no verdict: failures not compared" in
 place of "normal". That opens no case, but every run's report has a line for it.
+
+A batch with too few sold has such a line for each part whose young first failures are at least
+`--min-failures` and at least one in twenty of the machines sold, unless a problem covers it:
+```text
+No verdict: batch W08, heater (150 failed in 199 sold)
+```
 
 ## What's proved
 These rules hold for any rows, once they've been read from the files, and for any command that

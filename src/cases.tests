@@ -9,6 +9,7 @@ fn finding_of(judged: Verdict, failures: Int, expected: Expected) -> Finding {
   Finding {
     verdict: judged,
     evidence: Evidence { days_compared: 9, failures, not_compared: 0, expected, chance: 0.0 },
+    sold: 200,
     failures: List.filled_by(failures, number => Failure {
       serial: machine(number),
       part: "pump",

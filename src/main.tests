@@ -434,6 +434,27 @@ fn run_bad_seals() -> Text {
   run_fleet("2026-04-06")
 }
 
+test "a small batch is named, though the batch before it has a case for that part" with scenarios {
+  with_tool(() => {
+    expect run_bad_seals() == """
+      Warranty early warning, as of 2026-04-06
+      Cases: 1 new, 0 reopened, 0 worsening, 1 open in all
+
+      NEW: batch W02, pump
+        20 first failures in 200 machines sold, where earlier batches predict 1.00
+        Luck alone gives that many less than once in a million times
+        Serials DW2000 to DW2199: 20 failed, from DW2010 to DW2029
+
+      Taken in: 5 batches, 1,100 sales and 32 claims
+      In service: 1,100 machines, for 908 months in all
+      Claims: half arrive within 7 days, and 90% within 7
+      No verdict: 1 batch with fewer than 200 sold
+      No verdict: batch W03, pump (6 failed in 100 sold)
+
+      """
+  })
+}
+
 test "confirming a new problem and retracting it leaves the ledger as it was" with scenarios {
   with_tool(() => {
     _ = run_bad_seals()
@@ -541,6 +562,7 @@ test "a covered part's case is set aside, and gets what's due once it's uncovere
       In service: 1,300 machines, for 2,116 months in all
       Claims: half arrive within 7 days, and 90% within 7
       No verdict: 2 batches with fewer than 200 sold
+      No verdict: batch W03, pump (6 failed in 100 sold)
 
       """
   })

@@ -7,8 +7,11 @@ import ./ledger { Outcome, Tally }
 import ./pool { Judgement }
 import ./serial { Number, SerialRange }
 import ./standing { Standing }
-import ./study { Finding, Study, Subject }
+import ./study { Finding, Subject }
 import ./verdict { Evidence }
+
+// A batch with too few sold has a part named if one machine in this many has failed young.
+const small_batch_one_in = 20
 
 fn chance_text(chance: F64) -> Text {
   if chance < 1e-6 { return "less than once in a million times" }
@@ -131,16 +134,37 @@ fn tally_lines(tally: Tally) -> Text {
   text
 }
 
-fn no_verdict_line(subject: Subject, finding: Finding) -> Text {
-  count = finding.evidence.not_compared.with_commas()
-  "No verdict: batch {subject.batch}, {subject.part} ({count} not compared)\n"
+fn young_failures(finding: Finding) -> Int {
+  finding.evidence.failures + finding.evidence.not_compared
 }
 
-fn fleet_lines(current: Study, findings: Map<Subject, Finding>) -> Text {
-  claim every subject, finding in findings {
-    if finding.verdict is :not_compared { result.contains(no_verdict_line(subject, finding)) }
+// Whether the part has no verdict, but has failed so often that someone should look at it.
+fn needs_mention(outcome: Outcome, subject: Subject, finding: Finding) -> Bool {
+  if finding.verdict is not :too_few_machines { return finding.verdict is :not_compared }
+  young = young_failures(finding)
+  young >= outcome.study.policy.min_failures
+    and young * small_batch_one_in >= finding.sold
+    and not outcome.covered.has(subject)
+}
+
+fn no_verdict_line(subject: Subject, finding: Finding) -> Text {
+  figures = if finding.verdict is :too_few_machines {
+    "{young_failures(finding).with_commas()} failed in {finding.sold.with_commas()} sold"
+  } else {
+    "{finding.evidence.not_compared.with_commas()} not compared"
   }
 
+  "No verdict: batch {subject.batch}, {subject.part} ({figures})\n"
+}
+
+fn fleet_lines(outcome: Outcome) -> Text {
+  claim every subject, finding in outcome.findings {
+    if needs_mention(outcome, subject, finding) {
+      result.contains(no_verdict_line(subject, finding))
+    }
+  }
+
+  current = outcome.study
   histories = current.fleet.histories
   machines = histories.sum(history => history.machines_sold())
   months = histories.sum(history => cohort.months_in_service(history, current.as_of))
@@ -159,14 +183,14 @@ fn fleet_lines(current: Study, findings: Map<Subject, Finding>) -> Text {
     text.add("No verdict: {small.with_noun("batch", "batches")} with fewer than {minimum} sold\n")
   }
 
-  for subject, finding in findings {
-    invariant every each, found in findings {
-      if found.verdict is :not_compared and not _rest.has(each) {
+  for subject, finding in outcome.findings {
+    invariant every each, found in outcome.findings {
+      if needs_mention(outcome, each, found) and not _rest.has(each) {
         text.contains(no_verdict_line(each, found))
       }
     }
 
-    if finding.verdict is :not_compared { text.add(no_verdict_line(subject, finding)) }
+    if needs_mention(outcome, subject, finding) { text.add(no_verdict_line(subject, finding)) }
   }
 
   sales = current.fleet.unlinked_sales.size
@@ -200,6 +224,17 @@ pub fn of_run(outcome: Outcome, casebook: Casebook) -> Text {
     if finding.verdict is :not_compared { result.contains(no_verdict_line(subject, finding)) }
   }
 
+  // A small batch's bad part is named, unless it's in a problem.
+  claim every subject, finding in outcome.findings {
+    young = finding.evidence.failures + finding.evidence.not_compared
+    if finding.verdict is :too_few_machines
+        and young >= outcome.study.policy.min_failures
+        and young * 20 >= finding.sold
+        and not outcome.covered.has(subject) {
+      result.contains(no_verdict_line(subject, finding))
+    }
+  }
+
   notices = outcome.notices.sorted_by(notice => {
     evidence = outcome.findings[notice.subject].evidence
     evidence.expected.units - evidence.failures * 100
@@ -227,5 +262,5 @@ pub fn of_run(outcome: Outcome, casebook: Casebook) -> Text {
     text.add("{problem_lines(standing)}\n")
   }
 
-  text + tally_lines(outcome.tally) + fleet_lines(outcome.study, outcome.findings)
+  text + tally_lines(outcome.tally) + fleet_lines(outcome)
 }

@@ -96,6 +96,7 @@ test "parts with no verdict come by batch and then by name, among the other thin
     No verdict: batch Z, hose (3 not compared)
     No verdict: batch Z, pump (4 not compared)
     No verdict: batch Y, door (1,000 not compared)
+    No verdict: batch small, hose (3 failed in 10 sold)
     Unlinked, and not counted: 1 sale and 0 claims
 
     """)

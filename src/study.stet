@@ -12,10 +12,12 @@ import ./verdict { AgePair, Evidence, Verdict }
 // What a case is about.
 pub data Subject { batch: Text, part: Text }
 
-// `failures` are those that the evidence counts, and `ages` are what was weighed.
+// `sold` counts the batch's machines, `failures` are those that the evidence counts, and `ages` are
+// what was weighed.
 pub data Finding {
   verdict: Verdict,
   evidence: Evidence,
+  sold: Int,
   failures: List<Failure>,
   ages: ProofOnly<List<AgePair>> = proof_only([]),
 }
@@ -148,6 +150,7 @@ pub spec fn Study.is_finding_for(
   sold_earlier = earlier.sum(other => facts.machines_at(other, 0, @as_of))
   @are_equal_ages(finding.ages, history, part, earlier)
     and identical(finding.evidence, verdict.weigh(finding.ages, @policy))
+    and finding.sold == sold
     and finding.verdict == verdict.verdict_on(sold, sold_earlier, finding.evidence, @policy)
     and finding.failures.size == finding.evidence.failures
     and finding.evidence.failures + finding.evidence.not_compared
@@ -302,6 +305,7 @@ pub fn Comparison.finding(self, part: Str, policy: Policy) -> Finding {
   Finding {
     verdict: verdict.judge(@own.machines(), ages[0].earlier.machines, evidence, policy),
     evidence,
+    sold: @own.machines(),
     failures,
     ages: proof_only(ages),
   }
