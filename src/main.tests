@@ -1186,6 +1186,23 @@ test "every report names a small batch's bad parts, until a problem covers them"
   })
 }
 
+test "recall has a range that was built with the fault, though its batch began earlier"
+    with scenarios {
+  with_tool(() => {
+    _ = run_mixed_fleet()
+    _ = output(confirm_element)
+    expect output("recall element") == """
+      batch,built,first_serial,last_serial,sold,failed
+      W07,2026-02-23,DW2010,DW2249,240,60
+      W08,2026-02-24,DW3000,DW3199,199,150
+      W08,2026-03-03,DW3500,DW3549,0,0
+
+      """
+    expect output("problems").starts_with("Problem element: heater, in 1 batch built from")
+    expect output("cases").starts_with("Batch W07, heater\n  Open since")
+  })
+}
+
 test "batches gives each one's service and verdict" with scenarios {
   with_tool(() => {
     _ = output(first_run)
