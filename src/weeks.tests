@@ -313,15 +313,17 @@ fn expect_standing(world: World, fault: Fault, found: Standing) {
 
 fn expect_recall(world: World, fault: Fault, printed: Str) {
   covered = world.built_between(fault.from, fault.fixed)
+  recalled = world.lots
+    .filter(made => covered.has(made) or fault.from <= made.built < (fault.fixed else 99))
     .sorted_by(made => (world.built(made.batch), made.batch[..], made.first))
   expect printed.lines()[1..].join("\n")
-    == covered
+    == recalled
       .map(made => {
         machines = List.filled_by(made.last - made.first + 1, at => made.first + at)
         sold = machines.count(machine => world.start(machine) is not none)
         failed = world.failed_machines(made, fault.part).size
         range = "DW{made.first.zero_pad(4)},DW{made.last.zero_pad(4)}"
-        "{made.batch},{day(world.built(made.batch))},{range},{sold},{failed}"
+        "{made.batch},{day(made.built)},{range},{sold},{failed}"
       })
       .join("\n")
 }
