@@ -27,8 +27,8 @@
 8. Running again straight away, with the same date and nothing new, gives no notice.
 9. A part is never "normal" while `--min-failures` or more of its young failures aren't compared.
 10. A run never opens, reopens or worsens the case of a part that a problem covers.
-11. `recall` lists every range of every covered batch exactly once, sold or not, whatever its
-    verdict, and no others.
+11. `recall` lists exactly once each range that's in a covered batch or was built within the problem's
+    dates, sold or not, whatever its verdict, and no others.
 12. Confirming a new problem and at once retracting it changes no answer.
 13. A fix is never "better" unless settled days alone show it. A day is settled if it's N or more
     days before the last run's date, where N is from the report's "90% within N".

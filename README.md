@@ -36,7 +36,7 @@ NEW: batch W09, pump
 | `confirm NAME PART --from DATE [--fixed DATE]` | Records a problem, in place of any with that name |
 | `retract NAME` | Removes a problem |
 | `problems` | Says how each problem stands, and whether its fix has worked. Every run's report does too |
-| `recall NAME` | Prints CSV with each serial range that a problem covers, and how many were sold and have failed |
+| `recall NAME` | Prints CSV with each serial range that may have a problem's fault, and how many were sold and have failed |
 | `merge NAME PART` | Counts NAME as another name for PART. **It can't be undone** |
 | `batches` | Lists each batch's months of service and verdict. In place of "normal", it names any parts that have failed young and have no verdict |
 | `unlinked` | Lists the sales and claims that aren't counted, and why |
@@ -85,6 +85,9 @@ can't overlap.
 - **A covered part** still gets its own verdict, but later batches aren't compared with it, and runs
   don't open, reopen or worsen its case. Only `show` and `cases --all` have that case. Once it's no
   longer covered, the next run gives any notice that's due.
+- **`recall`** lists every range of the covered batches. A batch goes by its earliest date, so it also
+  lists any other range that was built on or after `--from` and before any `--fixed`. `built` is each
+  range's own date.
 
 ## Two names for one part
 If some dealers write "drain pump" and others "pump", say that they're one part:
@@ -204,8 +207,8 @@ what the report has. src/facts.stet has the terms that the claims use.
   unless settled days alone show it. That needs the minimum sample of machines with the fix to have
   reached, on a settled day, an age at which the covered batches had a failure. The wait only ever
   turns "better" into "can't tell yet".
-- **Recalls.** `recall` finds each range of each covered batch exactly once, and no others. The dates
-  and counts beside them are only tested.
+- **Recalls.** `recall` finds exactly once each range that's in a covered batch or was built within the
+  problem's dates, and no others. Their order, and the dates and counts beside them, are only tested.
 - **Merges.** Every claim for a merged name counts for its part, whether it's already in or comes
   later, and no case or problem stays under that name. A merge loses no claim, makes none up, and makes
   none look newer than it is. Problems and cases carry on with their dates, but a batch with a case

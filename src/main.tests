@@ -885,7 +885,7 @@ test "recall lists every range of the covered batches, sold or not" with scenari
       batch,built,first_serial,last_serial,sold,failed
       W02,2026-01-12,DW2000,DW2199,200,25
       W03,2026-01-19,DW3000,DW3099,100,6
-      W03,2026-01-19,DW3500,DW3599,0,0
+      W03,2026-01-21,DW3500,DW3599,0,0
       W03b,2026-01-22,DW6000,DW6049,0,0
       W04,2026-01-26,DW4000,DW4199,200,18
 

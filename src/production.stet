@@ -79,6 +79,17 @@ pub fn Production.lot_of(self, serial: Serial) -> read Lot? {
   if after > 0 and @lots[after - 1].serials.has(serial) { @lots[after - 1] } else { none }
 }
 
+// The day on which one of the lots' ranges was built.
+pub fn Production.date_of(self, range: SerialRange) -> time.Date {
+  claim every lot in @lots {
+    if lot.serials == range { result == lot.built }
+  }
+
+  first = Serial { prefix: range.prefix, number: range.first }
+  lot = @lot_of(first) else panic("that's the range of a lot")
+  lot.built
+}
+
 // Writes a serial with its leading zeros, if it's in a lot that says how many it has.
 pub fn Production.label(self, serial: Serial) -> Text {
   if @lot_of(serial) is some(lot) { lot.serials.label(serial.number) } else { "{serial}" }

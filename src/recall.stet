@@ -1,54 +1,90 @@
-// The serial ranges that a problem covers, for whoever has to recall those machines.
+// The serial ranges that may have a problem's fault, for whoever has to recall those machines.
 import csv
 import time
 import ./facts
 import ./fleet { History }
 import ./ledger { Ledger }
 import ./problems { Problem }
-import ./production { Lot }
+import ./production { Lot, Production }
 import ./serial { SerialRange }
 
-// `built` is the batch's date, and `failed` counts the part's first failures at any age.
+// `built` is the range's own date, and `failed` counts the part's first failures at any age.
 data Row { batch: Text, built: time.Date, range: SerialRange, sold: Int, failed: Int }
 
 spec fn rows_of(rows: [Row], batch: Str, range: SerialRange) -> Int {
   rows.count(row => row.batch == batch and row.range == range)
 }
 
-spec fn is_range_of(batch: Str, range: SerialRange, lots: [Lot]) -> Bool {
-  any lot in lots { lot.batch == batch and lot.serials == range }
+spec fn has_fault(lot: Lot, problem: Problem) -> Bool {
+  problem.from <= lot.built and if problem.fixed is some(fixed) { lot.built < fixed }
 }
 
-fn batch_rows(history: History, part: Str, sold: Map<SerialRange, Int>) -> List<Row> {
+// It's one of the batch's ranges, and either that's covered or the range was built with the fault.
+spec fn is_recalled(batch: Str, range: SerialRange, problem: Problem, lots: [Lot]) -> Bool {
+  any lot in lots {
+    lot.batch == batch
+      and lot.serials == range
+      and (facts.is_in_problem(batch, problem, lots) or has_fault(lot, problem))
+  }
+}
+
+fn batch_rows(
+  history: History,
+  problem: Problem,
+  made: Production,
+  sold: Map<SerialRange, Int>,
+) -> List<Row> {
+  proved require production.is_made_of(history.batch, made.lots)
   claim every batch: Text {
     every range: SerialRange {
       rows_of(result, batch, range)
-        == if batch == history.batch.name {
-          history.batch.ranges.count(each => each == range)
-        } else {
-          0
-        }
+        == Int(batch == history.batch.name and is_recalled(batch, range, problem, made.lots))
     }
   }
 
-  failures = history.failures_of(part)
-  history.batch.ranges.map(range => Row {
-    batch: history.batch.name,
-    built: history.batch.built,
-    range,
-    sold: sold.get(range) else 0,
-    failed: failures.count(failure => range.has(failure.serial)),
-  })
+  is_covered = problem.covers(history.batch.built)
+  prove is_covered == facts.is_in_problem(history.batch.name, problem, made.lots)
+  prove every range: SerialRange {
+    history.batch.ranges.count(each => each == range)
+      == Int(any lot in made.lots { lot.batch == history.batch.name and lot.serials == range })
+  } by {
+    production.has_range_once(made, history.batch, range)
+  }
+
+  failures = history.failures_of(problem.part)
+  var rows = List<Row>()
+  for done, range in history.batch.ranges {
+    invariant every batch: Text {
+      every listed: SerialRange {
+        rows_of(rows, batch, listed)
+          == if batch == history.batch.name and is_recalled(batch, listed, problem, made.lots) {
+            history.batch.ranges[..done].count(each => each == listed)
+          } else {
+            0
+          }
+      }
+    }
+
+    built = made.date_of(range)
+    if not is_covered and not problem.covers(built) { continue }
+    rows.push(Row {
+      batch: history.batch.name,
+      built,
+      range,
+      sold: sold.get(range) else 0,
+      failed: failures.count(failure => range.has(failure.serial)),
+    })
+  }
+
+  rows
 }
 
 fn rows_for(book: Ledger, problem: Problem) -> List<Row> {
-  // Each range of each covered batch has exactly one row, and nothing else has any.
+  // Each range that's in a covered batch, or was built within the problem's dates, has exactly one
+  // row, and nothing else has any.
   claim every batch: Text {
     every range: SerialRange {
-      rows_of(result, batch, range) == Int(
-        is_range_of(batch, range, book.production.lots)
-          and facts.is_in_problem(batch, problem, book.production.lots)
-      )
+      rows_of(result, batch, range) == Int(is_recalled(batch, range, problem, book.production.lots))
     }
   }
 
@@ -66,23 +102,13 @@ fn rows_for(book: Ledger, problem: Problem) -> List<Row> {
     invariant every batch: Text {
       every range: SerialRange {
         rows_of(rows, batch, range) == Int(
-          is_range_of(batch, range, book.production.lots)
-            and facts.is_in_problem(batch, problem, book.production.lots)
+          is_recalled(batch, range, problem, book.production.lots)
             and linked.histories[..done].any(each => each.batch.name == batch)
         )
       }
     }
 
-    prove problem.covers(history.batch.built)
-      == facts.is_in_problem(history.batch.name, problem, book.production.lots)
-    prove every range: SerialRange {
-      history.batch.ranges.count(each => each == range)
-        == Int(is_range_of(history.batch.name, range, book.production.lots))
-    } by {
-      production.has_range_once(book.production, history.batch, range)
-    }
-
-    if problem.covers(history.batch.built) { rows.append(batch_rows(history, problem.part, sold)) }
+    rows.append(batch_rows(history, problem, book.production, sold))
   }
 
   rows
