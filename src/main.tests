@@ -1203,6 +1203,16 @@ test "recall has a range that was built with the fault, though its batch began e
   })
 }
 
+test "a merge names the open case that gave way to a dismissed one" with scenarios {
+  with_tool(() => {
+    _ = run_mixed_fleet()
+    _ = output("dismiss W09 {each("'drain pump'", "pump")} --reason duplicate")
+    if each(false, true) { _ = output("confirm seal pump --from 2026-03-02") }
+    expect output(merge_pumps) == "Merging drain pump into pump\nNow dismissed: batch W09, pump\n"
+    expect not output("cases").contains("pump")
+  })
+}
+
 test "batches gives each one's service and verdict" with scenarios {
   with_tool(() => {
     _ = output(first_run)
