@@ -1,13 +1,7 @@
 # Notes
 
 ## Open questions about the spec
-- **Should a merge keep an open case, if the other name's case in that batch is dismissed?** The
-  ticket only says what happens if both are open. Rule 5 decides it here, so the joined case is the
-  dismissed one, even if it was only dismissed as a duplicate. A run reopens it by the usual rule, for
-  which a claim under either name since the dismissal is enough.
-- **Is it right to refuse a merge that would make two problems overlap?** The ticket has NAME's
-  problems carry on under PART, but rule 17 doesn't let both. Joining or dropping one couldn't be
-  undone, so the engineer has to retract one, or change its dates, first.
+None.
 
 ## Rules that must always hold
 1. A machine that hasn't been sold adds no time in service.
@@ -36,6 +30,7 @@
 15. Once merged, two names are one part in every answer, whichever a claim used and whenever it came.
 16. A merge that's refused changes nothing.
 17. Two problems for one part never overlap.
+18. A case only goes from open to dismissed in a command that names it in its output.
 
 ## Other rules
 - A serial is ASCII and ends in a digit. Its case doesn't matter, and nor do leading zeros in its

@@ -103,7 +103,8 @@ That's also the way to follow a part whose number has changed: merge the old num
   gives a notice.
 - NAME's cases and problems carry on under PART, with their dates. If both names have an open case in
   one batch, PART's is kept. If either is dismissed, the joined case is too, until an additional claim
-  under either name lets a run reopen it.
+  under either name lets a run reopen it. Wherever that closes an open case, even a covered one,
+  `merge` prints a line such as `Now dismissed: batch W09, pump`.
 - A part can have several other names. One that's already merged stands for its part, on either side
   of `merge`, and follows it if that part is merged in turn.
 - It's refused, and changes nothing, if no claim has used one of the names, if they're already one
@@ -213,8 +214,9 @@ what the report has. src/facts.stet has the terms that the claims use.
   later, and no case or problem stays under that name. A merge loses no claim, makes none up, and makes
   none look newer than it is. Problems and cases carry on with their dates, but a batch with a case
   under both names keeps only one. **If one is open and the other dismissed, the open one is dropped.**
-  A merge is refused just for the reasons under [Two names for one part](#two-names-for-one-part), and
-  then leaves the ledger as it was.
+  The merge finds just the batches where that happens, and a run never closes a case. That `merge`
+  prints those batches, and in order, is only tested. A merge is refused just for the reasons under
+  [Two names for one part](#two-names-for-one-part), and then leaves the ledger as it was.
 - **Serial ranges.** For every notice, the report has a line for each range of its batch. Each linked
   failure of the part, at any age, is in exactly one of them, and a line has the count of its failures
   and the lowest and highest serial.

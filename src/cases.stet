@@ -255,6 +255,26 @@ pub fn Casebook.merge(edit self, name: Str, part: Str) {
   @cases = cases
 }
 
+// The batch has a case for each name, and just one of them is open.
+pub spec fn Casebook.is_split(self, batch: Str, name: Str, part: Str) -> Bool {
+  of_name = Subject { batch, part: name }
+  of_part = Subject { batch, part }
+  @cases.has(of_name) and @cases.has(of_part) and @is_open(of_name) != @is_open(of_part)
+}
+
+// The batches in which a merge would have an open case give way to a dismissed one.
+pub fn Casebook.closed_by_merge(self, name: Str, part: Str) -> List<Text> {
+  claim every batch: Text { result.has(batch) == @is_split(batch, name, part) }
+
+  @cases.keys()
+    .filter(subject => {
+      subject.part == name
+        and @cases.get(Subject { batch: subject.batch, part }) is some(own)
+        and (own.dismissal is none) != (@cases[subject].dismissal is none)
+    })
+    .map(subject => subject.batch)
+}
+
 // Where a merge takes this subject's case from.
 spec fn Casebook.source_of(self, subject: Subject, name: Str, part: Str) -> Subject {
   other = Subject { batch: subject.batch, part: name }

@@ -257,6 +257,11 @@ pub fn Ledger.run(edit self, delivery: Delivery, as_of: time.Date) -> Outcome {
     if was.dismissal?.claims_known == @records.next_number() { @casebook.cases.get(subject) == was }
   }
 
+  // A run closes no case.
+  claim every subject: Subject {
+    if (old @casebook).is_open(subject) { @casebook.is_open(subject) }
+  }
+
   // A batch with fewer registered sales than the minimum gets no verdict, and no case of its opens
   // or changes.
   claim every subject: Subject {
@@ -400,8 +405,9 @@ pub fn Ledger.retract(edit self, name: Str) {
 }
 
 // Makes one part of two. As in the other methods, a name that's been merged isn't a part, so look
-// it up in `aliases` first.
-pub fn Ledger.merge(edit self, name: Str, part: Str) {
+// it up in `aliases` first. Returns the batches in which an open case gave way to a dismissed one,
+// oldest first.
+pub fn Ledger.merge(edit self, name: Str, part: Str) -> List<Text> {
   claim succeeds
     == (name != part
       and (any visit, _ in old @records.claims { visit.part == name })
@@ -430,6 +436,21 @@ pub fn Ledger.merge(edit self, name: Str, part: Str) {
   claim if succeeds { @casebook.is_merged_from(old @casebook, name, part) }
   claim if succeeds { @problems.is_merged_from(old @problems, name, part) }
 
+  claim if succeeds {
+    every batch: Text {
+      result.has(batch) == (old @casebook).is_split(batch, name, part)
+    }
+  }
+
+  // No open case is closed without the caller hearing of it.
+  claim if succeeds {
+    every subject, was in old @casebook.cases {
+      if was.dismissal is none {
+        @casebook.is_open(joined_subject(subject, @aliases)) or result.has(subject.batch)
+      }
+    }
+  }
+
   @check_part(name)
   @check_part(part)
   if name == part { fail AlreadyOnePart {} }
@@ -437,6 +458,10 @@ pub fn Ledger.merge(edit self, name: Str, part: Str) {
   // Only this step can be refused, so it comes first.
   @problems.merge(name, part)
   @records.merge(name, part)
+  closed = @casebook.closed_by_merge(name, part)
   @casebook.merge(name, part)
   @aliases.merge(name, part)
+
+  built = Map.of(@production.batches(), batch => (batch.name, batch.built))
+  closed.sorted_by(batch => (built[batch], batch[..]))
 }

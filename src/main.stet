@@ -160,8 +160,7 @@ fn merge(folder: Path, typed_name: Str, typed_part: Str) {
   storage.change(folder, (edit book) => {
     name = part_named(book, typed_name)
     part = part_named(book, typed_part)
-    book.merge(name, part)
-    "Merging {name} into {part}\n"
+    report.of_merge(name, part, book.merge(name, part))
   })
 }
 

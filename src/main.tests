@@ -1455,7 +1455,7 @@ test "a ledger from before there were merges is still read, and its names can be
     saved = codec.from_base64(ledger_from_before_merges) else panic("that's base64")
     write_file("warranty-data/ledger", saved)
     expect output("cases").starts_with("Batch B, pump\n  Open since 2020-01-09")
-    expect output("merge drain pump") == "Merging drain into pump\n"
+    expect output("merge drain pump") == "Merging drain into pump\nNow dismissed: batch B, pump\n"
     expect output("cases --all").starts_with("Batch B, pump\n  Dismissed on 2027-01-07: x\n")
     expect output("problems").starts_with("Problem seal: pump, in 0 batches")
   })

@@ -1,4 +1,4 @@
-// What the engineers read after each run.
+// What the engineers read after a run or a merge.
 import ./cases { Casebook, Change, Notice }
 import ./cohort
 import ./delays { settled_percent }
@@ -263,4 +263,11 @@ pub fn of_run(outcome: Outcome, casebook: Casebook) -> Text {
   }
 
   text + tally_lines(outcome.tally) + fleet_lines(outcome)
+}
+
+// `closed` has the batches in which an open case gave way to a dismissed one.
+pub fn of_merge(name: Str, part: Str, closed: [Text]) -> Text {
+  var text = "Merging {name} into {part}\n"
+  for batch in closed { text.add("Now dismissed: batch {batch}, {part}\n") }
+  text
 }

@@ -269,8 +269,13 @@ fn merge_names(
     return if is_pair { [:overlap] } else { [] }
   }
 
-  book.merge(name, part)
+  closed = book.merge(name, part)
   var clashes = merge_cases(edit cases, name, part)
+  expect closed == oldest_first(world).filter(batch => {
+    [name, part].any(each => world.open_cases.has(Subject { batch, part: each }))
+      and cases[Subject { batch, part }].rows_known is not none
+  })
+
   world.open_cases = Set.of(cases.keys().filter(subject => cases[subject].rows_known is none))
   for edit fault in world.problems {
     if fault.part == name { fault.part = part }
