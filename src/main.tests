@@ -1214,6 +1214,72 @@ test "a merge names the open case that gave way to a dismissed one" with scenari
   })
 }
 
+test "a case that looked normal after a merge is worsening once more claims make it bad"
+    with scenarios {
+  with_tool(() => {
+    _ = run_mixed_fleet()
+    expect output("dismiss W09 'drain pump' --reason 'duplicate of pump'")
+      == "Dismissing batch W09, drain pump\n"
+    _ = output(merge_pumps)
+    expect output("merge P-100 P-200") == "Merging p-100 into p-200\n"
+    expect output("merge ISITICI ısıtıcı") == "Merging isitici into ısıtıcı\n"
+    expect output(confirm_element) == "Confirming problem element\n"
+    expect output("show W09 P-200").contains("  Now: normal\n")
+    expect run_claims(rows(4140, 30, "P-200,2026-03-20,2026-04-07"), "2026-04-13") == """
+      Warranty early warning, as of 2026-04-13
+      Cases: 2 new, 0 reopened, 1 worsening, 4 open in all
+
+      NEW: batch W09, heater
+        30 first failures in 300 machines sold, where earlier batches predict 0.00
+        Luck alone gives that many less than once in a million times
+        Serials DW4000 to DW4299: 30 failed, from DW4000 to DW4029
+
+      WORSENING: batch W09, p-200
+        On 2026-04-06 it had 30, against 0.00 predicted
+        60 first failures in 300 machines sold, where earlier batches predict 30.03
+        Luck alone gives that many about once in 25,572 times
+        Serials DW4000 to DW4299: 60 failed, from DW4110 to DW4169
+
+      NEW: batch W09, ısıtıcı
+        8 first failures in 300 machines sold, where earlier batches predict 0.00
+        Luck alone gives that many about once in 65,100 times
+        Serials DW4000 to DW4299: 8 failed, from DW4200 to DW4207
+
+      Problem element: heater, in 1 batch built from 2026-02-23, fixed on 2026-03-02
+        Now: no verdict: too few sold
+        Since the fix: failing more often
+        30 first failures in 300 machines sold, where earlier batches predict 0.00
+        Luck alone gives that many less than once in a million times
+
+      Taken in: 0 batches, 0 sales and 30 claims
+      In service: 1,199 machines, for 1,438 months in all
+      Claims: half arrive within 7 days, and 90% within 7
+      No verdict: 1 batch with fewer than 200 sold
+      No verdict: batch W08, door (10 failed in 199 sold)
+
+      """
+  })
+}
+
+test "a case is worsening on new claims, though a setting has left out its reported failures"
+    with scenarios {
+  with_tool(() => {
+    write_fleet(
+      ["W01,2025-08-04,DW1000,DW1399", "W09,2025-09-01,DW4000,DW4299"],
+      rows(1000, 400, "2025-10-06") + rows(4000, 300, "2025-10-06"),
+      [("pump", 4000, 60)],
+    )
+    expect run_fleet("2026-04-06").contains("NEW: batch W09, pump")
+    _ = output("settings --young-months 3")
+    expect output("run --as-of 2026-04-06").contains(" 0 worsening")
+    expect run_claims(rows(4100, 40, "pump,2025-10-20,2026-04-07"), "2026-04-13").contains("""
+      WORSENING: batch W09, pump
+        On 2026-04-06 it had 60, against 0.00 predicted
+        40 first failures in 300 machines sold, where earlier batches predict 0.00
+      """)
+  })
+}
+
 // These are in the order of `batches`. Each has ten machines, from DW10 on.
 const later_batches: List<Text> = ["Z", "X", "Y"]
 const one_word_parts: List<Text> = ["pump", "drain", "motor"]
