@@ -20,8 +20,9 @@ const lot_size = 3
 
 type News = opened | reopened | worsened
 
-// `rows_known` is how many rows of claims had been sent when the case was dismissed.
-data ModelCase { failures: Int, hundredths: Int, rows_known: Int? = none }
+// `rows_known` is how many rows of claims had been sent when the case was dismissed. `changes` has
+// the same for each change since it was last reported.
+data ModelCase { failures: Int, hundredths: Int, rows_known: Int? = none, changes: List<Int> = [] }
 
 fn news_of(change: Change) -> News {
   match change {
@@ -79,17 +80,41 @@ fn deliver(edit world: World, edit rng: random.Rng) -> Delivery {
   delivery
 }
 
+// Whether one of these machines had no claim for the part among the first `rows`.
+fn has_claim_since(world: World, part: Str, failed: [Int], rows: Int) -> Bool {
+  before = World { ..world, repairs: world.repairs[..rows] }
+  failed.any(machine => before.visits_in_service(machine, part).is_empty())
+}
+
+fn is_worse(case: ModelCase, failures: Int, hundredths: Int) -> Bool {
+  failures > case.failures
+    and failures * 100 - hundredths >= case.failures * 100 - case.hundredths + 100
+}
+
 // What engineers have to hear of a part that's failing more often. `failed` has its machines.
 fn news_for(world: World, part: Str, failed: [Int], hundredths: Int, known: ModelCase?) -> News? {
   case = known else return :opened
   if case.rows_known is some(rows) {
-    before = World { ..world, repairs: world.repairs[..rows] }
-    is_news = failed.any(machine => before.visits_in_service(machine, part).is_empty())
-    return if is_news { :reopened } else { none }
+    return if has_claim_since(world, part, failed, rows) { :reopened } else { none }
   }
 
-  is_further = failed.size * 100 - hundredths >= case.failures * 100 - case.hundredths + 100
-  if failed.size > case.failures and is_further { :worsened } else { none }
+  is_news = case.changes.first() is some(rows) and has_claim_since(world, part, failed, rows)
+  if is_news or is_worse(case, failed.size, hundredths) { :worsened } else { none }
+}
+
+// A new value for either of two settings is a change for every open case.
+fn change_policy(
+  edit world: World,
+  edit cases: Map<Subject, ModelCase>,
+  edit book: Ledger,
+  policy: Policy,
+) {
+  was = replace(edit world.policy, policy)
+  if (was.young_months, was.min_machines) != (policy.young_months, policy.min_machines) {
+    for subject in world.open_cases { cases[subject].changes.push(world.repairs.size) }
+  }
+
+  book.policy = policy
 }
 
 // Wherever a batch's serial ranges are printed, each has all of its machines whose part has failed.
@@ -277,6 +302,10 @@ fn merge_names(
   })
 
   world.open_cases = Set.of(cases.keys().filter(subject => cases[subject].rows_known is none))
+  for subject in world.open_cases {
+    if subject.part == part { cases[subject].changes.push(world.repairs.size) }
+  }
+
   for edit fault in world.problems {
     if fault.part == name { fault.part = part }
   }
@@ -352,7 +381,13 @@ fn expect_problems(world: World, book: Ledger, standings: [Standing], report_tex
 }
 
 // All that the engineers were told of cases and of fixes, and what their merges came up against.
-data Heard { news: List<News> = [], fixes: List<Fix> = [], clashes: List<Clash> = [] }
+// `after_changes` counts the worsenings that only a change gave.
+data Heard {
+  news: List<News> = [],
+  after_changes: Int = 0,
+  fixes: List<Fix> = [],
+  clashes: List<Clash> = [],
+}
 
 fn follow_weeks(seed: u64, has_problems: Bool, has_merges: Bool = false) -> Heard {
   var rng = random.new(seed), book = Ledger.new(), heard = Heard {}
@@ -361,8 +396,8 @@ fn follow_weeks(seed: u64, has_problems: Bool, has_merges: Bool = false) -> Hear
   var model_cases = Map<Subject, ModelCase>()
   for _ in 0..10 {
     world.today += 7
-    if rng.below(4) == 0 { world.policy = draw_policy(edit rng) }
-    book.policy = world.policy
+    policy = if rng.below(4) == 0 { draw_policy(edit rng) } else { world.policy }
+    change_policy(edit world, edit model_cases, edit book, policy)
     if has_problems and world.today > 7 { change_problems(edit world, edit book, edit rng) }
     if has_merges and rng.below(10) < world.today / 14 {
       heard.clashes.extend(merge_names(edit world, edit model_cases, edit book, edit rng))
@@ -401,6 +436,11 @@ fn follow_weeks(seed: u64, has_problems: Bool, has_merges: Bool = false) -> Hear
           is_covered = world.problem_of(batch, part) is not none
           if finding.verdict is :excess and not is_covered and news is some(kind) {
             wanted.push(kind)
+            if kind is :worsened
+                and not is_worse(model_cases[subject], figures.failed.size, hundredths) {
+              heard.after_changes += 1
+            }
+
             model_cases[subject] = ModelCase { failures: figures.failed.size, hundredths }
             world.open_cases.add(subject)
           }
@@ -455,6 +495,14 @@ test "these weeks are busy enough to open, worsen and reopen cases" {
   }
 
   for kind in News.all { expect heard.count(each => each == kind) >= 10 }
+}
+
+test "their changes are busy enough to worsen cases that the usual rule wouldn't" {
+  counts = List.filled_by(
+    100,
+    seed => follow_weeks(u64(seed), has_problems: false, has_merges: true).after_changes,
+  )
+  expect counts.sum() >= 10
 }
 
 test "their problems are busy enough for fixes to get each answer, and for some to wait" {
