@@ -31,6 +31,7 @@ None.
 16. A merge that's refused changes nothing.
 17. Two problems for one part never overlap.
 18. A case only goes from open to dismissed in a command that names it in its output.
+19. A change alone, with no additional claim, gives no notice that the usual rules wouldn't.
 
 ## Other rules
 - A serial is ASCII and ends in a digit. Its case doesn't matter, and nor do leading zeros in its
@@ -58,12 +59,18 @@ None.
   ages never count towards a case, but the serial ranges and `show` have them all.
 - A case is worsening if it's still failing more often, has more failures than when it was last
   reported, and is at least one whole failure further above the prediction.
+- A *change* for an open case, covered or not, is a merge that involves its part on either side, or a
+  different value for `--young-months` or `--min-machines`, even if that's then put back. After one,
+  the case is also worsening in the first run that finds it failing more often with an additional
+  claim since the change, by the test for reopening. Of several changes since it was last reported,
+  the first counts, and after any notice only the usual rule applies.
+- A merge or a setting from before the program recorded changes doesn't count as one.
 - A case stays open until it's dismissed, or a merge keeps the other name's, even if its batch comes
   to look normal.
 - If both names of a merge have a case in one batch, a dismissed one is kept over an open one. Of two
   that are dismissed, it's the one that was dismissed with more claims in. Otherwise it's PART's.
-- A case that's kept in a merge has its place in the list, and the figures that it was last reported
-  with. So the joined figures can make it worsening in the next run.
+- A case that's kept in a merge has its place in the list, the figures that it was last reported
+  with, and only its own earlier changes. So the joined figures can make it worsening in the next run.
 - A dismissed case reopens if it's still failing more often, and counts a machine whose first claim
   for a failure of that part in service was taken in after the dismissal. A repeat visit, or a claim
   that was waiting to be linked, isn't enough.

@@ -153,6 +153,11 @@ cases stay open.
 | this many times the predicted failures | `--min-ratio` | 1.5 |
 | that luck gives so many at most once in this many times | `--odds` | 10000 |
 
+An open case is worsening if it's still failing more often, and has gained a whole failure more than
+predicted since it was last reported. A merge of its part, or a new `--young-months` or
+`--min-machines`, can make those old figures a poor measure. So from such a change until its next
+notice, it's also worsening if it's failing more often and has an additional claim since the change.
+
 The odds are for one part of one batch in one run. With the defaults, a simulated maker with 23
 parts and a batch a week had about one false case a year.
 
@@ -200,6 +205,9 @@ what the report has. src/facts.stet has the terms that the claims use.
   NOTES.md and isn't in a problem, and for no other. That takes the verdict "failing more often", which
   needs more failures than were predicted. The same findings wouldn't give it again. That running
   again straight away finds the same is only tested.
+- **Changes.** A merge, or a new `--young-months` or `--min-machines`, is recorded for just the open
+  cases that it involves, unless they have an earlier change. It only adds a notice once a machine of
+  that batch has a failure of that part whose claims were all taken in after the change.
 - **Problems.** No two have the same name, or overlap for one part. Confirming a new one and at once
   retracting it leaves the ledger as it was, and so does either command if it's refused. A run changes
   no case of a part that's covered. It judges each problem and its fix by just the batches described

@@ -10,7 +10,14 @@ pub data Dismissal { on: time.Date, reason: Text, claims_known: Size }
 // The figures in the last report that named a case.
 pub data Reported { on: time.Date, failures: Int, expected: Expected }
 
-pub data Case { opened: time.Date, reported: Reported, dismissal: Dismissal? = none }
+// After a merge or a new setting, the reported figures may no longer be a fair measure.
+// `claims_at_change` is how many claims were known at the first such change since that report.
+pub data Case {
+  opened: time.Date,
+  reported: Reported,
+  dismissal: Dismissal? = none,
+  claims_at_change: Size? = none,
+}
 
 pub type Change = opened | reopened(Dismissal) | worsened(Reported)
 pub data Notice { subject: Subject, change: Change }
@@ -44,8 +51,8 @@ pub fn Casebook.open_cases(self) -> Set<Subject> {
   Set.of(@cases.keys().filter(subject => @cases[subject].dismissal is none))
 }
 
-fn has_additional_claim(finding: Finding, dismissal: Dismissal) -> Bool {
-  finding.failures.any(failure => failure.claim_number >= dismissal.claims_known)
+fn has_additional_claim(finding: Finding, claims_known: Size) -> Bool {
+  finding.failures.any(failure => failure.claim_number >= claims_known)
 }
 
 // Every batch gains failures as it ages. It's only worse if it has gained a whole one more than the
@@ -62,10 +69,20 @@ fn change_for(known: Case?, finding: Finding) -> Change? {
   if finding.verdict is not :excess { return none }
   case = known else return :opened
   if case.dismissal is some(dismissal) {
-    return if has_additional_claim(finding, dismissal) { :reopened(dismissal) } else { none }
+    return if has_additional_claim(finding, dismissal.claims_known) {
+      :reopened(dismissal)
+    } else {
+      none
+    }
   }
 
-  if is_worse(finding, case.reported) { :worsened(case.reported) } else { none }
+  has_claim_since_change =
+    case.claims_at_change is some(count) and has_additional_claim(finding, count)
+  if has_claim_since_change or is_worse(finding, case.reported) {
+    :worsened(case.reported)
+  } else {
+    none
+  }
 }
 
 // Whether `review` would give a notice for this finding, if no problem covered it. A notice always
@@ -77,9 +94,15 @@ pub fn Casebook.is_news(self, subject: Subject, finding: Finding) -> Bool {
 // How far the failures are above the prediction, in hundredths.
 spec fn surplus(failures: Int, expected: Expected) -> Int { failures * 100 - expected.units }
 
+// The usual rule for a worsening, which is all that applies unless there's been a change.
+pub spec fn has_gained_on(was: Reported, finding: Finding) -> Bool {
+  now = finding.evidence
+  now.failures > was.failures
+    and surplus(now.failures, now.expected) >= surplus(was.failures, was.expected) + 100
+}
+
 // This is the news that the engineers are owed about a finding, if its case stood like this.
 spec fn is_due(change: Change, known: Case?, finding: Finding) -> Bool {
-  now = finding.evidence
   finding.verdict is :excess and match change {
     :opened => known is none
     :reopened(dismissal) => known?.dismissal == dismissal
@@ -87,8 +110,9 @@ spec fn is_due(change: Change, known: Case?, finding: Finding) -> Bool {
     :worsened(was) => known is some(case)
       and case.dismissal is none
       and case.reported == was
-      and now.failures > was.failures
-      and surplus(now.failures, now.expected) >= surplus(was.failures, was.expected) + 100
+      and (has_gained_on(was, finding)
+        or (case.claims_at_change is some(count)
+          and any failure in finding.failures { failure.claim_number >= count }))
   }
 }
 
@@ -219,6 +243,26 @@ pub fn Casebook.dismiss(edit self, subject: Subject, dismissal: Dismissal) {
   case.dismissal = dismissal
 }
 
+// An open case remembers its first change, and nothing else about any case is touched.
+pub spec fn with_change(known: Case?, claims_known: Size) -> Case? {
+  case = try known
+  if case.dismissal is not none { return case }
+  Case { ..case, claims_at_change: case.claims_at_change else claims_known }
+}
+
+fn Case.note_change(edit self, claims_known: Size) {
+  if @dismissal is none and @claims_at_change is none { @claims_at_change = claims_known }
+}
+
+// Records a change for every open case.
+pub fn Casebook.note_change(edit self, claims_known: Size) {
+  claim every subject: Subject {
+    @cases.get(subject) == with_change((old @cases).get(subject), claims_known)
+  }
+
+  for _, edit case in @cases { case.note_change(claims_known) }
+}
+
 // Whether a merge keeps this case over the other name's. A dismissal has to hold until a claim
 // comes in after it, so it outranks an open case, and an earlier dismissal.
 fn Case.outranks(self, other: Case) -> Bool {
@@ -228,10 +272,10 @@ fn Case.outranks(self, other: Case) -> Bool {
 }
 
 // Moves the cases for `name` to `part`. A batch that has both keeps the one for `part`, unless the
-// other outranks it.
-pub fn Casebook.merge(edit self, name: Str, part: Str) {
+// other outranks it. That's a change for each open case that `part` is left with.
+pub fn Casebook.merge(edit self, name: Str, part: Str, claims_known: Size) {
   require name != part
-  claim @is_merged_from(old self, name, part)
+  claim @is_merged_from(old self, name, part, claims_known)
 
   var cases = Map<Subject, Case>()
   for subject, case in @cases {
@@ -250,6 +294,10 @@ pub fn Casebook.merge(edit self, name: Str, part: Str) {
       if subject == joined and rival is some(other) and other.outranks(case) { continue }
       cases[subject] = case
     }
+  }
+
+  for subject, edit case in cases {
+    if subject.part == part { case.note_change(claims_known) }
   }
 
   @cases = cases
@@ -294,16 +342,20 @@ spec fn kept_of(of_name: Case?, of_part: Case?) -> Case? {
   }
 }
 
-pub spec fn Casebook.is_merged_from(self, before: Casebook, name: Str, part: Str) -> Bool {
+pub spec fn Casebook.is_merged_from(
+  self,
+  before: Casebook,
+  name: Str,
+  part: Str,
+  claims_known: Size,
+) -> Bool {
   every subject: Subject {
     @cases.get(subject)
       == if subject.part == name {
         none
       } else if subject.part == part {
-        kept_of(
-          before.cases.get(Subject { batch: subject.batch, part: name }),
-          before.cases.get(subject),
-        )
+        of_name = before.cases.get(Subject { batch: subject.batch, part: name })
+        with_change(kept_of(of_name, before.cases.get(subject)), claims_known)
       } else {
         before.cases.get(subject)
       }

@@ -52,6 +52,18 @@ test "a case worsens when it gains a whole failure more than expected" {
   expect book.see(:excess, 7, 2) == []
 }
 
+test "after a change, one additional claim is a worsening, once the batch is failing more often" {
+  var book = with_open_case()
+  book.note_change(5)
+  expect book.see(:excess, 5, 3) == []
+  expect book.see(:normal, 6, 5) == []
+
+  // The first change still counts, and after its notice only the usual rule applies.
+  book.note_change(6)
+  expect book.see(:excess, 6, 3) == [:worsened(Reported { on: day(9), failures: 5, expected: 1 })]
+  expect book.see(:excess, 7, 4) == []
+}
+
 test "a case stays open when its batch comes to look normal" {
   var book = with_open_case()
   expect book.see(:normal, 9, 8) == []
@@ -101,13 +113,17 @@ test "a merge moves a name's cases to the part, in their places and with their d
     ("B", "drain", 3, none),
     ("C", "pump", 4, none),
   ])
-  book.merge("drain", "pump")
-  wanted = casebook_of([
+  book.merge("drain", "pump", 7)
+  var wanted = casebook_of([
     ("A", "pump", 1, 5),
     ("A", "door", 2, none),
     ("B", "pump", 3, none),
     ("C", "pump", 4, none),
   ])
+  for batch in ["B", "C"] {
+    wanted.cases[Subject { batch, part: "pump" }].claims_at_change = 7
+  }
+
   expect book.cases.entry_list() == wanted.cases.entry_list()
 }
 
@@ -123,12 +139,13 @@ test "of two cases in one batch a merge keeps the part's, unless it would lose t
   (of_name, of_part, keeps_parts) = each(choices)
   var book =
     casebook_of([("B", "drain", 1, of_name), ("B", "door", 2, none), ("B", "pump", 3, of_part)])
-  book.merge("drain", "pump")
-  wanted = if keeps_parts {
+  book.merge("drain", "pump", 7)
+  var wanted = if keeps_parts {
     casebook_of([("B", "door", 2, none), ("B", "pump", 3, of_part)])
   } else {
     casebook_of([("B", "pump", 1, of_name), ("B", "door", 2, none)])
   }
 
+  if of_name is none and of_part is none { wanted.cases[pump].claims_at_change = 7 }
   expect book.cases.entry_list() == wanted.cases.entry_list()
 }

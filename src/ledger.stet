@@ -17,7 +17,7 @@ import ./study { Finding, Study, Subject }
 
 // `as_of` is the date of the last run. No sale or claim is dated after it.
 pub type Ledger {
-  pub policy: Policy,
+  pub readonly policy: Policy,
   pub readonly as_of: time.Date?,
   pub readonly production: Production,
   pub readonly records: Records,
@@ -311,6 +311,18 @@ pub fn Ledger.run(edit self, delivery: Delivery, as_of: time.Date) -> Outcome {
     (old @casebook).is_owed(result.notices, result.findings, result.covered)
   }
 
+  // A change alone gives no notice. Beyond the usual rule, a worsening takes a machine whose claims
+  // for that part all came after the change.
+  claim if succeeds {
+    every notice in result.notices {
+      if notice.change is :worsened(was) {
+        (result.findings.get(notice.subject) is some(finding) and cases.has_gained_on(was, finding))
+          or ((old @casebook).cases.get(notice.subject)?.claims_at_change is some(count)
+            and facts.has_new_failure(@production.lots, @records, notice.subject, count))
+      }
+    }
+  }
+
   // The ledger keeps what they've heard, so the same findings aren't news again.
   claim if succeeds { @casebook.is_owed([], result.findings, result.covered) }
 
@@ -382,6 +394,25 @@ pub fn Ledger.dismiss(edit self, subject: Subject, reason: Str, today: time.Date
   @casebook.dismiss(subject, Dismissal { on: today, reason, claims_known: @records.next_number() })
 }
 
+// A new age or minimum sample alters which failures are counted, so it's a change for every open
+// case. The other settings only move the verdict.
+pub fn Ledger.set_policy(edit self, policy: Policy) {
+  claim identical(self, Ledger { ..old self, policy, casebook: @casebook })
+  claim every subject: Subject {
+    was = (old @casebook).cases.get(subject)
+    is_same = policy.young_months == old @policy.young_months
+      and policy.min_machines == old @policy.min_machines
+    @casebook.cases.get(subject)
+      == if is_same { was } else { cases.with_change(was, @records.next_number()) }
+  }
+
+  if policy.young_months != @policy.young_months or policy.min_machines != @policy.min_machines {
+    @casebook.note_change(@records.next_number())
+  }
+
+  @policy = policy
+}
+
 // A mistyped part would otherwise be called normal.
 pub fn Ledger.check_part(self, part: Str) {
   if not @records.claims.any((visit, _) => visit.part == part) { fail UnknownPart {} }
@@ -433,7 +464,10 @@ pub fn Ledger.merge(edit self, name: Str, part: Str) -> List<Text> {
   }
 
   claim if succeeds { @records.is_merged_from(old @records, name, part) }
-  claim if succeeds { @casebook.is_merged_from(old @casebook, name, part) }
+  claim if succeeds {
+    @casebook.is_merged_from(old @casebook, name, part, @records.next_number())
+  }
+
   claim if succeeds { @problems.is_merged_from(old @problems, name, part) }
 
   claim if succeeds {
@@ -459,7 +493,7 @@ pub fn Ledger.merge(edit self, name: Str, part: Str) -> List<Text> {
   @problems.merge(name, part)
   @records.merge(name, part)
   closed = @casebook.closed_by_merge(name, part)
-  @casebook.merge(name, part)
+  @casebook.merge(name, part, @records.next_number())
   @aliases.merge(name, part)
 
   built = Map.of(@production.batches(), batch => (batch.name, batch.built))

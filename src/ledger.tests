@@ -65,6 +65,47 @@ test "an additional claim doesn't reopen a covered case until a correction uncov
   expect ledger.changes(Delivery { lots: [lot("B", 99, 5000, 5999)] }, 130) is [:reopened(_)]
 }
 
+// B's case was reported with 8 failures, and a correction has left it 5. So another isn't a
+// worsening by the usual rule.
+fn with_shrunken_case() -> Ledger {
+  var ledger = Ledger.new(), first = bad_batch()
+  first.sales.extend([5300, 5301, 5302].map(machine => sale(machine, 100)))
+  first.claims.extend([5300, 5301, 5302].map(machine => pump_claim(machine, 110)))
+  expect ledger.changes(first, 120) == [:opened]
+  expect ledger.changes(Delivery { lots: [lot("B", 100, 5000, 5299)] }, 120) == []
+  ledger
+}
+
+test "only a different age or minimum sample is a change, even if it's put back" {
+  choices: List<(Policy, Bool)> = [
+    (Policy {}, false),
+    (Policy { min_failures: 2, min_ratio: 2, odds: 9 }, false),
+    (Policy { young_months: 11 }, true),
+    (Policy { min_machines: 199 }, true),
+  ]
+  (policy, is_change) = each(choices)
+  var ledger = with_shrunken_case()
+  ledger.set_policy(policy)
+  ledger.set_policy(Policy {})
+  expect ledger.changes(Delivery { claims: [pump_claim(5005, 110)] }, 120).size == Int(is_change)
+}
+
+test "after a change, a repeat visit or a claim that was waiting to be linked is no worsening" {
+  var ledger = with_shrunken_case()
+  ledger.set_policy(Policy { young_months: 11 })
+  news = Delivery { sales: [sale(5200, 100)], claims: [pump_claim(5000, 115), pump_claim(7, 115)] }
+  expect ledger.changes(news, 120) == []
+}
+
+test "a case that's changed while it's covered gets its notice once it's uncovered" {
+  var ledger = with_shrunken_case()
+  ledger.confirm(problem("seal", "pump", 100, none))
+  ledger.set_policy(Policy { young_months: 11 })
+  expect ledger.changes(Delivery { claims: [pump_claim(5005, 110)] }, 120) == []
+  ledger.retract("seal")
+  expect ledger.changes(Delivery {}, 120) is [:worsened(_)]
+}
+
 test "a batch's case opens on the run that brings it to the minimum sample" {
   var ledger = Ledger.new(), first = bad_batch()
   first.sales.truncate(5199)

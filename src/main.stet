@@ -170,13 +170,13 @@ fn change_settings(folder: Path, wanted: Settings) {
   }
 
   storage.change(folder, (edit book) => {
-    book.policy = Policy {
+    book.set_policy(Policy {
       young_months: wanted.young_months else book.policy.young_months,
       min_machines: wanted.min_machines else book.policy.min_machines,
       min_failures: wanted.min_failures else book.policy.min_failures,
       min_ratio: wanted.min_ratio else book.policy.min_ratio,
       odds: wanted.odds else book.policy.odds,
-    }
+    })
 
     views.settings(book.policy)
   })

@@ -15,7 +15,7 @@ fn Ledger.report(edit self, delivery: Delivery, on: Int) -> Text {
 
 test "a report has each kind of notice, worst first, with its serial ranges" {
   var book = Ledger.new()
-  book.policy.odds = 1000
+  book.set_policy(Policy { odds: 1000 })
   first = Delivery {
     lots: [
       lot("A", 0, 0, 1999),
@@ -113,7 +113,7 @@ test "a small batch's part is named just when enough have failed young, and it i
 ) {
   var rng = random.new(seed), book = Ledger.new()
   min_failures = 1 + rng.below(4)
-  book.policy = Policy { young_months: 1, min_machines: 100, min_failures }
+  book.set_policy(Policy { young_months: 1, min_machines: 100, min_failures })
   sold = 20 * (1 + rng.below(5)) + rng.below(3) - 1
   var delivery = Delivery {
     lots: [lot("A", 0, 1000, 1099), lot("B", 5, 0, 199)],

@@ -114,7 +114,7 @@ fn change_policy(
     for subject in world.open_cases { cases[subject].changes.push(world.repairs.size) }
   }
 
-  book.policy = policy
+  book.set_policy(policy)
 }
 
 // Wherever a batch's serial ranges are printed, each has all of its machines whose part has failed.
