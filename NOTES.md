@@ -36,7 +36,9 @@ None.
 ## Other rules
 - A serial is ASCII and ends in a digit. Its case doesn't matter, and nor do leading zeros in its
   number, which is at most its last 18 digits.
-- A part's name matches whatever its case. A batch's name has to match exactly.
+- A part's name matches by Unicode's default pairs of capital and small letters, in any language. Accents
+  count, and Turkish dotted and dotless i aren't paired with their capitals, so it takes `merge` to
+  join such names. A batch's name has to match exactly.
 - A batch may have several rows, and its build date is their earliest. A run that names a batch again
   replaces all of its rows, and says so if they changed. No two ranges may overlap. A range is printed
   with as many digits as its first serial had, so with other leading zeros it's another row.

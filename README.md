@@ -122,9 +122,12 @@ That's also the way to follow a part whose number has changed: merge the old num
 - A batch's new rows replace its old ones. To add a range, send all of that batch's rows again, or
   its other machines drop out of the count. The report names each batch whose rows were replaced.
 - Rows can't be withdrawn, and a batch can't be renamed.
-- It doesn't guess that two spellings are one part, though capitals don't matter. "drain pump" with
-  two spaces is another part, and failures that are split between spellings can miss a case until
-  you merge them.
+- It doesn't guess that two spellings are one part. "drain pump" with two spaces is another part, and
+  failures that are split between spellings can miss a case until you merge them.
+- Capitals in a part's name are matched by Unicode's default rule, since a file doesn't say its
+  language. So `PUMP` is `pump`, and `НАСОС` is `насос`. But accents count, so `ΑΝΤΛΙΑ` isn't `αντλία`.
+  Turkish dotted and dotless i aren't paired with their capitals, so `FİLTRE` isn't `filtre`, and
+  `ISITICI` isn't `ısıtıcı`. `merge` joins such names.
 - A day of service counts for at least a tenth, so a young batch looks better than it is if almost
   no claim is prompt. When all take 30 days, one that's 35 days old and twice as bad looks 1.25 times
   as bad, and the gap closes as it ages. Nothing is allowed for delays longer than any seen so far.

@@ -18,7 +18,8 @@ type Parsed = cells([Text]) | broken(csv.ErrorKind)
 // A row has a cell for each of the header's names.
 data Row { names: [Text], cells: [Text] }
 
-// Parts match whatever their case, since many repair shops type them.
+// Many repair shops type parts, so capitals are paired by Unicode's default rule. A file doesn't
+// say its language, so there's no other rule for Turkish or Greek.
 pub fn part_name(typed: Str) -> Text { unicode.name_key(typed) }
 
 // Whether the text can go in a report without breaking its line, or acting on a terminal.

@@ -1038,6 +1038,31 @@ test "a merged name stands for its part in every command, and follows it into a 
   })
 }
 
+test "capitals match by one rule for all languages, and a merge joins the names that it splits"
+    with scenarios {
+  with_tool(() => {
+    spellings: List<(Str, Str, Bool)> = [
+      ("PUMP", "pump", true),
+      ("НАСОС", "насос", true),
+      ("ΑΝΤΛΊΑ", "αντλία", true),
+      ("ΑΝΤΛΙΑ", "αντλία", false),
+      ("FİLTRE", "filtre", false),
+      ("ISITICI", "ısıtıcı", false),
+    ]
+    (capitals, small, is_paired) = each(spellings)
+    write_fleet(
+      ["W01,2026-01-05,DW1000,DW2999", "W09,2026-03-02,DW4000,DW4299"],
+      rows(1000, 2000, "2026-03-09") + rows(4000, 300, "2026-03-09"),
+      [(capitals, 4200, 4), (small, 4204, 4)],
+    )
+    notice = "NEW: batch W09, {small}\n  8 first failures"
+    expect run_fleet("2026-04-06").contains(if is_paired { notice } else { "Cases: 0 new" })
+    if is_paired { return }
+    _ = output("merge {capitals} {small}")
+    expect output("run --as-of 2026-04-06").contains(notice)
+  })
+}
+
 test "a merge that's refused changes nothing" with scenarios {
   with_tool(() => {
     expect run_command(merge_pumps) == refusal("no claim has named that part")
