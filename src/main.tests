@@ -1552,6 +1552,28 @@ test "a ledger from before there were merges is still read, and its names can be
   })
 }
 
+// Batch B's pump case was reported with 2 failures. Only one of them is young by the settings now.
+const ledger_from_before_changes = """
+  d2FycmFudHmCNO+Ph1MOuzC/NKFQtpLfwo79GZJHgeFYYIUKEw9TYISjvJT8ARiWAQECgf6kYoJsSvjFRHB1bXBBQoNK
+  a1pyEKHgg+RO8qkQxxmSRwACGZJHg5oATRkrkGSDtBYYL2xKgnZrj60DQVMZWUdEcHVtcIIeNnZrGVlHAIO0FhgvbEqC
+  dmuPrQRBUxmCR0RwdW1wgh42dmsZgkcBAGaCtBZ83YJ2a4+tAUFTGVhHgrQWfN2CdmuPrQJBUxlYR4K0FnzdgnZrj60D
+  QVMZWEeCtBZ83YJ2a4+tBEFTGVhHgrQWfN2CdmuPrQVBUxlYR4K0FnzdgnZrj60GQVMZWEeBGPxiRWRyYWluRHB1bXCB
+  QvqiA+hq+MVHyBlWR0FBhMCQj62Stvi7AUFTAQIZV0dBQoTAkI+tkrb4uwNBUwEG
+  """
+
+test "a ledger from before changes were recorded is still read, and its next change counts"
+    with scenarios {
+  with_tool(() => {
+    saved = codec.from_base64(ledger_from_before_changes) else panic("that's base64")
+    write_file("warranty-data/ledger", saved)
+    expect output("show B drain").starts_with("Batch B, pump\n  Open since 2020-03-01")
+    min_machines = each(2, 1)
+    _ = output("settings --min-machines {min_machines}")
+    expect run_claims("S5,drain,2020-01-04,2020-01-04\n", "2020-03-01")
+      .contains("0 reopened, {Int(min_machines == 1)} worsening, 1 open in all")
+  })
+}
+
 test "a ledger with no checksum is refused if its cases or its dates are impossible"
     with scenarios {
   with_tool(() => {
