@@ -200,7 +200,9 @@ what the report has. src/facts.stet has the terms that the claims use.
   the day loses about 2% at most. That the estimate is close to the true delays is only tested, and
   [Limits](#limits) says where it falls short.
 - **The minimum sample.** A run gives no verdict on a batch with fewer machines sold than the minimum,
-  and opens, reopens or worsens no case for it.
+  and opens, reopens or worsens no case for it. The report has a line for each of its parts that has
+  failed as often as [How it decides](#how-it-decides) says, and isn't in a problem. That it has none
+  for the others is only tested.
 - **Dismissals.** A dismissed case stays dismissed until a machine of that batch has a failure of that
   part whose claims were all taken in after the dismissal. So other parts, other batches, repeat
   visits, claims that are sent again and merges can't reopen it.

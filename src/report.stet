@@ -138,8 +138,20 @@ fn young_failures(finding: Finding) -> Int {
   finding.evidence.failures + finding.evidence.not_compared
 }
 
+// The part's failures can't be compared, or it's bad in a small batch and isn't in a problem.
+spec fn is_owed_line(outcome: Outcome, subject: Subject, finding: Finding) -> Bool {
+  young = finding.evidence.failures + finding.evidence.not_compared
+  finding.verdict is :not_compared
+    or (finding.verdict is :too_few_machines
+      and young >= outcome.study.policy.min_failures
+      and young * 20 >= finding.sold
+      and not outcome.covered.has(subject))
+}
+
 // Whether the part has no verdict, but has failed so often that someone should look at it.
 fn needs_mention(outcome: Outcome, subject: Subject, finding: Finding) -> Bool {
+  claim result == is_owed_line(outcome, subject, finding)
+
   if finding.verdict is not :too_few_machines { return finding.verdict is :not_compared }
   young = young_failures(finding)
   young >= outcome.study.policy.min_failures
@@ -159,7 +171,7 @@ fn no_verdict_line(subject: Subject, finding: Finding) -> Text {
 
 fn fleet_lines(outcome: Outcome) -> Text {
   claim every subject, finding in outcome.findings {
-    if needs_mention(outcome, subject, finding) {
+    if is_owed_line(outcome, subject, finding) {
       result.contains(no_verdict_line(subject, finding))
     }
   }
@@ -185,7 +197,7 @@ fn fleet_lines(outcome: Outcome) -> Text {
 
   for subject, finding in outcome.findings {
     invariant every each, found in outcome.findings {
-      if needs_mention(outcome, each, found) and not _rest.has(each) {
+      if is_owed_line(outcome, each, found) and not _rest.has(each) {
         text.contains(no_verdict_line(each, found))
       }
     }
@@ -221,16 +233,7 @@ pub fn of_run(outcome: Outcome, casebook: Casebook) -> Text {
   claim every notice in outcome.notices { result.contains(notice_lines(outcome, notice)) }
   claim every standing in outcome.standings { result.contains(problem_lines(standing)) }
   claim every subject, finding in outcome.findings {
-    if finding.verdict is :not_compared { result.contains(no_verdict_line(subject, finding)) }
-  }
-
-  // A small batch's bad part is named, unless it's in a problem.
-  claim every subject, finding in outcome.findings {
-    young = finding.evidence.failures + finding.evidence.not_compared
-    if finding.verdict is :too_few_machines
-        and young >= outcome.study.policy.min_failures
-        and young * 20 >= finding.sold
-        and not outcome.covered.has(subject) {
+    if is_owed_line(outcome, subject, finding) {
       result.contains(no_verdict_line(subject, finding))
     }
   }
