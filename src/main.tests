@@ -6,58 +6,46 @@ import server/scenarios {
   CommandResult, check_all_or_nothing, check_concurrent, read_file_bytes, run_command,
   start_command, write_file,
 }
-
-const batches = """
-  batch,built,first_serial,last_serial
-  W01,2020-01-06,DW1000,DW2999
-  W09,2020-03-02,DW3000,DW3299
-  W10,2020-03-09,DW3300,DW3599
-  """
-
-const first_claims = """
-  serial,part,failed,received
-  DW1500,Pump,2020-01-20,2020-01-20
-  DW3010,pump,2020-03-15,2020-03-15
-  DW3010,pump,2020-03-18,2020-03-18
-  DW3011,pump,2020-03-15,2020-03-15
-  DW3012,pump,2020-03-15,2020-03-15
-  DW3013,pump,2020-03-15,2020-03-15
-  DW3050,pump,2020-03-15,2020-03-15
-  DW3400,pump,2020-03-15,2020-03-15
-  """
+import ./scenes/steps {
+  claims_of, output, refusal, run_on, sales_of, shown_failures, write_batches, write_claims,
+  write_sales,
+}
 
 const first_run = "run --batches batches --sales sales --claims claims --as-of 2020-04-07"
 const second_run = "run --claims more --as-of 2020-04-14"
 
-// All of W01 is sold, 200 of W09, and none of W10.
-fn with_tool(scene: fn()) {
-  var sales = "serial,sold\n"
-  for number in 1000..3200 {
-    sales.add("DW{number},2020-0{if number < 3000 { 1 } else { 3 }}-09\n")
-  }
+const first_batches: List<Text> = [
+  "W01,2020-01-06,DW1000,DW2999",
+  "W09,2020-03-02,DW3000,DW3299",
+  "W10,2020-03-09,DW3300,DW3599",
+]
 
-  files: List<(Str, [u8])> = [
-    ("batches", batches),
-    ("sales", sales),
-    ("claims", first_claims),
-    ("more", "serial,part,failed,received\nDW3060,pump,2020-04-10,2020-04-10\n"),
-  ]
-  scenarios.run(main, autostart: false, files: files, scene)
-}
+// Runs a scene on a machine that has the tool, and no files.
+fn with_tool(scene: fn()) { scenarios.run(main, autostart: false, scene) }
 
-// Runs a command that has to succeed, and returns what it printed.
-fn output(arguments: Str) -> Text {
-  result = run_command(arguments)
-  expect (result.exit_code, result.stderr) == (0, "")
-  result.stdout
-}
-
-fn refusal(message: Str) -> CommandResult {
-  CommandResult { exit_code: 1, stderr: "warranty: {message}\n" }
+// Runs a scene with the files for `first_run` and `second_run`. All of W01 is sold, 200 of W09, and
+// none of W10.
+fn with_two_weeks(scene: fn()) {
+  with_tool(() => {
+    write_batches("batches", first_batches)
+    write_sales("sales", sales_of(1000, 2000, "2020-01-09") + sales_of(3000, 200, "2020-03-09"))
+    write_claims("claims", [
+      "DW1500,Pump,2020-01-20,2020-01-20",
+      "DW3010,pump,2020-03-15,2020-03-15",
+      "DW3010,pump,2020-03-18,2020-03-18",
+      "DW3011,pump,2020-03-15,2020-03-15",
+      "DW3012,pump,2020-03-15,2020-03-15",
+      "DW3013,pump,2020-03-15,2020-03-15",
+      "DW3050,pump,2020-03-15,2020-03-15",
+      "DW3400,pump,2020-03-15,2020-03-15",
+    ])
+    write_claims("more", ["DW3060,pump,2020-04-10,2020-04-10"])
+    scene()
+  })
 }
 
 test "a case is announced once, and again when it worsens" with scenarios {
-  with_tool(() => {
+  with_two_weeks(() => {
     expect output(first_run) == """
       Warranty early warning, as of 2020-04-07
       Cases: 1 new, 0 reopened, 0 worsening, 1 open in all
@@ -80,7 +68,7 @@ test "a case is announced once, and again when it worsens" with scenarios {
 }
 
 test "a dismissed case is off the list until an additional claim reopens it" with scenarios {
-  with_tool(() => {
+  with_two_weeks(() => {
     expect run_command("cases") == refusal("nothing has been run with this data folder yet")
     _ = output(first_run)
     expect output("cases") == """
@@ -109,18 +97,17 @@ test "a dismissed case is off the list until an additional claim reopens it" wit
 
 test "a case is still listed after a correction takes away its sample or its failures"
     with scenarios {
-  with_tool(() => {
+  with_two_weeks(() => {
     _ = output(first_run)
     for (last, now) in [(3099, "no verdict: too few sold"), (3005, "no young failures")] {
-      write_file("fix", "batch,built,first_serial,last_serial\nW09,2020-03-02,DW3000,DW{last}\n")
-      _ = output("run --batches fix --as-of 2020-04-07")
+      _ = run_on("2020-04-07", batches: ["W09,2020-03-02,DW3000,DW{last}"])
       expect output("cases").ends_with("  Now: {now}\n")
     }
   })
 }
 
 test "show gives the months and the machines behind a verdict" with scenarios {
-  with_tool(() => {
+  with_two_weeks(() => {
     _ = output(first_run)
     _ = output(second_run)
     expect output("show W09 PUMP").ends_with("""
@@ -147,15 +134,14 @@ test "show gives the months and the machines behind a verdict" with scenarios {
 test "a failure is shown even at an age that too few earlier machines have reached" with scenarios {
   with_tool(() => {
     // Only W01's first 100 were sold before W09's, so no age past 6 days can be compared.
-    var sales = "serial,sold\n"
-    for number in 1000..3300 {
-      sold = if number < 1100 { "01-09" } else if number < 3000 { "04-01" } else { "03-09" }
-      sales.add("DW{number},2020-{sold}\n")
-    }
-
-    write_file("sales", sales)
-    write_file("claims", "serial,part,failed,received\nDW3060,pump,2020-04-01,2020-04-01\n")
-    _ = output(first_run)
+    _ = run_on(
+      "2020-04-07",
+      batches: first_batches,
+      sales: sales_of(1000, 100, "2020-01-09")
+        + sales_of(1100, 1900, "2020-04-01")
+        + sales_of(3000, 300, "2020-03-09"),
+      claims: ["DW3060,pump,2020-04-01,2020-04-01"],
+    )
     expect output("show W09 pump") == """
       Batch W09, pump
         Now: normal
@@ -174,46 +160,23 @@ test "a failure is shown even at an age that too few earlier machines have reach
   })
 }
 
-// A row for each of `count` machines, from the serial number `first` on.
-fn rows(first: Int, count: Int, cells: Str) -> Text {
-  List.filled_by(count, at => "DW{first + at},{cells}\n").join("")
-}
-
-// Each repair is a part, the first machine in which it failed, and how many it failed in.
-fn write_fleet(lots: [Str], sales: Str, repairs: [(Str, Int, Int)]) {
-  var claims = "serial,part,failed,received\n"
-  for (part, first, count) in repairs {
-    claims.add(rows(first, count, "{part},2026-03-20,2026-03-27"))
-  }
-
-  write_file("batches", "batch,built,first_serial,last_serial\n{lots.join("\n")}\n")
-  write_file("sales", "serial,sold\n{sales}")
-  write_file("claims", claims)
-}
-
-fn run_fleet(as_of: Str) -> Text {
-  output("run --batches batches --sales sales --claims claims --as-of {as_of}")
-}
-
 // W02's pumps are bad, and so are W03's, though less so. Returns the report.
 fn run_lasting_fault() -> Text {
-  write_fleet(
-    [
+  run_on(
+    "2026-04-06",
+    batches: [
       "W01,2026-01-05,DW1000,DW1399",
       "W02,2026-01-12,DW2000,DW2199",
       "W03,2026-01-19,DW3000,DW3199",
     ],
-    rows(1000, 400, "2026-03-09") + rows(2000, 200, "2026-03-09") + rows(3000, 200, "2026-03-09"),
-    [
-      ("pump", 1010, 2),
-      ("pump", 2010, 20),
-      ("pump", 3010, 12),
-      ("heater", 1100, 1),
-      ("heater", 2100, 2),
-      ("heater", 3100, 1),
-    ],
+    sales: sales_of(1000, 400) + sales_of(2000, 200) + sales_of(3000, 200),
+    claims: claims_of("pump", 1010, 2)
+      + claims_of("pump", 2010, 20)
+      + claims_of("pump", 3010, 12)
+      + claims_of("heater", 1100, 1)
+      + claims_of("heater", 2100, 2)
+      + claims_of("heater", 3100, 1),
   )
-  run_fleet("2026-04-06")
 }
 
 test "a batch with an open case doesn't excuse the next one, even in the same run" with scenarios {
@@ -260,10 +223,9 @@ test "show names the earlier batches that were left out, with or without a verdi
         serial  sold        first failed  age in days
 
         """
-        + rows(3010, 12, "").replace(",", "  2026-03-09  2026-03-20             11")
+        + shown_failures(3010, 12, "2026-03-09  2026-03-20             11")
 
-    write_file("new", "batch,built,first_serial,last_serial\nW04,2026-01-26,DW4000,DW4199\n")
-    _ = output("run --batches new --as-of 2026-04-06")
+    _ = run_on("2026-04-06", batches: ["W04,2026-01-26,DW4000,DW4199"])
     expect output("show W04 pump") == """
       Batch W04, pump
         Now: no verdict: too few sold
@@ -312,9 +274,8 @@ test "dismissing a case puts its batch back at once, and reopening it doesn't wa
     expect output("show W03 pump").contains("predict 7.33\n")
     expect output("batches").ends_with("13  normal\n")
 
-    more = rows(2030, 1, "pump,2026-03-20,2026-03-27") + rows(3030, 1, "pump,2026-03-20,2026-03-27")
-    write_file("more", "serial,part,failed,received\n{more}")
-    expect output("run --claims more --as-of 2026-04-06").contains("0 new, 1 reopened, 1 worsening")
+    more = claims_of("pump", 2030, 1) + claims_of("pump", 3030, 1)
+    expect run_on("2026-04-06", claims: more).contains("0 new, 1 reopened, 1 worsening")
   })
 }
 
@@ -330,12 +291,12 @@ test "only a case leaves a batch out, and not a setting that would give it one" 
 
 // W01 was sold only yesterday, so none of W09's failures can be compared. Returns the report.
 fn run_before_baseline() -> Text {
-  write_fleet(
-    ["W01,2026-01-05,DW1000,DW1199", "W09,2026-03-02,DW3000,DW3199"],
-    rows(1000, 200, "2026-06-01") + rows(3000, 200, "2026-03-09"),
-    [("pump", 3010, 90), ("heater", 3100, 3), ("hose", 3110, 2)],
+  run_on(
+    "2026-06-02",
+    batches: ["W01,2026-01-05,DW1000,DW1199", "W09,2026-03-02,DW3000,DW3199"],
+    sales: sales_of(1000, 200, "2026-06-01") + sales_of(3000, 200),
+    claims: claims_of("pump", 3010, 90) + claims_of("heater", 3100, 3) + claims_of("hose", 3110, 2),
   )
-  run_fleet("2026-06-02")
 }
 
 test "a part whose failures can't be compared yet gets no verdict" with scenarios {
@@ -403,8 +364,8 @@ test "a batch that's left out doesn't count towards the minimum of earlier machi
     with scenarios {
   with_tool(() => {
     _ = run_lasting_fault()
-    write_file("fix", "batch,built,first_serial,last_serial\nW01,2026-01-05,DW1000,DW1198\n")
-    expect not output("run --batches fix --as-of 2026-04-06").contains("not compared")
+    printed = run_on("2026-04-06", batches: ["W01,2026-01-05,DW1000,DW1198"])
+    expect not printed.contains("not compared")
     expect output("batches").ends_with("13  no verdict on pump\n")
     expect output("show W03 pump")
       .ends_with("  Now: no verdict: too few earlier machines\n  Left out, with open cases: W02\n")
@@ -416,8 +377,9 @@ const confirm_seal = "confirm seal pump --from 2026-01-12 --fixed 2026-02-02"
 // The pumps of W02 to W04 are bad, though only W02's have a case so far. W03 has too few sold, and
 // W05 has the fix. Returns the report.
 fn run_bad_seals() -> Text {
-  write_fleet(
-    [
+  run_on(
+    "2026-04-06",
+    batches: [
       "W01,2026-01-05,DW1000,DW1399",
       "W02,2026-01-12,DW2000,DW2199",
       "W03,2026-01-21,DW3500,DW3599",
@@ -425,14 +387,16 @@ fn run_bad_seals() -> Text {
       "W04,2026-01-26,DW4000,DW4199",
       "W05,2026-02-02,DW5000,DW5399",
     ],
-    rows(1000, 400, "2026-03-09")
-      + rows(2000, 200, "2026-03-09")
-      + rows(3000, 100, "2026-03-09")
-      + rows(4000, 200, "2026-03-09")
-      + rows(5000, 200, "2026-04-01"),
-    [("pump", 1010, 2), ("pump", 2010, 20), ("pump", 3010, 6), ("pump", 4010, 4)],
+    sales: sales_of(1000, 400)
+      + sales_of(2000, 200)
+      + sales_of(3000, 100)
+      + sales_of(4000, 200)
+      + sales_of(5000, 200, "2026-04-01"),
+    claims: claims_of("pump", 1010, 2)
+      + claims_of("pump", 2010, 20)
+      + claims_of("pump", 3010, 6)
+      + claims_of("pump", 4010, 4),
   )
-  run_fleet("2026-04-06")
 }
 
 test "a small batch is named, though the batch before it has a case for that part" with scenarios {
@@ -491,15 +455,17 @@ test "a problem that's refused changes nothing" with scenarios {
 
 // Returns the report. W03b is sent after the problem was confirmed, and none of it is sold.
 fn run_four_weeks_on() -> Text {
-  write_fleet(["W03b,2026-01-22,DW6000,DW6049"], rows(5200, 200, "2026-04-08"), [])
-  late = "2026-04-18,2026-04-25"
-  claims = rows(2050, 5, "pump,{late}")
-    + rows(2010, 1, "pump,{late}")
-    + rows(4050, 14, "pump,{late}")
-    + rows(5010, 1, "pump,2026-04-12,2026-04-19")
-    + rows(2100, 10, "heater,{late}")
-  write_file("claims", "serial,part,failed,received\n{claims}")
-  run_fleet("2026-05-04")
+  (failed, received) = ("2026-04-18", "2026-04-25")
+  run_on(
+    "2026-05-04",
+    batches: ["W03b,2026-01-22,DW6000,DW6049"],
+    sales: sales_of(5200, 200, "2026-04-08"),
+    claims: claims_of("pump", 2050, 5, failed, received)
+      + claims_of("pump", 2010, 1, failed, received)
+      + claims_of("pump", 4050, 14, failed, received)
+      + claims_of("pump", 5010, 1, "2026-04-12", "2026-04-19")
+      + claims_of("heater", 2100, 10, failed, received),
+  )
 }
 
 test "a covered batch is left out of later comparisons, but gets its own verdict" with scenarios {
@@ -524,8 +490,8 @@ test "a covered batch is left out of later comparisons, but gets its own verdict
         serial  sold        first failed  age in days
 
         """
-        + rows(4010, 4, "").replace(",", "  2026-03-09  2026-03-20             11")
-        + rows(4050, 14, "").replace(",", "  2026-03-09  2026-04-18             40")
+        + shown_failures(4010, 4, "2026-03-09  2026-03-20             11")
+        + shown_failures(4050, 14, "2026-03-09  2026-04-18             40")
   })
 }
 
@@ -592,8 +558,7 @@ test "show names a covered batch on the last line, and not among the open cases"
   with_tool(() => {
     _ = run_lasting_fault()
     _ = output("confirm seal pump --from 2026-01-12 --fixed 2026-01-19")
-    write_file("new", "batch,built,first_serial,last_serial\nW04,2026-01-26,DW4000,DW4199\n")
-    _ = output("run --batches new --as-of 2026-04-06")
+    _ = run_on("2026-04-06", batches: ["W04,2026-01-26,DW4000,DW4199"])
     expect output("show W04 pump") == """
       Batch W04, pump
         Now: no verdict: too few sold
@@ -668,31 +633,22 @@ test "a fix is called better once its batches have served long enough" with scen
 // W02's pumps and heaters failed at 5 days old. W10 has a fix for both, but only the heater's
 // works. 199 of it were sold on 17 March, and the rest a day later. Returns the report.
 fn run_slow_claims() -> Text {
-  write_fleet(
-    [
+  run_on(
+    "2026-04-06",
+    batches: [
       "W01,2026-01-05,DW1000,DW1399",
       "W02,2026-01-12,DW2000,DW2199",
       "W10,2026-03-09,DW3000,DW3399",
     ],
-    rows(1000, 400, "2026-01-19")
-      + rows(2000, 200, "2026-01-19")
-      + rows(3000, 199, "2026-03-17")
-      + rows(3199, 201, "2026-03-18"),
-    [],
+    sales: sales_of(1000, 400, "2026-01-19")
+      + sales_of(2000, 200, "2026-01-19")
+      + sales_of(3000, 199, "2026-03-17")
+      + sales_of(3199, 201, "2026-03-18"),
+    claims: claims_of("pump", 1010, 2, "2026-01-24", "2026-02-23")
+      + claims_of("pump", 2000, 60, "2026-01-24", "2026-02-23")
+      + claims_of("heater", 2100, 80, "2026-01-24", "2026-02-13")
+      + claims_of("heater", 1020, 4, "2026-01-24", "2026-03-10"),
   )
-  claims = rows(1010, 2, "pump,2026-01-24,2026-02-23")
-    + rows(2000, 60, "pump,2026-01-24,2026-02-23")
-    + rows(2100, 80, "heater,2026-01-24,2026-02-13")
-    + rows(1020, 4, "heater,2026-01-24,2026-03-10")
-  write_file("claims", "serial,part,failed,received\n{claims}")
-  run_fleet("2026-04-06")
-}
-
-// Takes in the claims for 60 pumps, on the day that they arrive. Returns the report.
-fn run_pump_claims(first: Int, failed: Str, received: Str) -> Text {
-  claims = rows(first, 60, "pump,{failed},{received}")
-  write_file("claims", "serial,part,failed,received\n{claims}")
-  output("run --claims claims --as-of {received}")
 }
 
 test "a fix isn't called better before its claims can have arrived" with scenarios {
@@ -765,7 +721,8 @@ test "a fix isn't called better before its claims can have arrived" with scenari
       """
 
     // "Failing more often" doesn't wait. Only 199 heaters were 5 days old on a settled day.
-    expect run_pump_claims(3000, "2026-03-22", "2026-04-21") == """
+    first_day = claims_of("pump", 3000, 60, "2026-03-22", "2026-04-21")
+    expect run_on("2026-04-21", claims: first_day) == """
       Warranty early warning, as of 2026-04-21
       Cases: 1 new, 0 reopened, 0 worsening, 1 open in all
 
@@ -795,7 +752,8 @@ test "a fix isn't called better before its claims can have arrived" with scenari
       Claims: half arrive within 30 days, and 90% within 30
 
       """
-    expect run_pump_claims(3200, "2026-03-23", "2026-04-22") == """
+    second_day = claims_of("pump", 3200, 60, "2026-03-23", "2026-04-22")
+    expect run_on("2026-04-22", claims: second_day) == """
       Warranty early warning, as of 2026-04-22
       Cases: 0 new, 0 reopened, 1 worsening, 1 open in all
 
@@ -898,12 +856,14 @@ test "recall lists every range of the covered batches, sold or not" with scenari
 
 test "recall is CSV whatever a batch is called, and counts failures at any age" with scenarios {
   with_tool(() => {
-    write_fleet(
-      [`"W1, ""late""",2024-01-01,DW0001,DW1999`, `W2,2024-01-08,"A,01","A,09"`],
-      rows(1, 1500, "2024-02-01") + rows(1, 5, "2025-01-01") + rows(1600, 1, "2023-01-01"),
-      [("pump", 1, 1200), ("pump", 1600, 2), ("door", 1300, 1)],
+    _ = run_on(
+      "2026-04-06",
+      batches: [`"W1, ""late""",2024-01-01,DW0001,DW1999`, `W2,2024-01-08,"A,01","A,09"`],
+      sales: sales_of(1, 1500, "2024-02-01")
+        + sales_of(1, 5, "2025-01-01")
+        + sales_of(1600, 1, "2023-01-01"),
+      claims: claims_of("pump", 1, 1200) + claims_of("pump", 1600, 2) + claims_of("door", 1300, 1),
     )
-    _ = run_fleet("2026-04-06")
     _ = output("confirm seal pump --from 2024-01-01")
     expect output("recall seal").lines()[1..]
       == [`"W1, ""late""",2024-01-01,DW0001,DW1999,1500,1200`, `W2,2024-01-08,"A,01","A,09",0,0`]
@@ -913,36 +873,25 @@ test "recall is CSV whatever a batch is called, and counts failures at any age" 
 // W02 has a case for its drain pumps. W03 has 7 failures under each name, and no case. Returns the
 // report.
 fn run_two_names() -> Text {
-  var repairs: List<(Str, Int, Int)> = [
-    ("pump", 1010, 1),
-    ("drain pump", 1020, 1),
-    ("heater", 1030, 1),
-    ("drain pump", 2010, 20),
-  ]
+  var claims = claims_of("pump", 1010, 1)
+    + claims_of("drain pump", 1020, 1)
+    + claims_of("heater", 1030, 1)
+    + claims_of("drain pump", 2010, 20)
   for machine in 3010..3024 {
-    repairs.push((if machine % 2 == 0 { "drain pump" } else { "pump" }, machine, 1))
+    claims.extend(claims_of(if machine % 2 == 0 { "drain pump" } else { "pump" }, machine, 1))
   }
 
-  write_fleet(
-    [
+  run_on(
+    "2026-04-06",
+    batches: [
       "W01,2026-01-05,DW1000,DW1399",
       "W02,2026-01-12,DW2000,DW2199",
       "W03,2026-01-19,DW3000,DW3199",
       "W04,2026-01-26,DW4000,DW4199",
     ],
-    rows(1000, 400, "2026-03-09")
-      + rows(2000, 200, "2026-03-09")
-      + rows(3000, 200, "2026-03-09")
-      + rows(4000, 200, "2026-03-09"),
-    repairs + [("pump", 4010, 1), ("drain pump", 4020, 1)],
+    sales: sales_of(1000, 400) + sales_of(2000, 200) + sales_of(3000, 200) + sales_of(4000, 200),
+    claims: claims + claims_of("pump", 4010, 1) + claims_of("drain pump", 4020, 1),
   )
-  run_fleet("2026-04-06")
-}
-
-// Takes in these rows of claims, and returns the report.
-fn run_claims(claims: Str, as_of: Str) -> Text {
-  write_file("claims", "serial,part,failed,received\n{claims}")
-  output("run --claims claims --as-of {as_of}")
 }
 
 test "merged names show as one part at once, and the next run opens its case" with scenarios {
@@ -987,8 +936,8 @@ test "merged names show as one part at once, and the next run opens its case" wi
         serial  sold        first failed  age in days
 
         """
-        + rows(3010, 14, "").replace(",", "  2026-03-09  2026-03-20             11")
-    expect run_claims("DW3100,Drain Pump,2026-04-01,2026-04-08\n", "2026-04-13") == """
+        + shown_failures(3010, 14, "2026-03-09  2026-03-20             11")
+    expect run_on("2026-04-13", claims: ["DW3100,Drain Pump,2026-04-01,2026-04-08"]) == """
       Warranty early warning, as of 2026-04-13
       Cases: 1 new, 0 reopened, 0 worsening, 2 open in all
 
@@ -1018,10 +967,7 @@ test "a merged name stands for its part in every command, and follows it into a 
     with scenarios {
   with_tool(() => {
     _ = run_two_names()
-    _ = run_claims(
-      rows(2040, 1, "P-100,2026-03-20,2026-03-27") + rows(2041, 1, "P-200,2026-03-20,2026-03-27"),
-      "2026-04-06",
-    )
+    _ = run_on("2026-04-06", claims: claims_of("P-100", 2040, 1) + claims_of("P-200", 2041, 1))
     _ = output(merge_pumps)
     expect output("merge P-100 'DRAIN PUMP'") == "Merging p-100 into pump\n"
     expect output("merge 'drain pump' P-200") == "Merging pump into p-200\n"
@@ -1050,13 +996,14 @@ test "capitals match by one rule for all languages, and a merge joins the names 
       ("ISITICI", "ısıtıcı", false),
     ]
     (capitals, small, is_paired) = each(spellings)
-    write_fleet(
-      ["W01,2026-01-05,DW1000,DW2999", "W09,2026-03-02,DW4000,DW4299"],
-      rows(1000, 2000, "2026-03-09") + rows(4000, 300, "2026-03-09"),
-      [(capitals, 4200, 4), (small, 4204, 4)],
+    printed = run_on(
+      "2026-04-06",
+      batches: ["W01,2026-01-05,DW1000,DW2999", "W09,2026-03-02,DW4000,DW4299"],
+      sales: sales_of(1000, 2000) + sales_of(4000, 300),
+      claims: claims_of(capitals, 4200, 4) + claims_of(small, 4204, 4),
     )
     notice = "NEW: batch W09, {small}\n  8 first failures"
-    expect run_fleet("2026-04-06").contains(if is_paired { notice } else { "Cases: 0 new" })
+    expect printed.contains(if is_paired { notice } else { "Cases: 0 new" })
     if is_paired { return }
     _ = output("merge {capitals} {small}")
     expect output("run --as-of 2026-04-06").contains(notice)
@@ -1092,12 +1039,10 @@ test "a visit is one claim, and a machine's part fails once, whichever names the
     with scenarios {
   with_tool(() => {
     _ = run_two_names()
-    claims = """
-      DW3010,pump,2026-03-15,2026-03-27
-      DW9000,drain pump,2026-03-20,2026-03-27
-      DW9000,pump,2026-03-20,2026-03-27
-      """
-    expect run_claims(claims, "2026-04-06").contains("not counted: 0 sales and 2 claims\n")
+    claims = claims_of("pump", 3010, 1, failed: "2026-03-15")
+      + claims_of("drain pump", 9000, 1)
+      + claims_of("pump", 9000, 1)
+    expect run_on("2026-04-06", claims: claims).contains("not counted: 0 sales and 2 claims\n")
     _ = output(merge_pumps)
     expect output("show W03 pump").contains(": 14 failed, from DW3010 to DW3023\n")
     expect output("show W03 pump").contains("DW3010  2026-03-09  2026-03-15              6\n")
@@ -1106,15 +1051,15 @@ test "a visit is one claim, and a machine's part fails once, whichever names the
       DW9000  claim for pump  2026-03-20  the serial is in no batch
 
       """
-    expect run_claims(claims, "2026-04-06").contains("0 sales and 0 claims (3 already known)\n")
+    expect run_on("2026-04-06", claims: claims).contains("0 sales and 0 claims (3 already known)\n")
   })
 }
 
 test "a dismissal outlasts a merge, until an additional claim under either name" with scenarios {
   with_tool(() => {
     _ = run_two_names()
-    dates = "2026-03-20,2026-03-27"
-    expect run_claims(rows(2020, 20, "pump,{dates}"), "2026-04-06").contains("NEW: batch W02, pump")
+    expect run_on("2026-04-06", claims: claims_of("pump", 2020, 20))
+      .contains("NEW: batch W02, pump")
     _ = output("dismiss W02 {each("pump", "'drain pump'")} --reason 'one shop'")
     _ = output(merge_pumps)
     expect output("cases") == "No open cases\n"
@@ -1122,9 +1067,9 @@ test "a dismissal outlasts a merge, until an additional claim under either name"
     expect output("cases --all").starts_with("Batch W02, pump\n  Dismissed on")
 
     // DW2010 had only been claimed as a drain pump, so these are the same claim and a repeat visit.
-    repeats = "DW2010,pump,{dates}\nDW2010,pump,2026-03-25,2026-03-27\n"
-    expect run_claims(repeats, "2026-04-06").contains("0 reopened, 0 worsening, 0 open in all")
-    expect run_claims("DW2100,{each("pump", "drain pump")},{dates}\n", "2026-04-06")
+    repeats = claims_of("pump", 2010, 1) + claims_of("pump", 2010, 1, failed: "2026-03-25")
+    expect run_on("2026-04-06", claims: repeats).contains("0 reopened, 0 worsening, 0 open in all")
+    expect run_on("2026-04-06", claims: claims_of(each("pump", "drain pump"), 2100, 1))
       .contains("REOPENED: batch W02, pump\n")
   })
 }
@@ -1132,8 +1077,9 @@ test "a dismissal outlasts a merge, until an additional claim under either name"
 // W07 was built on three days, and W08 is one short of the minimum sample. W09 has three parts that
 // go by two names each. Returns the report.
 fn run_mixed_fleet() -> Text {
-  write_fleet(
-    [
+  run_on(
+    "2026-04-06",
+    batches: [
       "W01,2026-01-05,DW1000,DW1399",
       "W07,2026-02-20,DW2000,DW2009",
       "W07,2026-02-23,DW2010,DW2249",
@@ -1142,25 +1088,19 @@ fn run_mixed_fleet() -> Text {
       "W08,2026-03-03,DW3500,DW3549",
       "W09,2026-03-02,DW4000,DW4299",
     ],
-    rows(1000, 400, "2026-03-09")
-      + rows(2000, 300, "2026-03-09")
-      + rows(3000, 199, "2026-03-09")
-      + rows(4000, 300, "2026-03-09"),
-    [
-      ("P-100", 1000, 90),
-      ("heater", 2010, 60),
-      ("heater", 3000, 150),
-      ("door", 3150, 10),
-      ("hose", 3160, 9),
-      ("heater", 4000, 30),
-      ("pump", 4030, 60),
-      ("drain pump", 4090, 12),
-      ("P-200", 4110, 30),
-      ("ISITICI", 4200, 4),
-      ("ısıtıcı", 4204, 4),
-    ],
+    sales: sales_of(1000, 400) + sales_of(2000, 300) + sales_of(3000, 199) + sales_of(4000, 300),
+    claims: claims_of("P-100", 1000, 90)
+      + claims_of("heater", 2010, 60)
+      + claims_of("heater", 3000, 150)
+      + claims_of("door", 3150, 10)
+      + claims_of("hose", 3160, 9)
+      + claims_of("heater", 4000, 30)
+      + claims_of("pump", 4030, 60)
+      + claims_of("drain pump", 4090, 12)
+      + claims_of("P-200", 4110, 30)
+      + claims_of("ISITICI", 4200, 4)
+      + claims_of("ısıtıcı", 4204, 4),
   )
-  run_fleet("2026-04-06")
 }
 
 const confirm_element = "confirm element heater --from 2026-02-23 --fixed 2026-03-02"
@@ -1250,7 +1190,8 @@ test "a case that looked normal after a merge is worsening once more claims make
     expect output("merge ISITICI ısıtıcı") == "Merging isitici into ısıtıcı\n"
     expect output(confirm_element) == "Confirming problem element\n"
     expect output("show W09 P-200").contains("  Now: normal\n")
-    expect run_claims(rows(4140, 30, "P-200,2026-03-20,2026-04-07"), "2026-04-13") == """
+    more = claims_of("P-200", 4140, 30, received: "2026-04-07")
+    expect run_on("2026-04-13", claims: more) == """
       Warranty early warning, as of 2026-04-13
       Cases: 2 new, 0 reopened, 1 worsening, 4 open in all
 
@@ -1289,15 +1230,17 @@ test "a case that looked normal after a merge is worsening once more claims make
 test "a case is worsening on new claims, though a setting has left out its reported failures"
     with scenarios {
   with_tool(() => {
-    write_fleet(
-      ["W01,2025-08-04,DW1000,DW1399", "W09,2025-09-01,DW4000,DW4299"],
-      rows(1000, 400, "2025-10-06") + rows(4000, 300, "2025-10-06"),
-      [("pump", 4000, 60)],
+    printed = run_on(
+      "2026-04-06",
+      batches: ["W01,2025-08-04,DW1000,DW1399", "W09,2025-09-01,DW4000,DW4299"],
+      sales: sales_of(1000, 400, "2025-10-06") + sales_of(4000, 300, "2025-10-06"),
+      claims: claims_of("pump", 4000, 60),
     )
-    expect run_fleet("2026-04-06").contains("NEW: batch W09, pump")
+    expect printed.contains("NEW: batch W09, pump")
     _ = output("settings --young-months 3")
     expect output("run --as-of 2026-04-06").contains(" 0 worsening")
-    expect run_claims(rows(4100, 40, "pump,2025-10-20,2026-04-07"), "2026-04-13").contains("""
+    more = claims_of("pump", 4100, 40, "2025-10-20", "2026-04-07")
+    expect run_on("2026-04-13", claims: more).contains("""
       WORSENING: batch W09, pump
         On 2026-04-06 it had 60, against 0.00 predicted
         40 first failures in 300 machines sold, where earlier batches predict 0.00
@@ -1312,13 +1255,13 @@ const one_word_parts: List<Text> = ["pump", "drain", "motor"]
 // Returns any command that changes the ledger. A run's claims are for the machines at `step`.
 fn draw_command(edit rng: random.Rng, step: Int) -> Text {
   [part, other] = List.filled_by(2, _ => copy one_word_parts[rng.below(3)]) else panic("that's two")
-  var claims = "serial,part,failed,received\n"
+  var claims = List<Text>()
   for _ in 0..8 {
     machine = 10 * (1 + rng.below(3)) + step
-    claims.add("DW{machine},{one_word_parts[rng.below(3)]},2026-03-20,2026-03-20\n")
+    claims.extend(claims_of(one_word_parts[rng.below(3)], machine, 1, received: "2026-03-20"))
   }
 
-  write_file("claims", claims)
+  write_claims("claims", claims)
   match if step < 2 { 0 } else { rng.below(10) } {
     0 => "run --claims claims --as-of 2026-04-06"
     1 => "confirm seal {part} --from 2026-01-1{rng.below(10)}"
@@ -1348,16 +1291,15 @@ fn open_cases() -> List<(Text, Text)> {
 
 // Gives ten commands, and returns how many open cases gave way in each merge.
 fn follow_commands(seed: u64) -> List<Int> {
-  write_fleet(
-    [
+  _ = output("settings --min-machines 10 --min-failures 1 --odds 1")
+  _ = run_on(
+    "2026-04-06",
+    batches: [
       "A,2026-01-05,DW0,DW9", "Z,2026-01-12,DW10,DW19", "X,2026-01-19,DW20,DW29",
       "Y,2026-01-19,DW30,DW39",
     ],
-    rows(0, 40, "2026-03-09"),
-    [],
+    sales: sales_of(0, 40),
   )
-  _ = output("settings --min-machines 10 --min-failures 1 --odds 1")
-  _ = run_fleet("2026-04-06")
   var rng = random.new(seed), counts = List<Int>()
   for step in 0..10 {
     were_open = open_cases()
@@ -1386,16 +1328,14 @@ fn follow_commands(seed: u64) -> List<Int> {
 test "a case only goes from open to dismissed in a command that names it" with scenarios {
   set_time_limit(120s)
   var counts = List<Int>()
-  for seed in 0..60 {
-    scenarios.run(main, autostart: false, () => counts.extend(follow_commands(u64(seed))))
-  }
+  for seed in 0..60 { with_tool(() => counts.extend(follow_commands(u64(seed)))) }
 
   // Enough merges closed no case, one and several.
   for closed in 0..3 { expect counts.count(count => min(count, 2) == closed) >= 3 }
 }
 
 test "batches gives each one's service and verdict" with scenarios {
-  with_tool(() => {
+  with_two_weeks(() => {
     _ = output(first_run)
     expect output("batches") == """
       batch  built        sold  months in service  failures  verdict
@@ -1408,21 +1348,20 @@ test "batches gives each one's service and verdict" with scenarios {
 }
 
 test "a claim is unlinked until its machine's sale is registered" with scenarios {
-  with_tool(() => {
+  with_two_weeks(() => {
     _ = output(first_run)
     expect output("unlinked") == """
       serial  record          date        why it isn't counted
       DW3400  claim for pump  2020-03-15  no sale is registered
 
       """
-    write_file("late", "serial,sold\nDW3400,2020-03-10\n")
-    _ = output("run --sales late --as-of 2020-04-14")
+    _ = run_on("2020-04-14", sales: ["DW3400,2020-03-10"])
     expect output("unlinked") == "Every sale and claim is linked\n"
   })
 }
 
 test "settings last, and decide the next run's verdicts" with scenarios {
-  with_tool(() => {
+  with_two_weeks(() => {
     _ = output("settings --min-machines 201 --young-months 6 --odds 500")
     _ = output("settings --min-ratio 2.25 --min-failures 4")
     expect output("settings") == """
@@ -1444,18 +1383,18 @@ test "settings last, and decide the next run's verdicts" with scenarios {
 }
 
 test "a dry run, or a run in another folder, leaves the case to be announced" with scenarios {
-  with_tool(() => {
+  with_two_weeks(() => {
     expect output("{first_run} {each("--dry-run", "--data other")}").contains("NEW: batch W09")
     expect read_file_bytes("warranty-data/ledger") is none
   })
 }
 
 test "a run that's refused saves nothing" with scenarios {
-  with_tool(() => {
+  with_two_weeks(() => {
     _ = output(first_run)
     before = read_file_bytes("warranty-data/ledger")
-    write_file("bad", "serial,sold\nDW3400,2020-04-01\nDW,2020-04-01\nDW3401,soon\n")
-    write_file("clash", "batch,built,first_serial,last_serial\nW11,2020-03-16,DW3599,DW3899\n")
+    write_sales("bad", ["DW3400,2020-04-01", "DW,2020-04-01", "DW3401,soon"])
+    write_batches("clash", ["W11,2020-03-16,DW3599,DW3899"])
     expect run_command("{second_run} --sales bad") == refusal(
       "bad: line 3: serial must be ASCII and end in a digit\n"
         + "warranty: bad: line 4: sold must be a date, such as 2026-03-01"
@@ -1473,7 +1412,7 @@ test "a run that's refused saves nothing" with scenarios {
 }
 
 test "a damaged ledger isn't replaced" with scenarios {
-  with_tool(() => {
+  with_two_weeks(() => {
     _ = output(first_run)
     saved = read_file_bytes("warranty-data/ledger") else panic("the run has saved it")
     damaged = saved[..each(0, 1, saved.size / 2, saved.size - 1)]
@@ -1485,7 +1424,7 @@ test "a damaged ledger isn't replaced" with scenarios {
 }
 
 test "a ledger in which a serial or a name has been damaged is refused" with scenarios {
-  with_tool(() => {
+  with_two_weeks(() => {
     _ = output(first_run)
     saved = read_file_bytes("warranty-data/ledger") else panic("the run has saved it")
     name = each("DW", "W09")
@@ -1498,7 +1437,7 @@ test "a ledger in which a serial or a name has been damaged is refused" with sce
 }
 
 test "a flipped bit is noticed in any byte of a ledger" with scenarios {
-  with_tool(() => {
+  with_two_weeks(() => {
     _ = output("run --batches batches --claims more --as-of 2020-04-14")
     saved = read_file_bytes("warranty-data/ledger") else panic("the run has saved it")
     for at in 0..saved.size {
@@ -1523,7 +1462,7 @@ fn encoded_date(text: Str) -> List<u8> {
 }
 
 test "a ledger that an earlier version saved, with no checksum, is still read" with scenarios {
-  with_tool(() => {
+  with_two_weeks(() => {
     write_file("warranty-data/ledger", unchecked_ledger())
     expect output(second_run).contains("WORSENING: batch W09, pump")
     expect output("cases").contains("last reported on 2020-04-14")
@@ -1569,14 +1508,14 @@ test "a ledger from before changes were recorded is still read, and its next cha
     expect output("show B drain").starts_with("Batch B, pump\n  Open since 2020-03-01")
     min_machines = each(2, 1)
     _ = output("settings --min-machines {min_machines}")
-    expect run_claims("S5,drain,2020-01-04,2020-01-04\n", "2020-03-01")
+    expect run_on("2020-03-01", claims: ["S5,drain,2020-01-04,2020-01-04"])
       .contains("0 reopened, {Int(min_machines == 1)} worsening, 1 open in all")
   })
 }
 
 test "a ledger with no checksum is refused if its cases or its dates are impossible"
     with scenarios {
-  with_tool(() => {
+  with_two_weeks(() => {
     var damaged = unchecked_ledger()
     if each(true, false) {
       damaged[damaged.find_bytes("W09") else panic("the case has that")] = 'X'
@@ -1592,7 +1531,7 @@ test "a ledger with no checksum is refused if its cases or its dates are impossi
 }
 
 test "a case whose report was lost is announced by the next run" with scenarios {
-  with_tool(() => {
+  with_two_weeks(() => {
     process = start_command(first_run)
     process.close_output()
     expect process.wait_for_exit(1m) == 1
@@ -1601,7 +1540,7 @@ test "a case whose report was lost is announced by the next run" with scenarios 
 }
 
 test "whatever fails, a run is saved whole or not at all" with scenarios {
-  with_tool(() => {
+  with_two_weeks(() => {
     _ = output(first_run)
     check_all_or_nothing(second_run, reads: ["cases --all", "{second_run} --dry-run"])
   })
@@ -1616,7 +1555,7 @@ table Concurrent | arguments: Str {
 }
 
 test "two commands at once act as if one ran after the other" with scenarios {
-  with_tool(() => {
+  with_two_weeks(() => {
     _ = output(first_run)
     check_concurrent(each(Concurrent.all).arguments, each(Concurrent.all).arguments)
   })
@@ -1624,7 +1563,7 @@ test "two commands at once act as if one ran after the other" with scenarios {
 
 test "a problem is confirmed either before or after another command at the same time"
     with scenarios {
-  with_tool(() => {
+  with_two_weeks(() => {
     _ = output(first_run)
     check_concurrent(
       "confirm seal pump --from 2020-03-02",
@@ -1636,21 +1575,20 @@ test "a problem is confirmed either before or after another command at the same 
 // Makes the first run, and takes in a claim for a drain and one for a motor.
 fn run_three_names() {
   _ = output(first_run)
-  _ = run_claims(
-    "DW3020,drain,2020-03-15,2020-03-15\nDW3021,motor,2020-03-15,2020-03-15\n",
-    "2020-04-07",
-  )
+  _ = run_on("2020-04-07", claims: [
+    "DW3020,drain,2020-03-15,2020-03-15", "DW3021,motor,2020-03-15,2020-03-15",
+  ])
 }
 
 test "whatever fails, a merge is saved whole or not at all" with scenarios {
-  with_tool(() => {
+  with_two_weeks(() => {
     run_three_names()
     check_all_or_nothing("merge pump drain", reads: ["cases --all", "show W09 pump"])
   })
 }
 
 test "names are merged either before or after another command at the same time" with scenarios {
-  with_tool(() => {
+  with_two_weeks(() => {
     run_three_names()
     check_concurrent(
       "merge pump drain",
