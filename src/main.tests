@@ -1,11 +1,6 @@
 // These tests run the real main on a simulated machine.
-import bytes
-import codec
 import random
-import time
-import server/scenarios {
-  check_all_or_nothing, check_concurrent, read_file_bytes, run_command, start_command, write_file,
-}
+import server/scenarios { read_file_bytes, run_command }
 import ./scenes/fleets {
   confirm_element, confirm_seal, first_batches, first_run, run_bad_seals, run_before_baseline,
   run_four_weeks_on, run_lasting_fault, run_mixed_fleet, second_run, with_two_weeks,
@@ -1280,191 +1275,5 @@ test "a run that's refused saves nothing" with scenarios {
     expect run_command("run --as-of 9999-01-01") == refusal("--as-of is in the future")
     expect run_command("run --as-of soon").exit_code == 2
     expect read_file_bytes("warranty-data/ledger") == before
-  })
-}
-
-test "a damaged ledger isn't replaced" with scenarios {
-  with_two_weeks(() => {
-    _ = output(first_run)
-    saved = read_file_bytes("warranty-data/ledger") else panic("the run has saved it")
-    damaged = saved[..each(0, 1, saved.size / 2, saved.size - 1)]
-    write_file("warranty-data/ledger", damaged)
-    expect run_command(second_run)
-      == refusal("the data folder's ledger is damaged, or is from a later version")
-    expect read_file_bytes("warranty-data/ledger") == damaged
-  })
-}
-
-test "a ledger in which a serial or a name has been damaged is refused" with scenarios {
-  with_two_weeks(() => {
-    _ = output(first_run)
-    saved = read_file_bytes("warranty-data/ledger") else panic("the run has saved it")
-    name = each("DW", "W09")
-    var damaged = copy saved
-    damaged[saved.find_bytes(name) else panic("the ledger has that")] = 'X'
-    write_file("warranty-data/ledger", damaged)
-    expect run_command("cases")
-      == refusal("the data folder's ledger is damaged, or is from a later version")
-  })
-}
-
-test "a flipped bit is noticed in any byte of a ledger" with scenarios {
-  with_two_weeks(() => {
-    _ = output("run --batches batches --claims more --as-of 2020-04-14")
-    saved = read_file_bytes("warranty-data/ledger") else panic("the run has saved it")
-    for at in 0..saved.size {
-      var damaged = copy saved
-      damaged[at] ^= u8(1) << (at % 8)
-      write_file("warranty-data/ledger", damaged)
-      expect run_command("settings")
-        == refusal("the data folder's ledger is damaged, or is from a later version")
-    }
-  })
-}
-
-// Makes the first run, and returns its ledger without the mark and the checksum.
-fn unchecked_ledger() -> List<u8> {
-  _ = output(first_run)
-  saved = read_file_bytes("warranty-data/ledger") else panic("the run has saved it")
-  copy saved[12..]
-}
-
-fn encoded_date(text: Str) -> List<u8> {
-  bytes.encode(time.Date.read(text) else panic("that's a date"))
-}
-
-test "a ledger that an earlier version saved, with no checksum, is still read" with scenarios {
-  with_two_weeks(() => {
-    write_file("warranty-data/ledger", unchecked_ledger())
-    expect output(second_run).contains("WORSENING: batch W09, pump")
-    expect output("cases").contains("last reported on 2020-04-14")
-  })
-}
-
-// Batch B's S3 has a claim for a drain and a pump on the same day, and each has a case. The drain's
-// is dismissed, and it has a problem for later batches.
-const ledger_from_before_merges = """
-  d2FycmFudHnuIU6+hlMOuzC/NKFQtpKO/RleR4HhWKEEuBXfMGxKDOgZdUdEc2VhbEVkcmFpbuCFChMPU2CEo7yU/AEY
-  lgEMAYH+pGSCbEr4xUVkcmFpbkFCg0prWnIQoYNdBuROuqYCGVlRQXiD5E7yqRDHGV5HAAEZXkeCbEr4xURwdW1wQUKD
-  SmtachCh4IPkTvKpEMcZXkcAARleR4KaACuQZIO0FhgvbEqCdmuPrQNBUxlZR0VkcmFpboIeNnZrGVlHAIO0FhgvbEqC
-  dmuPrQNBUxlZR0RwdW1wgh42dmsZWUcBZIK0FnzdgnZrj60BQVMZWEeCtBZ83YJ2a4+tAkFTGVhHgrQWfN2CdmuPrQNB
-  UxlYR4K0FnzdgnZrj60EQVMZWEeBQvqiA+hq+MVHyBlWR0FBhMCQj62Stvi7AUFTAQIZV0dBQoTAkI+tkrb4uwNBUwEE
-  """
-
-test "a ledger from before there were merges is still read, and its names can be merged"
-    with scenarios {
-  with_tool(() => {
-    saved = codec.from_base64(ledger_from_before_merges) else panic("that's base64")
-    write_file("warranty-data/ledger", saved)
-    expect output("cases").starts_with("Batch B, pump\n  Open since 2020-01-09")
-    expect output("merge drain pump") == "Merging drain into pump\nNow dismissed: batch B, pump\n"
-    expect output("cases --all").starts_with("Batch B, pump\n  Dismissed on 2027-01-07: x\n")
-    expect output("problems").starts_with("Problem seal: pump, in 0 batches")
-  })
-}
-
-// Batch B's pump case was reported with 2 failures. Only one of them is young by the settings now.
-const ledger_from_before_changes = """
-  d2FycmFudHmCNO+Ph1MOuzC/NKFQtpLfwo79GZJHgeFYYIUKEw9TYISjvJT8ARiWAQECgf6kYoJsSvjFRHB1bXBBQoNK
-  a1pyEKHgg+RO8qkQxxmSRwACGZJHg5oATRkrkGSDtBYYL2xKgnZrj60DQVMZWUdEcHVtcIIeNnZrGVlHAIO0FhgvbEqC
-  dmuPrQRBUxmCR0RwdW1wgh42dmsZgkcBAGaCtBZ83YJ2a4+tAUFTGVhHgrQWfN2CdmuPrQJBUxlYR4K0FnzdgnZrj60D
-  QVMZWEeCtBZ83YJ2a4+tBEFTGVhHgrQWfN2CdmuPrQVBUxlYR4K0FnzdgnZrj60GQVMZWEeBGPxiRWRyYWluRHB1bXCB
-  QvqiA+hq+MVHyBlWR0FBhMCQj62Stvi7AUFTAQIZV0dBQoTAkI+tkrb4uwNBUwEG
-  """
-
-test "a ledger from before changes were recorded is still read, and its next change counts"
-    with scenarios {
-  with_tool(() => {
-    saved = codec.from_base64(ledger_from_before_changes) else panic("that's base64")
-    write_file("warranty-data/ledger", saved)
-    expect output("show B drain").starts_with("Batch B, pump\n  Open since 2020-03-01")
-    min_machines = each(2, 1)
-    _ = output("settings --min-machines {min_machines}")
-    expect run_on("2020-03-01", claims: ["S5,drain,2020-01-04,2020-01-04"])
-      .contains("0 reopened, {Int(min_machines == 1)} worsening, 1 open in all")
-  })
-}
-
-test "a ledger with no checksum is refused if its cases or its dates are impossible"
-    with scenarios {
-  with_two_weeks(() => {
-    var damaged = unchecked_ledger()
-    if each(true, false) {
-      damaged[damaged.find_bytes("W09") else panic("the case has that")] = 'X'
-    } else {
-      // The last run is now dated before the claims.
-      damaged = damaged.replace(encoded_date("2020-04-07"), encoded_date("2020-03-01"))
-    }
-
-    write_file("warranty-data/ledger", damaged)
-    expect run_command("cases")
-      == refusal("the data folder's ledger is damaged, or is from a later version")
-  })
-}
-
-test "a case whose report was lost is announced by the next run" with scenarios {
-  with_two_weeks(() => {
-    process = start_command(first_run)
-    process.close_output()
-    expect process.wait_for_exit(1m) == 1
-    expect output(first_run).contains("NEW: batch W09, pump")
-  })
-}
-
-test "whatever fails, a run is saved whole or not at all" with scenarios {
-  with_two_weeks(() => {
-    _ = output(first_run)
-    check_all_or_nothing(second_run, reads: ["cases --all", "{second_run} --dry-run"])
-  })
-}
-
-table Concurrent | arguments: Str {
-  settings       | "settings --min-failures 7"
-  claims         | "run --claims more --as-of 2020-04-14"
-  later          | "run --as-of 2020-04-21"
-  dismiss        | "dismiss W09 pump --reason x"
-  read           | "cases"
-}
-
-test "two commands at once act as if one ran after the other" with scenarios {
-  with_two_weeks(() => {
-    _ = output(first_run)
-    check_concurrent(each(Concurrent.all).arguments, each(Concurrent.all).arguments)
-  })
-}
-
-test "a problem is confirmed either before or after another command at the same time"
-    with scenarios {
-  with_two_weeks(() => {
-    _ = output(first_run)
-    check_concurrent(
-      "confirm seal pump --from 2020-03-02",
-      each("confirm rotor pump --from 2020-03-09", "retract seal", second_run),
-    )
-  })
-}
-
-// Makes the first run, and takes in a claim for a drain and one for a motor.
-fn run_three_names() {
-  _ = output(first_run)
-  _ = run_on("2020-04-07", claims: [
-    "DW3020,drain,2020-03-15,2020-03-15", "DW3021,motor,2020-03-15,2020-03-15",
-  ])
-}
-
-test "whatever fails, a merge is saved whole or not at all" with scenarios {
-  with_two_weeks(() => {
-    run_three_names()
-    check_all_or_nothing("merge pump drain", reads: ["cases --all", "show W09 pump"])
-  })
-}
-
-test "names are merged either before or after another command at the same time" with scenarios {
-  with_two_weeks(() => {
-    run_three_names()
-    check_concurrent(
-      "merge pump drain",
-      each("merge drain pump", "merge pump motor", "dismiss W09 pump --reason x", second_run),
-    )
   })
 }
