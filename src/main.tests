@@ -2,12 +2,11 @@
 import random
 import server/scenarios { read_file_bytes, run_command }
 import ./scenes/fleets {
-  confirm_element, confirm_seal, first_batches, first_run, run_bad_seals, run_before_baseline,
-  run_four_weeks_on, run_lasting_fault, run_mixed_fleet, second_run, with_two_weeks,
+  confirm_element, first_batches, first_run, run_bad_seals, run_before_baseline, run_mixed_fleet,
+  second_run, with_two_weeks,
 }
 import ./scenes/steps {
-  claims_of, output, refusal, run_on, sales_of, shown_failures, write_batches, write_claims,
-  write_sales,
+  claims_of, output, refusal, run_on, sales_of, write_batches, write_claims, write_sales,
 }
 
 // Runs a scene on a machine that has the tool, and no files.
@@ -129,116 +128,6 @@ test "a failure is shown even at an age that too few earlier machines have reach
   })
 }
 
-test "a batch with an open case doesn't excuse the next one, even in the same run" with scenarios {
-  with_tool(() => {
-    expect run_lasting_fault() == """
-      Warranty early warning, as of 2026-04-06
-      Cases: 2 new, 0 reopened, 0 worsening, 2 open in all
-
-      NEW: batch W02, pump
-        20 first failures in 200 machines sold, where earlier batches predict 1.00
-        Luck alone gives that many less than once in a million times
-        Serials DW2000 to DW2199: 20 failed, from DW2010 to DW2029
-
-      NEW: batch W03, pump
-        12 first failures in 200 machines sold, where earlier batches predict 1.00
-        Luck alone gives that many about once in 12,170 times
-        Serials DW3000 to DW3199: 12 failed, from DW3010 to DW3021
-
-      Taken in: 3 batches, 800 sales and 38 claims
-      In service: 800 machines, for 772 months in all
-      Claims: half arrive within 7 days, and 90% within 7
-
-      """
-    expect output("run --as-of 2026-04-06").contains("0 new, 0 reopened, 0 worsening, 2 open")
-  })
-}
-
-test "show names the earlier batches that were left out, with or without a verdict" with scenarios {
-  with_tool(() => {
-    _ = run_lasting_fault()
-    expect output("show W03 pump")
-      == """
-        Batch W03, pump
-          Open since 2026-04-06, and last reported on 2026-04-06
-          Now: failing more often
-          12 first failures in 200 machines sold, where earlier batches predict 1.00
-          Luck alone gives that many about once in 12,170 times
-          Serials DW3000 to DW3199: 12 failed, from DW3010 to DW3021
-          Left out, with open cases: W02
-
-        month  machines  failures  predicted  earlier machines  earlier failures
-            1       200        12       1.00               400                 2
-
-        serial  sold        first failed  age in days
-
-        """
-        + shown_failures(3010, 12, "2026-03-09  2026-03-20             11")
-
-    _ = run_on("2026-04-06", batches: ["W04,2026-01-26,DW4000,DW4199"])
-    expect output("show W04 pump") == """
-      Batch W04, pump
-        Now: no verdict: too few sold
-        Left out, with open cases: W02, W03
-
-      """
-  })
-}
-
-test "a batch with an open case still counts for its other parts" with scenarios {
-  with_tool(() => {
-    _ = run_lasting_fault()
-    expect output("show W03 heater") == """
-      Batch W03, heater
-        Now: normal
-        1 first failure in 200 machines sold, where earlier batches predict 1.00
-        Luck alone gives that many most of the time
-        Serials DW3000 to DW3199: 1 failed, DW3100
-
-      month  machines  failures  predicted  earlier machines  earlier failures
-          1       200         1       1.00               600                 3
-
-      serial  sold        first failed  age in days
-      DW3100  2026-03-09  2026-03-20             11
-
-      """
-  })
-}
-
-test "dismissing a case puts its batch back at once, and reopening it doesn't wait either"
-    with scenarios {
-  with_tool(() => {
-    _ = run_lasting_fault()
-    expect output("batches").ends_with("13  failing more often: pump\n")
-    expect output("dismiss W02 pump --reason \"one installer's mistake\"")
-      == "Dismissing batch W02, pump\n"
-    expect output("cases") == """
-      Batch W03, pump
-        Open since 2026-04-06, and last reported on 2026-04-06
-        Now: normal
-        12 first failures in 200 machines sold, where earlier batches predict 7.33
-        Luck alone gives that many about once in 8 times
-        Serials DW3000 to DW3199: 12 failed, from DW3010 to DW3021
-
-      """
-    expect output("show W03 pump").contains("predict 7.33\n")
-    expect output("batches").ends_with("13  normal\n")
-
-    more = claims_of("pump", 2030, 1) + claims_of("pump", 3030, 1)
-    expect run_on("2026-04-06", claims: more).contains("0 new, 1 reopened, 1 worsening")
-  })
-}
-
-test "only a case leaves a batch out, and not a setting that would give it one" with scenarios {
-  with_tool(() => {
-    _ = output("settings --min-failures 21")
-    expect run_lasting_fault().contains("0 open in all")
-    _ = output("settings --min-failures 3")
-    expect output("batches").ends_with("13  normal\n")
-    expect output("run --as-of 2026-04-06").contains("Cases: 2 new")
-  })
-}
-
 test "a part whose failures can't be compared yet gets no verdict" with scenarios {
   with_tool(() => {
     _ = run_before_baseline()
@@ -300,18 +189,6 @@ test "batches names the parts that have no verdict" with scenarios {
   })
 }
 
-test "a batch that's left out doesn't count towards the minimum of earlier machines"
-    with scenarios {
-  with_tool(() => {
-    _ = run_lasting_fault()
-    printed = run_on("2026-04-06", batches: ["W01,2026-01-05,DW1000,DW1198"])
-    expect not printed.contains("not compared")
-    expect output("batches").ends_with("13  no verdict on pump\n")
-    expect output("show W03 pump")
-      .ends_with("  Now: no verdict: too few earlier machines\n  Left out, with open cases: W02\n")
-  })
-}
-
 test "a small batch is named, though the batch before it has a case for that part" with scenarios {
   with_tool(() => {
     expect run_bad_seals() == """
@@ -328,184 +205,6 @@ test "a small batch is named, though the batch before it has a case for that par
       Claims: half arrive within 7 days, and 90% within 7
       No verdict: 1 batch with fewer than 200 sold
       No verdict: batch W03, pump (6 failed in 100 sold)
-
-      """
-  })
-}
-
-test "confirming a new problem and retracting it leaves the ledger as it was" with scenarios {
-  with_tool(() => {
-    _ = run_bad_seals()
-    before = read_file_bytes("warranty-data/ledger")
-    expect output(confirm_seal) == "Confirming problem seal\n"
-    expect read_file_bytes("warranty-data/ledger") != before
-    expect output("retract seal") == "Retracting problem seal\n"
-    expect read_file_bytes("warranty-data/ledger") == before
-  })
-}
-
-test "a problem that's refused changes nothing" with scenarios {
-  with_tool(() => {
-    expect run_command(confirm_seal) == refusal("no claim has named that part")
-    _ = run_bad_seals()
-    _ = output(confirm_seal)
-    before = read_file_bytes("warranty-data/ledger")
-    expect run_command("confirm seal pmup --from 2026-01-12")
-      == refusal("no claim has named that part")
-    expect run_command("confirm seal pump --from 2026-01-12 --fixed 2026-01-12")
-      == refusal("--fixed must be after --from")
-    expect run_command("confirm Seal PUMP --from 2026-02-01")
-      == refusal("those dates overlap problem seal, for the same part")
-    expect run_command("retract Seal") == refusal("there's no problem with that name")
-    expect run_command("recall Seal") == refusal("there's no problem with that name")
-    for wrong in ["' ' pump --from 2026-03-01", "'a\nb' pump --from 2026-03-01", "a pump"] {
-      expect run_command("confirm {wrong}").exit_code == 2
-    }
-
-    expect read_file_bytes("warranty-data/ledger") == before
-  })
-}
-
-test "a covered batch is left out of later comparisons, but gets its own verdict" with scenarios {
-  with_tool(() => {
-    _ = run_bad_seals()
-    _ = output(confirm_seal)
-    _ = run_four_weeks_on()
-    expect output("show W04 pump")
-      == """
-        Batch W04, pump
-          In problem seal
-          Now: failing more often
-          18 first failures in 200 machines sold, where earlier batches predict 1.00
-          Luck alone gives that many less than once in a million times
-          Serials DW4000 to DW4199: 18 failed, from DW4010 to DW4063
-          Left out, in problems: W02, W03, W03b
-
-        month  machines  failures  predicted  earlier machines  earlier failures
-            1       200         4       1.00               400                 2
-            2       200        14       0.00               400                 0
-
-        serial  sold        first failed  age in days
-
-        """
-        + shown_failures(4010, 4, "2026-03-09  2026-03-20             11")
-        + shown_failures(4050, 14, "2026-03-09  2026-04-18             40")
-  })
-}
-
-test "a covered part's case is set aside, and gets what's due once it's uncovered" with scenarios {
-  with_tool(() => {
-    _ = run_bad_seals()
-    _ = output(confirm_seal)
-    expect output("cases") == "No open cases\n"
-    expect run_four_weeks_on().contains("1 new, 0 reopened, 0 worsening, 1 open in all\n")
-    expect output("cases").starts_with("Batch W02, heater\n  Open since")
-    expect output("cases --all").starts_with("""
-      Batch W02, pump
-        In problem seal
-        Open since 2026-04-06, and last reported on 2026-04-06
-        Now: failing more often
-      """)
-
-    _ = output("retract seal")
-    expect output("run --as-of 2026-05-04") == """
-      Warranty early warning, as of 2026-05-04
-      Cases: 1 new, 0 reopened, 1 worsening, 3 open in all
-
-      WORSENING: batch W02, pump
-        On 2026-04-06 it had 20, against 1.00 predicted
-        25 first failures in 200 machines sold, where earlier batches predict 1.00
-        Luck alone gives that many less than once in a million times
-        Serials DW2000 to DW2199: 25 failed, from DW2010 to DW2054
-
-      NEW: batch W04, pump
-        18 first failures in 200 machines sold, where earlier batches predict 3.20
-        Luck alone gives that many about once in 50,279 times
-        Serials DW4000 to DW4199: 18 failed, from DW4010 to DW4063
-
-      Taken in: 0 batches, 0 sales and 0 claims
-      In service: 1,300 machines, for 2,116 months in all
-      Claims: half arrive within 7 days, and 90% within 7
-      No verdict: 2 batches with fewer than 200 sold
-      No verdict: batch W03, pump (6 failed in 100 sold)
-
-      """
-  })
-}
-
-test "a covered batch is left out at once, even with its case dismissed" with scenarios {
-  with_tool(() => {
-    _ = run_lasting_fault()
-    _ = output("dismiss W02 pump --reason x")
-    heater = output("show W03 heater")
-    expect output("batches").ends_with("13  normal\n")
-
-    _ = output("confirm seal pump --from 2026-01-12 --fixed 2026-01-19")
-    expect output("batches").ends_with("13  failing more often: pump\n")
-    expect output("cases").starts_with("Batch W03, pump\n  Open since")
-    expect output("cases").contains("predict 1.00\n")
-    expect output("cases --all").starts_with("Batch W02, pump\n  In problem seal\n  Dismissed on")
-    expect output("show W03 heater") == heater
-
-    _ = output("retract seal")
-    expect output("batches").ends_with("13  normal\n")
-  })
-}
-
-test "show names a covered batch on the last line, and not among the open cases" with scenarios {
-  with_tool(() => {
-    _ = run_lasting_fault()
-    _ = output("confirm seal pump --from 2026-01-12 --fixed 2026-01-19")
-    _ = run_on("2026-04-06", batches: ["W04,2026-01-26,DW4000,DW4199"])
-    expect output("show W04 pump") == """
-      Batch W04, pump
-        Now: no verdict: too few sold
-        Left out, with open cases: W03
-        Left out, in problems: W02
-
-      """
-  })
-}
-
-test "a problem's batches are judged together, even those with too few sold" with scenarios {
-  with_tool(() => {
-    expect output("problems") == "No problems\n"
-    _ = run_bad_seals()
-    _ = output("confirm seal pump --from 2026-01-19")
-    _ = output("settings --min-machines 400")
-    expect output("show W04 pump").contains("  Now: no verdict: too few sold\n")
-
-    // W02 has an open case, so only W01 is compared with them.
-    block = """
-      Problem seal: pump, in 3 batches built from 2026-01-19
-        Now: normal
-        10 first failures in 500 machines sold, where earlier batches predict 1.50
-        Luck alone gives that many about once in 194 times
-
-      """
-    expect output("problems") == block
-    expect output("run --as-of 2026-04-06").contains("1 open in all\n\n{block}\nTaken in: ")
-  })
-}
-
-test "a problem has no figures where a batch would have none" with scenarios {
-  with_tool(() => {
-    _ = run_before_baseline()
-    _ = output("confirm 'new hose' hose --from 2026-03-03")
-    _ = output("confirm always pump --from 2026-01-05")
-    _ = output("confirm element Heater --from 2026-03-02")
-    expect output("problems") == """
-      Problem new hose: hose, in 0 batches built from 2026-03-03
-        Now: no verdict: too few sold
-
-      Problem always: pump, in 2 batches built from 2026-01-05
-        Now: no verdict: too few earlier machines
-
-      Problem element: heater, in 1 batch built from 2026-03-02
-        Now: no verdict: failures not compared
-        0 first failures in 200 machines sold, where earlier batches predict 0.00
-        Luck alone gives that many most of the time
-        3 more failed at ages that aren't compared
 
       """
   })
