@@ -1,5 +1,4 @@
-import ./fleet { Failure }
-import ./samples { day, machine }
+import ./samples { day, pump_failure }
 import ./verdict { Evidence, Verdict }
 
 const pump = Subject { batch: "B", part: "pump" }
@@ -10,14 +9,7 @@ fn finding_of(judged: Verdict, failures: Int, expected: Expected) -> Finding {
     verdict: judged,
     evidence: Evidence { days_compared: 9, failures, not_compared: 0, expected, chance: 0.0 },
     sold: 200,
-    failures: List.filled_by(failures, number => Failure {
-      serial: machine(number),
-      part: "pump",
-      sold: day(0),
-      failed: day(1),
-      received: day(2),
-      claim_number: number,
-    }),
+    failures: List.filled_by(failures, number => pump_failure(0, 1, 2, claim_number: number)),
   }
 }
 

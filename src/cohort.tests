@@ -1,24 +1,13 @@
 import ./delays { whole }
 import ./fleet { Failure }
 import ./production { Batch }
-import ./samples { day, machine }
+import ./samples { day, pump_failure }
 
 fn history_of(sales: [(Int, Int)], failures: [Failure]) -> History {
   History {
     batch: Batch { name: "A", built: day(0), ranges: [] },
     sales: Map.of(sales, ((sold, machines)) => (day(sold), machines)),
     failures,
-  }
-}
-
-fn pump_failure(sold: Int, failed: Int, received: Int) -> Failure {
-  Failure {
-    serial: machine(0),
-    part: "pump",
-    sold: day(sold),
-    failed: day(failed),
-    received: day(received),
-    claim_number: 0,
   }
 }
 

@@ -1,15 +1,6 @@
-import ./samples { day, machine }
+import ./samples { day, pump_failure }
 
-fn failure(failed: Int, delay: Int) -> Failure {
-  Failure {
-    serial: machine(0),
-    part: "pump",
-    sold: day(0),
-    failed: day(failed),
-    received: day(failed + delay),
-    claim_number: 0,
-  }
-}
+fn failure(failed: Int, delay: Int) -> Failure { pump_failure(0, failed, failed + delay) }
 
 test "with no claims to go by, every day counts in full" {
   delays = estimate([], day(9))

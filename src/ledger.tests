@@ -1,18 +1,14 @@
 import ./cases { Change }
-import ./samples { day, lot, problem, sale, visit }
+import ./samples { claims_for, day, lot, problem, sale }
 
 const pump = Subject { batch: "B", part: "pump" }
-
-fn pump_claim(machine: Int, failed: Int) -> Claim {
-  Claim { visit: visit(machine, "pump", failed), received: day(failed) }
-}
 
 // B's pumps 5000 to 5004 have failed, and so has 5200, whose sale isn't registered.
 fn bad_batch() -> Delivery {
   Delivery {
     lots: [lot("A", 0, 0, 4999), lot("B", 100, 5000, 5999)],
     sales: List.filled_by(5200, machine => sale(machine, if machine < 5000 { 0 } else { 100 })),
-    claims: [5000, 5001, 5002, 5003, 5004, 5200].map(machine => pump_claim(machine, 110)),
+    claims: claims_for([5000, 5001, 5002, 5003, 5004, 5200], "pump", 110),
   }
 }
 
@@ -41,12 +37,10 @@ test "nothing but an additional claim for the part reopens a dismissed case" {
   news = Delivery {
     lots: [lot("B", 99, 5000, 5500)],
     sales: [sale(5200, 100)],
-    claims: [
-      pump_claim(5000, 125),
-      pump_claim(5001, 105),
-      pump_claim(7, 125),
-      Claim { visit: visit(5050, "door", 125), received: day(125) },
-    ],
+    claims: claims_for([5000], "pump", 125)
+      + claims_for([5001], "pump", 105)
+      + claims_for([7], "pump", 125)
+      + claims_for([5050], "door", 125),
   }
 
   outcome = ledger.run(news, day(130))
@@ -55,13 +49,13 @@ test "nothing but an additional claim for the part reopens a dismissed case" {
   expect outcome.notices == []
 
   // This one is additional, though its dates are from before the dismissal.
-  expect ledger.changes(Delivery { claims: [pump_claim(5005, 101)] }, 130) is [:reopened(_)]
+  expect ledger.changes(Delivery { claims: claims_for([5005], "pump", 101) }, 130) is [:reopened(_)]
 }
 
 test "an additional claim doesn't reopen a covered case until a correction uncovers its batch" {
   var ledger = with_dismissed_case()
   ledger.confirm(problem("seal", "pump", 100, none))
-  expect ledger.changes(Delivery { claims: [pump_claim(5005, 125)] }, 130) == []
+  expect ledger.changes(Delivery { claims: claims_for([5005], "pump", 125) }, 130) == []
   expect ledger.changes(Delivery { lots: [lot("B", 99, 5000, 5999)] }, 130) is [:reopened(_)]
 }
 
@@ -70,7 +64,7 @@ test "an additional claim doesn't reopen a covered case until a correction uncov
 fn with_shrunken_case() -> Ledger {
   var ledger = Ledger.new(), first = bad_batch()
   first.sales.extend([5300, 5301, 5302].map(machine => sale(machine, 100)))
-  first.claims.extend([5300, 5301, 5302].map(machine => pump_claim(machine, 110)))
+  first.claims.extend(claims_for([5300, 5301, 5302], "pump", 110))
   expect ledger.changes(first, 120) == [:opened]
   expect ledger.changes(Delivery { lots: [lot("B", 100, 5000, 5299)] }, 120) == []
   ledger
@@ -87,13 +81,14 @@ test "only a different age or minimum sample is a change, even if it's put back"
   var ledger = with_shrunken_case()
   ledger.set_policy(policy)
   ledger.set_policy(Policy {})
-  expect ledger.changes(Delivery { claims: [pump_claim(5005, 110)] }, 120).size == Int(is_change)
+  expect ledger.changes(Delivery { claims: claims_for([5005], "pump", 110) }, 120).size
+    == Int(is_change)
 }
 
 test "after a change, a repeat visit or a claim that was waiting to be linked is no worsening" {
   var ledger = with_shrunken_case()
   ledger.set_policy(Policy { young_months: 11 })
-  news = Delivery { sales: [sale(5200, 100)], claims: [pump_claim(5000, 115), pump_claim(7, 115)] }
+  news = Delivery { sales: [sale(5200, 100)], claims: claims_for([5000, 7], "pump", 115) }
   expect ledger.changes(news, 120) == []
 }
 
@@ -101,7 +96,7 @@ test "a case that's changed while it's covered gets its notice once it's uncover
   var ledger = with_shrunken_case()
   ledger.confirm(problem("seal", "pump", 100, none))
   ledger.set_policy(Policy { young_months: 11 })
-  expect ledger.changes(Delivery { claims: [pump_claim(5005, 110)] }, 120) == []
+  expect ledger.changes(Delivery { claims: claims_for([5005], "pump", 110) }, 120) == []
   ledger.retract("seal")
   expect ledger.changes(Delivery {}, 120) is [:worsened(_)]
 }
@@ -132,9 +127,7 @@ test "a batch isn't corrected by the same rows in another order" {
 test "if every claim takes 30 days, a fix that did nothing is unclear until its claims arrive" {
   var ledger = Ledger.new(), claims = List<Claim>()
   for (first, count, failed) in [(0, 5, 15), (2000, 120, 15), (4000, 120, 115)] {
-    for machine in first..first + count {
-      claims.push(Claim { visit: visit(machine, "pump", failed), received: day(failed + 30) })
-    }
+    claims.extend(claims_for(List.filled_by(count, at => first + at), "pump", failed, delay: 30))
   }
 
   lots: List<Lot> = [lot("A", 0, 0, 1999), lot("B", 7, 2000, 3999), lot("C", 100, 4000, 5999)]

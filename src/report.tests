@@ -1,12 +1,7 @@
 import random
-import ./intake { Claim }
 import ./ledger { Delivery, Ledger }
 import ./policy { Policy }
-import ./samples { day, lot, problem, sale, visit }
-
-fn claims_for(machines: [Int], part: Str, failed: Int) -> List<Claim> {
-  machines.map(machine => Claim { visit: visit(machine, part, failed), received: day(failed) })
-}
+import ./samples { claims_for, day, lot, problem, sale }
 
 fn Ledger.report(edit self, delivery: Delivery, on: Int) -> Text {
   outcome = @run(delivery, day(on))

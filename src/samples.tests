@@ -1,5 +1,7 @@
-// Short ways for tests to write dates, serials, lots, sales, visits and problems.
+// Short ways for tests to write dates, serials, lots, sales, claims, failures and problems.
 import time
+import ./fleet { Failure }
+import ./intake { Claim }
 import ./problems { Problem }
 import ./production { Lot }
 import ./records { Sale, Visit }
@@ -21,6 +23,26 @@ pub fn sale(number: Int, sold: Int) -> Sale { Sale { serial: machine(number), so
 
 pub fn visit(number: Int, part: Str, failed: Int) -> Visit {
   Visit { serial: machine(number), part, failed: day(failed) }
+}
+
+// A claim for one part of each of these machines, which takes `delay` days to arrive.
+pub fn claims_for(machines: [Int], part: Str, failed: Int, delay: Int = 0) -> List<Claim> {
+  machines.map(number => Claim {
+    visit: visit(number, part, failed),
+    received: day(failed + delay),
+  })
+}
+
+// It's in the machine with the same number as its claim.
+pub fn pump_failure(sold: Int, failed: Int, received: Int, claim_number: Size = 0) -> Failure {
+  Failure {
+    serial: machine(claim_number),
+    part: "pump",
+    sold: day(sold),
+    failed: day(failed),
+    received: day(received),
+    claim_number,
+  }
 }
 
 pub fn problem(name: Str, part: Str, from: Int, fixed: Int?) -> Problem {

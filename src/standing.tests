@@ -1,7 +1,6 @@
 import random
-import ./intake { Claim }
 import ./ledger { Delivery, Ledger }
-import ./samples { day, lot, problem, sale, visit }
+import ./samples { claims_for, day, lot, problem, sale }
 
 // A pump that fails at this age, and whose claim then takes this many days.
 data Fate { age: Int, delay: Int }
@@ -19,11 +18,7 @@ fn answers(covered: [Fate], fixed: [Fate], run_days: [Int]) -> List<Progress> {
       sold = on_sale + at / sold_each_day
       delivery.sales.push(sale(first + at, sold))
       fate = fates.get(at % sold_each_day) else continue
-      failed = sold + fate.age
-      delivery.claims.push(Claim {
-        visit: visit(first + at, "pump", failed),
-        received: day(failed + fate.delay),
-      })
+      delivery.claims.extend(claims_for([first + at], "pump", sold + fate.age, fate.delay))
     }
   }
 

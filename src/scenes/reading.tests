@@ -9,14 +9,22 @@ import ./steps { output, refusal, run_on }
 
 with scenarios
 
+fn saved_ledger() -> List<u8> {
+  read_file_bytes("warranty-data/ledger") else panic("the run has saved it")
+}
+
+fn expect_refused_as_damaged(command: Str) {
+  expect run_command(command)
+    == refusal("the data folder's ledger is damaged, or is from a later version")
+}
+
 test "a damaged ledger isn't replaced" {
   with_two_weeks(() => {
     _ = output(first_run)
-    saved = read_file_bytes("warranty-data/ledger") else panic("the run has saved it")
+    saved = saved_ledger()
     damaged = saved[..each(0, 1, saved.size / 2, saved.size - 1)]
     write_file("warranty-data/ledger", damaged)
-    expect run_command(second_run)
-      == refusal("the data folder's ledger is damaged, or is from a later version")
+    expect_refused_as_damaged(second_run)
     expect read_file_bytes("warranty-data/ledger") == damaged
   })
 }
@@ -24,26 +32,24 @@ test "a damaged ledger isn't replaced" {
 test "a ledger in which a serial or a name has been damaged is refused" {
   with_two_weeks(() => {
     _ = output(first_run)
-    saved = read_file_bytes("warranty-data/ledger") else panic("the run has saved it")
+    saved = saved_ledger()
     name = each("DW", "W09")
     var damaged = copy saved
     damaged[saved.find_bytes(name) else panic("the ledger has that")] = 'X'
     write_file("warranty-data/ledger", damaged)
-    expect run_command("cases")
-      == refusal("the data folder's ledger is damaged, or is from a later version")
+    expect_refused_as_damaged("cases")
   })
 }
 
 test "a flipped bit is noticed in any byte of a ledger" {
   with_two_weeks(() => {
     _ = output("run --batches batches --claims more --as-of 2020-04-14")
-    saved = read_file_bytes("warranty-data/ledger") else panic("the run has saved it")
+    saved = saved_ledger()
     for at in 0..saved.size {
       var damaged = copy saved
       damaged[at] ^= u8(1) << (at % 8)
       write_file("warranty-data/ledger", damaged)
-      expect run_command("settings")
-        == refusal("the data folder's ledger is damaged, or is from a later version")
+      expect_refused_as_damaged("settings")
     }
   })
 }
@@ -51,8 +57,7 @@ test "a flipped bit is noticed in any byte of a ledger" {
 // Makes the first run, and returns its ledger without the mark and the checksum.
 fn unchecked_ledger() -> List<u8> {
   _ = output(first_run)
-  saved = read_file_bytes("warranty-data/ledger") else panic("the run has saved it")
-  copy saved[12..]
+  copy saved_ledger()[12..]
 }
 
 fn encoded_date(text: Str) -> List<u8> {
@@ -78,8 +83,7 @@ test "a ledger with no checksum is refused if its cases or its dates are impossi
     }
 
     write_file("warranty-data/ledger", damaged)
-    expect run_command("cases")
-      == refusal("the data folder's ledger is damaged, or is from a later version")
+    expect_refused_as_damaged("cases")
   })
 }
 
