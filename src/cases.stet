@@ -10,8 +10,8 @@ pub data Dismissal { on: time.Date, reason: Text, claims_known: Size }
 // The figures in the last report that named a case.
 pub data Reported { on: time.Date, failures: Int, expected: Expected }
 
-// After a merge or a new setting, the reported figures may no longer be a fair measure.
-// `claims_at_change` is how many claims were known at the first such change since that report.
+// A "change" is a merge or a new setting, after which the reported figures may no longer be a fair
+// measure. `claims_at_change` is how many claims were known at the first change since that report.
 pub data Case {
   opened: time.Date,
   reported: Reported,
@@ -19,8 +19,9 @@ pub data Case {
   claims_at_change: Size? = none,
 }
 
-pub type Change = opened | reopened(Dismissal) | worsened(Reported)
-pub data Notice { subject: Subject, change: Change }
+// What a notice says of its case.
+pub type News = opened | reopened(Dismissal) | worsened(Reported)
+pub data Notice { subject: Subject, news: News }
 
 pub type Casebook { pub readonly cases: Map<Subject, Case> = Map() }
 
@@ -63,8 +64,8 @@ fn is_worse(finding: Finding, reported: Reported) -> Bool {
   more_failures > 0 and (more_failures - 1) * 100 >= more_expected.units
 }
 
-fn change_for(known: Case?, finding: Finding) -> Change? {
-  claim every change: Change { (result == change) == is_due(change, known, finding) }
+fn news_for(known: Case?, finding: Finding) -> News? {
+  claim every news: News { (result == news) == is_due(news, known, finding) }
 
   if finding.verdict is not :excess { return none }
   case = known else return :opened
@@ -88,7 +89,7 @@ fn change_for(known: Case?, finding: Finding) -> Change? {
 // Whether `review` would give a notice for this finding, if no problem covered it. A notice always
 // leaves its case open.
 pub fn Casebook.is_news(self, subject: Subject, finding: Finding) -> Bool {
-  change_for(@cases.get(subject), finding) is not none
+  news_for(@cases.get(subject), finding) is not none
 }
 
 // How far the failures are above the prediction, in hundredths.
@@ -102,8 +103,8 @@ pub spec fn has_gained_on(was: Reported, finding: Finding) -> Bool {
 }
 
 // This is the news that the engineers are owed about a finding, if its case stood like this.
-spec fn is_due(change: Change, known: Case?, finding: Finding) -> Bool {
-  finding.verdict is :excess and match change {
+spec fn is_due(news: News, known: Case?, finding: Finding) -> Bool {
+  finding.verdict is :excess and match news {
     :opened => known is none
     :reopened(dismissal) => known?.dismissal == dismissal
       and any failure in finding.failures { failure.claim_number >= dismissal.claims_known }
@@ -128,7 +129,7 @@ pub spec fn Casebook.is_owed(
     notices.has(notice)
       == (findings.get(notice.subject) is some(finding)
         and not covered.has(notice.subject)
-        and is_due(notice.change, @cases.get(notice.subject), finding))
+        and is_due(notice.news, @cases.get(notice.subject), finding))
   }
 }
 
@@ -201,7 +202,7 @@ pub fn Casebook.review(
         == (findings.get(notice.subject) is some(found)
           and not _rest.has(notice.subject)
           and not covered.has(notice.subject)
-          and is_due(notice.change, (old @cases).get(notice.subject), found))
+          and is_due(notice.news, (old @cases).get(notice.subject), found))
     }
 
     invariant every each: Subject {
@@ -214,7 +215,7 @@ pub fn Casebook.review(
     }
 
     if covered.has(subject) { continue }
-    change = change_for(@cases.get(subject), finding) else continue
+    news = news_for(@cases.get(subject), finding) else continue
     opened = @cases.get(subject)?.opened else as_of
     reported = Reported {
       on: as_of,
@@ -223,7 +224,7 @@ pub fn Casebook.review(
     }
 
     @cases[subject] = Case { opened, reported }
-    notices.push(Notice { subject, change })
+    notices.push(Notice { subject, news })
   }
 
   notices

@@ -13,9 +13,9 @@ fn finding_of(judged: Verdict, failures: Int, expected: Expected) -> Finding {
   }
 }
 
-fn Casebook.see(edit self, judged: Verdict, failures: Int, expected: Expected) -> List<Change> {
+fn Casebook.see(edit self, judged: Verdict, failures: Int, expected: Expected) -> List<News> {
   findings = Map.of_pairs([(pump, finding_of(judged, failures, expected))])
-  @review(findings, Set(), day(9)).map(notice => notice.change)
+  @review(findings, Set(), day(9)).map(notice => notice.news)
 }
 
 fn with_open_case() -> Casebook {

@@ -315,7 +315,7 @@ pub fn Ledger.run(edit self, delivery: Delivery, as_of: time.Date) -> Outcome {
   // for that part all came after the change.
   claim if succeeds {
     every notice in result.notices {
-      if notice.change is :worsened(was) {
+      if notice.news is :worsened(was) {
         (result.findings.get(notice.subject) is some(finding) and cases.has_gained_on(was, finding))
           or ((old @casebook).cases.get(notice.subject)?.claims_at_change is some(count)
             and facts.has_new_failure(@production.lots, @records, notice.subject, count))

@@ -1,4 +1,4 @@
-import ./cases { Change }
+import ./cases { News }
 import ./samples { claims_for, day, lot, problem, sale }
 
 const pump = Subject { batch: "B", part: "pump" }
@@ -12,13 +12,13 @@ fn bad_batch() -> Delivery {
   }
 }
 
-fn Ledger.changes(edit self, delivery: Delivery, on: Int) -> List<Change> {
-  @run(delivery, day(on)).notices.map(notice => notice.change)
+fn Ledger.news(edit self, delivery: Delivery, on: Int) -> List<News> {
+  @run(delivery, day(on)).notices.map(notice => notice.news)
 }
 
 fn with_dismissed_case() -> Ledger {
   var ledger = Ledger.new()
-  expect ledger.changes(bad_batch(), 120) == [:opened]
+  expect ledger.news(bad_batch(), 120) == [:opened]
   ledger.dismiss(pump, "hard water", day(121))
   ledger
 }
@@ -34,7 +34,7 @@ test "sending the same files again changes nothing" {
 test "nothing but an additional claim for the part reopens a dismissed case" {
   var ledger = with_dismissed_case()
   ledger.policy.odds = 2
-  news = Delivery {
+  delivery = Delivery {
     lots: [lot("B", 99, 5000, 5500)],
     sales: [sale(5200, 100)],
     claims: claims_for([5000], "pump", 125)
@@ -43,20 +43,20 @@ test "nothing but an additional claim for the part reopens a dismissed case" {
       + claims_for([5050], "door", 125),
   }
 
-  outcome = ledger.run(news, day(130))
+  outcome = ledger.run(delivery, day(130))
   expect outcome.tally.corrected == ["B"]
   expect outcome.findings[pump].verdict is :excess and outcome.findings[pump].evidence.failures == 6
   expect outcome.notices == []
 
   // This one is additional, though its dates are from before the dismissal.
-  expect ledger.changes(Delivery { claims: claims_for([5005], "pump", 101) }, 130) is [:reopened(_)]
+  expect ledger.news(Delivery { claims: claims_for([5005], "pump", 101) }, 130) is [:reopened(_)]
 }
 
 test "an additional claim doesn't reopen a covered case until a correction uncovers its batch" {
   var ledger = with_dismissed_case()
   ledger.confirm(problem("seal", "pump", 100, none))
-  expect ledger.changes(Delivery { claims: claims_for([5005], "pump", 125) }, 130) == []
-  expect ledger.changes(Delivery { lots: [lot("B", 99, 5000, 5999)] }, 130) is [:reopened(_)]
+  expect ledger.news(Delivery { claims: claims_for([5005], "pump", 125) }, 130) == []
+  expect ledger.news(Delivery { lots: [lot("B", 99, 5000, 5999)] }, 130) is [:reopened(_)]
 }
 
 // B's case was reported with 8 failures, and a correction has left it 5. So another isn't a
@@ -65,8 +65,8 @@ fn with_shrunken_case() -> Ledger {
   var ledger = Ledger.new(), first = bad_batch()
   first.sales.extend([5300, 5301, 5302].map(machine => sale(machine, 100)))
   first.claims.extend(claims_for([5300, 5301, 5302], "pump", 110))
-  expect ledger.changes(first, 120) == [:opened]
-  expect ledger.changes(Delivery { lots: [lot("B", 100, 5000, 5299)] }, 120) == []
+  expect ledger.news(first, 120) == [:opened]
+  expect ledger.news(Delivery { lots: [lot("B", 100, 5000, 5299)] }, 120) == []
   ledger
 }
 
@@ -81,31 +81,31 @@ test "only a different age or minimum sample is a change, even if it's put back"
   var ledger = with_shrunken_case()
   ledger.set_policy(policy)
   ledger.set_policy(Policy {})
-  expect ledger.changes(Delivery { claims: claims_for([5005], "pump", 110) }, 120).size
+  expect ledger.news(Delivery { claims: claims_for([5005], "pump", 110) }, 120).size
     == Int(is_change)
 }
 
 test "after a change, a repeat visit or a claim that was waiting to be linked is no worsening" {
   var ledger = with_shrunken_case()
   ledger.set_policy(Policy { young_months: 11 })
-  news = Delivery { sales: [sale(5200, 100)], claims: claims_for([5000, 7], "pump", 115) }
-  expect ledger.changes(news, 120) == []
+  delivery = Delivery { sales: [sale(5200, 100)], claims: claims_for([5000, 7], "pump", 115) }
+  expect ledger.news(delivery, 120) == []
 }
 
 test "a case that's changed while it's covered gets its notice once it's uncovered" {
   var ledger = with_shrunken_case()
   ledger.confirm(problem("seal", "pump", 100, none))
   ledger.set_policy(Policy { young_months: 11 })
-  expect ledger.changes(Delivery { claims: claims_for([5005], "pump", 110) }, 120) == []
+  expect ledger.news(Delivery { claims: claims_for([5005], "pump", 110) }, 120) == []
   ledger.retract("seal")
-  expect ledger.changes(Delivery {}, 120) is [:worsened(_)]
+  expect ledger.news(Delivery {}, 120) is [:worsened(_)]
 }
 
 test "a batch's case opens on the run that brings it to the minimum sample" {
   var ledger = Ledger.new(), first = bad_batch()
   first.sales.truncate(5199)
-  expect ledger.changes(first, 120) == []
-  expect ledger.changes(Delivery { sales: [sale(5199, 100)] }, 127) == [:opened]
+  expect ledger.news(first, 120) == []
+  expect ledger.news(Delivery { sales: [sale(5199, 100)] }, 127) == [:opened]
 }
 
 test "a new date for a batch's later lot is reported as a correction" {

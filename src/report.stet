@@ -1,5 +1,5 @@
 // What the engineers read after a run or a merge.
-import ./cases { Casebook, Change, Notice }
+import ./cases { Casebook, News, Notice }
 import ./cohort
 import ./delays { settled_percent }
 import ./fleet { Failure, History }
@@ -92,9 +92,9 @@ pub fn evidence_lines(history: History, part: Str, finding: Finding) -> Text {
   text
 }
 
-fn notice_heading(subject: Subject, change: Change) -> Text {
+fn notice_heading(subject: Subject, news: News) -> Text {
   title = "batch {subject.batch}, {subject.part}"
-  match change {
+  match news {
     :opened => "NEW: {title}\n"
     :reopened(dismissal) => "REOPENED: {title}\n  Dismissed on {dismissal.on}: {dismissal.reason}\n"
     :worsened(was) =>
@@ -225,7 +225,7 @@ fn notice_lines(outcome: Outcome, notice: Notice) -> Text {
 
   history = outcome.study.fleet.history(notice.subject.batch) else panic("a finding has a batch")
   evidence = evidence_lines(history, notice.subject.part, outcome.findings[notice.subject])
-  "{notice_heading(notice.subject, notice.change)}{evidence}\n"
+  "{notice_heading(notice.subject, notice.news)}{evidence}\n"
 }
 
 // The cases with the most failures beyond those predicted come first.
@@ -243,9 +243,9 @@ pub fn of_run(outcome: Outcome, casebook: Casebook) -> Text {
     evidence.expected.units - evidence.failures * 100
   })
 
-  opened = notices.count(notice => notice.change is :opened)
-  reopened = notices.count(notice => notice.change is :reopened(_))
-  worsened = notices.count(notice => notice.change is :worsened(_))
+  opened = notices.count(notice => notice.news is :opened)
+  reopened = notices.count(notice => notice.news is :reopened(_))
+  worsened = notices.count(notice => notice.news is :worsened(_))
   open = casebook.cases.count(
     (subject, case) => case.dismissal is none and not outcome.covered.has(subject)
   )

@@ -2,7 +2,7 @@
 // problems and merges.
 import bytes
 import random
-import ./cases { Change }
+import ./cases { News }
 import ./intake { Claim }
 import ./ledger { Delivery, Ledger }
 import ./model { Fault, Made, Repair, Sold, World }
@@ -18,14 +18,14 @@ import ./views
 const batches = 4
 const lot_size = 3
 
-type News = opened | reopened | worsened
+type NewsKind = opened | reopened | worsened
 
 // `rows_known` is how many rows of claims had been sent when the case was dismissed. `changes` has
 // the same for each change since it was last reported.
 data ModelCase { failures: Int, hundredths: Int, rows_known: Int? = none, changes: List<Int> = [] }
 
-fn news_of(change: Change) -> News {
-  match change {
+fn kind_of(news: News) -> NewsKind {
+  match news {
     :opened => :opened
     :reopened(_) => :reopened
     :worsened(_) => :worsened
@@ -92,7 +92,13 @@ fn is_worse(case: ModelCase, failures: Int, hundredths: Int) -> Bool {
 }
 
 // What engineers have to hear of a part that's failing more often. `failed` has its machines.
-fn news_for(world: World, part: Str, failed: [Int], hundredths: Int, known: ModelCase?) -> News? {
+fn news_for(
+  world: World,
+  part: Str,
+  failed: [Int],
+  hundredths: Int,
+  known: ModelCase?,
+) -> NewsKind? {
   case = known else return :opened
   if case.rows_known is some(rows) {
     return if has_claim_since(world, part, failed, rows) { :reopened } else { none }
@@ -383,7 +389,7 @@ fn expect_problems(world: World, book: Ledger, standings: [Standing], report_tex
 // All that the engineers were told of cases and of fixes, and what their merges came up against.
 // `after_changes` counts the worsenings that only a change gave.
 data Heard {
-  news: List<News> = [],
+  news: List<NewsKind> = [],
   after_changes: Int = 0,
   fixes: List<Fix> = [],
   clashes: List<Clash> = [],
@@ -416,7 +422,7 @@ fn follow_weeks(seed: u64, has_problems: Bool, has_merges: Bool = false) -> Hear
     for batch in oldest_first(world) {
       for part in world.names {
         subject = Subject { batch, part }
-        var wanted = List<News>()
+        var wanted = List<NewsKind>()
         if world.figures(subject.batch, part) is some(figures) {
           finding = outcome.findings[subject]
           figures.expect_same(finding, world.policy)
@@ -449,7 +455,7 @@ fn follow_weeks(seed: u64, has_problems: Bool, has_merges: Bool = false) -> Hear
         }
 
         notices = outcome.notices.filter(notice => notice.subject == subject)
-        expect notices.map(notice => news_of(notice.change)) == wanted
+        expect notices.map(notice => kind_of(notice.news)) == wanted
         heard.news.extend(wanted)
       }
     }
@@ -489,12 +495,12 @@ test "they still match as names are merged" (seed: u64, has_problems: Bool) {
 }
 
 test "these weeks are busy enough to open, worsen and reopen cases" {
-  var heard = List<News>()
+  var heard = List<NewsKind>()
   for seed in 0..40 {
     heard.extend(follow_weeks(u64(seed), has_problems: false).news)
   }
 
-  for kind in News.all { expect heard.count(each => each == kind) >= 10 }
+  for kind in NewsKind.all { expect heard.count(each => each == kind) >= 10 }
 }
 
 test "their changes are busy enough to worsen cases that the usual rule wouldn't" {
