@@ -9,9 +9,9 @@ import ./serial { Serial }
 pub data Claim { visit: Visit, received: time.Date }
 
 // Lists every mistake in a file, so that they can all be mended at once.
-pub data BadFile { problems: List<Text> }
+pub data BadFile { mistakes: List<Text> }
 
-data BadRow { problem: Text }
+data BadRow { mistake: Text }
 
 type Parsed = cells([Text]) | broken(csv.ErrorKind)
 
@@ -30,20 +30,20 @@ pub fn is_printable(text: Str) -> Bool {
 fn cell(row: Row, column: Str) -> Text {
   at = row.names.find_where(name => name == column) else panic("the columns have been checked")
   text = unicode.trim(row.cells[at])
-  if text.is_empty() { fail BadRow { problem: "{column} is empty" } }
-  if not is_printable(text) { fail BadRow { problem: "{column} has a control character" } }
+  if text.is_empty() { fail BadRow { mistake: "{column} is empty" } }
+  if not is_printable(text) { fail BadRow { mistake: "{column} has a control character" } }
 
   text
 }
 
 fn serial_cell(row: Row, column: Str) -> Serial {
   serial.parse(cell(row, column))
-    else fail BadRow { problem: "{column} must be ASCII and end in a digit" }
+    else fail BadRow { mistake: "{column} must be ASCII and end in a digit" }
 }
 
 fn date_cell(row: Row, column: Str) -> time.Date {
   time.Date.read(cell(row, column))
-    else fail BadRow { problem: "{column} must be a date, such as 2026-03-01" }
+    else fail BadRow { mistake: "{column} must be a date, such as 2026-03-01" }
 }
 
 fn past_date_cell(row: Row, column: Str, as_of: time.Date) -> time.Date {
@@ -51,7 +51,7 @@ fn past_date_cell(row: Row, column: Str, as_of: time.Date) -> time.Date {
 
   date = date_cell(row, column)
   if date > as_of {
-    fail BadRow { problem: "{column} is after the date of this run, {as_of}" }
+    fail BadRow { mistake: "{column} is after the date of this run, {as_of}" }
   }
 
   date
@@ -87,30 +87,30 @@ fn each_row<E>(text: Str, handle: fn(Int, Parsed) fails E) {
 fn header(parsed: Parsed, line: Int, columns: [Str]) -> List<Text> {
   names = match parsed {
     :cells(cells) => cells.map(name => name.trim().lower_ascii())
-    :broken(kind) => fail BadFile { problems: ["line {line}: {kind.message()}"] }
+    :broken(kind) => fail BadFile { mistakes: ["line {line}: {kind.message()}"] }
   }
 
-  var problems = List<Text>()
+  var mistakes = List<Text>()
   for column in columns {
     count = names.count(name => name == column)
-    if count == 0 { problems.push("there's no column called {column}") }
-    if count > 1 { problems.push("more than one column is called {column}") }
+    if count == 0 { mistakes.push("there's no column called {column}") }
+    if count > 1 { mistakes.push("more than one column is called {column}") }
   }
 
-  if not problems.is_empty() { fail BadFile { problems } }
+  if not mistakes.is_empty() { fail BadFile { mistakes } }
   names
 }
 
 fn row_of(parsed: Parsed, names: [Text]) -> Row {
   match parsed {
     :cells(cells) if cells.size == names.size => Row { names, cells }
-    :cells(_) => fail BadRow { problem: "{csv.ErrorKind.wrong_cell_count.message()}" }
-    :broken(kind) => fail BadRow { problem: "{kind.message()}" }
+    :cells(_) => fail BadRow { mistake: "{csv.ErrorKind.wrong_cell_count.message()}" }
+    :broken(kind) => fail BadRow { mistake: "{kind.message()}" }
   }
 }
 
 fn rows<T: Owned>(text: Str, columns: [Str], convert: fn(Row) -> T fails BadRow) -> List<T> {
-  var items = List<T>(), problems = List<Text>(), names = List<Text>()
+  var items = List<T>(), mistakes = List<Text>(), names = List<Text>()
   each_row(text, (line, parsed) => {
     if names.is_empty() {
       names = header(parsed, line, columns)
@@ -119,11 +119,11 @@ fn rows<T: Owned>(text: Str, columns: [Str], convert: fn(Row) -> T fails BadRow)
 
     // Spreadsheets leave rows of bare commas.
     if parsed is :cells(cells) and cells.all(each => each.is_blank()) { return }
-    items.push(convert(row_of(parsed, names))) catch e { problems.push("line {line}: {e.problem}") }
+    items.push(convert(row_of(parsed, names))) catch e { mistakes.push("line {line}: {e.mistake}") }
   })
 
-  if names.is_empty() { problems.push("the file is empty") }
-  if not problems.is_empty() { fail BadFile { problems } }
+  if names.is_empty() { mistakes.push("the file is empty") }
+  if not mistakes.is_empty() { fail BadFile { mistakes } }
   items
 }
 
@@ -133,7 +133,7 @@ pub fn lots(text: Str) -> List<Lot> {
     built: date_cell(row, "built"),
     serials: serial.parse_range(cell(row, "first_serial"), cell(row, "last_serial"))
       else fail BadRow {
-        problem: "the serials must have the same prefix, and end in numbers that don't go down",
+        mistake: "the serials must have the same prefix, and end in numbers that don't go down",
       },
   })
 }
@@ -154,7 +154,7 @@ pub fn claims(text: Str, as_of: time.Date) -> List<Claim> {
     }
 
     received = past_date_cell(row, "received", as_of)
-    if received < visit.failed { fail BadRow { problem: "received is before failed" } }
+    if received < visit.failed { fail BadRow { mistake: "received is before failed" } }
     Claim { visit, received }
   })
 }

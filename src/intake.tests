@@ -40,7 +40,7 @@ test "a header is accepted just when it has each needed column once" (
 test "a quiet week is a header with no rows, but the header is needed" {
   expect sales("serial,sold\n", day(0)) == []
   expect sales(each("serial,date\n", "serial"), day(0)) fails BadFile {
-    problems: ["there's no column called sold"],
+    mistakes: ["there's no column called sold"],
   }
 
   expect sales("", day(0)) fails BadFile { .. }
@@ -58,7 +58,7 @@ test "every bad row is reported" {
     DW1,"pu\nmp",2020-01-03,2020-01-04
     """
   expect claims(text, day(9)) fails BadFile {
-    problems: [
+    mistakes: [
       "line 2: received is after the date of this run, 2020-01-10",
       "line 3: received is before failed",
       "line 4: failed must be a date, such as 2026-03-01",
@@ -72,7 +72,7 @@ test "every bad row is reported" {
 test "a broken row doesn't hide the bad rows after it" {
   text = "serial,sold\nDW1\nDW2,soon\nDW3,24\" wide\nDW,2020-01-01\n"
   expect sales(text, day(9)) fails BadFile {
-    problems: [
+    mistakes: [
       "line 2: a row has a different number of cells than the header",
       "line 3: sold must be a date, such as 2026-03-01",
       "line 4: {csv.ErrorKind.bare_quote.message()}",
@@ -104,8 +104,8 @@ test "just the bad rows are listed, whatever is wrong with each" (kinds: List<Sa
   }
 
   read = sales(text, day(9)) catch bad {
-    expect bad.problems.size == bad_lines.size
-    for at, problem in bad.problems { expect problem.contains(bad_lines[at]) }
+    expect bad.mistakes.size == bad_lines.size
+    for at, mistake in bad.mistakes { expect mistake.contains(bad_lines[at]) }
     return
   }
 

@@ -89,7 +89,7 @@ fn read_files<T: Owned>(files: [cli.File], parse: fn(Str) -> List<T> fails BadFi
   for file in files {
     contents = io.read_text(file.path())
     items.append(parse(contents) catch bad {
-      fail Refused { reasons: bad.problems.map(problem => "{file.text()}: {problem}") }
+      fail Refused { reasons: bad.mistakes.map(mistake => "{file.text()}: {mistake}") }
     })
   }
 
