@@ -253,15 +253,19 @@ pub spec fn settled_exposure_at(
   })
 }
 
-// `cut` is the same history, without the failures after this day.
-pub spec fn is_cut_from(cut: History, history: History, last_day: time.Date) -> Bool {
-  identical(cut, History { ..history, failures: cut.failures })
-    and cut.failures == history.failures.filter(failure => failure.failed <= last_day)
+// `kept` is the same history, without the failures after this day.
+pub spec fn is_history_until(kept: History, history: History, last_day: time.Date) -> Bool {
+  identical(kept, History { ..history, failures: kept.failures })
+    and kept.failures == history.failures.filter(failure => failure.failed <= last_day)
 }
 
-pub spec fn are_cut_from(cut: [History], histories: [History], last_day: time.Date) -> Bool {
-  cut.size == histories.size
-    and every at, history in histories { is_cut_from(cut[at], history, last_day) }
+pub spec fn are_histories_until(
+  kept: [History],
+  histories: [History],
+  last_day: time.Date,
+) -> Bool {
+  kept.size == histories.size
+    and every at, history in histories { is_history_until(kept[at], history, last_day) }
 }
 
 // The batch's first lot was built on or after the problem's first day, and before any fix.

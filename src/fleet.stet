@@ -89,7 +89,7 @@ pub fn Fleet.history(self, batch: Str) -> read History? {
 
 // Keeps only the failures up to this day, whenever their claims came, and nothing that's unlinked.
 pub fn Fleet.until(self, last_day: time.Date) -> Fleet {
-  claim facts.are_cut_from(result.histories, @histories, last_day)
+  claim facts.are_histories_until(result.histories, @histories, last_day)
 
   histories = @histories.map(history => History {
     ..history,

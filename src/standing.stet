@@ -151,24 +151,24 @@ fn Pools.add(edit self, history: History, served: Cohort, left_out: Set<Subject>
 }
 
 // They have the same problem's batches as `all` does, but in a study of the settled days alone.
-spec fn Pools.are_settled_from(self, all: Pools, settled: Study) -> Bool {
+spec fn Pools.are_settled_from(self, all: Pools, settled_study: Study) -> Bool {
   @problem == all.problem
-    and @are_for(all.problems, settled, all.left_out)
-    and identical(@seen, settled.fleet.histories)
-    and settled.is_settled_from(all.study)
+    and @are_for(all.problems, settled_study, all.left_out)
+    and identical(@seen, settled_study.fleet.histories)
+    and settled_study.is_settled_from(all.study)
 }
 
 // "Normal" isn't enough to call a fix better, since too little service looks normal too. Nor are
-// recent days, which count for something even if none of their claims can be in. `cut` has this
-// problem's pools in `settled_days`.
-fn Pools.fix(self, current: Study, cut: Pools, settled_days: Study) -> Fix {
+// recent days, which count for something even if none of their claims can be in. `settled_pools`
+// are this problem's pools in `settled_study`.
+fn Pools.fix(self, current: Study, settled_pools: Pools, settled_study: Study) -> Fix {
   proved require identical(@study, current), identical(@seen, current.fleet.histories)
-  proved require cut.are_settled_from(self, settled_days)
+  proved require settled_pools.are_settled_from(self, settled_study)
 
   since = @fixed.against(@earlier, current)
   unfixed = @covered.against(@fixed, current)
-  settled = cut.covered.against(cut.fixed, settled_days)
-  proof goes_by_settled_days(settled, @problem, @problems, settled_days, current)
+  settled = settled_pools.covered.against(settled_pools.fixed, settled_study)
+  proof goes_by_settled_days(settled, @problem, @problems, settled_study, current)
   progress: Progress = if since.verdict is :excess {
     :still_failing
   } else if unfixed.verdict is :excess and settled.verdict is :excess {
@@ -180,9 +180,9 @@ fn Pools.fix(self, current: Study, cut: Pools, settled_days: Study) -> Fix {
   Fix { progress, since, unfixed, settled }
 }
 
-fn Pools.standing(self, current: Study, cut: Pools, settled_days: Study) -> Standing {
+fn Pools.standing(self, current: Study, settled_pools: Pools, settled_study: Study) -> Standing {
   proved require identical(@study, current), identical(@seen, current.fleet.histories)
-  proved require cut.are_settled_from(self, settled_days)
+  proved require settled_pools.are_settled_from(self, settled_study)
   claim result.problem == @problem and result.is_right(@problems, current, @left_out)
 
   // Nobody is told that a fix worked before enough machines with it have been sold, or unless the
@@ -226,7 +226,7 @@ fn Pools.standing(self, current: Study, cut: Pools, settled_days: Study) -> Stan
     problem: @problem,
     batches: @covered.batches,
     now: @covered.against(@earlier, current),
-    fix: if @problem.fixed is none { none } else { @fix(current, cut, settled_days) },
+    fix: if @problem.fixed is none { none } else { @fix(current, settled_pools, settled_study) },
   }
 }
 
@@ -269,8 +269,8 @@ pub fn of_all(problems: Problems, current: Study, left_out: Set<Subject>) -> Lis
   claim are_standings(result, problems, current, left_out)
 
   if problems.all.is_empty() { return [] }
-  settled_days = current.settled()
+  settled_study = current.settled()
   all = pools_of(problems, current, left_out)
-  cut = pools_of(problems, settled_days, left_out)
-  List.filled_by(all.size, at => all[at].standing(current, cut[at], settled_days))
+  settled_pools = pools_of(problems, settled_study, left_out)
+  List.filled_by(all.size, at => all[at].standing(current, settled_pools[at], settled_study))
 }

@@ -4,62 +4,80 @@ part of standing
 
 import ../verdict
 
-proof fn cut_keeps_settled_days(
-  cut: History,
+proof fn history_keeps_settled_days(
+  settled_history: History,
   history: History,
   part: Str,
   age: Int,
-  settled: Study,
+  settled_study: Study,
   current: Study,
 ) {
-  require settled.is_settled_from(current), facts.is_cut_from(cut, history, settled.as_of)
+  require settled_study.is_settled_from(current),
+    facts.is_history_until(settled_history, history, settled_study.as_of)
   require facts.is_consistent(history)
-  claim facts.machines_at(cut, age, settled.as_of)
+  claim facts.machines_at(settled_history, age, settled_study.as_of)
     == facts.settled_machines_at(history, age, current.as_of, current.delays)
-  claim facts.failures_at(cut, part, age)
+  claim facts.failures_at(settled_history, part, age)
     == facts.settled_failures_at(history, part, age, current.as_of, current.delays)
-  claim facts.exposure_at(cut, part, age, settled.as_of, settled.delays)
+  claim facts.exposure_at(settled_history, part, age, settled_study.as_of, settled_study.delays)
     == facts.settled_exposure_at(history, part, age, current.as_of, current.delays)
 
   // A failure that came before a settled day was on one too.
   prove every machine in history.machines {
     if facts.is_settled(machine.sold, age, current.as_of, current.delays) {
-      facts.has_failed_before(cut.failures, machine.serial, part, age)
+      facts.has_failed_before(settled_history.failures, machine.serial, part, age)
         == facts.has_failed_before(history.failures, machine.serial, part, age)
     }
   }
 }
 
 proof fn sums_keep_settled_days(
-  cut: [History],
+  settled_histories: [History],
   histories: [History],
   keep: fn(History) -> Bool,
   part: Str,
   age: Int,
-  settled: Study,
+  settled_study: Study,
   current: Study,
 ) {
-  require settled.is_settled_from(current), facts.are_cut_from(cut, histories, settled.as_of)
+  require settled_study.is_settled_from(current),
+    facts.are_histories_until(settled_histories, histories, settled_study.as_of)
   require every at, history in histories {
-    facts.is_consistent(history) and keep(cut[at]) == keep(history)
+    facts.is_consistent(history) and keep(settled_histories[at]) == keep(history)
   }
 
   decreases histories.size
-  claim cut.filter(keep).sum(each => facts.machines_at(each, age, settled.as_of))
+  claim settled_histories.filter(keep)
+      .sum(each => facts.machines_at(each, age, settled_study.as_of))
     == histories.filter(keep)
       .sum(each => facts.settled_machines_at(each, age, current.as_of, current.delays))
-  claim cut.filter(keep).sum(each => facts.failures_at(each, part, age))
+  claim settled_histories.filter(keep).sum(each => facts.failures_at(each, part, age))
     == histories.filter(keep)
       .sum(each => facts.settled_failures_at(each, part, age, current.as_of, current.delays))
-  claim cut.filter(keep)
-      .sum(each => facts.exposure_at(each, part, age, settled.as_of, settled.delays))
+  claim settled_histories.filter(keep)
+      .sum(each => facts.exposure_at(each, part, age, settled_study.as_of, settled_study.delays))
     == histories.filter(keep)
       .sum(each => facts.settled_exposure_at(each, part, age, current.as_of, current.delays))
 
   if histories.size > 0 {
     last = histories.size - 1
-    cut_keeps_settled_days(cut[last], histories[last], part, age, settled, current)
-    sums_keep_settled_days(cut[..last], histories[..last], keep, part, age, settled, current)
+    history_keeps_settled_days(
+      settled_histories[last],
+      histories[last],
+      part,
+      age,
+      settled_study,
+      current,
+    )
+    sums_keep_settled_days(
+      settled_histories[..last],
+      histories[..last],
+      keep,
+      part,
+      age,
+      settled_study,
+      current,
+    )
   }
 }
 
@@ -67,15 +85,15 @@ proof fn goes_by_settled_days(
   judged: Judgement,
   problem: Problem,
   problems: Problems,
-  settled: Study,
+  settled_study: Study,
   current: Study,
 ) {
-  require settled.is_settled_from(current)
+  require settled_study.is_settled_from(current)
   require judged.compares(
-    covered_among(settled.fleet.histories, problem),
-    fixed_among(settled.fleet.histories, problem, problems),
+    covered_among(settled_study.fleet.histories, problem),
+    fixed_among(settled_study.fleet.histories, problem, problems),
     problem.part,
-    settled,
+    settled_study,
   )
   claim judged.compares_settled(
     covered_among(current.fleet.histories, problem),
@@ -84,18 +102,18 @@ proof fn goes_by_settled_days(
     current,
   )
 
-  cut = settled.fleet.histories
+  settled_histories = settled_study.fleet.histories
   histories = current.fleet.histories
   prove every age, pair in judged.ages {
     current.is_settled_experience(pair.own, covered_among(histories, problem), problem.part, age)
   } by {
     sums_keep_settled_days(
-      cut,
+      settled_histories,
       histories,
       history => problem.from <= history.batch.built and not has_fix(history, problem),
       problem.part,
       age,
-      settled,
+      settled_study,
       current,
     )
   }
@@ -109,20 +127,21 @@ proof fn goes_by_settled_days(
     )
   } by {
     sums_keep_settled_days(
-      cut,
+      settled_histories,
       histories,
       history => problem.from <= history.batch.built
         and has_fix(history, problem)
         and not problems.has_next_begun(problem, history.batch.built),
       problem.part,
       age,
-      settled,
+      settled_study,
       current,
     )
   }
 
-  prove pool.sold_in(covered_among(cut, problem), settled) == judged.ages[0].own.machines
-  prove pool.sold_in(fixed_among(cut, problem, problems), settled)
+  prove pool.sold_in(covered_among(settled_histories, problem), settled_study)
+    == judged.ages[0].own.machines
+  prove pool.sold_in(fixed_among(settled_histories, problem, problems), settled_study)
     == judged.ages[0].earlier.machines
 }
 

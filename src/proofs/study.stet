@@ -100,7 +100,7 @@ pub spec fn Study.is_settled_from(self, current: Study) -> Bool {
   wait = current.delays.settling_days()
   @policy == current.policy
     and time.days_between(@as_of, current.as_of) == wait
-    and facts.are_cut_from(@fleet.histories, current.fleet.histories, @as_of)
+    and facts.are_histories_until(@fleet.histories, current.fleet.histories, @as_of)
     and every ago: Int {
       @delays.weight(ago) == if ago < 0 { 0 } else { current.delays.weight(wait + ago) }
     }
