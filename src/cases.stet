@@ -264,36 +264,49 @@ pub fn Casebook.note_change(edit self, claims_known: Size) {
   for _, edit case in @cases { case.note_change(claims_known) }
 }
 
-// Whether a merge keeps this case over the other name's. A dismissal has to hold until a claim
-// comes in after it, so it outranks an open case, and an earlier dismissal.
-fn Case.outranks(self, other: Case) -> Bool {
-  dismissal = @dismissal else return false
-  theirs = other.dismissal else return true
-  dismissal.claims_known > theirs.claims_known
+// Which of a batch's cases a merge keeps, if it has any for these names. A dismissal has to hold
+// until a claim comes in after it, so it outranks an open case, and an earlier dismissal. Otherwise
+// it's the one for `part`.
+fn Casebook.survivor(self, batch: Str, name: Str, part: Str) -> Subject {
+  of_name = Subject { batch, part: name }
+  of_part = Subject { batch, part }
+  moved = @cases.get(of_name) else return of_part
+  own = @cases.get(of_part) else return of_name
+  moved_dismissal = moved.dismissal else return of_part
+  own_dismissal = own.dismissal else return of_name
+  if moved_dismissal.claims_known > own_dismissal.claims_known { of_name } else { of_part }
 }
 
-// Moves the cases for `name` to `part`. A batch that has both keeps the one for `part`, unless the
-// other outranks it. That's a change for each open case that `part` is left with.
-pub fn Casebook.merge(edit self, name: Str, part: Str, claims_known: Size) {
+// Moves the cases for `name` to `part`, which is a change for each that it's left with. Returns the
+// batches in which an open case gave way to a dismissed one.
+pub fn Casebook.merge(edit self, name: Str, part: Str, claims_known: Size) -> ignorable List<Text> {
   require name != part
   claim @is_merged_from(old self, name, part, claims_known)
+  claim every batch: Text { result.has(batch) == (old self).is_split(batch, name, part) }
 
-  var cases = Map<Subject, Case>()
+  var cases = Map<Subject, Case>(), closed = List<Text>()
   for subject, case in @cases {
     invariant every each: Subject {
-      source = @source_of(each, name, part)
+      source = if each.part == part { @survivor(each.batch, name, part) } else { each }
       cases.get(each)
         == if each.part == name or _rest.has(source) { none } else { @cases.get(source) }
     }
 
-    joined = Subject { batch: subject.batch, part }
-    if subject.part == name {
-      if @cases.get(joined) is some(rival) and not case.outranks(rival) { continue }
-      cases[joined] = case
-    } else {
-      rival = @cases.get(Subject { batch: subject.batch, part: name })
-      if subject == joined and rival is some(other) and other.outranks(case) { continue }
+    invariant every batch: Text {
+      open = Subject { batch, part: if @is_open(Subject { batch, part }) { part } else { name } }
+      closed.has(batch) == (@is_split(batch, name, part) and not _rest.has(open))
+    }
+
+    if subject.part != name and subject.part != part {
       cases[subject] = case
+      continue
+    }
+
+    survivor = @survivor(subject.batch, name, part)
+    if subject == survivor {
+      cases[Subject { batch: subject.batch, part }] = case
+    } else if case.dismissal is none and @cases[survivor].dismissal is not none {
+      closed.push(subject.batch)
     }
   }
 
@@ -302,6 +315,7 @@ pub fn Casebook.merge(edit self, name: Str, part: Str, claims_known: Size) {
   }
 
   @cases = cases
+  closed
 }
 
 // The batch has a case for each name, and just one of them is open.
@@ -309,28 +323,6 @@ pub spec fn Casebook.is_split(self, batch: Str, name: Str, part: Str) -> Bool {
   of_name = Subject { batch, part: name }
   of_part = Subject { batch, part }
   @cases.has(of_name) and @cases.has(of_part) and @is_open(of_name) != @is_open(of_part)
-}
-
-// The batches in which a merge would have an open case give way to a dismissed one.
-pub fn Casebook.closed_by_merge(self, name: Str, part: Str) -> List<Text> {
-  claim every batch: Text { result.has(batch) == @is_split(batch, name, part) }
-
-  @cases.keys()
-    .filter(subject => {
-      subject.part == name
-        and @cases.get(Subject { batch: subject.batch, part }) is some(own)
-        and (own.dismissal is none) != (@cases[subject].dismissal is none)
-    })
-    .map(subject => subject.batch)
-}
-
-// Where a merge takes this subject's case from.
-spec fn Casebook.source_of(self, subject: Subject, name: Str, part: Str) -> Subject {
-  other = Subject { batch: subject.batch, part: name }
-  is_moved = subject.part == part
-    and @cases.get(other) is some(moved)
-    and if @cases.get(subject) is some(own) { moved.outranks(own) }
-  if is_moved { other } else { subject }
 }
 
 // The case that a batch is left with, if it had these for a merge's two names.

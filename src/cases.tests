@@ -131,7 +131,8 @@ test "of two cases in one batch a merge keeps the part's, unless it would lose t
   (of_name, of_part, keeps_parts) = each(choices)
   var book =
     casebook_of([("B", "drain", 1, of_name), ("B", "door", 2, none), ("B", "pump", 3, of_part)])
-  book.merge("drain", "pump", 7)
+  closed = book.merge("drain", "pump", 7)
+  expect closed.has("B") == ((of_name is none) != (of_part is none))
   var wanted = if keeps_parts {
     casebook_of([("B", "door", 2, none), ("B", "pump", 3, of_part)])
   } else {

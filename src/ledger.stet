@@ -492,10 +492,7 @@ pub fn Ledger.merge(edit self, name: Str, part: Str) -> List<Text> {
   // Only this step can be refused, so it comes first.
   @problems.merge(name, part)
   @records.merge(name, part)
-  closed = @casebook.closed_by_merge(name, part)
-  @casebook.merge(name, part, @records.next_number())
+  closed = @casebook.merge(name, part, @records.next_number())
   @aliases.merge(name, part)
-
-  built = Map.of(@production.batches(), batch => (batch.name, batch.built))
-  closed.sorted_by(batch => (built[batch], batch[..]))
+  @production.oldest_first(closed)
 }

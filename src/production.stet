@@ -130,6 +130,15 @@ pub fn Production.batches(self) -> List<Batch> {
   by_name.values().sorted_by(batch => (batch.built, batch.name[..]))
 }
 
+// Puts some of its batches' names in the order of `batches`.
+pub fn Production.oldest_first(self, names: [Text]) -> List<Text> {
+  claim every name: Text { result.has(name) == names.has(name) }
+
+  var places = Map<Text, Int>()
+  for at, batch in @batches() { places[batch.name] = at }
+  names.sorted_by(name => places[name])
+}
+
 pub proof fn is_in_one_range(production: Production, batch: Batch, serial: Serial) {
   require is_made_of(batch, production.lots)
   require any lot in production.lots { lot.batch == batch.name and lot.serials.has(serial) }

@@ -26,6 +26,12 @@ test "batches are listed by the day of their first lot" {
     == [("B", day(2), 2), ("A", day(5), 1)]
 }
 
+test "names are put in the order of their batches" {
+  production = production_of([lot("A", 5, 0, 9), lot("C", 2, 10, 19), lot("B", 2, 20, 29)])
+  expect production.oldest_first(["A", "C", "B"]) == ["B", "C", "A"]
+  expect production.oldest_first(["A", "C"]) == ["C", "A"]
+}
+
 test "lots are refused just when two share a serial, and then every serial is found" (
   spans: List<(u8, u8)>,
 ) {
