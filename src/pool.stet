@@ -2,8 +2,9 @@
 import ./cohort { Cohort, Experience }
 import ./facts
 import ./fleet { History }
+import ./judgement { Judgement, failures_in, sold_in }
 import ./study { Study }
-import ./verdict { AgePair, Evidence, Verdict }
+import ./verdict { AgePair }
 
 // `failures` counts the part's first failures at any age, and `days` has an item for each day of
 // age.
@@ -18,28 +19,6 @@ pub type Pool {
   claim @batches == @histories.size and @failures == failures_in(@histories, @part)
   claim are_days_of(@days, @histories, @part, @study)
 
-// One pool, beside another. `all_failures` includes those at ages that weren't compared.
-pub data Judgement {
-  verdict: Verdict,
-  evidence: Evidence,
-  sold: Int,
-  all_failures: Int,
-  ages: ProofOnly<List<AgePair>>,
-}
-
-spec fn failures_in(histories: [History], part: Str) -> Int {
-  histories.sum(history => history.failures.count(failure => failure.part == part))
-}
-
-pub spec fn sold_in(histories: [History], current: Study) -> Int {
-  histories.sum(history => facts.machines_at(history, 0, current.as_of))
-}
-
-// How many of their machines reached this age on a settled day.
-pub spec fn settled_at(histories: [History], age: Int, current: Study) -> Int {
-  histories.sum(history => facts.settled_machines_at(history, age, current.as_of, current.delays))
-}
-
 spec fn are_days_of(days: [Experience], histories: [History], part: Str, current: Study) -> Bool {
   opaque
   days.size == current.young_days()
@@ -53,58 +32,6 @@ pub spec fn Pool.is_of(self, histories: [History], part: Str, current: Study) ->
 pub spec fn is_cohort_of(served: Cohort, history: History, current: Study) -> Bool {
   served.days() == current.young_days()
     and served.adds_up([history], Set(), current.delays, current.as_of)
-}
-
-spec fn Judgement.is_weighed(self, current: Study) -> Bool {
-  identical(@evidence, verdict.weigh(@ages, current.policy))
-    and @evidence.failures == @ages.sum(age => if verdict.is_compared(age, current.policy) {
-      age.own.failures
-    } else {
-      0
-    })
-}
-
-// It comes from comparing `own` with `earlier` at equal ages, by the rules for a batch.
-pub spec fn Judgement.compares(
-  self,
-  own: [History],
-  earlier: [History],
-  part: Str,
-  current: Study,
-) -> Bool {
-  opaque
-  @ages.size == current.young_days()
-    and (every age, pair in @ages {
-      current.is_experience(pair.own, own, part, age)
-        and current.is_experience(pair.earlier, earlier, part, age)
-    })
-    and @sold == sold_in(own, current)
-    and @all_failures == failures_in(own, part)
-    and @is_weighed(current)
-    and @verdict == verdict.verdict_on(@sold, sold_in(earlier, current), @evidence, current.policy)
-}
-
-// It comes from comparing them by the same rules, but with only the settled days of each.
-pub spec fn Judgement.compares_settled(
-  self,
-  own: [History],
-  earlier: [History],
-  part: Str,
-  current: Study,
-) -> Bool {
-  opaque
-  @ages.size == current.young_days()
-    and (every age, pair in @ages {
-      current.is_settled_experience(pair.own, own, part, age)
-        and current.is_settled_experience(pair.earlier, earlier, part, age)
-    })
-    and @is_weighed(current)
-    and @verdict == verdict.verdict_on(
-      settled_at(own, 0, current),
-      settled_at(earlier, 0, current),
-      @evidence,
-      current.policy,
-    )
 }
 
 pub fn Pool.empty(current: Study, part: Str) -> Pool {
@@ -144,13 +71,5 @@ pub fn Pool.against(self, earlier: Pool, current: Study) -> Judgement {
   }
 
   ages = List.filled_by(@days.size, age => AgePair { own: @days[age], earlier: earlier.days[age] })
-  evidence = verdict.weigh(ages, current.policy)
-  sold = @days[0].machines
-  Judgement {
-    verdict: verdict.judge(sold, earlier.days[0].machines, evidence, current.policy),
-    evidence,
-    sold,
-    all_failures: @failures,
-    ages: proof_only(ages),
-  }
+  Judgement.of(ages, @failures, current.policy)
 }

@@ -3,8 +3,8 @@ import ./cases { Casebook, News, Notice }
 import ./cohort
 import ./delays { settled_percent }
 import ./fleet { Failure, History }
+import ./judgement { Judgement }
 import ./ledger { Outcome, Tally }
-import ./pool { Judgement }
 import ./serial { Number, SerialRange }
 import ./standing { Standing }
 import ./study { Finding, Subject }

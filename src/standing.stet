@@ -5,7 +5,8 @@ import time
 import ./cohort { Cohort }
 import ./facts
 import ./fleet { History }
-import ./pool { Judgement, Pool }
+import ./judgement { Judgement }
+import ./pool { Pool }
 import ./problems { Problem, Problems }
 import ./study { Study, Subject }
 
@@ -188,7 +189,8 @@ fn Pools.standing(self, current: Study, settled_pools: Pools, settled_study: Stu
   // Nobody is told that a fix worked before enough machines with it have been sold, or unless the
   // covered batches have had more failures than those machines predict.
   claim if result.fix is some(fix) and fix.progress is :better {
-    pool.sold_in(fixed_among(@seen, @problem, @problems), current) >= current.policy.min_machines
+    judgement.sold_in(fixed_among(@seen, @problem, @problems), current)
+        >= current.policy.min_machines
       and fix.unfixed.evidence.failures * 100 > fix.unfixed.evidence.expected.units
   }
 
@@ -208,7 +210,7 @@ fn Pools.standing(self, current: Study, settled_pools: Pools, settled_study: Stu
     fixed = fixed_among(@seen, @problem, @problems)
     any age in 0..current.young_days() {
       covered.sum(history => facts.failures_at(history, @problem.part, age)) > 0
-        and pool.settled_at(fixed, age, current) >= current.policy.min_machines
+        and judgement.settled_at(fixed, age, current) >= current.policy.min_machines
     }
   } by {
     if result.fix is some(fix) {

@@ -4,10 +4,10 @@ import bytes
 import random
 import ./cases { News }
 import ./intake { Claim }
+import ./judgement { Judgement }
 import ./ledger { Delivery, Ledger }
 import ./model { Fault, Made, Repair, Sold, World }
 import ./policy { Policy }
-import ./pool { Judgement }
 import ./recall
 import ./report
 import ./samples { day, lot, problem, sale, visit }

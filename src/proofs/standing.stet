@@ -139,9 +139,9 @@ proof fn goes_by_settled_days(
     )
   }
 
-  prove pool.sold_in(covered_among(settled_histories, problem), settled_study)
+  prove judgement.sold_in(covered_among(settled_histories, problem), settled_study)
     == judged.ages[0].own.machines
-  prove pool.sold_in(fixed_among(settled_histories, problem, problems), settled_study)
+  prove judgement.sold_in(fixed_among(settled_histories, problem, problems), settled_study)
     == judged.ages[0].earlier.machines
 }
 
@@ -156,7 +156,7 @@ proof fn has_settled_age(
   claim if judged.verdict is :excess {
     any age in 0..current.young_days() {
       covered.sum(history => facts.failures_at(history, part, age)) > 0
-        and pool.settled_at(fixed, age, current) >= current.policy.min_machines
+        and judgement.settled_at(fixed, age, current) >= current.policy.min_machines
     }
   }
 
