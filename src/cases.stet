@@ -59,15 +59,15 @@ fn has_additional_claim(finding: Finding, claims_known: Size) -> Bool {
 // Every batch gains failures as it ages. It's only worse if it has gained a whole one more than the
 // earlier batches would have.
 fn is_worse(finding: Finding, reported: Reported) -> Bool {
-  more_failures = finding.evidence.failures - reported.failures
-  more_expected = finding.evidence.expected - reported.expected
+  more_failures = finding.judged.evidence.failures - reported.failures
+  more_expected = finding.judged.evidence.expected - reported.expected
   more_failures > 0 and (more_failures - 1) * 100 >= more_expected.units
 }
 
 fn news_for(known: Case?, finding: Finding) -> News? {
   claim every news: News { (result == news) == is_due(news, known, finding) }
 
-  if finding.verdict is not :excess { return none }
+  if finding.judged.verdict is not :excess { return none }
   case = known else return :opened
   if case.dismissal is some(dismissal) {
     return if has_additional_claim(finding, dismissal.claims_known) {
@@ -97,14 +97,14 @@ spec fn surplus(failures: Int, expected: Expected) -> Int { failures * 100 - exp
 
 // The usual rule for a worsening, which is all that applies unless there's been a change.
 pub spec fn has_gained_on(was: Reported, finding: Finding) -> Bool {
-  now = finding.evidence
+  now = finding.judged.evidence
   now.failures > was.failures
     and surplus(now.failures, now.expected) >= surplus(was.failures, was.expected) + 100
 }
 
 // This is the news that the engineers are owed about a finding, if its case stood like this.
 spec fn is_due(news: News, known: Case?, finding: Finding) -> Bool {
-  finding.verdict is :excess and match news {
+  finding.judged.verdict is :excess and match news {
     :opened => known is none
     :reopened(dismissal) => known?.dismissal == dismissal
       and any failure in finding.failures { failure.claim_number >= dismissal.claims_known }
@@ -152,7 +152,8 @@ pub fn Casebook.review(
   // Only an excess opens or changes a case, and the engineers hear of it.
   claim every subject: Subject {
     if @cases.get(subject) != (old @cases).get(subject) {
-      findings.get(subject)?.verdict == :excess and result.any(notice => notice.subject == subject)
+      findings.get(subject)?.judged.verdict == :excess
+        and result.any(notice => notice.subject == subject)
     }
   }
 
@@ -160,7 +161,7 @@ pub fn Casebook.review(
 
   // Every excess has a case or a problem.
   claim every subject, finding in findings {
-    if finding.verdict is :excess { @cases.has(subject) or covered.has(subject) }
+    if finding.judged.verdict is :excess { @cases.has(subject) or covered.has(subject) }
   }
 
   claim (old self).is_owed(result, findings, covered)
@@ -172,8 +173,8 @@ pub fn Casebook.review(
         opened: (old @cases).get(notice.subject)?.opened else as_of,
         reported: Reported {
           on: as_of,
-          failures: finding.evidence.failures,
-          expected: finding.evidence.expected,
+          failures: finding.judged.evidence.failures,
+          expected: finding.judged.evidence.expected,
         },
       }
   }
@@ -219,8 +220,8 @@ pub fn Casebook.review(
     opened = @cases.get(subject)?.opened else as_of
     reported = Reported {
       on: as_of,
-      failures: finding.evidence.failures,
-      expected: finding.evidence.expected,
+      failures: finding.judged.evidence.failures,
+      expected: finding.judged.evidence.expected,
     }
 
     @cases[subject] = Case { opened, reported }

@@ -268,7 +268,8 @@ pub fn Ledger.run(edit self, delivery: Delivery, as_of: time.Date) -> Outcome {
     if @is_below_minimum(subject.batch) {
       @casebook.cases.get(subject) == (old @casebook.cases).get(subject)
         and (fails
-          or (result.findings.get(subject)?.verdict else :too_few_machines) is :too_few_machines)
+          or (result.findings.get(subject)?.judged.verdict else :too_few_machines)
+            is :too_few_machines)
     }
   }
 
@@ -289,7 +290,7 @@ pub fn Ledger.run(edit self, delivery: Delivery, as_of: time.Date) -> Outcome {
 
   claim if succeeds {
     every subject, finding in result.findings {
-      if finding.verdict is :excess { @casebook.cases.has(subject) or @is_covered(subject) }
+      if finding.judged.verdict is :excess { @casebook.cases.has(subject) or @is_covered(subject) }
     }
   }
 

@@ -45,7 +45,8 @@ test "nothing but an additional claim for the part reopens a dismissed case" {
 
   outcome = ledger.run(delivery, day(130))
   expect outcome.tally.corrected == ["B"]
-  expect outcome.findings[pump].verdict is :excess and outcome.findings[pump].evidence.failures == 6
+  expect outcome.findings[pump].judged.verdict is :excess
+    and outcome.findings[pump].judged.evidence.failures == 6
   expect outcome.notices == []
 
   // This one is additional, though its dates are from before the dismissal.

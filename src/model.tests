@@ -1,9 +1,10 @@
 // A slow, plain model of the rules, which follows each machine day by day. It works from the rows
 // as they were sent, and calls none of the code that it checks. Days are numbers, as in
 // `samples.day`.
+import ./judgement { Judgement }
 import ./policy { Policy }
 import ./study { Finding, Subject }
-import ./verdict { Evidence, Verdict }
+import ./verdict { Verdict }
 
 pub data Made { batch: Text, built: Int, first: Int, last: Int }
 pub data Sold { machine: Int, day: Int }
@@ -211,16 +212,18 @@ pub fn World.compare(self, lots: [Made], baseline: [Made], part: Str, last_day: 
 
 pub fn Figures.expect_same(self, finding: Finding, policy: Policy) {
   expect finding.failures.map(failure => Int(failure.serial.number)).sorted() == @failed.sorted()
-  @expect_verdict(finding.verdict, finding.evidence, policy)
+  @expect_verdict(finding.judged, policy)
 }
 
 // The model's floats may round another way at a threshold. So the program's prediction and chance
 // are checked against the model's first, and then decide the verdict that it must have.
-pub fn Figures.expect_verdict(self, judged: Verdict, evidence: Evidence, policy: Policy) {
+pub fn Figures.expect_verdict(self, judged: Judgement, policy: Policy) {
+  evidence = judged.evidence
+  expect judged.sold == @sold
   expect (evidence.failures, evidence.not_compared) == (@failed.size, @not_compared)
   expect (F64(evidence.expected.units) - @expected * 100.0).abs() < 0.501
   expect (evidence.chance / @chance - 1.0).abs() < 1e-9
-  expect judged is not :normal or @not_compared < policy.min_failures
+  expect judged.verdict is not :normal or @not_compared < policy.min_failures
 
   is_many = @failed.size >= policy.min_failures
   is_large = @failed.size * 100 * 100 >= evidence.expected.units * policy.min_ratio.units
@@ -237,5 +240,5 @@ pub fn Figures.expect_verdict(self, judged: Verdict, evidence: Evidence, policy:
     :normal
   }
 
-  expect judged == wanted
+  expect judged.verdict == wanted
 }

@@ -7,8 +7,7 @@ import ./judgement { Judgement }
 import ./ledger { Outcome, Tally }
 import ./serial { Number, SerialRange }
 import ./standing { Standing }
-import ./study { Finding, Subject }
-import ./verdict { Evidence }
+import ./study { Subject }
 
 // A batch with too few sold has a part named if one machine in this many has failed young.
 const small_batch_one_in = 20
@@ -64,13 +63,15 @@ fn range_line(range: SerialRange, failures: [Failure]) -> Text {
   "  Serials {range}: {span.count.with_commas()} failed, {serials}\n"
 }
 
-fn figure_lines(evidence: Evidence, sold: Int, all_failures: Int) -> Text {
+fn figure_lines(judged: Judgement) -> Text {
+  if not judged.verdict.has_figures { return "" }
+  evidence = judged.evidence
   failures = evidence.failures.with_noun("first failure", "first failures")
-  machines = sold.with_noun("machine", "machines")
+  machines = judged.sold.with_noun("machine", "machines")
   var text = "  {failures} in {machines} sold, where earlier batches predict {evidence.expected}\n"
   text.add("  Luck alone gives that many {chance_text(evidence.chance)}\n")
 
-  uncompared = all_failures - evidence.failures
+  uncompared = judged.all_failures - evidence.failures
   if uncompared > 0 {
     ages = if uncompared == 1 { "an age that isn't" } else { "ages that aren't" }
     text.add("  {uncompared.with_commas()} more failed at {ages} compared\n")
@@ -81,13 +82,13 @@ fn figure_lines(evidence: Evidence, sold: Int, all_failures: Int) -> Text {
 
 // The figures and the serial ranges, as indented lines. The ranges have the failures at every age,
 // compared or not, since one that looks clean may be left out of a recall.
-pub fn evidence_lines(history: History, part: Str, finding: Finding) -> Text {
+pub fn evidence_lines(history: History, part: Str, judged: Judgement) -> Text {
   claim every range in history.batch.ranges {
     result.contains(range_line(range, history.failures.filter(failure => failure.part == part)))
   }
 
   all_failures = history.failures_of(part)
-  var text = figure_lines(finding.evidence, history.machines_sold(), all_failures.size)
+  var text = figure_lines(judged)
   for range in history.batch.ranges { text.add(range_line(range, all_failures)) }
   text
 }
@@ -102,19 +103,14 @@ fn notice_heading(subject: Subject, news: News) -> Text {
   }
 }
 
-fn judgement_lines(judged: Judgement) -> Text {
-  if not judged.verdict.has_figures { return "" }
-  figure_lines(judged.evidence, judged.sold, judged.all_failures)
-}
-
 pub fn problem_lines(standing: Standing) -> Text {
   problem = standing.problem
   batches = standing.batches.with_noun("batch", "batches")
   var text = "Problem {problem.name}: {problem.part}, in {batches} built from {problem.from}"
   if problem.fixed is some(fixed) { text.add(", fixed on {fixed}") }
-  text.add("\n  Now: {standing.now.verdict.label}\n{judgement_lines(standing.now)}")
+  text.add("\n  Now: {standing.now.verdict.label}\n{figure_lines(standing.now)}")
   if standing.fix is some(fix) {
-    text.add("  Since the fix: {fix.progress.label}\n{judgement_lines(fix.since)}")
+    text.add("  Since the fix: {fix.progress.label}\n{figure_lines(fix.since)}")
   }
 
   text
@@ -134,36 +130,36 @@ fn tally_lines(tally: Tally) -> Text {
   text
 }
 
-fn young_failures(finding: Finding) -> Int {
-  finding.evidence.failures + finding.evidence.not_compared
+fn young_failures(judged: Judgement) -> Int {
+  judged.evidence.failures + judged.evidence.not_compared
 }
 
 // The part's failures can't be compared, or it's bad in a small batch and isn't in a problem.
-spec fn is_owed_line(outcome: Outcome, subject: Subject, finding: Finding) -> Bool {
-  young = finding.evidence.failures + finding.evidence.not_compared
-  finding.verdict is :not_compared
-    or (finding.verdict is :too_few_machines
+spec fn is_owed_line(outcome: Outcome, subject: Subject, judged: Judgement) -> Bool {
+  young = judged.evidence.failures + judged.evidence.not_compared
+  judged.verdict is :not_compared
+    or (judged.verdict is :too_few_machines
       and young >= outcome.study.policy.min_failures
-      and young * 20 >= finding.sold
+      and young * 20 >= judged.sold
       and not outcome.covered.has(subject))
 }
 
 // Whether the part has no verdict, but has failed so often that someone should look at it.
-fn needs_mention(outcome: Outcome, subject: Subject, finding: Finding) -> Bool {
-  claim result == is_owed_line(outcome, subject, finding)
+fn needs_mention(outcome: Outcome, subject: Subject, judged: Judgement) -> Bool {
+  claim result == is_owed_line(outcome, subject, judged)
 
-  if finding.verdict is not :too_few_machines { return finding.verdict is :not_compared }
-  young = young_failures(finding)
+  if judged.verdict is not :too_few_machines { return judged.verdict is :not_compared }
+  young = young_failures(judged)
   young >= outcome.study.policy.min_failures
-    and young * small_batch_one_in >= finding.sold
+    and young * small_batch_one_in >= judged.sold
     and not outcome.covered.has(subject)
 }
 
-fn no_verdict_line(subject: Subject, finding: Finding) -> Text {
-  figures = if finding.verdict is :too_few_machines {
-    "{young_failures(finding).with_commas()} failed in {finding.sold.with_commas()} sold"
+fn no_verdict_line(subject: Subject, judged: Judgement) -> Text {
+  figures = if judged.verdict is :too_few_machines {
+    "{young_failures(judged).with_commas()} failed in {judged.sold.with_commas()} sold"
   } else {
-    "{finding.evidence.not_compared.with_commas()} not compared"
+    "{judged.evidence.not_compared.with_commas()} not compared"
   }
 
   "No verdict: batch {subject.batch}, {subject.part} ({figures})\n"
@@ -171,8 +167,8 @@ fn no_verdict_line(subject: Subject, finding: Finding) -> Text {
 
 fn fleet_lines(outcome: Outcome) -> Text {
   claim every subject, finding in outcome.findings {
-    if is_owed_line(outcome, subject, finding) {
-      result.contains(no_verdict_line(subject, finding))
+    if is_owed_line(outcome, subject, finding.judged) {
+      result.contains(no_verdict_line(subject, finding.judged))
     }
   }
 
@@ -197,12 +193,14 @@ fn fleet_lines(outcome: Outcome) -> Text {
 
   for subject, finding in outcome.findings {
     invariant every each, found in outcome.findings {
-      if is_owed_line(outcome, each, found) and not _rest.has(each) {
-        text.contains(no_verdict_line(each, found))
+      if is_owed_line(outcome, each, found.judged) and not _rest.has(each) {
+        text.contains(no_verdict_line(each, found.judged))
       }
     }
 
-    if needs_mention(outcome, subject, finding) { text.add(no_verdict_line(subject, finding)) }
+    if needs_mention(outcome, subject, finding.judged) {
+      text.add(no_verdict_line(subject, finding.judged))
+    }
   }
 
   sales = current.fleet.unlinked_sales.size
@@ -220,11 +218,11 @@ fn notice_lines(outcome: Outcome, notice: Notice) -> Text {
   claim outcome.findings.get(notice.subject) is some(finding)
     and any history in outcome.study.fleet.histories {
       history.batch.name == notice.subject.batch
-        and result.contains(evidence_lines(history, notice.subject.part, finding))
+        and result.contains(evidence_lines(history, notice.subject.part, finding.judged))
     }
 
   history = outcome.study.fleet.history(notice.subject.batch) else panic("a finding has a batch")
-  evidence = evidence_lines(history, notice.subject.part, outcome.findings[notice.subject])
+  evidence = evidence_lines(history, notice.subject.part, outcome.findings[notice.subject].judged)
   "{notice_heading(notice.subject, notice.news)}{evidence}\n"
 }
 
@@ -233,13 +231,13 @@ pub fn of_run(outcome: Outcome, casebook: Casebook) -> Text {
   claim every notice in outcome.notices { result.contains(notice_lines(outcome, notice)) }
   claim every standing in outcome.standings { result.contains(problem_lines(standing)) }
   claim every subject, finding in outcome.findings {
-    if is_owed_line(outcome, subject, finding) {
-      result.contains(no_verdict_line(subject, finding))
+    if is_owed_line(outcome, subject, finding.judged) {
+      result.contains(no_verdict_line(subject, finding.judged))
     }
   }
 
   notices = outcome.notices.sorted_by(notice => {
-    evidence = outcome.findings[notice.subject].evidence
+    evidence = outcome.findings[notice.subject].judged.evidence
     evidence.expected.units - evidence.failures * 100
   })
 

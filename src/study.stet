@@ -6,21 +6,15 @@ import ./cohort { Cohort, Experience }
 import ./delays { Delays }
 import ./facts
 import ./fleet { Failure, Fleet, History }
+import ./judgement { Judgement }
 import ./policy { Policy }
-import ./verdict { AgePair, Evidence, Verdict }
+import ./verdict { AgePair }
 
 // What a case is about.
 pub data Subject { batch: Text, part: Text }
 
-// `sold` counts the batch's machines, `failures` are those that the evidence counts, and `ages` are
-// what was weighed.
-pub data Finding {
-  verdict: Verdict,
-  evidence: Evidence,
-  sold: Int,
-  failures: List<Failure>,
-  ages: ProofOnly<List<AgePair>> = proof_only([]),
-}
+// One part of one batch. `failures` are those that its evidence counts.
+pub data Finding { judged: Judgement, failures: List<Failure> }
 
 // A batch, beside all the batches that were built on an earlier day.
 pub type Comparison {
@@ -141,22 +135,17 @@ pub spec fn Study.is_finding_for(
   }
 
   claim if result and history.machines.size < @policy.min_machines {
-    finding.verdict is :too_few_machines
+    finding.judged.verdict is :too_few_machines
   }
 
-  claim if result and finding.verdict is :excess { finding.failures.size > 0 }
+  claim if result and finding.judged.verdict is :excess { finding.failures.size > 0 }
 
-  sold = facts.machines_at(history, 0, @as_of)
-  sold_earlier = earlier.sum(other => facts.machines_at(other, 0, @as_of))
-  @are_equal_ages(finding.ages, history, part, earlier)
-    and identical(finding.evidence, verdict.weigh(finding.ages, @policy))
-    and finding.sold == sold
-    and finding.verdict == verdict.verdict_on(sold, sold_earlier, finding.evidence, @policy)
-    and finding.failures.size == finding.evidence.failures
-    and finding.evidence.failures + finding.evidence.not_compared
+  finding.judged.compares([history], earlier, part, self)
+    and finding.failures.size == finding.judged.evidence.failures
+    and finding.judged.evidence.failures + finding.judged.evidence.not_compared
       == facts.young_failures(history, part, @young_days())
     and finding.failures
-      == history.failures.filter(failure => is_counted(failure, part, finding.ages, @policy))
+      == history.failures.filter(failure => is_counted(failure, part, finding.judged.ages, @policy))
 }
 
 pub spec fn Study.is_right(
@@ -277,38 +266,47 @@ pub fn Comparison.ages(self, part: Str) -> List<AgePair> {
 
 pub fn Comparison.finding(self, part: Str, policy: Policy) -> Finding {
   claim every failure in result.failures { @history.failures.has(failure) and failure.part == part }
-  claim if @own.machines() < policy.min_machines { result.verdict is :too_few_machines }
-  claim if @history.machines.size < policy.min_machines { result.verdict is :too_few_machines }
+  claim if @own.machines() < policy.min_machines { result.judged.verdict is :too_few_machines }
+  claim if @history.machines.size < policy.min_machines {
+    result.judged.verdict is :too_few_machines
+  }
+
   claim if policy == @study.policy {
     @study.is_finding_for(result, @history, part, @baseline(part))
   }
 
   // "Normal" never overlooks as many young failures as a case needs.
-  claim if result.verdict is :normal {
+  claim if result.judged.verdict is :normal {
     facts.young_failures(@history, part, @study.young_days()) - result.failures.size
       < policy.min_failures
   }
 
   ages = @ages(part)
-  evidence = verdict.weigh(ages, policy)
-  failures = @history.failures.filter(failure => {
-    failure.part == part and ages.get(failure.age()) is some(age) and age.is_comparable(policy)
-  })
+  var failures = @history.failures_of(part)
+  judged = Judgement.of(ages, failures.size, policy)
+  failures.retain(failure => ages.get(failure.age()) is some(age) and age.is_comparable(policy))
 
-  prove failures == @history.failures.filter(failure => is_counted(failure, part, ages, policy))
-  prove failures.size == evidence.failures by { counts_each_age(@history, part, ages, policy) }
-  prove evidence.failures + evidence.not_compared
+  prove judged.sold == @own.machines()
+  prove failures
+      == @history.failures.filter(failure => is_counted(failure, part, ages, policy)) by {
+    filters_join(
+      @history.failures,
+      failure => failure.part == part,
+      failure => ages.get(failure.age()) is some(age) and age.is_comparable(policy),
+      failure => is_counted(failure, part, ages, policy),
+    )
+  }
+
+  prove failures.size == judged.evidence.failures by {
+    counts_each_age(@history, part, ages, policy)
+  }
+
+  prove judged.evidence.failures + judged.evidence.not_compared
       == facts.young_failures(@history, part, @study.young_days()) by {
     counts_young_failures(@history, part, ages)
   }
 
-  Finding {
-    verdict: verdict.judge(@own.machines(), ages[0].earlier.machines, evidence, policy),
-    evidence,
-    sold: @own.machines(),
-    failures,
-    ages: proof_only(ages),
-  }
+  Finding { judged, failures }
 }
 
 fn Comparison.add_findings(
@@ -395,7 +393,7 @@ pub fn Study.judge(
   }
 
   claim every subject, finding in result {
-    finding.verdict is :too_few_machines or any history in @fleet.histories {
+    finding.judged.verdict is :too_few_machines or any history in @fleet.histories {
       history.batch.name == subject.batch and history.machines.size >= @policy.min_machines
     }
   }

@@ -15,8 +15,8 @@ fn study_of(lots: [Lot], sales: [Sold], repairs: [Repair], as_of: Int, policy: P
 }
 
 // Batch A's 1,000 machines were sold on day 0, and B's on `sold`. Each list gives a batch's pump
-// failures, as their age and their claim's delay. Returns the finding for B on day 400.
-fn second_batch(sold: Int, in_a: [(Int, Int)], in_b: [(Int, Int)]) -> Finding {
+// failures, as their age and their claim's delay. Returns how B is judged on day 400.
+fn second_batch(sold: Int, in_a: [(Int, Int)], in_b: [(Int, Int)]) -> Judgement {
   sales =
     List.filled_by(2000, machine => Sold { machine, day: if machine < 1000 { 0 } else { sold } })
   var repairs = List<Repair>()
@@ -31,7 +31,7 @@ fn second_batch(sold: Int, in_a: [(Int, Int)], in_b: [(Int, Int)]) -> Finding {
 
   lots = [lot("A", 0, 0, 999), lot("B", 1, 1000, 1999)]
   study_of(lots, sales, repairs, 400, Policy {})
-    .findings(Set())[Subject { batch: "B", part: "pump" }]
+    .findings(Set())[Subject { batch: "B", part: "pump" }].judged
 }
 
 test "a young batch isn't excused by failures that the older one had later in life" {
@@ -98,7 +98,7 @@ test "a few very late claims for the oldest machines don't hide a new bad batch"
 
   lots = [lot("A", 0, 0, 9999), lot("B", 1, 10_000, 19_999)]
   findings = study_of(lots, sales, repairs, 400, Policy {}).findings(Set())
-  expect findings[Subject { batch: "B", part: "pump" }].verdict == :excess
+  expect findings[Subject { batch: "B", part: "pump" }].judged.verdict == :excess
 }
 
 // This is where the allowance stops. Rule 3 in NOTES.md admits it.
@@ -134,8 +134,8 @@ test "whatever fails in a batch with an open case, a later batch is judged as if
   (a, b, c) = (lot("A", 0, 0, 299), lot("B", 1, 300, 599), lot("C", 2, 600, 899))
   open_cases = Set.of([Subject { batch: "B", part: "pump" }])
   later = Subject { batch: "C", part: "pump" }
-  found = study_of([a, b, c], sales, repairs, 400, Policy {}).findings(open_cases)[later]
-  without = study_of([a, c], sales, repairs, 400, Policy {}).findings(Set())[later]
+  found = study_of([a, b, c], sales, repairs, 400, Policy {}).findings(open_cases)[later].judged
+  without = study_of([a, c], sales, repairs, 400, Policy {}).findings(Set())[later].judged
   expect (found.verdict, found.evidence) == (:excess, without.evidence)
 }
 

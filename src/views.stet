@@ -32,12 +32,9 @@ fn status(case: Case) -> Text {
 }
 
 fn finding_lines(history: History, part: Str, finding: Finding) -> Text {
-  now = "  Now: {finding.verdict.label}\n"
-  if finding.verdict.has_figures {
-    now + report.evidence_lines(history, part, finding)
-  } else {
-    now
-  }
+  judged = finding.judged
+  now = "  Now: {judged.verdict.label}\n"
+  if judged.verdict.has_figures { now + report.evidence_lines(history, part, judged) } else { now }
 }
 
 // Lists cases in the order that they were opened. Only `with_all` has those that are dismissed or
@@ -143,7 +140,7 @@ pub fn detail(book: Ledger, subject: Subject) -> Text {
     finding = comparison.finding(subject.part, book.policy)
     text.add(finding_lines(history, subject.part, finding))
     text.add(left_out_lines(book, current, history, subject.part))
-    if not finding.verdict.has_figures { return }
+    if not finding.judged.verdict.has_figures { return }
     text.add("\n{month_table(comparison.ages(subject.part), book.policy)}")
     failures = history.failures_of(subject.part)
     if not failures.is_empty() {
@@ -162,7 +159,9 @@ fn batch_verdict(comparison: Comparison, policy: Policy) -> Text {
   // A batch is only called normal if every part that has failed young is.
   claim if result == Verdict.normal.label {
     every part: Text {
-      if comparison.own.has_failed(part) { comparison.finding(part, policy).verdict is :normal }
+      if comparison.own.has_failed(part) {
+        comparison.finding(part, policy).judged.verdict is :normal
+      }
     }
   }
 
@@ -170,7 +169,7 @@ fn batch_verdict(comparison: Comparison, policy: Policy) -> Text {
   if reason is some(withheld) { return withheld.label }
   var failing = List<Text>(), unjudged = List<Text>()
   for part in comparison.own.failed_parts() {
-    match comparison.finding(part, policy).verdict {
+    match comparison.finding(part, policy).judged.verdict {
       :excess => failing.push(part)
       :too_few_machines | :no_baseline | :not_compared => unjudged.push(part)
       :normal => {}

@@ -180,10 +180,10 @@ fn expect_verdicts(world: World, findings: Map<Subject, Finding>, report_text: S
     var failing = List<Text>(), unjudged = List<Text>()
     for part in world.names.sorted() {
       finding = findings.get(Subject { batch, part }) else continue
-      if finding.verdict is :excess { failing.push(part) }
-      if finding.verdict is not :excess | :normal { unjudged.push(part) }
-      if finding.verdict is :not_compared {
-        count = finding.evidence.not_compared
+      if finding.judged.verdict is :excess { failing.push(part) }
+      if finding.judged.verdict is not :excess | :normal { unjudged.push(part) }
+      if finding.judged.verdict is :not_compared {
+        count = finding.judged.evidence.not_compared
         wanted_lines.push("No verdict: batch {batch}, {part} ({count} not compared)")
       }
 
@@ -324,8 +324,7 @@ fn merge_names(
 
 fn expect_judgement(world: World, judged: Judgement, lots: [Made], baseline: [Made], part: Str) {
   figures = world.compare(lots, baseline, part, world.today)
-  figures.expect_verdict(judged.verdict, judged.evidence, world.policy)
-  expect judged.sold == figures.sold
+  figures.expect_verdict(judged, world.policy)
   expect judged.all_failures == lots.sum(made => world.failed_machines(made, part).size)
 }
 
@@ -343,7 +342,7 @@ fn expect_standing(world: World, fault: Fault, found: Standing) {
   expect_judgement(world, fix.since, since, earlier, fault.part)
   expect_judgement(world, fix.unfixed, covered, since, fault.part)
   world.compare(covered, since, fault.part, world.today - world.settling_days())
-    .expect_verdict(fix.settled.verdict, fix.settled.evidence, world.policy)
+    .expect_verdict(fix.settled, world.policy)
   expect (fix.progress is :still_failing) == (fix.since.verdict is :excess)
   expect (fix.progress is :better)
     == (fix.since.verdict is not :excess
@@ -428,7 +427,7 @@ fn follow_weeks(seed: u64, has_problems: Bool, has_merges: Bool = false) -> Hear
           figures.expect_same(finding, world.policy)
           detail = views.detail(book, subject)
           expect_left_out(world, subject, detail)
-          if finding.verdict is :not_compared | :normal | :excess {
+          if finding.judged.verdict is :not_compared | :normal | :excess {
             expect_whole_detail(world, subject, detail)
             for paragraph in printed.split_text("\n\n") {
               if paragraph.lower_ascii().contains("batch {batch}, {part}\n") {
@@ -437,10 +436,10 @@ fn follow_weeks(seed: u64, has_problems: Bool, has_merges: Bool = false) -> Hear
             }
           }
 
-          hundredths = finding.evidence.expected.units
+          hundredths = finding.judged.evidence.expected.units
           news = news_for(world, part, figures.failed, hundredths, model_cases.get(subject))
           is_covered = world.problem_of(batch, part) is not none
-          if finding.verdict is :excess and not is_covered and news is some(kind) {
+          if finding.judged.verdict is :excess and not is_covered and news is some(kind) {
             wanted.push(kind)
             if kind is :worsened
                 and not is_worse(model_cases[subject], figures.failed.size, hundredths) {

@@ -12,7 +12,7 @@ proof fn no_excess_is_for_merged_name(
   require facts.are_histories(current.fleet.histories, book.production.lots, book.records)
   require current.are_findings(findings, left_out)
   claim every subject, finding in findings {
-    if finding.verdict is :excess { not book.aliases.parts.has(subject.part) }
+    if finding.judged.verdict is :excess { not book.aliases.parts.has(subject.part) }
   } by {
     failure = finding.failures[0]
     prove failure.part == subject.part

@@ -10,6 +10,20 @@ proof fn filter_takes_start(histories: [History], count: Int, keep: fn(History) 
   filter_all(histories[..count], keep)
 }
 
+proof fn filters_join(
+  failures: [Failure],
+  first: fn(Failure) -> Bool,
+  second: fn(Failure) -> Bool,
+  both: fn(Failure) -> Bool,
+) {
+  require every failure in failures { both(failure) == (first(failure) and second(failure)) }
+  claim identical(failures.filter(first).filter(second), failures.filter(both))
+
+  if failures.size > 0 {
+    filters_join(failures[..failures.size - 1], first, second, both)
+  }
+}
+
 proof fn counts_each_age(history: History, part: Str, ages: [AgePair], policy: Policy) {
   require every age, pair in ages { pair.own.failures == facts.failures_at(history, part, age) }
   claim history.failures.count(failure => is_counted(failure, part, ages, policy))
