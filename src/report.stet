@@ -1,13 +1,13 @@
 // What the engineers read after a run or a merge.
 import ./cases { Casebook, News, Notice }
 import ./cohort
-import ./delays { settled_percent }
-import ./fleet { Failure, History }
+import ./delays { Delays, settled_percent }
+import ./fleet { Failure, Fleet, History }
 import ./judgement { Judgement }
 import ./ledger { Outcome, Tally }
 import ./serial { Number, SerialRange }
 import ./standing { Standing }
-import ./study { Subject }
+import ./study { Study, Subject }
 
 // A batch with too few sold has a part named if one machine in this many has failed young.
 const small_batch_one_in = 20
@@ -130,6 +130,27 @@ fn tally_lines(tally: Tally) -> Text {
   text
 }
 
+fn service_line(current: Study) -> Text {
+  histories = current.fleet.histories
+  sold = histories.sum(history => history.machines_sold())
+  months = histories.sum(history => cohort.months_in_service(history, current.as_of))
+  machines = sold.with_noun("machine", "machines")
+  "In service: {machines}, for {months.with_noun("month", "months")} in all\n"
+}
+
+fn delays_line(late: Delays) -> Text {
+  (some(half), some(most)) = (late.days_until(50), late.days_until(settled_percent)) else return ""
+  days = half.with_noun("day", "days")
+  "Claims: half arrive within {days}, and {settled_percent}% within {most}\n"
+}
+
+fn small_batches_line(current: Study) -> Text {
+  minimum = current.policy.min_machines
+  small = current.fleet.histories.count(history => history.machines_sold() < minimum)
+  if small == 0 { return "" }
+  "No verdict: {small.with_noun("batch", "batches")} with fewer than {minimum} sold\n"
+}
+
 fn young_failures(judged: Judgement) -> Int {
   judged.evidence.failures + judged.evidence.not_compared
 }
@@ -165,32 +186,14 @@ fn no_verdict_line(subject: Subject, judged: Judgement) -> Text {
   "No verdict: batch {subject.batch}, {subject.part} ({figures})\n"
 }
 
-fn fleet_lines(outcome: Outcome) -> Text {
+fn no_verdict_lines(outcome: Outcome) -> Text {
   claim every subject, finding in outcome.findings {
     if is_owed_line(outcome, subject, finding.judged) {
       result.contains(no_verdict_line(subject, finding.judged))
     }
   }
 
-  current = outcome.study
-  histories = current.fleet.histories
-  machines = histories.sum(history => history.machines_sold())
-  months = histories.sum(history => cohort.months_in_service(history, current.as_of))
-  var text = "In service: {machines.with_noun("machine", "machines")}, "
-  text.add("for {months.with_noun("month", "months")} in all\n")
-
-  late = current.delays
-  if (late.days_until(50), late.days_until(settled_percent)) is (some(half), some(most)) {
-    text.add("Claims: half arrive within {half.with_noun("day", "days")}, ")
-    text.add("and {settled_percent}% within {most}\n")
-  }
-
-  minimum = current.policy.min_machines
-  small = histories.count(history => history.machines_sold() < minimum)
-  if small > 0 {
-    text.add("No verdict: {small.with_noun("batch", "batches")} with fewer than {minimum} sold\n")
-  }
-
+  var text = ""
   for subject, finding in outcome.findings {
     invariant every each, found in outcome.findings {
       if is_owed_line(outcome, each, found.judged) and not _rest.has(each) {
@@ -203,14 +206,26 @@ fn fleet_lines(outcome: Outcome) -> Text {
     }
   }
 
-  sales = current.fleet.unlinked_sales.size
-  claims = current.fleet.unlinked_claims.size
-  if sales + claims > 0 {
-    text.add("Unlinked, and not counted: {sales.with_noun("sale", "sales")} and ")
-    text.add("{claims.with_noun("claim", "claims")}\n")
-  }
-
   text
+}
+
+fn unlinked_line(linked: Fleet) -> Text {
+  if linked.unlinked_sales.is_empty() and linked.unlinked_claims.is_empty() { return "" }
+  sales = linked.unlinked_sales.size.with_noun("sale", "sales")
+  claims = linked.unlinked_claims.size.with_noun("claim", "claims")
+  "Unlinked, and not counted: {sales} and {claims}\n"
+}
+
+// The report's last paragraph, which is about the whole fleet and what has no verdict.
+fn closing_lines(outcome: Outcome) -> Text {
+  claim result.contains(no_verdict_lines(outcome))
+
+  tally_lines(outcome.tally)
+    + service_line(outcome.study)
+    + delays_line(outcome.study.delays)
+    + small_batches_line(outcome.study)
+    + no_verdict_lines(outcome)
+    + unlinked_line(outcome.study.fleet)
 }
 
 fn notice_lines(outcome: Outcome, notice: Notice) -> Text {
@@ -263,7 +278,7 @@ pub fn of_run(outcome: Outcome, casebook: Casebook) -> Text {
     text.add("{problem_lines(standing)}\n")
   }
 
-  text + tally_lines(outcome.tally) + fleet_lines(outcome)
+  text + closing_lines(outcome)
 }
 
 // `closed` has the batches in which an open case gave way to a dismissed one.
