@@ -52,6 +52,15 @@ pub fn Casebook.open_cases(self) -> Set<Subject> {
   Set.of(@cases.keys().filter(subject => @cases[subject].dismissal is none))
 }
 
+// The open cases that no problem covers, which are those that engineers have to follow one by one.
+pub fn Casebook.open_and_uncovered(self, covered: Set<Subject>) -> Set<Subject> {
+  claim every subject: Subject {
+    result.has(subject) == (@is_open(subject) and not covered.has(subject))
+  }
+
+  @open_cases().difference(covered)
+}
+
 fn has_additional_claim(finding: Finding, claims_known: Size) -> Bool {
   finding.failures.any(failure => failure.claim_number >= claims_known)
 }

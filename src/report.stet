@@ -259,9 +259,7 @@ pub fn of_run(outcome: Outcome, casebook: Casebook) -> Text {
   opened = notices.count(notice => notice.news is :opened)
   reopened = notices.count(notice => notice.news is :reopened(_))
   worsened = notices.count(notice => notice.news is :worsened(_))
-  open = casebook.cases.count(
-    (subject, case) => case.dismissal is none and not outcome.covered.has(subject)
-  )
+  open = casebook.open_and_uncovered(outcome.covered).size
 
   var text = "Warranty early warning, as of {outcome.study.as_of}\n"
   text.add("Cases: {opened} new, {reopened} reopened, {worsened} worsening, {open} open in all\n\n")

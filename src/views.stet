@@ -42,10 +42,10 @@ fn finding_lines(history: History, part: Str, finding: Finding) -> Text {
 pub fn case_list(book: Ledger, with_all: Bool) -> Text {
   current = book.study()
   findings = current.findings(book.left_out())
-  covered = book.problems.covered(book.production)
+  open = book.casebook.open_and_uncovered(book.problems.covered(book.production))
   var entries = List<Text>()
   for subject, case in book.casebook.cases {
-    if not with_all and (case.dismissal is not none or covered.has(subject)) { continue }
+    if not with_all and not open.has(subject) { continue }
     history = current.fleet.history(subject.batch) else panic("batches are never removed")
 
     // A corrected serial range or a new setting can leave a case with no failures.
@@ -113,7 +113,7 @@ fn failure_table(production: Production, failures: [Failure], finding: Finding) 
 // A batch that's in a problem is named only for that, even if it has an open case.
 fn left_out_lines(book: Ledger, current: Study, history: History, part: Str) -> Text {
   covered = book.problems.covered(book.production)
-  with_cases = current.earlier_in(book.casebook.open_cases().difference(covered), history, part)
+  with_cases = current.earlier_in(book.casebook.open_and_uncovered(covered), history, part)
   in_problems = current.earlier_in(covered, history, part)
   var text = ""
   if not with_cases.is_empty() {
