@@ -151,6 +151,13 @@ fn small_batches_line(current: Study) -> Text {
   "No verdict: {small.with_noun("batch", "batches")} with fewer than {minimum} sold\n"
 }
 
+fn total_lines(outcome: Outcome) -> Text {
+  tally_lines(outcome.tally)
+    + service_line(outcome.study)
+    + delays_line(outcome.study.delays)
+    + small_batches_line(outcome.study)
+}
+
 fn young_failures(judged: Judgement) -> Int {
   judged.evidence.failures + judged.evidence.not_compared
 }
@@ -216,18 +223,6 @@ fn unlinked_line(linked: Fleet) -> Text {
   "Unlinked, and not counted: {sales} and {claims}\n"
 }
 
-// The report's last paragraph, which is about the whole fleet and what has no verdict.
-fn closing_lines(outcome: Outcome) -> Text {
-  claim result.contains(no_verdict_lines(outcome))
-
-  tally_lines(outcome.tally)
-    + service_line(outcome.study)
-    + delays_line(outcome.study.delays)
-    + small_batches_line(outcome.study)
-    + no_verdict_lines(outcome)
-    + unlinked_line(outcome.study.fleet)
-}
-
 fn notice_lines(outcome: Outcome, notice: Notice) -> Text {
   // A notice has its own finding, and its own batch's ranges.
   claim outcome.findings.get(notice.subject) is some(finding)
@@ -276,7 +271,7 @@ pub fn of_run(outcome: Outcome, casebook: Casebook) -> Text {
     text.add("{problem_lines(standing)}\n")
   }
 
-  text + closing_lines(outcome)
+  text + total_lines(outcome) + no_verdict_lines(outcome) + unlinked_line(outcome.study.fleet)
 }
 
 // `closed` has the batches in which an open case gave way to a dismissed one.
