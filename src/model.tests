@@ -11,6 +11,17 @@ pub data Sold { machine: Int, day: Int }
 pub data Repair { machine: Int, part: Text, failed: Int, received: Int }
 pub data Fault { name: Text, part: Text, from: Int, fixed: Int? }
 
+// `rows_known` is how many rows of claims had been sent when the case was dismissed. `changes` has
+// the same for each change since it was last reported.
+pub data ModelCase {
+  failures: Int,
+  hundredths: Int,
+  rows_known: Int? = none,
+  changes: List<Int> = [],
+}
+
+pub type NewsKind = opened | reopened | worsened
+
 // `names` are those that dealers use for parts. A repair keeps the one that it was sent with, and
 // `merges` has each name and the part that it was merged into, in order.
 pub data World {
@@ -19,7 +30,7 @@ pub data World {
   lots: List<Made>,
   sales: List<Sold> = [],
   repairs: List<Repair> = [],
-  open_cases: Set<Subject> = Set(),
+  cases: Map<Subject, ModelCase> = Map(),
   problems: List<Fault> = [],
   today: Int,
   policy: Policy,
@@ -39,6 +50,16 @@ pub data Figures {
   chance: F64,
 }
 
+// Whether a machine that was built on this day has the fault.
+pub fn Fault.spans(self, day: Int) -> Bool {
+  @from <= day and not (@fixed is some(fixed) and day >= fixed)
+}
+
+// Two faults that share any day share one by the time that both have begun.
+pub fn Fault.shares_day_with(self, other: Fault) -> Bool {
+  any day in 0..=max(@from, other.from) { @spans(day) and other.spans(day) }
+}
+
 pub fn World.part_of(self, name: Str) -> Text {
   var part: Text = name
   for (merged, into) in @merges {
@@ -49,6 +70,11 @@ pub fn World.part_of(self, name: Str) -> Text {
 }
 
 pub fn World.is_named(self, part: Str) -> Bool { @repairs.any(each => @part_of(each.part) == part) }
+
+// Rows for the same visit are one claim, whichever of the part's names they have.
+pub fn World.claim_count(self) -> Int {
+  Set.of(@repairs.map(each => (each.machine, @part_of(each.part), each.failed))).size
+}
 
 pub fn World.start(self, machine: Int) -> Int? {
   lot = try @lots.first_where(each => each.first <= machine <= each.last)
@@ -152,6 +178,11 @@ pub fn World.built(self, batch: Str) -> Int {
   @lots.filter(lot => lot.batch == batch).map(lot => lot.built).min() else panic("no such batch")
 }
 
+// The batches' names, oldest first.
+pub fn World.batches(self) -> List<Text> {
+  Set.of(@lots.map(lot => lot.batch)).keys().sorted().sorted_by(batch => @built(batch))
+}
+
 // Whether the batch, and those built before it, have each sold the minimum sample.
 pub fn World.has_sample(self, batch: Str) -> Bool {
   own = @lots.filter(lot => lot.batch == batch)
@@ -173,7 +204,7 @@ pub fn World.problem_of(self, batch: Str, part: Str) -> Fault? {
 // The lots of the batches that were built before this day, and aren't left out for the part.
 pub fn World.baseline(self, day: Int, part: Str) -> List<Made> {
   @built_between(0, day)
-    .filter(lot => not @open_cases.has(Subject { batch: lot.batch, part }))
+    .filter(lot => not @is_open(Subject { batch: lot.batch, part }))
     .filter(lot => @problem_of(lot.batch, part) is none)
 }
 
@@ -208,6 +239,100 @@ pub fn World.compare(self, lots: [Made], baseline: [Made], part: Str, last_day: 
   chance = chance_of(failed.size, tries, fair_share / F64(tries))
   not_compared = young - failed.size
   Figures { sold: own.size, earlier_sold: earlier.size, failed, not_compared, expected, chance }
+}
+
+pub fn World.is_open(self, subject: Subject) -> Bool {
+  @cases.get(subject) is some(case) and case.rows_known is none
+}
+
+pub fn World.open_cases(self) -> List<Subject> { @cases.keys().filter(each => @is_open(each)) }
+
+pub fn World.dismiss(edit self, subject: Subject) { @cases[subject].rows_known = @repairs.size }
+
+// A new value for either of two settings is a change for every open case.
+pub fn World.set_policy(edit self, policy: Policy) {
+  was = replace(edit @policy, policy)
+  if (was.young_months, was.min_machines) == (policy.young_months, policy.min_machines) { return }
+  for subject in @open_cases() { @cases[subject].changes.push(@repairs.size) }
+}
+
+// A batch keeps the case that was dismissed last, or else the one for `part`. Returns the batches
+// that had an open case for either name, and no longer do.
+pub fn World.merge(edit self, name: Str, part: Str) -> List<Text> {
+  were_open =
+    @batches().filter(batch => [name, part].any(each => @is_open(Subject { batch, part: each })))
+  for subject in @cases.keys().filter(each => each.part == name) {
+    moved = @cases.swap_remove(subject) else panic("that's one of its keys")
+    joined = Subject { batch: subject.batch, part }
+    if @cases.get(joined) is some(own) and (own.rows_known else -1) >= (moved.rows_known else -1) {
+      continue
+    }
+
+    @cases[joined] = moved
+  }
+
+  for subject in @open_cases() {
+    if subject.part == part { @cases[subject].changes.push(@repairs.size) }
+  }
+
+  for edit fault in @problems {
+    if fault.part == name { fault.part = part }
+  }
+
+  @merges.push((name, part))
+  were_open.filter(batch => not @is_open(Subject { batch, part }))
+}
+
+// Whether one of these machines had no claim for the part among the first `rows`.
+fn World.has_claim_since(self, part: Str, failed: [Int], rows: Int) -> Bool {
+  before = World { ..self, repairs: @repairs[..rows] }
+  failed.any(machine => before.visits_in_service(machine, part).is_empty())
+}
+
+fn ModelCase.is_worse(self, failures: Int, hundredths: Int) -> Bool {
+  failures > @failures and failures * 100 - hundredths >= @failures * 100 - @hundredths + 100
+}
+
+// What engineers have to hear of a part that's failing more often. `failed` has its machines.
+fn World.news_for(self, subject: Subject, failed: [Int], hundredths: Int) -> NewsKind? {
+  if @problem_of(subject.batch, subject.part) is not none { return none }
+  case = @cases.get(subject) else return :opened
+  if case.rows_known is some(rows) {
+    return if @has_claim_since(subject.part, failed, rows) { :reopened } else { none }
+  }
+
+  is_news = case.changes.first() is some(rows) and @has_claim_since(subject.part, failed, rows)
+  if is_news or case.is_worse(failed.size, hundredths) { :worsened } else { none }
+}
+
+// What a run has to find and tell. `after_changes` counts the worsenings that only a change gave.
+pub data Owed {
+  figures: Map<Subject, Figures> = Map(),
+  news: Map<Subject, NewsKind> = Map(),
+  after_changes: Int = 0,
+}
+
+// Follows a run, from the oldest batch on. Its cases go by the program's verdicts and predictions,
+// for the reason that `expect_verdict` gives, so check those against the figures that it returns.
+pub fn World.review(edit self, findings: Map<Subject, Finding>) -> Owed {
+  var owed = Owed {}
+  for subject in @batches().flat_map(batch => @names.map(part => Subject { batch, part })) {
+    figures = @figures(subject.batch, subject.part) else continue
+    owed.figures[subject] = figures
+    judged = findings[subject].judged
+    if judged.verdict is not :excess { continue }
+
+    (failures, hundredths) = (figures.failed.size, judged.evidence.expected.units)
+    news = @news_for(subject, figures.failed, hundredths) else continue
+    owed.news[subject] = news
+    if news is :worsened and not @cases[subject].is_worse(failures, hundredths) {
+      owed.after_changes += 1
+    }
+
+    @cases[subject] = ModelCase { failures, hundredths }
+  }
+
+  owed
 }
 
 pub fn Figures.expect_same(self, finding: Finding, policy: Policy) {

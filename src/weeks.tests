@@ -6,7 +6,7 @@ import ./cases { News }
 import ./intake { Claim }
 import ./judgement { Judgement }
 import ./ledger { Delivery, Ledger }
-import ./model { Fault, Made, Repair, Sold, World }
+import ./model { Fault, Made, NewsKind, Repair, Sold, World }
 import ./policy { Policy }
 import ./recall
 import ./report
@@ -17,12 +17,6 @@ import ./views
 
 const batches = 4
 const lot_size = 3
-
-type NewsKind = opened | reopened | worsened
-
-// `rows_known` is how many rows of claims had been sent when the case was dismissed. `changes` has
-// the same for each change since it was last reported.
-data ModelCase { failures: Int, hundredths: Int, rows_known: Int? = none, changes: List<Int> = [] }
 
 fn kind_of(news: News) -> NewsKind {
   match news {
@@ -80,46 +74,10 @@ fn deliver(edit world: World, edit rng: random.Rng) -> Delivery {
   delivery
 }
 
-// Whether one of these machines had no claim for the part among the first `rows`.
-fn has_claim_since(world: World, part: Str, failed: [Int], rows: Int) -> Bool {
-  before = World { ..world, repairs: world.repairs[..rows] }
-  failed.any(machine => before.visits_in_service(machine, part).is_empty())
-}
-
-fn is_worse(case: ModelCase, failures: Int, hundredths: Int) -> Bool {
-  failures > case.failures
-    and failures * 100 - hundredths >= case.failures * 100 - case.hundredths + 100
-}
-
-// What engineers have to hear of a part that's failing more often. `failed` has its machines.
-fn news_for(
-  world: World,
-  part: Str,
-  failed: [Int],
-  hundredths: Int,
-  known: ModelCase?,
-) -> NewsKind? {
-  case = known else return :opened
-  if case.rows_known is some(rows) {
-    return if has_claim_since(world, part, failed, rows) { :reopened } else { none }
-  }
-
-  is_news = case.changes.first() is some(rows) and has_claim_since(world, part, failed, rows)
-  if is_news or is_worse(case, failed.size, hundredths) { :worsened } else { none }
-}
-
-// A new value for either of two settings is a change for every open case.
-fn change_policy(
-  edit world: World,
-  edit cases: Map<Subject, ModelCase>,
-  edit book: Ledger,
-  policy: Policy,
-) {
-  was = replace(edit world.policy, policy)
-  if (was.young_months, was.min_machines) != (policy.young_months, policy.min_machines) {
-    for subject in world.open_cases { cases[subject].changes.push(world.repairs.size) }
-  }
-
+// Draws new settings, one week in four.
+fn change_policy(edit world: World, edit book: Ledger, edit rng: random.Rng) {
+  policy = if rng.below(4) == 0 { draw_policy(edit rng) } else { world.policy }
+  world.set_policy(policy)
   book.set_policy(policy)
 }
 
@@ -134,17 +92,13 @@ fn expect_every_failure(world: World, subject: Subject, printed: Str) {
   }
 }
 
-fn oldest_first(world: World) -> List<Text> {
-  List.filled_by(batches, batch => "{batch}").sorted_by(batch => world.built(batch))
-}
-
 // The opening block's last lines name the earlier batches that are left out, if there are any.
 fn expect_left_out(world: World, subject: Subject, detail: Str) {
   var with_cases = List<Text>(), in_problems = List<Text>(), ending = ""
-  for batch in oldest_first(world).filter(each => world.built(each) < world.built(subject.batch)) {
+  for batch in world.batches().filter(each => world.built(each) < world.built(subject.batch)) {
     if world.problem_of(batch, subject.part) is not none {
       in_problems.push(batch)
-    } else if world.open_cases.has(Subject { batch, part: subject.part }) {
+    } else if world.is_open(Subject { batch, part: subject.part }) {
       with_cases.push(batch)
     }
   }
@@ -176,7 +130,7 @@ fn expect_whole_detail(world: World, subject: Subject, detail: Str) {
 // batch's bad parts.
 fn expect_verdicts(world: World, findings: Map<Subject, Finding>, report_text: Str, listed: Str) {
   var wanted_lines = List<Text>()
-  for at, batch in oldest_first(world) {
+  for at, batch in world.batches() {
     var failing = List<Text>(), unjudged = List<Text>()
     for part in world.names.sorted() {
       finding = findings.get(Subject { batch, part }) else continue
@@ -225,16 +179,13 @@ fn change_problems(edit world: World, edit book: Ledger, edit rng: random.Rng) {
   fixed = if rng.below(4) == 0 { none } else { some(from + rng.below(4)) }
   part = world.part_of(world.names[rng.below(world.names.size)])
   fault = Fault { name, part, from, fixed }
-  days = List.filled_by((fixed else 99) - from, at => from + at)
   is_taken = world.problems.any(other => {
-    other.name != name
-      and other.part == fault.part
-      and days.any(built => other.from <= built < (other.fixed else 99))
+    other.name != name and other.part == part and other.shares_day_with(fault)
   })
 
   before = copy book
   confirmed = problem(name, fault.part, from, fixed)
-  if days.is_empty() or is_taken or not world.is_named(part) {
+  if not fault.spans(from) or is_taken or not world.is_named(part) {
     expect book.confirm(confirmed) fails _
     expect book == before
   } else if known is some(at) {
@@ -252,42 +203,29 @@ fn change_problems(edit world: World, edit book: Ledger, edit rng: random.Rng) {
 // What a merge has come up against.
 type Clash = overlap | both_open | one_dismissed | both_dismissed | same_visit | earlier_merge
 
-fn claims_in(world: World) -> Int {
-  Set.of(world.repairs.map(each => (each.machine, world.part_of(each.part), each.failed))).size
-}
-
 fn would_overlap(world: World, name: Str, part: Str) -> Bool {
-  List.filled_by(99, built => built).any(built => {
-    covering = world.problems.filter(each => each.from <= built < (each.fixed else 99))
-    covering.any(each => each.part == name) and covering.any(each => each.part == part)
+  world.problems.any(moved => {
+    moved.part == name
+      and world.problems.any(own => own.part == part and own.shares_day_with(moved))
   })
 }
 
-// A batch keeps the case that was dismissed last, or else the one for `part`.
-fn merge_cases(edit cases: Map<Subject, ModelCase>, name: Str, part: Str) -> List<Clash> {
+fn clashes_between(before: World, after: World, name: Str, part: Str) -> List<Clash> {
   var clashes = List<Clash>()
-  for subject in cases.keys().filter(each => each.part == name) {
-    moved = cases.swap_remove(subject) else panic("that's one of its keys")
-    joined = Subject { batch: subject.batch, part }
-    if cases.get(joined) is some(own) {
-      dismissed = Int(own.rows_known is not none) + Int(moved.rows_known is not none)
-      clashes.push([Clash.both_open, :one_dismissed, :both_dismissed][dismissed])
-      if (own.rows_known else -1) >= (moved.rows_known else -1) { continue }
-    }
-
-    cases[joined] = moved
+  for subject, moved in before.cases {
+    if subject.part != name { continue }
+    own = before.cases.get(Subject { ..subject, part }) else continue
+    dismissed = Int(own.rows_known is not none) + Int(moved.rows_known is not none)
+    clashes.push([Clash.both_open, :one_dismissed, :both_dismissed][dismissed])
   }
 
+  if before.merges.any(((_, into)) => into == name) { clashes.push(:earlier_merge) }
+  if after.claim_count() < before.claim_count() { clashes.push(:same_visit) }
   clashes
 }
 
 // Merges two names, unless the model says that it has to be refused.
-fn merge_names(
-  edit world: World,
-  edit cases: Map<Subject, ModelCase>,
-  edit book: Ledger,
-  edit rng: random.Rng,
-) -> List<Clash> {
+fn merge_names(edit world: World, edit book: Ledger, edit rng: random.Rng) -> List<Clash> {
   typed = List.filled_by(2, _ => copy world.names[rng.below(world.names.size)])
   (name, part) = (world.part_of(typed[0]), world.part_of(typed[1]))
   expect typed.map(each => book.aliases.part_of(each)) == [name, part]
@@ -300,26 +238,9 @@ fn merge_names(
     return if is_pair { [:overlap] } else { [] }
   }
 
-  closed = book.merge(name, part)
-  var clashes = merge_cases(edit cases, name, part)
-  expect closed == oldest_first(world).filter(batch => {
-    [name, part].any(each => world.open_cases.has(Subject { batch, part: each }))
-      and cases[Subject { batch, part }].rows_known is not none
-  })
-
-  world.open_cases = Set.of(cases.keys().filter(subject => cases[subject].rows_known is none))
-  for subject in world.open_cases {
-    if subject.part == part { cases[subject].changes.push(world.repairs.size) }
-  }
-
-  for edit fault in world.problems {
-    if fault.part == name { fault.part = part }
-  }
-
-  if world.merges.any(((_, into)) => into == name) { clashes.push(:earlier_merge) }
-  world.merges.push((name, part))
-  if claims_in(world) < before.records.claims.size { clashes.push(:same_visit) }
-  clashes
+  unmerged = copy world
+  expect book.merge(name, part) == world.merge(name, part)
+  clashes_between(unmerged, world, name, part)
 }
 
 fn expect_judgement(world: World, judged: Judgement, lots: [Made], baseline: [Made], part: Str) {
@@ -353,7 +274,7 @@ fn expect_standing(world: World, fault: Fault, found: Standing) {
 fn expect_recall(world: World, fault: Fault, printed: Str) {
   covered = world.built_between(fault.from, fault.fixed)
   recalled = world.lots
-    .filter(made => covered.has(made) or fault.from <= made.built < (fault.fixed else 99))
+    .filter(made => covered.has(made) or fault.spans(made.built))
     .sorted_by(made => (world.built(made.batch), made.batch[..], made.first))
   expect printed.lines()[1..].join("\n")
     == recalled
@@ -378,7 +299,7 @@ fn expect_problems(world: World, book: Ledger, standings: [Standing], report_tex
     expect report_text.contains("\n\n{views.problem_list(book)}\nTaken in")
   }
 
-  open = world.open_cases.filter(subject => world.problem_of(subject.batch, subject.part) is none)
+  open = world.open_cases().filter(subject => world.problem_of(subject.batch, subject.part) is none)
   expect report_text.contains(", {open.size} open in all\n")
   headings = views.case_list(book, false).lines().filter(line => line.starts_with("Batch "))
   expect headings.sorted().join("\n")
@@ -398,19 +319,17 @@ fn follow_weeks(seed: u64, has_problems: Bool, has_merges: Bool = false) -> Hear
   var rng = random.new(seed), book = Ledger.new(), heard = Heard {}
   var world = World { lots: [], today: 0, policy: draw_policy(edit rng) }
   if has_merges { world.names.push("drain") }
-  var model_cases = Map<Subject, ModelCase>()
   for _ in 0..10 {
     world.today += 7
-    policy = if rng.below(4) == 0 { draw_policy(edit rng) } else { world.policy }
-    change_policy(edit world, edit model_cases, edit book, policy)
+    change_policy(edit world, edit book, edit rng)
     if has_problems and world.today > 7 { change_problems(edit world, edit book, edit rng) }
     if has_merges and rng.below(10) < world.today / 14 {
-      heard.clashes.extend(merge_names(edit world, edit model_cases, edit book, edit rng))
+      heard.clashes.extend(merge_names(edit world, edit book, edit rng))
     }
 
     outcome = book.run(deliver(edit world, edit rng), day(world.today))
     printed = report.of_run(outcome, book.casebook) + "\n" + views.case_list(book, true)
-    expect book.records.claims.size == claims_in(world)
+    expect book.records.claims.size == world.claim_count()
     for (merged, _) in world.merges {
       expect not (printed + views.batch_list(book) + views.unlinked_list(book)).contains(merged)
     }
@@ -418,60 +337,39 @@ fn follow_weeks(seed: u64, has_problems: Bool, has_merges: Bool = false) -> Hear
     var again = copy book
     expect again.run(Delivery {}, day(world.today)).notices == []
 
-    for batch in oldest_first(world) {
-      for part in world.names {
-        subject = Subject { batch, part }
-        var wanted = List<NewsKind>()
-        if world.figures(subject.batch, part) is some(figures) {
-          finding = outcome.findings[subject]
-          figures.expect_same(finding, world.policy)
-          detail = views.detail(book, subject)
-          expect_left_out(world, subject, detail)
-          if finding.judged.verdict is :not_compared | :normal | :excess {
-            expect_whole_detail(world, subject, detail)
-            for paragraph in printed.split_text("\n\n") {
-              if paragraph.lower_ascii().contains("batch {batch}, {part}\n") {
-                expect_every_failure(world, subject, paragraph)
-              }
-            }
+    owed = world.review(outcome.findings)
+    expect Set.of(outcome.findings.keys()) == Set.of(owed.figures.keys())
+    for subject, figures in owed.figures {
+      finding = outcome.findings[subject]
+      figures.expect_same(finding, world.policy)
+      detail = views.detail(book, subject)
+      expect_left_out(world, subject, detail)
+      if finding.judged.verdict is :not_compared | :normal | :excess {
+        expect_whole_detail(world, subject, detail)
+        for paragraph in printed.split_text("\n\n") {
+          if paragraph.lower_ascii().contains("batch {subject.batch}, {subject.part}\n") {
+            expect_every_failure(world, subject, paragraph)
           }
-
-          hundredths = finding.judged.evidence.expected.units
-          news = news_for(world, part, figures.failed, hundredths, model_cases.get(subject))
-          is_covered = world.problem_of(batch, part) is not none
-          if finding.judged.verdict is :excess and not is_covered and news is some(kind) {
-            wanted.push(kind)
-            if kind is :worsened
-                and not is_worse(model_cases[subject], figures.failed.size, hundredths) {
-              heard.after_changes += 1
-            }
-
-            model_cases[subject] = ModelCase { failures: figures.failed.size, hundredths }
-            world.open_cases.add(subject)
-          }
-        } else {
-          expect not outcome.findings.has(subject)
         }
-
-        notices = outcome.notices.filter(notice => notice.subject == subject)
-        expect notices.map(notice => kind_of(notice.news)) == wanted
-        heard.news.extend(wanted)
       }
     }
 
+    expect outcome.notices.size == owed.news.size
+    expect Map.of(outcome.notices, notice => (notice.subject, kind_of(notice.news))) == owed.news
+    heard.news.extend(owed.news.values())
+    heard.after_changes += owed.after_changes
     expect_verdicts(world, outcome.findings, printed, views.batch_list(book))
     expect_problems(world, book, outcome.standings, printed)
     heard.fixes.extend(outcome.standings.filter_map(each => each.fix))
-    expect book.casebook.cases.size == model_cases.size
-    for subject in model_cases.keys() {
-      edit case = model_cases[subject]
-      expect (book.casebook.cases[subject].dismissal is none) == (case.rows_known is none)
-
+    expect Set.of(book.casebook.cases.keys()) == Set.of(world.cases.keys())
+    expect book.casebook.cases.all(
+      (subject, case) => (case.dismissal is none) == world.is_open(subject)
+    )
+    for subject in world.open_cases() {
       // Cases have to stay open for longer, if a merge is to find two in one batch.
-      if case.rows_known is none and rng.below(if has_merges { 6 } else { 3 }) == 0 {
+      if rng.below(if has_merges { 6 } else { 3 }) == 0 {
         book.dismiss(subject, "a reason", day(world.today))
-        case.rows_known = world.repairs.size
-        _ = world.open_cases.swap_remove(subject)
+        world.dismiss(subject)
       }
     }
 
