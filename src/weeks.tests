@@ -1,30 +1,18 @@
-// Runs a ledger week after week beside the model, with dismissals, corrections, new settings,
-// problems and merges.
+// Draws weeks of runs, dismissals, corrections, new settings, problems and merges. Each goes to a
+// ledger and to the model in model.tests, and answers.tests compares the two.
 import bytes
 import random
-import ./cases { News }
+import ./answers
 import ./intake { Claim }
-import ./judgement { Judgement }
 import ./ledger { Delivery, Ledger }
 import ./model { Fault, Made, NewsKind, Repair, Sold, World }
 import ./policy { Policy }
-import ./recall
-import ./report
 import ./samples { day, lot, problem, sale, visit }
-import ./standing { Fix, Progress, Standing }
-import ./study { Finding, Subject }
-import ./views
+import ./standing { Fix, Progress }
+import ./study { Subject }
 
 const batches = 4
 const lot_size = 3
-
-fn kind_of(news: News) -> NewsKind {
-  match news {
-    :opened => :opened
-    :reopened(_) => :reopened
-    :worsened(_) => :worsened
-  }
-}
 
 // A batch has two lots, which lie apart. A correction may leave a lot's last machine out.
 fn draw_lots(edit rng: random.Rng, batch: Int) -> List<Made> {
@@ -79,91 +67,6 @@ fn change_policy(edit world: World, edit book: Ledger, edit rng: random.Rng) {
   policy = if rng.below(4) == 0 { draw_policy(edit rng) } else { world.policy }
   world.set_policy(policy)
   book.set_policy(policy)
-}
-
-// Wherever a batch's serial ranges are printed, each has all of its machines whose part has failed.
-fn expect_every_failure(world: World, subject: Subject, printed: Str) {
-  for made in world.lots.filter(each => each.batch == subject.batch) {
-    failed = world.failed_machines(made, subject.part)
-    figure = if failed.is_empty() { "none" } else { "{failed.size}" }
-    expect printed.contains(
-      "DW{made.first.zero_pad(4)} to DW{made.last.zero_pad(4)}: {figure} failed"
-    )
-  }
-}
-
-// The opening block's last lines name the earlier batches that are left out, if there are any.
-fn expect_left_out(world: World, subject: Subject, detail: Str) {
-  var with_cases = List<Text>(), in_problems = List<Text>(), ending = ""
-  for batch in world.batches().filter(each => world.built(each) < world.built(subject.batch)) {
-    if world.problem_of(batch, subject.part) is not none {
-      in_problems.push(batch)
-    } else if world.is_open(Subject { batch, part: subject.part }) {
-      with_cases.push(batch)
-    }
-  }
-
-  if with_cases.size > 0 {
-    ending.add("\n  Left out, with open cases: {with_cases.join(", ")}")
-  }
-
-  if in_problems.size > 0 {
-    ending.add("\n  Left out, in problems: {in_problems.join(", ")}")
-  }
-
-  opening = detail.cut_text("\n\n").0.trim_end()
-  expect opening.strip_suffix(ending) is some(rest) and not rest.contains("Left out")
-  expect (opening.lines()[1].strip_prefix("  In problem ") else "")
-    == (world.problem_of(subject.batch, subject.part)?.name else "")
-}
-
-fn expect_whole_detail(world: World, subject: Subject, detail: Str) {
-  expect_every_failure(world, subject, detail)
-  failed = world.lots
-    .filter(made => made.batch == subject.batch)
-    .flat_map(made => world.failed_machines(made, subject.part))
-  listed = detail.lines().filter(line => line.starts_with("DW")).map(line => line[2..6].to_int())
-  expect listed == failed.sorted().map(machine => some(machine))
-}
-
-// The report and `batches` call nothing normal that has no verdict, and the report names a small
-// batch's bad parts.
-fn expect_verdicts(world: World, findings: Map<Subject, Finding>, report_text: Str, listed: Str) {
-  var wanted_lines = List<Text>()
-  for at, batch in world.batches() {
-    var failing = List<Text>(), unjudged = List<Text>()
-    for part in world.names.sorted() {
-      finding = findings.get(Subject { batch, part }) else continue
-      if finding.judged.verdict is :excess { failing.push(part) }
-      if finding.judged.verdict is not :excess | :normal { unjudged.push(part) }
-      if finding.judged.verdict is :not_compared {
-        count = finding.judged.evidence.not_compared
-        wanted_lines.push("No verdict: batch {batch}, {part} ({count} not compared)")
-      }
-
-      figures = world.figures(batch, part) else panic("a part with a finding has failed young")
-      (young, sold) = (figures.failed.size + figures.not_compared, figures.sold)
-      if sold < world.policy.min_machines
-          and young >= max(world.policy.min_failures, sold.ceil_div(20))
-          and world.problem_of(batch, part) is none {
-        wanted_lines.push("No verdict: batch {batch}, {part} ({young} failed in {sold} sold)")
-      }
-    }
-
-    row = listed.lines()[at + 1]
-    if not world.has_sample(batch) {
-      expect row.contains("  no verdict: too few")
-    } else if not failing.is_empty() {
-      expect row.ends_with("  failing more often: {failing.join(", ")}")
-    } else if not unjudged.is_empty() {
-      expect row.ends_with("  no verdict on {unjudged.join(", ")}")
-    } else {
-      expect row.ends_with("  normal")
-    }
-  }
-
-  expect report_text.lines().filter(line => line.starts_with("No verdict: batch ")).join("\n")
-    == wanted_lines.join("\n")
 }
 
 // Confirms, replaces or retracts a problem, unless the model says that it has to be refused.
@@ -243,69 +146,6 @@ fn merge_names(edit world: World, edit book: Ledger, edit rng: random.Rng) -> Li
   clashes_between(unmerged, world, name, part)
 }
 
-fn expect_judgement(world: World, judged: Judgement, lots: [Made], baseline: [Made], part: Str) {
-  figures = world.compare(lots, baseline, part, world.today)
-  figures.expect_verdict(judged, world.policy)
-  expect judged.all_failures == lots.sum(made => world.failed_machines(made, part).size)
-}
-
-fn expect_standing(world: World, fault: Fault, found: Standing) {
-  covered = world.built_between(fault.from, fault.fixed)
-  earlier = world.baseline(fault.from, fault.part)
-  expect found.problem == problem(fault.name, fault.part, fault.from, fault.fixed)
-  expect found.batches == Set.of(covered.map(made => made.batch)).size
-  expect_judgement(world, found.now, covered, earlier, fault.part)
-
-  expect (found.fix is none) == (fault.fixed is none)
-  (some(fix), some(fixed)) = (found.fix, fault.fixed) else return
-  later = world.problems.filter(other => other.part == fault.part and other.from >= fixed)
-  since = world.built_between(fixed, later.map(other => other.from).min())
-  expect_judgement(world, fix.since, since, earlier, fault.part)
-  expect_judgement(world, fix.unfixed, covered, since, fault.part)
-  world.compare(covered, since, fault.part, world.today - world.settling_days())
-    .expect_verdict(fix.settled, world.policy)
-  expect (fix.progress is :still_failing) == (fix.since.verdict is :excess)
-  expect (fix.progress is :better)
-    == (fix.since.verdict is not :excess
-      and fix.unfixed.verdict is :excess
-      and fix.settled.verdict is :excess)
-}
-
-fn expect_recall(world: World, fault: Fault, printed: Str) {
-  covered = world.built_between(fault.from, fault.fixed)
-  recalled = world.lots
-    .filter(made => covered.has(made) or fault.spans(made.built))
-    .sorted_by(made => (world.built(made.batch), made.batch[..], made.first))
-  expect printed.lines()[1..].join("\n")
-    == recalled
-      .map(made => {
-        machines = List.filled_by(made.last - made.first + 1, at => made.first + at)
-        sold = machines.count(machine => world.start(machine) is not none)
-        failed = world.failed_machines(made, fault.part).size
-        range = "DW{made.first.zero_pad(4)},DW{made.last.zero_pad(4)}"
-        "{made.batch},{day(made.built)},{range},{sold},{failed}"
-      })
-      .join("\n")
-}
-
-fn expect_problems(world: World, book: Ledger, standings: [Standing], report_text: Str) {
-  expect standings.size == world.problems.size
-  for at, fault in world.problems {
-    expect_standing(world, fault, standings[at])
-    expect_recall(world, fault, recall.list(book, fault.name))
-  }
-
-  if standings.size > 0 {
-    expect report_text.contains("\n\n{views.problem_list(book)}\nTaken in")
-  }
-
-  open = world.open_cases().filter(subject => world.problem_of(subject.batch, subject.part) is none)
-  expect report_text.contains(", {open.size} open in all\n")
-  headings = views.case_list(book, false).lines().filter(line => line.starts_with("Batch "))
-  expect headings.sorted().join("\n")
-    == open.map(each => "Batch {each.batch}, {each.part}").sorted().join("\n")
-}
-
 // All that the engineers were told of cases and of fixes, and what their merges came up against.
 // `after_changes` counts the worsenings that only a change gave.
 data Heard {
@@ -315,10 +155,31 @@ data Heard {
   clashes: List<Clash> = [],
 }
 
+// Makes a week's run, and checks all of its answers.
+fn run_week(edit world: World, edit book: Ledger, edit rng: random.Rng, edit heard: Heard) {
+  outcome = book.run(deliver(edit world, edit rng), day(world.today))
+  owed = world.review(outcome.findings)
+  answers.expect_run(world, owed, book, outcome)
+  heard.news.extend(owed.news.values())
+  heard.after_changes += owed.after_changes
+  heard.fixes.extend(outcome.standings.filter_map(each => each.fix))
+}
+
+fn dismiss_cases(edit world: World, edit book: Ledger, edit rng: random.Rng, one_in: Int) {
+  for subject in world.open_cases() {
+    if rng.below(one_in) > 0 { continue }
+    book.dismiss(subject, "a reason", day(world.today))
+    world.dismiss(subject)
+  }
+}
+
 fn follow_weeks(seed: u64, has_problems: Bool, has_merges: Bool = false) -> Heard {
   var rng = random.new(seed), book = Ledger.new(), heard = Heard {}
   var world = World { lots: [], today: 0, policy: draw_policy(edit rng) }
   if has_merges { world.names.push("drain") }
+
+  // Cases have to stay open for longer, if a merge is to find two in one batch.
+  dismissed_one_in = if has_merges { 6 } else { 3 }
   for _ in 0..10 {
     world.today += 7
     change_policy(edit world, edit book, edit rng)
@@ -327,52 +188,8 @@ fn follow_weeks(seed: u64, has_problems: Bool, has_merges: Bool = false) -> Hear
       heard.clashes.extend(merge_names(edit world, edit book, edit rng))
     }
 
-    outcome = book.run(deliver(edit world, edit rng), day(world.today))
-    printed = report.of_run(outcome, book.casebook) + "\n" + views.case_list(book, true)
-    expect book.records.claims.size == world.claim_count()
-    for (merged, _) in world.merges {
-      expect not (printed + views.batch_list(book) + views.unlinked_list(book)).contains(merged)
-    }
-
-    var again = copy book
-    expect again.run(Delivery {}, day(world.today)).notices == []
-
-    owed = world.review(outcome.findings)
-    expect Set.of(outcome.findings.keys()) == Set.of(owed.figures.keys())
-    for subject, figures in owed.figures {
-      finding = outcome.findings[subject]
-      figures.expect_same(finding, world.policy)
-      detail = views.detail(book, subject)
-      expect_left_out(world, subject, detail)
-      if finding.judged.verdict is :not_compared | :normal | :excess {
-        expect_whole_detail(world, subject, detail)
-        for paragraph in printed.split_text("\n\n") {
-          if paragraph.lower_ascii().contains("batch {subject.batch}, {subject.part}\n") {
-            expect_every_failure(world, subject, paragraph)
-          }
-        }
-      }
-    }
-
-    expect outcome.notices.size == owed.news.size
-    expect Map.of(outcome.notices, notice => (notice.subject, kind_of(notice.news))) == owed.news
-    heard.news.extend(owed.news.values())
-    heard.after_changes += owed.after_changes
-    expect_verdicts(world, outcome.findings, printed, views.batch_list(book))
-    expect_problems(world, book, outcome.standings, printed)
-    heard.fixes.extend(outcome.standings.filter_map(each => each.fix))
-    expect Set.of(book.casebook.cases.keys()) == Set.of(world.cases.keys())
-    expect book.casebook.cases.all(
-      (subject, case) => (case.dismissal is none) == world.is_open(subject)
-    )
-    for subject in world.open_cases() {
-      // Cases have to stay open for longer, if a merge is to find two in one batch.
-      if rng.below(if has_merges { 6 } else { 3 }) == 0 {
-        book.dismiss(subject, "a reason", day(world.today))
-        world.dismiss(subject)
-      }
-    }
-
+    run_week(edit world, edit book, edit rng, edit heard)
+    dismiss_cases(edit world, edit book, edit rng, dismissed_one_in)
     book = bytes.try_decode<Ledger>(bytes.encode(book)) else panic("a saved ledger reads back")
   }
 
