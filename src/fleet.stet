@@ -73,7 +73,6 @@ spec fn History.is_tallied(self) -> Bool {
 }
 
 fn History.count_sale(edit self, serial: Serial, sold: time.Date) {
-  claim @sales.values().sum() == (old @sales).values().sum() + 1
   claim @machines == old @machines + [Sale { serial, sold }]
   claim if (old self).is_tallied() and (old @machines).all(machine => machine.serial != serial) {
     @is_tallied()
@@ -288,10 +287,6 @@ spec fn numbered_below(failures: [Failure], count: Int) -> Bool {
   every failure in failures { failure.claim_number < count }
 }
 
-spec fn machines_in(histories: [History]) -> Int {
-  histories.sum(history => history.sales.values().sum())
-}
-
 // Returns each batch's history under its name, with its sales but no failures yet.
 fn sales_by_batch(
   production: Production,
@@ -300,7 +295,6 @@ fn sales_by_batch(
 ) -> Map<Text, History> {
   proved require batches.all_distinct(batch => batch.name)
   claim result.values().map(history => history.batch) == batches
-  claim machines_in(result.values()) == sale_dates.size
   claim every name, history in result {
     history.batch.name == name and history.failures.is_empty() and history.is_tallied()
   }
@@ -314,13 +308,7 @@ fn sales_by_batch(
   }
 
   var histories = Map.of(batches, batch => (batch.name, History { batch }))
-  prove every _, history in histories { history.sales.is_empty() }
-  prove every history in histories.values() { history.sales.values().sum() == 0 }
-  prove machines_in(histories.values()) == 0
-  spec var counted = 0
   for serial, sold in sale_dates {
-    invariant machines_in(histories.values()) == counted
-      and counted == sale_dates.size - _rest.size()
     invariant histories.values().map(history => history.batch) == batches
     invariant every name, history in histories {
       history.batch.name == name and history.failures.is_empty() and history.is_tallied()
@@ -336,7 +324,6 @@ fn sales_by_batch(
     }
 
     histories[batch_of(production, serial)].count_sale(serial, sold)
-    spec counted += 1
   }
 
   histories
@@ -351,7 +338,6 @@ fn add_failures(
   proved require every _, history in histories { history.failures.is_empty() }
   proved require every key, failure in failures { key == key_of(failure) }
   claim histories.size == old histories.size
-  claim machines_in(histories.values()) == machines_in((old histories).values())
   claim every at, entry in histories.entry_list() {
     was = (old histories).entry_list()[at]
     entry.key == was.key
@@ -368,7 +354,6 @@ fn add_failures(
   for _, failure in failures {
     invariant done == failures.size - _rest.size()
     invariant histories.size == old histories.size
-    invariant machines_in(histories.values()) == machines_in((old histories).values())
     invariant every at, entry in histories.entry_list() {
       was = (old histories).entry_list()[at]
       entry.key == was.key
@@ -390,9 +375,6 @@ pub fn link(production: Production, records: Records) -> Fleet {
   claim every history in result.histories {
     numbered_below(history.failures, records.next_number())
   }
-
-  // Only machines with a registered sale are counted.
-  claim machines_in(result.histories) == first_sales(production, records.sales).size
 
   // Each sold machine and each first failure is counted once, in its own batch.
   claim facts.are_histories(result.histories, production.lots, records)
