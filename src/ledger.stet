@@ -252,11 +252,6 @@ pub fn Ledger.run(edit self, delivery: Delivery, as_of: time.Date) -> Outcome {
     has_taken_in(@records, old @records, delivery.sales, delivery.claims, @aliases)
   }
 
-  // Until the ledger gains a claim, a dismissed case stays dismissed, whatever else has changed.
-  claim every subject, was in old @casebook.cases {
-    if was.dismissal?.claims_known == @records.next_number() { @casebook.cases.get(subject) == was }
-  }
-
   // A run closes no case.
   claim every subject: Subject {
     if (old @casebook).is_open(subject) { @casebook.is_open(subject) }

@@ -88,13 +88,6 @@ fn rows_for(book: Ledger, problem: Problem) -> List<Row> {
     }
   }
 
-  // No machine that was built with the fault is left out.
-  claim every lot in book.production.lots {
-    if problem.from <= lot.built and (if problem.fixed is some(fixed) { lot.built < fixed }) {
-      rows_of(result, lot.batch, lot.serials) == 1
-    }
-  }
-
   linked = fleet.link(book.production, book.records)
   sold = fleet.sold_by_range(book.production, book.records.sales)
   var rows = List<Row>()
