@@ -6,7 +6,7 @@ const pump = Subject { batch: "B", part: "pump" }
 
 // The failures have the claim numbers 0, 1, 2 and so on.
 fn finding_of(judged: Verdict, failures: Int, expected: Expected) -> Finding {
-  evidence = Evidence { days_compared: 9, failures, not_compared: 0, expected, chance: 0.0 }
+  evidence = Evidence { failures, not_compared: 0, expected, chance: 0.0 }
   Finding {
     judged: Judgement { verdict: judged, evidence, sold: 200, all_failures: failures },
     failures: List.filled_by(failures, number => pump_failure(0, 1, 2, claim_number: number)),

@@ -12,13 +12,7 @@ pub data AgePair { own: Experience, earlier: Experience }
 // `not_compared` counts the young failures at ages that couldn't be compared, and the rest covers
 // only the ages that could. `expected` is how many failures the batch would have had at the earlier
 // batches' rates, and `chance` is how often luck alone gives it this many.
-pub data Evidence {
-  days_compared: Size,
-  failures: Int,
-  not_compared: Int,
-  expected: Expected,
-  chance: F64,
-}
+pub data Evidence { failures: Int, not_compared: Int, expected: Expected, chance: F64 }
 
 // With too few machines there are no figures, since they would be read as a verdict.
 pub table Verdict  | label: Str                             | has_figures: Bool {
@@ -56,14 +50,12 @@ spec fn prediction(ages: [AgePair], policy: Policy) -> F64 {
 // are 0. Using the average proportion for all ages can only overstate a small chance (Hoeffding,
 // 1956).
 pub fn weigh(ages: [AgePair], policy: Policy) -> Evidence {
-  claim result.days_compared == ages.count(age => is_compared(age, policy))
   claim result.failures
     == ages.sum(age => if is_compared(age, policy) { age.own.failures } else { 0 })
   claim result.failures + result.not_compared == ages.sum(age => age.own.failures)
   claim Expected.from_float(prediction(ages, policy), :half_up) == result.expected
 
-  var days_compared = 0, failures = 0, all_failures = 0, expected = 0.0, fair_share = 0.0
-  var not_compared = 0
+  var failures = 0, all_failures = 0, not_compared = 0, expected = 0.0, fair_share = 0.0
   for age in ages {
     if not age.is_comparable(policy) {
       not_compared += age.own.failures
@@ -73,7 +65,6 @@ pub fn weigh(ages: [AgePair], policy: Policy) -> Evidence {
     own = F64(age.own.exposure)
     earlier = F64(age.earlier.exposure)
     both_failures = age.own.failures + age.earlier.failures
-    days_compared += 1
     failures += age.own.failures
     all_failures += both_failures
     expected += F64(age.earlier.failures) * own / earlier
@@ -81,7 +72,6 @@ pub fn weigh(ages: [AgePair], policy: Policy) -> Evidence {
   }
 
   Evidence {
-    days_compared,
     failures,
     not_compared,
     expected: Expected.from_float(expected, :half_up) else panic("no fleet has that many machines"),

@@ -7,18 +7,21 @@ fn age(own: (Int, Int), earlier: (Int, Int)) -> AgePair {
 }
 
 fn evidence(failures: Int, expected: Expected, chance: F64) -> Evidence {
-  Evidence { days_compared: 1, failures, not_compared: 0, expected, chance }
+  Evidence { failures, not_compared: 0, expected, chance }
 }
 
 test "each age is expected to fail at the earlier rate for that age" {
-  found = weigh([age((1000, 9), (2000, 20)), age((100, 1), (2000, 2))], Policy {})
-  expect (found.days_compared, found.failures, found.expected) == (2, 10, 10.1)
+  ages = [age((1000, 9), (2000, 20)), age((100, 1), (2000, 2))]
+  expect ages.all(each => each.is_comparable(Policy {}))
+  found = weigh(ages, Policy {})
+  expect (found.failures, found.expected) == (10, 10.1)
 }
 
 test "an age is left out unless the batch and enough earlier machines have reached it" {
-  found =
-    weigh([age((500, 1), (200, 1)), age((500, 50), (199, 0)), age((0, 0), (900, 70))], Policy {})
-  expect (found.days_compared, found.failures, found.expected) == (1, 1, 2.5)
+  ages = [age((500, 1), (200, 1)), age((500, 50), (199, 0)), age((0, 0), (900, 70))]
+  expect ages.map(each => each.is_comparable(Policy {})) == [true, false, false]
+  found = weigh(ages, Policy {})
+  expect (found.failures, found.expected) == (1, 2.5)
   expect found.not_compared == 50
 }
 
