@@ -6,10 +6,9 @@ import time
 import ./delays { Delays }
 import ./facts { age_of, days_since_age }
 import ./fleet { Failure, History }
+import ./policy { days_per_month }
 import ./records { Sale }
 import ./study { Subject }
-
-pub const days_per_month = 30
 
 // One part, on one day of age. `machines` counts all that have reached it. `exposure` adds up the
 // days of those whose part hadn't failed yet, each weighted by its share of the claims that are in.

@@ -37,7 +37,7 @@ pub spec fn is_cohort_of(served: Cohort, history: History, current: Study) -> Bo
 pub fn Pool.empty(current: Study, part: Str) -> Pool {
   claim result.is_of([], part, current)
 
-  days = List.filled(current.policy.young_months * cohort.days_per_month, Experience {})
+  days = List.filled(current.policy.young_days(), Experience {})
   Pool { study: proof_only(current), part, days }
 }
 

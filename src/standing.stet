@@ -239,7 +239,7 @@ fn pools_of(problems: Problems, current: Study, left_out: Set<Subject>) -> List<
       and identical(pools.seen, current.fleet.histories)
   }
 
-  young_days = current.policy.young_months * cohort.days_per_month
+  young_days = current.policy.young_days()
   histories = current.fleet.histories
   var all = problems.all.map(problem => Pools.new(problem, problems, current, left_out))
 

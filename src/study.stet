@@ -202,7 +202,7 @@ fn Study.compare_in_turn(
   edit left_out: Set<Subject>,
   handle: fn(Comparison, edit Set<Subject>),
 ) {
-  young_days = @policy.young_months * cohort.days_per_month
+  young_days = @policy.young_days()
   histories = @fleet.histories
 
   // Batches join `earlier` only once all that were built on their day have been compared.

@@ -4,7 +4,7 @@ import ./cases { Case }
 import ./cohort
 import ./fleet { Failure, History }
 import ./ledger { Ledger }
-import ./policy { Policy }
+import ./policy { Policy, days_per_month }
 import ./production { Production }
 import ./report
 import ./standing
@@ -76,7 +76,7 @@ fn month_table(ages: [AgePair], policy: Policy) -> Text {
   var rows: List<List<Text>> = [
     ["month", "machines", "failures", "predicted", "earlier machines", "earlier failures"],
   ]
-  for at, days in ages.chunks(cohort.days_per_month).list() {
+  for at, days in ages.chunks(days_per_month).list() {
     compared = days.filter(age => age.is_comparable(policy))
     first = compared.first() else continue
     evidence = verdict.weigh(compared, policy)
