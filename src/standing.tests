@@ -78,7 +78,7 @@ test "a good fix waits until the minimum sample has reached the failing age on a
   expect answers(fail_at_five_days(30, 30), [], [35, 36]) == [:unclear, :better]
 }
 
-// These two are where the wait stops. README.md admits both, and NOTES.md asks about the second.
+// These two are where the wait stops. README.md admits both.
 test "a fix that did nothing looks better for a while if its claims are slower than any so far" {
   expect answers(fail_at_five_days(30, 10), fail_at_five_days(30, 30), [15, 16, 37])
     == [:unclear, :better, :unclear]
