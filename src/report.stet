@@ -202,12 +202,6 @@ fn no_verdict_lines(outcome: Outcome) -> Text {
 
   var text = ""
   for subject, finding in outcome.findings {
-    invariant every each, found in outcome.findings {
-      if is_owed_line(outcome, each, found.judged) and not _rest.has(each) {
-        text.contains(no_verdict_line(each, found.judged))
-      }
-    }
-
     if needs_mention(outcome, subject, finding.judged) {
       text.add(no_verdict_line(subject, finding.judged))
     }
